@@ -1,0 +1,31 @@
+# Notes
+
+## Open questions
+The brief leaves these open. Each says what the app does today.
+
+1. **May a resident see which groups a table lacks?** No. Someone who watched those numbers as a neighbor signed up would learn the neighbor's age group and district. A resident sees the promised minimums, how many seats are taken, and whether they themselves would get one. That last answer has to depend on who is seated, so someone who tried many details of their own could still work out which groups a nearly full table lacks, though never anyone's name.
+2. **What is a district?** One of Chile's 346 comunas, since people know their comuna better than their electoral district.
+3. **Which age groups are there?** 18–29, 30–44, 45–59, and 60 or over. There's none for minors.
+4. **Are a resident's details checked?** No, they're taken on trust. A facilitator sees them on the guest list, and can take someone off it.
+5. **What happens to a kept seat that nobody claims?** It stays empty. The facilitator can lower a minimum, which gives the seat to the waiting list. The app never breaks a promise by itself.
+6. **How long are guest lists kept?** For good. Nothing erases them yet.
+
+## Rules that always hold
+**Seats**
+- At every table, the empty seats cover the total age shortfall, and they also cover the total district shortfall. So a table that fills up has met every minimum.
+- Whoever asks gets a seat if that would still be true with them seated. Otherwise they go on the waiting list.
+- People who ask at the same moment can't use up a seat that's being kept.
+- Nobody is left waiting for a seat that they could take. A seat that opens goes to whoever has waited longest among those who can take it.
+- Nobody has two places at one table.
+- Nobody is signed up by someone else.
+- Nobody loses a seat or a place in line, unless they give it up, or the session's facilitator or an admin takes them off the list.
+- Nothing about a session changes once it has started or been canceled.
+
+**Who may see and do what**
+
+| | May see | May do |
+|-|-|-|
+| A visitor | Sessions, their promised minimums, their facilitators' names, and how many seats are taken | Create an account |
+| A resident | Also their own details and places, and whether each session can take them. Never another person's details, nor who else is coming | Give and correct their own details, ask for a seat, and give it up |
+| A facilitator | Also which groups every table lacks. For their own sessions, who is seated and waiting, with their details | Post sessions. Edit or cancel their own, and take someone off its list |
+| An admin | Also every guest list, and everyone's email address | Manage any session, invite people, give roles and disable accounts |
