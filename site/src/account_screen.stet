@@ -3,16 +3,17 @@ import ../../src/account
 import ./layout { Field, Layout }
 
 view AccountScreen() at "/account" in Layout {
-  live is_staff = await Server.account.is_staff()
+  live name = await Server.account.my_name()
+  live me = await Server.account.me()
   var is_changed = false
 
   <title>"Your account"</title>
   <nav class="row">
     <a href="/">"Back"</a>
-    if @is_staff { <a href="/people">"People"</a> }
+    if @me?.role == :admin { <a href="/people">"People"</a> }
     <button class="end" on.click={Server.sign_out("/")}>"Sign out"</button>
   </nav>
-  <h1>"Your account"</h1>
+  <hgroup><h1>"Your account"</h1><p>{@name}</p></hgroup>
   <form
     class="card"
     on.submit={
