@@ -1,0 +1,70 @@
+// The mix of people that a table promises, and whether its empty seats can still deliver it.
+import ./background { AgeGroup, Background }
+import ./districts { District }
+
+pub const max_seats = 40
+
+pub type Seats = Int where 2 <= it <= max_seats, "A table has from 2 to 40 seats."
+pub type Count = Int where 0 <= it <= max_seats, "Enter a number from 0 to 40."
+
+// A promise that at least `count` people at the table will be from `group`.
+pub data Minimum<G> { key group: G, count: Count }
+
+pub data Mix { seats: Seats, ages: List<Minimum<AgeGroup>>, districts: List<Minimum<District>> }
+  where names_no_group_twice(ages) and names_no_group_twice(districts),
+    "Give each group just one minimum."
+
+fn names_no_group_twice<G: Equal>(minimums: [Minimum<G>]) -> Bool {
+  minimums.all(one => minimums.count(other => other.group == one.group) == 1)
+}
+
+// How many more people from its group a minimum needs. `present` has each seated person's group.
+pub fn Minimum.missing<G: Equal>(self, present: [G]) -> Int {
+  max(0, @count - present.count(group => group == @group))
+}
+
+// A group that's over its minimum doesn't make up for one that's under.
+pub fn shortfall<G: Equal>(minimums: [Minimum<G>], present: [G]) -> Int {
+  minimums.sum(minimum => minimum.missing(present))
+}
+
+pub fn Mix.age_shortfall(self, people: [Background]) -> Int {
+  shortfall(@ages, people.map(person => person.age))
+}
+
+pub fn Mix.district_shortfall(self, people: [Background]) -> Int {
+  shortfall(@districts, people.map(person => person.district))
+}
+
+// The number of empty seats that have to be kept. One newcomer can count toward both an age group
+// and a district, so this is the larger of the two shortfalls, and not their sum.
+pub fn Mix.kept_seats(self, people: [Background]) -> Int {
+  max(@age_shortfall(people), @district_shortfall(people))
+}
+
+// Whether the seats that `people` leave empty could still meet every minimum.
+pub fn Mix.is_reachable(self, people: [Background]) -> Bool {
+  claim result
+    == (@seats - people.size >= @age_shortfall(people)
+      and @seats - people.size >= @district_shortfall(people))
+
+  people.size + @kept_seats(people) <= @seats
+}
+
+// This says what the rule is for, without speaking of shortfalls: no table is ever over its size,
+// and a full one has everyone whom it promised.
+pub proof fn full_table_keeps_its_promise(mix: Mix, people: [Background]) {
+  require mix.is_reachable(people)
+  claim people.size <= mix.seats
+  claim if people.size == mix.seats {
+    every minimum in mix.ages {
+      people.count(person => person.age == minimum.group) >= minimum.count
+    }
+  }
+
+  claim if people.size == mix.seats {
+    every minimum in mix.districts {
+      people.count(person => person.district == minimum.group) >= minimum.count
+    }
+  }
+}
