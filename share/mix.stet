@@ -68,3 +68,28 @@ pub proof fn full_table_keeps_its_promise(mix: Mix, people: [Background]) {
     }
   }
 }
+
+// Taking one person away frees a seat, and adds at most one to each shortfall. So nobody's leaving
+// can put a mix out of reach.
+pub proof fn reachable_with_one_fewer(
+  mix: Mix,
+  more: [Background],
+  fewer: [Background],
+  gone: Background,
+) {
+  require is_permutation(more, fewer + [gone])
+  claim if mix.is_reachable(more) { mix.is_reachable(fewer) }
+
+  one_fewer(mix.ages, more.map(it => it.age), fewer.map(it => it.age), gone.age)
+  one_fewer(mix.districts, more.map(it => it.district), fewer.map(it => it.district), gone.district)
+}
+
+proof fn one_fewer<G: Equal>(minimums: [Minimum<G>], more: [G], fewer: [G], gone: G) {
+  require every minimum in minimums {
+    minimum.missing(fewer) <= minimum.missing(more) + Int(minimum.group == gone)
+  }
+  claim shortfall(minimums, fewer)
+    <= shortfall(minimums, more) + minimums.count(minimum => minimum.group == gone)
+
+  if minimums.size > 0 { one_fewer(minimums[1..], more, fewer, gone) }
+}

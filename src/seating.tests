@@ -1,0 +1,103 @@
+import ../share/mix { Neighbor, SmallMix, can_be_filled, person, small_mix }
+
+const older_neighbor = person(:from_60, :maipu)
+const younger_neighbor = person(:from_18, :maipu)
+const outsider = person(:from_30, :renca)
+
+// Has each person ask in turn. Their ids are "0", "1" and so on.
+fn after_requests(people: [Background]) -> Seating {
+  var seating = Seating.empty(small_mix) else panic("the mix fits its seats")
+  for i, background in people {
+    seating = seating.with_request(Guest { id: "{i}", background })
+  }
+
+  seating
+}
+
+fn ids(seating: Seating) -> (Text, Text) {
+  (seating.seated.map(it => it.id).join(" "), seating.waiting.map(it => it.id).join(" "))
+}
+
+test "anyone gets the spare seat, and the rest are kept" {
+  expect ids(after_requests([outsider, outsider, older_neighbor])) == ("0 2", "1")
+}
+
+test "a seat that opens goes to the first in line who can take it" {
+  full = after_requests([
+    outsider,
+    older_neighbor,
+    older_neighbor,
+    younger_neighbor,
+    outsider,
+    older_neighbor,
+    outsider,
+  ])
+  expect ids(full) == ("0 1 2 3", "4 5 6")
+  expect ids(full.without("0")) == ("1 2 3 4", "5 6")
+  expect ids(full.without("1")) == ("0 2 3 5", "4 6")
+  expect ids(full.without("3")) == ("0 1 2", "4 5 6")
+}
+
+test "minimums that add up to more than the seats are refused" {
+  expect Seating.empty(Mix { ..small_mix, seats: 2 }) is none
+  expect Seating.empty(Mix { ..small_mix, seats: 3 }) is not none
+}
+
+type Id = Int where 0 <= it <= 7
+type Step = ask(Id, Neighbor) | leave(Id) | correct(Id, Neighbor) | change_mix(SmallMix)
+
+// A slow and plain table, which puts everyone in line and then seats whoever it can.
+data Model { mix: Mix, seated: List<Guest> = [], waiting: List<Guest> = [] }
+
+fn Model.after(self, step: Step) -> Model {
+  var next = copy self
+  match step {
+    :ask(id, neighbor) => if not (@seated + @waiting).any(it => it.id == "{id}") {
+      next.waiting.push(guest_of(id, neighbor))
+    }
+    :leave(id) => {
+      next.seated.retain(it => it.id != "{id}")
+      next.waiting.retain(it => it.id != "{id}")
+    }
+    :correct(id, neighbor) => {
+      for edit it in next.seated {
+        if it.id == "{id}" { it = guest_of(id, neighbor) }
+      }
+
+      for edit it in next.waiting {
+        if it.id == "{id}" { it = guest_of(id, neighbor) }
+      }
+    }
+    :change_mix(small) => next.mix = small.mix()
+  }
+
+  if not next.could_seat([]) { return self }
+  while next.waiting.find_where(it => next.could_seat([it])) is some(position) {
+    next.seated.push(next.waiting.remove(position))
+  }
+
+  next
+}
+
+fn Model.could_seat(self, more: [Guest]) -> Bool {
+  can_be_filled(@mix, (@seated + more).map(it => it.background))
+}
+
+fn guest_of(id: Id, neighbor: Neighbor) -> Guest {
+  Guest { id: "{id}", background: person(neighbor.age, neighbor.district) }
+}
+
+test "any run of requests, departures and edits matches the plain table" (steps: List<Step>) {
+  var seating = after_requests([]), model = Model { mix: small_mix }
+  for step in steps {
+    model = model.after(step)
+    seating = match step {
+      :ask(id, neighbor) => seating.with_request(guest_of(id, neighbor))
+      :leave(id) => seating.without("{id}")
+      :correct(id, neighbor) => seating.with_correction(guest_of(id, neighbor)) else seating
+      :change_mix(small) => seating.with_mix(small.mix()) else seating
+    }
+
+    expect Model { mix: seating.mix, seated: seating.seated, waiting: seating.waiting } == model
+  }
+}
