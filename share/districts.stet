@@ -368,3 +368,13 @@ pub table District     | label: Str             | region: Region {
   timaukel             | "Timaukel"             | :magallanes
   torres_del_paine     | "Torres del Paine"     | :magallanes
 }
+
+// Formats treat a district as one text. As 346 cases, the access test would try each of them in
+// every field, and take minutes.
+pub District is StandIn {
+  is_lossless = true
+  rejection = "must be a comuna of Chile"
+
+  fn stand_in(self) -> Text { @name }
+  fn from_stand_in(take name: Text) -> District? { District.from_name(name) }
+}

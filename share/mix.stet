@@ -88,6 +88,7 @@ proof fn one_fewer<G: Equal>(minimums: [Minimum<G>], more: [G], fewer: [G], gone
   require every minimum in minimums {
     minimum.missing(fewer) <= minimum.missing(more) + Int(minimum.group == gone)
   }
+
   claim shortfall(minimums, fewer)
     <= shortfall(minimums, more) + minimums.count(minimum => minimum.group == gone)
 

@@ -2,6 +2,7 @@ import server/access_test { Customer }
 import server/scenarios { anonymous }
 import server/two_worlds
 import ./account { joined, signed_in }
+import ./hosting { plan_for }
 import ./main { play }
 import ./people { invited }
 
@@ -38,6 +39,7 @@ fn set_up_users(name: Str) -> Customer {
   expect signed_out.post("/_calls/sign_out", "").status() == 204
   (facilitator, _) = invited("host-{name}", :facilitator)
   (leaver, leaver_id) = invited("left-{name}", :facilitator)
+  _ = facilitator.send(Server.hosting.post(plan_for("Water")))
   Customer {
     people: [copy facilitator, user],
     staff: [copy admin],  // They may see every user's data.

@@ -1,5 +1,6 @@
 // Who sits at one table and who waits for it. Only this module can make a Seating, so the claims on
 // that type hold whatever the rest of the server does.
+import server/store
 import ../share/background { Background }
 import ../share/mix { Mix, reachable_with_one_fewer }
 
@@ -16,7 +17,14 @@ pub type Seating {
   // Nobody is left waiting for a seat that they could take.
   claim every guest in @waiting { not fits(@mix, @seated, guest.background) }
   // Nobody has two places.
-  claim every id: Text { places(@seated, id) + places(@waiting, id) <= 1 }
+  // allow(slow-guard): a table has at most 40 seats.
+  claim every guest in @seated {
+    places(@seated, guest.id) == 1 and places(@waiting, guest.id) == 0
+  }
+  // allow(slow-guard): only the store reads one, at a start, and each entry takes an account.
+  claim every guest in @waiting { places(@waiting, guest.id) == 1 }
+
+pub Seating is store.Row
 
 pub fn backgrounds(guests: [Guest]) -> List<Background> { guests.map(guest => guest.background) }
 

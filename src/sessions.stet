@@ -1,10 +1,12 @@
 // The sessions, as the public and residents see them.
 import server/backend { Now, User }
 import ../share/details { Details }
+import ./access
+import ./access { Availability }
 import ./account
 import ./state { State }
 
-pub data Listing { key id: Text, details: Details, facilitator: Text }
+pub data Listing { key id: Text, details: Details, facilitator: Text, availability: Availability }
 
 // Gives the sessions that haven't started, soonest first.
 export query upcoming(_user: User?, db: State, now: Now) -> List<Listing> by anyone {
@@ -12,5 +14,6 @@ export query upcoming(_user: User?, db: State, now: Now) -> List<Listing> by any
     id,
     details: session.details,
     facilitator: account.name_of(db, session.facilitator_id),
+    availability: access.availability(db, id),
   })
 }

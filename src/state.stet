@@ -1,10 +1,12 @@
 // What the server saves, and the rules that it follows. Rows are held in memory, and each change is
 // synced to a log on disk before the reply is sent.
 import server/members
+import server/private_rows { Private }
 import server/saved_state
 import server/store
 import ../share/details { Details }
 import ./roles { Role }
+import ./seating { Seating }
 
 // A form shows the message that follows each `where`.
 pub type UserName = Text
@@ -12,6 +14,11 @@ pub type UserName = Text
 
 // `starts` is the moment at which the venue's clocks show the day and time in `details`.
 pub data Session { facilitator_id: Text, details: Details, starts: Moment }
+
+// Someone who is no longer a facilitator doesn't manage the sessions that they posted.
+pub fn Session.is_managed_by(self, user_id: Str, rank: Int) -> Bool {
+  rank >= Role.admin.rank() or (rank >= Role.facilitator.rank() and user_id == @facilitator_id)
+}
 
 pub data SessionIndexes { starts: store.Index<Moment> }
 
@@ -22,6 +29,9 @@ pub SessionIndexes is store.Indexes<Text, Session> {
 pub type State {
   pub names: store.Table<Text, UserName> = store.Table(),  // by user id
   pub sessions: store.Table<Text, Session, store.InMemory, SessionIndexes> = store.Table(),
+
+  // By session id. Each belongs to its session's facilitator.
+  pub seatings: store.Table<Text, Private<Seating>> = store.Table(),
 }
 
 pub State is store.Tables
@@ -46,12 +56,29 @@ pub State is saved_state.Stored {
   // This runs after every change, whichever mutation, job or sign-up made it. If a rule is broken,
   // nothing is saved.
   fn rules(before: State, after: State, edit tx: saved_state.Tx) {
-    State { names, sessions: _ } = after
+    State { names, sessions, seatings: _ } = after
 
     only_own_name = names.all_changes(before.names, (member_id, _, _) => member_id == tx.user_id)
     tx.guard_rule(
       "only an admin can set someone else's name",
       only_own_name or tx.role >= Role.admin.rank(),
     )
+
+    only_managers = sessions.all_changes(before.sessions, (_, old_session, new_session) => {
+      session = new_session else return false
+      facilitator_id = old_session?.facilitator_id else tx.user_id
+      session.facilitator_id == facilitator_id and session.is_managed_by(tx.user_id, tx.role)
+    })
+
+    kept_only_managers =
+      tx.keeps_rule("only its facilitator or an admin can post or change a session", only_managers)
+    proved require kept_only_managers
+  }
+
+  fn invariants(before: State, after: State, edit checks: saved_state.Checks) {
+    State { sessions, seatings, .. } = after
+    paired = sessions.all_changes(before.sessions, (id, _, _) => seatings.has(id))
+      and seatings.all_changes(before.seatings, (id, _, _) => sessions.has(id) and seatings.has(id))
+    checks.guard_rule("every session has a seating", paired)
   }
 }
