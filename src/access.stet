@@ -3,6 +3,7 @@
 import calls
 import server/backend { User }
 import server/private_rows { Private }
+import ../share/background { Background }
 import ../share/mix { Mix }
 import ./roles { Role }
 import ./seating { Seating }
@@ -21,6 +22,24 @@ pub fn session(db: State, id: Str) -> Session {
   db.sessions.get(id) else fail calls.not_found("There's no such session.")
 }
 
+// Returns a session that can still be changed or signed up for.
+pub fn open_session(db: State, id: Str, now: Moment) -> Session {
+  found = session(db, id)
+  match found.phase(now) {
+    :open => found
+    :started => fail calls.invalid("This session has already started.")
+  }
+}
+
+// ## Residents' details
+
+pub fn own_background(db: State, user: User) -> Background? {
+  claim if result is not none { db.profiles.row(user.id)?.owner == user.id }
+
+  stored = try db.profiles.get(user.id)
+  stored.read(private_rows.read_as(user.id))?.background
+}
+
 // ## Seatings
 
 fn stored_seating(db: State, session_id: Str) -> Private<Seating> {
@@ -35,4 +54,27 @@ pub fn availability(db: State, session_id: Str) -> Availability {
   stored = stored_seating(db, session_id)
   seating = stored.read(private_rows.read_as(stored.owner)) else never
   Availability { mix: seating.mix, seated: seating.seated.size, waiting: seating.waiting.size }
+}
+
+// Where the user stands at a table. It's unknown until they've given their details. A position in
+// line counts from 1.
+pub type Standing = unknown | would_be_seated | would_wait | seated | waiting(position: Int)
+
+pub fn standing(db: State, user: User, session_id: Str) -> Standing {
+  stored = stored_seating(db, session_id)
+  seating = stored.read(private_rows.read_as(stored.owner)) else never
+  if seating.is_seated(user.id) { return :seated }
+  if seating.waiting.find_where(it => it.id == user.id) is some(ahead) {
+    return :waiting(ahead + 1)
+  }
+
+  background = own_background(db, user) else return :unknown
+  if seating.has_room_for(background) { :would_be_seated } else { :would_wait }
+}
+
+// Only mutations can call this, since it edits the State. It returns nothing of what it reads.
+pub fn change_seating<E>(edit db: State, session_id: Str, change: fn(Seating) -> Seating fails E) {
+  stored = stored_seating(db, session_id)
+  seating = stored.read(private_rows.read_as(stored.owner)) else never
+  db.seatings.put(session_id, Private(stored.owner, change(seating)))
 }

@@ -5,6 +5,7 @@ import ./account { joined, signed_in }
 import ./hosting { plan_for }
 import ./main { play }
 import ./people { invited }
+import ./seats { asking_for, resident }
 
 // This fails if a user can see or change what's another's, or use what's only for admins. It finds
 // each export by itself. What the app is meant to share is listed here.
@@ -13,7 +14,9 @@ test "each route keeps users apart" with scenarios {
   access_test.run(play, set_up_users, [
     :shared("/_calls/account/join"),
     :shared("/_calls/reset/*"),
-    :shared("/_calls/sessions/upcoming"),
+    :shared("/_calls/sessions/*"),
+    :shared_input("/_calls/seats/*", "session_id"),
+    :shared_table("seatings"),
   ])
 }
 
@@ -35,11 +38,13 @@ test "only an admin can tell what a resident's email address is" with scenarios 
 // This is called for each of two users, on one server. If the test can't make an export work, it
 // prints a line to add here, and a release waits for that.
 fn set_up_users(name: Str) -> Customer {
-  (user, signed_out, admin) = (joined(name), joined("old-{name}"), signed_in("admin"))
+  (user, signed_out, admin) =
+    (resident(name, :from_60, :maipu), joined("old-{name}"), signed_in("admin"))
   expect signed_out.post("/_calls/sign_out", "").status() == 204
   (facilitator, _) = invited("host-{name}", :facilitator)
   (leaver, leaver_id) = invited("left-{name}", :facilitator)
-  _ = facilitator.send(Server.hosting.post(plan_for("Water")))
+  id = facilitator.send(Server.hosting.post(plan_for("Water")))
+  _ = user.send(asking_for(id))
   Customer {
     people: [copy facilitator, user],
     staff: [copy admin],  // They may see every user's data.

@@ -18,7 +18,13 @@ import ./routes
 import ./state { database }
 
 // Only these can look inside a private row. This doesn't cover what they return.
-claim never uses private_rows.read_as except [access.availability]
+claim never uses private_rows.read_as except [
+  access.own_background,
+  access.availability,
+  access.standing,
+  access.change_seating,
+  state.State.rules,
+]
 
 fn main() {
   system.private_file_modes()  // so that this machine's other users can't read what it saves

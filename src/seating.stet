@@ -39,6 +39,7 @@ pub fn Seating.empty(mix: Mix) -> Seating? {
   if mix.is_reachable([]) { Seating { mix, seated: [], waiting: [] } } else { none }
 }
 
+pub fn Seating.guests(self) -> List<Guest> { @seated + @waiting }
 pub fn Seating.has_room_for(self, newcomer: Background) -> Bool { fits(@mix, @seated, newcomer) }
 pub fn Seating.is_seated(self, id: Str) -> Bool { places(@seated, id) > 0 }
 pub fn Seating.has(self, id: Str) -> Bool { places(@seated, id) + places(@waiting, id) > 0 }

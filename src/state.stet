@@ -4,6 +4,7 @@ import server/members
 import server/private_rows { Private }
 import server/saved_state
 import server/store
+import ../share/background { Background }
 import ../share/details { Details }
 import ./roles { Role }
 import ./seating { Seating }
@@ -12,8 +13,16 @@ import ./seating { Seating }
 pub type UserName = Text
   where not it.is_blank() and it.char_count() <= 100, "Enter a name of up to 100 characters."
 
+pub data Profile { background: Background }
+
 // `starts` is the moment at which the venue's clocks show the day and time in `details`.
 pub data Session { facilitator_id: Text, details: Details, starts: Moment }
+
+pub type Phase = open | started
+
+pub fn Session.phase(self, now: Moment) -> Phase {
+  if now < @starts { :open } else { :started }
+}
 
 // Someone who is no longer a facilitator doesn't manage the sessions that they posted.
 pub fn Session.is_managed_by(self, user_id: Str, rank: Int) -> Bool {
@@ -27,7 +36,8 @@ pub SessionIndexes is store.Indexes<Text, Session> {
 }
 
 pub type State {
-  pub names: store.Table<Text, UserName> = store.Table(),  // by user id
+  pub names: store.Table<Text, UserName> = store.Table(),             // by user id
+  pub profiles: store.Table<Text, Private<Profile>> = store.Table(),  // by user id
   pub sessions: store.Table<Text, Session, store.InMemory, SessionIndexes> = store.Table(),
 
   // By session id. Each belongs to its session's facilitator.
@@ -56,13 +66,21 @@ pub State is saved_state.Stored {
   // This runs after every change, whichever mutation, job or sign-up made it. If a rule is broken,
   // nothing is saved.
   fn rules(before: State, after: State, edit tx: saved_state.Tx) {
-    State { names, sessions, seatings: _ } = after
+    State { names, profiles, sessions, seatings } = after
 
     only_own_name = names.all_changes(before.names, (member_id, _, _) => member_id == tx.user_id)
     tx.guard_rule(
       "only an admin can set someone else's name",
       only_own_name or tx.role >= Role.admin.rank(),
     )
+
+    only_own_profile = profiles.all_changes(before.profiles, (id, _, new_row) => {
+      id == tx.user_id and (new_row?.owner else id) == id
+    })
+
+    kept_only_own_profile =
+      tx.keeps_rule("only a resident can set their own details", only_own_profile)
+    proved require kept_only_own_profile
 
     only_managers = sessions.all_changes(before.sessions, (_, old_session, new_session) => {
       session = new_session else return false
@@ -73,6 +91,30 @@ pub State is saved_state.Stored {
     kept_only_managers =
       tx.keeps_rule("only its facilitator or an admin can post or change a session", only_managers)
     proved require kept_only_managers
+
+    only_while_open = sessions.all_old_rows(before.sessions, it => it.phase(tx.now) is :open)
+    kept_only_while_open = tx.keeps_rule("only an open session can change", only_while_open)
+    proved require kept_only_while_open
+
+    // The prover can't tell which seatings a change has left alone, so these are only guarded.
+    seated_while_open = seatings.all_changes(before.seatings, (id, old_row, _) => {
+      old_row is none or before.sessions.get(id)?.phase(tx.now) == :open
+    })
+
+    tx.guard_rule("only an open session's lists can change", seated_while_open)
+
+    respects_others = seatings.all_changes(before.seatings, (id, old_row, new_row) => {
+      (some(stored), some(session)) = (new_row, sessions.get(id)) else return false
+      reader = private_rows.read_as(session.facilitator_id)
+      seating = stored.read(reader) else return false
+      previous = old_row?.read(reader) else return seating.guests().is_empty()
+      is_fair_change(previous, seating, tx.user_id, session.is_managed_by(tx.user_id, tx.role))
+    })
+
+    tx.guard_rule(
+      "nobody changes another's place, but a facilitator can remove it",
+      respects_others,
+    )
   }
 
   fn invariants(before: State, after: State, edit checks: saved_state.Checks) {
@@ -81,4 +123,14 @@ pub State is saved_state.Stored {
       and seatings.all_changes(before.seatings, (id, _, _) => sessions.has(id) and seatings.has(id))
     checks.guard_rule("every session has a seating", paired)
   }
+}
+
+// Anyone may change their own place, and by doing so let others move up from the line. Whoever
+// manages the session may also change its mix, and take people off its lists.
+fn is_fair_change(before: Seating, after: Seating, user_id: Str, is_manager: Bool) -> Bool {
+  (old_guests, new_guests) = (Set.of(before.guests()), Set.of(after.guests()))
+  nobody_added = after.guests().all(it => it.id == user_id or old_guests.has(it))
+  nobody_removed = before.guests().all(it => it.id == user_id or new_guests.has(it))
+  nobody_sent_back = before.seated.all(it => not after.waiting.has(it))
+  nobody_added and nobody_sent_back and (is_manager or (nobody_removed and after.mix == before.mix))
 }

@@ -1,8 +1,10 @@
 // These tests break each rule in `State.rules` on purpose. The mutations never do, so nothing else
 // would notice if a rule were weakened or removed.
 
-import ../share/mix { small_mix }
+import ../share/mix { Mix, person, small_mix }
+import ./access
 import ./hosting { details_on }
+import ./seating { Guest }
 
 const frans_session = Session {
   facilitator_id: "fran",
@@ -10,10 +12,11 @@ const frans_session = Session {
   starts: Moment.epoch() + 24h,
 }
 
-// Fran facilitates the session "1".
+// Fran facilitates the session "1", where Ann has a seat.
 fn sample_state() -> State {
   var sample = State {}
   post(edit sample, "1", frans_session)
+  seat(edit sample, "ann")
   sample
 }
 
@@ -23,9 +26,15 @@ fn post(edit current: State, id: Str, session: Session) {
 }
 
 // Returns whether the rules let this user make this edit to the sample.
-fn is_allowed(user_id: Str, role: Role = :resident, make_edit: fn(edit State)) -> Bool {
+fn is_allowed(
+  user_id: Str,
+  role: Role = :resident,
+  after_waiting: Duration = 0s,
+  make_edit: fn(edit State),
+) -> Bool {
   before = sample_state()
-  var after = copy before, tx = saved_state.fake_tx(user_id, Moment.epoch(), role.rank())
+  var after = copy before
+  var tx = saved_state.fake_tx(user_id, Moment.epoch() + after_waiting, role.rank())
   make_edit(edit after)
   saved_state.run_rules(before, after, edit tx)
   tx.broken_rule is none
@@ -55,4 +64,53 @@ test "only its facilitator or an admin can post or change a session" {
 test "every session has a seating" {
   expect not is_allowed("fran", :facilitator, current => current.sessions.put("2", frans_session))
   expect not is_allowed("fran", :facilitator, current => current.seatings.remove("1"))
+}
+
+test "only a resident can set their own details" {
+  details = Private(each("ann", "bo"), Profile { background: person(:from_30, :renca) })
+  is_own = details.owner == "ann"
+  expect is_allowed("ann", current => current.profiles.put("ann", details)) == is_own
+  expect not is_allowed("bo", :admin, current => current.profiles.put("ann", details))
+}
+
+fn seat(edit current: State, id: Str) {
+  guest = Guest { id, background: person(:from_60, :maipu) }
+  access.change_seating(edit current, "1", seating => seating.with_request(guest))
+}
+
+test "only an open session can change" {
+  expect is_allowed("bo", after_waiting: 24h - 1ms, current => seat(edit current, "bo"))
+  expect not is_allowed("bo", after_waiting: 24h, current => seat(edit current, "bo"))
+
+  later = Session { ..frans_session, starts: frans_session.starts + 1h }
+  expect not is_allowed("fran", :admin, 24h, current => current.sessions.put("1", later))
+}
+
+fn unseat(edit current: State, id: Str) {
+  access.change_seating(edit current, "1", seating => seating.without(id))
+}
+
+test "nobody changes another's place, but a facilitator can remove it" {
+  expect not is_allowed("fran", each(:resident, :admin), current => seat(edit current, "bo"))
+  expect is_allowed("ann", current => unseat(edit current, "ann"))
+  expect is_allowed("fran", :facilitator, current => unseat(edit current, "ann"))
+  expect not is_allowed("bo", :facilitator, current => unseat(edit current, "ann"))
+
+  younger = Guest { id: "ann", background: person(:from_18, :maipu) }
+  expect not is_allowed("fran", :admin, current => {
+    access.change_seating(edit current, "1", it => it.with_correction(younger) else never)
+  })
+}
+
+test "only whoever manages a session changes its mix" {
+  user_id = each("fran", "ann")
+  is_changed = is_allowed(user_id, :facilitator, current => {
+    access.change_seating(
+      edit current,
+      "1",
+      it => it.with_mix(Mix { ..small_mix, seats: 9 }) else never,
+    )
+  })
+
+  expect is_changed == (user_id == "fran")
 }

@@ -1,0 +1,39 @@
+// A resident's details, and their requests for seats.
+import calls { Seen }
+import server/backend { Tx, User }
+import server/private_rows { Private }
+import ../share/background { Background }
+import ../share/details { Details }
+import ./access
+import ./seating { Guest }
+import ./state { Profile, State }
+
+export query my_background(user: User, db: State) -> Background? { access.own_background(db, user) }
+
+export mutation set_background(user: User, edit db: State, background: Background) {
+  db.profiles.put(user.id, Private(user.id, Profile { background }))
+}
+
+// The page may have shown a free seat that has since gone, so this returns whether they got one.
+// Nobody is signed up for a day or a place that they haven't seen.
+export mutation ask(
+  user: User,
+  edit db: State,
+  edit tx: Tx,
+  session_id: Text,
+  seen: Seen<Details>,
+) -> Bool {
+  session = access.open_session(db, session_id, tx.now)
+  seen.check_unchanged(session.details, message: "This session has just changed. Read it again.")
+  background = access.own_background(db, user)
+    else fail calls.invalid("Give your age group and district first.")
+  guest = Guest { id: user.id, background }
+  access.change_seating(edit db, session_id, seating => seating.with_request(guest))
+  access.standing(db, user, session_id) is :seated
+}
+
+// Gives up a seat or a place in line.
+export mutation leave(user: User, edit db: State, edit tx: Tx, session_id: Text) {
+  _ = access.open_session(db, session_id, tx.now)
+  access.change_seating(edit db, session_id, seating => seating.without(user.id))
+}

@@ -1,0 +1,110 @@
+import calls { ExportCall }
+import tasks
+import server/scenarios { TestClient, anonymous, kill, start, wait }
+import ../share/background { AgeGroup }
+import ../share/districts { District }
+import ./access { Standing }
+import ./account { joined }
+import ./hosting { details_on, facilitator, plan_for }
+import ./main { play }
+import ./sessions
+
+with scenarios
+
+pub fn resident(name: Str, age: AgeGroup, district: District) -> TestClient {
+  newcomer = joined(name)
+  newcomer.send(Server.seats.set_background(Background { age, district }))
+  newcomer
+}
+
+pub fn asking_for(id: Str) -> ExportCall<Bool> {
+  Server.seats.ask(id, Seen.of(anonymous().send(Server.sessions.one(id)).details))
+}
+
+pub fn standing_of(person: TestClient, id: Str) -> Standing {
+  person.send(Server.sessions.one(id)).standing
+}
+
+// It has four seats, for at least two people of 60 or over, one of 18 to 29, and two from Maipú.
+fn posted_session() -> Text {
+  facilitator("fran").send(Server.hosting.post(plan_for("Water")))
+}
+
+test "a resident gets a seat unless it's being kept, and waits if it is" {
+  play(() => {
+    id = posted_session()
+    (ann, bo) = (resident("ann", :from_30, :renca), resident("bo", :from_45, :maipu))
+    cy = resident("cy", :from_60, :renca)
+    expect standing_of(bo, id) is :would_be_seated
+    expect ann.send(asking_for(id))
+    expect standing_of(bo, id) is :would_wait
+    expect not bo.send(asking_for(id))
+    expect cy.send(asking_for(id))
+    expect [ann, bo, cy].map(it => standing_of(it, id)) == [:seated, :waiting(1), :seated]
+  })
+}
+
+test "a seat that's given up goes to the line, which a restart doesn't forget" {
+  play(() => {
+    id = posted_session()
+    people = ["ann", "bo", "cy"].map(name => resident(name, :from_30, :renca))
+    for person in people { _ = person.send(asking_for(id)) }
+    kill()
+    start([])
+    expect people.map(it => standing_of(it, id)) == [:seated, :waiting(1), :waiting(2)]
+    people[0].send(Server.seats.leave(id))
+    expect people.map(it => standing_of(it, id)) == [:would_wait, :seated, :waiting(1)]
+  })
+}
+
+test "of five people who ask for the one spare seat at once, one gets it" {
+  play(() => {
+    id = posted_session()
+    people = ["ann", "bo", "cy", "di", "ed"].map(name => resident(name, :from_30, :renca))
+    simulate(only: [], () => {
+      replies = tasks.map_index(people.size, i => people[i].send(asking_for(id)))
+      expect replies.count(is_seated => is_seated) == 1
+    })
+
+    availability = anonymous().send(Server.sessions.one(id)).availability
+    expect availability.seated == 1 and availability.waiting == 4
+  })
+}
+
+test "a request counts once, even if the server crashes or its disk fails" {
+  play(() => {
+    (id, ann) = (posted_session(), resident("ann", :from_60, :maipu))
+    request = asking_for(id)
+    _ = simulate(() => ann.post_call(request))
+    expect ann.send(request)
+    expect ann.send(Server.sessions.one(id)).availability.seated == 1
+  })
+}
+
+test "a request needs an account, the two details, and a session as it now is" {
+  play(() => {
+    id = posted_session()
+    expect anonymous().send(asking_for(id)) fails e and e.kind is :signed_out
+    expect joined("bo").send(asking_for(id)) fails e
+      and e.message == "Give your age group and district first."
+
+    (ann, other_day) = (resident("ann", :from_60, :maipu), Seen.of(details_on("2027-03-11")))
+    expect ann.send(Server.seats.ask("nothing", other_day)) fails e and e.kind is :not_found
+    expect ann.send(Server.seats.ask(id, other_day)) fails e
+      and e.message == "This session has just changed. Read it again."
+  })
+}
+
+test "once a session has started, it isn't listed, and nobody can ask or leave" {
+  play(() => {
+    id = facilitator("fran").send(Server.hosting.post(plan_for("Water", day: "2027-03-01")))
+    (ann, bo) = (resident("ann", :from_60, :maipu), resident("bo", :from_60, :maipu))
+    wait(12h)
+    expect ann.send(asking_for(id))
+    wait(31m)
+    expect bo.send(asking_for(id)) fails e and e.message == "This session has already started."
+    expect ann.send(Server.seats.leave(id)) fails e
+      and e.message == "This session has already started."
+    expect bo.send(Server.sessions.upcoming()).is_empty()
+  })
+}
