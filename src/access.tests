@@ -14,7 +14,10 @@ test "each route keeps users apart" with scenarios {
   access_test.run(play, set_up_users, [
     :shared("/_calls/account/join"),
     :shared("/_calls/reset/*"),
-    :shared("/_calls/sessions/*"),
+    :shared("/_calls/sessions/upcoming"),
+    :shared("/_calls/sessions/one"),
+    :shared("/_calls/sessions/alternatives"),
+    :shared_input("/_calls/sessions/clash", "id"),
     :shared_input("/_calls/seats/*", "session_id"),
     :shared_table("seatings"),
   ])

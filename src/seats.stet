@@ -10,8 +10,24 @@ import ./state { Profile, State }
 
 export query my_background(user: User, db: State) -> Background? { access.own_background(db, user) }
 
-export mutation set_background(user: User, edit db: State, background: Background) {
+// Each open session that they've signed up for counts them by the new details. Otherwise someone
+// could take a kept seat, and then stop being who it was kept for.
+export mutation set_background(user: User, edit db: State, edit tx: Tx, background: Background) {
   db.profiles.put(user.id, Private(user.id, Profile { background }))
+  corrected = Guest { id: user.id, background }
+  for id in db.sessions_of(user.id) {
+    session = access.session(db, id)
+    if session.phase(tx.now) is not :open { continue }
+    access.change_seating(edit db, id, seating => {
+      seating.with_correction(corrected) else fail seat_is_kept(session.details)
+    })
+  }
+}
+
+fn seat_is_kept(details: Details) -> calls.CallError {
+  calls.invalid(
+    `With those details, your seat at “{title}” would be one that's kept for other groups. Give it up first.`
+  ).with_value("title", details.title)
 }
 
 // The page may have shown a free seat that has since gone, so this returns whether they got one.

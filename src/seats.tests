@@ -108,3 +108,45 @@ test "once a session has started, it isn't listed, and nobody can ask or leave" 
     expect bo.send(Server.sessions.upcoming()).is_empty()
   })
 }
+
+fn correcting(age: AgeGroup, district: District) -> ExportCall<()> {
+  Server.seats.set_background(Background { age, district })
+}
+
+test "nobody keeps a kept seat by changing their details afterward" {
+  play(() => {
+    id = posted_session()
+    (ann, bo) = (resident("ann", :from_30, :renca), resident("bo", :from_60, :renca))
+    expect ann.send(asking_for(id)) and bo.send(asking_for(id))
+    expect bo.send(correcting(:from_45, :renca)) fails e
+      and e.message.contains("your seat at “Water” would be one that's kept for other groups")
+    expect bo.send(Server.seats.my_background())?.age == :from_60
+
+    bo.send(correcting(:from_18, :nunoa))
+    expect standing_of(bo, id) is :seated
+  })
+}
+
+test "a correction can seat the person who made it, or someone else who was waiting" {
+  play(() => {
+    id = posted_session()
+    people = ["ann", "bo", "cy"].map(name => resident(name, :from_30, :renca))
+    for person in people { _ = person.send(asking_for(id)) }
+    people[2].send(correcting(:from_60, :maipu))
+    expect people.map(it => standing_of(it, id)) == [:seated, :waiting(1), :seated]
+    people[0].send(correcting(:from_18, :renca))
+    expect people.map(it => standing_of(it, id)) == [:seated, :seated, :seated]
+  })
+}
+
+test "a session that's over doesn't stop a correction" {
+  play(() => {
+    id = facilitator("fran").send(Server.hosting.post(plan_for("Water", day: "2027-03-01")))
+    (ann, bo) = (resident("ann", :from_30, :renca), resident("bo", :from_60, :renca))
+    expect ann.send(asking_for(id)) and bo.send(asking_for(id))
+    wait(13h)
+    bo.send(correcting(:from_45, :renca))
+    expect bo.send(Server.sessions.mine()).map(it => (it.phase, it.standing))
+      == [(:started, :seated)]
+  })
+}

@@ -1,10 +1,11 @@
 // The sessions, as visitors and residents see them.
 import server/backend { Now, User }
 import ../share/details { Details }
+import ../share/districts { District }
 import ./access
 import ./access { Availability, Standing }
 import ./account
-import ./state { Phase, State }
+import ./state { Phase, Session, State }
 
 pub data Listing {
   key id: Text,
@@ -27,12 +28,59 @@ fn listing(db: State, user: User?, id: Str, now: Moment) -> Listing {
   }
 }
 
-// Gives the sessions that are open, soonest first.
-export query upcoming(user: User?, db: State, now: Now) -> List<Listing> by anyone {
+fn open_listings(db: State, user: User?, now: Moment) -> List<Listing> {
   ids = db.sessions.all_by(it => it.starts).after(now).keys()
   ids.map(id => listing(db, user, id, now)).filter(it => it.phase is :open)
 }
 
+// Gives the sessions that are open, soonest first.
+export query upcoming(user: User?, db: State, now: Now) -> List<Listing> by anyone {
+  open_listings(db, user, now)
+}
+
 export query one(user: User?, db: State, now: Now, id: Text) -> Listing by anyone {
   listing(db, user, id, now)
+}
+
+// Gives each session where the user has or had a place, in the order of their starts.
+export query mine(user: User, db: State, now: Now) -> List<Listing> {
+  ids = db.sessions_of(user.id).sorted_by(id => access.session(db, id).starts)
+  ids.map(id => listing(db, user, id, now))
+}
+
+const max_alternatives = 3
+
+// Gives a few sessions that would seat the user now, and that they're free to go to. Those nearest
+// to their home come first, and then the soonest.
+export query alternatives(user: User?, db: State, now: Now) -> List<Listing> by anyone {
+  resident = user else return []
+  home = access.own_background(db, resident)?.district else return []
+  booked = booked_sessions(db, resident, now)
+  var found = open_listings(db, user, now).filter(it => {
+    session = access.session(db, it.id)
+    it.standing is :would_be_seated and not booked.any(other => other.overlaps(session))
+  })
+
+  found.sort_by(it => distance(home, it.details.district))
+  found.truncate(max_alternatives)
+  found
+}
+
+// Gives the topic of a session at the same time as this one, where the user already has a seat.
+export query clash(user: User?, db: State, now: Now, id: Text) -> Text? by anyone {
+  session = access.session(db, id)
+  others = booked_sessions(db, try user, now, except: id)
+  others.first_where(other => other.overlaps(session))?.details.title
+}
+
+// Returns the open sessions where the user has a seat.
+fn booked_sessions(db: State, user: User, now: Moment, except: Str = "") -> List<Session> {
+  ids = db.sessions_of(user.id)
+    .filter(id => id != except and access.standing(db, user, id) is :seated)
+  ids.map(id => access.session(db, id)).filter(session => session.phase(now) is :open)
+}
+
+// Chile is a line of regions, so the number of steps along it stands in for distance.
+fn distance(home: District, venue: District) -> Int {
+  if home == venue { 0 } else { 1 + (Int(home.region) - Int(venue.region)).abs() }
 }

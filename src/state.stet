@@ -24,6 +24,12 @@ pub fn Session.phase(self, now: Moment) -> Phase {
   if now < @starts { :open } else { :started }
 }
 
+pub fn Session.ends(self) -> Moment { @starts + 1m * @details.minutes }
+
+pub fn Session.overlaps(self, other: Session) -> Bool {
+  @starts < other.ends() and other.starts < @ends()
+}
+
 // Someone who is no longer a facilitator doesn't manage the sessions that they posted.
 pub fn Session.is_managed_by(self, user_id: Str, rank: Int) -> Bool {
   rank >= Role.admin.rank() or (rank >= Role.facilitator.rank() and user_id == @facilitator_id)
@@ -35,16 +41,30 @@ pub SessionIndexes is store.Indexes<Text, Session> {
   fn add_keys(edit self, _id: Text, session: Session) { @starts.add(session.starts) }
 }
 
+// An index isn't private, so this holds only the guests' ids, and none of their details.
+pub data SeatingIndexes { guest: store.Index<Text> }
+
+pub SeatingIndexes is store.Indexes<Text, Private<Seating>> {
+  fn add_keys(edit self, _id: Text, stored: Private<Seating>) {
+    for guest in stored.read_for_index(@guest).guests() { @guest.add(guest.id) }
+  }
+}
+
 pub type State {
   pub names: store.Table<Text, UserName> = store.Table(),             // by user id
   pub profiles: store.Table<Text, Private<Profile>> = store.Table(),  // by user id
   pub sessions: store.Table<Text, Session, store.InMemory, SessionIndexes> = store.Table(),
 
   // By session id. Each belongs to its session's facilitator.
-  pub seatings: store.Table<Text, Private<Seating>> = store.Table(),
+  pub seatings: store.Table<Text, Private<Seating>, store.InMemory, SeatingIndexes> = store.Table(),
 }
 
 pub State is store.Tables
+
+// Returns the ids of the sessions where this user has a seat or a place in line.
+pub fn State.sessions_of(self, user_id: Str) -> List<Text> {
+  @seatings.all_with_key(it => it.guest, user_id).keys()
+}
 
 pub const database = saved_state.Database<State>.new()
 
