@@ -5,6 +5,7 @@ import server/backend { User }
 import server/private_rows { Private }
 import ../share/background { Background }
 import ../share/mix { Mix }
+import ./needs { Needs }
 import ./roles { Role }
 import ./seating { Seating }
 import ./state { Session, State }
@@ -18,8 +19,22 @@ pub fn check_facilitator(user: User) {
 }
 
 // Anyone may read a session.
-pub fn session(db: State, id: Str) -> Session {
-  db.sessions.get(id) else fail calls.not_found("There's no such session.")
+pub fn session(db: State, id: Str) -> Session { db.sessions.get(id) else fail no_such_session() }
+
+fn no_such_session() -> calls.CallError { calls.not_found("There's no such session.") }
+
+pub fn may_manage(user: User, found: Session) -> Bool {
+  claim if result { user.role >= Role.facilitator.rank() }
+  claim if result and user.role < Role.admin.rank() { user.id == found.facilitator_id }
+
+  found.is_managed_by(user.id, user.role)
+}
+
+pub fn check_manager(db: State, user: User, id: Str) {
+  check_facilitator(user)
+  if not may_manage(user, session(db, id)) {
+    fail calls.forbidden("That's only for this session's own facilitator.")
+  }
 }
 
 // Returns a session that can still be changed or signed up for.
@@ -43,7 +58,7 @@ pub fn own_background(db: State, user: User) -> Background? {
 // ## Seatings
 
 fn stored_seating(db: State, session_id: Str) -> Private<Seating> {
-  db.seatings.get(session_id) else panic("every session has a seating")
+  db.seatings.get(session_id) else fail no_such_session()
 }
 
 // All that the public may know about a table. Which groups it lacks isn't here, since a change in
@@ -70,6 +85,25 @@ pub fn standing(db: State, user: User, session_id: Str) -> Standing {
 
   background = own_background(db, user) else return :unknown
   if seating.has_room_for(background) { :would_be_seated } else { :would_wait }
+}
+
+pub fn needs(db: State, user: User, session_id: Str) -> Needs {
+  claim if succeeds { user.role >= Role.facilitator.rank() }
+
+  check_facilitator(user)
+  stored = stored_seating(db, session_id)
+  Needs(stored.read(private_rows.read_as(stored.owner)) else never)
+}
+
+// This is the only way to get another person's details.
+pub fn managed_seating(db: State, user: User, session_id: Str) -> Seating {
+  claim if succeeds {
+    db.sessions.row(session_id) is some(found) and may_manage(user, found)
+  }
+
+  check_manager(db, user, session_id)
+  stored = stored_seating(db, session_id)
+  stored.read(private_rows.read_as(stored.owner)) else never
 }
 
 // Only mutations can call this, since it edits the State. It returns nothing of what it reads.

@@ -1,8 +1,10 @@
 import server/access_test { Customer }
 import server/scenarios { anonymous }
 import server/two_worlds
+import ../share/details { Title }
+import ../share/mix { Mix, person, small_mix }
 import ./account { joined, signed_in }
-import ./hosting { plan_for }
+import ./hosting { facilitator, plan_for }
 import ./main { play }
 import ./people { invited }
 import ./seats { asking_for, resident }
@@ -17,6 +19,8 @@ test "each route keeps users apart" with scenarios {
     :shared("/_calls/sessions/upcoming"),
     :shared("/_calls/sessions/one"),
     :shared("/_calls/sessions/alternatives"),
+    :shared("/_calls/tables/overview"),
+    :shared("/_calls/tables/one"),
     :shared_input("/_calls/sessions/clash", "id"),
     :shared_input("/_calls/seats/*", "session_id"),
     :shared_table("seatings"),
@@ -38,21 +42,61 @@ test "only an admin can tell what a resident's email address is" with scenarios 
   })
 }
 
+// Ann counts toward two minimums in one world, and toward none in the other.
+test "a resident can't tell the details of someone else at their table" with scenarios {
+  set_time_limit(5m)
+  two_worlds.run(play, worlds => {
+    roomy = plan_for("Water", mix: Mix { ..small_mix, seats: 8 })
+    id = facilitator("fran").send(Server.hosting.post(roomy))
+    (ann, bo, cy) =
+      (joined("ann"), resident("bo", :from_30, :renca), resident("cy", :from_60, :maipu))
+    _ = worlds.secretly_either(
+      owner: ann,
+      outsiders: [copy bo, cy, anonymous()],
+      () => ann.post_call(Server.seats.set_background(person(:from_60, :maipu))),
+      () => ann.post_call(Server.seats.set_background(person(:from_45, :nunoa))),
+    )
+
+    expect ann.send(asking_for(id)) and bo.send(asking_for(id))
+  })
+}
+
+test "another facilitator or a resident can't tell who has a seat" with scenarios {
+  set_time_limit(5m)
+  two_worlds.run(play, worlds => {
+    (fran, gabi, cy) = (facilitator("fran"), facilitator("gabi"), resident("cy", :from_30, :renca))
+    (ann, bo) = (resident("ann", :from_60, :maipu), resident("bo", :from_60, :maipu))
+    request = asking_for(fran.send(Server.hosting.post(plan_for("Water"))))
+    _ = worlds.secretly_either(
+      owner: fran,
+      outsiders: [gabi, copy cy, anonymous()],
+      () => ann.post_call(request),
+      () => bo.post_call(request),
+    )
+
+    expect cy.send(request)
+  })
+}
+
 // This is called for each of two users, on one server. If the test can't make an export work, it
 // prints a line to add here, and a release waits for that.
 fn set_up_users(name: Str) -> Customer {
   (user, signed_out, admin) =
     (resident(name, :from_60, :maipu), joined("old-{name}"), signed_in("admin"))
   expect signed_out.post("/_calls/sign_out", "").status() == 204
-  (facilitator, _) = invited("host-{name}", :facilitator)
+  host = facilitator("host-{name}")
   (leaver, leaver_id) = invited("left-{name}", :facilitator)
-  id = facilitator.send(Server.hosting.post(plan_for("Water")))
+  id = host.send(Server.hosting.post(plan_for(Title.of("Water in {name}") else never)))
   _ = user.send(asking_for(id))
   Customer {
-    people: [copy facilitator, user],
+    people: [copy host, copy user],
     staff: [copy admin],  // They may see every user's data.
     staff_only: ["/_calls/people/*"],
-    refused: [(signed_out, "/_calls/account/my_name"), (facilitator, "/_calls/people/*")],
+    refused: [
+      (signed_out, "/_calls/account/my_name"),
+      (host, "/_calls/people/*"),
+      (user, "/_calls/hosting/* /_calls/tables/*"),
+    ],
     leavers: [(leaver, admin.new_call(Server.people.set_disabled(leaver_id, true)))],
   }
 }

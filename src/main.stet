@@ -22,6 +22,8 @@ claim never uses private_rows.read_as except [
   access.own_background,
   access.availability,
   access.standing,
+  access.needs,
+  access.managed_seating,
   access.change_seating,
   state.State.rules,
 ]

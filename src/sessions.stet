@@ -14,9 +14,10 @@ pub data Listing {
   phase: Phase,
   availability: Availability,
   standing: Standing,
+  may_manage: Bool,
 }
 
-fn listing(db: State, user: User?, id: Str, now: Moment) -> Listing {
+pub fn listing(db: State, user: User?, id: Str, now: Moment) -> Listing {
   session = access.session(db, id)
   Listing {
     id,
@@ -25,6 +26,7 @@ fn listing(db: State, user: User?, id: Str, now: Moment) -> Listing {
     phase: session.phase(now),
     availability: access.availability(db, id),
     standing: if user is some(resident) { access.standing(db, resident, id) } else { :unknown },
+    may_manage: user is some(viewer) and access.may_manage(viewer, session),
   }
 }
 

@@ -1,0 +1,51 @@
+// What facilitators see of the tables.
+import server/backend { Now, User }
+import ../share/background { Background }
+import ./access
+import ./account
+import ./needs { Needs }
+import ./seating { Guest }
+import ./sessions { Listing, listing }
+import ./state { State }
+
+pub data Table { listing: Listing, needs: Needs }
+
+fn table_for(db: State, user: User, id: Str, now: Moment) -> Table {
+  Table { needs: access.needs(db, user, id), listing: listing(db, user, id, now) }
+}
+
+pub type Period = upcoming | past
+
+const max_past = 200
+
+// Gives every facilitator's tables, beginning with those nearest to now.
+export query overview(user: User, db: State, now: Now, period: Period) -> List<Table> {
+  access.check_facilitator(user)
+  by_start = db.sessions.all_by(it => it.starts)
+  ids = match period {
+    :upcoming => by_start.after(now).keys()
+    :past => by_start.through(now).reversed().limit(max_past).keys()
+  }
+
+  ids.map(id => table_for(db, user, id, now))
+}
+
+export query one(user: User, db: State, now: Now, id: Text) -> Table {
+  table_for(db, user, id, now)
+}
+
+pub data NamedGuest { key id: Text, name: Text, background: Background }
+pub data GuestList { seated: List<NamedGuest>, waiting: List<NamedGuest> }
+
+export query guest_list(user: User, db: State, id: Text) -> GuestList {
+  seating = access.managed_seating(db, user, id)
+  GuestList { seated: named(db, seating.seated), waiting: named(db, seating.waiting) }
+}
+
+fn named(db: State, guests: [Guest]) -> List<NamedGuest> {
+  guests.map(it => NamedGuest {
+    id: it.id,
+    name: account.name_of(db, it.id),
+    background: it.background,
+  })
+}

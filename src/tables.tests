@@ -1,0 +1,65 @@
+import server/scenarios { anonymous, wait }
+import ./account { signed_in }
+import ./hosting { facilitator, plan_for }
+import ./main { play }
+import ./people { invited }
+import ./seats { asking_for, resident }
+
+with scenarios
+
+test "any facilitator sees what a table lacks, which counts only those who are seated" {
+  play(() => {
+    id = facilitator("fran").send(Server.hosting.post(plan_for("Water")))
+    _ = resident("ann", :from_18, :maipu).send(asking_for(id))
+    _ = resident("bo", :from_18, :renca).send(asking_for(id))
+    _ = resident("cy", :from_30, :maipu).send(asking_for(id))
+    needs = copy facilitator("gabi").send(Server.tables.overview(:upcoming))[0].needs
+    expect needs.ages.map(it => (it.group, it.minimum, it.seated, it.missing))
+      == [(:from_18, 1, 2, 0), (:from_60, 2, 0, 2)]
+    expect needs.districts.map(it => (it.group, it.minimum, it.seated, it.missing))
+      == [(:maipu, 2, 1, 1)]
+    expect (needs.age_shortfall, needs.district_shortfall, needs.kept_seats) == (2, 1, 2)
+  })
+}
+
+test "a guest list is only for its own facilitator, while they are one, and for admins" {
+  play(() => {
+    ((fran, fran_id), admin) = (invited("fran", :facilitator), signed_in("admin"))
+    (id, ann) =
+      (fran.send(Server.hosting.post(plan_for("Water"))), resident("ann", :from_18, :renca))
+    _ = ann.send(asking_for(id))
+    reading = Server.tables.guest_list(id)
+    expect fran.send(reading).seated.map(it => it.name) == ["ann"]
+    expect admin.send(reading) == fran.send(reading)
+    expect anonymous().send(reading) fails e and e.kind is :signed_out
+    admin.send(Server.people.set_role(fran_id, :resident))
+    for outsider in [ann, fran, facilitator("gabi")] {
+      expect outsider.send(reading) fails e and e.kind is :forbidden
+    }
+  })
+}
+
+test "a resident can't see what a table lacks" {
+  play(() => {
+    id = facilitator("fran").send(Server.hosting.post(plan_for("Water")))
+    ann = resident("ann", :from_18, :renca)
+    expect ann.send(Server.tables.overview(:upcoming)) fails e and e.kind is :forbidden
+    expect ann.send(Server.tables.one(id)) fails e and e.kind is :forbidden
+  })
+}
+
+test "a table that has started moves to the past ones, where the latest is first" {
+  play(() => {
+    fran = facilitator("fran")
+    for day in ["01", "02", "09"] {
+      _ = fran.send(Server.hosting.post(plan_for("Water", day: "2027-03-{day}")))
+    }
+
+    wait(48h)
+    days = [Period.upcoming, :past].map(period => {
+      fran.send(Server.tables.overview(period)).map(it => it.listing.details.day.day)
+    })
+
+    expect days == [[9], [2, 1]]
+  })
+}
