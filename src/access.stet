@@ -43,6 +43,7 @@ pub fn open_session(db: State, id: Str, now: Moment) -> Session {
   match found.phase(now) {
     :open => found
     :started => fail calls.invalid("This session has already started.")
+    :canceled => fail calls.invalid("This session has been canceled.")
   }
 }
 

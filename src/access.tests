@@ -1,10 +1,12 @@
+import calls { Edit }
 import server/access_test { Customer }
+import server/request_search
 import server/scenarios { anonymous }
 import server/two_worlds
 import ../share/details { Title }
 import ../share/mix { Mix, person, small_mix }
 import ./account { joined, signed_in }
-import ./hosting { facilitator, plan_for }
+import ./hosting { Plan, facilitator, plan_for }
 import ./main { play }
 import ./people { invited }
 import ./seats { asking_for, resident }
@@ -78,6 +80,12 @@ test "another facilitator or a resident can't tell who has a seat" with scenario
   })
 }
 
+// A change that breaks a rule in `State.rules` means that its mutation is missing a refusal.
+test "no run of requests breaks a rule or panics" (seed: request_search.Seed) with scenarios {
+  set_time_limit(5m)
+  request_search.run(play, seed, set_up_users)
+}
+
 // This is called for each of two users, on one server. If the test can't make an export work, it
 // prints a line to add here, and a release waits for that.
 fn set_up_users(name: Str) -> Customer {
@@ -86,7 +94,13 @@ fn set_up_users(name: Str) -> Customer {
   expect signed_out.post("/_calls/sign_out", "").status() == 204
   host = facilitator("host-{name}")
   (leaver, leaver_id) = invited("left-{name}", :facilitator)
-  id = host.send(Server.hosting.post(plan_for(Title.of("Water in {name}") else never)))
+  plan = plan_for(Title.of("Water in {name}") else never)
+  id = host.send(Server.hosting.post(plan))
+  _ = host.send(Server.hosting.update(id, Edit.of(plan, Plan {
+    ..plan,
+    mix: Mix { ..plan.mix, seats: 3 },
+  })))
+
   _ = user.send(asking_for(id))
   Customer {
     people: [copy host, copy user],

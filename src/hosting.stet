@@ -1,5 +1,5 @@
 // What facilitators do to sessions.
-import calls
+import calls { Edit, Seen }
 import server/backend { Tx, User }
 import server/private_rows { Private }
 import ../share/details { Details }
@@ -23,6 +23,39 @@ export mutation post(user: User, edit db: State, edit tx: Tx, plan: Plan) -> Tex
   id
 }
 
+// Nobody loses a seat by an edit. If it makes room, the waiting list moves up.
+export mutation update(
+  user: User,
+  edit db: State,
+  edit tx: Tx,
+  id: Text,
+  change: Edit<Plan>,
+) -> Plan {
+  access.check_manager(db, user, id)
+  session = access.open_session(db, id, tx.now)
+  plan = change.over(Plan { details: session.details, mix: access.availability(db, id).mix })
+  starts = future_start(plan.details, tx.now)
+  if not plan.mix.is_reachable([]) { fail too_few_seats() }
+  access.change_seating(edit db, id, seating => seating.with_mix(plan.mix) else fail out_of_reach())
+  db.sessions.put(id, Session { ..session, details: plan.details, starts })
+  plan
+}
+
+// The session and its lists stay, so that those who signed up can see what became of it.
+export mutation cancel(user: User, edit db: State, edit tx: Tx, id: Text, seen: Seen<Details>) {
+  access.check_manager(db, user, id)
+  session = access.open_session(db, id, tx.now)
+  seen.check_unchanged(session.details)
+  db.sessions.put(id, Session { ..session, is_canceled: true })
+}
+
+// Takes someone off either list, as when they've phoned to say that they can't come.
+export mutation remove_guest(user: User, edit db: State, edit tx: Tx, id: Text, guest_id: Text) {
+  access.check_manager(db, user, id)
+  _ = access.open_session(db, id, tx.now)
+  access.change_seating(edit db, id, seating => seating.without(guest_id))
+}
+
 fn future_start(details: Details, now: Moment) -> Moment {
   starts = local_time.start_of(details)
   if starts <= now {
@@ -34,4 +67,10 @@ fn future_start(details: Details, now: Moment) -> Moment {
 
 fn too_few_seats() -> calls.CallError {
   calls.invalid("The minimums by age, or those by district, add up to more than the seats.")
+}
+
+fn out_of_reach() -> calls.CallError {
+  calls.invalid(
+    "With the people already seated, that leaves too few seats to meet the minimums. Add seats, or lower a minimum."
+  )
 }

@@ -1,11 +1,13 @@
 import time
-import server/scenarios { TestClient, anonymous, kill, start }
+import server/scenarios { TestClient, anonymous, kill, start, wait }
 import ../share/details { Title }
 import ../share/mix { small_mix }
-import ./account { joined }
+import ./account { joined, signed_in }
 import ./main { play }
-import ./people { invited }
+import ./people { id_of, invited }
+import ./seats { asking_for, resident, standing_of }
 import ./sessions
+import ./tables
 
 // A scene starts on 2027-03-01, just after 6:00 in Santiago.
 pub fn details_on(day: Str) -> Details {
@@ -55,5 +57,94 @@ test "a session can't be in the past, or promise more people than it seats" with
     expect fran.send(Server.hosting.post(crowded)) fails e
       and e.message.contains("add up to more than the seats")
     expect fran.send(Server.sessions.upcoming()).is_empty()
+  })
+}
+
+// Ann has the one spare seat, and Bo and Cy are waiting for it.
+pub fn session_with_a_line(host: TestClient) -> (Text, List<TestClient>) {
+  id = host.send(Server.hosting.post(plan_for("Water")))
+  people = ["ann", "bo", "cy"].map(name => resident(name, :from_30, :renca))
+  for person in people { _ = person.send(asking_for(id)) }
+  (id, people)
+}
+
+pub fn changing(id: Str, plan: Plan) -> calls.ExportCall<Plan> {
+  Server.hosting.update(id, Edit.of(plan_for("Water"), plan))
+}
+
+pub fn canceling(id: Str) -> calls.ExportCall<()> {
+  Server.hosting.cancel(id, Seen.of(plan_for("Water").details))
+}
+
+test "another seat, or a lower minimum, moves the line up" with scenarios {
+  play(() => {
+    fran = facilitator("fran")
+    (id, people) = session_with_a_line(fran)
+    mix = each(Mix { ..small_mix, seats: 5 }, Mix { ..small_mix, ages: [] })
+    _ = fran.send(changing(id, plan_for("Water", mix: mix)))
+    expect people.map(it => standing_of(it, id)) == [:seated, :seated, :waiting(1)]
+  })
+}
+
+test "an edit can't squeeze out a guest, go back in time, or undo another edit" with scenarios {
+  play(() => {
+    fran = facilitator("fran")
+    (id, people) = session_with_a_line(fran)
+    expect fran.send(changing(id, plan_for("Water", mix: Mix { ..small_mix, seats: 3 }))) fails e
+      and e.message.starts_with("With the people already seated")
+    expect fran.send(changing(id, plan_for("Water", day: "2027-02-01"))) fails e
+      and e.message == "That day and time have already passed."
+    _ = signed_in("admin").send(changing(id, plan_for("Rivers")))
+    expect fran.send(changing(id, plan_for("Lakes"))) fails e and e.code == "changed_elsewhere"
+    expect fran.send(canceling(id)) fails e and e.code == "changed_elsewhere"
+    expect standing_of(people[0], id) is :seated
+  })
+}
+
+test "a session that's moved closes at its new time" with scenarios {
+  play(() => {
+    fran = facilitator("fran")
+    id = fran.send(Server.hosting.post(plan_for("Water")))
+    _ = fran.send(changing(id, plan_for("Water", day: "2027-03-01")))
+    wait(13h)
+    expect fran.send(Server.sessions.one(id)).phase is :started
+    expect fran.send(canceling(id)) fails e and e.message == "This session has already started."
+  })
+}
+
+test "a canceled session takes no more changes, and only its guests still list it" with scenarios {
+  play(() => {
+    fran = facilitator("fran")
+    (id, people) = session_with_a_line(fran)
+    fran.send(canceling(id))
+    expect people[0].send(Server.sessions.upcoming()).is_empty()
+    expect people[0].send(Server.sessions.mine())[0].phase is :canceled
+    expect resident("di", :from_60, :maipu).send(asking_for(id)) fails e
+      and e.message == "This session has been canceled."
+    expect fran.send(changing(id, plan_for("Rivers"))) fails e
+      and e.message == "This session has been canceled."
+  })
+}
+
+test "the line moves up when a guest is taken off the list, or disabled" with scenarios {
+  play(() => {
+    (fran, admin) = (facilitator("fran"), signed_in("admin"))
+    (id, people) = session_with_a_line(fran)
+    fran.send(Server.hosting.remove_guest(id, id_of(admin, "ann")))
+    expect people.map(it => standing_of(it, id)) == [:would_wait, :seated, :waiting(1)]
+    admin.send(Server.people.set_disabled(id_of(admin, "bo"), true))
+    expect fran.send(Server.tables.guest_list(id)).seated.map(it => it.name) == ["cy"]
+  })
+}
+
+test "nobody else can edit or cancel a session, or take a guest off its list" with scenarios {
+  play(() => {
+    (id, people) = session_with_a_line(facilitator("fran"))
+    removing = Server.hosting.remove_guest(id, id_of(signed_in("admin"), "ann"))
+    for outsider in [facilitator("gabi"), copy people[1]] {
+      expect outsider.send(changing(id, plan_for("Rivers"))) fails e and e.kind is :forbidden
+      expect outsider.send(canceling(id)) fails e and e.kind is :forbidden
+      expect outsider.send(removing) fails e and e.kind is :forbidden
+    }
   })
 }

@@ -15,9 +15,8 @@ export query my_background(user: User, db: State) -> Background? { access.own_ba
 export mutation set_background(user: User, edit db: State, edit tx: Tx, background: Background) {
   db.profiles.put(user.id, Private(user.id, Profile { background }))
   corrected = Guest { id: user.id, background }
-  for id in db.sessions_of(user.id) {
+  for id in db.open_sessions_of(user.id, tx.now) {
     session = access.session(db, id)
-    if session.phase(tx.now) is not :open { continue }
     access.change_seating(edit db, id, seating => {
       seating.with_correction(corrected) else fail seat_is_kept(session.details)
     })
@@ -52,4 +51,11 @@ export mutation ask(
 export mutation leave(user: User, edit db: State, edit tx: Tx, session_id: Text) {
   _ = access.open_session(db, session_id, tx.now)
   access.change_seating(edit db, session_id, seating => seating.without(user.id))
+}
+
+// For an account that's being disabled, whose seats would otherwise go unused.
+pub fn leave_all(edit db: State, user_id: Str, now: Moment) {
+  for id in db.open_sessions_of(user_id, now) {
+    access.change_seating(edit db, id, seating => seating.without(user_id))
+  }
 }

@@ -77,9 +77,9 @@ export query clash(user: User?, db: State, now: Now, id: Text) -> Text? by anyon
 
 // Returns the open sessions where the user has a seat.
 fn booked_sessions(db: State, user: User, now: Moment, except: Str = "") -> List<Session> {
-  ids = db.sessions_of(user.id)
+  db.open_sessions_of(user.id, now)
     .filter(id => id != except and access.standing(db, user, id) is :seated)
-  ids.map(id => access.session(db, id)).filter(session => session.phase(now) is :open)
+    .map(id => access.session(db, id))
 }
 
 // Chile is a line of regions, so the number of steps along it stands in for distance.

@@ -16,11 +16,19 @@ pub type UserName = Text
 pub data Profile { background: Background }
 
 // `starts` is the moment at which the venue's clocks show the day and time in `details`.
-pub data Session { facilitator_id: Text, details: Details, starts: Moment }
+pub data Session {
+  facilitator_id: Text,
+  details: Details,
+  starts: Moment,
+  is_canceled: Bool = false,
+}
 
-pub type Phase = open | started
+pub type Phase = open | started | canceled
 
 pub fn Session.phase(self, now: Moment) -> Phase {
+  claim (result is :open) == (now < @starts and not @is_canceled)
+
+  if @is_canceled { return :canceled }
   if now < @starts { :open } else { :started }
 }
 
@@ -64,6 +72,10 @@ pub State is store.Tables
 // Returns the ids of the sessions where this user has a seat or a place in line.
 pub fn State.sessions_of(self, user_id: Str) -> List<Text> {
   @seatings.all_with_key(it => it.guest, user_id).keys()
+}
+
+pub fn State.open_sessions_of(self, user_id: Str, now: Moment) -> List<Text> {
+  @sessions_of(user_id).filter(id => @sessions.get(id)?.phase(now) == :open)
 }
 
 pub const database = saved_state.Database<State>.new()

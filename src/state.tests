@@ -114,3 +114,12 @@ test "only whoever manages a session changes its mix" {
 
   expect is_changed == (user_id == "fran")
 }
+
+test "a canceled session stays as it is" {
+  var before = sample_state(), tx = saved_state.fake_tx("fran", Moment.epoch(), Role.admin.rank())
+  before.sessions.put("1", Session { ..frans_session, is_canceled: true })
+  var after = copy before
+  if each(true, false) { after.sessions.put("1", frans_session) } else { seat(edit after, "fran") }
+  saved_state.run_rules(before, after, edit tx)
+  expect tx.broken_rule is not none
+}
