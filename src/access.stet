@@ -107,9 +107,17 @@ pub fn managed_seating(db: State, user: User, session_id: Str) -> Seating {
   stored.read(private_rows.read_as(stored.owner)) else never
 }
 
-// Only mutations can call this, since it edits the State. It returns nothing of what it reads.
-pub fn change_seating<E>(edit db: State, session_id: Str, change: fn(Seating) -> Seating fails E) {
+// Only mutations can call this, since it edits the State. It returns the ids of those who have
+// moved up from the line to a seat, so that they can be told.
+pub fn change_seating<E>(
+  edit db: State,
+  session_id: Str,
+  change: fn(Seating) -> Seating fails E,
+) -> List<Text> {
   stored = stored_seating(db, session_id)
-  seating = stored.read(private_rows.read_as(stored.owner)) else never
-  db.seatings.put(session_id, Private(stored.owner, change(seating)))
+  before = stored.read(private_rows.read_as(stored.owner)) else never
+  after = change(before)
+  moved_up = before.waiting.filter(guest => after.is_seated(guest.id)).map(guest => guest.id)
+  db.seatings.put(session_id, Private(stored.owner, after))
+  moved_up
 }

@@ -1,12 +1,16 @@
 // What facilitators do to sessions.
 import calls { Edit, Seen }
+import time
 import server/backend { Tx, User }
 import server/private_rows { Private }
 import ../share/details { Details }
+import ../share/districts { District }
 import ../share/mix { Mix }
 import ./access
+import ./guest_mail
 import ./local_time
 import ./seating { Seating }
+import ./seats
 import ./state { Session, State }
 
 // All that a facilitator fills in.
@@ -36,8 +40,14 @@ export mutation update(
   plan = change.over(Plan { details: session.details, mix: access.availability(db, id).mix })
   starts = future_start(plan.details, tx.now)
   if not plan.mix.is_reachable([]) { fail too_few_seats() }
-  access.change_seating(edit db, id, seating => seating.with_mix(plan.mix) else fail out_of_reach())
+  moved_up =
+    access.change_seating(edit db, id, it => it.with_mix(plan.mix) else fail out_of_reach())
   db.sessions.put(id, Session { ..session, details: plan.details, starts })
+  guest_mail.tell(edit tx, moved_up, id, :seated)
+  if when_and_where(plan.details) != when_and_where(session.details) {
+    guest_mail.tell(edit tx, guest_ids(db, user, id), id, :moved)
+  }
+
   plan
 }
 
@@ -47,13 +57,24 @@ export mutation cancel(user: User, edit db: State, edit tx: Tx, id: Text, seen: 
   session = access.open_session(db, id, tx.now)
   seen.check_unchanged(session.details)
   db.sessions.put(id, Session { ..session, is_canceled: true })
+  guest_mail.tell(edit tx, guest_ids(db, user, id), id, :canceled)
 }
 
 // Takes someone off either list, as when they've phoned to say that they can't come.
 export mutation remove_guest(user: User, edit db: State, edit tx: Tx, id: Text, guest_id: Text) {
   access.check_manager(db, user, id)
   _ = access.open_session(db, id, tx.now)
-  access.change_seating(edit db, id, seating => seating.without(guest_id))
+  if not guest_ids(db, user, id).has(guest_id) { return }
+  seats.free_place(edit db, edit tx, id, guest_id)
+  guest_mail.tell(edit tx, [guest_id], id, :removed)
+}
+
+fn guest_ids(db: State, user: User, id: Str) -> List<Text> {
+  access.managed_seating(db, user, id).guests().map(guest => guest.id)
+}
+
+fn when_and_where(details: Details) -> (time.Date, time.TimeOfDay, Text, District) {
+  (details.day, details.starts_at, details.venue, details.district)
 }
 
 fn future_start(details: Details, now: Moment) -> Moment {

@@ -1,4 +1,3 @@
-import time
 import server/scenarios { TestClient, anonymous, kill, start, wait }
 import ../share/details { Title }
 import ../share/mix { small_mix }

@@ -5,6 +5,7 @@ import server/private_rows { Private }
 import ../share/background { Background }
 import ../share/details { Details }
 import ./access
+import ./guest_mail
 import ./seating { Guest }
 import ./state { Profile, State }
 
@@ -17,9 +18,11 @@ export mutation set_background(user: User, edit db: State, edit tx: Tx, backgrou
   corrected = Guest { id: user.id, background }
   for id in db.open_sessions_of(user.id, tx.now) {
     session = access.session(db, id)
-    access.change_seating(edit db, id, seating => {
+    moved_up = access.change_seating(edit db, id, seating => {
       seating.with_correction(corrected) else fail seat_is_kept(session.details)
     })
+
+    guest_mail.tell(edit tx, moved_up, id, :seated)
   }
 }
 
@@ -43,19 +46,22 @@ export mutation ask(
   background = access.own_background(db, user)
     else fail calls.invalid("Give your age group and district first.")
   guest = Guest { id: user.id, background }
-  access.change_seating(edit db, session_id, seating => seating.with_request(guest))
+  _ = access.change_seating(edit db, session_id, seating => seating.with_request(guest))
   access.standing(db, user, session_id) is :seated
 }
 
 // Gives up a seat or a place in line.
 export mutation leave(user: User, edit db: State, edit tx: Tx, session_id: Text) {
   _ = access.open_session(db, session_id, tx.now)
-  access.change_seating(edit db, session_id, seating => seating.without(user.id))
+  free_place(edit db, edit tx, session_id, user.id)
 }
 
 // For an account that's being disabled, whose seats would otherwise go unused.
-pub fn leave_all(edit db: State, user_id: Str, now: Moment) {
-  for id in db.open_sessions_of(user_id, now) {
-    access.change_seating(edit db, id, seating => seating.without(user_id))
-  }
+pub fn leave_all(edit db: State, edit tx: Tx, user_id: Str) {
+  for id in db.open_sessions_of(user_id, tx.now) { free_place(edit db, edit tx, id, user_id) }
+}
+
+pub fn free_place(edit db: State, edit tx: Tx, session_id: Str, guest_id: Str) {
+  moved_up = access.change_seating(edit db, session_id, seating => seating.without(guest_id))
+  guest_mail.tell(edit tx, moved_up, session_id, :seated)
 }

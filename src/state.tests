@@ -75,7 +75,7 @@ test "only a resident can set their own details" {
 
 fn seat(edit current: State, id: Str) {
   guest = Guest { id, background: person(:from_60, :maipu) }
-  access.change_seating(edit current, "1", seating => seating.with_request(guest))
+  _ = access.change_seating(edit current, "1", seating => seating.with_request(guest))
 }
 
 test "only an open session can change" {
@@ -87,7 +87,7 @@ test "only an open session can change" {
 }
 
 fn unseat(edit current: State, id: Str) {
-  access.change_seating(edit current, "1", seating => seating.without(id))
+  _ = access.change_seating(edit current, "1", seating => seating.without(id))
 }
 
 test "nobody changes another's place, but a facilitator can remove it" {
@@ -98,14 +98,14 @@ test "nobody changes another's place, but a facilitator can remove it" {
 
   younger = Guest { id: "ann", background: person(:from_18, :maipu) }
   expect not is_allowed("fran", :admin, current => {
-    access.change_seating(edit current, "1", it => it.with_correction(younger) else never)
+    _ = access.change_seating(edit current, "1", it => it.with_correction(younger) else never)
   })
 }
 
 test "only whoever manages a session changes its mix" {
   user_id = each("fran", "ann")
   is_changed = is_allowed(user_id, :facilitator, current => {
-    access.change_seating(
+    _ = access.change_seating(
       edit current,
       "1",
       it => it.with_mix(Mix { ..small_mix, seats: 9 }) else never,

@@ -1,0 +1,81 @@
+// Mail that tells a guest what happened while they weren't looking. It's queued in the change that
+// it's about, so a crash can't lose it. Each one is in Spanish and then in English.
+import error
+import json { Json }
+import smtp
+import server/backend { Tx }
+import server/jobs
+import server/mail
+import ../share/details { Details }
+import ./mail_settings { Mailer }
+import ./state { database }
+
+pub type News = seated | removed | moved | canceled
+
+table News.subject(self) -> Str {
+  :seated   => "Tienes un asiento / You have a seat"
+  :removed  => "Ya no estás en la lista / You're no longer on the list"
+  :moved    => "Cambió la fecha o el lugar / The time or place has changed"
+  :canceled => "Se canceló el diálogo / The session is canceled"
+}
+
+table News.in_spanish(self) -> Str {
+  :seated   => "Se abrió un asiento y es tuyo. Si ya no puedes ir, libéralo para otra persona."
+  :removed  => "Quien facilita este diálogo te quitó de su lista."
+  :moved    => "Cambió la fecha, la hora o el lugar de este diálogo. Conservas tu puesto."
+  :canceled => "Lo sentimos: este diálogo se canceló."
+}
+
+table News.in_english(self) -> Str {
+  :seated   => "A seat has opened, and it's yours. If you can't come, give it up for someone else."
+  :removed  => "This session's facilitator has taken you off its list."
+  :moved    => "This session's day, time or place has changed. You keep your place."
+  :canceled => "We're sorry: this session has been canceled."
+}
+
+data Letter { guest_id: Text, session_id: Text, news: News }
+Letter is Json { is_saved = true }
+
+data Letters {}
+
+Letters is jobs.Queue {
+  name = "guest_mail"
+  Value = Letter
+}
+
+pub fn tell(edit tx: Tx, guest_ids: [Text], session_id: Str, news: News) {
+  for guest_id in guest_ids {
+    Letters {}.add(edit tx, session_id, Letter { guest_id, session_id, news })
+  }
+}
+
+// Sends what's queued until the server stops. account_mail logs what's wrong with the settings.
+pub fn send_queued() {
+  (mailer, site_url) = (mail_settings.mailer(), mail_settings.site_url()) catch _ { return }
+  Letters {}.run_calls(database, :one_peer, job => send(mailer, site_url, job.value))
+}
+
+// The session is read at each try, so a late mail has its latest time and place.
+fn send(mailer: Mailer, site_url: Href, letter: Letter) {
+  member = database.members().get(letter.guest_id) else return
+  session = database.state().sessions.get(letter.session_id) else return
+  if session.is_canceled and letter.news is not :canceled { return }
+  address = smtp.Address.parse_international(member.name)
+    else fail jobs.give_up(error.other("a guest's address can't be mailed"))
+  link: Href = "{site_url}/sessions/{letter.session_id}"
+  message = smtp.Mail {
+    sender: smtp.Mailbox { name: "", address: mailer.sender },
+    to: [smtp.Mailbox { name: "", address }],
+    subject: letter.news.subject(),
+    text: "{letter.news.in_spanish()}\n{letter.news.in_english()}\n\n{summary(session.details)}\n{link}\n",
+  }
+
+  jobs.require_sent(mail.try_send_smtp(mailer.relay, "", message))
+}
+
+fn summary(details: Details) -> Text {
+  (day, clock) = (details.day, details.starts_at)
+  date = "{day.day.zero_pad(2)}-{day.month.zero_pad(2)}-{day.year}"
+  hour = "{clock.hour.zero_pad(2)}:{clock.minute.zero_pad(2)}"
+  "{details.title}\n{date}, {hour}\n{details.venue}, {details.district.label}"
+}

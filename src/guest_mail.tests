@@ -1,0 +1,76 @@
+import server/scenarios { Checkpoint, checkpoint, kill, set_peer, start, wait }
+import ../share/mix { Mix, small_mix }
+import ./account { signed_in }
+import ./hosting { canceling, changing, facilitator, plan_for, session_with_a_line }
+import ./main { play }
+import ./people { id_of }
+import ./seats
+
+with scenarios
+
+// Returns the English line of each mail that Ann, Bo and Cy have been sent.
+fn news_since(since: Checkpoint) -> List<Text> {
+  wait(1m)
+  ["ann", "bo", "cy"].map(name => {
+    mails = since.outgoing_calls("MAIL {name}@example.com")
+    mails.map(it => Text(it.body.lines()[1])).join(" + ")
+  })
+}
+
+test "only the person who moves up is mailed, with the time, the place and a link" {
+  play(() => {
+    (id, people) = session_with_a_line(facilitator("fran"))
+    since = checkpoint()
+    people[0].send(Server.seats.leave(id))
+    expect news_since(since) == ["", News.seated.in_english(), ""]
+    expect since.outgoing_calls("MAIL bo@example.com")[0].body.lines()[3..] == [
+      "Water",
+      "10-03-2027, 18:30",
+      "Public library, Maipú",
+      "https://app.example/sessions/{id}",
+    ]
+  })
+}
+
+test "someone who is taken off the list is told once, and so is whoever gets their seat" {
+  play(() => {
+    fran = facilitator("fran")
+    (id, _) = session_with_a_line(fran)
+    (removing, since) =
+      (Server.hosting.remove_guest(id, id_of(signed_in("admin"), "ann")), checkpoint())
+    fran.send(removing)
+    fran.send(removing)
+    expect news_since(since) == [News.removed.in_english(), News.seated.in_english(), ""]
+  })
+}
+
+test "everyone hears of a new day, but not of a new title or more seats" {
+  play(() => {
+    fran = facilitator("fran")
+    (id, _) = session_with_a_line(fran)
+    (is_moved, since) = (each(true, false), checkpoint())
+    if is_moved {
+      _ = fran.send(changing(id, plan_for("Water", day: "2027-03-11")))
+      expect news_since(since) == List.filled(3, Text(News.moved.in_english()))
+    } else {
+      _ = fran.send(changing(id, plan_for("Rivers", mix: Mix { ..small_mix, seats: 5 })))
+      expect news_since(since) == ["", News.seated.in_english(), ""]
+    }
+  })
+}
+
+test "everyone hears of a cancellation, even if the relay is down and the server is killed" {
+  play(() => {
+    fran = facilitator("fran")
+    (id, _) = session_with_a_line(fran)
+    set_peer("smtp", :down)
+    fran.send(canceling(id))
+    wait(5s)
+    kill()
+    set_peer("smtp", :ok)
+    since = checkpoint()
+    start([])
+    wait(10m)
+    expect news_since(since) == List.filled(3, Text(News.canceled.in_english()))
+  })
+}
