@@ -1,7 +1,8 @@
-import test_tabs { open_tab }
+import test_tabs { BrowserTab, css, open_tab }
 import time
 import server/scenarios { TestClient }
 import ../share/details { Title }
+import ../share/mix { Mix }
 import ./hosting { facilitator, plan_for }
 import ./main { play }
 import ./seats { asking_for, resident }
@@ -46,5 +47,59 @@ test "a seat clashes with a session that overlaps it, but not one that follows i
     expect ann.send(Server.sessions.clash(fran.send(Server.hosting.post(later)))) == "Water"
     later.details.starts_at = time.TimeOfDay.of(20, 30, 0) else never
     expect ann.send(Server.sessions.clash(fran.send(Server.hosting.post(later)))) is none
+  })
+}
+
+// ## Through the page
+
+pub fn titles(tab: BrowserTab) -> List<Text> { tab.texts(css(".session-card h3")) }
+
+test "each card says when and where, how full it is, and where I stand" with scenarios, test_tabs {
+  play(() => {
+    fran = facilitator("fran")
+    (ann, bo, cy) = (
+      resident("ann", :from_30, :renca),
+      resident("bo", :from_30, :renca),
+      resident("cy", :from_30, :renca),
+    )
+    _ = post_in(fran, "Open", :nunoa, "2027-03-02")
+    _ = bo.send(asking_for(post_in(fran, "Kept", :maipu, "2027-03-03")))
+    _ = ann.send(asking_for(post_in(fran, "Mine", :maipu, "2027-03-04")))
+    lined_up = post_in(fran, "Waiting", :maipu, "2027-03-05")
+    for person in [copy bo, copy cy, copy ann] { _ = person.send(asking_for(lined_up)) }
+    pair = plan_for("Full", mix: Mix { seats: 2, ages: [], districts: [] })
+    full = fran.send(Server.hosting.post(pair))
+    for person in [bo, cy] { _ = person.send(asking_for(full)) }
+
+    tab = ann.open_tab("/")
+    expect titles(tab) == ["Open", "Kept", "Mine", "Waiting", "Full"]
+    expect tab.texts(css(".session-card .badge")) == [
+      "There's a seat for you", "Seats kept for other groups", "You have a seat",
+      "No. 2 on the waiting list", "Full, with a waiting list",
+    ]
+    expect tab.texts(css(".session-card text")) == ["0/4", "1/4", "1/4", "1/4", "2/2"]
+    expect tab.texts(css(".fact"))[..2] == ["Tue, Mar 2, 2027 · 6:30 PM", "Public library, Ñuñoa"]
+    expect ["own", "taken", "kept", "empty"].map(seat => tab.count(css(".seat-{seat}")))
+      == [1, 4, 0, 13]
+    tab.click("Only with a seat for me")
+    expect titles(tab) == ["Open", "Mine"]
+  })
+}
+
+test "a visitor narrows the list by words, without accents, and by region"
+    with scenarios, test_tabs {
+  play(() => {
+    fran = facilitator("fran")
+    _ = post_in(fran, "Water", :nunoa, "2027-03-02")
+    _ = post_in(fran, "Water and salt", :calama, "2027-03-03")
+    _ = post_in(fran, "Pensions", :maipu, "2027-03-04")
+    tab = open_tab("/")
+    tab.type("Search", "nunoa water")
+    expect titles(tab) == ["Water"]
+    tab.type("Search", "")
+    tab.type("Region", "Metropolitana")
+    expect titles(tab) == ["Water", "Pensions"]
+    tab.type("Search", "salt")
+    expect tab.is_visible("No session matches. Try a wider search.")
   })
 }

@@ -4,16 +4,13 @@ import ./layout { Field, Layout }
 
 view AccountScreen() at "/account" in Layout {
   live name = await Server.account.my_name()
-  live me = await Server.account.me()
   var is_changed = false
 
   <title>"Your account"</title>
-  <nav class="row">
-    <a href="/">"Back"</a>
-    if @me?.role == :admin { <a href="/people">"People"</a> }
-    <button class="end" on.click={Server.sign_out("/")}>"Sign out"</button>
-  </nav>
-  <hgroup><h1>"Your account"</h1><p>{@name}</p></hgroup>
+  <header>
+    <hgroup><h1>"Your account"</h1><p>{@name}</p></hgroup>
+    <button on.click={Server.sign_out("/")}>"Sign out"</button>
+  </header>
   <form
     class="card"
     on.submit={

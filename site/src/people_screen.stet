@@ -7,7 +7,6 @@ view PeopleScreen() at "/people" in Layout {
   live everyone = await Server.people.list()
 
   <title>"People"</title>
-  <nav><a href="/account">"Back"</a></nav>
   <h1>"People"</h1>
   <ul class="list">
     for person in @everyone { <PersonRow person={person}/> }

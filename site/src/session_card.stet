@@ -1,0 +1,53 @@
+// A session in a list, and the parts of it that other screens show too.
+import icons { Icon }
+import locale
+import messages { translate }
+import ../../share/details { Details }
+import ../../src/sessions { Listing }
+import ./table_drawing { TableDrawing }
+import ./words { say }
+
+pub view SessionCards(listings: [Listing]) {
+  <ul class="plain-list cards">
+    for listing in listings { <SessionCard listing={listing}/> }
+  </ul>
+}
+
+view SessionCard(listing: Listing) {
+  live details = listing.details
+
+  <li class="card session-card">
+    <div class="words">
+      <h3><a href="/sessions/{listing.id}">{@details.title}</a></h3>
+      <p class="fact"><Icon name={icons.calendar_days}/>{short_when(@details)}</p>
+      <p class="fact"><Icon name={icons.map_pin}/>{place_of(@details)}</p>
+      <StandingBadge listing={listing}/>
+    </div>
+    <TableDrawing availability={listing.availability} has_own_seat={listing.standing is :seated}/>
+  </li>
+}
+
+pub view StandingBadge(listing: Listing) {
+  live is_full = listing.availability.seated == listing.availability.mix.seats
+
+  match (listing.phase, listing.standing) {
+    (:canceled, _) => <span class="badge danger">{translate("Canceled")}</span>
+    (:started, :seated) => <span class="badge">{translate("You had a seat")}</span>
+    (:started, _) => <span class="badge">{translate("Closed")}</span>
+    (_, :seated) => <span class="badge success">{translate("You have a seat")}</span>
+    (_, :waiting(position)) => <span class="badge warning">{say(:in_line(position))}</span>
+    (_, _) if @is_full => <span class="badge">{translate("Full, with a waiting list")}</span>
+    (_, :would_be_seated) => <span class="badge primary">
+      {translate("There's a seat for you")}
+    </span>
+    (_, :would_wait) => <span class="badge">{translate("Seats kept for other groups")}</span>
+    (_, :unknown) => <span class="badge">{translate("Taking sign-ups")}</span>
+  }
+}
+
+pub fn short_when(details: Details) -> Text {
+  weekday = locale.date(details.day, :short_weekday)
+  "{weekday}, {locale.date(details.day)} · {locale.time(details.starts_at)}"
+}
+
+pub fn place_of(details: Details) -> Text { "{details.venue}, {details.district.label}" }
