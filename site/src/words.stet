@@ -5,6 +5,11 @@ import messages
 pub table Say                         | text: Literal? {
   seats_taken(taken: Int, seats: Int) | `{taken} of {seats} seats taken`
   in_line(position: Int)              | `No. {position} on the waiting list`
+  waiting(count: Int) | `{count} waiting`
+  aged(ages: Text) | `aged {ages}`
+  from(district: Text) | `from {district}`
+  facilitated_by(name: Text) | `Facilitated by {name}`
+  clashes_with(title: Text) | `You have a seat at “{title}” at the same time.`
 }
 
 pub Say is translated

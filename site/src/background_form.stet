@@ -1,0 +1,25 @@
+// Where a resident gives their age group and district.
+import messages { translate }
+import ../../share/background { AgeGroup, Background }
+import ./district_field { DistrictField }
+
+pub view BackgroundForm(saved: Background? = none, button: Str, on.save: Background) {
+  <form on.submit={await on.save(form)}>
+    <fieldset name="age">
+      <legend>{translate("Your age group")}</legend>
+      <div class="ages">
+        for age in AgeGroup.all {
+          <label>
+            <input type="radio" name="age" value={age.name} checked={saved?.age == age} required/>
+            {age.label}
+          </label>
+        }
+      </div>
+    </fieldset>
+    <DistrictField label={translate("Your home district (comuna)")} initial={saved?.district}/>
+    <small class="muted">
+      {translate("Only the facilitators of sessions that you sign up for, and the site's admins, see these.")}
+    </small>
+    <button class="primary">{button}</button>
+  </form>
+}

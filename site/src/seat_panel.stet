@@ -1,0 +1,103 @@
+// The part of a session's screen that says where the reader stands, and lets them ask or leave.
+import calls
+import messages { translate }
+import widgets/dialog
+import widgets/toasts
+import ../../src/seats
+import ../../src/sessions { Listing }
+import ./background_form { BackgroundForm }
+import ./sign_in { SignInButton }
+import ./table_drawing { TableDrawing }
+import ./words { say }
+
+// `clash` is the topic of a session at the same time where the reader has a seat.
+pub view SeatPanel(listing: Listing, is_signed_in: Bool, clash: Text?, children: view()) {
+  live availability = listing.availability
+
+  <aside class="card stack seat-panel">
+    <TableDrawing availability={@availability} has_own_seat={listing.standing is :seated}/>
+    <p class="muted counts">
+      {say(:seats_taken(@availability.seated, @availability.mix.seats))}
+      if @availability.waiting > 0 { " · {say(:waiting(@availability.waiting))}" }
+    </p>
+    <div class="verdict" role="status"><Verdict listing={listing}/></div>
+    if listing.phase is :open {
+      if clash is some(title) { <p class="alert warning">{say(:clashes_with(title))}</p> }
+      if is_signed_in {
+        <Choice listing={listing}/>
+      } else {
+        <SignInButton class="primary">{translate("Sign in to ask for a seat")}</SignInButton>
+      }
+    }
+    children()
+  </aside>
+}
+
+view Verdict(listing: Listing) {
+  live is_full = listing.availability.seated == listing.availability.mix.seats
+
+  match (listing.phase, listing.standing) {
+    (:canceled, _) => <h2 class="danger">{translate("This session has been canceled.")}</h2>
+    (:started, :seated) => <h2>{translate("You had a seat")}</h2>
+    (:started, _) => <h2>{translate("Sign-ups have closed")}</h2>
+    (_, :seated) => {
+      <h2 class="success">{translate("You have a seat")}</h2>
+      <p>{translate("If you can't come, please give it up so that someone else can.")}</p>
+    }
+    (_, :waiting(position)) => {
+      <h2>{say(:in_line(position))}</h2>
+      <p>{translate("A seat that opens goes to the first person in line who keeps the promised mix within reach. We'll email you if that's you.")}</p>
+    }
+    (_, _) if @is_full => {
+      <h2>{translate("This table is full")}</h2>
+      <p>{translate("You can wait for a seat to open.")}</p>
+    }
+    (_, :would_be_seated) => <h2>{translate("There's a seat for you")}</h2>
+    (_, :would_wait) => {
+      <h2>{translate("Seats kept for other groups")}</h2>
+      <p>{translate("The empty seats are all needed to reach the promised mix. You can wait for one to open.")}</p>
+    }
+    (_, :unknown) => <h2>{translate("Would you like a seat?")}</h2>
+  }
+}
+
+view Choice(listing: Listing) {
+  live decision = calls.deciding_on(listing.details)
+
+  fn ask() {
+    if await Server.seats.ask(listing.id, @decision.seen) {
+      toasts.show(translate("The seat is yours."), kind: :success)
+    } else {
+      toasts.show(translate("There's no seat for you right now, so you're on the waiting list."))
+    }
+  }
+
+  match listing.standing {
+    :unknown => <BackgroundForm
+      button={translate("Ask for a seat")}
+      on.save={
+        await Server.seats.set_background(value)
+        await ask()
+      }
+    />
+    :would_be_seated => <button class="primary" on.click={await ask()}>{translate("Ask for a seat")}</button>
+    :would_wait => <button class="primary" on.click={await ask()}>{translate("Join the waiting list")}</button>
+    :seated => <LeaveButton id={listing.id} label={translate("Give up my seat")}/>
+    :waiting(_) => <LeaveButton id={listing.id} label={translate("Leave the waiting list")}/>
+  }
+}
+
+view LeaveButton(id: Text, label: Text) {
+  fn leave() {
+    is_sure = await dialog.confirm(
+      translate("Give up your place?"),
+      detail: translate("It may go to someone else at once, and you may not get it back."),
+      accept: translate("Give it up"),
+      decline: translate("Keep it"),
+      is_destructive: true,
+    )
+    if is_sure { await Server.seats.leave(id) }
+  }
+
+  <button on.click={await leave()}>{label}</button>
+}

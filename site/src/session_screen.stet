@@ -1,0 +1,80 @@
+// One session, as a visitor or a resident sees it.
+import icons { Icon }
+import locale
+import messages { translate }
+import ../../share/details { Details }
+import ../../share/mix { Mix }
+import ../../src/account
+import ../../src/sessions
+import ./layout { Layout }
+import ./seat_panel { SeatPanel }
+import ./session_card { SessionCards, place_of }
+import ./words { say }
+
+view SessionScreen(id: Text) at "/sessions/{id}" in Layout {
+  live me = await Server.account.me()
+  live listing = await Server.sessions.one(id)
+  live clash = await Server.sessions.clash(id)
+  live alternatives = await Server.sessions.alternatives()
+  live needs_another =
+    @listing.phase is :canceled or @listing.standing is :would_wait | :waiting(_)
+
+  <title>{@listing.details.title}</title>
+  <div class="session">
+    <div class="stack">
+      <h1>{@listing.details.title}</h1>
+      <Facts details={@listing.details} facilitator={@listing.facilitator}/>
+    </div>
+    <SeatPanel listing={@listing} is_signed_in={@me is not none} clash={@clash}>
+      if @needs_another and not @alternatives.is_empty() {
+        <a href="#alternatives">{translate("See sessions with a seat for you")}</a>
+      }
+    </SeatPanel>
+    <div class="stack">
+      <p class="description">{@listing.details.description}</p>
+      <PromisedMix mix={@listing.availability.mix}/>
+    </div>
+  </div>
+  if @needs_another and @me is not none {
+    <section id="alternatives">
+      <h2>{translate("Sessions with a seat for you")}</h2>
+      if @alternatives.is_empty() {
+        <p class="empty">{translate("No other session can take you right now. New ones appear here as they're posted.")}</p>
+      }
+      <SessionCards listings={@alternatives}/>
+    </section>
+  }
+}
+
+pub view Facts(details: Details, facilitator: Str) {
+  live ends_at = details.starts_at.plus(1m * details.minutes)
+
+  <ul class="plain-list facts">
+    <li><Icon name={icons.calendar_days}/>{locale.date(details.day, :full)}</li>
+    <li><Icon name={icons.clock}/>"{locale.time(details.starts_at)} – {locale.time(@ends_at)}"</li>
+    <li><Icon name={icons.map_pin}/>{place_of(details)}</li>
+    <li><Icon name={icons.user}/>{say(:facilitated_by(facilitator))}</li>
+  </ul>
+}
+
+view PromisedMix(mix: Mix) {
+  live ages = mix.ages.filter(it => it.count > 0)
+  live districts = mix.districts.filter(it => it.count > 0)
+
+  <h2>{translate("The promised mix")}</h2>
+  if @ages.is_empty() and @districts.is_empty() {
+    <p>{translate("This table has no minimums, so its seats go to whoever asks first.")}</p>
+  } else {
+    <p>{translate("We keep just enough seats open for this table to have at least:")}</p>
+    <ul class="plain-list promises">
+      for minimum in @ages {
+        <li><b>{minimum.count}</b>" {say(:aged(minimum.group.label))}"</li>
+      }
+    </ul>
+    <ul class="plain-list promises">
+      for minimum in @districts {
+        <li><b>{minimum.count}</b>" {say(:from(minimum.group.label))}"</li>
+      }
+    </ul>
+  }
+}

@@ -1,0 +1,121 @@
+import test_tabs { BrowserTab, css, open_tab }
+import server/scenarios { becomes_true, wait }
+import ../account { join_by_form }
+import ../hosting { canceling, changing, facilitator, plan_for, session_with_a_line }
+import ../main { play }
+import ../seats { asking_for, resident }
+import ../sessions { post_in, titles }
+
+with scenarios, test_tabs
+
+fn verdict(tab: BrowserTab) -> Text { tab.texts(css(".verdict h2")).join("") }
+fn counts(tab: BrowserTab) -> Text { tab.texts(css(".counts")).join("") }
+
+fn posted_session() -> Text {
+  facilitator("fran").send(Server.hosting.post(plan_for("Water")))
+}
+
+test "a visitor reads the promise, joins, gives two details and has a seat" {
+  play(() => {
+    _ = posted_session()
+    tab = open_tab("/")
+    tab.click("Water")
+    expect tab.texts(css(".facts li")) == [
+      "Wednesday, March 10, 2027",
+      "6:30 PM – 8:30 PM",
+      "Public library, Maipú",
+      "Facilitated by fran",
+    ]
+    expect tab.texts(css(".promises li")) == ["1 aged 18–29", "2 aged 60+", "2 from Maipú"]
+
+    tab.click("Sign in to ask for a seat")
+    join_by_form(tab, "ann")
+    tab.click("45–59")
+    tab.type("Your home district (comuna)", "Atlantis")
+    tab.click("Ask for a seat")
+    expect tab.is_visible("Choose one of the options.")
+    tab.type("Your home district (comuna)", "nun")
+    tab.click("Ñuñoa")
+    tab.click("Ask for a seat")
+    expect verdict(tab) == "You have a seat" and counts(tab) == "1 of 4 seats taken"
+  })
+}
+
+test "someone who has to wait is shown other sessions, and sees their seat come" {
+  play(() => {
+    fran = facilitator("fran")
+    (id, people) = session_with_a_line(fran)
+    _ = post_in(fran, "Pensions", :renca, "2027-03-12")
+    tab = people[1].open_tab("/sessions/{id}")
+    expect verdict(tab) == "No. 1 on the waiting list" and titles(tab) == ["Pensions"]
+    expect counts(tab) == "1 of 4 seats taken · 2 waiting"
+
+    other = people[0].open_tab("/sessions/{id}")
+    other.click("Give up my seat")
+    other.click("Keep it")
+    expect verdict(other) == "You have a seat"
+    wait(1s)
+    other.click("Give up my seat")
+    other.click("Give it up")
+    expect verdict(other) == "Seats kept for other groups"
+    expect becomes_true(5s, () => verdict(tab) == "You have a seat") and titles(tab).is_empty()
+  })
+}
+
+test "of two people who both see the spare seat, the slower is told that they're waiting" {
+  play(() => {
+    id = posted_session()
+    ann = resident("ann", :from_30, :renca).open_tab("/sessions/{id}")
+    bo = resident("bo", :from_30, :renca).open_tab("/sessions/{id}")
+    bo.set_network(:late_request(2s))
+    bo.click("Ask for a seat")
+    ann.click("Ask for a seat")
+    expect becomes_true(9s, () => verdict(bo) == "No. 1 on the waiting list")
+    expect bo.is_visible("There's no seat for you right now, so you're on the waiting list.")
+    expect verdict(ann) == "You have a seat"
+  })
+}
+
+test "a request counts once, whatever the network does" {
+  play(() => {
+    id = posted_session()
+    tab = resident("ann", :from_60, :maipu).open_tab("/sessions/{id}")
+    tab.set_network(each(:lost_request(1), :lost_reply(1), :repeat(5s)))
+    tab.click("Ask for a seat")
+    wait(45s)
+    expect verdict(tab) == "You have a seat" and counts(tab) == "1 of 4 seats taken"
+  })
+}
+
+test "a screen that's out of date doesn't sign anyone up for another day" {
+  play(() => {
+    fran = facilitator("fran")
+    id = fran.send(Server.hosting.post(plan_for("Water")))
+    tab = resident("ann", :from_60, :maipu).open_tab("/sessions/{id}")
+    tab.set_network(:late_request(2s))
+    tab.click("Ask for a seat")
+    _ = fran.send(changing(id, plan_for("Water", day: "2027-03-11")))
+    expect becomes_true(9s, () => tab.is_visible("This session has just changed. Read it again."))
+    expect verdict(tab) == "There's a seat for you"
+  })
+}
+
+test "a clash is pointed out, and a canceled session offers nothing but others" {
+  play(() => {
+    (fran, ann) = (facilitator("fran"), resident("ann", :from_60, :maipu))
+    id = fran.send(Server.hosting.post(plan_for("Water")))
+    _ = ann.send(asking_for(post_in(fran, "Pensions", :renca, "2027-03-10")))
+    _ = post_in(fran, "Housing", :renca, "2027-03-12")
+    tab = ann.open_tab("/sessions/{id}")
+    expect tab.is_visible("You have a seat at “Pensions” at the same time.")
+    fran.send(canceling(id))
+    expect becomes_true(5s, () => verdict(tab) == "This session has been canceled.")
+    expect tab.count(css("aside button")) == 0 and titles(tab) == ["Housing"]
+  })
+}
+
+test "an address with no session says so" {
+  play(() => {
+    expect open_tab("/sessions/nothing").is_visible("There's no such session.")
+  })
+}
