@@ -9,7 +9,9 @@ import ./guest_mail
 import ./seating { Guest }
 import ./state { Profile, State }
 
-export query my_background(user: User, db: State) -> Background? { access.own_background(db, user) }
+export query my_background(user: User?, db: State) -> Background? by anyone {
+  access.own_background(db, try user)
+}
 
 // Each open session that they've signed up for counts them by the new details. Otherwise someone
 // could take a kept seat, and then stop being who it was kept for.

@@ -3,7 +3,12 @@ import messages { translate }
 import ../../share/background { AgeGroup, Background }
 import ./district_field { DistrictField }
 
-pub view BackgroundForm(saved: Background? = none, button: Str, on.save: Background) {
+pub view BackgroundForm(
+  saved: Background? = none,
+  button: Str,
+  on.save: Background,
+  children: view(),
+) {
   <form on.submit={await on.save(form)}>
     <fieldset name="age">
       <legend>{translate("Your age group")}</legend>
@@ -18,8 +23,10 @@ pub view BackgroundForm(saved: Background? = none, button: Str, on.save: Backgro
     </fieldset>
     <DistrictField label={translate("Your home district (comuna)")} initial={saved?.district}/>
     <small class="muted">
-      {translate("Only the facilitators of sessions that you sign up for, and the site's admins, see these.")}
+      {translate(
+        "Only the facilitators of sessions that you sign up for, and the site's admins, see these."
+      )}
     </small>
-    <button class="primary">{button}</button>
+    <footer><button class="primary">{button}</button> children()</footer>
   </form>
 }

@@ -16,7 +16,9 @@ pub fn districts_matching(typed: Str) -> List<District> {
   found
 }
 
-fn option_for(district: District) -> Option { Option { value: district.name, label: district.label } }
+fn option_for(district: District) -> Option {
+  Option { value: district.name, label: district.label }
+}
 
 // A form reads this as a field called `district`.
 pub view DistrictField(label: Str, initial: District? = none) {

@@ -40,6 +40,9 @@ view Header(me: Me?) {
         <a href="/" aria-current={if @section == "sessions" { "page" }}>
           <Icon name={icons.calendar_days}/>{translate("Sessions")}
         </a>
+        <a href="/my-seats" aria-current={if @section == "my-seats" { "page" }}>
+          <Icon name={icons.armchair}/>{translate("My seats")}
+        </a>
         if person.role is :admin {
           <a href="/people" aria-current={if @section == "people" { "page" }}>
             <Icon name={icons.users}/>{translate("People")}

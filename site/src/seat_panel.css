@@ -3,5 +3,5 @@
 .counts, .verdict { margin: 0; text-align: center }
 .verdict h2 { margin: 0 }
 .verdict p { margin: 0.4rem 0 0 }
-.seat-panel > :global(button), .seat-panel :global(form > button) { width: 100%; min-height: 2.75rem }
+.seat-panel > :global(button), .seat-panel :global(footer > button) { width: 100%; min-height: 2.75rem }
 .seat-panel > :global(a) { text-align: center }

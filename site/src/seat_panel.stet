@@ -46,7 +46,11 @@ view Verdict(listing: Listing) {
     }
     (_, :waiting(position)) => {
       <h2>{say(:in_line(position))}</h2>
-      <p>{translate("A seat that opens goes to the first person in line who keeps the promised mix within reach. We'll email you if that's you.")}</p>
+      <p>
+        {translate(
+          "A seat that opens goes to the first person in line who keeps the promised mix within reach. We'll email you if that's you."
+        )}
+      </p>
     }
     (_, _) if @is_full => {
       <h2>{translate("This table is full")}</h2>
@@ -55,7 +59,11 @@ view Verdict(listing: Listing) {
     (_, :would_be_seated) => <h2>{translate("There's a seat for you")}</h2>
     (_, :would_wait) => {
       <h2>{translate("Seats kept for other groups")}</h2>
-      <p>{translate("The empty seats are all needed to reach the promised mix. You can wait for one to open.")}</p>
+      <p>
+        {translate(
+          "The empty seats are all needed to reach the promised mix. You can wait for one to open."
+        )}
+      </p>
     }
     (_, :unknown) => <h2>{translate("Would you like a seat?")}</h2>
   }
@@ -80,8 +88,12 @@ view Choice(listing: Listing) {
         await ask()
       }
     />
-    :would_be_seated => <button class="primary" on.click={await ask()}>{translate("Ask for a seat")}</button>
-    :would_wait => <button class="primary" on.click={await ask()}>{translate("Join the waiting list")}</button>
+    :would_be_seated => <button class="primary" on.click={await ask()}>
+      {translate("Ask for a seat")}
+    </button>
+    :would_wait => <button class="primary" on.click={await ask()}>
+      {translate("Join the waiting list")}
+    </button>
     :seated => <LeaveButton id={listing.id} label={translate("Give up my seat")}/>
     :waiting(_) => <LeaveButton id={listing.id} label={translate("Leave the waiting list")}/>
   }

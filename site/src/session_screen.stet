@@ -16,8 +16,7 @@ view SessionScreen(id: Text) at "/sessions/{id}" in Layout {
   live listing = await Server.sessions.one(id)
   live clash = await Server.sessions.clash(id)
   live alternatives = await Server.sessions.alternatives()
-  live needs_another =
-    @listing.phase is :canceled or @listing.standing is :would_wait | :waiting(_)
+  live needs_another = @listing.phase is :canceled or @listing.standing is :would_wait | :waiting(_)
 
   <title>{@listing.details.title}</title>
   <div class="session">
@@ -39,7 +38,11 @@ view SessionScreen(id: Text) at "/sessions/{id}" in Layout {
     <section id="alternatives">
       <h2>{translate("Sessions with a seat for you")}</h2>
       if @alternatives.is_empty() {
-        <p class="empty">{translate("No other session can take you right now. New ones appear here as they're posted.")}</p>
+        <p class="empty">
+          {translate(
+            "No other session can take you right now. New ones appear here as they're posted."
+          )}
+        </p>
       }
       <SessionCards listings={@alternatives}/>
     </section>

@@ -3,9 +3,11 @@ import messages { translate }
 import text_search
 import ../../share/districts { Region }
 import ../../src/account
+import ../../src/seats
 import ../../src/sessions
 import ../../src/sessions { Listing }
 import ./layout { Layout }
+import ./my_details { MyDetails }
 import ./session_card { SessionCards, place_of }
 import ./welcome { Welcome }
 
@@ -16,7 +18,8 @@ view SessionsScreen(
 ) at "/" in Layout {
   live me = await Server.account.me()
   live listings = await Server.sessions.upcoming()
-  live knows_me = @listings.any(it => it.standing is not :unknown)
+  live background = await Server.seats.my_background()
+  live knows_me = @background is not none
   live shown = @listings.filter(it => matches(it, @search, @region, @for_me and @knows_me))
 
   if @me is none {
@@ -24,6 +27,7 @@ view SessionsScreen(
     <h2>{translate("Upcoming sessions")}</h2>
   } else {
     <h1>{translate("Upcoming sessions")}</h1>
+    <MyDetails background={@background}/>
   }
   if @listings.is_empty() {
     <p class="empty">{translate("No sessions are planned right now.")}</p>

@@ -2,14 +2,15 @@
 // used, and site/catalogs has both kinds in other languages.
 import messages
 
-pub table Say                         | text: Literal? {
-  seats_taken(taken: Int, seats: Int) | `{taken} of {seats} seats taken`
-  in_line(position: Int)              | `No. {position} on the waiting list`
-  waiting(count: Int) | `{count} waiting`
-  aged(ages: Text) | `aged {ages}`
-  from(district: Text) | `from {district}`
-  facilitated_by(name: Text) | `Facilitated by {name}`
-  clashes_with(title: Text) | `You have a seat at “{title}” at the same time.`
+pub table Say                            | text: Literal? {
+  seats_taken(taken: Int, seats: Int)    | `{taken} of {seats} seats taken`
+  in_line(position: Int)                 | `No. {position} on the waiting list`
+  waiting(count: Int)                    | `{count} waiting`
+  aged(ages: Text)                       | `aged {ages}`
+  from(district: Text)                   | `from {district}`
+  facilitated_by(name: Text)             | `Facilitated by {name}`
+  clashes_with(title: Text)              | `You have a seat at “{title}” at the same time.`
+  counted_as(ages: Text, district: Text) | `You count as aged {ages}, from {district}.`
 }
 
 pub Say is translated

@@ -1,0 +1,1 @@
+.my-details { justify-content: space-between; padding: 0.75rem 1rem; border-radius: var(--radius); background: var(--wood) }
