@@ -9,6 +9,7 @@ pub view BackgroundForm(
   on.save: Background,
   children: view(),
 ) {
+  // allow(unchecked-edit): only their owner changes these two, and both are in view as they save.
   <form on.submit={await on.save(form)}>
     <fieldset name="age">
       <legend>{translate("Your age group")}</legend>

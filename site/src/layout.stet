@@ -43,6 +43,11 @@ view Header(me: Me?) {
         <a href="/my-seats" aria-current={if @section == "my-seats" { "page" }}>
           <Icon name={icons.armchair}/>{translate("My seats")}
         </a>
+        if person.role is not :resident {
+          <a href="/tables" aria-current={if @section == "tables" { "page" }}>
+            <Icon name={icons.clipboard_list}/>{translate("Tables")}
+          </a>
+        }
         if person.role is :admin {
           <a href="/people" aria-current={if @section == "people" { "page" }}>
             <Icon name={icons.users}/>{translate("People")}
