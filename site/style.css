@@ -19,6 +19,7 @@
 h1, h2, h3, td, li { overflow-wrap: anywhere }
 h2 { font: 700 1.4rem/1.25 var(--font-heading) }
 .flow > section { border-top: 1px solid var(--border); padding-top: 1.25rem }
+.flow > section > h2 { margin-bottom: 0.75rem }
 .badge.kept { background: var(--copper-wash); color: var(--copper) }
 .plain-list { margin: 0; padding: 0; list-style: none }
 

@@ -10,6 +10,7 @@ import ./reset_screens
 import ./session_screen
 import ./sessions_screen
 import ./sign_in { SignInForm }
+import ./table_screen
 import ./tables_screen
 
 // The page's settings, which an ordinary app leaves as they are.

@@ -23,6 +23,9 @@ view SessionScreen(id: Text) at "/sessions/{id}" in Layout {
     <div class="stack">
       <h1>{@listing.details.title}</h1>
       <Facts details={@listing.details} facilitator={@listing.facilitator}/>
+      if @listing.may_manage {
+        <p><a class="button" href="/tables/{id}">{translate("Manage this table")}</a></p>
+      }
     </div>
     <SeatPanel listing={@listing} is_signed_in={@me is not none} clash={@clash}>
       if @needs_another and not @alternatives.is_empty() {

@@ -111,7 +111,7 @@ view Overview(rows: List<Row>) {
     view cell(row, field) {
       match field {
         "title" => {
-          <a class="row-link" href="/sessions/{row.id}">{row.title}</a>
+          <a class="row-link" href="/tables/{row.id}">{row.title}</a>
           <small class="muted district">{row.district}</small>
         }
         "day" => "{locale.date(row.day)}"

@@ -1,7 +1,7 @@
 import test_tabs { BrowserTab, css }
 import server/scenarios
-import /share/mix { Mix }
-import ../hosting { canceling, facilitator, plan_for }
+import /share/mix { Mix, small_mix }
+import ../hosting { canceling, facilitator, plan_for, session_with_a_line }
 import ../main { play }
 import ../seats { asking_for, resident }
 
@@ -40,5 +40,58 @@ test "a resident has no link to the tables, and is refused at their address" {
   play(() => {
     tab = resident("ann", :from_18, :maipu).open_tab("/tables")
     expect tab.is_visible("That's only for facilitators.") and not tab.is_visible("Tables")
+  })
+}
+
+test "a table's screen has its seats, each minimum, and who is on each list" {
+  play(() => {
+    fran = facilitator("fran")
+    id = fran.send(Server.hosting.post(plan_for("Water", mix: Mix { ..small_mix, seats: 9 })))
+    _ = resident("ann", :from_18, :maipu).send(asking_for(id))
+    _ = resident("bo", :from_18, :renca).send(asking_for(id))
+    _ = resident("cy", :from_45, :renca).send(asking_for(id))
+    tab = fran.open_tab("/tables")
+    tab.click("Water")
+    expect tab.texts(css(".legend dd")) == ["3", "2", "4", "0"]
+    expect ["taken", "kept", "empty"].map(seat => tab.count(css(".seat-{seat}"))) == [3, 2, 4]
+    expect tab.texts(css(".groups header span")) == ["2 more people needed", "1 more person needed"]
+    expect tab.texts(css(".groups li b")) == ["18–29", "60+", "Maipú"]
+    expect tab.texts(css(".groups li .muted")) == ["2 of 1", "0 of 2", "1 of 2"]
+    expect tab.texts(css(".groups .badge")) == ["Met", "Needs 2", "Needs 1"]
+    expect tab.count(css(".dots i")) == 5 and tab.count(css(".dots .filled")) == 2
+    expect tab.texts(css("tbody td")).filter(it => not it.is_empty()).join(",")
+      == "ann,1,18–29,Maipú,Remove,bo,2,18–29,Renca,Remove,cy,3,45–59,Renca,Remove"
+  })
+}
+
+fn names_in(tab: BrowserTab, list: Str) -> List<Text> {
+  tab.texts(css("table[aria-label='{list}'] tbody td:first-child")).filter(it => not it.is_empty())
+}
+
+test "its facilitator takes a guest off the list, and then cancels the session" {
+  play(() => {
+    fran = facilitator("fran")
+    (id, _) = session_with_a_line(fran)
+    tab = fran.open_tab("/sessions/{id}")
+    tab.click("Manage this table")
+    expect names_in(tab, "At the table") == ["ann"]
+      and names_in(tab, "Waiting list") == ["bo", "cy"]
+    tab.click("Remove ann")
+    tab.click(css("dialog button", text: "Remove"))
+    expect names_in(tab, "At the table") == ["bo"] and names_in(tab, "Waiting list") == ["cy"]
+
+    tab.click("Cancel session")
+    tab.click("Yes, cancel it")
+    expect tab.is_visible("This session has been canceled.")
+    expect not tab.is_visible("Cancel session") and not tab.is_visible("Remove bo")
+  })
+}
+
+test "another facilitator sees what the table lacks, but no names and no controls" {
+  play(() => {
+    (id, _) = session_with_a_line(facilitator("fran"))
+    tab = facilitator("gabi").open_tab("/tables/{id}")
+    expect tab.texts(css(".legend dd")) == ["1", "3", "0", "2"]
+    expect not tab.is_visible("Cancel session") and not tab.is_visible("Waiting list")
   })
 }
