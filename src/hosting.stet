@@ -3,9 +3,10 @@ import calls { Edit, Seen }
 import time
 import server/backend { Tx, User }
 import server/private_rows { Private }
+import ../share/background { AgeGroup }
 import ../share/details { Details }
 import ../share/districts { District }
-import ../share/mix { Mix }
+import ../share/mix { Minimum, Mix }
 import ./access
 import ./guest_mail
 import ./local_time
@@ -15,6 +16,21 @@ import ./state { Session, State }
 
 // All that a facilitator fills in.
 pub data Plan { details: Details, mix: Mix }
+
+// What a new session's form begins with.
+export query suggested_mix(user: User) -> Mix {
+  access.check_facilitator(user)
+  Mix { seats: 12, ages: AgeGroup.all.map(group => Minimum { group, count: 2 }), districts: [] }
+}
+
+export query saved_plan(user: User, db: State, id: Text) -> Plan {
+  access.check_manager(db, user, id)
+  plan_of(db, id)
+}
+
+fn plan_of(db: State, id: Str) -> Plan {
+  Plan { details: access.session(db, id).details, mix: access.availability(db, id).mix }
+}
 
 // Returns the new session's id.
 export mutation post(user: User, edit db: State, edit tx: Tx, plan: Plan) -> Text {
@@ -37,7 +53,7 @@ export mutation update(
 ) -> Plan {
   access.check_manager(db, user, id)
   session = access.open_session(db, id, tx.now)
-  plan = change.over(Plan { details: session.details, mix: access.availability(db, id).mix })
+  plan = change.over(plan_of(db, id))
   starts = future_start(plan.details, tx.now)
   if not plan.mix.is_reachable([]) { fail too_few_seats() }
   moved_up =

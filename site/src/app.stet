@@ -6,6 +6,7 @@ import ./layout { Layout }
 import ./account_screen
 import ./my_seats_screen
 import ./people_screen
+import ./plan_screens
 import ./reset_screens
 import ./session_screen
 import ./sessions_screen

@@ -1,4 +1,5 @@
 // Picking one of the 346 districts by typing.
+import editing { Draft }
 import messages { translate }
 import text_search
 import widgets/combobox { Option }
@@ -7,7 +8,7 @@ import ../../share/districts { District }
 const max_matches = 40
 
 // Those whose names begin with what was typed come first, and the shortest of those.
-pub fn districts_matching(typed: Str) -> List<District> {
+fn districts_matching(typed: Str) -> List<District> {
   wanted = text_search.fold(typed.trim())
   if wanted.is_empty() { return [] }
   var found = District.all.filter(district => text_search.contains(district.label, wanted))
@@ -39,4 +40,42 @@ pub view DistrictField(label: Str, initial: District? = none) {
       />
     </label>
   </div>
+}
+
+// The same for a part of a form's draft.
+pub view DistrictPart(label: Str, edit district: Draft<District>) {
+  <div>
+    <label>
+      {label}
+      <DistrictPicker
+        chosen={@district.value()}
+        form-part={edit @district}
+        placeholder={translate("Type its name")}
+        on.pick={@district.set(value)}
+      />
+    </label>
+  </div>
+}
+
+// Shows `chosen`, except while the person is typing another.
+pub view DistrictPicker(chosen: District? = none, on.pick: District, ...combobox.Combobox) {
+  var typed: Text? = none
+
+  <combobox.Combobox
+    text={@typed else chosen?.label else ""}
+    options={districts_matching(@typed else "")}
+    mode={:auto_highlight}
+    style.width="100%"
+    on.input={@typed = value}
+    on.blur={@typed = none}
+    on.pick={
+      @typed = none
+      on.pick(value)
+    }
+    ...
+  >
+    view row(district) {
+      {district.label} <small class="muted">" · {district.region.label}"</small>
+    }
+  </combobox.Combobox>
 }

@@ -71,6 +71,11 @@ view Actions(listing: Listing) {
   }
 
   <div class="row actions">
+    if listing.may_manage and listing.phase is :open {
+      <a class="button" href="/tables/{listing.id}/edit">
+        <Icon name={icons.pencil}/>{translate("Edit")}
+      </a>
+    }
     <a class="button ghost" href="/sessions/{listing.id}">
       <Icon name={icons.eye}/>{translate("Public page")}
     </a>

@@ -1,5 +1,6 @@
 // The facilitators' overview of every table, and the groups that each still lacks.
 import fields
+import icons { Icon }
 import locale
 import messages { translate }
 import time
@@ -15,7 +16,12 @@ view TablesScreen(edit period: Period = :upcoming) at "/tables" in Layout {
   live overview = await Server.tables.overview(@period)
 
   <title>{translate("Tables")}</title>
-  <header><h1>{translate("Tables")}</h1></header>
+  <header>
+    <h1>{translate("Tables")}</h1>
+    <a class="button primary" href="/tables/new">
+      <Icon name={icons.plus}/>{translate("Post a session")}
+    </a>
+  </header>
   <tabs.Tabs
     id="period"
     aria-label={translate("Tables")}

@@ -2,20 +2,23 @@
 // used, and site/catalogs has both kinds in other languages.
 import messages
 
-pub table Say                            | text: Literal? {
-  seats_taken(taken: Int, seats: Int)    | `{taken} of {seats} seats taken`
-  in_line(position: Int)                 | `No. {position} on the waiting list`
-  waiting(count: Int)                    | `{count} waiting`
-  aged(ages: Text)                       | `aged {ages}`
-  from(district: Text)                   | `from {district}`
-  facilitated_by(name: Text)             | `Facilitated by {name}`
-  clashes_with(title: Text)              | `You have a seat at “{title}” at the same time.`
-  counted_as(ages: Text, district: Text) | `You count as aged {ages}, from {district}.`
-  seated_of(seated: Int, minimum: Int)   | `{seated} of {minimum}`
-  missing(count: Int)                    | `Needs {count}`
-  shortfall(count: Int)                  | `{count, plural, =0 {Nobody more needed} one {# more person needed} other {# more people needed}}`
-  remove(name: Text)                     | `Remove {name}`
-  confirm_removal(name: Text)            | `Take {name} off the list?`
+pub table Say                                   | text: Literal? {
+  seats_taken(taken: Int, seats: Int)           | `{taken} of {seats} seats taken`
+  in_line(position: Int)                        | `No. {position} on the waiting list`
+  waiting(count: Int)                           | `{count} waiting`
+  aged(ages: Text)                              | `aged {ages}`
+  from(district: Text)                          | `from {district}`
+  facilitated_by(name: Text)                    | `Facilitated by {name}`
+  clashes_with(title: Text)                     | `You have a seat at “{title}” at the same time.`
+  counted_as(ages: Text, district: Text)        | `You count as aged {ages}, from {district}.`
+  seated_of(seated: Int, minimum: Int)          | `{seated} of {minimum}`
+  missing(count: Int)                           | `Needs {count}`
+  shortfall(count: Int)                         | `{count, plural, =0 {Nobody more needed} one {# more person needed} other {# more people needed}}`
+  remove(name: Text)                            | `Remove {name}`
+  confirm_removal(name: Text)                   | `Take {name} off the list?`
+  minimums_total(by_age: Int, by_district: Int) | `The minimums add up to {by_age} by age and {by_district} by district.`
+  too_many_for(seats: Int)                      | `Neither can be more than the {seats} seats.`
+  kept_at_first(kept: Int, free: Int)           | `At an empty table, that keeps {kept, plural, one {# seat} other {# seats}} and leaves {free} for anyone.`
 }
 
 pub Say is translated
