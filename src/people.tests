@@ -1,4 +1,4 @@
-import test_tabs { open_tab }
+import test_tabs
 import server/scenarios { TestClient, anonymous, checkpoint }
 import ./account { mailed_code, signed_in }
 import ./main { play }
@@ -25,15 +25,18 @@ test "an admin invites another, demotes them, and disables them" with scenarios,
     office.click("People")
     office.type("Their name", "ann")
     office.type("Their email", "ann@example.com")
-    office.type("Their role", "admin")
+    office.type("Their role", "Admin")
     office.click("Invite")
     anonymous().send(Server.reset.set_password(mailed_code("ann", since), "a-password"))
 
     ann = signed_in("ann")
     expect ann.send(Server.people.list()).size == 2
-    office.click("Make ann@example.com resident")
+    office.click("Change ann@example.com")
+    office.click(test_tabs.role(:menuitemradio, "Resident"))
     expect ann.send(Server.people.list()) fails e and e.kind is :forbidden
-    office.click("Disable ann@example.com")
+    office.click("Change ann@example.com")
+    office.click("Disable")
+    office.click("Disable the account")
     expect ann.send(Server.people.list()) fails e and e.kind is :signed_out
   })
 }

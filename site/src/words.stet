@@ -19,6 +19,8 @@ pub table Say                                   | text: Literal? {
   minimums_total(by_age: Int, by_district: Int) | `The minimums add up to {by_age} by age and {by_district} by district.`
   too_many_for(seats: Int)                      | `Neither can be more than the {seats} seats.`
   kept_at_first(kept: Int, free: Int)           | `At an empty table, that keeps {kept, plural, one {# seat} other {# seats}} and leaves {free} for anyone.`
+  change(email: Text)                           | `Change {email}`
+  confirm_disabling(name: Text)                 | `Disable {name}?`
 }
 
 pub Say is translated
