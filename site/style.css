@@ -24,6 +24,7 @@ h2 { font: 700 1.4rem/1.25 var(--font-heading) }
 .plain-list { margin: 0; padding: 0; list-style: none }
 
 .sign-in { width: 100%; max-width: 24rem; margin-inline: auto }
+.narrow-form { max-width: 28rem }
 .signed-out { visibility: hidden }
 .sign-in-again { width: 26rem; border: 0; background: none; box-shadow: none }
 .sign-in-again[open] { display: grid; gap: 1rem }

@@ -1,4 +1,5 @@
 // A user's own account.
+import messages { translate }
 import ../../src/account
 import ./layout { Field, Layout }
 
@@ -6,13 +7,13 @@ view AccountScreen() at "/account" in Layout {
   live name = await Server.account.my_name()
   var is_changed = false
 
-  <title>"Your account"</title>
+  <title>{translate("Your account")}</title>
   <header>
-    <hgroup><h1>"Your account"</h1><p>{@name}</p></hgroup>
-    <button on.click={Server.sign_out("/")}>"Sign out"</button>
+    <hgroup><h1>{translate("Your account")}</h1><p>{@name}</p></hgroup>
+    <button on.click={Server.sign_out("/")}>{translate("Sign out")}</button>
   </header>
   <form
-    class="card"
+    class="card narrow-form"
     on.submit={
       @is_changed = false
       await Server.account.change_password(form)
@@ -21,22 +22,24 @@ view AccountScreen() at "/account" in Layout {
     }
   >
     <Field
-      label="Current password"
+      label={translate("Current password")}
       name="old_password"
       type="password"
       required
       autocomplete="current-password"
     />
     <Field
-      label="New password"
+      label={translate("New password")}
       name="new_password"
       type="password"
       required
       autocomplete="new-password"
     />
-    <button class="primary">"Change password"</button>
+    <button class="primary">{translate("Change password")}</button>
     <p role="status">
-      if @is_changed { "Your password has been changed." }
+      if @is_changed {
+        <span>{translate("Your password has been changed.")}</span>
+      }
     </p>
   </form>
 }

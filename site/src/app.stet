@@ -1,6 +1,7 @@
 // The page. Each screen is a view with an address. To add one, write it in a file of its own and
 // import that file here.
 import calls { CallError }
+import messages { translate }
 import site
 import ./layout { Layout }
 import ./account_screen
@@ -25,6 +26,6 @@ view ErrorPage(error: CallError) at else in Layout {
     <SignInForm/>
   } else {
     <h1>{error.message}</h1>
-    <a href="/">"See the sessions"</a>
+    <a href="/">{translate("See the sessions")}</a>
   }
 }

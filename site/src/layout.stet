@@ -1,5 +1,6 @@
 // What the screens share.
 import icons { Icon }
+import locale
 import messages { translate }
 import router
 import widgets/dialog
@@ -59,6 +60,11 @@ view Header(me: Me?) {
       </nav>
     }
     <div class="row end">
+      if locale.language().starts_with("es") {
+        <a href="?lang=en" lang="en">"English"</a>
+      } else {
+        <a href="?lang=es" lang="es">"Español"</a>
+      }
       if me is none {
         <SignInButton>{translate("Sign in or join")}</SignInButton>
       }
