@@ -24,6 +24,9 @@ h2 { font: 700 1.4rem/1.25 var(--font-heading) }
 .plain-list { margin: 0; padding: 0; list-style: none }
 
 .sign-in { width: 100%; max-width: 24rem; margin-inline: auto }
+.brand { line-height: 1.1; white-space: normal }
+@media (max-width: 28rem) { .shell > header, .shell > header :is(.brand, button) { font-size: 0.875rem } }
+.sign-in button { width: 100% }
 .narrow-form { max-width: 28rem }
 .signed-out { visibility: hidden }
 .sign-in-again { width: 26rem; border: 0; background: none; box-shadow: none }

@@ -1,4 +1,4 @@
 fieldset { margin: 0; padding: 0; border: 0 }
-.ages { display: grid; grid-template-columns: repeat(auto-fit, minmax(6.5rem, 1fr)); gap: 0.5rem }
+.ages { display: grid; grid-template-columns: 1fr 1fr; gap: 0.5rem }
 .ages label { margin: 0; padding: 0.55rem 0.7rem; border: 1px solid var(--input); border-radius: var(--radius); cursor: pointer; white-space: nowrap }
 .ages label:has(:checked) { border-color: var(--primary); background: color-mix(in srgb, var(--primary) 10%, transparent) }

@@ -10,7 +10,7 @@ pub view BackgroundForm(
   children: view(),
 ) {
   // allow(unchecked-edit): only their owner changes these two, and both are in view as they save.
-  <form on.submit={await on.save(form)}>
+  <form data-never-store="" on.submit={await on.save(form)}>
     <fieldset name="age">
       <legend>{translate("Your age group")}</legend>
       <div class="ages">

@@ -4,5 +4,6 @@ h3 { margin: 0.25rem 0 -0.5rem }
 
 .district { display: grid; gap: 0.5rem; grid-template-columns: 1fr auto; align-items: start }
 .district + .district { margin-top: -0.5rem }
-.district :global(label) { grid-template-columns: 1fr 5.5rem; align-items: center }
-.district :global(input) { width: 100%; min-width: 0 }
+.district :global(label) { display: flex; justify-content: space-between; align-items: center }
+.district :global(input) { flex: none; width: 5.5rem; min-width: 0 }
+.alert { margin: 0 }

@@ -56,7 +56,7 @@ test "a table's screen has its seats, each minimum, and who is on each list" {
     expect ["taken", "kept", "empty"].map(seat => tab.count(css(".seat-{seat}"))) == [3, 2, 4]
     expect tab.texts(css(".groups header span")) == ["2 more people needed", "1 more person needed"]
     expect tab.texts(css(".groups li b")) == ["18–29", "60+", "Maipú"]
-    expect tab.texts(css(".groups li .muted")) == ["2 of 1", "0 of 2", "1 of 2"]
+    expect tab.texts(css(".groups li .muted")) == ["2 (min. 1)", "0 (min. 2)", "1 (min. 2)"]
     expect tab.texts(css(".groups .badge")) == ["Met", "Needs 2", "Needs 1"]
     expect tab.count(css(".dots i")) == 5 and tab.count(css(".dots .filled")) == 2
     expect tab.texts(css("tbody td")).filter(it => not it.is_empty()).join(",")
