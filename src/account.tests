@@ -80,3 +80,16 @@ test "nobody joins without the code that was mailed to their address" with scena
     expect anonymous().send(Server.account.sign_in("bo@example.com", "a-password")) fails _
   })
 }
+
+test "someone changes their name, but not to a blank" with scenarios, test_tabs {
+  play(() => {
+    admin = signed_in("admin")
+    tab = admin.open_tab("/account")
+    tab.type("Name", " ")
+    tab.click("Save")
+    expect tab.is_visible("Enter a name of up to 100 characters.")
+    tab.type("Name", "Ana Pérez")
+    tab.click("Save")
+    expect admin.send(Server.account.my_name()) == "Ana Pérez"
+  })
+}

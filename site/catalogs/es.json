@@ -126,6 +126,8 @@
   "text: A table has from 2 to 40 seats.": "Una mesa tiene entre 2 y 40 asientos.",
   "text: Give each group just one minimum.": "Cada grupo puede tener un solo mínimo.",
   "text: Your account": "Tu cuenta",
+  "text: Your name is saved.": "Tu nombre se guardó.",
+  "text: It's on your facilitators' guest lists, and on any session that you post.": "Aparece en las listas de quienes facilitan tus diálogos, y en los diálogos que publiques.",
   "text: Sign out": "Cerrar sesión",
   "text: Current password": "Contraseña actual",
   "text: New password": "Contraseña nueva",

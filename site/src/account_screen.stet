@@ -1,5 +1,7 @@
 // A user's own account.
+import editing { Draft }
 import messages { translate }
+import widgets/toasts
 import ../../src/account
 import ./layout { Field, Layout }
 
@@ -9,9 +11,10 @@ view AccountScreen() at "/account" in Layout {
 
   <title>{translate("Your account")}</title>
   <header>
-    <hgroup><h1>{translate("Your account")}</h1><p>{@name}</p></hgroup>
+    <h1>{translate("Your account")}</h1>
     <button on.click={Server.sign_out("/")}>{translate("Sign out")}</button>
   </header>
+  <NameForm name={@name}/>
   <form
     class="card narrow-form"
     on.submit={
@@ -41,5 +44,25 @@ view AccountScreen() at "/account" in Layout {
         <span>{translate("Your password has been changed.")}</span>
       }
     </p>
+  </form>
+}
+
+view NameForm(name: account.UserName) {
+  var draft = Draft.of(name)
+
+  <form
+    class="card narrow-form"
+    edits={edit @draft}
+    key={1}
+    on.submit={
+      await Server.account.rename(form)
+      toasts.show(translate("Your name is saved."), kind: :success)
+    }
+  >
+    <Field label={translate("Name")} value={edit @draft} required autocomplete="name"/>
+    <small class="muted">
+      {translate("It's on your facilitators' guest lists, and on any session that you post.")}
+    </small>
+    <button>{translate("Save")}</button>
   </form>
 }
