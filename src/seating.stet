@@ -40,7 +40,25 @@ pub fn Seating.empty(mix: Mix) -> Seating? {
 }
 
 pub fn Seating.guests(self) -> List<Guest> { @seated + @waiting }
-pub fn Seating.has_room_for(self, newcomer: Background) -> Bool { fits(@mix, @seated, newcomer) }
+
+// The claim counts heads afresh, as the brief does, so it shares no arithmetic with the code.
+pub fn Seating.has_room_for(self, newcomer: Background) -> Bool {
+  spec empty_seats = @mix.seats - @seated.size - 1
+  spec age_shortfall = @mix.ages.sum(wanted => {
+    present = @seated.count(guest => guest.background.age == wanted.group)
+    max(0, wanted.count - present - Int(newcomer.age == wanted.group))
+  })
+
+  spec district_shortfall = @mix.districts.sum(wanted => {
+    present = @seated.count(guest => guest.background.district == wanted.group)
+    max(0, wanted.count - present - Int(newcomer.district == wanted.group))
+  })
+
+  claim result == (empty_seats >= age_shortfall and empty_seats >= district_shortfall)
+
+  fits(@mix, @seated, newcomer)
+}
+
 pub fn Seating.is_seated(self, id: Str) -> Bool { places(@seated, id) > 0 }
 pub fn Seating.has(self, id: Str) -> Bool { places(@seated, id) + places(@waiting, id) > 0 }
 
@@ -97,6 +115,7 @@ pub fn Seating.with_mix(self, mix: Mix) -> Seating? {
 // Gives a guest another background, in the place that they have. Returns none if they'd then be in
 // a seat that has to be kept for someone else.
 pub fn Seating.with_correction(self, corrected: Guest) -> Seating? {
+  claim (result is none) == not @mix.is_reachable(backgrounds(replacing(@seated, corrected)))
   claim if result is some(changed) {
     changed.mix == @mix and every id: Text { keeps_place(self, changed, id) }
   }
