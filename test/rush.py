@@ -1,0 +1,123 @@
+#!/usr/bin/env python3
+"""Has a crowd rush the largest table on the built server, whose cores really do run side by side."""
+import json
+import os
+import pathlib
+import re
+import subprocess
+import tempfile
+import time
+import urllib.error
+import urllib.request
+import uuid
+from concurrent.futures import ThreadPoolExecutor
+
+URL = os.environ["URL"]
+PASSWORD = "a-long-password"
+MIX = {
+    "seats": 40,
+    "ages": [{"group": "from_18", "count": 4}, {"group": "from_60", "count": 8}],
+    "districts": [{"group": "maipu", "count": 6}, {"group": "renca", "count": 4}],
+}
+DETAILS = {
+    "title": "ñ" * 100,
+    "description": "ñ" * 1500,
+    "venue": "ñ" * 150,
+    "district": "maipu",
+    "day": "2999-03-10",
+    "starts_at": "18:30:00",
+    "minutes": 480,
+}
+
+
+class Client:
+    def __init__(self):
+        self.opener = urllib.request.build_opener(urllib.request.HTTPCookieProcessor())
+
+    def call(self, export, **arguments):
+        headers = {"content-type": "application/json", "origin": URL, "idempotency-key": str(uuid.uuid4())}
+        request = urllib.request.Request(f"{URL}/_calls/{export}", json.dumps(arguments).encode(), headers)
+        try:
+            with self.opener.open(request, timeout=30) as reply:
+                return json.load(reply)
+        except urllib.error.HTTPError as refusal:
+            raise SystemExit(f"{export}: {refusal.code} {refusal.read().decode()}")
+
+
+def wait_for(what, find):
+    for _ in range(1500):
+        if found := find():
+            return found
+        time.sleep(0.02)
+    raise SystemExit(f"gave up waiting for {what}")
+
+
+def is_serving():
+    try:
+        return urllib.request.urlopen(f"{URL}/healthz", timeout=5).status == 200
+    except OSError:
+        return False
+
+
+def signed_in(email):
+    client = Client()
+    client.call("account/sign_in", email=email, password=PASSWORD)
+    return client
+
+
+def resident(admin, log, name, age, district):
+    email = f"{name}@example.com"
+    start = log.stat().st_size
+    admin.call("people/invite", name=name, email=email, role="resident")
+    link = wait_for("an invitation", lambda: re.search(rb"/reset#([\w.-]+)", log.read_bytes()[start:]))
+    Client().call("reset/set_password", code=link[1].decode(), password=PASSWORD)
+    client = signed_in(email)
+    client.call("seats/set_background", background={"age": age, "district": district})
+    return client
+
+
+def rush(log):
+    admin = signed_in("admin@example.com")
+    session = admin.call("hosting/post", plan={"details": DETAILS, "mix": MIX})
+
+    def ask_at_once(people):
+        def ask(person):
+            return person.call("seats/ask", session_id=session, seen=DETAILS)
+
+        with ThreadPoolExecutor(len(people)) as pool:
+            return sum(pool.map(ask, people))
+
+    # These count toward no minimum, so 12 of the 40 seats have to be kept from them.
+    crowd = [resident(admin, log, f"crowd{i}", "from_30", "nunoa") for i in range(40)]
+    assert ask_at_once(crowd) == 28
+
+    promised = [("from_18", "renca")] * 4 + [("from_60", "maipu")] * 8
+    latecomers = [resident(admin, log, f"late{i}", *details) for i, details in enumerate(promised)]
+    assert ask_at_once(latecomers) == 12
+
+    table = admin.call("tables/one", id=session)
+    availability = table["listing"]["availability"]
+    assert (availability["seated"], availability["waiting"]) == (40, 12), availability
+    assert table["needs"]["kept_seats"] == 0, table["needs"]
+
+
+def main():
+    with tempfile.TemporaryDirectory() as folder:
+        log = pathlib.Path(folder, "log")
+        settings = {
+            "DATA": f"{folder}/data",
+            "ADMIN_EMAIL": "admin@example.com",
+            "ADMIN_PASSWORD": PASSWORD,
+            "SMTP": "log",
+        }
+        with log.open("wb") as output:
+            server = subprocess.Popen([os.environ["PROGRAM"]], env=os.environ | settings, stdout=output, stderr=output)
+        try:
+            wait_for("the server", is_serving)
+            rush(log)
+        finally:
+            server.kill()
+            server.wait()
+
+
+main()
