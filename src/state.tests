@@ -123,3 +123,13 @@ test "a canceled session stays as it is" {
   saved_state.run_rules(before, after, edit tx)
   expect tx.broken_rule is not none
 }
+
+test "nobody is sent from their seat back to the line" {
+  (ann, bo) = (
+    Guest { id: "ann", background: person(:from_30, :renca) },
+    Guest { id: "bo", background: person(:from_30, :renca) },
+  )
+  empty = Seating.empty(small_mix) else never
+  overtaken = empty.with_request(bo).with_request(ann)
+  expect not is_fair_change(empty.with_request(ann), overtaken, "bo", each(true, false))
+}

@@ -16,7 +16,8 @@ view SessionScreen(id: Text) at "/sessions/{id}" in Layout {
   live listing = await Server.sessions.one(id)
   live clash = await Server.sessions.clash(id)
   live alternatives = await Server.sessions.alternatives()
-  live needs_another = @listing.phase is :canceled or @listing.standing is :would_wait | :waiting(_)
+  live is_shut_out = @listing.phase is :canceled or @listing.standing is :would_wait | :waiting(_)
+  live needs_another = @is_shut_out and @listing.standing is not :unknown
 
   <title>{@listing.details.title}</title>
   <div class="session">
@@ -37,7 +38,7 @@ view SessionScreen(id: Text) at "/sessions/{id}" in Layout {
       <PromisedMix mix={@listing.availability.mix}/>
     </div>
   </div>
-  if @needs_another and @me is not none {
+  if @needs_another {
     <section id="alternatives">
       <h2>{translate("Sessions with a seat for you")}</h2>
       if @alternatives.is_empty() {

@@ -1,6 +1,6 @@
 import test_tabs { BrowserTab, css, open_tab }
 import server/scenarios { becomes_true, wait }
-import ../account { join_by_form }
+import ../account { join_by_form, joined }
 import ../hosting { canceling, changing, facilitator, plan_for, session_with_a_line }
 import ../main { play }
 import ../seats { asking_for, resident }
@@ -111,6 +111,7 @@ test "a clash is pointed out, and a canceled session offers nothing but others" 
     fran.send(canceling(id))
     expect becomes_true(5s, () => verdict(tab) == "This session has been canceled.")
     expect tab.count(css("aside button")) == 0 and titles(tab) == ["Housing"]
+    expect not joined("bo").open_tab("/sessions/{id}").is_visible("Sessions with a seat for you")
   })
 }
 
