@@ -1,5 +1,5 @@
 import server/scenarios { Checkpoint, checkpoint, kill, set_peer, start, wait }
-import ../share/mix { Mix, small_mix }
+import ../share/mix { Mix, person, small_mix }
 import ./account { signed_in }
 import ./hosting { canceling, changing, facilitator, plan_for, session_with_a_line }
 import ./main { play }
@@ -72,5 +72,14 @@ test "everyone hears of a cancellation, even if the relay is down and the server
     start([])
     wait(10m)
     expect news_since(since) == List.filled(3, Text(News.canceled.in_english()))
+  })
+}
+
+test "someone who moves up because another corrected their details is mailed" {
+  play(() => {
+    (_, people) = session_with_a_line(facilitator("fran"))
+    since = checkpoint()
+    people[0].send(Server.seats.set_background(person(:from_60, :maipu)))
+    expect news_since(since) == ["", News.seated.in_english(), ""]
   })
 }
