@@ -29,3 +29,16 @@ The brief leaves these open. Each says what the app does today.
 | A resident | Also their own details and places, and whether each session can take them. Never another person's details, nor who else is coming | Give and correct their own details, ask for a seat, and give it up |
 | A facilitator | Also which groups every table lacks. For their own sessions, who is seated and waiting, with their details | Post sessions. Edit or cancel their own, and take someone off its list |
 | An admin | Also every guest list, and everyone's email address | Manage any session, invite people, give roles and disable accounts |
+
+## Other rules
+- A table has from 2 to 40 seats. Neither its minimums by age nor those by district may add up to more than that. A district with no minimum is still welcome.
+- A session's day and time are by the clocks of its own comuna, and have to be in the future. Sign-ups close when it starts.
+- An edit to the seats or the minimums is refused if the people who are seated would put them out of reach.
+- If a session's details change while a resident is asking for a seat, they're asked to read it again.
+- Corrected details count at once in each open session that the resident has signed up for. The correction is refused if it would leave them in a kept seat. Closed sessions keep the old details.
+- Someone who would have to wait, or whose session is canceled, is shown up to three sessions that would seat them now. Those in their own comuna come first, then those in the nearest regions, and then the soonest. Any that overlaps a seat of theirs is left out.
+- A resident may hold seats at sessions that overlap, and is warned on each one's page.
+- Guests are mailed, in both languages, when they move up to a seat, are taken off a list, or their session is canceled or changes its day, time or place.
+- Someone who was taken off a list may ask again. To stop them, an admin disables their account, which also frees their places in open sessions.
+- A facilitator who loses that role can no longer manage their sessions or see their guest lists. The sessions stay open, and admins manage them.
+- The facilitators' list of past tables has the latest 200.
