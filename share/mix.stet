@@ -69,6 +69,16 @@ pub proof fn full_table_keeps_its_promise(mix: Mix, people: [Background]) {
   }
 }
 
+pub proof fn newcomer_never_adds_to_shortfall(
+  mix: Mix,
+  people: [Background],
+  newcomer: Background,
+) {
+  require people.size <= mix.seats
+  claim mix.age_shortfall(people + [newcomer]) <= mix.age_shortfall(people)
+  claim mix.district_shortfall(people + [newcomer]) <= mix.district_shortfall(people)
+}
+
 // Taking one person away frees a seat, and adds at most one to each shortfall. So nobody's leaving
 // can put a mix out of reach.
 pub proof fn reachable_with_one_fewer(

@@ -66,7 +66,15 @@ fn stored_seating(db: State, session_id: Str) -> Private<Seating> {
 // those would give away the details of whoever had just sat down.
 pub data Availability { mix: Mix, seated: Int, waiting: Int }
 
+pub spec fn Availability.is_true_of(self, seating: Seating) -> Bool {
+  @mix == seating.mix and @seated == seating.seated.size and @waiting == seating.waiting.size
+}
+
 pub fn availability(db: State, session_id: Str) -> Availability {
+  claim if succeeds {
+    db.seating(session_id) is some(seating) and result.is_true_of(seating)
+  }
+
   stored = stored_seating(db, session_id)
   seating = stored.read(private_rows.read_as(stored.owner)) else never
   Availability { mix: seating.mix, seated: seating.seated.size, waiting: seating.waiting.size }
@@ -89,7 +97,11 @@ pub fn standing(db: State, user: User, session_id: Str) -> Standing {
 }
 
 pub fn needs(db: State, user: User, session_id: Str) -> Needs {
-  claim if succeeds { user.role >= Role.facilitator.rank() }
+  claim succeeds
+    == (user.role >= Role.facilitator.rank() and db.seatings.row(session_id) is not none)
+  claim if succeeds {
+    db.seating(session_id) is some(seating) and result.is_true_of(seating)
+  }
 
   check_facilitator(user)
   stored = stored_seating(db, session_id)

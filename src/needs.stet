@@ -1,7 +1,7 @@
 // Which groups a table still lacks. Only facilitators are shown this.
-import ../share/background { AgeGroup }
+import ../share/background { AgeGroup, Background }
 import ../share/districts { District }
-import ../share/mix { Minimum }
+import ../share/mix { Minimum, newcomer_never_adds_to_shortfall }
 import ./seating { Seating, backgrounds }
 
 // How a table is doing against one of its minimums.
@@ -16,8 +16,48 @@ pub data Needs {
   kept_seats: Int,
 }
 
+// This counts heads afresh, so it shares no arithmetic with the code.
+pub spec fn Needs.is_true_of(self, seating: Seating) -> Bool {
+  reports(@ages, seating.mix.ages, seating.seated.map(guest => guest.background.age))
+    and reports(
+      @districts,
+      seating.mix.districts,
+      seating.seated.map(guest => guest.background.district),
+    )
+    and @age_shortfall == @ages.sum(row => row.missing)
+    and @district_shortfall == @districts.sum(row => row.missing)
+    and @kept_seats == max(@age_shortfall, @district_shortfall)
+}
+
+// There's one row for each group that was promised anyone, in the mix's order.
+spec fn reports<G: Equal>(rows: [Progress<G>], minimums: [Minimum<G>], present: [G]) -> Bool {
+  promised = minimums.filter(minimum => minimum.count > 0)
+  rows.size == promised.size and every i, row in rows {
+    row.group == promised[i].group
+      and row.minimum == promised[i].count
+      and row.seated == present.count(group => group == row.group)
+      and row.missing == max(0, row.minimum - row.seated)
+  }
+}
+
 pub fn Needs.new(seating: Seating) -> Needs {
+  claim result.is_true_of(seating)
+
+  // A facilitator is never told to find more people than there are seats for, nor that a seat is
+  // open to anyone when someone would be turned away from it.
+  spec empty_seats = seating.mix.seats - seating.seated.size
+  claim 0 <= result.kept_seats <= empty_seats
+  claim every newcomer: Background {
+    result.kept_seats == empty_seats or seating.has_room_for(newcomer)
+  }
+
   (mix, people) = (seating.mix, backgrounds(seating.seated))
+  prove every newcomer: Background {
+    mix.kept_seats(people + [newcomer]) <= mix.kept_seats(people)
+  } by {
+    newcomer_never_adds_to_shortfall(mix, people, newcomer)
+  }
+
   Needs {
     ages: progress(mix.ages, people.map(person => person.age)),
     districts: progress(mix.districts, people.map(person => person.district)),

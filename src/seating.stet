@@ -30,8 +30,10 @@ pub fn backgrounds(guests: [Guest]) -> List<Background> { guests.map(guest => gu
 
 fn places(guests: [Guest], id: Str) -> Int { guests.count(guest => guest.id == id) }
 
+// The first test bounds the list that's built here. Without it, the prover can't tell that
+// Seating's claims return, and so can't follow a saved one.
 fn fits(mix: Mix, seated: [Guest], newcomer: Background) -> Bool {
-  mix.is_reachable(backgrounds(seated) + [newcomer])
+  seated.size < mix.seats and mix.is_reachable(backgrounds(seated) + [newcomer])
 }
 
 // Returns none if the minimums add up to more than the seats.

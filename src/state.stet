@@ -69,6 +69,12 @@ pub type State {
 
 pub State is store.Tables
 
+// Only claims can use this, so it opens the row for nobody.
+pub spec fn State.seating(self, session_id: Str) -> Seating? {
+  stored = try @seatings.row(session_id)
+  stored.read(private_rows.read_as(stored.owner))
+}
+
 // Returns the ids of the sessions where this user has a seat or a place in line.
 pub fn State.sessions_of(self, user_id: Str) -> List<Text> {
   @seatings.all_with_key(it => it.guest, user_id).keys()

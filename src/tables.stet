@@ -10,7 +10,15 @@ import ./state { State }
 
 pub data Table { listing: Listing, needs: Needs }
 
+spec fn Table.is_true_of(self, db: State) -> Bool {
+  db.seating(@listing.id) is some(seating)
+    and @needs.is_true_of(seating)
+    and @listing.availability.is_true_of(seating)
+}
+
 fn table_for(db: State, user: User, id: Str, now: Moment) -> Table {
+  claim if succeeds { result.listing.id == id and result.is_true_of(db) }
+
   Table { needs: access.needs(db, user, id), listing: listing(db, user, id, now) }
 }
 
@@ -20,6 +28,10 @@ const max_past = 200
 
 // Gives every facilitator's tables, beginning with those nearest to now.
 export query overview(user: User, db: State, now: Now, period: Period) -> List<Table> {
+  claim if succeeds {
+    every table in result { table.is_true_of(db) }
+  }
+
   access.check_facilitator(user)
   by_start = db.sessions.all_by(it => it.starts)
   ids = match period {
@@ -31,6 +43,8 @@ export query overview(user: User, db: State, now: Now, period: Period) -> List<T
 }
 
 export query one(user: User, db: State, now: Now, id: Text) -> Table {
+  claim if succeeds { result.listing.id == id and result.is_true_of(db) }
+
   table_for(db, user, id, now)
 }
 
