@@ -89,19 +89,30 @@ pub fn Seating.with_request(self, guest: Guest) -> Seating {
 pub fn Seating.without(self, id: Str) -> Seating {
   claim result.mix == @mix and not result.has(id)
   claim every other: Text { other == id or keeps_place(self, result, other) }
+  claim result.is_served_from(
+    @seated.filter(guest => guest.id != id),
+    @waiting.filter(guest => guest.id != id),
+  )
 
-  var seated = copy @seated
-  if @seated.find_where(guest => guest.id == id) is some(position) {
-    _ = seated.remove(position)
-    proof reachable_with_one_fewer(
-      @mix,
-      backgrounds(@seated),
-      backgrounds(seated),
-      @seated[position].background,
-    )
+  seated = all_but(@seated, id)
+  proof if @seated.first_where(guest => guest.id == id) is some(gone) {
+    prove @seated.filter(guest => guest.id == id) == [gone]
+    prove is_permutation(@seated, seated + [gone])
+    reachable_with_one_fewer(@mix, backgrounds(@seated), backgrounds(seated), gone.background)
+  } else {
+    filter_all(@seated, guest => guest.id != id)
   }
 
-  settled(@mix, seated, @waiting.filter(guest => guest.id != id))
+  settled(@mix, seated, all_but(@waiting, id))
+}
+
+fn all_but(guests: [Guest], id: Str) -> List<Guest> {
+  claim result == guests.filter(guest => guest.id != id)
+  claim every other: Text {
+    places(result, other) == if other == id { 0 } else { places(guests, other) }
+  }
+
+  guests.filter(guest => guest.id != id)
 }
 
 // Returns none if the people who are seated would put the new mix out of reach.
@@ -110,6 +121,8 @@ pub fn Seating.with_mix(self, mix: Mix) -> Seating? {
   claim if result is some(changed) {
     changed.mix == mix and every id: Text { keeps_place(self, changed, id) }
   }
+
+  claim if result is some(changed) { changed.is_served_from(@seated, @waiting) }
 
   if mix.is_reachable(backgrounds(@seated)) { settled(mix, @seated, @waiting) } else { none }
 }
@@ -120,6 +133,10 @@ pub fn Seating.with_correction(self, corrected: Guest) -> Seating? {
   claim (result is none) == not @mix.is_reachable(backgrounds(replacing(@seated, corrected)))
   claim if result is some(changed) {
     changed.mix == @mix and every id: Text { keeps_place(self, changed, id) }
+  }
+
+  claim if result is some(changed) {
+    changed.is_served_from(replacing(@seated, corrected), replacing(@waiting, corrected))
   }
 
   seated = replacing(@seated, corrected)
@@ -138,12 +155,49 @@ pub fn keeps_place(before: Seating, after: Seating, id: Str) -> Bool {
   after.has(id) == before.has(id) and (after.is_seated(id) or not before.is_seated(id))
 }
 
+// The rule for the line. Those who are `staying` keep their seats, each further seat went to
+// whoever had waited longest among those who could take it, and the rest still wait in the same
+// order.
+spec fn Seating.is_served_from(self, staying: [Guest], line: [Guest]) -> Bool {
+  @seated.starts_with(staying)
+    and @waiting == line.filter(guest => places(@seated, guest.id) == 0)
+    and every seat in staying.size..@seated.size {
+      next_in_line(@mix, @seated[..seat], line) == @seated[seat]
+    }
+}
+
+spec fn next_in_line(mix: Mix, seated: [Guest], line: [Guest]) -> Guest? {
+  line.first_where(guest => places(seated, guest.id) == 0 and fits(mix, seated, guest.background))
+}
+
+// This says what the rule is for. Someone who is left waiting hasn't been passed by anyone who came
+// later with the same details.
+pub proof fn nobody_jumps_the_line(
+  after: Seating,
+  staying: [Guest],
+  line: [Guest],
+  ahead: Int,
+  behind: Int,
+) {
+  require after.is_served_from(staying, line) and 0 <= ahead < behind < line.size
+  require every id: Text { places(staying, id) + places(line, id) <= 1 }
+  require line[ahead].background == line[behind].background
+  claim if after.seated.has(line[behind]) { after.is_seated(line[ahead].id) }
+
+  if after.seated.find(line[behind]) is some(seat) {
+    prove seat >= staying.size
+    prove next_in_line(after.mix, after.seated[..seat], line) == line[behind]
+    prove every i in 0..line.size { line[i].id != line[behind].id or i == behind }
+    prove places(after.seated[..seat], line[ahead].id) > 0
+  }
+}
+
 // Goes down the line once, seating each person who fits. Once is enough, since seating someone
 // never makes room for a person who was passed over.
 fn settled(mix: Mix, keeping_seats: [Guest], line: [Guest]) -> Seating {
   proved require mix.is_reachable(backgrounds(keeping_seats))
   proved require every id: Text { places(keeping_seats, id) + places(line, id) <= 1 }
-  claim result.mix == mix
+  claim result.mix == mix and result.is_served_from(keeping_seats, line)
   claim every id: Text { places(result.seated, id) >= places(keeping_seats, id) }
   claim every id: Text {
     places(result.seated, id) + places(result.waiting, id)
@@ -160,7 +214,21 @@ fn settled(mix: Mix, keeping_seats: [Guest], line: [Guest]) -> Seating {
         == places(keeping_seats, id) + places(line[..done], id)
     }
 
+    invariant seated.starts_with(keeping_seats)
+    invariant waiting == line[..done].filter(other => places(seated, other.id) == 0)
+    invariant every seat in keeping_seats.size..seated.size {
+      next_in_line(mix, seated[..seat], line) == seated[seat]
+    }
+
+    prove places(seated, guest.id) == 0 and places(line[..done], guest.id) == 0
     if fits(mix, seated, guest.background) {
+      prove every other in line[..done] { places(seated, other.id) > 0 or waiting.has(other) }
+      prove next_in_line(mix, seated, line) == guest
+      proof filter_same(
+        line[..done],
+        other => places(seated, other.id) == 0,
+        other => places(seated + [guest], other.id) == 0,
+      )
       prove every other in waiting { not fits(mix, seated + [guest], other.background) } by {
         still_no_room(mix, seated, guest, other.background)
       }
