@@ -43,8 +43,8 @@ test "minimums that add up to more than the seats are refused" {
   expect Seating.empty(Mix { ..small_mix, seats: 3 }) is not none
 }
 
-type Id = Int where 0 <= it <= 7
-type Step = ask(Id, Neighbor) | leave(Id) | correct(Id, Neighbor) | change_mix(SmallMix)
+pub type Id = Int where 0 <= it <= 7
+pub type Step = ask(Id, Neighbor) | leave(Id) | correct(Id, Neighbor) | change_mix(SmallMix)
 
 // A slow and plain table, which puts everyone in line and then seats whoever it can.
 data Model { mix: Mix, seated: List<Guest> = [], waiting: List<Guest> = [] }
@@ -87,17 +87,20 @@ fn guest_of(id: Id, neighbor: Neighbor) -> Guest {
   Guest { id: "{id}", background: person(neighbor.age, neighbor.district) }
 }
 
+pub fn after_step(seating: Seating, step: Step) -> Seating {
+  match step {
+    :ask(id, neighbor) => seating.with_request(guest_of(id, neighbor))
+    :leave(id) => seating.without("{id}")
+    :correct(id, neighbor) => seating.with_correction(guest_of(id, neighbor)) else seating
+    :change_mix(small) => seating.with_mix(small.mix()) else seating
+  }
+}
+
 test "any run of requests, departures and edits matches the plain table" (steps: List<Step>) {
   var seating = after_requests([]), model = Model { mix: small_mix }
   for step in steps {
     model = model.after(step)
-    seating = match step {
-      :ask(id, neighbor) => seating.with_request(guest_of(id, neighbor))
-      :leave(id) => seating.without("{id}")
-      :correct(id, neighbor) => seating.with_correction(guest_of(id, neighbor)) else seating
-      :change_mix(small) => seating.with_mix(small.mix()) else seating
-    }
-
+    seating = after_step(seating, step)
     expect Model { mix: seating.mix, seated: seating.seated, waiting: seating.waiting } == model
   }
 }

@@ -7,7 +7,7 @@ import server/store
 import ../share/background { Background }
 import ../share/details { Details }
 import ./roles { Role }
-import ./seating { Seating }
+import ./seating { Seating, backgrounds }
 
 // A form shows the message that follows each `where`.
 pub type UserName = Text
@@ -153,6 +153,16 @@ pub State is saved_state.Stored {
       "nobody changes another's place, but a facilitator can remove it",
       respects_others,
     )
+
+    in_turn = seatings.all_changes(before.seatings, (_, old_row, new_row) => {
+      (some(was), some(stored)) = (old_row, new_row) else return true
+      keeps_turns(
+        was.read(private_rows.read_as(was.owner)) else never,
+        stored.read(private_rows.read_as(stored.owner)) else never,
+      )
+    })
+
+    tx.guard_rule("the line keeps its order, and nobody is passed over", in_turn)
   }
 
   fn invariants(before: State, after: State, edit checks: saved_state.Checks) {
@@ -171,4 +181,22 @@ fn is_fair_change(before: Seating, after: Seating, user_id: Str, is_manager: Boo
   nobody_removed = before.guests().all(it => it.id == user_id or new_guests.has(it))
   nobody_sent_back = before.seated.all(it => not after.waiting.has(it))
   nobody_added and nobody_sent_back and (is_manager or (nobody_removed and after.mix == before.mix))
+}
+
+// Whether both lists are still in order, with any newcomer last, and nobody who is left waiting
+// could have had a seat that went to someone behind them.
+fn keeps_turns(before: Seating, after: Seating) -> Bool {
+  var turns = Map<Text, Int>()
+  for turn, guest in before.guests() { turns[guest.id] = turn }
+  seated_turns = after.seated.map(guest => turns.get(guest.id) else turns.size)
+  waiting_turns = after.waiting.map(guest => turns.get(guest.id) else turns.size)
+  if seated_turns != seated_turns.sorted() or waiting_turns != waiting_turns.sorted() {
+    return false
+  }
+
+  every position, guest in after.waiting {
+    ahead = after.seated[..seated_turns.count(turn => turn <= waiting_turns[position])]
+    ahead.size == after.seated.size
+      or not after.mix.is_reachable(backgrounds(ahead) + [guest.background])
+  }
 }

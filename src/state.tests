@@ -1,10 +1,11 @@
 // These tests break each rule in `State.rules` on purpose. The mutations never do, so nothing else
 // would notice if a rule were weakened or removed.
 
+import random
 import ../share/mix { Mix, person, small_mix }
 import ./access
 import ./hosting { details_on }
-import ./seating { Guest }
+import ./seating { Guest, Step, after_step }
 
 const frans_session = Session {
   facilitator_id: "fran",
@@ -132,4 +133,54 @@ test "nobody is sent from their seat back to the line" {
   empty = Seating.empty(small_mix) else never
   overtaken = empty.with_request(bo).with_request(ann)
   expect not is_fair_change(empty.with_request(ann), overtaken, "bo", each(true, false))
+}
+
+// Returns the table that these guests would make by asking in this order.
+fn asked_by(guests: [Guest], mix: Mix = small_mix) -> Seating {
+  var seating = Seating.empty(mix) else never
+  for guest in guests { seating = seating.with_request(guest) }
+  seating
+}
+
+// None of these counts toward a minimum, so the first has the spare seat, and the others wait.
+fn outsiders(ids: Str) -> Seating {
+  asked_by(ids.words().list().map(id => Guest { id, background: person(:from_30, :renca) }))
+}
+
+// Returns whether the rules let this user turn one such table into another.
+fn may_rearrange(user_id: Str, role: Role, from: Str, to: Str) -> Bool {
+  var before = sample_state(), tx = saved_state.fake_tx(user_id, Moment.epoch(), role.rank())
+  before.seatings.put("1", Private("fran", outsiders(from)))
+  var after = copy before
+  after.seatings.put("1", Private("fran", outsiders(to)))
+  saved_state.run_rules(before, after, edit tx)
+  tx.broken_rule is none
+}
+
+test may_rearrange {
+  "di", :resident, "ann bo cy", "ann bo cy di" => true
+  "di", :resident, "ann bo cy", "ann bo di cy" => false
+  "cy", :resident, "ann bo cy", "ann cy bo"    => false
+  "fran", :admin, "ann bo cy", "ann cy bo"     => false
+  "ann", :resident, "ann bo cy", "bo cy"       => true
+  "ann", :resident, "ann bo cy", "cy bo"       => false
+  "fran", :admin, "ann bo cy", "bo cy"         => true
+  "fran", :admin, "ann bo cy", "cy bo"         => false
+}
+
+test "the line's rule allows what each step does, and no other order of the same guests" (
+  steps: List<Step>,
+  seed: u64,
+) {
+  var before = outsiders("0 1 2"), shuffler = random.new(seed)
+  for step in steps {
+    after = after_step(before, step)
+    expect keeps_turns(before, after)
+
+    var guests = after.guests()
+    shuffler.shuffle(edit guests)
+    rearranged = asked_by(guests, mix: after.mix)
+    expect keeps_turns(before, rearranged) == (rearranged == after)
+    before = after
+  }
 }
