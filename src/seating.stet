@@ -38,10 +38,17 @@ fn fits(mix: Mix, seated: [Guest], newcomer: Background) -> Bool {
 
 // Returns none if the minimums add up to more than the seats.
 pub fn Seating.empty(mix: Mix) -> Seating? {
+  claim (result is none)
+    == (mix.ages.sum(it => it.count) > mix.seats or mix.districts.sum(it => it.count) > mix.seats)
+  claim if result is some(made) { made.mix == mix and made.guests().is_empty() }
+
   if mix.is_reachable([]) { Seating { mix, seated: [], waiting: [] } } else { none }
 }
 
 pub fn Seating.guests(self) -> List<Guest> { @seated + @waiting }
+
+// Whether this person is on either list, under these very details.
+pub spec fn Seating.lists(self, guest: Guest) -> Bool { @seated.has(guest) or @waiting.has(guest) }
 
 // The claim counts heads afresh, as the brief does, so it shares no arithmetic with the code.
 pub fn Seating.has_room_for(self, newcomer: Background) -> Bool {
@@ -89,6 +96,7 @@ pub fn Seating.with_request(self, guest: Guest) -> Seating {
 pub fn Seating.without(self, id: Str) -> Seating {
   claim result.mix == @mix and not result.has(id)
   claim every other: Text { other == id or keeps_place(self, result, other) }
+  claim every guest: Guest { result.lists(guest) == (@lists(guest) and guest.id != id) }
   claim result.is_served_from(
     @seated.filter(guest => guest.id != id),
     @waiting.filter(guest => guest.id != id),
@@ -122,6 +130,10 @@ pub fn Seating.with_mix(self, mix: Mix) -> Seating? {
     changed.mix == mix and every id: Text { keeps_place(self, changed, id) }
   }
 
+  claim if result is some(changed) {
+    every guest: Guest { changed.lists(guest) == @lists(guest) }
+  }
+
   claim if result is some(changed) { changed.is_served_from(@seated, @waiting) }
 
   if mix.is_reachable(backgrounds(@seated)) { settled(mix, @seated, @waiting) } else { none }
@@ -135,6 +147,18 @@ pub fn Seating.with_correction(self, corrected: Guest) -> Seating? {
     changed.mix == @mix and every id: Text { keeps_place(self, changed, id) }
   }
 
+  // The corrected details are the ones that are kept, and everyone else's stay as they were.
+  claim if result is some(changed) {
+    every guest: Guest {
+      changed.lists(guest)
+        == if guest.id == corrected.id {
+          guest == corrected and @has(guest.id)
+        } else {
+          @lists(guest)
+        }
+    }
+  }
+
   claim if result is some(changed) {
     changed.is_served_from(replacing(@seated, corrected), replacing(@waiting, corrected))
   }
@@ -145,6 +169,10 @@ pub fn Seating.with_correction(self, corrected: Guest) -> Seating? {
 }
 
 fn replacing(guests: [Guest], corrected: Guest) -> List<Guest> {
+  claim result.size == guests.size and every i, guest in guests {
+    result[i] == if guest.id == corrected.id { corrected } else { guest }
+  }
+
   claim every id: Text { places(result, id) == places(guests, id) }
 
   guests.map(guest => if guest.id == corrected.id { corrected } else { guest })
@@ -198,6 +226,10 @@ fn settled(mix: Mix, keeping_seats: [Guest], line: [Guest]) -> Seating {
   proved require mix.is_reachable(backgrounds(keeping_seats))
   proved require every id: Text { places(keeping_seats, id) + places(line, id) <= 1 }
   claim result.mix == mix and result.is_served_from(keeping_seats, line)
+  claim every guest: Guest {
+    result.lists(guest) == (keeping_seats.has(guest) or line.has(guest))
+  }
+
   claim every id: Text { places(result.seated, id) >= places(keeping_seats, id) }
   claim every id: Text {
     places(result.seated, id) + places(result.waiting, id)
@@ -212,6 +244,11 @@ fn settled(mix: Mix, keeping_seats: [Guest], line: [Guest]) -> Seating {
     invariant every id: Text {
       places(seated, id) + places(waiting, id)
         == places(keeping_seats, id) + places(line[..done], id)
+    }
+
+    invariant every other: Guest {
+      (seated.has(other) or waiting.has(other))
+        == (keeping_seats.has(other) or line[..done].has(other))
     }
 
     invariant seated.starts_with(keeping_seats)
