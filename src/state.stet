@@ -7,7 +7,7 @@ import server/store
 import ../share/background { Background }
 import ../share/details { Details }
 import ./roles { Role }
-import ./seating { Seating, backgrounds }
+import ./seating { Guest, Seating, backgrounds }
 
 // A form shows the message that follows each `where`.
 pub type UserName = Text
@@ -156,13 +156,27 @@ pub State is saved_state.Stored {
 
     in_turn = seatings.all_changes(before.seatings, (_, old_row, new_row) => {
       (some(was), some(stored)) = (old_row, new_row) else return true
-      keeps_turns(
-        was.read(private_rows.read_as(was.owner)) else never,
-        stored.read(private_rows.read_as(stored.owner)) else never,
-      )
+      keeps_turns(opened(was), opened(stored))
     })
 
     tx.guard_rule("the line keeps its order, and nobody is passed over", in_turn)
+
+    // A table and a resident's details can come apart by a change to either, so this takes two
+    // rules.
+    joins_as_saved = seatings.all_changes(before.seatings, (_, old_row, new_row) => {
+      already_there = Set.of(guests_in(old_row))
+      guests_in(new_row).all(guest => already_there.has(guest) or after.has_saved(guest))
+    })
+
+    tx.guard_rule("a guest is put on a list under their saved details", joins_as_saved)
+
+    corrected_everywhere = profiles.all_changes(before.profiles, (user_id, _, _) => {
+      after.open_sessions_of(user_id, tx.now).all(id => {
+        guests_in(seatings.get(id)).all(guest => guest.id != user_id or after.has_saved(guest))
+      })
+    })
+
+    tx.guard_rule("new details count at every open table", corrected_everywhere)
   }
 
   fn invariants(before: State, after: State, edit checks: saved_state.Checks) {
@@ -171,6 +185,22 @@ pub State is saved_state.Stored {
       and seatings.all_changes(before.seatings, (id, _, _) => sessions.has(id) and seatings.has(id))
     checks.guard_rule("every session has a seating", paired)
   }
+}
+
+// Only the rules may call this, since main.stet doesn't list it.
+fn opened<T>(stored: Private<T>) -> read T {
+  from stored
+
+  stored.read(private_rows.read_as(stored.owner)) else never
+}
+
+fn guests_in(row: Private<Seating>?) -> List<Guest> {
+  if row is some(stored) { opened(stored).guests() } else { [] }
+}
+
+// Whether the guest's details are the ones that they have saved.
+fn State.has_saved(self, guest: Guest) -> Bool {
+  @profiles.get(guest.id) is some(stored) and opened(stored).background == guest.background
 }
 
 // Anyone may change their own place, and by doing so let others move up from the line. Whoever

@@ -13,17 +13,40 @@ const frans_session = Session {
   starts: Moment.epoch() + 24h,
 }
 
-// Fran facilitates the session "1", where Ann has a seat.
+const older_neighbor = person(:from_60, :maipu)
+const outsider = person(:from_30, :renca)
+
+// Fran facilitates the session "1", where Ann has a seat. They and Bo have saved their details.
 fn sample_state() -> State {
   var sample = State {}
   post(edit sample, "1", frans_session)
+  for id in ["ann", "bo", "fran"] { save_details(edit sample, id, older_neighbor) }
   seat(edit sample, "ann")
   sample
+}
+
+fn save_details(edit current: State, id: Str, background: Background) {
+  current.profiles.put(id, Private(id, Profile { background }))
 }
 
 fn post(edit current: State, id: Str, session: Session) {
   current.sessions.put(id, session)
   current.seatings.put(id, Private(session.facilitator_id, Seating.empty(small_mix) else never))
+}
+
+// Returns the name of the first rule that this user would break by this edit, or "" if none.
+fn rule_broken(
+  before: State,
+  user_id: Str,
+  role: Role = :resident,
+  after_waiting: Duration = 0s,
+  make_edit: fn(edit State),
+) -> Text {
+  var after = copy before
+  var tx = saved_state.fake_tx(user_id, Moment.epoch() + after_waiting, role.rank())
+  make_edit(edit after)
+  saved_state.run_rules(before, after, edit tx)
+  tx.broken_rule.map(rule => "{rule.text()}") else ""
 }
 
 // Returns whether the rules let this user make this edit to the sample.
@@ -33,12 +56,7 @@ fn is_allowed(
   after_waiting: Duration = 0s,
   make_edit: fn(edit State),
 ) -> Bool {
-  before = sample_state()
-  var after = copy before
-  var tx = saved_state.fake_tx(user_id, Moment.epoch() + after_waiting, role.rank())
-  make_edit(edit after)
-  saved_state.run_rules(before, after, edit tx)
-  tx.broken_rule is none
+  rule_broken(sample_state(), user_id, role, after_waiting, make_edit) == ""
 }
 
 test "only an admin can set someone else's name" {
@@ -68,15 +86,25 @@ test "every session has a seating" {
 }
 
 test "only a resident can set their own details" {
-  details = Private(each("ann", "bo"), Profile { background: person(:from_30, :renca) })
-  is_own = details.owner == "ann"
-  expect is_allowed("ann", current => current.profiles.put("ann", details)) == is_own
-  expect not is_allowed("bo", :admin, current => current.profiles.put("ann", details))
+  details = Private(each("bo", "ann"), Profile { background: outsider })
+  is_own = details.owner == "bo"
+  expect is_allowed("bo", current => current.profiles.put("bo", details)) == is_own
+  expect not is_allowed("ann", :admin, current => current.profiles.put("bo", details))
 }
 
-fn seat(edit current: State, id: Str) {
-  guest = Guest { id, background: person(:from_60, :maipu) }
-  _ = access.change_seating(edit current, "1", seating => seating.with_request(guest))
+fn seat(
+  edit current: State,
+  id: Str,
+  background: Background = older_neighbor,
+  session_id: Str = "1",
+) {
+  guest = Guest { id, background }
+  _ = access.change_seating(edit current, session_id, seating => seating.with_request(guest))
+}
+
+fn correct(edit current: State, id: Str, background: Background, session_id: Str = "1") {
+  guest = Guest { id, background }
+  _ = access.change_seating(edit current, session_id, it => it.with_correction(guest) else never)
 }
 
 test "only an open session can change" {
@@ -97,10 +125,13 @@ test "nobody changes another's place, but a facilitator can remove it" {
   expect is_allowed("fran", :facilitator, current => unseat(edit current, "ann"))
   expect not is_allowed("bo", :facilitator, current => unseat(edit current, "ann"))
 
-  younger = Guest { id: "ann", background: person(:from_18, :maipu) }
-  expect not is_allowed("fran", :admin, current => {
-    _ = access.change_seating(edit current, "1", it => it.with_correction(younger) else never)
-  })
+  younger = person(:from_18, :maipu)
+  expect rule_broken(
+    sample_state(),
+    "fran",
+    :admin,
+    current => correct(edit current, "ann", younger),
+  ) == "nobody changes another's place, but a facilitator can remove it"
 }
 
 test "only whoever manages a session changes its mix" {
@@ -144,17 +175,20 @@ fn asked_by(guests: [Guest], mix: Mix = small_mix) -> Seating {
 
 // None of these counts toward a minimum, so the first has the spare seat, and the others wait.
 fn outsiders(ids: Str) -> Seating {
-  asked_by(ids.words().list().map(id => Guest { id, background: person(:from_30, :renca) }))
+  asked_by(ids.words().list().map(id => Guest { id, background: outsider }))
 }
 
 // Returns whether the rules let this user turn one such table into another.
 fn may_rearrange(user_id: Str, role: Role, from: Str, to: Str) -> Bool {
-  var before = sample_state(), tx = saved_state.fake_tx(user_id, Moment.epoch(), role.rank())
+  var before = sample_state()
+  for id in to.words() { save_details(edit before, id, outsider) }
   before.seatings.put("1", Private("fran", outsiders(from)))
-  var after = copy before
-  after.seatings.put("1", Private("fran", outsiders(to)))
-  saved_state.run_rules(before, after, edit tx)
-  tx.broken_rule is none
+  broken = rule_broken(before, user_id, role, current => {
+    current.seatings.put("1", Private("fran", outsiders(to)))
+  })
+
+  expect broken is "" | "the line keeps its order, and nobody is passed over"
+  broken == ""
 }
 
 test may_rearrange {
@@ -183,4 +217,42 @@ test "the line's rule allows what each step does, and no other order of the same
     expect keeps_turns(before, rearranged) == (rearranged == after)
     before = after
   }
+}
+
+test "nobody takes a seat, or a place in line, under details that they haven't saved" {
+  var before = sample_state()
+  save_details(edit before, "cy", outsider)
+  seat(edit before, "cy", outsider)  // The seats that are left are now all kept.
+  save_details(edit before, "di", outsider)
+  expect rule_broken(before, "di", current => seat(edit current, "di", outsider)) == ""
+
+  refusal = "a guest is put on a list under their saved details"
+  pretended = each(person(:from_18, :maipu), person(:from_30, :maipu), person(:from_45, :renca))
+  expect rule_broken(before, "di", current => seat(edit current, "di", pretended)) == refusal
+  expect rule_broken(before, "ed", current => seat(edit current, "ed", pretended)) == refusal
+  expect rule_broken(before, "cy", current => correct(edit current, "cy", pretended)) == refusal
+}
+
+test "new details count at every open table, and no closed one" {
+  var before = sample_state()
+  post(edit before, "2", Session { ..frans_session, starts: frans_session.starts + 24h })
+  seat(edit before, "ann", session_id: "2")
+  corrected_at = each("", "1", "2", "1 2")
+  waited = each(0s, 24h)
+  broken = rule_broken(before, "ann", after_waiting: waited, current => {
+    save_details(edit current, "ann", outsider)
+    for id in corrected_at.words() { correct(edit current, "ann", outsider, session_id: id) }
+  })
+
+  expect broken == match (waited == 0s, corrected_at) {
+    (true, "1 2") | (false, "2") => ""
+    (false, "1") | (false, "1 2") => "only an open session's lists can change"
+    else => "new details count at every open table"
+  }
+}
+
+test "a guest's details can't be erased while an open table counts them" {
+  expect rule_broken(sample_state(), "ann", current => current.profiles.remove("ann"))
+    == "new details count at every open table"
+  expect is_allowed("bo", current => current.profiles.remove("bo"))
 }
