@@ -56,8 +56,7 @@ export mutation update(
   plan = change.over(plan_of(db, id))
   starts = future_start(plan.details, tx.now)
   if not plan.mix.is_reachable([]) { fail too_few_seats() }
-  moved_up =
-    access.change_seating(edit db, id, it => it.with_mix(plan.mix) else fail out_of_reach())
+  moved_up = change_mix(edit db, id, plan.mix)
   db.sessions.put(id, Session { ..session, details: plan.details, starts })
   guest_mail.tell(edit tx, moved_up, id, :seated)
   if when_and_where(plan.details) != when_and_where(session.details) {
@@ -65,6 +64,16 @@ export mutation update(
   }
 
   plan
+}
+
+// Returns the ids of those who have moved up.
+fn change_mix(edit db: State, id: Str, mix: Mix) -> List<Text> {
+  claim if succeeds {
+    db.is_reseated(old db, id, (old db).seating(id)?.with_mix(mix))
+      and db.seatings.differs_only_at((old db).seatings, id)
+  }
+
+  access.change_seating(edit db, id, it => it.with_mix(mix) else fail out_of_reach())
 }
 
 // The session and its lists stay, so that those who signed up can see what became of it.

@@ -45,7 +45,12 @@ pub fn Seating.empty(mix: Mix) -> Seating? {
   if mix.is_reachable([]) { Seating { mix, seated: [], waiting: [] } } else { none }
 }
 
-pub fn Seating.guests(self) -> List<Guest> { @seated + @waiting }
+pub fn Seating.guests(self) -> List<Guest> {
+  claim every guest: Guest { result.has(guest) == @lists(guest) }
+  claim every id: Text { result.any(guest => guest.id == id) == @has(id) }
+
+  @seated + @waiting
+}
 
 // Whether this person is on either list, under these very details.
 pub spec fn Seating.lists(self, guest: Guest) -> Bool { @seated.has(guest) or @waiting.has(guest) }
@@ -74,7 +79,11 @@ pub fn Seating.has(self, id: Str) -> Bool { places(@seated, id) + places(@waitin
 // Seats the guest if the mix stays within reach, and otherwise puts them at the end of the line.
 // Asking twice changes nothing.
 pub fn Seating.with_request(self, guest: Guest) -> Seating {
-  claim result.mix == @mix
+  claim result.mix == @mix and sends_nobody_back(self, result)
+  claim every other: Guest {
+    result.lists(other) == (@lists(other) or (other == guest and not @has(guest.id)))
+  }
+
   claim if @has(guest.id) {
     result.seated == @seated and result.waiting == @waiting
   } else if @has_room_for(guest.background) {
@@ -94,7 +103,7 @@ pub fn Seating.with_request(self, guest: Guest) -> Seating {
 
 // Takes someone off either list. If that frees a seat, it goes to the line.
 pub fn Seating.without(self, id: Str) -> Seating {
-  claim result.mix == @mix and not result.has(id)
+  claim result.mix == @mix and not result.has(id) and sends_nobody_back(self, result)
   claim every other: Text { other == id or keeps_place(self, result, other) }
   claim every guest: Guest { result.lists(guest) == (@lists(guest) and guest.id != id) }
   claim result.is_served_from(
@@ -127,7 +136,9 @@ fn all_but(guests: [Guest], id: Str) -> List<Guest> {
 pub fn Seating.with_mix(self, mix: Mix) -> Seating? {
   claim (result is none) == not mix.is_reachable(backgrounds(@seated))
   claim if result is some(changed) {
-    changed.mix == mix and every id: Text { keeps_place(self, changed, id) }
+    changed.mix == mix
+      and sends_nobody_back(self, changed)
+      and every id: Text { keeps_place(self, changed, id) }
   }
 
   claim if result is some(changed) {
@@ -144,7 +155,9 @@ pub fn Seating.with_mix(self, mix: Mix) -> Seating? {
 pub fn Seating.with_correction(self, corrected: Guest) -> Seating? {
   claim (result is none) == not @mix.is_reachable(backgrounds(replacing(@seated, corrected)))
   claim if result is some(changed) {
-    changed.mix == @mix and every id: Text { keeps_place(self, changed, id) }
+    changed.mix == @mix
+      and sends_nobody_back(self, changed)
+      and every id: Text { keeps_place(self, changed, id) }
   }
 
   // The corrected details are the ones that are kept, and everyone else's stay as they were.
@@ -181,6 +194,10 @@ fn replacing(guests: [Guest], corrected: Guest) -> List<Guest> {
 // Whether this person has neither lost a seat, nor been taken off the lists or put on them.
 pub fn keeps_place(before: Seating, after: Seating, id: Str) -> Bool {
   after.has(id) == before.has(id) and (after.is_seated(id) or not before.is_seated(id))
+}
+
+pub fn sends_nobody_back(before: Seating, after: Seating) -> Bool {
+  before.seated.all(guest => not after.waiting.has(guest))
 }
 
 // The rule for the line. Those who are `staying` keep their seats, each further seat went to

@@ -17,15 +17,47 @@ export query my_background(user: User?, db: State) -> Background? by anyone {
 // could take a kept seat, and then stop being who it was kept for.
 export mutation set_background(user: User, edit db: State, edit tx: Tx, background: Background) {
   db.profiles.put(user.id, Private(user.id, Profile { background }))
-  corrected = Guest { id: user.id, background }
-  for id in db.open_sessions_of(user.id, tx.now) {
-    session = access.session(db, id)
-    moved_up = access.change_seating(edit db, id, seating => {
-      seating.with_correction(corrected) else fail seat_is_kept(session.details)
-    })
+  correct_everywhere(edit db, edit tx, Guest { id: user.id, background })
+}
 
-    guest_mail.tell(edit tx, moved_up, id, :seated)
+fn correct_everywhere(edit db: State, edit tx: Tx, corrected: Guest) {
+  spec before = old db
+  claim if succeeds {
+    every id: Text {
+      if before.has_open_place(corrected.id, id, (old tx).now) {
+        db.is_reseated(before, id, before.seating(id)?.with_correction(corrected))
+      } else {
+        identical(db.seatings.row(id), before.seatings.row(id))
+      }
+    }
   }
+
+  ids = db.open_sessions_of(corrected.id, tx.now)
+  for done, id in ids {
+    invariant every other: Text {
+      if ids[..done].has(other) {
+        db.is_reseated(before, other, before.seating(other)?.with_correction(corrected))
+      } else {
+        identical(db.seatings.row(other), before.seatings.row(other))
+      }
+    }
+
+    correct_place(edit db, edit tx, id, corrected)
+  }
+}
+
+fn correct_place(edit db: State, edit tx: Tx, session_id: Str, corrected: Guest) {
+  claim if succeeds {
+    db.is_reseated(old db, session_id, (old db).seating(session_id)?.with_correction(corrected))
+      and db.seatings.differs_only_at((old db).seatings, session_id)
+  }
+
+  session = access.session(db, session_id)
+  moved_up = access.change_seating(edit db, session_id, seating => {
+    seating.with_correction(corrected) else fail seat_is_kept(session.details)
+  })
+
+  guest_mail.tell(edit tx, moved_up, session_id, :seated)
 }
 
 fn seat_is_kept(details: Details) -> calls.CallError {
@@ -60,10 +92,37 @@ export mutation leave(user: User, edit db: State, edit tx: Tx, session_id: Text)
 
 // For an account that's being disabled, whose seats would otherwise go unused.
 pub fn leave_all(edit db: State, edit tx: Tx, user_id: Str) {
-  for id in db.open_sessions_of(user_id, tx.now) { free_place(edit db, edit tx, id, user_id) }
+  spec before = old db
+  claim if succeeds {
+    every id: Text {
+      if before.has_open_place(user_id, id, (old tx).now) {
+        db.is_reseated(before, id, before.seating(id)?.without(user_id))
+      } else {
+        identical(db.seatings.row(id), before.seatings.row(id))
+      }
+    }
+  }
+
+  ids = db.open_sessions_of(user_id, tx.now)
+  for done, session_id in ids {
+    invariant every id: Text {
+      if ids[..done].has(id) {
+        db.is_reseated(before, id, before.seating(id)?.without(user_id))
+      } else {
+        identical(db.seatings.row(id), before.seatings.row(id))
+      }
+    }
+
+    free_place(edit db, edit tx, session_id, user_id)
+  }
 }
 
 pub fn free_place(edit db: State, edit tx: Tx, session_id: Str, guest_id: Str) {
+  claim if succeeds {
+    db.is_reseated(old db, session_id, (old db).seating(session_id)?.without(guest_id))
+      and db.seatings.differs_only_at((old db).seatings, session_id)
+  }
+
   moved_up = access.change_seating(edit db, session_id, seating => seating.without(guest_id))
   guest_mail.tell(edit tx, moved_up, session_id, :seated)
 }

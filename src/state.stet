@@ -7,7 +7,7 @@ import server/store
 import ../share/background { Background }
 import ../share/details { Details }
 import ./roles { Role }
-import ./seating { Guest, Seating, backgrounds }
+import ./seating { Guest, Seating, backgrounds, sends_nobody_back }
 
 // A form shows the message that follows each `where`.
 pub type UserName = Text
@@ -54,7 +54,18 @@ pub data SeatingIndexes { guest: store.Index<Text> }
 
 pub SeatingIndexes is store.Indexes<Text, Private<Seating>> {
   fn add_keys(edit self, _id: Text, stored: Private<Seating>) {
-    for guest in stored.read_for_index(@guest).guests() { @guest.add(guest.id) }
+    claim every id: Text {
+      @guest.has(id) == ((old @guest).has(id) or opened(stored).has(id))
+    }
+
+    guests = stored.read_for_index(@guest).guests()
+    for done, guest in guests {
+      invariant every id: Text {
+        @guest.has(id) == ((old @guest).has(id) or guests[..done].any(it => it.id == id))
+      }
+
+      @guest.add(guest.id)
+    }
   }
 }
 
@@ -75,12 +86,34 @@ pub spec fn State.seating(self, session_id: Str) -> Seating? {
   stored.read(private_rows.read_as(stored.owner))
 }
 
+// Whether this session's seating has become `seating`, and still has the same owner.
+pub spec fn State.is_reseated(self, before: State, session_id: Str, seating: Seating?) -> Bool {
+  seating is not none
+    and identical(@seating(session_id), seating)
+    and @seatings.row(session_id)?.owner == before.seatings.row(session_id)?.owner
+}
+
+pub spec fn State.has_open_place(self, user_id: Str, session_id: Str, now: Moment) -> Bool {
+  @is_open(session_id, now) and @seating(session_id)?.has(user_id) == true
+}
+
 // Returns the ids of the sessions where this user has a seat or a place in line.
 pub fn State.sessions_of(self, user_id: Str) -> List<Text> {
+  claim every id: Text { result.has(id) == (@seating(id)?.has(user_id) == true) }
+  claim every i, id in result { not result[..i].has(id) }
+
   @seatings.all_with_key(it => it.guest, user_id).keys()
 }
 
+pub spec fn State.is_open(self, session_id: Str, now: Moment) -> Bool {
+  @sessions.row(session_id)?.phase(now) == :open
+}
+
 pub fn State.open_sessions_of(self, user_id: Str, now: Moment) -> List<Text> {
+  claim every id: Text { result.has(id) == @has_open_place(user_id, id, now) }
+
+  claim every i, id in result { not result[..i].has(id) }
+
   @sessions_of(user_id).filter(id => @sessions.get(id)?.phase(now) == :open)
 }
 
@@ -134,25 +167,28 @@ pub State is saved_state.Stored {
     kept_only_while_open = tx.keeps_rule("only an open session can change", only_while_open)
     proved require kept_only_while_open
 
-    // The prover can't tell which seatings a change has left alone, so these are only guarded.
     seated_while_open = seatings.all_changes(before.seatings, (id, old_row, _) => {
       old_row is none or before.sessions.get(id)?.phase(tx.now) == :open
     })
 
-    tx.guard_rule("only an open session's lists can change", seated_while_open)
+    kept_seated_while_open =
+      tx.keeps_rule("only an open session's lists can change", seated_while_open)
+    proved require kept_seated_while_open
 
     respects_others = seatings.all_changes(before.seatings, (id, old_row, new_row) => {
       (some(stored), some(session)) = (new_row, sessions.get(id)) else return false
-      reader = private_rows.read_as(session.facilitator_id)
-      seating = stored.read(reader) else return false
-      previous = old_row?.read(reader) else return seating.guests().is_empty()
-      is_fair_change(previous, seating, tx.user_id, session.is_managed_by(tx.user_id, tx.role))
+      was = old_row
+        else return stored.owner == session.facilitator_id and opened(stored).guests().is_empty()
+      is_manager = session.is_managed_by(tx.user_id, tx.role)
+      stored.owner == was.owner
+        and is_fair_change(opened(was), opened(stored), tx.user_id, is_manager)
     })
 
-    tx.guard_rule(
+    kept_respects_others = tx.keeps_rule(
       "nobody changes another's place, but a facilitator can remove it",
       respects_others,
     )
+    proved require kept_respects_others
 
     in_turn = seatings.all_changes(before.seatings, (_, old_row, new_row) => {
       (some(was), some(stored)) = (old_row, new_row) else return true
@@ -164,19 +200,24 @@ pub State is saved_state.Stored {
     // A table and a resident's details can come apart by a change to either, so this takes two
     // rules.
     joins_as_saved = seatings.all_changes(before.seatings, (_, old_row, new_row) => {
-      already_there = Set.of(guests_in(old_row))
-      guests_in(new_row).all(guest => already_there.has(guest) or after.has_saved(guest))
+      stored = new_row else return true
+      was = old_row else return opened(stored).guests().all(guest => after.has_saved(guest))
+      after.adds_as_saved(opened(was), opened(stored))
     })
 
-    tx.guard_rule("a guest is put on a list under their saved details", joins_as_saved)
+    kept_joins_as_saved =
+      tx.keeps_rule("a guest is put on a list under their saved details", joins_as_saved)
+    proved require kept_joins_as_saved
 
     corrected_everywhere = profiles.all_changes(before.profiles, (user_id, _, _) => {
       after.open_sessions_of(user_id, tx.now).all(id => {
-        guests_in(seatings.get(id)).all(guest => guest.id != user_id or after.has_saved(guest))
+        seatings.get(id) is some(stored) and after.counts_as_saved(opened(stored), user_id)
       })
     })
 
-    tx.guard_rule("new details count at every open table", corrected_everywhere)
+    kept_corrected_everywhere =
+      tx.keeps_rule("new details count at every open table", corrected_everywhere)
+    proved require kept_corrected_everywhere
   }
 
   fn invariants(before: State, after: State, edit checks: saved_state.Checks) {
@@ -194,8 +235,15 @@ fn opened<T>(stored: Private<T>) -> read T {
   stored.read(private_rows.read_as(stored.owner)) else never
 }
 
-fn guests_in(row: Private<Seating>?) -> List<Guest> {
-  if row is some(stored) { opened(stored).guests() } else { [] }
+// Returns the guests whom `other` doesn't list, or lists under other details.
+fn only_in(seating: Seating, other: Seating) -> List<Guest> {
+  claim every guest in result { seating.lists(guest) and not other.lists(guest) }
+  claim every guest: Guest {
+    result.has(guest) or other.lists(guest) or not seating.lists(guest)
+  }
+
+  others = Set.of(other.guests())
+  seating.guests().filter(guest => not others.has(guest))
 }
 
 // Whether the guest's details are the ones that they have saved.
@@ -203,14 +251,39 @@ fn State.has_saved(self, guest: Guest) -> Bool {
   @profiles.get(guest.id) is some(stored) and opened(stored).background == guest.background
 }
 
+fn State.adds_as_saved(self, before: Seating, after: Seating) -> Bool {
+  claim result == every guest: Guest {
+    not after.lists(guest) or before.lists(guest) or @has_saved(guest)
+  }
+
+  only_in(after, before).all(guest => @has_saved(guest))
+}
+
+fn State.counts_as_saved(self, seating: Seating, user_id: Str) -> Bool {
+  claim result == every guest: Guest {
+    not seating.lists(guest) or guest.id != user_id or @has_saved(guest)
+  }
+
+  seating.guests().all(guest => guest.id != user_id or @has_saved(guest))
+}
+
 // Anyone may change their own place, and by doing so let others move up from the line. Whoever
 // manages the session may also change its mix, and take people off its lists.
 fn is_fair_change(before: Seating, after: Seating, user_id: Str, is_manager: Bool) -> Bool {
-  (old_guests, new_guests) = (Set.of(before.guests()), Set.of(after.guests()))
-  nobody_added = after.guests().all(it => it.id == user_id or old_guests.has(it))
-  nobody_removed = before.guests().all(it => it.id == user_id or new_guests.has(it))
-  nobody_sent_back = before.seated.all(it => not after.waiting.has(it))
-  nobody_added and nobody_sent_back and (is_manager or (nobody_removed and after.mix == before.mix))
+  claim result
+    == (sends_nobody_back(before, after)
+      and (is_manager or after.mix == before.mix)
+      and every guest: Guest {
+        guest.id == user_id
+          or after.lists(guest) == before.lists(guest)
+          or (is_manager and before.lists(guest))
+      })
+
+  nobody_added = only_in(after, before).all(it => it.id == user_id)
+  nobody_removed = only_in(before, after).all(it => it.id == user_id)
+  nobody_added
+    and sends_nobody_back(before, after)
+    and (is_manager or (nobody_removed and after.mix == before.mix))
 }
 
 // Whether both lists are still in order, with any newcomer last, and nobody who is left waiting
