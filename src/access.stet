@@ -50,7 +50,8 @@ pub fn open_session(db: State, id: Str, now: Moment) -> Session {
 // ## Residents' details
 
 pub fn own_background(db: State, user: User) -> Background? {
-  claim if result is not none { db.profiles.row(user.id)?.owner == user.id }
+  claim result
+    == if db.profiles.row(user.id)?.owner == user.id { db.details_of(user.id) } else { none }
 
   stored = try db.profiles.get(user.id)
   stored.read(private_rows.read_as(user.id))?.background
@@ -85,6 +86,17 @@ pub fn availability(db: State, session_id: Str) -> Availability {
 pub type Standing = unknown | would_be_seated | would_wait | seated | waiting(position: Int)
 
 pub fn standing(db: State, user: User, session_id: Str) -> Standing {
+  claim if succeeds {
+    db.seating(session_id) is some(saved) and match result {
+      :seated => saved.is_seated(user.id)
+      :waiting(position) => saved.waiting.get(position - 1)?.id == user.id
+      :unknown => not saved.has(user.id) and own_background(db, user) is none
+      :would_be_seated | :would_wait => not saved.has(user.id)
+        and db.details_of(user.id) is some(details)
+        and saved.has_room_for(details) == (result is :would_be_seated)
+    }
+  }
+
   stored = stored_seating(db, session_id)
   seating = stored.read(private_rows.read_as(stored.owner)) else never
   if seating.is_seated(user.id) { return :seated }

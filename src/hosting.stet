@@ -51,6 +51,10 @@ export mutation update(
   id: Text,
   change: Edit<Plan>,
 ) -> Plan {
+  claim if succeeds {
+    db.is_reseated(old db, id, (old db).seating(id)?.with_mix(result.mix))
+  }
+
   access.check_manager(db, user, id)
   session = access.open_session(db, id, tx.now)
   plan = change.over(plan_of(db, id))
@@ -87,6 +91,10 @@ export mutation cancel(user: User, edit db: State, edit tx: Tx, id: Text, seen: 
 
 // Takes someone off either list, as when they've phoned to say that they can't come.
 export mutation remove_guest(user: User, edit db: State, edit tx: Tx, id: Text, guest_id: Text) {
+  claim if succeeds and (old db).seating(id) is some(was) {
+    db.is_reseated(old db, id, if was.has(guest_id) { was.without(guest_id) } else { was })
+  }
+
   access.check_manager(db, user, id)
   _ = access.open_session(db, id, tx.now)
   if not guest_ids(db, user, id).has(guest_id) { return }

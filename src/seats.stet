@@ -16,6 +16,8 @@ export query my_background(user: User?, db: State) -> Background? by anyone {
 // Each open session that they've signed up for counts them by the new details. Otherwise someone
 // could take a kept seat, and then stop being who it was kept for.
 export mutation set_background(user: User, edit db: State, edit tx: Tx, background: Background) {
+  claim if succeeds { db.details_of(user.id) == background }
+
   db.profiles.put(user.id, Private(user.id, Profile { background }))
   correct_everywhere(edit db, edit tx, Guest { id: user.id, background })
 }
@@ -75,6 +77,14 @@ export mutation ask(
   session_id: Text,
   seen: Seen<Details>,
 ) -> Bool {
+  claim if succeeds {
+    (old db).details_of(user.id) is some(details)
+      and db.is_reseated(old db, session_id, (old db).seating(session_id)
+        ?.with_request(Guest { id: user.id, background: details }))
+  }
+
+  claim if succeeds { db.seating(session_id)?.is_seated(user.id) == result }
+
   session = access.open_session(db, session_id, tx.now)
   seen.check_unchanged(session.details, message: "This session has just changed. Read it again.")
   background = access.own_background(db, user)
@@ -86,6 +96,10 @@ export mutation ask(
 
 // Gives up a seat or a place in line.
 export mutation leave(user: User, edit db: State, edit tx: Tx, session_id: Text) {
+  claim if succeeds {
+    db.is_reseated(old db, session_id, (old db).seating(session_id)?.without(user.id))
+  }
+
   _ = access.open_session(db, session_id, tx.now)
   free_place(edit db, edit tx, session_id, user.id)
 }

@@ -86,6 +86,29 @@ pub spec fn State.seating(self, session_id: Str) -> Seating? {
   stored.read(private_rows.read_as(stored.owner))
 }
 
+pub spec fn State.details_of(self, user_id: Str) -> Background? {
+  opened(try @profiles.row(user_id)).background
+}
+
+// What the two rules about saved details are for.
+spec fn State.counts_everyone_as_saved(self, now: Moment) -> Bool {
+  every id: Text {
+    if @is_open(id, now) and @seating(id) is some(seating) {
+      every guest: Guest {
+        not seating.lists(guest) or @details_of(guest.id) == guest.background
+      }
+    }
+  }
+}
+
+// It's true of a new server, and time alone can't make it false. `rules` proves that no change can.
+pub proof fn starts_and_stays_counted_as_saved(state: State, now: Moment, later: Moment) {
+  claim State {}.counts_everyone_as_saved(now)
+  claim if now <= later and state.counts_everyone_as_saved(now) {
+    state.counts_everyone_as_saved(later)
+  }
+}
+
 // Whether this session's seating has become `seating`, and still has the same owner.
 pub spec fn State.is_reseated(self, before: State, session_id: Str, seating: Seating?) -> Bool {
   seating is not none
@@ -218,6 +241,12 @@ pub State is saved_state.Stored {
     kept_corrected_everywhere =
       tx.keeps_rule("new details count at every open table", corrected_everywhere)
     proved require kept_corrected_everywhere
+
+    if not tx.skips_proof {
+      proved require if before.counts_everyone_as_saved(tx.now) {
+        after.counts_everyone_as_saved(tx.now)
+      }
+    }
   }
 
   fn invariants(before: State, after: State, edit checks: saved_state.Checks) {
