@@ -126,13 +126,15 @@ pub fn managed_seating(db: State, user: User, session_id: Str) -> Seating {
     db.sessions.row(session_id) is some(found) and may_manage(user, found)
   }
 
+  claim if succeeds { db.seating(session_id) == result }
+
   check_manager(db, user, session_id)
   stored = stored_seating(db, session_id)
   stored.read(private_rows.read_as(stored.owner)) else never
 }
 
-// Only mutations can call this, since it edits the State. It returns the ids of those who have
-// moved up from the line to a seat, so that they can be told.
+// Only the functions that main.stet lists can call this. It returns the ids of those who have moved
+// up from the line to a seat, so that they can be told.
 pub fn change_seating<E>(
   edit db: State,
   session_id: Str,

@@ -13,8 +13,11 @@ import server/http
 import server/private_rows
 import server/saved_state
 import ./access
+import ./hosting
 import ./people
+import ./privacy
 import ./routes
+import ./seats
 import ./state { database }
 
 // Only these can look inside a private row. This doesn't cover what they return.
@@ -26,6 +29,14 @@ claim never uses private_rows.read_as except [
   access.managed_seating,
   access.change_seating,
   state.State.rules,
+]
+
+// This lends a whole seating to its caller, and even a query could call it on a copy of the State.
+claim never uses access.change_seating except [
+  seats.ask,
+  seats.correct_place,
+  seats.free_place,
+  hosting.change_mix,
 ]
 
 fn main() {

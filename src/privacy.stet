@@ -1,0 +1,80 @@
+// Proves that a visitor or a resident gets the same answers from any two States that `are_alike`,
+// however much else differs. Nothing calls this code. access.tests tries the other exports.
+import server/backend { Now, User }
+import ./access
+import ./seating { Seating }
+import ./seats
+import ./sessions
+import ./state { State }
+
+// Everyone else's details may differ, and so may who is on each list.
+spec fn are_alike(one: State, other: State, viewer: User?) -> Bool {
+  identical(one.names, other.names)
+    and identical(one.sessions, other.sessions)
+    and if viewer is some(user) {
+      identical(one.profiles.row(user.id), other.profiles.row(user.id))
+    }
+    and every id: Text {
+      match (one.seating(id), other.seating(id)) {
+        (some(here), some(there)) => look_the_same(here, there, one, viewer)
+        (here, there) => here is none and there is none
+      }
+    }
+}
+
+// All that the viewer may learn of a table: its mix, the two counts, their own place, and if they
+// have none, whether they'd get a seat with the details that they have saved.
+spec fn look_the_same(one: Seating, other: Seating, db: State, viewer: User?) -> Bool {
+  identical(one.mix, other.mix)
+    and one.seated.size == other.seated.size
+    and one.waiting.size == other.waiting.size
+    and if viewer is some(user) {
+      one.is_seated(user.id) == other.is_seated(user.id)
+        and one.waiting.find_where(it => it.id == user.id)
+          == other.waiting.find_where(it => it.id == user.id)
+        and if not one.has(user.id) and db.details_of(user.id) is some(details) {
+          one.has_room_for(details) == other.has_room_for(details)
+        }
+    }
+}
+
+// The exports that are covered, and the two functions that open a seating for anyone who asks.
+pub type Question =
+  | one(id: Text)
+  | upcoming
+  | my_background
+  | availability(id: Text)
+  | standing(id: Text)
+
+// With `fails nothing`, a refusal has to be caught and compared too.
+pub fn answers_hide_other_people(
+  one: State,
+  other: State,
+  viewer: User?,
+  now: Now,
+  question: Question,
+) -> ProofOnly<Bool> fails nothing {
+  claim if are_alike(one, other, viewer) { result }
+
+  match question {
+    :one(id) => agree(one, other, db => sessions.one(viewer, db, now, id))
+    :upcoming => agree(one, other, db => sessions.upcoming(viewer, db, now))
+    :my_background => agree(one, other, db => seats.my_background(viewer, db))
+    :availability(id) => agree(one, other, db => access.availability(db, id))
+    :standing(id) => {
+      user = viewer else return proof_only(true)
+      agree(one, other, db => access.standing(db, user, id))
+    }
+  }
+}
+
+fn agree<T, E>(one: State, other: State, ask: fn(State) -> T fails E) -> ProofOnly<Bool> {
+  (here, there) = (outcome(() => ask(one)), outcome(() => ask(other)))
+  proof_only(identical(here, there))
+}
+
+type Outcome<T, E> = replied(T) | refused(E)
+
+fn outcome<T, E>(call: fn() -> T fails E) -> Outcome<T, E> {
+  :replied(call() catch refusal { return :refused(refusal) })
+}
