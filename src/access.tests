@@ -4,12 +4,14 @@ import server/request_search
 import server/scenarios { anonymous }
 import server/two_worlds
 import ../share/details { Title }
-import ../share/mix { Mix, person, small_mix }
+import ../share/districts { District }
+import ../share/mix { Minimum, Mix, person, small_mix }
 import ./account { joined, signed_in }
 import ./hosting { Plan, facilitator, plan_for }
 import ./main { play }
 import ./people { invited }
-import ./seats { asking_for, resident }
+import ./seats { asking_for, resident, standing_of }
+import ./sessions
 
 // This fails if a user can see or change what's another's, or use what's only for admins. It finds
 // each export by itself. What the app is meant to share is listed here.
@@ -61,6 +63,64 @@ test "a resident can't tell the details of someone else at their table" with sce
 
     expect ann.send(asking_for(id)) and bo.send(asking_for(id))
   })
+}
+
+// Bo has a seat. The secret is who takes the next one, and who is first in line. That leaves both
+// empty seats kept, for age groups in one world, and for districts in the other. So everyone gets
+// the same answer in both, for different reasons. Some other details would get different answers,
+// as privacy.tests shows, so the only corrections that are compared are the scene's own.
+test "at a tight table, a resident learns only the counts, their answer and their place"
+    with scenarios {
+  set_time_limit(5m)
+  districts: List<Minimum<District>> = [
+    Minimum { group: :maipu, count: 2 },
+    Minimum { group: :nunoa, count: 1 },
+  ]
+  tight = plan_for("Water", mix: Mix { ..small_mix, districts })
+  two_worlds.run(
+    play,
+    worlds => {
+      fran = facilitator("fran")
+      (id, elsewhere) = (
+        fran.send(Server.hosting.post(tight)),
+        fran.send(Server.hosting.post(plan_for("Pensions"))),
+      )
+      (ann, abe) = (resident("ann", :from_30, :maipu), resident("abe", :from_18, :maipu))
+      (amy, al) = (resident("amy", :from_60, :renca), resident("al", :from_60, :nunoa))
+      (bo, cy, di) = (
+        resident("bo", :from_18, :nunoa),
+        resident("cy", :from_45, :renca),
+        resident("di", :from_45, :arica),
+      )
+      request = asking_for(id)
+      expect bo.send(request)
+      _ = worlds.secretly_either(
+        owner: fran,
+        outsiders: [copy bo, copy cy, copy di, anonymous()],
+        () => {
+          _ = ann.post_call(request)
+          abe.post_call(request)
+        },
+        () => {
+          _ = amy.post_call(request)
+          al.post_call(request)
+        },
+      )
+
+      expect not cy.send(request) and not di.send(request)
+      di.send(Server.seats.leave(id))
+      cy.send(Server.seats.set_background(person(:from_30, :renca)))
+      expect bo.send(Server.seats.set_background(person(:from_45, :renca))) fails e
+        and e.kind is :invalid
+      expect [bo, cy, di].map(it => standing_of(it, id)) == [:seated, :waiting(2), :would_wait]
+      for outsider in [copy bo, copy cy, copy di, anonymous()] {
+        _ = outsider.post_call(Server.hosting.update(id, Edit.of(tight, plan_for("Water"))))
+      }
+
+      expect cy.send(Server.sessions.alternatives()).map(it => it.id) == [elsewhere]
+    },
+    except: ["POST /_calls/seats/set_background"],
+  )
 }
 
 test "another facilitator or a resident can't tell who has a seat" with scenarios {
