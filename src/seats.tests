@@ -150,3 +150,41 @@ test "a session that's over doesn't stop a correction" {
       == [(:started, :seated)]
   })
 }
+
+test "a newcomer can't take a seat from the line by asking just as it's given up" {
+  play(() => {
+    id = posted_session()
+    people = ["ann", "bo", "cy"].map(name => resident(name, :from_30, :renca))
+    request = asking_for(id)
+    expect people[0].send(request) and not people[1].send(request)
+    simulate(only: [], () => {
+      _ = tasks.map_index(2, i => {
+        if i == 0 { people[0].send(Server.seats.leave(id)) } else { _ = people[2].send(request) }
+      })
+    })
+
+    expect people.map(it => standing_of(it, id)) == [:would_wait, :seated, :waiting(1)]
+  })
+}
+
+test "nobody gets a kept seat by asking for it while they change their details" {
+  play(() => {
+    id = posted_session()
+    (ann, bo) = (resident("ann", :from_30, :renca), resident("bo", :from_60, :maipu))
+    request = asking_for(id)
+    expect ann.send(request)
+    statuses = simulate(only: [], () => {
+      tasks.map_index(2, i => {
+        if i == 0 {
+          bo.post_call(request).status()
+        } else {
+          bo.post_call(correcting(:from_30, :renca)).status()
+        }
+      })
+    })
+
+    outcome = (statuses, standing_of(bo, id), bo.send(Server.seats.my_background())?.age)
+    expect outcome == ([200, 400], :seated, :from_60)
+      or outcome == ([200, 200], :waiting(1), :from_30)
+  })
+}
