@@ -73,7 +73,12 @@ pub fn Seating.has_room_for(self, newcomer: Background) -> Bool {
   fits(@mix, @seated, newcomer)
 }
 
-pub fn Seating.is_seated(self, id: Str) -> Bool { places(@seated, id) > 0 }
+pub fn Seating.is_seated(self, id: Str) -> Bool {
+  claim result == @seated.any(guest => guest.id == id)
+
+  places(@seated, id) > 0
+}
+
 pub fn Seating.has(self, id: Str) -> Bool { places(@seated, id) + places(@waiting, id) > 0 }
 
 // Seats the guest if the mix stays within reach, and otherwise puts them at the end of the line.

@@ -80,46 +80,6 @@ pub type State {
 
 pub State is store.Tables
 
-// Only claims can use this, so it opens the row for nobody.
-pub spec fn State.seating(self, session_id: Str) -> Seating? {
-  stored = try @seatings.row(session_id)
-  stored.read(private_rows.read_as(stored.owner))
-}
-
-pub spec fn State.details_of(self, user_id: Str) -> Background? {
-  opened(try @profiles.row(user_id)).background
-}
-
-// What the two rules about saved details are for.
-spec fn State.counts_everyone_as_saved(self, now: Moment) -> Bool {
-  every id: Text {
-    if @is_open(id, now) and @seating(id) is some(seating) {
-      every guest: Guest {
-        not seating.lists(guest) or @details_of(guest.id) == guest.background
-      }
-    }
-  }
-}
-
-// It's true of a new server, and time alone can't make it false. `rules` proves that no change can.
-pub proof fn starts_and_stays_counted_as_saved(state: State, now: Moment, later: Moment) {
-  claim State {}.counts_everyone_as_saved(now)
-  claim if now <= later and state.counts_everyone_as_saved(now) {
-    state.counts_everyone_as_saved(later)
-  }
-}
-
-// Whether this session's seating has become `seating`, and still has the same owner.
-pub spec fn State.is_reseated(self, before: State, session_id: Str, seating: Seating?) -> Bool {
-  seating is not none
-    and identical(@seating(session_id), seating)
-    and @seatings.row(session_id)?.owner == before.seatings.row(session_id)?.owner
-}
-
-pub spec fn State.has_open_place(self, user_id: Str, session_id: Str, now: Moment) -> Bool {
-  @is_open(session_id, now) and @seating(session_id)?.has(user_id) == true
-}
-
 // Returns the ids of the sessions where this user has a seat or a place in line.
 pub fn State.sessions_of(self, user_id: Str) -> List<Text> {
   claim every id: Text { result.has(id) == (@seating(id)?.has(user_id) == true) }
@@ -128,13 +88,8 @@ pub fn State.sessions_of(self, user_id: Str) -> List<Text> {
   @seatings.all_with_key(it => it.guest, user_id).keys()
 }
 
-pub spec fn State.is_open(self, session_id: Str, now: Moment) -> Bool {
-  @sessions.row(session_id)?.phase(now) == :open
-}
-
 pub fn State.open_sessions_of(self, user_id: Str, now: Moment) -> List<Text> {
   claim every id: Text { result.has(id) == @has_open_place(user_id, id, now) }
-
   claim every i, id in result { not result[..i].has(id) }
 
   @sessions_of(user_id).filter(id => @sessions.get(id)?.phase(now) == :open)
@@ -257,7 +212,9 @@ pub State is saved_state.Stored {
   }
 }
 
-// Only the rules may call this, since main.stet doesn't list it.
+// ## The rules' helpers
+
+// Only the rules and claims can call this, since main.stet doesn't list it.
 fn opened<T>(stored: Private<T>) -> read T {
   from stored
 
@@ -330,5 +287,50 @@ fn keeps_turns(before: Seating, after: Seating) -> Bool {
     ahead = after.seated[..seated_turns.count(turn => turn <= waiting_turns[position])]
     ahead.size == after.seated.size
       or not after.mix.is_reachable(backgrounds(ahead) + [guest.background])
+  }
+}
+
+// ## Words for claims
+// These never run, so they open no row for anyone.
+
+pub spec fn State.seating(self, session_id: Str) -> Seating? {
+  opened(try @seatings.row(session_id))
+}
+
+pub spec fn State.details_of(self, user_id: Str) -> Background? {
+  opened(try @profiles.row(user_id)).background
+}
+
+pub spec fn State.is_open(self, session_id: Str, now: Moment) -> Bool {
+  @sessions.row(session_id)?.phase(now) == :open
+}
+
+// Whether this session's seating has become `seating`, and still has the same owner.
+pub spec fn State.is_reseated(self, before: State, session_id: Str, seating: Seating?) -> Bool {
+  seating is not none
+    and identical(@seating(session_id), seating)
+    and @seatings.row(session_id)?.owner == before.seatings.row(session_id)?.owner
+}
+
+pub spec fn State.has_open_place(self, user_id: Str, session_id: Str, now: Moment) -> Bool {
+  @is_open(session_id, now) and @seating(session_id)?.has(user_id) == true
+}
+
+// What the two rules about saved details are for.
+spec fn State.counts_everyone_as_saved(self, now: Moment) -> Bool {
+  every id: Text {
+    if @is_open(id, now) and @seating(id) is some(seating) {
+      every guest: Guest {
+        not seating.lists(guest) or @details_of(guest.id) == guest.background
+      }
+    }
+  }
+}
+
+// It's true of a new server, and time alone can't make it false. `rules` proves that no change can.
+pub proof fn starts_and_stays_counted_as_saved(state: State, now: Moment, later: Moment) {
+  claim State {}.counts_everyone_as_saved(now)
+  claim if now <= later and state.counts_everyone_as_saved(now) {
+    state.counts_everyone_as_saved(later)
   }
 }
