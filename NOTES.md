@@ -3,7 +3,13 @@
 ## Open questions
 The brief leaves these open. Each says what the app does today.
 
-1. **May a resident see which groups a table lacks?** No. Someone who watched those numbers as a neighbor signed up would learn the neighbor's age group and district. A resident sees the promised minimums, how many seats are taken, and whether they themselves would get one. That last answer has to depend on who is seated, so someone who tried many details of their own could still work out which groups a nearly full table lacks, though never anyone's name.
+1. **How secret must a resident's details be?** They're never shown to another resident, and nor is which groups a table lacks. A resident sees the promised minimums, how many people are seated and waiting, their own place, and whether they themselves would get a seat. But the brief's admission rule makes those depend on other people's details, so some can be worked out:
+   - **By trying details.** While a table has a seat that's open to anyone, all details get the same answer. Once every empty seat is kept, the answer says whether your details are among those that the table lacks. That needn't be a nearly full table, since it's so from the start if the minimums by age or by district add up to the seats. Anyone with an account can change their own details as often as they like, without asking for a seat or appearing on any list.
+   - **That can be exact.** Take 4 seats, with a minimum of 1 for each age group and for each of four comunas, and one person seated. 16 tries give that person's age group and comuna. Trying again after each sign-up does the same for each later guest.
+   - **From the counts alone,** which even a visitor sees. If a table's only minimum is that all its seats go to people of 60 or over, whoever sits down is one, and whoever waits while it has an empty seat isn't.
+   - **By any facilitator,** who sees what every table lacks, and so can watch that change as someone sits down.
+
+   None of this gives a name, but someone who knows when a neighbor signed up can supply that. The app doesn't limit or slow such tries. A limit on how often details may change would slow them, though not for someone with several accounts. Should there be one, and should the page warn of this? Today it says only that no other resident sees the details.
 2. **What is a district?** One of Chile's 346 comunas, since people know their comuna better than their electoral district.
 3. **Which age groups are there?** 18–29, 30–44, 45–59, and 60 or over. There's none for minors.
 4. **Are a resident's details checked?** No, they're taken on trust. A facilitator sees them on the guest list, and can take someone off it.
@@ -15,8 +21,10 @@ The brief leaves these open. Each says what the app does today.
 - At every table, the empty seats cover the total age shortfall, and they also cover the total district shortfall. So a table that fills up has met every minimum.
 - Whoever asks gets a seat if that would still be true with them seated. Otherwise they go on the waiting list.
 - People who ask at the same moment can't use up a seat that's being kept.
-- Nobody is left waiting for a seat that they could take. A seat that opens goes to whoever has waited longest among those who can take it.
+- Nobody is left waiting for a seat that they could take. A seat that opens goes to whoever has waited longest among those who can take it, and the rest of the line keeps its order.
 - Nobody has two places at one table.
+- Every guest at an open table, seated or waiting, is counted by the details that they have saved.
+- What facilitators are told that a table lacks counts just those who are seated there.
 - Nobody is signed up by someone else.
 - Nobody loses a seat or a place in line, unless they give it up, or the session's facilitator or an admin takes them off the list.
 - Nothing about a session changes once it has started or been canceled.
@@ -25,8 +33,8 @@ The brief leaves these open. Each says what the app does today.
 
 | | May see | May do |
 |-|-|-|
-| A visitor | Sessions, their promised minimums, their facilitators' names, and how many seats are taken | Create an account |
-| A resident | Also their own details and places, and whether each session can take them. Never another person's details, nor who else is coming | Give and correct their own details, ask for a seat, and give it up |
+| A visitor | Sessions, their promised minimums, their facilitators' names, and how many people are seated and waiting | Create an account |
+| A resident | Also their own details and places, and whether each session can take them. Never another person's details, nor who else is coming. Question 1 says what they can work out | Give and correct their own details, ask for a seat, and give it up |
 | A facilitator | Also which groups every table lacks. For their own sessions, who is seated and waiting, with their details | Post sessions. Edit or cancel their own, and take someone off its list |
 | An admin | Also every guest list, and everyone's email address | Manage any session, invite people, give roles and disable accounts |
 

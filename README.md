@@ -12,28 +12,46 @@ Sign in as that admin, and post a session under Tables, or make someone a facili
     stet prove             # proves the claims
     stet test --scripts    # runs the tests, and those in test/, which start the built server
 
+## What a resident can work out
+The app never shows a resident another person's details, but **it can't keep them secret once all of a table's empty seats are kept.** That can be so from the first guest on. Whether you'd get a seat then depends on who is seated, and anyone with an account can try any details as their own. At a table of four, 16 tries can reveal the one guest's exact age group and comuna, though not their name. [NOTES.md](NOTES.md)'s first question has the whole limit.
+
 ## What's proved
+**At each table** (src/seating.stet)
 - Whatever is done to a table, its empty seats cover the total age shortfall and the total district shortfall. So it's never over its size, and once it's full it has met every minimum.
 - A table seats a newcomer exactly when that stays true, and otherwise puts them at the end of its line.
 - Nobody waits for a seat that they could take, and nobody has two places at one table.
-- When someone leaves a table or corrects their details, or its mix is edited, nobody else loses a seat or drops off its lists.
-- No mutation lets someone set another's details, post a session without being a facilitator or an admin, or change the announcement of a session that they don't manage, or that has started or been canceled.
-- Saved details and guest lists can only be opened by the functions listed in src/main.stet. The one that returns a guest list refuses everyone but the session's facilitator and admins, and the one that says what a table lacks refuses residents.
+- When someone leaves or corrects their details, or the mix is edited, nobody else loses a seat or drops off the lists. Each seat that opens goes to whoever has waited longest among those who can take it, and the rest of the line keeps its order.
+- After a correction, the table has the corrected details, and everyone else's as they were.
 
-The first four are about one table's seating, in src/seating.stet. That the server passes it the right person and details is only tested. The proofs take Stet's store on trust.
+Asking, leaving, taking a guest off a list and editing a session are each proved to do just that to the saved table, for the right person. That disabling an account frees the right person's places is only tested.
+
+**For every mutation,** including any that's added later (src/state.stet)
+- Every guest at an open table is counted by the details that they have saved. That holds from a new server on, unless its clock is set back past a session's start.
+- Nobody sets another's details, or signs someone else up. Only a session's facilitator or an admin takes someone else off its lists or changes its mix, and nobody can send another from a seat back to the line.
+- Only a facilitator or an admin posts a session, and only its own facilitator or an admin changes it. Once it has started or been canceled, neither it nor its lists change.
+
+**What people are told**
+- Each figure that a facilitator is sent about a table is right for those who are seated there: how many each promised group has and lacks, the two shortfalls, and the seats that are kept. Any other empty seat really is open to anyone.
+- A resident is told truly whether they have a seat, where they are in line, or whether they'd get a seat.
+- The list of open sessions, and each session's listing, tell a visitor or a resident nothing about other guests but the two counts, their own place, and whether they'd get a seat with the details that they have saved (src/privacy.stet). The proof doesn't limit what those answers add up to over many tries, and says nothing of timing.
+- Saved details and guest lists can only be opened by the functions listed in src/main.stet. The one that returns a guest list refuses everyone but the session's facilitator and admins, and the one that says what a table lacks refuses residents. The index of who has a place where is open to any of the server's code, so that no other reply gives it away is only tested.
+
+The proofs take Stet's store on trust. They say what a call does if it's accepted, so that valid calls are accepted is only tested. They stop at the server's reply, and nothing about the page is proved.
 
 ## What's checked on every save
-A change is refused if it would sign someone else up, take away another's place or change a mix without managing that session, or touch the lists of a session that has closed.
+The rules for every mutation are checked as well as proved. These are only checked, so a later mutation that broke one would be refused when it ran:
+- The line keeps its order, a newcomer goes last, and nobody is passed over for a seat that they could take.
+- Only an admin sets someone else's name, and every session has a table.
 
 ## What's only tested
-- Sign-ups at the same moment, in simulation and on the built server. The store makes changes one at a time.
-- That the two shortfalls say exactly whether the minimums can still be met, against a search of each way to fill a small table, and that the line moves in order, against a plain model.
-- That no reply tells a resident another's details or who is coming, in two worlds that differ only in that. NOTES.md's first question says what a resident's own answer can give away.
-- Suggested sessions, time zones, mail, accounts, crashes and lost replies, and what the screens show. Nothing about the page is proved, and only a few of its Spanish sentences are tested.
+- Sign-ups at the same moment, in simulation and on the built server, and in simulation a sign-up that races a departure or a correction. The store makes changes one at a time.
+- That the two shortfalls say exactly whether the minimums can still be met, against a search of each way to fill a small table.
+- That the other replies, such as My seats, suggestions and refusals, tell a resident no more than a listing does. Each test plays two worlds that differ only in other people, at a roomy table, or at a tight one with a line. Whether a correction is accepted is one more answer that depends on who is seated, so at the tight table only one accepted and one refused correction are compared.
+- Which sessions are listed or suggested, time zones, mail, accounts, crashes and lost replies, and what the screens show. Only a few of the page's Spanish sentences are tested.
 
 ## Where things are
 - share/mix.stet has the arithmetic, and src/seating.stet has the admissions and the line. Start there.
-- src/state.stet has what's saved and its rules, and src/access.stet says who may see and do what.
+- src/state.stet has what's saved and its rules, and src/access.stet says who may see and do what. src/privacy.stet proves what residents aren't told, and its tests show what they can work out.
 - src/sessions, seats, tables and hosting.stet are what the page calls. Each file's tests are beside it.
 - site/ is the page, and src/screens/ tests it. Its Spanish is in site/catalogs/es.json, and `stet build` lists any sentence that's missing there.
 
