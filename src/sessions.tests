@@ -1,9 +1,9 @@
 import test_tabs { BrowserTab, css, open_tab }
 import time
-import server/scenarios { TestClient }
+import server/scenarios { TestClient, wait }
 import ../share/details { Title }
 import ../share/mix { Mix }
-import ./hosting { facilitator, plan_for }
+import ./hosting { canceling, facilitator, plan_for }
 import ./main { play }
 import ./seats { asking_for, resident }
 
@@ -47,6 +47,23 @@ test "a seat clashes with a session that overlaps it, but not one that follows i
     expect ann.send(Server.sessions.clash(fran.send(Server.hosting.post(later)))) == "Water"
     later.details.starts_at = time.TimeOfDay.of(20, 30, 0) else never
     expect ann.send(Server.sessions.clash(fran.send(Server.hosting.post(later)))) is none
+  })
+}
+
+test "a seat still clashes once its session has begun, but not once it's canceled" with scenarios {
+  is_canceled = each(false, true)
+  play(() => {
+    (fran, ann) = (facilitator("fran"), resident("ann", :from_30, :renca))
+    booked = fran.send(Server.hosting.post(plan_for("Water", day: "2027-03-10")))
+    expect ann.send(asking_for(booked))
+    if is_canceled { fran.send(canceling(booked)) }
+
+    var plan = plan_for("Pensions", day: "2027-03-10")
+    plan.details.starts_at = time.TimeOfDay.of(19, 30, 0) else never
+    later = fran.send(Server.hosting.post(plan))
+    wait(9 * 24h + 13h)  // It's now just after 19:00 on that day.
+    expect ann.send(Server.sessions.clash(later)) == if is_canceled { none } else { some("Water") }
+    expect ann.send(Server.sessions.alternatives()).size == Int(is_canceled)
   })
 }
 
