@@ -85,17 +85,19 @@ pub fn availability(db: State, session_id: Str) -> Availability {
 // line counts from 1.
 pub type Standing = unknown | would_be_seated | would_wait | seated | waiting(position: Int)
 
-pub fn standing(db: State, user: User, session_id: Str) -> Standing {
-  claim if succeeds {
-    db.seating(session_id) is some(saved) and match result {
-      :seated => saved.is_seated(user.id)
-      :waiting(position) => saved.waiting.get(position - 1)?.id == user.id
-      :unknown => not saved.has(user.id) and own_background(db, user) is none
-      :would_be_seated | :would_wait => not saved.has(user.id)
-        and db.details_of(user.id) is some(details)
-        and saved.has_room_for(details) == (result is :would_be_seated)
-    }
+pub spec fn Standing.is_true_of(self, db: State, user: User, session_id: Str) -> Bool {
+  db.seating(session_id) is some(saved) and match self {
+    :seated => saved.is_seated(user.id)
+    :waiting(position) => saved.waiting.get(position - 1)?.id == user.id
+    :unknown => not saved.has(user.id) and own_background(db, user) is none
+    :would_be_seated | :would_wait => not saved.has(user.id)
+      and db.details_of(user.id) is some(details)
+      and saved.has_room_for(details) == (self is :would_be_seated)
   }
+}
+
+pub fn standing(db: State, user: User, session_id: Str) -> Standing {
+  claim if succeeds { result.is_true_of(db, user, session_id) }
 
   stored = stored_seating(db, session_id)
   seating = stored.read(private_rows.read_as(stored.owner)) else never

@@ -17,7 +17,22 @@ pub data Listing {
   may_manage: Bool,
 }
 
+pub spec fn Listing.is_true_of(self, db: State, user: User?, now: Moment) -> Bool {
+  db.sessions.row(@id) is some(session)
+    and @details == session.details
+    and @phase == session.phase(now)
+    and db.seating(@id) is some(seating)
+    and @availability.is_true_of(seating)
+    and if user is some(viewer) {
+      @standing.is_true_of(db, viewer, @id)
+    } else {
+      @standing is :unknown
+    }
+}
+
 pub fn listing(db: State, user: User?, id: Str, now: Moment) -> Listing {
+  claim if succeeds { result.id == id and result.is_true_of(db, user, now) }
+
   session = access.session(db, id)
   Listing {
     id,
@@ -31,6 +46,14 @@ pub fn listing(db: State, user: User?, id: Str, now: Moment) -> Listing {
 }
 
 fn open_listings(db: State, user: User?, now: Moment) -> List<Listing> {
+  claim if succeeds {
+    every it in result { it.is_true_of(db, user, now) }
+  }
+
+  claim if succeeds {
+    every id: Text { result.any(it => it.id == id) == db.is_open(id, now) }
+  }
+
   ids = db.sessions.all_by(it => it.starts).after(now).keys()
   ids.map(id => listing(db, user, id, now)).filter(it => it.phase is :open)
 }
