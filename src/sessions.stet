@@ -78,6 +78,18 @@ const max_alternatives = 3
 // Gives a few sessions that would seat the user now, and that they're free to go to. Those nearest
 // to their home come first, and then the soonest.
 export query alternatives(user: User?, db: State, now: Now) -> List<Listing> by anyone {
+  claim if succeeds and user is some(viewer) {
+    every offered in result {
+      offered.is_true_of(db, user, now) and suits(db, viewer, offered.id, now)
+    }
+  }
+
+  claim if succeeds and user is some(viewer) and result.size < max_alternatives {
+    every id: Text {
+      result.any(offered => offered.id == id) or not suits(db, viewer, id, now)
+    }
+  }
+
   resident = user else return []
   home = access.own_background(db, resident)?.district else return []
   booked = booked_sessions(db, resident, now)
@@ -93,9 +105,45 @@ export query alternatives(user: User?, db: State, now: Now) -> List<Listing> by 
 
 // Gives the topic of a session at the same time as this one, where the user already has a seat.
 export query clash(user: User?, db: State, now: Now, id: Text) -> Text? by anyone {
+  claim if succeeds and user is some(viewer) {
+    match result {
+      none => is_free_for(db, viewer, id)
+      some(title) => any other_id: Text {
+        is_booked(db, viewer, other_id)
+          and are_at_once(db, id, other_id)
+          and db.sessions.row(other_id)?.details.title == title
+      }
+    }
+  }
+
   session = access.session(db, id)
   others = booked_sessions(db, try user, now, except: id)
   others.first_where(other => other.overlaps(session))?.details.title
+}
+
+spec fn is_booked(db: State, user: User, id: Str) -> Bool {
+  db.seating(id)?.is_seated(user.id) == true and db.sessions.row(id)?.is_canceled == false
+}
+
+// Whether these are two sessions that nobody could go to both of.
+spec fn are_at_once(db: State, id: Str, other_id: Str) -> Bool {
+  (some(first), some(second)) = (db.sessions.row(id), db.sessions.row(other_id)) else return false
+  id != other_id and max(first.starts, second.starts) < min(first.ends(), second.ends())
+}
+
+spec fn is_free_for(db: State, user: User, id: Str) -> Bool {
+  every other_id: Text {
+    not (is_booked(db, user, other_id) and are_at_once(db, id, other_id))
+  }
+}
+
+spec fn suits(db: State, user: User, id: Str, now: Moment) -> Bool {
+  db.is_open(id, now)
+    and access.own_background(db, user) is some(details)
+    and db.seating(id) is some(seating)
+    and not seating.has(user.id)
+    and seating.has_room_for(details)
+    and is_free_for(db, user, id)
 }
 
 // Returns the open sessions where the user has a seat.
