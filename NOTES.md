@@ -44,7 +44,7 @@ The brief leaves these open. Each says what the app does today.
 - An edit to the seats or the minimums is refused if the people who are seated would put them out of reach.
 - If a session's details change while a resident is asking for a seat, they're asked to read it again.
 - Corrected details count at once in each open session that the resident has signed up for. The correction is refused if it would leave them in a kept seat. Closed sessions keep the old details.
-- Someone who would have to wait, or whose session is canceled, is shown up to three sessions that would seat them now. Those in their own comuna come first, then those in the nearest regions, and then the soonest. Any that overlaps a seat of theirs is left out.
+- Someone who would have to wait, or whose session is canceled, is shown up to three sessions that would seat them now. Those in their own comuna come first, then those in the nearest regions, and then the soonest. Any that overlaps a seat of theirs is left out, even if that seat's session has begun.
 - A resident may hold seats at sessions that overlap, and is warned on each one's page.
 - Guests are mailed, in both languages, when they move up to a seat, are taken off a list, or their session is canceled or changes its day, time or place.
 - Someone who was taken off a list may ask again. To stop them, an admin disables their account, which also frees their places in open sessions.

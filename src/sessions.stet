@@ -92,10 +92,9 @@ export query alternatives(user: User?, db: State, now: Now) -> List<Listing> by 
 
   resident = user else return []
   home = access.own_background(db, resident)?.district else return []
-  booked = booked_sessions(db, resident, now)
+  booked = booked_ids(db, resident)
   var found = open_listings(db, user, now).filter(it => {
-    session = access.session(db, it.id)
-    it.standing is :would_be_seated and not booked.any(other => other.overlaps(session))
+    it.standing is :would_be_seated and first_clash(db, booked, it.id) is none
   })
 
   found.sort_by(it => distance(home, it.details.district))
@@ -104,7 +103,7 @@ export query alternatives(user: User?, db: State, now: Now) -> List<Listing> by 
 }
 
 // Gives the topic of a session at the same time as this one, where the user already has a seat.
-export query clash(user: User?, db: State, now: Now, id: Text) -> Text? by anyone {
+export query clash(user: User?, db: State, id: Text) -> Text? by anyone {
   claim if succeeds and user is some(viewer) {
     match result {
       none => is_free_for(db, viewer, id)
@@ -116,9 +115,8 @@ export query clash(user: User?, db: State, now: Now, id: Text) -> Text? by anyon
     }
   }
 
-  session = access.session(db, id)
-  others = booked_sessions(db, try user, now, except: id)
-  others.first_where(other => other.overlaps(session))?.details.title
+  other_id = try first_clash(db, booked_ids(db, try user), id)
+  access.session(db, other_id).details.title
 }
 
 spec fn is_booked(db: State, user: User, id: Str) -> Bool {
@@ -146,11 +144,28 @@ spec fn suits(db: State, user: User, id: Str, now: Moment) -> Bool {
     and is_free_for(db, user, id)
 }
 
-// Returns the open sessions where the user has a seat.
-fn booked_sessions(db: State, user: User, now: Moment, except: Str = "") -> List<Session> {
-  db.open_sessions_of(user.id, now)
-    .filter(id => id != except and access.standing(db, user, id) is :seated)
-    .map(id => access.session(db, id))
+// Returns the sessions where the user has a seat. That includes any that has begun, since it may
+// still be going on.
+fn booked_ids(db: State, user: User) -> List<Text> {
+  claim if succeeds {
+    every id: Text { result.has(id) == is_booked(db, user, id) }
+  }
+
+  db.sessions_of(user.id).filter(id => {
+    not access.session(db, id).is_canceled and access.standing(db, user, id) is :seated
+  })
+}
+
+fn first_clash(db: State, booked: [Text], id: Str) -> Text? {
+  claim if succeeds {
+    match result {
+      none => every other_id in booked { not are_at_once(db, id, other_id) }
+      some(other_id) => booked.has(other_id) and are_at_once(db, id, other_id)
+    }
+  }
+
+  session = access.session(db, id)
+  booked.first_where(other_id => other_id != id and access.session(db, other_id).overlaps(session))
 }
 
 // Chile is a line of regions, so the number of steps along it stands in for distance.
