@@ -3,7 +3,7 @@ import server/scenarios { becomes_true, wait }
 import ../account { join_by_form, joined }
 import ../hosting { canceling, changing, facilitator, plan_for, session_with_a_line }
 import ../main { play }
-import ../seats { asking_for, resident }
+import ../seats { asking_for, resident, standing_of }
 import ../sessions { post_in, titles }
 
 with scenarios, test_tabs
@@ -97,6 +97,20 @@ test "a screen that's out of date doesn't sign anyone up for another day" {
     _ = fran.send(changing(id, plan_for("Water", day: "2027-03-11")))
     expect becomes_true(9s, () => tab.is_visible("This session has just changed. Read it again."))
     expect verdict(tab) == "There's a seat for you"
+  })
+}
+
+test "leaving the waiting list doesn't give up a seat that has just come" {
+  play(() => {
+    (id, people) = session_with_a_line(facilitator("fran"))
+    tab = people[1].open_tab("/sessions/{id}")
+    tab.click("Leave the waiting list")
+    tab.set_network(:late_request(2s))
+    tab.click("Give it up")
+    people[0].send(Server.seats.leave(id))
+    wait(5s)
+    expect people.map(it => standing_of(it, id)) == [:would_wait, :seated, :waiting(1)]
+    expect verdict(tab) == "You have a seat"
   })
 }
 
