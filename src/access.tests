@@ -10,7 +10,7 @@ import ./account { joined, signed_in }
 import ./hosting { Plan, facilitator, plan_for }
 import ./main { play }
 import ./people { invited }
-import ./seats { asking_for, resident, standing_of }
+import ./seats { asking_for, leaving, resident, standing_of }
 import ./sessions
 
 // This fails if a user can see or change what's another's, or use what's only for admins. It finds
@@ -108,7 +108,7 @@ test "at a tight table, a resident learns only the counts, their answer and thei
       )
 
       expect not cy.send(request) and not di.send(request)
-      di.send(Server.seats.leave(id))
+      di.send(leaving(id, :line))
       cy.send(Server.seats.set_background(person(:from_30, :renca)))
       expect bo.send(Server.seats.set_background(person(:from_45, :renca))) fails e
         and e.kind is :invalid

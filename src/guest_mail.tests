@@ -4,7 +4,7 @@ import ./account { signed_in }
 import ./hosting { canceling, changing, facilitator, plan_for, session_with_a_line }
 import ./main { play }
 import ./people { id_of }
-import ./seats
+import ./seats { leaving }
 
 with scenarios
 
@@ -21,7 +21,7 @@ test "only the person who moves up is mailed, with the time, the place and a lin
   play(() => {
     (id, people) = session_with_a_line(facilitator("fran"))
     since = checkpoint()
-    people[0].send(Server.seats.leave(id))
+    people[0].send(leaving(id, :seat))
     expect news_since(since) == ["", News.seated.in_english(), ""]
     expect since.outgoing_calls("MAIL bo@example.com")[0].body.lines()[3..] == [
       "Water",

@@ -81,6 +81,16 @@ pub fn Seating.is_seated(self, id: Str) -> Bool {
 
 pub fn Seating.has(self, id: Str) -> Bool { places(@seated, id) + places(@waiting, id) > 0 }
 
+pub type Place = seat | line
+
+pub fn Seating.place_of(self, id: Str) -> Place? {
+  claim (result == :seat) == @seated.any(guest => guest.id == id)
+  claim (result == :line) == @waiting.any(guest => guest.id == id)
+
+  if @is_seated(id) { return :seat }
+  if @has(id) { :line } else { none }
+}
+
 // Seats the guest if the mix stays within reach, and otherwise puts them at the end of the line.
 // Asking twice changes nothing.
 pub fn Seating.with_request(self, guest: Guest) -> Seating {

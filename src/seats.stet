@@ -6,7 +6,7 @@ import ../share/background { Background }
 import ../share/details { Details }
 import ./access
 import ./guest_mail
-import ./seating { Guest }
+import ./seating { Guest, Place }
 import ./state { Profile, State }
 
 export query my_background(user: User?, db: State) -> Background? by anyone {
@@ -95,9 +95,20 @@ export mutation ask(
 }
 
 // Gives up a seat or a place in line.
-export mutation leave(user: User, edit db: State, edit tx: Tx, session_id: Text) {
+export mutation leave(
+  user: User,
+  edit db: State,
+  edit tx: Tx,
+  session_id: Text,
+  seen: Seen<Place>,
+) {
   claim if succeeds {
     db.is_reseated(old db, session_id, (old db).seating(session_id)?.without(user.id))
+  }
+
+  // Nobody loses a place but the one that they chose to give up.
+  claim if succeeds and (old db).seating(session_id)?.place_of(user.id) is some(lost) {
+    lost == seen.value
   }
 
   _ = access.open_session(db, session_id, tx.now)

@@ -21,6 +21,8 @@ pub fn asking_for(id: Str) -> ExportCall<Bool> {
   Server.seats.ask(id, Seen.of(anonymous().send(Server.sessions.one(id)).details))
 }
 
+pub fn leaving(id: Str, place: Place) -> ExportCall<()> { Server.seats.leave(id, Seen.of(place)) }
+
 pub fn standing_of(person: TestClient, id: Str) -> Standing {
   person.send(Server.sessions.one(id)).standing
 }
@@ -52,7 +54,7 @@ test "a seat that's given up goes to the line, which a restart doesn't forget" {
     kill()
     start([])
     expect people.map(it => standing_of(it, id)) == [:seated, :waiting(1), :waiting(2)]
-    people[0].send(Server.seats.leave(id))
+    people[0].send(leaving(id, :seat))
     expect people.map(it => standing_of(it, id)) == [:would_wait, :seated, :waiting(1)]
   })
 }
@@ -103,8 +105,7 @@ test "once a session has started, it isn't listed, and nobody can ask or leave" 
     expect ann.send(asking_for(id))
     wait(31m)
     expect bo.send(asking_for(id)) fails e and e.message == "This session has already started."
-    expect ann.send(Server.seats.leave(id)) fails e
-      and e.message == "This session has already started."
+    expect ann.send(leaving(id, :seat)) fails e and e.message == "This session has already started."
     expect bo.send(Server.sessions.upcoming()).is_empty()
   })
 }
@@ -159,7 +160,7 @@ test "a newcomer can't take a seat from the line by asking just as it's given up
     expect people[0].send(request) and not people[1].send(request)
     simulate(only: [], () => {
       _ = tasks.map_index(2, i => {
-        if i == 0 { people[0].send(Server.seats.leave(id)) } else { _ = people[2].send(request) }
+        if i == 0 { people[0].send(leaving(id, :seat)) } else { _ = people[2].send(request) }
       })
     })
 

@@ -3,6 +3,7 @@ import calls
 import messages { translate }
 import widgets/dialog
 import widgets/toasts
+import ../../src/seating { Place }
 import ../../src/seats
 import ../../src/sessions { Listing }
 import ./background_form { BackgroundForm }
@@ -94,12 +95,18 @@ view Choice(listing: Listing) {
     :would_wait => <button class="primary" on.click={await ask()}>
       {translate("Join the waiting list")}
     </button>
-    :seated => <LeaveButton id={listing.id} label={translate("Give up my seat")}/>
-    :waiting(_) => <LeaveButton id={listing.id} label={translate("Leave the waiting list")}/>
+    :seated => <LeaveButton id={listing.id} place={:seat} label={translate("Give up my seat")}/>
+    :waiting(_) => <LeaveButton
+      id={listing.id}
+      place={:line}
+      label={translate("Leave the waiting list")}
+    />
   }
 }
 
-view LeaveButton(id: Text, label: Text) {
+view LeaveButton(id: Text, place: Place, label: Text) {
+  live decision = calls.deciding_on(place)
+
   fn leave() {
     is_sure = await dialog.confirm(
       translate("Give up your place?"),
@@ -108,7 +115,7 @@ view LeaveButton(id: Text, label: Text) {
       decline: translate("Keep it"),
       is_destructive: true,
     )
-    if is_sure { await Server.seats.leave(id) }
+    if is_sure { await Server.seats.leave(id, @decision.seen) }
   }
 
   <button on.click={await leave()}>{label}</button>

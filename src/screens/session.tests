@@ -3,7 +3,7 @@ import server/scenarios { becomes_true, wait }
 import ../account { join_by_form, joined }
 import ../hosting { canceling, changing, facilitator, plan_for, session_with_a_line }
 import ../main { play }
-import ../seats { asking_for, resident, standing_of }
+import ../seats { asking_for, leaving, resident, standing_of }
 import ../sessions { post_in, titles }
 
 with scenarios, test_tabs
@@ -107,7 +107,7 @@ test "leaving the waiting list doesn't give up a seat that has just come" {
     tab.click("Leave the waiting list")
     tab.set_network(:late_request(2s))
     tab.click("Give it up")
-    people[0].send(Server.seats.leave(id))
+    people[0].send(leaving(id, :seat))
     wait(5s)
     expect people.map(it => standing_of(it, id)) == [:would_wait, :seated, :waiting(1)]
     expect verdict(tab) == "You have a seat"
