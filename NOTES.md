@@ -43,6 +43,7 @@ The brief leaves these open. Each says what the app does today.
 - A session's day and time are by the clocks of its own comuna, and have to be in the future. Sign-ups close when it starts.
 - An edit to the seats or the minimums is refused if the people who are seated would put them out of reach.
 - If a session's details change while a resident is asking for a seat, they're asked to read it again.
+- Someone who gets a seat just as they're leaving the waiting list keeps the seat, and is told so. A facilitator's Remove is about the person, and takes them off whichever list they're on by then.
 - Corrected details count at once in each open session that the resident has signed up for. The correction is refused if it would leave them in a kept seat. Closed sessions keep the old details.
 - Someone who would have to wait, or whose session is canceled, is shown up to three sessions that would seat them now. Those in their own comuna come first, then those in the nearest regions, and then the soonest. Any that overlaps a seat of theirs is left out, even if that seat's session has begun.
 - A resident may hold seats at sessions that overlap, and is warned on each one's page.

@@ -7,7 +7,7 @@ import ../share/background { Background }
 import ../share/mix { Mix }
 import ./needs { Needs }
 import ./roles { Role }
-import ./seating { Seating }
+import ./seating { Place, Seating }
 import ./state { Session, State }
 
 // ## Sessions
@@ -108,6 +108,14 @@ pub fn standing(db: State, user: User, session_id: Str) -> Standing {
 
   background = own_background(db, user) else return :unknown
   if seating.has_room_for(background) { :would_be_seated } else { :would_wait }
+}
+
+// This tells where anyone is, so only the functions that main.stet lists can call it.
+pub fn place_of(db: State, guest_id: Str, session_id: Str) -> Place? {
+  claim result == db.seating(session_id)?.place_of(guest_id)
+
+  stored = try db.seatings.get(session_id)
+  (stored.read(private_rows.read_as(stored.owner)) else never).place_of(guest_id)
 }
 
 pub fn needs(db: State, user: User, session_id: Str) -> Needs {

@@ -25,6 +25,7 @@ claim never uses private_rows.read_as except [
   access.own_background,
   access.availability,
   access.standing,
+  access.place_of,
   access.needs,
   access.managed_seating,
   access.change_seating,
@@ -38,6 +39,9 @@ claim never uses access.change_seating except [
   seats.free_place,
   hosting.change_mix,
 ]
+
+// A resident mustn't learn who else is coming.
+claim never uses access.place_of except [seats.leave]
 
 fn main() {
   system.private_file_modes()  // so that this machine's other users can't read what it saves

@@ -94,7 +94,7 @@ export mutation ask(
   access.standing(db, user, session_id) is :seated
 }
 
-// Gives up a seat or a place in line.
+// Gives up a seat or a place in line. Someone who is leaving the line may have just got a seat.
 export mutation leave(
   user: User,
   edit db: State,
@@ -112,6 +112,10 @@ export mutation leave(
   }
 
   _ = access.open_session(db, session_id, tx.now)
+  if access.place_of(db, user.id, session_id) is some(place) {
+    seen.check_unchanged(place, message: "Your place has just changed, so you still have it.")
+  }
+
   free_place(edit db, edit tx, session_id, user.id)
 }
 

@@ -59,6 +59,16 @@ test "a seat that's given up goes to the line, which a restart doesn't forget" {
   })
 }
 
+test "leaving the line moves up those behind, and leaving again changes nothing" {
+  play(() => {
+    id = posted_session()
+    people = ["ann", "bo", "cy"].map(name => resident(name, :from_30, :renca))
+    for person in people { _ = person.send(asking_for(id)) }
+    for _ in 0..2 { people[1].send(leaving(id, :line)) }
+    expect people.map(it => standing_of(it, id)) == [:seated, :would_wait, :waiting(1)]
+  })
+}
+
 test "of five people who ask for the one spare seat at once, one gets it" {
   play(() => {
     id = posted_session()

@@ -336,5 +336,6 @@
   "text: You sign in with your organization's account, so you can't add another way to sign in.": "Inicias sesión con la cuenta de tu organización, así que no puedes agregar otra forma de ingreso.",
   "text: You've already been invited. To choose a password, open the link in your invitation. If that's lost or has expired, ask to be invited again.": "Ya tienes una invitación. Para elegir una contraseña, abre su enlace. Si se perdió o venció, pide que te inviten de nuevo.",
   "text: Your account has been created. Please sign in.": "Tu cuenta se creó. Inicia sesión.",
-  "text: This session has just changed. Read it again.": "Este diálogo acaba de cambiar. Léelo de nuevo."
+  "text: This session has just changed. Read it again.": "Este diálogo acaba de cambiar. Léelo de nuevo.",
+  "text: Your place has just changed, so you still have it.": "Tu puesto acaba de cambiar, así que aún lo conservas."
 }

@@ -111,6 +111,7 @@ test "leaving the waiting list doesn't give up a seat that has just come" {
     wait(5s)
     expect people.map(it => standing_of(it, id)) == [:would_wait, :seated, :waiting(1)]
     expect verdict(tab) == "You have a seat"
+    expect tab.is_visible("Your place has just changed, so you still have it.")
   })
 }
 
