@@ -83,3 +83,44 @@ test "someone who moves up because another corrected their details is mailed" {
     expect news_since(since) == ["", News.seated.in_english(), ""]
   })
 }
+
+// ## Mail that's late
+
+// Returns what they're sent once the relay is back.
+fn news_after_outage(meanwhile: fn()) -> List<Text> {
+  set_peer("smtp", :down)
+  meanwhile()
+  since = checkpoint()
+  set_peer("smtp", :ok)
+  wait(20m)
+  news_since(since)
+}
+
+test "someone who moves up and is then taken off the list isn't told that the seat is theirs" {
+  play(() => {
+    fran = facilitator("fran")
+    (id, people) = session_with_a_line(fran)
+    removing = Server.hosting.remove_guest(id, id_of(signed_in("admin"), "bo"))
+    news = news_after_outage(() => {
+      people[0].send(leaving(id, :seat))
+      wait(5m)
+      fran.send(removing)
+    })
+
+    expect news == ["", News.removed.in_english(), News.seated.in_english()]
+  })
+}
+
+test "someone who is taken off the list hears of it, even if the session is then canceled" {
+  play(() => {
+    fran = facilitator("fran")
+    (id, _) = session_with_a_line(fran)
+    removing = Server.hosting.remove_guest(id, id_of(signed_in("admin"), "ann"))
+    news = news_after_outage(() => {
+      fran.send(removing)
+      fran.send(canceling(id))
+    })
+
+    expect news == [News.removed, :canceled, :canceled].map(it => Text(it.in_english()))
+  })
+}
