@@ -1,10 +1,13 @@
+import calls { Edit, Seen }
 import server/scenarios { Checkpoint, checkpoint, kill, set_peer, start, wait }
 import ../share/mix { Mix, person, small_mix }
 import ./account { signed_in }
-import ./hosting { canceling, changing, facilitator, plan_for, session_with_a_line }
+import ./hosting { Plan, canceling, changing, facilitator, plan_for, session_with_a_line }
 import ./main { play }
 import ./people { id_of }
-import ./seats { leaving }
+import ./seating { Place }
+import ./seats { asking_for, leaving }
+import ./sessions { Listing }
 
 with scenarios
 
@@ -122,5 +125,80 @@ test "someone who is taken off the list hears of it, even if the session is then
     })
 
     expect news == [News.removed, :canceled, :canceled].map(it => Text(it.in_english()))
+  })
+}
+
+type Who = Int where 0 <= it <= 2
+type Event = ask(Who) | leave(Who) | remove(Who) | add_seat | postpone | cancel
+type Events = List<Event> where it.size <= 8
+
+fn place_in(listing: Listing) -> Place? {
+  match listing.standing {
+    :seated => :seat
+    :waiting(_) => :line
+    else => none
+  }
+}
+
+// Checks one person's mail against the session's page, as they last saw it and as it is now.
+fn check_news(news: Str, last_seen: Listing, current: Listing) {
+  has_place = place_in(current) is not none
+  is_held = current.phase is :open
+  is_true = News.all.filter(it => match it {
+    :seated => is_held and place_in(current) == :seat
+    :moved => is_held and has_place
+    :removed => not has_place
+    :canceled => not is_held and has_place
+  })
+
+  is_owed = is_true.filter(it => match it {
+    :seated => place_in(last_seen) != :seat
+    :moved => last_seen.details.day != current.details.day
+    :removed => place_in(last_seen) is not none
+    :canceled => true
+  })
+
+  told = News.all.filter(it => news.contains(it.in_english()))
+  expect told.all(it => is_true.has(it))
+  expect is_owed.all(it => told.has(it))
+}
+
+test "whatever happens in an outage, guests are then told what they missed, and nothing false" (
+  events: Events,
+) {
+  set_time_limit(2m)
+  play(() => {
+    (fran, admin) = (facilitator("fran"), signed_in("admin"))
+    (id, people) = session_with_a_line(fran)
+    (ids, looking) = (["ann", "bo", "cy"].map(name => id_of(admin, name)), Server.sessions.one(id))
+    var last_seen = people.map(it => it.send(looking))
+    news = news_after_outage(() => {
+      for event in events {
+        plan = fran.send(Server.hosting.saved_plan(id))
+        var changed = copy plan
+        match event {
+          :ask(who) => _ = people[who].send(asking_for(id))
+          :leave(who) => {
+            place = place_in(people[who].send(looking)) else continue
+            people[who].send(leaving(id, place))
+          }
+          :remove(who) => fran.send(Server.hosting.remove_guest(id, ids[who]))
+          :add_seat => changed.mix.seats += 1
+          :postpone => changed.details.day = plan.details.day.plus_days(1) else never
+          :cancel => {
+            fran.send(Server.hosting.cancel(id, Seen.of(plan.details)))
+            break
+          }
+        }
+
+        if changed != plan {
+          _ = fran.send(Server.hosting.update(id, Edit.of(plan, changed)))
+        }
+
+        if event is :ask(who) | :leave(who) { last_seen[who] = people[who].send(looking) }
+      }
+    })
+
+    for who, guest in people { check_news(news[who], last_seen[who], guest.send(looking)) }
   })
 }
