@@ -7,7 +7,9 @@ import server/backend { Tx }
 import server/jobs
 import server/mail
 import ../share/details { Details }
+import ./access
 import ./mail_settings { Mailer }
+import ./seating { Place }
 import ./state { database }
 
 pub type News = seated | removed | moved | canceled
@@ -31,6 +33,15 @@ table News.in_english(self) -> Str {
   :removed  => "This session's facilitator has taken you off its list."
   :moved    => "This session's day, time or place has changed. You keep your place."
   :canceled => "We're sorry: this session has been canceled."
+}
+
+// Letters can wait for days, and go out in any order. So each is only sent if it's true by then.
+table News.is_true(self, place: Place?, is_canceled: Bool) -> Bool {
+  :seated   | some(:seat) | false => true
+  :moved    | some(_)     | false => true
+  :canceled | some(_)     | true  => true
+  :removed  | none        | _     => true
+  _         | _           | _     => false
 }
 
 data Letter { guest_id: Text, session_id: Text, news: News }
@@ -58,8 +69,10 @@ pub fn send_queued() {
 // The session is read at each try, so a late mail has its latest time and place.
 fn send(mailer: Mailer, site_url: Href, letter: Letter) {
   member = database.members().get(letter.guest_id) else return
-  session = database.state().sessions.get(letter.session_id) else return
-  if session.is_canceled and letter.news is not :canceled { return }
+  db = database.state()
+  session = db.sessions.get(letter.session_id) else return
+  place = access.place_of(db, letter.guest_id, letter.session_id)
+  if not letter.news.is_true(place, session.is_canceled) { return }
   address = smtp.Address.parse_international(member.name)
     else fail jobs.give_up(error.other("a guest's address can't be mailed"))
   link: Href = "{site_url}/sessions/{letter.session_id}"

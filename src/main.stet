@@ -13,6 +13,7 @@ import server/http
 import server/private_rows
 import server/saved_state
 import ./access
+import ./guest_mail
 import ./hosting
 import ./people
 import ./privacy
@@ -41,7 +42,7 @@ claim never uses access.change_seating except [
 ]
 
 // A resident mustn't learn who else is coming.
-claim never uses access.place_of except [seats.leave]
+claim never uses access.place_of except [seats.leave, guest_mail.send]
 
 fn main() {
   system.private_file_modes()  // so that this machine's other users can't read what it saves
