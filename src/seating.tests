@@ -1,3 +1,6 @@
+import system
+import server/rules
+import server/saved_state
 import ../share/mix { Neighbor, SmallMix, can_be_filled, person, small_mix }
 
 const older_neighbor = person(:from_60, :maipu)
@@ -102,5 +105,39 @@ test "any run of requests, departures and edits matches the plain table" (steps:
     model = model.after(step)
     seating = after_step(seating, step)
     expect Model { mix: seating.mix, seated: seating.seated, waiting: seating.waiting } == model
+  }
+}
+
+// ## A long line
+// Anyone can join, and nothing limits a line. Work that grew with the square of this one would run
+// past a test's time limit.
+
+const long_line = 100_000
+
+// "0" has the spare seat, and the rest are waiting for it.
+pub fn with_long_line() -> Seating {
+  settled(small_mix, [], List.filled_by(long_line, i => Guest { id: "{i}", background: outsider }))
+}
+
+type Saved { seatings: store.Table<Text, Seating> = store.Table() }
+
+Saved is store.Tables
+
+Saved is saved_state.Stored {
+  fn rules(_before: Saved, _after: Saved, edit _tx: saved_state.Tx) {}
+}
+
+const saved = saved_state.Database<Saved>.new()
+
+test "a table with a long line is saved, and read back at a start" {
+  seating = with_long_line()
+  with Fs, Disk, FileInfo, FileControl = system.FakeDisk.new() {
+    with saved_state.Store = saved.open_in("data") {
+      saved.change(rules.no_caller(), (state, _) => state.seatings.put("1", seating))
+    }
+
+    with saved_state.Store = saved.open_in("data") {
+      expect saved.state().seatings.get("1") == seating
+    }
   }
 }
