@@ -21,7 +21,6 @@ pub type Seating {
   claim every guest in @seated {
     places(@seated, guest.id) == 1 and places(@waiting, guest.id) == 0
   }
-  // allow(slow-guard): only the store reads one, at a start, and each entry takes an account.
   claim every guest in @waiting { places(@waiting, guest.id) == 1 }
 
 pub Seating is store.Row

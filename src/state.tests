@@ -5,7 +5,7 @@ import random
 import ../share/mix { Mix, person, small_mix }
 import ./access
 import ./hosting { details_on }
-import ./seating { Guest, Step, after_step }
+import ./seating { Guest, Step, after_step, with_long_line }
 
 const frans_session = Session {
   facilitator_id: "fran",
@@ -255,4 +255,23 @@ test "a guest's details can't be erased while an open table counts them" {
   expect rule_broken(sample_state(), "ann", current => current.profiles.remove("ann"))
     == "new details count at every open table"
   expect is_allowed("bo", current => current.profiles.remove("bo"))
+}
+
+test "each kind of change to a long line gets through the rules in time" {
+  var before = sample_state()
+  before.seatings.put("1", Private("fran", with_long_line()))
+  expect rule_broken(before, "bo", current => seat(edit current, "bo")) == ""
+  expect rule_broken(before, "0", current => unseat(edit current, "0")) == ""
+  expect rule_broken(before, "7", current => {
+    save_details(edit current, "7", older_neighbor)
+    correct(edit current, "7", older_neighbor)
+  }) == ""
+
+  expect rule_broken(before, "fran", :facilitator, current => {
+    _ = access.change_seating(
+      edit current,
+      "1",
+      it => it.with_mix(Mix { ..small_mix, seats: 40 }) else never,
+    )
+  }) == ""
 }
