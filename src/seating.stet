@@ -21,13 +21,25 @@ pub type Seating {
   claim every guest in @seated {
     places(@seated, guest.id) == 1 and places(@waiting, guest.id) == 0
   }
-  claim every guest in @waiting { places(@waiting, guest.id) == 1 }
+  claim lists_nobody_twice(@waiting)
 
 pub Seating is store.Row
 
 pub fn backgrounds(guests: [Guest]) -> List<Background> { guests.map(guest => guest.background) }
 
 fn places(guests: [Guest], id: Str) -> Int { guests.count(guest => guest.id == id) }
+
+// The store tests Seating's claims at each save, and a line can be long, so this doesn't compare
+// every pair. It sorts, since a Set could fill up, and then the prover can't tell that it returns.
+fn lists_nobody_twice(guests: [Guest]) -> Bool {
+  claim result == every guest in guests { places(guests, guest.id) == 1 }
+
+  by_id = guests.sorted_by(guest => guest.id[..])
+  proof permutation_distinct(guests, by_id, guest => guest.id)
+  prove guests.all_distinct(guest => guest.id)
+    == every guest in guests { places(guests, guest.id) == 1 }
+  every i in 1..by_id.size { by_id[i - 1].id != by_id[i].id }
+}
 
 // The first test bounds the list that's built here. Without it, the prover can't tell that
 // Seating's claims return, and so can't follow a saved one.
