@@ -45,7 +45,8 @@ pub fn listing(db: State, user: User?, id: Str, now: Moment) -> Listing {
   }
 }
 
-fn open_listings(db: State, user: User?, now: Moment) -> List<Listing> {
+// Gives the sessions that are open, soonest first.
+export query upcoming(user: User?, db: State, now: Now) -> List<Listing> by anyone {
   claim if succeeds {
     every it in result { it.is_true_of(db, user, now) }
   }
@@ -54,21 +55,33 @@ fn open_listings(db: State, user: User?, now: Moment) -> List<Listing> {
     every id: Text { result.any(it => it.id == id) == db.is_open(id, now) }
   }
 
+  open_listings(db, user, now)
+}
+
+// This has no claims of its own, since the proof in privacy.stet then couldn't look inside it.
+fn open_listings(db: State, user: User?, now: Moment) -> List<Listing> {
   ids = db.sessions.all_by(it => it.starts).after(now).keys()
   ids.map(id => listing(db, user, id, now)).filter(it => it.phase is :open)
 }
 
-// Gives the sessions that are open, soonest first.
-export query upcoming(user: User?, db: State, now: Now) -> List<Listing> by anyone {
-  open_listings(db, user, now)
-}
-
 export query one(user: User?, db: State, now: Now, id: Text) -> Listing by anyone {
+  claim if succeeds { result.id == id and result.is_true_of(db, user, now) }
+
   listing(db, user, id, now)
 }
 
 // Gives each session where the user has or had a place, in the order of their starts.
 export query mine(user: User, db: State, now: Now) -> List<Listing> {
+  claim if succeeds {
+    every it in result { it.is_true_of(db, user, now) }
+  }
+
+  claim if succeeds {
+    every id: Text {
+      result.any(it => it.id == id) == (db.seating(id)?.has(user.id) == true)
+    }
+  }
+
   ids = db.sessions_of(user.id).sorted_by(id => access.session(db, id).starts)
   ids.map(id => listing(db, user, id, now))
 }
@@ -93,7 +106,7 @@ export query alternatives(user: User?, db: State, now: Now) -> List<Listing> by 
   resident = user else return []
   home = access.own_background(db, resident)?.district else return []
   booked = booked_ids(db, resident)
-  var found = open_listings(db, user, now).filter(it => {
+  var found = upcoming(user, db, now).filter(it => {
     it.standing is :would_be_seated and first_clash(db, booked, it.id) is none
   })
 
