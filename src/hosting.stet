@@ -34,6 +34,12 @@ fn plan_of(db: State, id: Str) -> Plan {
 
 // Returns the new session's id.
 export mutation post(user: User, edit db: State, edit tx: Tx, plan: Plan) -> Text {
+  claim if succeeds {
+    db.seating(result)?.mix == plan.mix
+      and db.sessions.row(result)?.details == plan.details
+      and db.seatings.differs_only_at((old db).seatings, result)
+  }
+
   access.check_facilitator(user)
   starts = future_start(plan.details, tx.now)
   seating = Seating.empty(plan.mix) else fail too_few_seats()
@@ -52,7 +58,7 @@ export mutation update(
   change: Edit<Plan>,
 ) -> Plan {
   claim if succeeds {
-    db.is_reseated(old db, id, (old db).seating(id)?.with_mix(result.mix))
+    db.is_only_reseated(old db, id, (old db).seating(id)?.with_mix(result.mix))
   }
 
   access.check_manager(db, user, id)
@@ -73,8 +79,7 @@ export mutation update(
 // Returns the ids of those who have moved up.
 fn change_mix(edit db: State, id: Str, mix: Mix) -> List<Text> {
   claim if succeeds {
-    db.is_reseated(old db, id, (old db).seating(id)?.with_mix(mix))
-      and db.seatings.differs_only_at((old db).seatings, id)
+    db.is_only_reseated(old db, id, (old db).seating(id)?.with_mix(mix))
   }
 
   access.change_seating(edit db, id, it => it.with_mix(mix) else fail out_of_reach())
@@ -92,7 +97,7 @@ export mutation cancel(user: User, edit db: State, edit tx: Tx, id: Text, seen: 
 // Takes someone off either list, as when they've phoned to say that they can't come.
 export mutation remove_guest(user: User, edit db: State, edit tx: Tx, id: Text, guest_id: Text) {
   claim if succeeds and (old db).seating(id) is some(was) {
-    db.is_reseated(old db, id, if was.has(guest_id) { was.without(guest_id) } else { was })
+    db.is_only_reseated(old db, id, if was.has(guest_id) { was.without(guest_id) } else { was })
   }
 
   access.check_manager(db, user, id)

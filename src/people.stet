@@ -85,6 +85,9 @@ export mutation set_disabled(
   id: Text,
   is_disabled: Bool,
 ) {
+  claim if succeeds and is_disabled { seats.has_left_all(old db, db, id, (old tx).now) }
+  claim if not is_disabled { identical(db, old db) }
+
   if is_disabled {
     members.disable(edit tx, id, members.as_staff(staff), database)
     seats.leave_all(edit db, edit tx, id)

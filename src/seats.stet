@@ -17,22 +17,32 @@ export query my_background(user: User?, db: State) -> Background? by anyone {
 // could take a kept seat, and then stop being who it was kept for.
 export mutation set_background(user: User, edit db: State, edit tx: Tx, background: Background) {
   claim if succeeds { db.details_of(user.id) == background }
+  claim if succeeds {
+    is_corrected_everywhere(old db, db, Guest { id: user.id, background }, (old tx).now)
+  }
 
   db.profiles.put(user.id, Private(user.id, Profile { background }))
   correct_everywhere(edit db, edit tx, Guest { id: user.id, background })
 }
 
-fn correct_everywhere(edit db: State, edit tx: Tx, corrected: Guest) {
-  spec before = old db
-  claim if succeeds {
-    every id: Text {
-      if before.has_open_place(corrected.id, id, (old tx).now) {
-        db.is_reseated(before, id, before.seating(id)?.with_correction(corrected))
-      } else {
-        identical(db.seatings.row(id), before.seatings.row(id))
-      }
+spec fn is_corrected_everywhere(
+  before: State,
+  after: State,
+  corrected: Guest,
+  now: Moment,
+) -> Bool {
+  every id: Text {
+    if before.has_open_place(corrected.id, id, now) {
+      after.is_reseated(before, id, before.seating(id)?.with_correction(corrected))
+    } else {
+      identical(after.seatings.row(id), before.seatings.row(id))
     }
   }
+}
+
+fn correct_everywhere(edit db: State, edit tx: Tx, corrected: Guest) {
+  spec before = old db
+  claim if succeeds { is_corrected_everywhere(before, db, corrected, (old tx).now) }
 
   ids = db.open_sessions_of(corrected.id, tx.now)
   for done, id in ids {
@@ -50,8 +60,11 @@ fn correct_everywhere(edit db: State, edit tx: Tx, corrected: Guest) {
 
 fn correct_place(edit db: State, edit tx: Tx, session_id: Str, corrected: Guest) {
   claim if succeeds {
-    db.is_reseated(old db, session_id, (old db).seating(session_id)?.with_correction(corrected))
-      and db.seatings.differs_only_at((old db).seatings, session_id)
+    db.is_only_reseated(
+      old db,
+      session_id,
+      (old db).seating(session_id)?.with_correction(corrected),
+    )
   }
 
   session = access.session(db, session_id)
@@ -79,7 +92,7 @@ export mutation ask(
 ) -> Bool {
   claim if succeeds {
     (old db).details_of(user.id) is some(details)
-      and db.is_reseated(old db, session_id, (old db).seating(session_id)
+      and db.is_only_reseated(old db, session_id, (old db).seating(session_id)
         ?.with_request(Guest { id: user.id, background: details }))
   }
 
@@ -103,7 +116,7 @@ export mutation leave(
   seen: Seen<Place>,
 ) {
   claim if succeeds {
-    db.is_reseated(old db, session_id, (old db).seating(session_id)?.without(user.id))
+    db.is_only_reseated(old db, session_id, (old db).seating(session_id)?.without(user.id))
   }
 
   // Nobody loses a place but the one that they chose to give up.
@@ -119,18 +132,20 @@ export mutation leave(
   free_place(edit db, edit tx, session_id, user.id)
 }
 
+pub spec fn has_left_all(before: State, after: State, user_id: Str, now: Moment) -> Bool {
+  every id: Text {
+    if before.has_open_place(user_id, id, now) {
+      after.is_reseated(before, id, before.seating(id)?.without(user_id))
+    } else {
+      identical(after.seatings.row(id), before.seatings.row(id))
+    }
+  }
+}
+
 // For an account that's being disabled, whose seats would otherwise go unused.
 pub fn leave_all(edit db: State, edit tx: Tx, user_id: Str) {
   spec before = old db
-  claim if succeeds {
-    every id: Text {
-      if before.has_open_place(user_id, id, (old tx).now) {
-        db.is_reseated(before, id, before.seating(id)?.without(user_id))
-      } else {
-        identical(db.seatings.row(id), before.seatings.row(id))
-      }
-    }
-  }
+  claim if succeeds { has_left_all(before, db, user_id, (old tx).now) }
 
   ids = db.open_sessions_of(user_id, tx.now)
   for done, session_id in ids {
@@ -148,8 +163,7 @@ pub fn leave_all(edit db: State, edit tx: Tx, user_id: Str) {
 
 pub fn free_place(edit db: State, edit tx: Tx, session_id: Str, guest_id: Str) {
   claim if succeeds {
-    db.is_reseated(old db, session_id, (old db).seating(session_id)?.without(guest_id))
-      and db.seatings.differs_only_at((old db).seatings, session_id)
+    db.is_only_reseated(old db, session_id, (old db).seating(session_id)?.without(guest_id))
   }
 
   moved_up = access.change_seating(edit db, session_id, seating => seating.without(guest_id))

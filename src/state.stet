@@ -312,6 +312,17 @@ pub spec fn State.is_reseated(self, before: State, session_id: Str, seating: Sea
     and @seatings.row(session_id)?.owner == before.seatings.row(session_id)?.owner
 }
 
+// The same, with every other table left as it was.
+pub spec fn State.is_only_reseated(
+  self,
+  before: State,
+  session_id: Str,
+  seating: Seating?,
+) -> Bool {
+  @is_reseated(before, session_id, seating)
+    and @seatings.differs_only_at(before.seatings, session_id)
+}
+
 pub spec fn State.has_open_place(self, user_id: Str, session_id: Str, now: Moment) -> Bool {
   @is_open(session_id, now) and @seating(session_id)?.has(user_id) == true
 }
