@@ -33,6 +33,9 @@ claim never uses private_rows.read_as except [
   state.State.rules,
 ]
 
+// An index can look inside a row too, and any code can search what it puts there.
+claim never uses private_rows.Private.read_for_index except [state.SeatingIndexes.add_keys]
+
 // This lends a whole seating to its caller, and even a query could call it on a copy of the State.
 claim never uses access.change_seating except [
   seats.ask,
