@@ -1,21 +1,22 @@
 // These tests show what a resident's own answers do give away. NOTES.md's first question tells the
 // owner so, and has to change if they do.
-import server/scenarios { anonymous }
+import server/scenarios { TestClient, anonymous }
 import ../share/background { AgeGroup, Background }
 import ../share/districts { District }
 import ../share/mix { Minimum, Mix, person }
+import ./access { Standing }
 import ./account { joined }
 import ./hosting { facilitator, plan_for }
 import ./main { play }
 import ./seats { asking_for, resident, standing_of }
+import ./tables
 
 with scenarios
 
 const promised: List<District> = [:maipu, :nunoa, :renca, :arica]
 
 // Ann sits down at a table with a minimum of one for each age group and for each of four districts.
-// Eve asks for no seat, and only tries all 16 details as her own. Returns those that would get one.
-fn details_with_room(seats: Int, anns: Background) -> List<Background> {
+fn table_with_ann(seats: Int, anns: Background) -> Text {
   mix = Mix {
     seats,
     ages: AgeGroup.all.map(group => Minimum { group, count: 1 }),
@@ -24,11 +25,21 @@ fn details_with_room(seats: Int, anns: Background) -> List<Background> {
 
   id = facilitator("fran").send(Server.hosting.post(plan_for("Water", mix: mix)))
   expect resident("ann", anns.age, anns.district).send(asking_for(id))
+  id
+}
+
+// Eve asks for no seat, and only tries all 16 details as her own. Returns those that would get one.
+fn details_with_room(seats: Int, anns: Background) -> List<Background> {
+  id = table_with_ann(seats, anns)
   eve = joined("eve")
-  AgeGroup.all.flat_map(age => promised.map(district => person(age, district))).filter(tried => {
-    eve.send(Server.seats.set_background(tried))
-    standing_of(eve, id) is :would_be_seated
-  })
+  AgeGroup.all
+    .flat_map(age => promised.map(district => person(age, district)))
+    .filter(tried => { standing_as(eve, id, tried) is :would_be_seated })
+}
+
+fn standing_as(eve: TestClient, id: Str, tried: Background) -> Standing {
+  eve.send(Server.seats.set_background(tried))
+  standing_of(eve, id)
 }
 
 test "once every empty seat is kept, trying many details can reveal even the first guest's" {
@@ -37,6 +48,36 @@ test "once every empty seat is kept, trying many details can reveal even the fir
     with_room = details_with_room(4, anns)
     expect AgeGroup.all.filter(age => not with_room.any(it => it.age == age)) == [anns.age]
     expect promised.filter(home => not with_room.any(it => it.district == home)) == [anns.district]
+  })
+}
+
+// So a limit on changes of details would have to be very low to help.
+test "five well-chosen tries are enough" {
+  anns = person(AgeGroup.all[each(0..4)], promised[each(0..4)])
+  play(() => {
+    (id, eve) = (table_with_ann(4, anns), joined("eve"))
+    refused = [0, 1, 2, 3].filter(
+      i => standing_as(eve, id, person(AgeGroup.all[i], promised[i])) is :would_wait
+    )
+
+    // One of those refusals was for Ann's age, and one for her district.
+    (first, last) = (refused[0], refused[refused.size - 1])
+    guess = person(AgeGroup.all[first], promised[last])
+    expect anns
+      == if standing_as(eve, id, guess) is :would_wait {
+        guess
+      } else {
+        person(AgeGroup.all[last], promised[first])
+      }
+  })
+}
+
+test "what a table lacks tells any facilitator its first guest's details, even with seats to spare" {
+  play(() => {
+    id = table_with_ann(12, person(:from_30, :renca))
+    needs = copy facilitator("gabi").send(Server.tables.one(id)).needs
+    expect needs.ages.filter(it => it.missing == 0).map(it => it.group) == [:from_30]
+    expect needs.districts.filter(it => it.missing == 0).map(it => it.group) == [:renca]
   })
 }
 
