@@ -5,16 +5,20 @@ The brief leaves these open. Each says what the app does today.
 
 1. **How secret must a resident's details be?** They're never shown to another resident, and nor is which groups a table lacks. A resident sees the promised minimums, how many people are seated and waiting, their own place, and whether they themselves would get a seat. But the brief's admission rule makes those depend on other people's details, so some can be worked out:
    - **By trying details.** While a table has a seat that's open to anyone, all details get the same answer. Once every empty seat is kept, the answer says whether your details are among those that the table lacks. That needn't be a nearly full table, since it's so from the start if the minimums by age or by district add up to the seats. Anyone with an account can change their own details as often as they like, without asking for a seat or appearing on any list.
-   - **That can be exact.** Take 4 seats, with a minimum of 1 for each age group and for each of four comunas, and one person seated. 16 tries give that person's age group and comuna. Trying again after each sign-up does the same for each later guest.
+   - **That can be exact.** Take 4 seats, with a minimum of 1 for each age group and for each of four comunas, and one person seated. Five tries give that person's age group and comuna. Trying again after each sign-up does the same for each later guest.
    - **From the counts alone,** which even a visitor sees. If a table's only minimum is that all its seats go to people of 60 or over, whoever sits down is one, and whoever waits while it has an empty seat isn't.
-   - **By any facilitator,** who sees what every table lacks, and so can watch that change as someone sits down.
+   - **By any facilitator,** who sees what every table lacks, and so can watch that change as someone sits down. That works at any table, however roomy. They also see how many of each promised group are seated, even past its minimum.
 
-   None of this gives a name, but someone who knows when a neighbor signed up can supply that. The app doesn't limit or slow such tries. A limit on how often details may change would slow them, though not for someone with several accounts. Should there be one, and should the page warn of this? Today it says only that no other resident sees the details.
+   None of this gives a name, but someone who knows when a neighbor signed up can supply that. The app doesn't limit or slow such tries. A limit on how often details may change would have to be under five, and wouldn't stop someone with several accounts.
+
+   **Please decide this before a release, since the page promises more.** It says that no other resident sees the details, and that only admins and the facilitators of one's own sessions do. Should it warn of this instead? And should facilitators see what only their own tables lack?
 2. **What is a district?** One of Chile's 346 comunas, since people know their comuna better than their electoral district.
 3. **Which age groups are there?** 18–29, 30–44, 45–59, and 60 or over. There's none for minors.
 4. **Are a resident's details checked?** No, they're taken on trust. A facilitator sees them on the guest list, and can take someone off it.
 5. **What happens to a kept seat that nobody claims?** It stays empty. The facilitator can lower a minimum, which gives the seat to the waiting list. The app never breaks a promise by itself.
 6. **How long are guest lists kept?** For good. Nothing erases them yet.
+7. **How much may one account take?** There's no limit. One account can hold a seat at every table, even at the same hour. Two can pass a seat back and forth, and each pass sends them a mail through your relay. An admin can disable them. The alternative is a cap on each person's open places, and on their calls.
+8. **How long may a waiting list be?** Any length. Each change to a table saves its whole list, which takes about 20 ms with 5,000 waiting, and other saves wait for it. The alternative is to close a list at some length.
 
 ## Rules that always hold
 **Seats**
@@ -40,7 +44,7 @@ The brief leaves these open. Each says what the app does today.
 
 ## Other rules
 - A table has from 2 to 40 seats. Neither its minimums by age nor those by district may add up to more than that. A district with no minimum is still welcome.
-- A session's day and time are by the clocks of its own comuna, and have to be in the future. Sign-ups close when it starts.
+- A session's day and time are by the clocks of its own comuna, and have to be in the future. Sign-ups close when it starts. A time that the clocks skip in spring counts as an hour later, and the end time that's shown ignores a change of the clocks. If the server's own clock is set back past a start, the session opens again, with the details that its guests had when it closed.
 - An edit to the seats or the minimums is refused if the people who are seated would put them out of reach.
 - If a session's details change while a resident is asking for a seat, they're asked to read it again.
 - Someone who gets a seat just as they're leaving the waiting list keeps the seat, and is told so. A facilitator's Remove is about the person, and takes them off whichever list they're on by then.

@@ -13,7 +13,7 @@ Sign in as that admin, and post a session under Tables, or make someone a facili
     stet test --scripts    # runs the tests, and those in test/, which start the built server
 
 ## What a resident can work out
-The app never shows a resident another person's details, but **it can't keep them secret once all of a table's empty seats are kept.** That can be so from the first guest on. Whether you'd get a seat then depends on who is seated, and anyone with an account can try any details as their own. At a table of four, 16 tries can reveal the one guest's exact age group and comuna, though not their name. [NOTES.md](NOTES.md)'s first question has the whole limit.
+The app never shows a resident another person's details, but **it can't keep them secret once all of a table's empty seats are kept.** That can be so from the first guest on. Whether you'd get a seat then depends on who is seated, and anyone with an account can try any details as their own. At a table of four, five tries can reveal the one guest's exact age group and comuna, though not their name. [NOTES.md](NOTES.md)'s first question has the whole limit.
 
 ## What's proved
 **At each table** (src/seating.stet)
@@ -23,7 +23,7 @@ The app never shows a resident another person's details, but **it can't keep the
 - When someone leaves or corrects their details, or the mix is edited, nobody else loses a seat or drops off the lists. Each seat that opens goes to whoever has waited longest among those who can take it, and the rest of the line keeps its order.
 - After a correction, the table has the corrected details, and everyone else's as they were.
 
-Asking, leaving, taking a guest off a list and editing a session are each proved to do just that to the saved table, for the right person. That disabling an account frees the right person's places is only tested.
+Asking, leaving, taking a guest off a list and editing a session are each proved to do just that to the saved table, for the right person, and to leave the other tables alone. Leaving gives up only the kind of place that the request names. A new table has the mix that was posted. A correction, or disabling an account, reaches just that person's open tables.
 
 **For every mutation,** including any that's added later (src/state.stet)
 - Every guest at an open table is counted by the details that they have saved. That holds from a new server on, unless its clock is set back past a session's start.
@@ -32,9 +32,10 @@ Asking, leaving, taking a guest off a list and editing a session are each proved
 
 **What people are told**
 - Each figure that a facilitator is sent about a table is right for those who are seated there: how many each promised group has and lacks, the two shortfalls, and the seats that are kept. Any other empty seat really is open to anyone.
-- A resident is told truly whether they have a seat, where they are in line, or whether they'd get a seat.
+- A resident is told truly whether they have a seat, where they are in line, or whether they'd get a seat. The list of sessions has just those that are open, and My seats has just those where they have a place.
+- A suggested session is open, would seat the resident, and overlaps no seat of theirs at a session that isn't canceled. If fewer than three are suggested, no other would do. A session's reply names a clash exactly when there is one. Working out when a session starts and ends is only tested.
 - The list of open sessions, and each session's listing, tell a visitor or a resident nothing about other guests but the two counts, their own place, and whether they'd get a seat with the details that they have saved (src/privacy.stet). The proof doesn't limit what those answers add up to over many tries, and says nothing of timing.
-- Saved details and guest lists can only be opened by the functions listed in src/main.stet. The one that returns a guest list refuses everyone but the session's facilitator and admins, and the one that says what a table lacks refuses residents. The index of who has a place where is open to any of the server's code, so that no other reply gives it away is only tested.
+- Saved details and guest lists can only be opened by the functions listed in src/main.stet. The one that returns a guest list refuses everyone but the session's facilitator and admins, and the one that says what a table lacks refuses residents. But any of the server's code can search the index of who has a place where, or compare a private row with a guess. That no other reply gives those away is only tested.
 
 The proofs take Stet's store on trust. They say what a call does if it's accepted, so that valid calls are accepted is only tested. They stop at the server's reply, and nothing about the page is proved.
 
@@ -47,7 +48,9 @@ The rules for every mutation are checked as well as proved. These are only check
 - Sign-ups at the same moment, in simulation and on the built server, and in simulation a sign-up that races a departure or a correction. The store makes changes one at a time.
 - That the two shortfalls say exactly whether the minimums can still be met, against a search of each way to fill a small table.
 - That the other replies, such as My seats, suggestions and refusals, tell a resident no more than a listing does. Each test plays two worlds that differ only in other people, at a roomy table, or at a tight one with a line. Whether a correction is accepted is one more answer that depends on who is seated, so at the tight table only one accepted and one refused correction are compared.
-- Which sessions are listed or suggested, time zones, mail, accounts, crashes and lost replies, and what the screens show. Only a few of the page's Spanish sentences are tested.
+- That after a mail outage, guests are told what they missed, and nothing that's no longer true. The test draws runs of events.
+- That a table with 100,000 waiting can be changed, saved and read back within a test's time limit.
+- The order in which sessions are listed or suggested, time zones, other mail, accounts, crashes and lost replies, and what the screens show. Only a few of the page's Spanish sentences are tested.
 
 ## Where things are
 - share/mix.stet has the arithmetic, and src/seating.stet has the admissions and the line. Start there.
