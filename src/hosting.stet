@@ -35,8 +35,12 @@ fn plan_of(db: State, id: Str) -> Plan {
 // Returns the new session's id.
 export mutation post(user: User, edit db: State, edit tx: Tx, plan: Plan) -> Text {
   claim if succeeds {
-    db.seating(result)?.mix == plan.mix
+    db.seating(result) is some(made)
+      and made.mix == plan.mix
+      and made.seated.is_empty()
+      and made.waiting.is_empty()
       and db.sessions.row(result)?.details == plan.details
+      and db.sessions.differs_only_at((old db).sessions, result)
       and db.seatings.differs_only_at((old db).seatings, result)
   }
 

@@ -110,6 +110,10 @@ export query alternatives(user: User?, db: State, now: Now) -> List<Listing> by 
     it.standing is :would_be_seated and first_clash(db, booked, it.id) is none
   })
 
+  prove every id: Text {
+    found.any(it => it.id == id) or not suits(db, resident, id, now)
+  }
+
   found.sort_by(it => distance(home, it.details.district))
   found.truncate(max_alternatives)
   found
