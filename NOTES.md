@@ -12,13 +12,6 @@ The brief leaves these open. Each says what the app does today.
    None of this gives a name, but someone who knows when a neighbor signed up can supply that. The app doesn't limit or slow such tries. A limit on how often details may change would have to be under five, and wouldn't stop someone with several accounts.
 
    **Please decide this before a release, since the page promises more.** It says that no other resident sees the details, and that only admins and the facilitators of one's own sessions do. Should it warn of this instead? And should facilitators see what only their own tables lack?
-2. **What is a district?** One of Chile's 346 comunas, since people know their comuna better than their electoral district.
-3. **Which age groups are there?** 18–29, 30–44, 45–59, and 60 or over. There's none for minors.
-4. **Are a resident's details checked?** No, they're taken on trust. A facilitator sees them on the guest list, and can take someone off it.
-5. **What happens to a kept seat that nobody claims?** It stays empty. The facilitator can lower a minimum, which gives the seat to the waiting list. The app never breaks a promise by itself.
-6. **How long are guest lists kept?** For good. Nothing erases them yet.
-7. **How much may one account take?** There's no limit. One account can hold a seat at every table, even at the same hour. Two can pass a seat back and forth, and each pass sends them a mail through your relay. An admin can disable them. The alternative is a cap on each person's open places, and on their calls.
-8. **How long may a waiting list be?** Any length. Each change to a table saves its whole list, which takes about 20 ms with 5,000 waiting, and other saves wait for it. The alternative is to close a list at some length.
 
 ## Rules that always hold
 **Seats**
@@ -43,8 +36,11 @@ The brief leaves these open. Each says what the app does today.
 | An admin | Also every guest list, and everyone's email address | Manage any session, invite people, give roles and disable accounts |
 
 ## Other rules
+- A district is one of Chile's 346 comunas. The age groups are 18–29, 30–44, 45–59, and 60 or over, and there's none for minors.
+- A resident's details are taken on trust, and may be corrected any number of times. A session's facilitator sees them on its guest list, and can take someone off it.
 - A table has from 2 to 40 seats. Neither its minimums by age nor those by district may add up to more than that. A district with no minimum is still welcome.
-- A session's day and time are by the clocks of its own comuna, and have to be in the future. Sign-ups close when it starts. A time that the clocks skip in spring counts as an hour later, and the end time that's shown ignores a change of the clocks. If the server's own clock is set back past a start, the session opens again, with the details that its guests had when it closed.
+- A kept seat that nobody claims stays empty, since the app never lowers a minimum by itself. The facilitator can lower one, which gives the seat to the waiting list.
+- A session's day and time are by the clocks of its own comuna, and have to be in the future. Sign-ups close when it starts. A time that the clocks skip in spring counts as an hour later, and the end time that's shown ignores a change of the clocks.
 - An edit to the seats or the minimums is refused if the people who are seated would put them out of reach.
 - If a session's details change while a resident is asking for a seat, they're asked to read it again.
 - Someone who gets a seat just as they're leaving the waiting list keeps the seat, and is told so. A facilitator's Remove is about the person, and takes them off whichever list they're on by then.
@@ -55,3 +51,9 @@ The brief leaves these open. Each says what the app does today.
 - Someone who was taken off a list may ask again. To stop them, an admin disables their account, which also frees their places in open sessions.
 - A facilitator who loses that role can no longer manage their sessions or see their guest lists. The sessions stay open, and admins manage them.
 - The facilitators' list of past tables has the latest 200.
+- Guest lists are kept for good.
+
+### Limits that the owner has accepted
+- There's no cap on one account's places or calls. One account can hold a seat at every table, even at the same hour. Two can pass a seat back and forth, and each pass sends them a mail. An admin disables an account that abuses this.
+- A waiting list may be any length. Each change to a table saves its whole list, which takes about 20 ms with 5,000 waiting, and other saves wait for it.
+- If the server's own clock is set back past a session's start, the session opens again, with the details that its guests had when it closed.
