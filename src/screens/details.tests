@@ -1,8 +1,11 @@
 // What people are told about who can learn their details.
+import json
 import test_tabs { BrowserTab, css, open_tab }
 import server/scenarios
 import ../account { joined }
+import ../hosting { facilitator, plan_for }
 import ../main { play }
+import ../seats { resident }
 
 with scenarios, test_tabs
 
@@ -11,6 +14,15 @@ const in_english: List<Text> = [
   "Every facilitator sees which groups each table lacks.",
   "Other residents are never shown your details. But since seats are kept by group, someone who knows when you signed up may be able to work them out.",
 ]
+
+const in_spanish: List<Text> = [
+  "Tu nombre y tus datos solo se muestran juntos a quienes administran el sitio y a quienes facilitan los diálogos en que te inscribes.",
+  "Todas las personas que facilitan ven qué grupos faltan en cada mesa.",
+  "Tus datos nunca se muestran a otros residentes. Pero como los asientos se reservan por grupo, alguien que sepa cuándo te inscribiste podría deducirlos.",
+]
+
+const welcome =
+  "Tell us your age group and your district. First we'll explain who can see them or work them out."
 
 fn notice_in(tab: BrowserTab) -> List<Text> { tab.texts(css("form .notice li")) }
 
@@ -28,8 +40,46 @@ test "a resident reads who can learn their details before giving them, and befor
 }
 
 test "the welcome doesn't promise that details stay secret" {
+  play(() => { expect open_tab("/").texts(css(".welcome li"))[0] == welcome })
+}
+
+test "every form that asks for the details has the whole notice, in either language" {
+  (language, notice) = each(("en", in_english), ("es", in_spanish))
   play(() => {
-    expect open_tab("/").texts(css(".welcome li"))[0]
-      == "Tell us your age group and your district. First we'll explain who can see them or work them out."
+    id = facilitator("fran").send(Server.hosting.post(plan_for("Water")))
+    (ann, bo) = (joined("ann"), resident("bo", :from_30, :renca))
+    var forms = 0
+    for person in [ann, bo] {
+      for address in ["/", "/my-seats", "/sessions/{id}", "/account"] {
+        tab = person.open_tab("{address}?lang={language}")
+        if tab.count(css(".my-details button")) > 0 { tab.click(css(".my-details button")) }
+        if tab.count(css("input[name=age]")) > 0 {
+          expect notice_in(tab) == notice and notice.all(it => tab.is_visible(it))
+          forms += 1
+        }
+
+        tab.close()
+      }
+    }
+
+    expect forms == 5
   })
+}
+
+// The catalog has each of the site's sentences, in both languages.
+const catalog: [u8] = embed "../../site/catalogs/es.json"
+
+const words_of_secrecy: List<Text> = [
+  "sees", "see these", "see them", "see your", "shown", "visible", "privat", "secret", "anonym",
+  "confiden", " ven ", "verá", "muestra", "privad", "anónim",
+]
+
+// If this finds a new sentence, check it against NOTES.md's "What can be worked out".
+test "no other sentence on the site says who sees someone's details" {
+  about_secrecy = json.decode<Map<Text, Text>>(catalog).filter((english, spanish) => {
+    english.starts_with("text: ")
+      and words_of_secrecy.any(word => "{english} {spanish}".lower_ascii().contains(word))
+  })
+
+  expect about_secrecy.keys().sorted() == (in_english + [welcome]).map(it => "text: {it}").sorted()
 }
