@@ -1,17 +1,7 @@
 # Notes
 
 ## Open questions
-The brief leaves these open. Each says what the app does today.
-
-1. **How secret must a resident's details be?** They're never shown to another resident, and nor is which groups a table lacks. A resident sees the promised minimums, how many people are seated and waiting, their own place, and whether they themselves would get a seat. But the brief's admission rule makes those depend on other people's details, so some can be worked out:
-   - **By trying details.** While a table has a seat that's open to anyone, all details get the same answer. Once every empty seat is kept, the answer says whether your details are among those that the table lacks. That needn't be a nearly full table, since it's so from the start if the minimums by age or by district add up to the seats. Anyone with an account can change their own details as often as they like, without asking for a seat or appearing on any list.
-   - **That can be exact.** Take 4 seats, with a minimum of 1 for each age group and for each of four comunas, and one person seated. Five tries give that person's age group and comuna. Trying again after each sign-up does the same for each later guest.
-   - **From the counts alone,** which even a visitor sees. If a table's only minimum is that all its seats go to people of 60 or over, whoever sits down is one, and whoever waits while it has an empty seat isn't.
-   - **By any facilitator,** who sees what every table lacks, and so can watch that change as someone sits down. That works at any table, however roomy. They also see how many of each promised group are seated, even past its minimum.
-
-   None of this gives a name, but someone who knows when a neighbor signed up can supply that. The app doesn't limit or slow such tries. A limit on how often details may change would have to be under five, and wouldn't stop someone with several accounts.
-
-   **Please decide this before a release, since the page promises more.** It says that no other resident sees the details, and that only admins and the facilitators of one's own sessions do. Should it warn of this instead? And should facilitators see what only their own tables lack?
+There are none.
 
 ## Rules that always hold
 **Seats**
@@ -31,9 +21,11 @@ The brief leaves these open. Each says what the app does today.
 | | May see | May do |
 |-|-|-|
 | A visitor | Sessions, their promised minimums, their facilitators' names, and how many people are seated and waiting | Create an account |
-| A resident | Also their own details and places, and whether each session can take them. Never another person's details, nor who else is coming. Question 1 says what they can work out | Give and correct their own details, ask for a seat, and give it up |
+| A resident | Also their own details and places, and whether each session can take them. Never another person's details, nor who else is coming. "What can be worked out", below, has the limits of that | Give and correct their own details, ask for a seat, and give it up |
 | A facilitator | Also which groups every table lacks. For their own sessions, who is seated and waiting, with their details | Post sessions. Edit or cancel their own, and take someone off its list |
 | An admin | Also every guest list, and everyone's email address | Manage any session, invite people, give roles and disable accounts |
+
+- Wherever details are given or corrected, the form first says who is shown them, that every facilitator sees what each table lacks, and that others may be able to work them out. No other sentence on the site promises more.
 
 ## Other rules
 - A district is one of Chile's 346 comunas. The age groups are 18–29, 30–44, 45–59, and 60 or over, and there's none for minors.
@@ -57,3 +49,12 @@ The brief leaves these open. Each says what the app does today.
 - There's no cap on one account's places or calls. One account can hold a seat at every table, even at the same hour. Two can pass a seat back and forth, and each pass sends them a mail. An admin disables an account that abuses this.
 - A waiting list may be any length. Each change to a table saves its whole list, which takes about 20 ms with 5,000 waiting, and other saves wait for it.
 - If the server's own clock is set back past a session's start, the session opens again, with the details that its guests had when it closed.
+
+### What can be worked out
+A resident's details are never shown to another resident, and nor is which groups a table lacks. A resident sees the promised minimums, how many people are seated and waiting, their own place, and whether they themselves would get a seat. But the brief's admission rule makes those depend on other people's details, so some can be worked out:
+- **By trying details.** While a table has a seat that's open to anyone, all details get the same answer. Once every empty seat is kept, the answer says whether your details are among those that the table lacks. That needn't be a nearly full table, since it's so from the start if the minimums by age or by district add up to the seats. Anyone with an account can change their own details as often as they like, without asking for a seat or appearing on any list.
+- **That can be exact.** Take 4 seats, with a minimum of 1 for each age group and for each of four comunas, and one person seated. Five tries give that person's age group and comuna. Trying again after each sign-up does the same for each later guest.
+- **From the counts alone,** which even a visitor sees. If a table's only minimum is that all its seats go to people of 60 or over, whoever sits down is one, and whoever waits while it has an empty seat isn't.
+- **By any facilitator,** who sees what every table lacks, and so can watch that change as someone sits down. That works at any table, however roomy. They also see how many of each promised group are seated, even past its minimum.
+
+None of this gives a name, but someone who knows when a neighbor signed up can supply that. The app doesn't limit or slow such tries. A limit on how often details may change would have to be under five, and wouldn't stop someone with several accounts.

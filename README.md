@@ -1,6 +1,6 @@
 # Seats for Every Voice
 
-A sign-up for Chilean public dialogue sessions about the constitution, in Spanish and English. A facilitator posts a session with minimums by age group and by home district. Residents give those two details and ask for a seat. The app keeps just enough seats open to reach the promised mix, and whoever has to wait is shown sessions that can take them. [NOTES.md](NOTES.md) has the rules and the open questions.
+A sign-up for Chilean public dialogue sessions about the constitution, in Spanish and English. A facilitator posts a session with minimums by age group and by home district. Residents give those two details and ask for a seat. The app keeps just enough seats open to reach the promised mix, and whoever has to wait is shown sessions that can take them. [NOTES.md](NOTES.md) has the rules and their limits.
 
 ## Starting it
 It's written in Stet, and its tests and `stet run` need Node 22.15 or later.
@@ -13,7 +13,7 @@ Sign in as that admin, and post a session under Tables, or make someone a facili
     stet test --scripts    # runs the tests, and those in test/, which start the built server
 
 ## What a resident can work out
-The app never shows a resident another person's details, but **it can't keep them secret once all of a table's empty seats are kept.** That can be so from the first guest on. Whether you'd get a seat then depends on who is seated, and anyone with an account can try any details as their own. At a table of four, five tries can reveal the one guest's exact age group and comuna, though not their name. [NOTES.md](NOTES.md)'s first question has the whole limit.
+The app never shows a resident another person's details, but **it can't keep them secret once all of a table's empty seats are kept.** That can be so from the first guest on. Whether you'd get a seat then depends on who is seated, and anyone with an account can try any details as their own. At a table of four, five tries can reveal the one guest's exact age group and comuna, though not their name. The details form warns of this, and [NOTES.md](NOTES.md) has the whole limit under "What can be worked out".
 
 ## What's proved
 **At each table** (src/seating.stet)

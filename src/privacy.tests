@@ -1,5 +1,5 @@
-// These tests show what a resident's own answers do give away. NOTES.md's first question tells the
-// owner so, and has to change if they do.
+// These tests show what a resident's own answers do give away. NOTES.md's "What can be worked out"
+// and the details form's notice say so, and have to change if they do.
 import server/scenarios { TestClient, anonymous }
 import ../share/background { AgeGroup, Background }
 import ../share/districts { District }

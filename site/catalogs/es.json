@@ -136,7 +136,9 @@
   "text: See the sessions": "Ver los diálogos",
   "text: Your age group": "Tu grupo de edad",
   "text: Your home district (comuna)": "La comuna donde vives",
-  "text: Only the facilitators of sessions that you sign up for, and the site's admins, see these.": "Solo los ven quienes facilitan los diálogos en que te inscribes y quienes administran el sitio.",
+  "text: Your name and details are shown together only to admins and the facilitators of sessions that you sign up for.": "Tu nombre y tus datos solo se muestran juntos a quienes administran el sitio y a quienes facilitan los diálogos en que te inscribes.",
+  "text: Every facilitator sees which groups each table lacks.": "Todas las personas que facilitan ven qué grupos faltan en cada mesa.",
+  "text: Other residents are never shown your details. But since seats are kept by group, someone who knows when you signed up may be able to work them out.": "Tus datos nunca se muestran a otros residentes. Pero como los asientos se reservan por grupo, alguien que sepa cuándo te inscribiste podría deducirlos.",
   "text: Type its name": "Escribe su nombre",
   "text: At the table": "En la mesa",
   "text: Waiting list": "Lista de espera",
@@ -291,7 +293,7 @@
   "text: Seated": "Con asiento",
   "text: Still lacks": "Aún faltan",
   "text: Talk about Chile's constitution, at a table with room for every voice": "Conversa sobre la constitución de Chile en una mesa con espacio para cada voz",
-  "text: Tell us your age group and your district. No other resident sees them.": "Dinos tu grupo de edad y tu comuna. Ningún otro residente los verá.",
+  "text: Tell us your age group and your district. First we'll explain who can see them or work them out.": "Dinos tu grupo de edad y tu comuna. Antes te explicaremos quién puede verlos o deducirlos.",
   "text: Ask for a seat. It's yours, unless it's being kept for a group that the table still lacks.": "Pide un asiento. Es tuyo, salvo que esté reservado para un grupo que aún falta en la mesa.",
   "text: If you have to wait, we'll show you sessions that have room for you now.": "Si te toca esperar, te mostraremos diálogos que sí pueden recibirte ahora.",
   "text: Suggestions": "Sugerencias",

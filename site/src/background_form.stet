@@ -11,6 +11,7 @@ pub view BackgroundForm(
 ) {
   // allow(unchecked-edit): only their owner changes these two, and both are in view as they save.
   <form data-never-store="" on.submit={await on.save(form)}>
+    <PrivacyNotice/>
     <fieldset name="age">
       <legend>{translate("Your age group")}</legend>
       <div class="ages">
@@ -23,11 +24,23 @@ pub view BackgroundForm(
       </div>
     </fieldset>
     <DistrictField label={translate("Your home district (comuna)")} initial={saved?.district}/>
-    <small class="muted">
-      {translate(
-        "Only the facilitators of sessions that you sign up for, and the site's admins, see these."
-      )}
-    </small>
     <footer><button class="primary">{button}</button> children()</footer>
   </form>
+}
+
+// This comes before the fields, since Enter in one of them saves the form.
+view PrivacyNotice() {
+  <ul class="notice">
+    <li>
+      {translate(
+        "Your name and details are shown together only to admins and the facilitators of sessions that you sign up for."
+      )}
+    </li>
+    <li>{translate("Every facilitator sees which groups each table lacks.")}</li>
+    <li>
+      {translate(
+        "Other residents are never shown your details. But since seats are kept by group, someone who knows when you signed up may be able to work them out."
+      )}
+    </li>
+  </ul>
 }

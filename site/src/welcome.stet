@@ -16,7 +16,9 @@ pub view Welcome() {
       <h1>{translate("Talk about Chile's constitution, at a table with room for every voice")}</h1>
       <ol>
         <li>
-          {translate("Tell us your age group and your district. No other resident sees them.")}
+          {translate(
+            "Tell us your age group and your district. First we'll explain who can see them or work them out."
+          )}
         </li>
         <li>
           {translate(
