@@ -1,9 +1,11 @@
 import test_tabs { BrowserTab, css }
 import server/scenarios
-import /share/mix { Mix, small_mix }
+import /share/mix { Minimum, Mix, small_mix }
+import ../account { signed_in }
 import ../hosting { canceling, facilitator, plan_for, session_with_a_line }
 import ../main { play }
 import ../seats { asking_for, resident }
+import ../tables
 
 with scenarios, test_tabs
 
@@ -93,5 +95,42 @@ test "another facilitator sees what the table lacks, but no names and no control
     tab = facilitator("gabi").open_tab("/tables/{id}")
     expect tab.texts(css(".legend dd")) == ["1", "3", "0", "2"]
     expect not tab.is_visible("Cancel session") and not tab.is_visible("Waiting list")
+  })
+}
+
+fn figures(tab: BrowserTab) -> List<Text> { tab.texts(css(".groups li > :is(b, .muted, .badge)")) }
+
+test "only those who manage a table see how far past its minimum a group is" {
+  play(() => {
+    fran = facilitator("fran")
+    mix = Mix { seats: 12, ages: [Minimum { group: :from_30, count: 1 }], districts: [] }
+    id = fran.send(Server.hosting.post(plan_for("Water", mix: mix)))
+    for name in ["ann", "bo", "cy"] { _ = resident(name, :from_30, :renca).send(asking_for(id)) }
+    for manager in [fran, signed_in("admin")] {
+      expect figures(manager.open_tab("/tables/{id}")) == ["30–44", "3 (min. 1)", "Met"]
+    }
+
+    tab = facilitator("gabi").open_tab("/tables/{id}")
+    expect figures(tab) == ["30–44", "min. 1", "Met"] and tab.count(css(".dots .filled")) == 1
+    expect tab.texts(css(".legend dd")) == ["3", "0", "9", "0"]
+  })
+}
+
+test "another facilitator sees how many each minimum lacks, and is refused the guest list" {
+  play(() => {
+    mix = Mix {
+      seats: 12,
+      ages: [Minimum { group: :from_60, count: 3 }],
+      districts: [Minimum { group: :renca, count: 2 }],
+    }
+
+    id = facilitator("fran").send(Server.hosting.post(plan_for("Water", mix: mix)))
+    _ = resident("ann", :from_60, :maipu).send(asking_for(id))
+    gabi = facilitator("gabi")
+    tab = gabi.open_tab("/tables/{id}")
+    expect figures(tab) == ["60+", "min. 3", "Needs 2", "Renca", "min. 2", "Needs 2"]
+    expect tab.count(css(".dots i")) == 5 and tab.count(css(".dots .filled")) == 1
+    expect tab.texts(css(".legend dd")) == ["1", "2", "9", "0"]
+    expect gabi.send(Server.tables.guest_list(id)) fails e and e.kind is :forbidden
   })
 }
