@@ -1,7 +1,7 @@
 import calls { Edit }
 import server/access_test { Customer }
 import server/request_search
-import server/scenarios { anonymous }
+import server/scenarios { anonymous, wait }
 import server/two_worlds
 import ../share/details { Title }
 import ../share/districts { District }
@@ -12,6 +12,7 @@ import ./main { play }
 import ./people { invited }
 import ./seats { asking_for, leaving, resident, standing_of }
 import ./sessions
+import ./tables
 
 // This fails if a user can see or change what's another's, or use what's only for admins. It finds
 // each export by itself. What the app is meant to share is listed here.
@@ -137,6 +138,44 @@ test "another facilitator or a resident can't tell who has a seat" with scenario
     )
 
     expect cy.send(request)
+  })
+}
+
+// Ann meets the table's minimums. Bo and Cy are in her groups in one world, and not in the other.
+test "another facilitator can't tell how far past its minimum a group is, even afterward"
+    with scenarios {
+  set_time_limit(5m)
+  has_started = each(false, true)
+  mix = Mix {
+    seats: 12,
+    ages: [Minimum { group: :from_30, count: 1 }],
+    districts: [Minimum { group: :renca, count: 1 }],
+  }
+
+  two_worlds.run(play, worlds => {
+    (fran, gabi) = (facilitator("fran"), facilitator("gabi"))
+    id = fran.send(Server.hosting.post(plan_for("Water", day: "2027-03-01", mix: mix)))
+    (ann, bo, cy) = (resident("ann", :from_30, :renca), joined("bo"), joined("cy"))
+    (alike, unlike) = (
+      Server.seats.set_background(person(:from_30, :renca)),
+      Server.seats.set_background(person(:from_18, :maipu)),
+    )
+    _ = worlds.secretly_either(
+      owner: fran,
+      outsiders: [copy gabi],
+      () => {
+        _ = bo.post_call(alike)
+        cy.post_call(alike)
+      },
+      () => {
+        _ = bo.post_call(unlike)
+        cy.post_call(unlike)
+      },
+    )
+
+    for guest in [ann, bo, cy] { expect guest.send(asking_for(id)) }
+    if has_started { wait(13h) }
+    expect gabi.send(Server.tables.overview(if has_started { :past } else { :upcoming })).size == 1
   })
 }
 

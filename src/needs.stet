@@ -75,3 +75,15 @@ fn progress<G: Equal + Copy + Owned>(minimums: [Minimum<G>], present: [G]) -> Li
     missing: minimum.missing(present),
   })
 }
+
+// Whether two tables have the same mix, and each of its minimums lacks as many at both.
+pub spec fn lack_the_same(one: Seating, other: Seating) -> Bool {
+  (here, there) = (backgrounds(one.seated), backgrounds(other.seated))
+  identical(one.mix, other.mix)
+    and miss_the_same(one.mix.ages, here.map(it => it.age), there.map(it => it.age))
+    and miss_the_same(one.mix.districts, here.map(it => it.district), there.map(it => it.district))
+}
+
+spec fn miss_the_same<G: Equal>(minimums: [Minimum<G>], here: [G], there: [G]) -> Bool {
+  every minimum in minimums { minimum.missing(here) == minimum.missing(there) }
+}

@@ -1,11 +1,14 @@
-// Proves that a visitor or a resident gets the same answers from any two States that `are_alike`,
+// Proves that someone gets the same answers from any two States that agree on what they may know,
 // however much else differs. Nothing calls this code. access.tests tries the other exports.
 import server/backend { Now, User }
 import ./access
+import ./needs { lack_the_same }
 import ./seating { Seating }
 import ./seats
 import ./sessions
 import ./state { State }
+import ./tables
+import ./tables { Period }
 
 // Everyone else's details may differ, and so may who is on each list.
 spec fn are_alike(one: State, other: State, viewer: User?) -> Bool {
@@ -65,6 +68,39 @@ pub fn answers_hide_other_people(
       user = viewer else return proof_only(true)
       agree(one, other, db => access.standing(db, user, id))
     }
+  }
+}
+
+// Beyond what a resident may learn, a facilitator may know what each table lacks, and all about
+// those that they manage.
+spec fn are_alike_to_facilitator(one: State, other: State, user: User) -> Bool {
+  are_alike(one, other, user) and every id: Text {
+    if (one.seating(id), other.seating(id)) is (some(here), some(there)) {
+      if one.sessions.row(id) is some(session) and access.may_manage(user, session) {
+        identical(here, there)
+      } else {
+        lack_the_same(here, there)
+      }
+    }
+  }
+}
+
+// Every export of tables.stet.
+pub type TableQuestion = one(id: Text) | overview(Period) | guest_list(id: Text)
+
+pub fn tables_show_only_what_they_lack(
+  one: State,
+  other: State,
+  user: User,
+  now: Now,
+  question: TableQuestion,
+) -> ProofOnly<Bool> fails nothing {
+  claim if are_alike_to_facilitator(one, other, user) { result }
+
+  match question {
+    :one(id) => agree(one, other, db => tables.one(user, db, now, id))
+    :overview(period) => agree(one, other, db => tables.overview(user, db, now, period))
+    :guest_list(id) => agree(one, other, db => tables.guest_list(user, db, id))
   }
 }
 
