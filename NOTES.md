@@ -22,9 +22,10 @@ There are none.
 |-|-|-|
 | A visitor | Sessions, their promised minimums, their facilitators' names, and how many people are seated and waiting | Create an account |
 | A resident | Also their own details and places, and whether each session can take them. Never another person's details, nor who else is coming. "What can be worked out", below, has the limits of that | Give and correct their own details, ask for a seat, and give it up |
-| A facilitator | Also which groups every table lacks. For their own sessions, who is seated and waiting, with their details | Post sessions. Edit or cancel their own, and take someone off its list |
-| An admin | Also every guest list, and everyone's email address | Manage any session, invite people, give roles and disable accounts |
+| A facilitator | Also which groups every table lacks, and how many. For their own sessions, each group's head count, and who is seated and waiting, with their details | Post sessions. Edit or cancel their own, and take someone off its list |
+| An admin | Also every head count and guest list, and everyone's email address | Manage any session, invite people, give roles and disable accounts |
 
+- A facilitator who can't manage a table learns nothing about its guests beyond what a resident is told and what the table lacks, whether it's upcoming or past. A group that has enough reads as met, with no head count.
 - Wherever details are given or corrected, the form first says who is shown them, that every facilitator sees what each table lacks, and that others may be able to work them out. No other sentence on the site promises more.
 
 ## Other rules
@@ -55,6 +56,6 @@ A resident's details are never shown to another resident, and nor is which group
 - **By trying details.** While a table has a seat that's open to anyone, all details get the same answer. Once every empty seat is kept, the answer says whether your details are among those that the table lacks. That needn't be a nearly full table, since it's so from the start if the minimums by age or by district add up to the seats. Anyone with an account can change their own details as often as they like, without asking for a seat or appearing on any list.
 - **That can be exact.** Take 4 seats, with a minimum of 1 for each age group and for each of four comunas, and one person seated. Five tries give that person's age group and comuna. Trying again after each sign-up does the same for each later guest.
 - **From the counts alone,** which even a visitor sees. If a table's only minimum is that all its seats go to people of 60 or over, whoever sits down is one, and whoever waits while it has an empty seat isn't.
-- **By any facilitator,** who sees what every table lacks, and so can watch that change as someone sits down. That works at any table, however roomy. They also see how many of each promised group are seated, even past its minimum.
+- **By any facilitator,** who sees what every table lacks, and so can watch that change as someone sits down. That works at any table, however roomy.
 
 None of this gives a name, but someone who knows when a neighbor signed up can supply that. The app doesn't limit or slow such tries. A limit on how often details may change would have to be under five, and wouldn't stop someone with several accounts.

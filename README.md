@@ -31,10 +31,11 @@ Asking, leaving, taking a guest off a list and editing a session are each proved
 - Only a facilitator or an admin posts a session, and only its own facilitator or an admin changes it. Once it has started or been canceled, neither it nor its lists change.
 
 **What people are told**
-- Each figure that a facilitator is sent about a table is right for those who are seated there: how many each promised group has and lacks, the two shortfalls, and the seats that are kept. Any other empty seat really is open to anyone.
+- Each figure that a facilitator is sent about a table is right for those who are seated there: how many each promised group lacks, the two shortfalls, and the seats that are kept. Each group's head count is sent just to the session's own facilitator and admins, and is right too. Any other empty seat really is open to anyone.
 - A resident is told truly whether they have a seat, where they are in line, or whether they'd get a seat. The list of sessions has just those that are open, and My seats has just those where they have a place.
 - A suggested session is open, would seat the resident, and overlaps no seat of theirs at a session that isn't canceled. If fewer than three are suggested, no other would do. A session's reply names a clash exactly when there is one. Working out when a session starts and ends is only tested.
 - The list of open sessions, and each session's listing, tell a visitor or a resident nothing about other guests but the two counts, their own place, and whether they'd get a seat with the details that they have saved (src/privacy.stet). The proof doesn't limit what those answers add up to over many tries, and says nothing of timing.
+- The facilitators' overview, a table's own reply and the guest list tell someone who can't manage a table nothing about its guests but what a resident is told, and how many each minimum lacks (src/privacy.stet).
 - Saved details and guest lists can only be opened by the functions listed in src/main.stet. The one that returns a guest list refuses everyone but the session's facilitator and admins, and the one that says what a table lacks refuses residents. But any of the server's code can search the index of who has a place where, or compare a private row with a guess. That no other reply gives those away is only tested.
 
 The proofs take Stet's store on trust. They say what a call does if it's accepted, so that valid calls are accepted is only tested. They stop at the server's reply, and nothing about the page is proved.
@@ -48,13 +49,15 @@ The rules for every mutation are checked as well as proved. These are only check
 - Sign-ups at the same moment, in simulation and on the built server, and in simulation a sign-up that races a departure or a correction. The store makes changes one at a time.
 - That the two shortfalls say exactly whether the minimums can still be met, against a search of each way to fill a small table.
 - That the other replies, such as My seats, suggestions and refusals, tell a resident no more than a listing does. Each test plays two worlds that differ only in other people, at a roomy table, or at a tight one with a line. Whether a correction is accepted is one more answer that depends on who is seated, so at the tight table only one accepted and one refused correction are compared.
+- That no other route tells a facilitator how far past its minimum a group is at someone else's table.
+- That each details form has its warning in both languages, and that no other sentence promises more. That last test only searches the sentences for words such as "sees" and "private".
 - That after a mail outage, guests are told what they missed, and nothing that's no longer true. The test draws runs of events.
 - That a table with 100,000 waiting can be changed, saved and read back within a test's time limit.
 - The order in which sessions are listed or suggested, time zones, other mail, accounts, crashes and lost replies, and what the screens show. Only a few of the page's Spanish sentences are tested.
 
 ## Where things are
 - share/mix.stet has the arithmetic, and src/seating.stet has the admissions and the line. Start there.
-- src/state.stet has what's saved and its rules, and src/access.stet says who may see and do what. src/privacy.stet proves what residents aren't told, and its tests show what they can work out.
+- src/state.stet has what's saved and its rules, and src/access.stet says who may see and do what. src/privacy.stet proves what residents and other facilitators aren't told, and its tests show what they can work out.
 - src/sessions, seats, tables and hosting.stet are what the page calls. Each file's tests are beside it.
 - site/ is the page, and src/screens/ tests it. Its Spanish is in site/catalogs/es.json, and `stet build` lists any sentence that's missing there.
 

@@ -118,16 +118,22 @@ pub fn place_of(db: State, guest_id: Str, session_id: Str) -> Place? {
   (stored.read(private_rows.read_as(stored.owner)) else never).place_of(guest_id)
 }
 
+pub spec fn manages(db: State, user: User, session_id: Str) -> Bool {
+  db.sessions.row(session_id) is some(found) and may_manage(user, found)
+}
+
 pub fn needs(db: State, user: User, session_id: Str) -> Needs {
   claim succeeds
     == (user.role >= Role.facilitator.rank() and db.seatings.row(session_id) is not none)
   claim if succeeds {
-    db.seating(session_id) is some(seating) and result.is_true_of(seating)
+    db.seating(session_id) is some(seating)
+      and result.is_true_of(seating, manages(db, user, session_id))
   }
 
   check_facilitator(user)
   stored = stored_seating(db, session_id)
-  Needs(stored.read(private_rows.read_as(stored.owner)) else never)
+  is_manager = db.sessions.get(session_id) is some(found) and may_manage(user, found)
+  Needs(stored.read(private_rows.read_as(stored.owner)) else never, is_manager)
 }
 
 // This is the only way to get another person's details.

@@ -2,7 +2,7 @@
 // however much else differs. Nothing calls this code. access.tests tries the other exports.
 import server/backend { Now, User }
 import ./access
-import ./needs { lack_the_same }
+import ./needs { Needs, lack_the_same, same_lacks_give_same_needs }
 import ./seating { Seating }
 import ./seats
 import ./sessions
@@ -96,6 +96,12 @@ pub fn tables_show_only_what_they_lack(
   question: TableQuestion,
 ) -> ProofOnly<Bool> fails nothing {
   claim if are_alike_to_facilitator(one, other, user) { result }
+
+  prove every here: Seating, there: Seating {
+    if lack_the_same(here, there) { identical(Needs(here, false), Needs(there, false)) }
+  } by {
+    same_lacks_give_same_needs(here, there)
+  }
 
   match question {
     :one(id) => agree(one, other, db => tables.one(user, db, now, id))

@@ -10,14 +10,14 @@ import ./state { State }
 
 pub data Table { listing: Listing, needs: Needs }
 
-spec fn Table.is_true_of(self, db: State) -> Bool {
+spec fn Table.is_true_of(self, db: State, user: User) -> Bool {
   db.seating(@listing.id) is some(seating)
-    and @needs.is_true_of(seating)
+    and @needs.is_true_of(seating, access.manages(db, user, @listing.id))
     and @listing.availability.is_true_of(seating)
 }
 
 fn table_for(db: State, user: User, id: Str, now: Moment) -> Table {
-  claim if succeeds { result.listing.id == id and result.is_true_of(db) }
+  claim if succeeds { result.listing.id == id and result.is_true_of(db, user) }
 
   Table { needs: access.needs(db, user, id), listing: listing(db, user, id, now) }
 }
@@ -29,10 +29,15 @@ const max_past = 200
 // Gives every facilitator's tables, beginning with those nearest to now.
 export query overview(user: User, db: State, now: Now, period: Period) -> List<Table> {
   claim if succeeds {
-    every table in result { table.is_true_of(db) }
+    every table in result { table.is_true_of(db, user) }
   }
 
   access.check_facilitator(user)
+  tables_in(db, user, period, now)
+}
+
+// This has no claims of its own, since the proof in privacy.stet then couldn't look inside it.
+fn tables_in(db: State, user: User, period: Period, now: Moment) -> List<Table> {
   by_start = db.sessions.all_by(it => it.starts)
   ids = match period {
     :upcoming => by_start.after(now).keys()
@@ -43,7 +48,7 @@ export query overview(user: User, db: State, now: Now, period: Period) -> List<T
 }
 
 export query one(user: User, db: State, now: Now, id: Text) -> Table {
-  claim if succeeds { result.listing.id == id and result.is_true_of(db) }
+  claim if succeeds { result.listing.id == id and result.is_true_of(db, user) }
 
   table_for(db, user, id, now)
 }

@@ -9,15 +9,20 @@ with scenarios
 
 test "any facilitator sees what a table lacks, which counts only those who are seated" {
   play(() => {
-    id = facilitator("fran").send(Server.hosting.post(plan_for("Water")))
+    fran = facilitator("fran")
+    id = fran.send(Server.hosting.post(plan_for("Water")))
     _ = resident("ann", :from_18, :maipu).send(asking_for(id))
     _ = resident("bo", :from_18, :renca).send(asking_for(id))
     _ = resident("cy", :from_30, :maipu).send(asking_for(id))
-    needs = copy facilitator("gabi").send(Server.tables.overview(:upcoming))[0].needs
-    expect needs.ages.map(it => (it.group, it.minimum, it.seated, it.missing))
-      == [(:from_18, 1, 2, 0), (:from_60, 2, 0, 2)]
-    expect needs.districts.map(it => (it.group, it.minimum, it.seated, it.missing))
-      == [(:maipu, 2, 1, 1)]
+    is_own = each(true, false)
+    viewer = if is_own { fran } else { facilitator("gabi") }
+    needs = copy viewer.send(Server.tables.overview(:upcoming))[0].needs
+    expect needs.ages.map(it => (it.group, it.minimum, it.missing))
+      == [(:from_18, 1, 0), (:from_60, 2, 2)]
+    expect needs.districts.map(it => (it.group, it.minimum, it.missing)) == [(:maipu, 2, 1)]
+    head_counts =
+      needs.ages.filter_map(it => it.seated) + needs.districts.filter_map(it => it.seated)
+    expect if is_own { head_counts == [2, 0, 1] } else { head_counts.is_empty() }
     expect (needs.age_shortfall, needs.district_shortfall, needs.kept_seats) == (2, 1, 2)
   })
 }

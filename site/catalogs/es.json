@@ -40,6 +40,7 @@
   "site/src/words.Say.clashes_with: You have a seat at “{title}” at the same time.": "Tienes un asiento en “{title}” a la misma hora.",
   "site/src/words.Say.counted_as: You count as aged {ages}, from {district}.": "Cuentas como persona de {ages} años, de {district}.",
   "site/src/words.Say.seated_of: {seated} (min. {minimum})": "{seated} (mín. {minimum})",
+  "site/src/words.Say.minimum: min. {minimum}": "mín. {minimum}",
   "site/src/words.Say.missing: Needs {count}": "{count, plural, one {Falta #} other {Faltan #}}",
   "site/src/words.Say.shortfall: {count, plural, =0 {Nobody more needed} one {# more person needed} other {# more people needed}}": "{count, plural, =0 {No falta nadie} one {Falta # persona} other {Faltan # personas}}",
   "site/src/words.Say.remove: Remove {name}": "Quitar a {name}",

@@ -39,13 +39,15 @@ view Groups(heading: Str, shortfall: Int, is_empty: Bool, children: view()) {
 }
 
 // There's a dot for each promised person, which is filled once they're seated.
-view Group(label: Str, minimum: Int, seated: Int, missing: Int) {
+view Group(label: Str, minimum: Int, seated: Int?, missing: Int) {
   <li>
     <b>{label}</b>
     <span class="dots" aria-hidden="true">
-      for position in 0..minimum { <i class.filled={position < seated}></i> }
+      for position in 0..minimum { <i class.filled={position < minimum - missing}></i> }
     </span>
-    <span class="muted">{say(:seated_of(seated, minimum))}</span>
+    <span class="muted">
+      {if seated is some(heads) { say(:seated_of(heads, minimum)) } else { say(:minimum(minimum)) }}
+    </span>
     if missing > 0 {
       <span class="badge kept">{say(:missing(missing))}</span>
     } else {

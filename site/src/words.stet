@@ -12,6 +12,7 @@ pub table Say                                   | text: Literal? {
   clashes_with(title: Text)                     | `You have a seat at “{title}” at the same time.`
   counted_as(ages: Text, district: Text)        | `You count as aged {ages}, from {district}.`
   seated_of(seated: Int, minimum: Int)          | `{seated} (min. {minimum})`
+  minimum(minimum: Int)                         | `min. {minimum}`
   missing(count: Int)                           | `Needs {count}`
   shortfall(count: Int)                         | `{count, plural, =0 {Nobody more needed} one {# more person needed} other {# more people needed}}`
   remove(name: Text)                            | `Remove {name}`
