@@ -2,6 +2,7 @@
 import calls { Seen }
 import test_tabs { css }
 import time
+import zone
 import server/scenarios { checkpoint, wait }
 import /share/details { Details, Minutes }
 import /share/districts { District }
@@ -63,4 +64,50 @@ test "a start that happens twice means the first" {
 
 test "a start that the clocks skip is shown an hour later" {
   play(() => check_hours(held(:maipu, "2030-09-08", "00:30"), "01:30", "03:30"))
+}
+
+// ## Any venue, at any time of those nights
+
+// Chile's clocks in 2030, written out by hand so that they share nothing with the server's.
+fn clocks_at(district: District, moment: Moment) -> Moment {
+  (some(autumn), some(spring)) =
+    (time.parse("2030-04-07T03:00:00Z"), time.parse("2030-09-08T04:00:00Z")) else never
+  in_summer = if district is :isla_de_pascua { moment - 5h } else { moment - 3h }
+  is_winter = autumn <= moment < spring and district.region is not :aysen | :magallanes
+  if is_winter { in_summer - 1h } else { in_summer }
+}
+
+// Watches the venue's clocks until they first show `posted`. Returns none if they skip it.
+fn first_showing(district: District, posted: Moment) -> Moment? {
+  for hours in 0..12 {
+    if clocks_at(district, posted + 1h * hours) == posted { return posted + 1h * hours }
+  }
+
+  none
+}
+
+fn hour_of(shown: Moment) -> Text { zone.format("%H:%M", shown) }
+
+type Host = Int where 0 <= it <= 4
+type QuarterHours = Int where 0 <= it <= 24
+
+test "pages and mail give the hours that the venue's clocks show" (
+  host: Host,
+  is_spring: Bool,
+  after_eight: QuarterHours,
+  minutes: Minutes,
+) {
+  set_time_limit(5m)
+  district = [District.maipu, :isla_de_pascua, :juan_fernandez, :coyhaique, :punta_arenas][host]
+  eight =
+    time.parse(if is_spring { "2030-09-07T20:00:00Z" } else { "2030-04-06T20:00:00Z" }) else never
+  posted = eight + 15m * after_eight
+  starts = first_showing(district, posted) else first_showing(district, posted + 1h) else never
+  play(() => {
+    check_hours(
+      held(district, "{time.date(posted)}", hour_of(posted), minutes: minutes),
+      hour_of(clocks_at(district, starts)),
+      hour_of(clocks_at(district, starts + 1m * minutes)),
+    )
+  })
 }
