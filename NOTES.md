@@ -16,6 +16,9 @@ There are none.
 - Nobody loses a seat or a place in line, unless they give it up, or the session's facilitator or an admin takes them off the list.
 - Nothing about a session changes once it has started or been canceled.
 
+**Hours**
+- The hours on a page or in a mail are those that the venue's clocks show when the session starts and ends. Every mail about a session gives both.
+
 **Who may see and do what**
 
 | | May see | May do |
@@ -33,7 +36,7 @@ There are none.
 - A resident's details are taken on trust, and may be corrected any number of times. A session's facilitator sees them on its guest list, and can take someone off it.
 - A table has from 2 to 40 seats. Neither its minimums by age nor those by district may add up to more than that. A district with no minimum is still welcome.
 - A kept seat that nobody claims stays empty, since the app never lowers a minimum by itself. The facilitator can lower one, which gives the seat to the waiting list.
-- A session's day and time are by the clocks of its own comuna, and have to be in the future. Sign-ups close when it starts. A time that the clocks skip in spring counts as an hour later, and the end time that's shown ignores a change of the clocks.
+- A session's day and time are by the clocks of its own comuna, and have to be in the future. Sign-ups close when it starts. A start that the clocks skip in spring counts as an hour later, and is shown so, in the edit form too. A start that happens twice in autumn means the first.
 - An edit to the seats or the minimums is refused if the people who are seated would put them out of reach.
 - If a session's details change while a resident is asking for a seat, they're asked to read it again.
 - Someone who gets a seat just as they're leaving the waiting list keeps the seat, and is told so. A facilitator's Remove is about the person, and takes them off whichever list they're on by then.

@@ -13,7 +13,8 @@ pub type Venue = Text
 
 pub type Minutes = Int where 15 <= it <= 480, "A session lasts from 15 to 480 minutes."
 
-// `day` and `starts_at` are what a calendar and a clock show at the venue.
+// `day` and `starts_at` are as they were posted, by the venue's calendar and clocks. The clocks may
+// skip that time, so show a session's `local_time.Hours` instead.
 pub data Details {
   title: Title,
   description: Description = "",

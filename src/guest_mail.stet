@@ -3,11 +3,13 @@
 import error
 import json { Json }
 import smtp
+import time
 import server/backend { Tx }
 import server/jobs
 import server/mail
 import ../share/details { Details }
 import ./access
+import ./local_time
 import ./mail_settings { Mailer }
 import ./seating { Place }
 import ./state { database }
@@ -87,8 +89,12 @@ fn send(mailer: Mailer, site_url: Href, letter: Letter) {
 }
 
 fn summary(details: Details) -> Text {
-  (day, clock) = (details.day, details.starts_at)
+  (day, hours) = (details.day, local_time.hours_of(details))
   date = "{day.day.zero_pad(2)}-{day.month.zero_pad(2)}-{day.year}"
-  hour = "{clock.hour.zero_pad(2)}:{clock.minute.zero_pad(2)}"
-  "{details.title}\n{date}, {hour}\n{details.venue}, {details.district.label}"
+  span = "{clock_text(hours.starts_at)} – {clock_text(hours.ends_at)}"
+  "{details.title}\n{date}, {span}\n{details.venue}, {details.district.label}"
+}
+
+fn clock_text(clock: time.TimeOfDay) -> Text {
+  "{clock.hour.zero_pad(2)}:{clock.minute.zero_pad(2)}"
 }

@@ -28,7 +28,7 @@ test "only the person who moves up is mailed, with the time, the place and a lin
     expect news_since(since) == ["", News.seated.in_english(), ""]
     expect since.outgoing_calls("MAIL bo@example.com")[0].body.lines()[3..] == [
       "Water",
-      "10-03-2027, 18:30",
+      "10-03-2027, 18:30 – 20:30",
       "Public library, Maipú",
       "https://app.example/sessions/{id}",
     ]

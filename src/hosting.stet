@@ -29,7 +29,12 @@ export query saved_plan(user: User, db: State, id: Text) -> Plan {
 }
 
 fn plan_of(db: State, id: Str) -> Plan {
-  Plan { details: access.session(db, id).details, mix: access.availability(db, id).mix }
+  Plan { details: as_shown(access.session(db, id).details), mix: access.availability(db, id).mix }
+}
+
+// The form has the same start as the other pages, even if the clocks skip the one that was posted.
+fn as_shown(details: Details) -> Details {
+  Details { ..details, starts_at: local_time.hours_of(details).starts_at }
 }
 
 // Returns the new session's id.
@@ -77,7 +82,7 @@ export mutation update(
     guest_mail.tell(edit tx, guest_ids(db, user, id), id, :moved)
   }
 
-  plan
+  Plan { ..plan, details: as_shown(plan.details) }
 }
 
 // Returns the ids of those who have moved up.
@@ -116,7 +121,7 @@ fn guest_ids(db: State, user: User, id: Str) -> List<Text> {
 }
 
 fn when_and_where(details: Details) -> (time.Date, time.TimeOfDay, Text, District) {
-  (details.day, details.starts_at, details.venue, details.district)
+  (details.day, as_shown(details).starts_at, details.venue, details.district)
 }
 
 fn future_start(details: Details, now: Moment) -> Moment {

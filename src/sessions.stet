@@ -5,11 +5,13 @@ import ../share/districts { District }
 import ./access
 import ./access { Availability, Standing }
 import ./account
+import ./local_time { Hours, hours_of }
 import ./state { Phase, Session, State }
 
 pub data Listing {
   key id: Text,
   details: Details,
+  hours: Hours,
   facilitator: Text,
   phase: Phase,
   availability: Availability,
@@ -20,6 +22,7 @@ pub data Listing {
 pub spec fn Listing.is_true_of(self, db: State, user: User?, now: Moment) -> Bool {
   db.sessions.row(@id) is some(session)
     and @details == session.details
+    and @hours == hours_of(session.details)
     and @phase == session.phase(now)
     and db.seating(@id) is some(seating)
     and @availability.is_true_of(seating)
@@ -37,6 +40,7 @@ pub fn listing(db: State, user: User?, id: Str, now: Moment) -> Listing {
   Listing {
     id,
     details: session.details,
+    hours: hours_of(session.details),
     facilitator: account.name_of(db, session.facilitator_id),
     phase: session.phase(now),
     availability: access.availability(db, id),

@@ -19,7 +19,7 @@ view SessionCard(listing: Listing) {
   <li class="card session-card">
     <div class="words">
       <h3><a href="/sessions/{listing.id}">{@details.title}</a></h3>
-      <p class="fact"><Icon name={icons.calendar_days}/>{short_when(@details)}</p>
+      <p class="fact"><Icon name={icons.calendar_days}/>{short_when(listing)}</p>
       <p class="fact"><Icon name={icons.map_pin}/>{place_of(@details)}</p>
       <StandingBadge listing={listing}/>
     </div>
@@ -45,9 +45,9 @@ pub view StandingBadge(listing: Listing) {
   }
 }
 
-pub fn short_when(details: Details) -> Text {
-  weekday = locale.date(details.day, :short_weekday)
-  "{weekday}, {locale.date(details.day)} · {locale.time(details.starts_at)}"
+pub fn short_when(listing: Listing) -> Text {
+  day = listing.details.day
+  "{locale.date(day, :short_weekday)}, {locale.date(day)} · {locale.time(listing.hours.starts_at)}"
 }
 
 pub fn place_of(details: Details) -> Text { "{details.venue}, {details.district.label}" }

@@ -2,10 +2,10 @@
 import icons { Icon }
 import locale
 import messages { translate }
-import ../../share/details { Details }
 import ../../share/mix { Mix }
 import ../../src/account
 import ../../src/sessions
+import ../../src/sessions { Listing }
 import ./layout { Layout }
 import ./seat_panel { SeatPanel }
 import ./session_card { SessionCards, place_of }
@@ -23,7 +23,7 @@ view SessionScreen(id: Text) at "/sessions/{id}" in Layout {
   <div class="session">
     <div class="stack">
       <h1>{@listing.details.title}</h1>
-      <Facts details={@listing.details} facilitator={@listing.facilitator}/>
+      <Facts listing={@listing}/>
       if @listing.may_manage {
         <p><a class="button" href="/tables/{id}">{translate("Manage this table")}</a></p>
       }
@@ -53,14 +53,16 @@ view SessionScreen(id: Text) at "/sessions/{id}" in Layout {
   }
 }
 
-pub view Facts(details: Details, facilitator: Str) {
-  live ends_at = details.starts_at.plus(1m * details.minutes)
+pub view Facts(listing: Listing) {
+  live hours = listing.hours
 
   <ul class="plain-list facts">
-    <li><Icon name={icons.calendar_days}/>{locale.date(details.day, :full)}</li>
-    <li><Icon name={icons.clock}/>"{locale.time(details.starts_at)} – {locale.time(@ends_at)}"</li>
-    <li><Icon name={icons.map_pin}/>{place_of(details)}</li>
-    <li><Icon name={icons.user}/>{say(:facilitated_by(facilitator))}</li>
+    <li><Icon name={icons.calendar_days}/>{locale.date(listing.details.day, :full)}</li>
+    <li>
+      <Icon name={icons.clock}/>"{locale.time(@hours.starts_at)} – {locale.time(@hours.ends_at)}"
+    </li>
+    <li><Icon name={icons.map_pin}/>{place_of(listing.details)}</li>
+    <li><Icon name={icons.user}/>{say(:facilitated_by(listing.facilitator))}</li>
   </ul>
 }
 

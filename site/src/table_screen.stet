@@ -21,7 +21,7 @@ view TableScreen(id: Text) at "/tables/{id}" in Layout {
   <div class="summary">
     <div class="stack">
       <h1>{@listing.details.title}</h1>
-      <Facts details={@listing.details} facilitator={@listing.facilitator}/>
+      <Facts listing={@listing}/>
       <Actions listing={@listing}/>
     </div>
     <SeatCounts table={@table}/>

@@ -8,6 +8,7 @@ import /share/details { Details, Minutes }
 import /share/districts { District }
 import /share/mix { small_mix }
 import ../hosting { Plan, details_on, facilitator }
+import ../local_time
 import ../main { play }
 import ../seats { asking_for, resident }
 
@@ -18,17 +19,14 @@ fn held(district: District, day: Str, clock: Str, minutes: Minutes = 120) -> Det
   Details { ..details_on(day), district, starts_at, minutes }
 }
 
-// Posts a session, reads its hours wherever they're given, and cancels it to get a mail. The pages
+// Posts a session, reads its hours on a guest's pages, and cancels it to get a mail. The pages
 // are in Spanish, which has the mail's 24-hour clock.
 fn check_hours(details: Details, starts: Str, ends: Str) {
   (fran, ann) = (facilitator("fran"), resident("ann", :from_60, :maipu))
   id = fran.send(Server.hosting.post(Plan { details, mix: small_mix }))
   expect ann.send(asking_for(id))
-  on_page = "{on_a_page(starts)} – {on_a_page(ends)}"
-  for (reader, address) in [(copy ann, "/sessions/{id}"), (copy fran, "/tables/{id}")] {
-    expect reader.open_tab("{address}?lang=es").texts(css(".facts li"))[1] == on_page
-  }
-
+  facts = ann.open_tab("/sessions/{id}?lang=es").texts(css(".facts li"))
+  expect facts[1] == "{on_a_page(starts)} – {on_a_page(ends)}"
   for address in ["/", "/my-seats"] {
     card = ann.open_tab("{address}?lang=es").texts(css(".session-card .fact"))
     expect card[0].ends_with(" · {on_a_page(starts)}")
@@ -66,6 +64,29 @@ test "a start that the clocks skip is shown an hour later" {
   play(() => check_hours(held(:maipu, "2030-09-08", "00:30"), "01:30", "03:30"))
 }
 
+test "saving the form of a session whose start was skipped isn't a change of time" {
+  play(() => {
+    (fran, details) = (facilitator("fran"), held(:maipu, "2030-09-08", "00:30"))
+    id = fran.send(Server.hosting.post(Plan { details, mix: small_mix }))
+    expect resident("ann", :from_60, :maipu).send(asking_for(id))
+    (tab, since) = (fran.open_tab("/tables/{id}/edit"), checkpoint())
+    expect tab.value("Local time") == "01:30"
+    tab.type("Topic", "Rivers")
+    tab.click("Save")
+    wait(1m)
+    expect tab.title() == "Rivers" and since.outgoing_calls("MAIL ann@example.com").is_empty()
+  })
+}
+
+test "the facilitators' page of a table has the same hours" {
+  play(() => {
+    plan = Plan { details: held(:maipu, "2030-09-07", "23:00"), mix: small_mix }
+    id = facilitator("fran").send(Server.hosting.post(plan))
+    tab = facilitator("gabi").open_tab("/tables/{id}")
+    expect tab.texts(css(".facts li"))[1] == "11:00 PM – 2:00 AM"
+  })
+}
+
 // ## Any venue, at any time of those nights
 
 // Chile's clocks in 2030, written out by hand so that they share nothing with the server's.
@@ -88,26 +109,48 @@ fn first_showing(district: District, posted: Moment) -> Moment? {
 
 fn hour_of(shown: Moment) -> Text { zone.format("%H:%M", shown) }
 
-type Host = Int where 0 <= it <= 4
+const venues: List<District> = [:maipu, :isla_de_pascua, :juan_fernandez, :coyhaique, :punta_arenas]
+
+type Venue = Int where 0 <= it < 5
 type QuarterHours = Int where 0 <= it <= 24
 
+// Returns a session, and the hours at which it really starts and ends.
+fn on_the_night(
+  district: District,
+  is_spring: Bool,
+  after_eight: Int,
+  minutes: Minutes,
+) -> (Details, Text, Text) {
+  eight =
+    time.parse(if is_spring { "2030-09-07T20:00:00Z" } else { "2030-04-06T20:00:00Z" }) else never
+  posted = eight + 15m * after_eight
+  starts = first_showing(district, posted) else first_showing(district, posted + 1h) else never
+  (
+    held(district, "{time.date(posted)}", hour_of(posted), minutes: minutes),
+    hour_of(clocks_at(district, starts)),
+    hour_of(clocks_at(district, starts + 1m * minutes)),
+  )
+}
+
 test "pages and mail give the hours that the venue's clocks show" (
-  host: Host,
+  venue: Venue,
   is_spring: Bool,
   after_eight: QuarterHours,
   minutes: Minutes,
 ) {
   set_time_limit(5m)
-  district = [District.maipu, :isla_de_pascua, :juan_fernandez, :coyhaique, :punta_arenas][host]
-  eight =
-    time.parse(if is_spring { "2030-09-07T20:00:00Z" } else { "2030-04-06T20:00:00Z" }) else never
-  posted = eight + 15m * after_eight
-  starts = first_showing(district, posted) else first_showing(district, posted + 1h) else never
-  play(() => {
-    check_hours(
-      held(district, "{time.date(posted)}", hour_of(posted), minutes: minutes),
-      hour_of(clocks_at(district, starts)),
-      hour_of(clocks_at(district, starts + 1m * minutes)),
-    )
-  })
+  (details, starts, ends) = on_the_night(venues[venue], is_spring, after_eight, minutes)
+  play(() => check_hours(details, starts, ends))
+}
+
+// A scene is too slow to try them all.
+test "the server's hours are right for each quarter of an hour on those nights" {
+  (district, is_spring) = (venues[each(0..5)], each(true, false))
+  for after_eight in 0..=24 {
+    for minutes in 15..=480 by 15 {
+      (details, starts, ends) = on_the_night(district, is_spring, after_eight, minutes)
+      hours = local_time.hours_of(details)
+      expect "{hours.starts_at}".starts_with(starts) and "{hours.ends_at}".starts_with(ends)
+    }
+  }
 }
