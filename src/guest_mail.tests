@@ -1,12 +1,12 @@
 import calls { Edit, Seen }
-import server/scenarios { Checkpoint, checkpoint, kill, set_peer, start, wait }
+import server/scenarios { Checkpoint, TestClient, checkpoint, kill, set_peer, start, wait }
 import ../share/mix { Mix, person, small_mix }
 import ./account { signed_in }
 import ./hosting { Plan, canceling, changing, facilitator, plan_for, session_with_a_line }
 import ./main { play }
 import ./people { id_of }
 import ./seating { Place }
-import ./seats { asking_for, leaving }
+import ./seats { asking_for, leaving, standing_of }
 import ./sessions { Listing }
 
 with scenarios
@@ -84,6 +84,59 @@ test "someone who moves up because another corrected their details is mailed" {
     since = checkpoint()
     people[0].send(Server.seats.set_background(person(:from_60, :maipu)))
     expect news_since(since) == ["", News.seated.in_english(), ""]
+  })
+}
+
+// ## Edits
+
+// Edits the saved plan, and returns the mails that each of Ann, Bo and Cy is then sent.
+fn mails_about(host: TestClient, id: Str, change: fn(edit Plan)) -> List<List<Text>> {
+  (plan, since) = (host.send(Server.hosting.saved_plan(id)), checkpoint())
+  var changed = copy plan
+  change(edit changed)
+  _ = host.send(Server.hosting.update(id, Edit.of(plan, changed)))
+  wait(1m)
+  ["ann", "bo", "cy"].map(name => {
+    since.outgoing_calls("MAIL {name}@example.com").map(it => Text(it.body))
+  })
+}
+
+test "a new length is mailed once to those seated and waiting, with both hours" {
+  play(() => {
+    fran = facilitator("fran")
+    (id, people) = session_with_a_line(fran)
+    _ = fran.send(changing(id, plan_for("Water", day: "2030-03-10")))
+    wait(1m)
+    news = "{News.moved.in_spanish()}\n{News.moved.in_english()}\n\nWater\n10-03-2030"
+    for mails in mails_about(fran, id, (edit plan) => { plan.details.minutes = 300 }) {
+      expect mails.size == 1 and mails[0].lines().join("\n").starts_with("{news}, 18:30 – 23:30\n")
+    }
+
+    expect people.map(it => standing_of(it, id)) == [:seated, :waiting(1), :waiting(2)]
+    shorter_and_elsewhere = mails_about(fran, id, (edit plan) => {
+      plan.details.venue = "Town hall"
+      plan.details.minutes = 90
+    })
+
+    for mails in shorter_and_elsewhere {
+      expect mails.size == 1
+      expect mails[0].lines()[4..6] == ["10-03-2030, 18:30 – 20:00", "Town hall, Maipú"]
+    }
+
+    described = mails_about(fran, id, (edit plan) => { plan.details.description = "Bring a pen." })
+    expect described.all(mails => mails.is_empty())
+  })
+}
+
+test "someone who moves up by the edit that changes the day hears of both in one mail" {
+  play(() => {
+    fran = facilitator("fran")
+    (id, _) = session_with_a_line(fran)
+    since = checkpoint()
+    larger = Mix { ..small_mix, seats: 5 }
+    _ = fran.send(changing(id, plan_for("Water", day: "2027-03-11", mix: larger)))
+    moved = Text(News.moved.in_english())
+    expect news_since(since) == [copy moved, "{News.seated.in_english()} {moved}", moved]
   })
 }
 
