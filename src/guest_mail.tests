@@ -1,5 +1,6 @@
 import calls { Edit, Seen }
 import server/scenarios { Checkpoint, TestClient, checkpoint, kill, set_peer, start, wait }
+import ../share/details { Minutes }
 import ../share/mix { Mix, person, small_mix }
 import ./account { signed_in }
 import ./hosting { Plan, canceling, changing, facilitator, plan_for, session_with_a_line }
@@ -140,6 +141,52 @@ test "someone who moves up by the edit that changes the day hears of both in one
   })
 }
 
+type Change = topic | description | venue | district | day | start | length(Minutes) | seats
+type Changes = List<Change> where it.size <= 4
+
+fn apply(edit plan: Plan, change: Change) {
+  match change {
+    :topic => plan.details.title = "Rivers"
+    :description => plan.details.description = "Bring a pen."
+    :venue => plan.details.venue = "Town hall"
+    :district => plan.details.district = :renca
+    :day => plan.details.day = plan.details.day.plus_days(1) else never
+    :start => plan.details.starts_at = plan.details.starts_at.plus(30m)
+    :length(minutes) => plan.details.minutes = minutes
+    :seats => plan.mix.seats += 1
+  }
+}
+
+// All that a session's page says of it but its topic and description.
+fn arrangements(listing: Listing) -> Details {
+  Details { ..listing.details, title: "-", description: "" }
+}
+
+test "any edit sends one mail to each guest who has to plan differently, and no other" (
+  changes: Changes,
+) {
+  set_time_limit(2m)
+  play(() => {
+    fran = facilitator("fran")
+    (id, people) = session_with_a_line(fran)
+    before = people.map(it => it.send(Server.sessions.one(id)))
+    mails = mails_about(fran, id, (edit plan) => {
+      for change in changes { apply(edit plan, change) }
+    })
+
+    for who, guest in people {
+      after = guest.send(Server.sessions.one(id))
+      is_moved = arrangements(after) != arrangements(before[who])
+      is_newly_seated = place_in(after) != place_in(before[who])
+      expect mails[who].size == Int(is_moved or is_newly_seated)
+      for body in mails[who] {
+        expect body.contains(News.moved.in_english()) == is_moved
+        expect body.contains(News.seated.in_english()) == is_newly_seated
+      }
+    }
+  })
+}
+
 // ## Mail that's late
 
 // Returns what they're sent once the relay is back.
@@ -182,7 +229,7 @@ test "someone who is taken off the list hears of it, even if the session is then
 }
 
 type Who = Int where 0 <= it <= 2
-type Event = ask(Who) | leave(Who) | remove(Who) | add_seat | postpone | cancel
+type Event = ask(Who) | leave(Who) | remove(Who) | add_seat | postpone | change(Changes) | cancel
 type Events = List<Event> where it.size <= 8
 
 fn place_in(listing: Listing) -> Place? {
@@ -206,7 +253,7 @@ fn check_news(news: Str, last_seen: Listing, current: Listing) {
 
   is_owed = is_true.filter(it => match it {
     :seated => place_in(last_seen) != :seat
-    :moved => last_seen.details.day != current.details.day
+    :moved => arrangements(last_seen) != arrangements(current)
     :removed => place_in(last_seen) is not none
     :canceled => true
   })
@@ -236,8 +283,9 @@ test "whatever happens in an outage, guests are then told what they missed, and 
             people[who].send(leaving(id, place))
           }
           :remove(who) => fran.send(Server.hosting.remove_guest(id, ids[who]))
-          :add_seat => changed.mix.seats += 1
-          :postpone => changed.details.day = plan.details.day.plus_days(1) else never
+          :add_seat => apply(edit changed, :seats)
+          :postpone => apply(edit changed, :day)
+          :change(changes) => for change in changes { apply(edit changed, change) }
           :cancel => {
             fran.send(Server.hosting.cancel(id, Seen.of(plan.details)))
             break
