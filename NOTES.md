@@ -43,7 +43,7 @@ There are none.
 - Corrected details count at once in each open session that the resident has signed up for. The correction is refused if it would leave them in a kept seat. Closed sessions keep the old details.
 - Someone who would have to wait, or whose session is canceled, is shown up to three sessions that would seat them now. Those in their own comuna come first, then those in the nearest regions, and then the soonest. Any that overlaps a seat of theirs is left out, even if that seat's session has begun.
 - A resident may hold seats at sessions that overlap, and is warned on each one's page.
-- Guests are mailed, in both languages, when they move up to a seat, are taken off a list, or their session is canceled or changes its day, starting time or place. A new length isn't mailed. A mail that has had to wait is dropped if it's no longer true.
+- Guests are mailed, in both languages, when they move up to a seat, are taken off a list, or their session is canceled or changes its day, starting time, length or place. One edit sends each guest one mail, however much it changes, so someone who also moves up by it hears of both together. A mail that has had to wait leaves out what's no longer true, and is dropped if that's all of it.
 - Someone who was taken off a list may ask again. To stop them, an admin disables their account, which also frees their places in open sessions.
 - A facilitator who loses that role can no longer manage their sessions or see their guest lists. The sessions stay open, and admins manage them.
 - The facilitators' list of past tables has the latest 200.

@@ -19,21 +19,21 @@ pub type News = seated | removed | moved | canceled
 table News.subject(self) -> Str {
   :seated   => "Tienes un asiento / You have a seat"
   :removed  => "Ya no estás en la lista / You're no longer on the list"
-  :moved    => "Cambió la fecha o el lugar / The time or place has changed"
+  :moved    => "Cambió el horario o el lugar / The time or place has changed"
   :canceled => "Se canceló el diálogo / The session is canceled"
 }
 
 table News.in_spanish(self) -> Str {
   :seated   => "Se abrió un asiento y es tuyo. Si ya no puedes ir, libéralo para otra persona."
   :removed  => "Quien facilita este diálogo te quitó de su lista."
-  :moved    => "Cambió la fecha, la hora o el lugar de este diálogo. Conservas tu puesto."
+  :moved    => "Cambió la fecha, la hora, la duración o el lugar de este diálogo. Conservas tu puesto."
   :canceled => "Lo sentimos: este diálogo se canceló."
 }
 
 table News.in_english(self) -> Str {
   :seated   => "A seat has opened, and it's yours. If you can't come, give it up for someone else."
   :removed  => "This session's facilitator has taken you off its list."
-  :moved    => "This session's day, time or place has changed. You keep your place."
+  :moved    => "This session's day, time, length or place has changed. You keep your place."
   :canceled => "We're sorry: this session has been canceled."
 }
 
@@ -46,7 +46,8 @@ table News.is_true(self, place: Place?, is_canceled: Bool) -> Bool {
   _         | _           | _     => false
 }
 
-data Letter { guest_id: Text, session_id: Text, news: News }
+// One change sends a guest one letter, which has `more_news` if it did two things to them.
+data Letter { guest_id: Text, session_id: Text, news: News, more_news: News? = none }
 Letter is Json { is_saved = true }
 
 data Letters {}
@@ -56,9 +57,9 @@ Letters is jobs.Queue {
   Value = Letter
 }
 
-pub fn tell(edit tx: Tx, guest_ids: [Text], session_id: Str, news: News) {
+pub fn tell(edit tx: Tx, guest_ids: [Text], session_id: Str, news: News, more_news: News? = none) {
   for guest_id in guest_ids {
-    Letters {}.add(edit tx, session_id, Letter { guest_id, session_id, news })
+    Letters {}.add(edit tx, session_id, Letter { guest_id, session_id, news, more_news })
   }
 }
 
@@ -74,15 +75,19 @@ fn send(mailer: Mailer, site_url: Href, letter: Letter) {
   db = database.state()
   session = db.sessions.get(letter.session_id) else return
   place = access.place_of(db, letter.guest_id, letter.session_id)
-  if not letter.news.is_true(place, session.is_canceled) { return }
+  news = [some(letter.news), letter.more_news]
+    .filter_map(it => it)
+    .filter(it => it.is_true(place, session.is_canceled))
+  headline = news.first() else return
+  (spanish, english) = (news.map(it => it.in_spanish()), news.map(it => it.in_english()))
   address = smtp.Address.parse_international(member.name)
     else fail jobs.give_up(error.other("a guest's address can't be mailed"))
   link: Href = "{site_url}/sessions/{letter.session_id}"
   message = smtp.Mail {
     sender: smtp.Mailbox { name: "", address: mailer.sender },
     to: [smtp.Mailbox { name: "", address }],
-    subject: letter.news.subject(),
-    text: "{letter.news.in_spanish()}\n{letter.news.in_english()}\n\n{summary(session.details)}\n{link}\n",
+    subject: headline.subject(),
+    text: "{spanish.join(" ")}\n{english.join(" ")}\n\n{summary(session.details)}\n{link}\n",
   }
 
   jobs.require_sent(mail.try_send_smtp(mailer.relay, "", message))

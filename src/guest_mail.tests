@@ -228,6 +228,21 @@ test "someone who is taken off the list hears of it, even if the session is then
   })
 }
 
+test "of a letter's two pieces of news, only what's still true is sent" {
+  play(() => {
+    fran = facilitator("fran")
+    (id, people) = session_with_a_line(fran)
+    larger = Mix { ..small_mix, seats: 5 }
+    news = news_after_outage(() => {
+      _ = fran.send(changing(id, plan_for("Water", day: "2027-03-11", mix: larger)))
+      people[1].send(leaving(id, :seat))
+      expect not people[1].send(asking_for(id))
+    })
+
+    expect news[1] == News.moved.in_english()
+  })
+}
+
 type Who = Int where 0 <= it <= 2
 type Event = ask(Who) | leave(Who) | remove(Who) | add_seat | postpone | change(Changes) | cancel
 type Events = List<Event> where it.size <= 8

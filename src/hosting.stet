@@ -77,9 +77,12 @@ export mutation update(
   if not plan.mix.is_reachable([]) { fail too_few_seats() }
   moved_up = change_mix(edit db, id, plan.mix)
   db.sessions.put(id, Session { ..session, details: plan.details, starts })
-  guest_mail.tell(edit tx, moved_up, id, :seated)
-  if when_and_where(plan.details) != when_and_where(session.details) {
-    guest_mail.tell(edit tx, guest_ids(db, user, id), id, :moved)
+  if when_and_where(plan.details) == when_and_where(session.details) {
+    guest_mail.tell(edit tx, moved_up, id, :seated)
+  } else {
+    others = guest_ids(db, user, id).filter(it => not moved_up.has(it))
+    guest_mail.tell(edit tx, moved_up, id, :seated, more_news: :moved)
+    guest_mail.tell(edit tx, others, id, :moved)
   }
 
   Plan { ..plan, details: as_shown(plan.details) }
@@ -120,8 +123,8 @@ fn guest_ids(db: State, user: User, id: Str) -> List<Text> {
   access.managed_seating(db, user, id).guests().map(guest => guest.id)
 }
 
-fn when_and_where(details: Details) -> (time.Date, time.TimeOfDay, Text, District) {
-  (details.day, as_shown(details).starts_at, details.venue, details.district)
+fn when_and_where(details: Details) -> (time.Date, time.TimeOfDay, Int, Text, District) {
+  (details.day, as_shown(details).starts_at, details.minutes, details.venue, details.district)
 }
 
 fn future_start(details: Details, now: Moment) -> Moment {

@@ -200,7 +200,7 @@
   "text: Post a session": "Publicar un diálogo",
   "text: Post it": "Publicar",
   "text: Edit the session": "Editar el diálogo",
-  "text: Nobody loses a seat by an edit. If the day, time or place changes, we'll email everyone who has signed up.": "Nadie pierde su asiento por una edición. Si cambia el día, la hora o el lugar, avisaremos por correo a todas las personas inscritas.",
+  "text: Nobody loses a seat by an edit. If the day, time, length or place changes, we'll email everyone who has signed up.": "Nadie pierde su asiento por una edición. Si cambia el día, la hora, la duración o el lugar, avisaremos por correo a todas las personas inscritas.",
   "text: What, where and when": "Qué, dónde y cuándo",
   "text: Topic": "Tema",
   "text: Description (optional)": "Descripción (opcional)",

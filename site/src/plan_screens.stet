@@ -40,7 +40,7 @@ view EditPlanScreen(id: Text) at "/tables/{id}/edit" in Layout {
     <h1>{translate("Edit the session")}</h1>
     <p>
       {translate(
-        "Nobody loses a seat by an edit. If the day, time or place changes, we'll email everyone who has signed up."
+        "Nobody loses a seat by an edit. If the day, time, length or place changes, we'll email everyone who has signed up."
       )}
     </p>
   </hgroup>
