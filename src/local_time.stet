@@ -34,6 +34,12 @@ pub fn start_of(details: Details) -> Moment {
 // What the venue's clocks show when a session starts and when it ends. Pages and mail give these.
 pub data Hours { starts_at: time.TimeOfDay, ends_at: time.TimeOfDay }
 
+// Looking inside the zones would only slow the proofs about listings.
+pub spec fn Hours.are_those_of(self, details: Details) -> Bool {
+  opaque
+  self == hours_of(details)
+}
+
 pub fn hours_of(details: Details) -> Hours {
   (clocks, starts) = (clocks_in(details.district), start_of(details))
   Hours {

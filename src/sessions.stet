@@ -22,7 +22,7 @@ pub data Listing {
 pub spec fn Listing.is_true_of(self, db: State, user: User?, now: Moment) -> Bool {
   db.sessions.row(@id) is some(session)
     and @details == session.details
-    and @hours == hours_of(session.details)
+    and @hours.are_those_of(session.details)
     and @phase == session.phase(now)
     and db.seating(@id) is some(seating)
     and @availability.is_true_of(seating)
