@@ -51,20 +51,25 @@ The rules for every mutation are checked as well as proved. These are only check
 - That the other replies, such as My seats, suggestions and refusals, tell a resident no more than a listing does. Each test plays two worlds that differ only in other people, at a roomy table, or at a tight one with a line. Whether a correction is accepted is one more answer that depends on who is seated, so at the tight table only one accepted and one refused correction are compared.
 - That no other route tells a facilitator how far past its minimum a group is at someone else's table.
 - That each details form has its warning in both languages, and that no other sentence promises more. That last test only searches the sentences for words such as "sees" and "private".
+- That pages and mail give the hours that the venue's clocks show. The tests compare them with Chile's clocks for 2030, written out by hand, on both nights when those change.
+- That an edit sends one mail to each guest whom it affects, and none for a new topic or description. The test draws edits.
 - That after a mail outage, guests are told what they missed, and nothing that's no longer true. The test draws runs of events.
 - That a table with 100,000 waiting can be changed, saved and read back within a test's time limit.
-- The order in which sessions are listed or suggested, time zones, other mail, accounts, crashes and lost replies, and what the screens show. Only a few of the page's Spanish sentences are tested.
+- The order in which sessions are listed or suggested, other mail, accounts, crashes and lost replies, and what the screens show. Only a few of the page's Spanish sentences are tested.
 
 ## Where things are
 - share/mix.stet has the arithmetic, and src/seating.stet has the admissions and the line. Start there.
 - src/state.stet has what's saved and its rules, and src/access.stet says who may see and do what. src/privacy.stet proves what residents and other facilitators aren't told, and its tests show what they can work out.
 - src/sessions, seats, tables and hosting.stet are what the page calls. Each file's tests are beside it.
+- src/local_time.stet works out the hours that pages and mail give, and src/guest_mail.stet writes the mail.
 - site/ is the page, and src/screens/ tests it. Its Spanish is in site/catalogs/es.json, and `stet build` lists any sentence that's missing there.
 
 The page uses Stet's look, data tables, comboboxes, dialogs, menus, tabs, toasts and icons. It leaves out `combobox.MultiSelect` for a session's districts, since each needs a number field beside it. Residents get sessions as cards and not as a data table, since each has a drawing of its seats.
 
 ## Putting it online
 Stet's pages are experimental, and `stet doc KNOWN.pages` lists their known bugs.
+
+Chile's clock changes are built into the program, so build it again with a newer Stet if the government moves them.
 
 For a hosting service, run `stet release --verify --target x86_64-linux-gnu` and then `stet deploy docker`, which adds a Dockerfile and out/backup. Ship everything in out/, and give it these settings. `stet doc DEPLOY BACKUPS` has the rest.
 - HOST=0.0.0.0 serves other machines, and PORT is 8080 by default. HOSTS lists the names that people call it by, separated by commas, such as notes.example.com or a router's nas.lan or nas.fritz.box. The server refuses any other, apart from an address or a local name such as localhost.
