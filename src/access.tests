@@ -1,4 +1,4 @@
-import calls { Edit }
+import calls { Edit, Seen }
 import server/access_test { Customer }
 import server/request_search
 import server/scenarios { anonymous, wait }
@@ -154,7 +154,8 @@ test "another facilitator can't tell how far past its minimum a group is, even a
 
   two_worlds.run(play, worlds => {
     (fran, gabi) = (facilitator("fran"), facilitator("gabi"))
-    id = fran.send(Server.hosting.post(plan_for("Water", day: "2027-03-01", mix: mix)))
+    plan = plan_for("Water", day: "2027-03-01", mix: mix)
+    id = fran.send(Server.hosting.post(plan))
     (ann, bo, cy) = (resident("ann", :from_30, :renca), joined("bo"), joined("cy"))
     (alike, unlike) = (
       Server.seats.set_background(person(:from_30, :renca)),
@@ -175,6 +176,11 @@ test "another facilitator can't tell how far past its minimum a group is, even a
 
     for guest in [ann, bo, cy] { expect guest.send(asking_for(id)) }
     if has_started { wait(13h) }
+
+    // Those who are seated meet this mix in only one of the worlds.
+    probe = Mix { seats: 3, ages: [Minimum { group: :from_30, count: 3 }], districts: [] }
+    _ = gabi.post_call(Server.hosting.update(id, Edit.of(plan, Plan { ..plan, mix: probe })))
+    _ = gabi.post_call(Server.hosting.cancel(id, Seen.of(plan.details)))
     expect gabi.send(Server.tables.overview(if has_started { :past } else { :upcoming })).size == 1
   })
 }
