@@ -6,15 +6,25 @@ There are none.
 ## Rules that always hold
 **Seats**
 - At every table, the empty seats cover the total age shortfall, and they also cover the total district shortfall. So a table that fills up has met every minimum.
-- Whoever asks gets a seat if that would still be true with them seated. Otherwise they go on the waiting list.
+- Whoever asks gets a seat if that would still be true with them seated. Otherwise they go on the waiting list. But someone with a seat at an overlapping session gets neither, and the refusal names that session.
 - People who ask at the same moment can't use up a seat that's being kept.
 - Nobody is left waiting for a seat that they could take. A seat that opens goes to whoever has waited longest among those who can take it, and the rest of the line keeps its order.
 - Nobody has two places at one table.
 - Every guest at an open table, seated or waiting, is counted by the details that they have saved.
 - What facilitators are told that a table lacks counts just those who are seated there.
 - Nobody is signed up by someone else.
-- Nobody loses a seat or a place in line, unless they give it up, or the session's facilitator or an admin takes them off the list.
+- Nobody loses a seat or a place in line, unless they give it up, or the session's facilitator or an admin takes them off the list. The only other ways are the two under "One seat at a time", and those only cost a place in line.
 - Nothing about a session changes once it has started or been canceled.
+
+**One seat at a time**
+
+Sessions overlap if they share any real time, so one that starts as another ends doesn't overlap it. A canceled session never counts, and one that has begun does.
+- Nobody is ever given a seat that overlaps another of theirs, even when requests arrive at the same moment.
+- Whoever gets a seat, in any way, leaves the line of every open session that overlaps it. Until then they may wait in several.
+- If someone's turn for a seat comes while they hold an overlapping one, they keep the one that they hold and leave that line, which is served as if they hadn't been in it.
+- An edit is never refused for making an overlap, and an overlap alone costs nobody a place, whether an edit made it or it was already saved. An edit that also opens seats goes by its new hours.
+- A move happens whole or not at all. It gives the new seat by the usual rule, and the overlapping seats go to their tables' lines. It never puts anyone in a line, and nobody moves out of a session that has begun.
+- When one change could seat people at several tables, those are served in order of their start, and then of posting.
 
 **Hours**
 - The hours on a page or in a mail are those that the venue's clocks show when the session starts and ends. Every mail about a session gives both.
@@ -24,11 +34,12 @@ There are none.
 | | May see | May do |
 |-|-|-|
 | A visitor | Sessions, their promised minimums, their facilitators' names, and how many people are seated and waiting | Create an account |
-| A resident | Also their own details and places, and whether each session can take them. Never another person's details, nor who else is coming. "What can be worked out", below, has the limits of that | Give and correct their own details, ask for a seat, and give it up |
+| A resident | Also their own details and places, and whether each session can take them. Never another person's details, nor who else is coming. "What can be worked out", below, has the limits of that | Give and correct their own details, ask for a seat, move to another, and give it up |
 | A facilitator | Also which groups every table lacks, and how many. For their own sessions, each group's head count, and who is seated and waiting, with their details | Post sessions. Edit or cancel their own, and take someone off its list |
 | An admin | Also every head count and guest list, and everyone's email address | Manage any session, invite people, give roles and disable accounts |
 
 - A facilitator who can't manage a table learns nothing about its guests beyond what a resident is told and what the table lacks, whether it's upcoming or past. A group that has enough reads as met, with no head count.
+- No page, reply or mail tells a facilitator or another resident where else a guest has a place, beyond the guest lists that they may already see.
 - Wherever details are given or corrected, the form first says who is shown them, that every facilitator sees what each table lacks, and that others may be able to work them out. No other sentence on the site promises more.
 
 ## Other rules
@@ -42,15 +53,19 @@ There are none.
 - Someone who gets a seat just as they're leaving the waiting list keeps the seat, and is told so. A facilitator's Remove is about the person, and takes them off whichever list they're on by then.
 - Corrected details count at once in each open session that the resident has signed up for. The correction is refused if it would leave them in a kept seat. Closed sessions keep the old details.
 - Someone who would have to wait, or whose session is canceled, is shown up to three sessions that would seat them now. Those in their own comuna come first, then those in the nearest regions, and then the soonest. Any that overlaps a seat of theirs is left out, even if that seat's session has begun.
-- A resident may hold seats at sessions that overlap, and is warned on each one's page.
+- A session's card and page name each seat of the reader's that overlaps it, and "Only with a seat for me" leaves out a session where that keeps them from asking. Its page also names the lines that a seat there would cost them. Someone who is waiting is told of that rule, and that any empty seats are kept for the promised mix.
+- "Move here" is offered where only the reader's own seats stand in the way, and first names every seat and line that they'd give up. The move is refused if the table can't seat them by then, or its details have changed, or their overlapping seats aren't the same ones, with the same topics, hours and places. A change in their lines doesn't refuse it.
+- Asking again where one already has a place changes nothing and isn't refused, even if it has come to overlap a seat. Nor is a move that has already been made.
+- My seats marks each place at an open session that overlaps a seat, and asks the resident to choose. Places at sessions that have begun or been canceled aren't marked, since they can't be given up.
 - Guests are mailed, in both languages, when they move up to a seat, are taken off a list, or their session is canceled or changes its day, starting time, length or place. One edit sends each guest one mail, however much it changes, so someone who also moves up by it hears of both together. A mail that has had to wait leaves out what's no longer true, and is dropped if that's all of it.
+- The mail about moving up names the lines that the guest has left. The mail about a new time or place names the guest's other sessions that overlap it when it's sent, where either place is a seat. Someone who leaves a line because their turn came while they held an overlapping seat is mailed why, in the edit's one mail if an edit did it. Nobody is mailed about a seat that they got by asking or moving.
 - Someone who was taken off a list may ask again. To stop them, an admin disables their account, which also frees their places in open sessions.
 - A facilitator who loses that role can no longer manage their sessions or see their guest lists. The sessions stay open, and admins manage them.
 - The facilitators' list of past tables has the latest 200.
 - Guest lists are kept for good.
 
 ### Limits that the owner has accepted
-- There's no cap on one account's places or calls. One account can hold a seat at every table, even at the same hour. Two can pass a seat back and forth, and each pass sends them a mail. An admin disables an account that abuses this.
+- There's no cap on one account's places or calls. Two accounts can pass a seat back and forth, and each pass sends them a mail. An admin disables an account that abuses this.
 - A waiting list may be any length. Each change to a table saves its whole list, which takes about 20 ms with 5,000 waiting, and other saves wait for it.
 - If the server's own clock is set back past a session's start, the session opens again, with the details that its guests had when it closed.
 
@@ -61,4 +76,8 @@ A resident's details are never shown to another resident, and nor is which group
 - **From the counts alone,** which even a visitor sees. If a table's only minimum is that all its seats go to people of 60 or over, whoever sits down is one, and whoever waits while it has an empty seat isn't.
 - **By any facilitator,** who sees what every table lacks, and so can watch that change as someone sits down. That works at any table, however roomy.
 
-None of this gives a name, but someone who knows when a neighbor signed up can supply that. The app doesn't limit or slow such tries. A limit on how often details may change would have to be under five, and wouldn't stop someone with several accounts.
+Where else a guest has a place is never shown either, but one change can now alter the counts of several tables at once:
+- **By anyone who watches the counts.** If a line gets shorter just as someone is seated at an overlapping session, that person was in it. If one table gains a guest just as an overlapping one loses a guest or its line moves up, someone has moved between them. If a line gets shorter by more than the seats that were filled, someone in it had a seat at the same time. Whatever could be worked out about that person's details at one table then goes for the other.
+- **By a table's own facilitator, with a name.** Their guest list says who was seated, who left and who was passed over at that moment, and the public list of sessions may show just one that overlaps. They can also bring it about, by moving their session to some hour and opening a seat. Whoever then leaves the line in place of being seated has a seat at that hour, and is mailed.
+
+Apart from that last, none of this gives a name, but someone who knows when a neighbor signed up can supply one. The app doesn't limit or slow such tries. A limit on how often details may change would have to be under five, and wouldn't stop someone with several accounts.
