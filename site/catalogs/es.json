@@ -34,6 +34,7 @@
   "site/src/words.Say.seats_taken: {taken} of {seats} seats taken": "{taken} de {seats} asientos ocupados",
   "site/src/words.Say.in_line: No. {position} on the waiting list": "N.º {position} en la lista de espera",
   "site/src/words.Say.waiting: {count} waiting": "{count} en espera",
+  "site/src/words.Say.kept_for_mix: {count, plural, one {The empty seat is} other {The empty seats are}} kept for the promised mix.": "{count, plural, one {El asiento vacío está reservado} other {Los asientos vacíos están reservados}} para la diversidad prometida.",
   "site/src/words.Say.aged: aged {ages}": "de {ages} años",
   "site/src/words.Say.from: from {district}": "de {district}",
   "site/src/words.Say.facilitated_by: Facilitated by {name}": "Facilita {name}",
@@ -140,7 +141,7 @@
   "text: Your name and details are shown together only to admins and the facilitators of sessions that you sign up for.": "Tu nombre y tus datos solo se muestran juntos a quienes administran el sitio y a quienes facilitan los diálogos en que te inscribes.",
   "text: Every facilitator sees which groups each table lacks.": "Todas las personas que facilitan ven qué grupos faltan en cada mesa.",
   "text: Other residents are never shown your details. But since seats are kept by group, someone who knows when you signed up may be able to work them out.": "Tus datos nunca se muestran a otros residentes. Pero como los asientos se reservan por grupo, alguien que sepa cuándo te inscribiste podría deducirlos.",
-  "text: Type its name": "Escribe su nombre",
+  "text: Type its name": "Escribe la comuna",
   "text: At the table": "En la mesa",
   "text: Waiting list": "Lista de espera",
   "text: Nobody so far.": "Nadie por ahora.",

@@ -7,6 +7,7 @@ import ../../src/seating { Place }
 import ../../src/seats
 import ../../src/sessions { Listing }
 import ./background_form { BackgroundForm }
+import ./session_card { WhyWaiting }
 import ./sign_in { SignInButton }
 import ./table_drawing { TableDrawing }
 import ./words { say }
@@ -47,6 +48,7 @@ view Verdict(listing: Listing) {
     }
     (_, :waiting(position)) => {
       <h2>{say(:in_line(position))}</h2>
+      <WhyWaiting listing={listing}/>
       <p>
         {translate(
           "A seat that opens goes to the first person in line who keeps the promised mix within reach. We'll email you if that's you."

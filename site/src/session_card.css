@@ -14,3 +14,5 @@ h3 a::after { content: ""; position: absolute; inset: 0 }
 .fact { margin: 0; display: flex; gap: 0.4rem; color: var(--muted-foreground); font-size: 0.875rem }
 .fact :global(svg) { flex: none; margin-top: 0.2em }
 .fact + .fact { margin-bottom: 0.6rem }
+
+.words > .why-waiting { margin: 0; color: var(--muted-foreground); font-size: 0.875rem }

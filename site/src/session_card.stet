@@ -22,6 +22,7 @@ view SessionCard(listing: Listing) {
       <p class="fact"><Icon name={icons.calendar_days}/>{short_when(listing)}</p>
       <p class="fact"><Icon name={icons.map_pin}/>{place_of(@details)}</p>
       <StandingBadge listing={listing}/>
+      <WhyWaiting listing={listing}/>
     </div>
     <TableDrawing availability={listing.availability} has_own_seat={listing.standing is :seated}/>
   </li>
@@ -42,6 +43,15 @@ pub view StandingBadge(listing: Listing) {
     </span>
     (_, :would_wait) => <span class="badge">{translate("Seats kept for other groups")}</span>
     (_, :unknown) => <span class="badge">{translate("Taking sign-ups")}</span>
+  }
+}
+
+// Nobody waits for a seat that they could take, so any that they see empty is being kept.
+pub view WhyWaiting(listing: Listing) {
+  live empty_seats = listing.availability.mix.seats - listing.availability.seated
+
+  if listing.phase is :open and listing.standing is :waiting(_) and @empty_seats > 0 {
+    <p class="why-waiting">{say(:kept_for_mix(@empty_seats))}</p>
   }
 }
 

@@ -1,5 +1,6 @@
 import test_tabs { BrowserTab, css, open_tab }
 import server/scenarios { becomes_true, wait }
+import ../../share/mix { Minimum, Mix }
 import ../account { join_by_form, joined }
 import ../hosting { canceling, changing, facilitator, plan_for, session_with_a_line }
 import ../main { play }
@@ -59,6 +60,24 @@ test "someone who has to wait is shown other sessions, and sees their seat come"
     other.click("Give it up")
     expect verdict(other) == "Seats kept for other groups"
     expect becomes_true(5s, () => verdict(tab) == "You have a seat") and titles(tab).is_empty()
+  })
+}
+
+test "someone who is waiting is told why any seats are empty, and no group is named" {
+  (seats, kept, why) = each(
+    (2, 0, ""),
+    (2, 1, "The empty seat is kept for the promised mix."),
+    (4, 3, "The empty seats are kept for the promised mix."),
+  )
+  play(() => {
+    mix = Mix { seats, ages: [Minimum { group: :from_60, count: kept }], districts: [] }
+    id = facilitator("fran").send(Server.hosting.post(plan_for("Water", mix: mix)))
+    people = ["ann", "bo", "cy"].map(name => resident(name, :from_30, :renca))
+    for person in people { _ = person.send(asking_for(id)) }
+    for address in ["/sessions/{id}", "/my-seats"] {
+      expect people[2].open_tab(address).texts(css(".why-waiting")).join("") == why
+      expect people[0].open_tab(address).count(css(".why-waiting")) == 0
+    }
   })
 }
 
