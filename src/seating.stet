@@ -92,6 +92,15 @@ pub fn Seating.is_seated(self, id: Str) -> Bool {
 
 pub fn Seating.has(self, id: Str) -> Bool { places(@seated, id) + places(@waiting, id) > 0 }
 
+// Returns the ids of those who are seated here, and weren't `before`.
+pub fn Seating.seated_since(self, before: Seating) -> List<Text> {
+  claim every id: Text {
+    result.has(id) == (@is_seated(id) and not before.is_seated(id))
+  }
+
+  @seated.filter(guest => not before.is_seated(guest.id)).map(guest => guest.id)
+}
+
 pub type Place = seat | line
 
 pub fn Seating.place_of(self, id: Str) -> Place? {

@@ -98,13 +98,29 @@ export mutation ask(
 
   claim if succeeds { db.seating(session_id)?.is_seated(user.id) == result }
 
+  // Someone with a seat at the same time gets neither a seat nor a place in line.
+  claim if succeeds and (old db).seating(session_id)?.has(user.id) == false {
+    (old db).is_free_for(user.id, session_id)
+  }
+
   session = access.open_session(db, session_id, tx.now)
   seen.check_unchanged(session.details, message: "This session has just changed. Read it again.")
   background = access.own_background(db, user)
     else fail calls.invalid("Give your age group and district first.")
+  has_place = access.standing(db, user, session_id) is :seated | :waiting(_)
+  if not has_place and db.seats_during(user.id, session_id).first() is some(held) {
+    fail has_other_seat(access.session(db, held).details)
+  }
+
   guest = Guest { id: user.id, background }
   _ = access.change_seating(edit db, session_id, seating => seating.with_request(guest))
   access.standing(db, user, session_id) is :seated
+}
+
+fn has_other_seat(held: Details) -> calls.CallError {
+  calls.invalid(
+    `You can't ask for this session while you have a seat at “{title}”, which overlaps it.`
+  ).with_value("title", held.title)
 }
 
 // Gives up a seat or a place in line. Someone who is leaving the line may have just got a seat.

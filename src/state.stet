@@ -35,7 +35,7 @@ pub fn Session.phase(self, now: Moment) -> Phase {
 pub fn Session.ends(self) -> Moment { @starts + 1m * @details.minutes }
 
 pub fn Session.overlaps(self, other: Session) -> Bool {
-  @starts < other.ends() and other.starts < @ends()
+  not @is_canceled and not other.is_canceled and @starts < other.ends() and other.starts < @ends()
 }
 
 // Someone who is no longer a facilitator doesn't manage the sessions that they posted.
@@ -50,12 +50,25 @@ pub SessionIndexes is store.Indexes<Text, Session> {
 }
 
 // An index isn't private, so this holds only the guests' ids, and none of their details.
-pub data SeatingIndexes { guest: store.Index<Text> }
+pub data SeatingIndexes { guest: store.Index<Text>, seated: store.Index<Text> }
 
 pub SeatingIndexes is store.Indexes<Text, Private<Seating>> {
   fn add_keys(edit self, _id: Text, stored: Private<Seating>) {
     claim every id: Text {
       @guest.has(id) == ((old @guest).has(id) or opened(stored).has(id))
+    }
+
+    claim every id: Text {
+      @seated.has(id) == ((old @seated).has(id) or opened(stored).is_seated(id))
+    }
+
+    seated = copy stored.read_for_index(@seated).seated
+    for done, guest in seated {
+      invariant every id: Text {
+        @seated.has(id) == ((old @seated).has(id) or seated[..done].any(it => it.id == id))
+      }
+
+      @seated.add(guest.id)
     }
 
     guests = stored.read_for_index(@guest).guests()
@@ -93,6 +106,43 @@ pub fn State.open_sessions_of(self, user_id: Str, now: Moment) -> List<Text> {
   claim every i, id in result { not result[..i].has(id) }
 
   @sessions_of(user_id).filter(id => @sessions.get(id)?.phase(now) == :open)
+}
+
+// Returns the ids of the sessions where this user has a seat.
+pub fn State.seats_of(self, user_id: Str) -> List<Text> {
+  claim every id: Text { result.has(id) == @has_seat(user_id, id) }
+
+  @seatings.all_with_key(it => it.seated, user_id).keys()
+}
+
+// Sorts sessions by their start, and then by when they were posted, which is the order of the ids.
+pub fn State.in_order(self, ids: [Text]) -> List<Text> {
+  claim is_permutation(result, ids)
+
+  ids.sorted_by(id => (@sessions.get(id)?.starts else panic("every seating has a session"), id[..]))
+}
+
+// Returns those of `others` that overlap this session, in order.
+pub fn State.overlapping(self, session_id: Str, others: [Text]) -> List<Text> {
+  claim every id: Text {
+    result.has(id) == (others.has(id) and @are_at_once(session_id, id))
+  }
+
+  session = @sessions.get(session_id) else return []
+  @in_order(others.filter(id => {
+    id != session_id and @sessions.get(id) is some(other) and session.overlaps(other)
+  }))
+}
+
+// Returns the sessions that overlap this one, where the user has a seat.
+pub fn State.seats_during(self, user_id: Str, session_id: Str) -> List<Text> {
+  claim every id: Text {
+    result.has(id) == (@has_seat(user_id, id) and @are_at_once(session_id, id))
+  }
+
+  claim result.is_empty() == @is_free_for(user_id, session_id)
+
+  @overlapping(session_id, @seats_of(user_id))
 }
 
 pub const database = saved_state.Database<State>.new()
@@ -174,6 +224,17 @@ pub State is saved_state.Stored {
     })
 
     tx.guard_rule("the line keeps its order, and nobody is passed over", in_turn)
+
+    // Seats that overlap may already be saved, and an edit can make more, so this is only about
+    // those that are given.
+    seats_only_the_free = seatings.all_changes(before.seatings, (id, old_row, new_row) => {
+      (some(was), some(stored)) = (old_row, new_row) else return true
+      opened(stored)
+        .seated_since(opened(was))
+        .all(guest_id => { after.seats_during(guest_id, id).is_empty() })
+    })
+
+    tx.guard_rule("nobody is given a seat that overlaps another of theirs", seats_only_the_free)
 
     // A table and a resident's details can come apart by a change to either, so this takes two
     // rules.
@@ -303,6 +364,25 @@ pub spec fn State.details_of(self, user_id: Str) -> Background? {
 
 pub spec fn State.is_open(self, session_id: Str, now: Moment) -> Bool {
   @sessions.row(session_id)?.phase(now) == :open
+}
+
+pub spec fn State.has_seat(self, user_id: Str, session_id: Str) -> Bool {
+  @seating(session_id)?.is_seated(user_id) == true
+}
+
+// Whether these are two sessions that are being held, and that nobody could go to both of.
+pub spec fn State.are_at_once(self, id: Str, other_id: Str) -> Bool {
+  (some(first), some(second)) = (@sessions.row(id), @sessions.row(other_id)) else return false
+  id != other_id
+    and not (first.is_canceled or second.is_canceled)
+    and max(first.starts, second.starts) < min(first.ends(), second.ends())
+}
+
+// Whether the user has no seat that overlaps this session.
+pub spec fn State.is_free_for(self, user_id: Str, session_id: Str) -> Bool {
+  every id: Text {
+    not (@has_seat(user_id, id) and @are_at_once(session_id, id))
+  }
 }
 
 // Whether this session's seating has become `seating`, and still has the same owner.

@@ -251,6 +251,19 @@ test "new details count at every open table, and no closed one" {
   }
 }
 
+test "nobody is given a seat that overlaps another of theirs" {
+  (later_by, is_canceled) = (each(0m, 119m, 120m), each(false, true))
+  var before = sample_state()
+  post(edit before, "2", Session { ..frans_session, starts: frans_session.starts + later_by })
+  before.sessions.put("1", Session { ..frans_session, is_canceled })
+  expect rule_broken(before, "ann", current => seat(edit current, "ann", session_id: "2"))
+    == if is_canceled or later_by == 120m {
+      ""
+    } else {
+      "nobody is given a seat that overlaps another of theirs"
+    }
+}
+
 test "a guest's details can't be erased while an open table counts them" {
   expect rule_broken(sample_state(), "ann", current => current.profiles.remove("ann"))
     == "new details count at every open table"

@@ -341,5 +341,6 @@
   "text: You've already been invited. To choose a password, open the link in your invitation. If that's lost or has expired, ask to be invited again.": "Ya tienes una invitación. Para elegir una contraseña, abre su enlace. Si se perdió o venció, pide que te inviten de nuevo.",
   "text: Your account has been created. Please sign in.": "Tu cuenta se creó. Inicia sesión.",
   "text: This session has just changed. Read it again.": "Este diálogo acaba de cambiar. Léelo de nuevo.",
-  "text: Your place has just changed, so you still have it.": "Tu puesto acaba de cambiar, así que aún lo conservas."
+  "text: Your place has just changed, so you still have it.": "Tu puesto acaba de cambiar, así que aún lo conservas.",
+  "text: You can't ask for this session while you have a seat at “{title}”, which overlaps it.": "No puedes inscribirte en este diálogo mientras tengas un asiento en “{title}”, que coincide en horario."
 }

@@ -6,7 +6,7 @@ pub table Say                                   | text: Literal? {
   seats_taken(taken: Int, seats: Int)           | `{taken} of {seats} seats taken`
   in_line(position: Int)                        | `No. {position} on the waiting list`
   waiting(count: Int)                           | `{count} waiting`
-  kept_for_mix(count: Int) | `{count, plural, one {The empty seat is} other {The empty seats are}} kept for the promised mix.`
+  kept_for_mix(count: Int)                      | `{count, plural, one {The empty seat is} other {The empty seats are}} kept for the promised mix.`
   aged(ages: Text)                              | `aged {ages}`
   from(district: Text)                          | `from {district}`
   facilitated_by(name: Text)                    | `Facilitated by {name}`
