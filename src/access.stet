@@ -149,17 +149,20 @@ pub fn managed_seating(db: State, user: User, session_id: Str) -> Seating {
   stored.read(private_rows.read_as(stored.owner)) else never
 }
 
-// Only the functions that main.stet lists can call this. It returns the ids of those who have moved
-// up from the line to a seat, so that they can be told.
+// The ids of those whom a change has `seated`, and of those among them who came from the line.
+pub data Shift { seated: List<Text>, moved_up: List<Text> }
+
+// Only the functions that main.stet lists can call this.
 pub fn change_seating<E>(
   edit db: State,
   session_id: Str,
   change: fn(Seating) -> Seating fails E,
-) -> List<Text> {
+) -> Shift {
   stored = stored_seating(db, session_id)
   before = stored.read(private_rows.read_as(stored.owner)) else never
   after = change(before)
-  moved_up = before.waiting.filter(guest => after.is_seated(guest.id)).map(guest => guest.id)
+  seated = after.seated_since(before)
+  shift = Shift { seated, moved_up: seated.filter(id => before.has(id)) }
   db.seatings.put(session_id, Private(stored.owner, after))
-  moved_up
+  shift
 }

@@ -12,29 +12,33 @@ import ./access
 import ./local_time
 import ./mail_settings { Mailer }
 import ./seating { Place }
-import ./state { database }
+import ./state { database, State }
+import ./turns { Turn }
 
-pub type News = seated | removed | moved | canceled
+pub type News = seated | removed | moved | canceled | left_lines
 
 table News.subject(self) -> Str {
-  :seated   => "Tienes un asiento / You have a seat"
-  :removed  => "Ya no estás en la lista / You're no longer on the list"
-  :moved    => "Cambió el horario o el lugar / The time or place has changed"
-  :canceled => "Se canceló el diálogo / The session is canceled"
+  :seated     => "Tienes un asiento / You have a seat"
+  :removed    => "Ya no estás en la lista / You're no longer on the list"
+  :moved      => "Cambió el horario o el lugar / The time or place has changed"
+  :canceled   => "Se canceló el diálogo / The session is canceled"
+  :left_lines => "Saliste de una lista de espera / You've left a waiting list"
 }
 
 table News.in_spanish(self) -> Str {
-  :seated   => "Se abrió un asiento y es tuyo. Si ya no puedes ir, libéralo para otra persona."
-  :removed  => "Quien facilita este diálogo te quitó de su lista."
-  :moved    => "Cambió la fecha, la hora, la duración o el lugar de este diálogo. Conservas tu puesto."
-  :canceled => "Lo sentimos: este diálogo se canceló."
+  :seated     => "Se abrió un asiento y es tuyo. Si ya no puedes ir, libéralo para otra persona."
+  :removed    => "Quien facilita este diálogo te quitó de su lista."
+  :moved      => "Cambió la fecha, la hora, la duración o el lugar de este diálogo. Conservas tu puesto."
+  :canceled   => "Lo sentimos: este diálogo se canceló."
+  :left_lines => "Al recibir un asiento aquí, saliste de las listas de espera que coincidían en horario."
 }
 
 table News.in_english(self) -> Str {
-  :seated   => "A seat has opened, and it's yours. If you can't come, give it up for someone else."
-  :removed  => "This session's facilitator has taken you off its list."
-  :moved    => "This session's day, time, length or place has changed. You keep your place."
-  :canceled => "We're sorry: this session has been canceled."
+  :seated     => "A seat has opened, and it's yours. If you can't come, give it up for someone else."
+  :removed    => "This session's facilitator has taken you off its list."
+  :moved      => "This session's day, time, length or place has changed. You keep your place."
+  :canceled   => "We're sorry: this session has been canceled."
+  :left_lines => "When you got a seat here, you left the waiting lists that overlapped it."
 }
 
 // Letters can wait for days, and go out in any order. So each is only sent if it's true by then.
@@ -46,8 +50,16 @@ table News.is_true(self, place: Place?, is_canceled: Bool) -> Bool {
   _         | _           | _     => false
 }
 
-// One change sends a guest one letter, which has `more_news` if it did two things to them.
-data Letter { guest_id: Text, session_id: Text, news: News, more_news: News? = none }
+// One change sends a guest one letter about a session, which has `more_news` if it did two things
+// to them there.
+data Letter {
+  guest_id: Text,
+  session_id: Text,
+  news: News,
+  more_news: News? = none,
+  lines_left: List<Text> = [],
+}
+
 Letter is Json { is_saved = true }
 
 data Letters {}
@@ -57,9 +69,25 @@ Letters is jobs.Queue {
   Value = Letter
 }
 
-pub fn tell(edit tx: Tx, guest_ids: [Text], session_id: Str, news: News, more_news: News? = none) {
+pub fn tell(edit tx: Tx, guest_ids: [Text], session_id: Str, news: News) {
   for guest_id in guest_ids {
-    Letters {}.add(edit tx, session_id, Letter { guest_id, session_id, news, more_news })
+    Letters {}.add(edit tx, session_id, Letter { guest_id, session_id, news })
+  }
+}
+
+// `is_moved` says that the same change gave the session a new time or place.
+pub fn tell_turns(edit tx: Tx, turns: [Turn], session_id: Str, is_moved: Bool = false) {
+  for turn in turns {
+    guest_id = turn.guest_id
+    Letters {}.add(edit tx, session_id, match turn.outcome {
+      :moved_up(lines_left) => Letter {
+        guest_id,
+        session_id,
+        news: :seated,
+        more_news: if is_moved { :moved } else { none },
+        lines_left,
+      }
+    })
   }
 }
 
@@ -75,22 +103,43 @@ fn send(mailer: Mailer, site_url: Href, letter: Letter) {
   db = database.state()
   session = db.sessions.get(letter.session_id) else return
   place = access.place_of(db, letter.guest_id, letter.session_id)
+
+  // Those lines stay left, even if the seat has gone since.
+  lines_left = letter.lines_left.filter(id => access.place_of(db, letter.guest_id, id) is none)
   news = [some(letter.news), letter.more_news]
-    .filter_map(it => it)
-    .filter(it => it.is_true(place, session.is_canceled))
+      .filter_map(it => it)
+      .filter(it => it.is_true(place, session.is_canceled))
+    + if lines_left.is_empty() { [] } else { [News.left_lines] }
   headline = news.first() else return
   (spanish, english) = (news.map(it => it.in_spanish()), news.map(it => it.in_english()))
   address = smtp.Address.parse_international(member.name)
     else fail jobs.give_up(error.other("a guest's address can't be mailed"))
-  link: Href = "{site_url}/sessions/{letter.session_id}"
   message = smtp.Mail {
     sender: smtp.Mailbox { name: "", address: mailer.sender },
     to: [smtp.Mailbox { name: "", address }],
     subject: headline.subject(),
-    text: "{spanish.join(" ")}\n{english.join(" ")}\n\n{summary(session.details)}\n{link}\n",
+    text: "{spanish.join(" ")}\n{english.join(" ")}\n\n{about(db, site_url, letter.session_id)}"
+      + listed(
+        db,
+        site_url,
+        "Listas de espera de las que saliste / Waiting lists that you left",
+        lines_left,
+      ),
   }
 
   jobs.require_sent(mail.try_send_smtp(mailer.relay, "", message))
+}
+
+// Names the guest's other sessions under a heading, if there are any.
+fn listed(db: State, site_url: Href, heading: Str, ids: [Text]) -> Text {
+  if ids.is_empty() { return "" }
+  "\n{heading}:\n\n{ids.map(id => about(db, site_url, id)).join("\n")}"
+}
+
+fn about(db: State, site_url: Href, id: Str) -> Text {
+  session = db.sessions.get(id) else panic("no session is ever removed")
+  link: Href = "{site_url}/sessions/{id}"
+  "{summary(session.details)}\n{link}\n"
 }
 
 fn summary(details: Details) -> Text {

@@ -264,13 +264,14 @@ fn check_news(news: Str, last_seen: Listing, current: Listing) {
     :moved => is_held and has_place
     :removed => not has_place
     :canceled => not is_held and has_place
+    else => false  // The rest need a second session.
   })
 
   is_owed = is_true.filter(it => match it {
     :seated => place_in(last_seen) != :seat
     :moved => arrangements(last_seen) != arrangements(current)
     :removed => place_in(last_seen) is not none
-    :canceled => true
+    else => true
   })
 
   told = News.all.filter(it => news.contains(it.in_english()))

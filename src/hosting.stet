@@ -13,6 +13,8 @@ import ./local_time
 import ./seating { Seating }
 import ./seats
 import ./state { Session, State }
+import ./turns
+import ./turns { Turn }
 
 // All that a facilitator fills in.
 pub data Plan { details: Details, mix: Mix }
@@ -67,7 +69,13 @@ export mutation update(
   change: Edit<Plan>,
 ) -> Plan {
   claim if succeeds {
-    db.is_only_reseated(old db, id, (old db).seating(id)?.with_mix(result.mix))
+    turns.is_made(
+      State { ..old db, sessions: db.sessions },
+      db,
+      id,
+      :new_mix(result.mix),
+      (old tx).now,
+    )
   }
 
   access.check_manager(db, user, id)
@@ -75,26 +83,23 @@ export mutation update(
   plan = change.over(plan_of(db, id))
   starts = future_start(plan.details, tx.now)
   if not plan.mix.is_reachable([]) { fail too_few_seats() }
-  moved_up = change_mix(edit db, id, plan.mix)
   db.sessions.put(id, Session { ..session, details: plan.details, starts })
+  served = change_mix(edit db, id, plan.mix, tx.now)  // This goes by the new hours.
   if when_and_where(plan.details) == when_and_where(session.details) {
-    guest_mail.tell(edit tx, moved_up, id, :seated)
+    guest_mail.tell_turns(edit tx, served, id)
   } else {
-    others = guest_ids(db, user, id).filter(it => not moved_up.has(it))
-    guest_mail.tell(edit tx, moved_up, id, :seated, more_news: :moved)
+    others = guest_ids(db, user, id).filter(it => not served.any(turn => turn.guest_id == it))
+    guest_mail.tell_turns(edit tx, served, id, is_moved: true)
     guest_mail.tell(edit tx, others, id, :moved)
   }
 
   Plan { ..plan, details: as_shown(plan.details) }
 }
 
-// Returns the ids of those who have moved up.
-fn change_mix(edit db: State, id: Str, mix: Mix) -> List<Text> {
-  claim if succeeds {
-    db.is_only_reseated(old db, id, (old db).seating(id)?.with_mix(mix))
-  }
+fn change_mix(edit db: State, id: Str, mix: Mix, now: Moment) -> List<Turn> {
+  claim if succeeds { turns.is_made(old db, db, id, :new_mix(mix), now) }
 
-  access.change_seating(edit db, id, it => it.with_mix(mix) else fail out_of_reach())
+  turns.change_table(edit db, id, :new_mix(mix), now) else fail out_of_reach()
 }
 
 // The session and its lists stay, so that those who signed up can see what became of it.
@@ -109,7 +114,11 @@ export mutation cancel(user: User, edit db: State, edit tx: Tx, id: Text, seen: 
 // Takes someone off either list, as when they've phoned to say that they can't come.
 export mutation remove_guest(user: User, edit db: State, edit tx: Tx, id: Text, guest_id: Text) {
   claim if succeeds and (old db).seating(id) is some(was) {
-    db.is_only_reseated(old db, id, if was.has(guest_id) { was.without(guest_id) } else { was })
+    if was.has(guest_id) {
+      turns.is_made(old db, db, id, :departure(guest_id), (old tx).now)
+    } else {
+      identical(db, old db)
+    }
   }
 
   access.check_manager(db, user, id)

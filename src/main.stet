@@ -20,6 +20,7 @@ import ./privacy
 import ./routes
 import ./seats
 import ./state { database }
+import ./turns
 
 // Only these can look inside a private row. This doesn't cover what they return.
 claim never uses private_rows.read_as except [
@@ -37,7 +38,10 @@ claim never uses private_rows.read_as except [
 claim never uses private_rows.Private.read_for_index except [state.SeatingIndexes.add_keys]
 
 // This lends a whole seating to its caller, and even a query could call it on a copy of the State.
-claim never uses access.change_seating except [
+claim never uses access.change_seating except [turns.change_table]
+
+// This tells who was waiting, and where else.
+claim never uses turns.change_table except [
   seats.ask,
   seats.correct_place,
   seats.free_place,

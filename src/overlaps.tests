@@ -3,12 +3,12 @@
 import calls { Seen }
 import tasks
 import time
-import server/scenarios { TestClient }
+import server/scenarios { Checkpoint, TestClient, checkpoint, set_peer, wait }
 import ../share/details { Title }
-import ../share/mix { Mix }
+import ../share/mix { Minimum, Mix, person }
 import ./hosting { Plan, facilitator, plan_for }
 import ./main { play }
-import ./seats { asking_for, resident }
+import ./seats { asking_for, leaving, resident }
 import ./sessions
 import ./tables
 
@@ -43,6 +43,28 @@ pub fn lists(host: TestClient, id: Str) -> Text {
 pub fn cancel(host: TestClient, id: Str) {
   details = copy host.send(Server.sessions.one(id)).details
   host.send(Server.hosting.cancel(id, Seen.of(details)))
+}
+
+// Has a newcomer by each of these names ask for a seat, and returns them.
+pub fn asked_by(names: Str, id: Str) -> List<TestClient> {
+  people = names.words().list().map(name => neighbor(name))
+  for guest in people { _ = guest.send(asking_for(id)) }
+  people
+}
+
+// Returns the sessions that each of this person's mails names, as in ["Water Pensions"].
+pub fn named_in_mail(since: Checkpoint, name: Str) -> List<Text> {
+  wait(1m)
+  since.outgoing_calls("MAIL {name}@example.com").map(mail => {
+    mail.body.lines().filter(it => it is "Water" | "Pensions" | "Health" | "Schools").join(" ")
+  })
+}
+
+fn only_mail(since: Checkpoint, name: Str) -> Text {
+  wait(1m)
+  mails = since.outgoing_calls("MAIL {name}@example.com")
+  expect mails.size == 1
+  mails[0].body.lines().join("\n")
 }
 
 // ## Asking
@@ -92,5 +114,112 @@ test "someone who asks at five tables at the same moment gets one seat and four 
     expect statuses.sorted() == [200, 400, 400, 400, 400]
     expect ids.map(id => lists(fran, id))
       == statuses.map(it => Text(if it == 200 { "ann |" } else { "|" }))
+  })
+}
+
+// ## Leaving other lines
+
+const left_lines = "When you got a seat here, you left the waiting lists that overlapped it."
+
+// Water, Pensions and Schools are full. Cy is first in each line, and Dee is second at Pensions.
+pub data ThreeLines {
+  fran: TestClient,
+  ann: TestClient,
+  cy: TestClient,
+  water: Text,
+  pensions: Text,
+  health: Text,
+  schools: Text,
+}
+
+pub fn three_lines() -> ThreeLines {
+  (fran, cy) = (facilitator("fran"), neighbor("cy"))
+  (water, pensions, health) = water_pensions_health(fran)
+  schools = post(fran, plan_at("Schools", "18:30", day: "2030-03-11"))
+  ann = copy asked_by("ann bo", water)[0]
+  _ = (asked_by("ed flo", pensions), asked_by("gus hal", schools))
+  for id in [copy water, copy pensions, copy schools] { expect not cy.send(asking_for(id)) }
+  _ = asked_by("dee", pensions)
+  ThreeLines { fran, ann, cy, water, pensions, health, schools }
+}
+
+fn ThreeLines.lists(self) -> List<Text> {
+  [copy @water, copy @pensions, copy @schools].map(id => lists(@fran, id))
+}
+
+test "someone who moves up leaves the lines that overlap, and their one mail names those" {
+  play(() => {
+    (scene, since) = (three_lines(), checkpoint())
+    scene.ann.send(leaving(scene.water, :seat))
+    expect scene.lists() == ["bo cy |", "ed flo | dee", "gus hal | cy"]
+    expect only_mail(since, "cy").lines()[1..] == [
+      "A seat has opened, and it's yours. If you can't come, give it up for someone else. {left_lines}",
+      "",
+      "Water",
+      "10-03-2030, 18:30 – 20:30",
+      "Public library, Maipú",
+      "https://app.example/sessions/{scene.water}",
+      "",
+      "Listas de espera de las que saliste / Waiting lists that you left:",
+      "",
+      "Pensions",
+      "10-03-2030, 19:00 – 21:00",
+      "Public library, Maipú",
+      "https://app.example/sessions/{scene.pensions}",
+    ]
+    expect named_in_mail(since, "dee").is_empty()
+  })
+}
+
+test "someone who asks and is seated leaves the lines that overlap, and no others" {
+  play(() => {
+    scene = three_lines()
+    expect scene.cy.send(asking_for(scene.health))
+    expect scene.lists() == ["ann bo | cy", "ed flo | dee", "gus hal | cy"]
+  })
+}
+
+test "a late mail names a line that was left, unless they're in it again" {
+  has_rejoined = each(false, true)
+  play(() => {
+    scene = three_lines()
+    set_peer("smtp", :down)
+    scene.ann.send(leaving(scene.water, :seat))
+    scene.cy.send(leaving(scene.water, :seat))
+    if has_rejoined { _ = scene.cy.send(asking_for(scene.pensions)) }
+    since = checkpoint()
+    set_peer("smtp", :ok)
+    wait(20m)
+    if has_rejoined {
+      expect named_in_mail(since, "cy").is_empty()
+    } else {
+      expect named_in_mail(since, "cy") == ["Water Pensions"]
+      expect only_mail(since, "cy").lines()[1] == left_lines
+    }
+  })
+}
+
+// It has two seats, and one is for someone of 60 or over.
+pub fn keeping_one(plan: Plan) -> Plan {
+  Plan { ..plan, mix: Mix { ..plan.mix, ages: [Minimum { group: :from_60, count: 1 }] } }
+}
+
+test "a correction that fits two tables seats someone at the first to start, or else to be posted" {
+  pensions_at = each("19:00", "18:30")
+  play(() => {
+    (fran, cy) = (facilitator("fran"), resident("cy", :from_45, :maipu))
+    pensions = post(fran, keeping_one(plan_at("Pensions", pensions_at)))
+    water = post(fran, keeping_one(plan_at("Water", "18:30")))
+    _ = (asked_by("ann", water), asked_by("bo", pensions))
+    expect not cy.send(asking_for(water)) and not cy.send(asking_for(pensions))
+    since = checkpoint()
+    cy.send(Server.seats.set_background(person(:from_60, :maipu)))
+    if pensions_at == "19:00" {
+      expect (lists(fran, water), lists(fran, pensions)) == ("ann cy |", "bo |")
+      expect fran.send(Server.tables.one(pensions)).needs.kept_seats == 1
+      expect named_in_mail(since, "cy") == ["Water Pensions"]
+    } else {
+      expect (lists(fran, water), lists(fran, pensions)) == ("ann |", "bo cy |")
+    }
   })
 }

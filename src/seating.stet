@@ -226,6 +226,26 @@ fn replacing(guests: [Guest], corrected: Guest) -> List<Guest> {
   guests.map(guest => if guest.id == corrected.id { corrected } else { guest })
 }
 
+// Takes these people out of the line. That frees no seat.
+pub fn Seating.without_waiting(self, ids: [Text]) -> Seating {
+  claim result.mix == @mix and result.seated == @seated
+  claim result.waiting == @waiting.filter(guest => not ids.has(guest.id))
+
+  Seating { ..self, waiting: @waiting.filter(guest => not ids.has(guest.id)) }
+}
+
+pub type Change = request(Guest) | departure(id: Text) | correction(Guest) | new_mix(Mix)
+
+// Returns none if the change would put the mix out of reach.
+pub fn Seating.after(self, change: Change) -> Seating? {
+  match change {
+    :request(guest) => @with_request(guest)
+    :departure(id) => @without(id)
+    :correction(guest) => @with_correction(guest)
+    :new_mix(mix) => @with_mix(mix)
+  }
+}
+
 // Whether this person has neither lost a seat, nor been taken off the lists or put on them.
 pub fn keeps_place(before: Seating, after: Seating, id: Str) -> Bool {
   after.has(id) == before.has(id) and (after.is_seated(id) or not before.is_seated(id))

@@ -8,6 +8,7 @@ import ./access
 import ./guest_mail
 import ./seating { Guest, Place }
 import ./state { Profile, State }
+import ./turns
 
 export query my_background(user: User?, db: State) -> Background? by anyone {
   access.own_background(db, try user)
@@ -25,6 +26,7 @@ export mutation set_background(user: User, edit db: State, edit tx: Tx, backgrou
   correct_everywhere(edit db, edit tx, Guest { id: user.id, background })
 }
 
+// Each of their open tables has the new details.
 spec fn is_corrected_everywhere(
   before: State,
   after: State,
@@ -32,47 +34,30 @@ spec fn is_corrected_everywhere(
   now: Moment,
 ) -> Bool {
   every id: Text {
-    if before.has_open_place(corrected.id, id, now) {
-      after.is_reseated(before, id, before.seating(id)?.with_correction(corrected))
-    } else {
-      identical(after.seatings.row(id), before.seatings.row(id))
+    if before.is_open(id, now) and after.seating(id) is some(seating) {
+      every guest: Guest {
+        not seating.lists(guest) or guest.id != corrected.id or guest == corrected
+      }
     }
   }
 }
 
 fn correct_everywhere(edit db: State, edit tx: Tx, corrected: Guest) {
-  spec before = old db
-  claim if succeeds { is_corrected_everywhere(before, db, corrected, (old tx).now) }
+  claim if succeeds { is_corrected_everywhere(old db, db, corrected, (old tx).now) }
 
-  ids = db.open_sessions_of(corrected.id, tx.now)
-  for done, id in ids {
-    invariant every other: Text {
-      if ids[..done].has(other) {
-        db.is_reseated(before, other, before.seating(other)?.with_correction(corrected))
-      } else {
-        identical(db.seatings.row(other), before.seatings.row(other))
-      }
-    }
-
+  for id in db.open_sessions_of(corrected.id, tx.now) {
     correct_place(edit db, edit tx, id, corrected)
   }
 }
 
 fn correct_place(edit db: State, edit tx: Tx, session_id: Str, corrected: Guest) {
   claim if succeeds {
-    db.is_only_reseated(
-      old db,
-      session_id,
-      (old db).seating(session_id)?.with_correction(corrected),
-    )
+    turns.is_made(old db, db, session_id, :correction(corrected), (old tx).now)
   }
 
-  session = access.session(db, session_id)
-  moved_up = access.change_seating(edit db, session_id, seating => {
-    seating.with_correction(corrected) else fail seat_is_kept(session.details)
-  })
-
-  guest_mail.tell(edit tx, moved_up, session_id, :seated)
+  served = turns.change_table(edit db, session_id, :correction(corrected), tx.now)
+    else fail seat_is_kept(access.session(db, session_id).details)
+  guest_mail.tell_turns(edit tx, served, session_id)
 }
 
 fn seat_is_kept(details: Details) -> calls.CallError {
@@ -92,8 +77,13 @@ export mutation ask(
 ) -> Bool {
   claim if succeeds {
     (old db).details_of(user.id) is some(details)
-      and db.is_only_reseated(old db, session_id, (old db).seating(session_id)
-        ?.with_request(Guest { id: user.id, background: details }))
+      and turns.is_made(
+        old db,
+        db,
+        session_id,
+        :request(Guest { id: user.id, background: details }),
+        (old tx).now,
+      )
   }
 
   claim if succeeds { db.seating(session_id)?.is_seated(user.id) == result }
@@ -113,7 +103,8 @@ export mutation ask(
   }
 
   guest = Guest { id: user.id, background }
-  _ = access.change_seating(edit db, session_id, seating => seating.with_request(guest))
+  _ = turns.change_table(edit db, session_id, :request(guest), tx.now)
+    else panic("a request keeps the mix within reach")
   access.standing(db, user, session_id) is :seated
 }
 
@@ -132,7 +123,7 @@ export mutation leave(
   seen: Seen<Place>,
 ) {
   claim if succeeds {
-    db.is_only_reseated(old db, session_id, (old db).seating(session_id)?.without(user.id))
+    turns.is_made(old db, db, session_id, :departure(user.id), (old tx).now)
   }
 
   // Nobody loses a place but the one that they chose to give up.
@@ -150,38 +141,23 @@ export mutation leave(
 
 pub spec fn has_left_all(before: State, after: State, user_id: Str, now: Moment) -> Bool {
   every id: Text {
-    if before.has_open_place(user_id, id, now) {
-      after.is_reseated(before, id, before.seating(id)?.without(user_id))
-    } else {
-      identical(after.seatings.row(id), before.seatings.row(id))
-    }
+    not (before.is_open(id, now) and after.seating(id)?.has(user_id) == true)
   }
 }
 
 // For an account that's being disabled, whose seats would otherwise go unused.
 pub fn leave_all(edit db: State, edit tx: Tx, user_id: Str) {
-  spec before = old db
-  claim if succeeds { has_left_all(before, db, user_id, (old tx).now) }
+  claim if succeeds { has_left_all(old db, db, user_id, (old tx).now) }
 
-  ids = db.open_sessions_of(user_id, tx.now)
-  for done, session_id in ids {
-    invariant every id: Text {
-      if ids[..done].has(id) {
-        db.is_reseated(before, id, before.seating(id)?.without(user_id))
-      } else {
-        identical(db.seatings.row(id), before.seatings.row(id))
-      }
-    }
-
-    free_place(edit db, edit tx, session_id, user_id)
-  }
+  for id in db.open_sessions_of(user_id, tx.now) { free_place(edit db, edit tx, id, user_id) }
 }
 
 pub fn free_place(edit db: State, edit tx: Tx, session_id: Str, guest_id: Str) {
   claim if succeeds {
-    db.is_only_reseated(old db, session_id, (old db).seating(session_id)?.without(guest_id))
+    turns.is_made(old db, db, session_id, :departure(guest_id), (old tx).now)
   }
 
-  moved_up = access.change_seating(edit db, session_id, seating => seating.without(guest_id))
-  guest_mail.tell(edit tx, moved_up, session_id, :seated)
+  served = turns.change_table(edit db, session_id, :departure(guest_id), tx.now)
+    else panic("leaving keeps the mix within reach")
+  guest_mail.tell_turns(edit tx, served, session_id)
 }

@@ -101,11 +101,12 @@ pub fn State.sessions_of(self, user_id: Str) -> List<Text> {
   @seatings.all_with_key(it => it.guest, user_id).keys()
 }
 
+// These are in the order in which their lines are served.
 pub fn State.open_sessions_of(self, user_id: Str, now: Moment) -> List<Text> {
   claim every id: Text { result.has(id) == @has_open_place(user_id, id, now) }
   claim every i, id in result { not result[..i].has(id) }
 
-  @sessions_of(user_id).filter(id => @sessions.get(id)?.phase(now) == :open)
+  @in_order(@sessions_of(user_id).filter(id => @sessions.get(id)?.phase(now) == :open))
 }
 
 // Returns the ids of the sessions where this user has a seat.
@@ -143,6 +144,17 @@ pub fn State.seats_during(self, user_id: Str, session_id: Str) -> List<Text> {
   claim result.is_empty() == @is_free_for(user_id, session_id)
 
   @overlapping(session_id, @seats_of(user_id))
+}
+
+// Returns the open sessions that overlap this one, where the user is waiting.
+pub fn State.lines_during(self, user_id: Str, session_id: Str, now: Moment) -> List<Text> {
+  claim every id: Text {
+    result.has(id) == (@is_waiting(user_id, id, now) and @are_at_once(session_id, id))
+  }
+
+  seats = @seats_during(user_id, session_id)
+  @overlapping(session_id, @sessions_of(user_id))
+    .filter(id => { not seats.has(id) and @sessions.get(id)?.phase(now) == :open })
 }
 
 pub const database = saved_state.Database<State>.new()
@@ -209,7 +221,7 @@ pub State is saved_state.Stored {
         else return stored.owner == session.facilitator_id and opened(stored).guests().is_empty()
       is_manager = session.is_managed_by(tx.user_id, tx.role)
       stored.owner == was.owner
-        and is_fair_change(opened(was), opened(stored), tx.user_id, is_manager)
+        and after.is_fair_change(id, opened(was), opened(stored), tx.user_id, is_manager)
     })
 
     kept_respects_others = tx.keeps_rule(
@@ -235,6 +247,15 @@ pub State is saved_state.Stored {
     })
 
     tx.guard_rule("nobody is given a seat that overlaps another of theirs", seats_only_the_free)
+
+    leaves_other_lines = seatings.all_changes(before.seatings, (id, old_row, new_row) => {
+      (some(was), some(stored)) = (old_row, new_row) else return true
+      opened(stored)
+        .seated_since(opened(was))
+        .all(guest_id => { after.lines_during(guest_id, id, tx.now).is_empty() })
+    })
+
+    tx.guard_rule("whoever gets a seat leaves each open line that overlaps it", leaves_other_lines)
 
     // A table and a resident's details can come apart by a change to either, so this takes two
     // rules.
@@ -314,9 +335,17 @@ fn State.counts_as_saved(self, seating: Seating, user_id: Str) -> Bool {
   seating.guests().all(guest => guest.id != user_id or @has_saved(guest))
 }
 
-// Anyone may change their own place, and by doing so let others move up from the line. Whoever
-// manages the session may also change its mix, and take people off its lists.
-fn is_fair_change(before: Seating, after: Seating, user_id: Str, is_manager: Bool) -> Bool {
+// Anyone may change their own place, and by doing so let others move up from the line, or drop out
+// of it for a seat at the same time. Whoever manages the session may also change its mix, and take
+// people off its lists.
+fn State.is_fair_change(
+  self,
+  session_id: Str,
+  before: Seating,
+  after: Seating,
+  user_id: Str,
+  is_manager: Bool,
+) -> Bool {
   claim result
     == (sends_nobody_back(before, after)
       and (is_manager or after.mix == before.mix)
@@ -324,10 +353,16 @@ fn is_fair_change(before: Seating, after: Seating, user_id: Str, is_manager: Boo
         guest.id == user_id
           or after.lists(guest) == before.lists(guest)
           or (is_manager and before.lists(guest))
+          or (before.lists(guest)
+            and not before.is_seated(guest.id)
+            and not @is_free_for(guest.id, session_id))
       })
 
   nobody_added = only_in(after, before).all(it => it.id == user_id)
-  nobody_removed = only_in(before, after).all(it => it.id == user_id)
+  nobody_removed = only_in(before, after).all(it => {
+    it.id == user_id or not (before.is_seated(it.id) or @seats_during(it.id, session_id).is_empty())
+  })
+
   nobody_added
     and sends_nobody_back(before, after)
     and (is_manager or (nobody_removed and after.mix == before.mix))
@@ -392,19 +427,12 @@ pub spec fn State.is_reseated(self, before: State, session_id: Str, seating: Sea
     and @seatings.row(session_id)?.owner == before.seatings.row(session_id)?.owner
 }
 
-// The same, with every other table left as it was.
-pub spec fn State.is_only_reseated(
-  self,
-  before: State,
-  session_id: Str,
-  seating: Seating?,
-) -> Bool {
-  @is_reseated(before, session_id, seating)
-    and @seatings.differs_only_at(before.seatings, session_id)
-}
-
 pub spec fn State.has_open_place(self, user_id: Str, session_id: Str, now: Moment) -> Bool {
   @is_open(session_id, now) and @seating(session_id)?.has(user_id) == true
+}
+
+pub spec fn State.is_waiting(self, user_id: Str, session_id: Str, now: Moment) -> Bool {
+  @has_open_place(user_id, session_id, now) and not @has_seat(user_id, session_id)
 }
 
 // What the two rules about saved details are for.

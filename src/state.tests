@@ -163,7 +163,13 @@ test "nobody is sent from their seat back to the line" {
   )
   empty = Seating.empty(small_mix) else never
   overtaken = empty.with_request(bo).with_request(ann)
-  expect not is_fair_change(empty.with_request(ann), overtaken, "bo", each(true, false))
+  expect not State {}.is_fair_change(
+    "1",
+    empty.with_request(ann),
+    overtaken,
+    "bo",
+    each(true, false),
+  )
 }
 
 // Returns the table that these guests would make by asking in this order.
@@ -262,6 +268,56 @@ test "nobody is given a seat that overlaps another of theirs" {
     } else {
       "nobody is given a seat that overlaps another of theirs"
     }
+}
+
+// Cy waits at "2", behind Di, and has no place at "1".
+fn with_second_table(later_by: Duration) -> State {
+  var sample = sample_state()
+  post(edit sample, "2", Session { ..frans_session, starts: frans_session.starts + later_by })
+  for id in ["di", "cy"] {
+    save_details(edit sample, id, outsider)
+    seat(edit sample, id, outsider, session_id: "2")
+  }
+
+  sample
+}
+
+fn drop_from_line(edit current: State, id: Str) {
+  _ = access.change_seating(edit current, "2", it => it.without_waiting([id]))
+}
+
+test "whoever gets a seat leaves each open line that overlaps it" {
+  (later_by, is_left) = (each(119m, 120m), each(true, false))
+  broken = rule_broken(with_second_table(later_by), "cy", current => {
+    seat(edit current, "cy", outsider)
+    if is_left { drop_from_line(edit current, "cy") }
+  })
+
+  expect broken
+    == if is_left or later_by == 120m {
+      ""
+    } else {
+      "whoever gets a seat leaves each open line that overlaps it"
+    }
+}
+
+test "someone else's change only costs a place in line, and only for a seat that overlaps it" {
+  later_by = each(119m, 120m)
+  var before = with_second_table(later_by)
+  for id in ["bo", "cy"] {
+    save_details(edit before, id, outsider)
+    seat(edit before, id, outsider)
+  }
+
+  refusal = "nobody changes another's place, but a facilitator can remove it"
+  expect rule_broken(before, "bo", current => drop_from_line(edit current, "cy")) == refusal
+  expect rule_broken(before, "bo", current => {
+    unseat(edit current, "bo")  // Cy moves up.
+    drop_from_line(edit current, "cy")
+  }) == if later_by == 119m { "" } else { refusal }
+
+  seat(edit before, "ann", session_id: "2")
+  expect rule_broken(before, "bo", current => unseat(edit current, "ann")) == refusal
 }
 
 test "a guest's details can't be erased while an open table counts them" {
