@@ -118,6 +118,21 @@ pub fn place_of(db: State, guest_id: Str, session_id: Str) -> Place? {
   (stored.read(private_rows.read_as(stored.owner)) else never).place_of(guest_id)
 }
 
+// Returns the ids of those in line who have a seat at an overlapping session. Only the functions
+// that main.stet lists can call it.
+pub fn busy_in_line(db: State, session_id: Str) -> List<Text> {
+  claim every id: Text {
+    result.has(id)
+      == (db.seating(session_id)?.place_of(id) == :line and not db.is_free_for(id, session_id))
+  }
+
+  stored = db.seatings.get(session_id) else return []
+  seating = stored.read(private_rows.read_as(stored.owner)) else never
+  seating.waiting
+    .map(guest => guest.id)
+    .filter(id => not db.seats_during(id, session_id).is_empty())
+}
+
 pub spec fn manages(db: State, user: User, session_id: Str) -> Bool {
   db.sessions.row(session_id) is some(found) and may_manage(user, found)
 }

@@ -15,39 +15,45 @@ import ./seating { Place }
 import ./state { database, State }
 import ./turns { Turn }
 
-pub type News = seated | removed | moved | canceled | left_lines
+pub type News = seated | removed | moved | canceled | left_lines | passed_over
 
 table News.subject(self) -> Str {
-  :seated     => "Tienes un asiento / You have a seat"
-  :removed    => "Ya no estás en la lista / You're no longer on the list"
-  :moved      => "Cambió el horario o el lugar / The time or place has changed"
-  :canceled   => "Se canceló el diálogo / The session is canceled"
-  :left_lines => "Saliste de una lista de espera / You've left a waiting list"
+  :seated      => "Tienes un asiento / You have a seat"
+  :removed     => "Ya no estás en la lista / You're no longer on the list"
+  :moved       => "Cambió el horario o el lugar / The time or place has changed"
+  :canceled    => "Se canceló el diálogo / The session is canceled"
+  :left_lines  => "Saliste de una lista de espera / You've left a waiting list"
+  :passed_over => "Saliste de una lista de espera / You've left a waiting list"
 }
 
 table News.in_spanish(self) -> Str {
-  :seated     => "Se abrió un asiento y es tuyo. Si ya no puedes ir, libéralo para otra persona."
-  :removed    => "Quien facilita este diálogo te quitó de su lista."
-  :moved      => "Cambió la fecha, la hora, la duración o el lugar de este diálogo. Conservas tu puesto."
-  :canceled   => "Lo sentimos: este diálogo se canceló."
-  :left_lines => "Al recibir un asiento aquí, saliste de las listas de espera que coincidían en horario."
+  :seated      => "Se abrió un asiento y es tuyo. Si ya no puedes ir, libéralo para otra persona."
+  :removed     => "Quien facilita este diálogo te quitó de su lista."
+  :moved       => "Cambió la fecha, la hora, la duración o el lugar de este diálogo. Conservas tu puesto."
+  :canceled    => "Lo sentimos: este diálogo se canceló."
+  :left_lines  => "Al recibir un asiento aquí, saliste de las listas de espera que coincidían en horario."
+  :passed_over => "Llegó tu turno en este diálogo cuando ya tenías un asiento a la misma hora. Por eso conservaste ese asiento y saliste de esta lista de espera."
 }
 
 table News.in_english(self) -> Str {
-  :seated     => "A seat has opened, and it's yours. If you can't come, give it up for someone else."
-  :removed    => "This session's facilitator has taken you off its list."
-  :moved      => "This session's day, time, length or place has changed. You keep your place."
-  :canceled   => "We're sorry: this session has been canceled."
-  :left_lines => "When you got a seat here, you left the waiting lists that overlapped it."
+  :seated      => "A seat has opened, and it's yours. If you can't come, give it up for someone else."
+  :removed     => "This session's facilitator has taken you off its list."
+  :moved       => "This session's day, time, length or place has changed. You keep your place."
+  :canceled    => "We're sorry: this session has been canceled."
+  :left_lines  => "When you got a seat here, you left the waiting lists that overlapped it."
+  :passed_over => "Your turn came at this session while you had a seat at the same time. So you kept that seat, and left this waiting list."
 }
+
+const lines_heading = "Listas de espera de las que saliste / Waiting lists that you left"
+const clashes_heading = "Tus otros diálogos a la misma hora / Your other sessions at the same time"
 
 // Letters can wait for days, and go out in any order. So each is only sent if it's true by then.
 table News.is_true(self, place: Place?, is_canceled: Bool) -> Bool {
-  :seated   | some(:seat) | false => true
-  :moved    | some(_)     | false => true
-  :canceled | some(_)     | true  => true
-  :removed  | none        | _     => true
-  _         | _           | _     => false
+  :seated                  | some(:seat) | false => true
+  :moved                   | some(_)     | false => true
+  :canceled                | some(_)     | true  => true
+  :removed or :passed_over | none        | _     => true
+  _                        | _           | _     => false
 }
 
 // One change sends a guest one letter about a session, which has `more_news` if it did two things
@@ -87,6 +93,7 @@ pub fn tell_turns(edit tx: Tx, turns: [Turn], session_id: Str, is_moved: Bool = 
         more_news: if is_moved { :moved } else { none },
         lines_left,
       }
+      :passed_over => Letter { guest_id, session_id, news: :passed_over }
     })
   }
 }
@@ -111,6 +118,12 @@ fn send(mailer: Mailer, site_url: Href, letter: Letter) {
       .filter(it => it.is_true(place, session.is_canceled))
     + if lines_left.is_empty() { [] } else { [News.left_lines] }
   headline = news.first() else return
+  clashes = if news.has(:passed_over) {
+    db.seats_during(letter.guest_id, letter.session_id)
+  } else {
+    []
+  }
+
   (spanish, english) = (news.map(it => it.in_spanish()), news.map(it => it.in_english()))
   address = smtp.Address.parse_international(member.name)
     else fail jobs.give_up(error.other("a guest's address can't be mailed"))
@@ -119,12 +132,8 @@ fn send(mailer: Mailer, site_url: Href, letter: Letter) {
     to: [smtp.Mailbox { name: "", address }],
     subject: headline.subject(),
     text: "{spanish.join(" ")}\n{english.join(" ")}\n\n{about(db, site_url, letter.session_id)}"
-      + listed(
-        db,
-        site_url,
-        "Listas de espera de las que saliste / Waiting lists that you left",
-        lines_left,
-      ),
+      + listed(db, site_url, lines_heading, lines_left)
+      + listed(db, site_url, clashes_heading, clashes),
   }
 
   jobs.require_sent(mail.try_send_smtp(mailer.relay, "", message))

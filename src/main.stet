@@ -28,6 +28,7 @@ claim never uses private_rows.read_as except [
   access.availability,
   access.standing,
   access.place_of,
+  access.busy_in_line,
   access.needs,
   access.managed_seating,
   access.change_seating,
@@ -40,7 +41,9 @@ claim never uses private_rows.Private.read_for_index except [state.SeatingIndexe
 // This lends a whole seating to its caller, and even a query could call it on a copy of the State.
 claim never uses access.change_seating except [turns.change_table]
 
-// This tells who was waiting, and where else.
+// These tell who was waiting, and where else they have a place.
+claim never uses access.busy_in_line except [turns.change_table]
+
 claim never uses turns.change_table except [
   seats.ask,
   seats.correct_place,

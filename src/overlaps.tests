@@ -1,9 +1,9 @@
 // Sessions that overlap. Unless a test says otherwise, they're in Maipú on 10 March 2030, with two
 // seats and no minimums, and people are aged 30 to 44.
-import calls { Seen }
+import calls { Edit, Seen }
 import tasks
 import time
-import server/scenarios { Checkpoint, TestClient, checkpoint, set_peer, wait }
+import server/scenarios { Checkpoint, TestClient, checkpoint, kill, set_peer, start, wait }
 import ../share/details { Title }
 import ../share/mix { Minimum, Mix, person }
 import ./hosting { Plan, facilitator, plan_for }
@@ -220,6 +220,90 @@ test "a correction that fits two tables seats someone at the first to start, or 
       expect named_in_mail(since, "cy") == ["Water Pensions"]
     } else {
       expect (lists(fran, water), lists(fran, pensions)) == ("ann |", "bo cy |")
+    }
+  })
+}
+
+// ## Overlaps that an edit makes
+
+pub fn reschedule(host: TestClient, id: Str, clock: Str, seats: Int = 2) {
+  plan = host.send(Server.hosting.saved_plan(id))
+  var changed = copy plan
+  changed.details.starts_at = time.TimeOfDay.parse(clock) else panic("that isn't a time")
+  changed.mix.seats = seats
+  _ = host.send(Server.hosting.update(id, Edit.of(plan, changed)))
+}
+
+// Ann and Bo have seats at Fran's Water. Ann and Dee have seats at Gabi's Health, which starts as
+// that ends, and Bo and Cy wait there.
+pub data BackToBack {
+  fran: TestClient,
+  gabi: TestClient,
+  ann: TestClient,
+  bo: TestClient,
+  water: Text,
+  health: Text,
+}
+
+pub fn back_to_back() -> BackToBack {
+  (fran, gabi) = (facilitator("fran"), facilitator("gabi"))
+  (water, health) = (post(fran, plan_at("Water", "18:30")), post(gabi, plan_at("Health", "20:30")))
+  [ann, bo] = asked_by("ann bo", water) else never
+  for guest in [copy ann, neighbor("dee"), copy bo, neighbor("cy")] {
+    _ = guest.send(asking_for(health))
+  }
+
+  BackToBack { fran, gabi, ann, bo, water, health }
+}
+
+fn BackToBack.lists(self) -> (Text, Text) { (lists(@fran, @water), lists(@gabi, @health)) }
+
+const passed_over = "Your turn came at this session while you had a seat at the same time. So you kept that seat, and left this waiting list."
+
+test "an overlap costs nobody a place until their turn comes, even after a restart" {
+  play(() => {
+    scene = back_to_back()
+    reschedule(scene.gabi, scene.health, "20:00")
+    wait(1m)
+    kill()
+    start([])
+    expect scene.bo.send(asking_for(scene.water)) and not scene.bo.send(asking_for(scene.health))
+    expect scene.lists() == ("ann bo |", "ann dee | bo cy")
+
+    since = checkpoint()
+    scene.ann.send(leaving(scene.health, :seat))
+    expect scene.lists() == ("ann bo |", "dee cy |")
+    expect only_mail(since, "bo").lines()[1] == passed_over
+    expect ["ann", "bo", "cy"].map(name => named_in_mail(since, name))
+      == [[], ["Health Water"], ["Health"]]
+  })
+}
+
+test "someone who leaves a line that overlaps their seat isn't told that their turn came" {
+  play(() => {
+    scene = back_to_back()
+    reschedule(scene.gabi, scene.health, "20:00")
+    wait(1m)
+    since = checkpoint()
+    scene.bo.send(leaving(scene.health, :line))
+    expect named_in_mail(since, "bo").is_empty()
+  })
+}
+
+test "an edit that opens a seat goes by its new hours, and still sends each guest one mail" {
+  (from, to) = each(("20:30", "20:00"), ("20:00", "20:30"))
+  play(() => {
+    scene = back_to_back()
+    reschedule(scene.gabi, scene.health, from)
+    wait(1m)
+    since = checkpoint()
+    reschedule(scene.gabi, scene.health, to, seats: 3)
+    if to == "20:00" {
+      expect scene.lists() == ("ann bo |", "ann dee cy |")
+      expect only_mail(since, "bo").contains("{passed_over}\n\nHealth\n10-03-2030, 20:00 – 22:00")
+    } else {
+      expect scene.lists() == ("ann bo |", "ann dee bo | cy")
+      expect named_in_mail(since, "bo") == ["Health"]
     }
   })
 }

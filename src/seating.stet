@@ -136,14 +136,19 @@ pub fn Seating.with_request(self, guest: Guest) -> Seating {
   Seating { ..self, seated: @seated + [guest] }
 }
 
-// Takes someone off either list. If that frees a seat, it goes to the line.
-pub fn Seating.without(self, id: Str) -> Seating {
+// Takes someone off either list. If that frees a seat, it goes to the line. Here and below, `busy`
+// has the ids of those in line who have a seat elsewhere at the same time.
+pub fn Seating.without(self, id: Str, busy: [Text] = []) -> Seating {
   claim result.mix == @mix and not result.has(id) and sends_nobody_back(self, result)
-  claim every other: Text { other == id or keeps_place(self, result, other) }
-  claim every guest: Guest { result.lists(guest) == (@lists(guest) and guest.id != id) }
+  claim every other: Text { other == id or keeps_place(self, result, other, busy) }
+  claim every guest: Guest {
+    result.lists(guest) == (@lists(guest) and result.has(guest.id))
+  }
+
   claim result.is_served_from(
     @seated.filter(guest => guest.id != id),
     @waiting.filter(guest => guest.id != id),
+    busy,
   )
 
   seated = all_but(@seated, id)
@@ -155,7 +160,7 @@ pub fn Seating.without(self, id: Str) -> Seating {
     filter_all(@seated, guest => guest.id != id)
   }
 
-  settled(@mix, seated, all_but(@waiting, id))
+  settled(@mix, seated, all_but(@waiting, id), busy)
 }
 
 fn all_but(guests: [Guest], id: Str) -> List<Guest> {
@@ -168,52 +173,51 @@ fn all_but(guests: [Guest], id: Str) -> List<Guest> {
 }
 
 // Returns none if the people who are seated would put the new mix out of reach.
-pub fn Seating.with_mix(self, mix: Mix) -> Seating? {
+pub fn Seating.with_mix(self, mix: Mix, busy: [Text] = []) -> Seating? {
   claim (result is none) == not mix.is_reachable(backgrounds(@seated))
   claim if result is some(changed) {
     changed.mix == mix
       and sends_nobody_back(self, changed)
-      and every id: Text { keeps_place(self, changed, id) }
+      and every id: Text { keeps_place(self, changed, id, busy) }
   }
 
   claim if result is some(changed) {
-    every guest: Guest { changed.lists(guest) == @lists(guest) }
+    every guest: Guest {
+      changed.lists(guest) == (@lists(guest) and changed.has(guest.id))
+    }
   }
 
-  claim if result is some(changed) { changed.is_served_from(@seated, @waiting) }
+  claim if result is some(changed) { changed.is_served_from(@seated, @waiting, busy) }
 
-  if mix.is_reachable(backgrounds(@seated)) { settled(mix, @seated, @waiting) } else { none }
+  if mix.is_reachable(backgrounds(@seated)) { settled(mix, @seated, @waiting, busy) } else { none }
 }
 
 // Gives a guest another background, in the place that they have. Returns none if they'd then be in
 // a seat that has to be kept for someone else.
-pub fn Seating.with_correction(self, corrected: Guest) -> Seating? {
+pub fn Seating.with_correction(self, corrected: Guest, busy: [Text] = []) -> Seating? {
   claim (result is none) == not @mix.is_reachable(backgrounds(replacing(@seated, corrected)))
   claim if result is some(changed) {
     changed.mix == @mix
       and sends_nobody_back(self, changed)
-      and every id: Text { keeps_place(self, changed, id) }
+      and every id: Text { keeps_place(self, changed, id, busy) }
   }
 
   // The corrected details are the ones that are kept, and everyone else's stay as they were.
   claim if result is some(changed) {
     every guest: Guest {
       changed.lists(guest)
-        == if guest.id == corrected.id {
-          guest == corrected and @has(guest.id)
-        } else {
-          @lists(guest)
-        }
+        == (changed.has(guest.id)
+          and if guest.id == corrected.id { guest == corrected } else { @lists(guest) })
     }
   }
 
   claim if result is some(changed) {
-    changed.is_served_from(replacing(@seated, corrected), replacing(@waiting, corrected))
+    changed.is_served_from(replacing(@seated, corrected), replacing(@waiting, corrected), busy)
   }
 
   seated = replacing(@seated, corrected)
   if not @mix.is_reachable(backgrounds(seated)) { return none }
-  settled(@mix, seated, replacing(@waiting, corrected))
+  settled(@mix, seated, replacing(@waiting, corrected), busy)
 }
 
 fn replacing(guests: [Guest], corrected: Guest) -> List<Guest> {
@@ -237,75 +241,99 @@ pub fn Seating.without_waiting(self, ids: [Text]) -> Seating {
 pub type Change = request(Guest) | departure(id: Text) | correction(Guest) | new_mix(Mix)
 
 // Returns none if the change would put the mix out of reach.
-pub fn Seating.after(self, change: Change) -> Seating? {
+pub fn Seating.after(self, change: Change, busy: [Text]) -> Seating? {
   match change {
     :request(guest) => @with_request(guest)
-    :departure(id) => @without(id)
-    :correction(guest) => @with_correction(guest)
-    :new_mix(mix) => @with_mix(mix)
+    :departure(id) => @without(id, busy)
+    :correction(guest) => @with_correction(guest, busy)
+    :new_mix(mix) => @with_mix(mix, busy)
   }
 }
 
-// Whether this person has neither lost a seat, nor been taken off the lists or put on them.
-pub fn keeps_place(before: Seating, after: Seating, id: Str) -> Bool {
-  after.has(id) == before.has(id) and (after.is_seated(id) or not before.is_seated(id))
+// Whether this person has neither lost a seat, nor been taken off the lists or put on them. Someone
+// in line who is busy may have left it, but hasn't been seated.
+pub fn keeps_place(before: Seating, after: Seating, id: Str, busy: [Text]) -> Bool {
+  if before.is_seated(id) { return after.is_seated(id) }
+  if before.has(id) and busy.has(id) {
+    not after.is_seated(id)
+  } else {
+    after.has(id) == before.has(id)
+  }
 }
 
 pub fn sends_nobody_back(before: Seating, after: Seating) -> Bool {
   before.seated.all(guest => not after.waiting.has(guest))
 }
 
-// The rule for the line. Those who are `staying` keep their seats, each further seat went to
-// whoever had waited longest among those who could take it, and the rest still wait in the same
-// order.
-spec fn Seating.is_served_from(self, staying: [Guest], line: [Guest]) -> Bool {
+// The rule for the line. Those who are `staying` keep their seats, and each further seat went to
+// whoever had waited longest among those who could take it, as if the busy weren't there. The rest
+// still wait in the same order, apart from just those who are busy and whose turn came.
+spec fn Seating.is_served_from(self, staying: [Guest], line: [Guest], busy: [Text]) -> Bool {
   @seated.starts_with(staying)
-    and @waiting == line.filter(guest => places(@seated, guest.id) == 0)
+    and @waiting == line.filter(guest => places(@waiting, guest.id) > 0)
     and every seat in staying.size..@seated.size {
-      next_in_line(@mix, @seated[..seat], line) == @seated[seat]
+      next_in_line(@mix, @seated[..seat], line, busy) == @seated[seat]
     }
+    and every i, guest in line {
+      (places(@waiting, guest.id) == 0) == has_turn(@mix, @seated, line, i)
+    }
+    and every guest in line { @has(guest.id) or busy.has(guest.id) }
 }
 
-spec fn next_in_line(mix: Mix, seated: [Guest], line: [Guest]) -> Guest? {
-  line.first_where(guest => places(seated, guest.id) == 0 and fits(mix, seated, guest.background))
+spec fn next_in_line(mix: Mix, seated: [Guest], line: [Guest], busy: [Text]) -> Guest? {
+  line.first_where(guest => {
+    places(seated, guest.id) == 0 and not busy.has(guest.id) and fits(mix, seated, guest.background)
+  })
 }
 
-// This says what the rule is for. Someone who is left waiting hasn't been passed by anyone who came
+// Whether the person at this position would fit, if nobody from there on had been seated.
+spec fn has_turn(mix: Mix, seated: [Guest], line: [Guest], position: Int) -> Bool {
+  ahead = seated.filter(guest => places(line[position..], guest.id) == 0)
+  fits(mix, ahead, line[position].background)
+}
+
+// This says what the rule is for. Someone who is free to come hasn't been passed by anyone who came
 // later with the same details.
 pub proof fn nobody_jumps_the_line(
   after: Seating,
   staying: [Guest],
   line: [Guest],
+  busy: [Text],
   ahead: Int,
   behind: Int,
 ) {
-  require after.is_served_from(staying, line) and 0 <= ahead < behind < line.size
+  require after.is_served_from(staying, line, busy) and 0 <= ahead < behind < line.size
   require every id: Text { places(staying, id) + places(line, id) <= 1 }
-  require line[ahead].background == line[behind].background
+  require line[ahead].background == line[behind].background and not busy.has(line[ahead].id)
   claim if after.seated.has(line[behind]) { after.is_seated(line[ahead].id) }
 
   if after.seated.find(line[behind]) is some(seat) {
     prove seat >= staying.size
-    prove next_in_line(after.mix, after.seated[..seat], line) == line[behind]
+    prove next_in_line(after.mix, after.seated[..seat], line, busy) == line[behind]
     prove every i in 0..line.size { line[i].id != line[behind].id or i == behind }
     prove places(after.seated[..seat], line[ahead].id) > 0
   }
 }
 
-// Goes down the line once, seating each person who fits. Once is enough, since seating someone
-// never makes room for a person who was passed over.
-fn settled(mix: Mix, keeping_seats: [Guest], line: [Guest]) -> Seating {
+// Goes down the line once, seating each person who fits, or dropping them if they're busy. Once is
+// enough, since seating someone never makes room for a person who was passed over.
+fn settled(mix: Mix, keeping_seats: [Guest], line: [Guest], busy: [Text]) -> Seating {
   proved require mix.is_reachable(backgrounds(keeping_seats))
   proved require every id: Text { places(keeping_seats, id) + places(line, id) <= 1 }
-  claim result.mix == mix and result.is_served_from(keeping_seats, line)
+  claim result.mix == mix and result.is_served_from(keeping_seats, line, busy)
   claim every guest: Guest {
-    result.lists(guest) == (keeping_seats.has(guest) or line.has(guest))
+    result.lists(guest) == ((keeping_seats.has(guest) or line.has(guest)) and result.has(guest.id))
   }
 
   claim every id: Text { places(result.seated, id) >= places(keeping_seats, id) }
   claim every id: Text {
-    places(result.seated, id) + places(result.waiting, id)
-      == places(keeping_seats, id) + places(line, id)
+    if busy.has(id) {
+      places(result.seated, id) == places(keeping_seats, id)
+        and places(result.waiting, id) <= places(line, id)
+    } else {
+      places(result.seated, id) + places(result.waiting, id)
+        == places(keeping_seats, id) + places(line, id)
+    }
   }
 
   var seated: List<Guest> = copy keeping_seats, waiting = List<Guest>()
@@ -314,37 +342,45 @@ fn settled(mix: Mix, keeping_seats: [Guest], line: [Guest]) -> Seating {
     invariant every other in waiting { not fits(mix, seated, other.background) }
     invariant every id: Text { places(seated, id) >= places(keeping_seats, id) }
     invariant every id: Text {
-      places(seated, id) + places(waiting, id)
-        == places(keeping_seats, id) + places(line[..done], id)
+      if busy.has(id) {
+        places(seated, id) == places(keeping_seats, id)
+          and places(waiting, id) <= places(line[..done], id)
+      } else {
+        places(seated, id) + places(waiting, id)
+          == places(keeping_seats, id) + places(line[..done], id)
+      }
     }
 
     invariant every other: Guest {
       (seated.has(other) or waiting.has(other))
-        == (keeping_seats.has(other) or line[..done].has(other))
+        == ((keeping_seats.has(other) or line[..done].has(other))
+          and places(seated, other.id) + places(waiting, other.id) > 0)
     }
 
     invariant seated.starts_with(keeping_seats)
-    invariant waiting == line[..done].filter(other => places(seated, other.id) == 0)
+    invariant waiting == line[..done].filter(other => places(waiting, other.id) > 0)
     invariant every seat in keeping_seats.size..seated.size {
-      next_in_line(mix, seated[..seat], line) == seated[seat]
+      next_in_line(mix, seated[..seat], line, busy) == seated[seat]
+    }
+
+    invariant every i in 0..done {
+      (places(waiting, line[i].id) == 0) == has_turn(mix, seated, line, i)
     }
 
     prove places(seated, guest.id) == 0 and places(line[..done], guest.id) == 0
-    if fits(mix, seated, guest.background) {
-      prove every other in line[..done] { places(seated, other.id) > 0 or waiting.has(other) }
-      prove next_in_line(mix, seated, line) == guest
-      proof filter_same(
-        line[..done],
-        other => places(seated, other.id) == 0,
-        other => places(seated + [guest], other.id) == 0,
-      )
+    if not fits(mix, seated, guest.background) {
+      waiting.push(guest)
+    } else if not busy.has(guest.id) {
+      prove every other in line[..done] {
+        places(seated, other.id) > 0 or waiting.has(other) or busy.has(other.id)
+      }
+
+      prove next_in_line(mix, seated, line, busy) == guest
       prove every other in waiting { not fits(mix, seated + [guest], other.background) } by {
         still_no_room(mix, seated, guest, other.background)
       }
 
       seated.push(guest)
-    } else {
-      waiting.push(guest)
     }
   }
 

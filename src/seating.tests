@@ -41,6 +41,21 @@ test "a seat that opens goes to the first in line who can take it" {
   expect ids(full.without("3")) == ("0 1 2", "4 5 6")
 }
 
+test "someone who is busy leaves the line when their turn comes, and not before" {
+  full = after_requests([
+    outsider,
+    older_neighbor,
+    older_neighbor,
+    younger_neighbor,
+    outsider,
+    older_neighbor,
+    outsider,
+  ])
+  expect ids(full.without("0", ["4", "6"])) == ("1 2 3 5", "6")
+  expect ids(full.without("1", ["4", "5"])) == ("0 2 3", "4 6")
+  expect ids(full.without("6", ["4", "5"])) == ("0 1 2 3", "4 5")
+}
+
 test "minimums that add up to more than the seats are refused" {
   expect Seating.empty(Mix { ..small_mix, seats: 2 }) is none
   expect Seating.empty(Mix { ..small_mix, seats: 3 }) is not none
@@ -52,7 +67,7 @@ pub type Step = ask(Id, Neighbor) | leave(Id) | correct(Id, Neighbor) | change_m
 // A slow and plain table, which puts everyone in line and then seats whoever it can.
 data Model { mix: Mix, seated: List<Guest> = [], waiting: List<Guest> = [] }
 
-fn Model.after(self, step: Step) -> Model {
+fn Model.after(self, step: Step, busy: [Text]) -> Model {
   var next = copy self
   match step {
     :ask(id, neighbor) => if not (@seated + @waiting).any(it => it.id == "{id}") {
@@ -76,7 +91,8 @@ fn Model.after(self, step: Step) -> Model {
 
   if not next.could_seat([]) { return self }
   while next.waiting.find_where(it => next.could_seat([it])) is some(position) {
-    next.seated.push(next.waiting.remove(position))
+    guest = next.waiting.remove(position)
+    if not busy.has(guest.id) { next.seated.push(guest) }
   }
 
   next
@@ -90,20 +106,23 @@ fn guest_of(id: Id, neighbor: Neighbor) -> Guest {
   Guest { id: "{id}", background: person(neighbor.age, neighbor.district) }
 }
 
-pub fn after_step(seating: Seating, step: Step) -> Seating {
+pub fn after_step(seating: Seating, step: Step, busy: [Text] = []) -> Seating {
   match step {
     :ask(id, neighbor) => seating.with_request(guest_of(id, neighbor))
-    :leave(id) => seating.without("{id}")
-    :correct(id, neighbor) => seating.with_correction(guest_of(id, neighbor)) else seating
-    :change_mix(small) => seating.with_mix(small.mix()) else seating
+    :leave(id) => seating.without("{id}", busy)
+    :correct(id, neighbor) => seating.with_correction(guest_of(id, neighbor), busy) else seating
+    :change_mix(small) => seating.with_mix(small.mix(), busy) else seating
   }
 }
 
-test "any run of requests, departures and edits matches the plain table" (steps: List<Step>) {
+test "any run of requests, departures and edits matches the plain table" (
+  steps: List<(Step, List<Id>)>,
+) {
   var seating = after_requests([]), model = Model { mix: small_mix }
-  for step in steps {
-    model = model.after(step)
-    seating = after_step(seating, step)
+  for (step, elsewhere) in steps {
+    busy = elsewhere.map(id => Text("{id}")).filter(id => seating.place_of(id) == :line)
+    model = model.after(step, busy)
+    seating = after_step(seating, step, busy)
     expect Model { mix: seating.mix, seated: seating.seated, waiting: seating.waiting } == model
   }
 }
@@ -116,7 +135,12 @@ const long_line = 100_000
 
 // "0" has the spare seat, and the rest are waiting for it.
 pub fn with_long_line() -> Seating {
-  settled(small_mix, [], List.filled_by(long_line, i => Guest { id: "{i}", background: outsider }))
+  settled(
+    small_mix,
+    [],
+    List.filled_by(long_line, i => Guest { id: "{i}", background: outsider }),
+    [],
+  )
 }
 
 type Saved { seatings: store.Table<Text, Seating> = store.Table() }

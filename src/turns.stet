@@ -4,8 +4,8 @@ import ./access
 import ./seating { Change }
 import ./state { State }
 
-// What happened to someone who was waiting, and which of their other sessions it has to do with.
-pub type Outcome = moved_up(lines_left: List<Text>)
+// What happened to someone who was waiting. They're passed over if they have a seat at that time.
+pub type Outcome = moved_up(lines_left: List<Text>) | passed_over
 pub data Turn { guest_id: Text, outcome: Outcome }
 
 // Whether the change has been made at this table, whoever it seated has left each open line that
@@ -18,7 +18,7 @@ pub spec fn is_made(
   now: Moment,
 ) -> Bool {
   was = before.seating(session_id) else return false
-  made = was.after(change) else return false
+  made = was.after(change, access.busy_in_line(before, session_id)) else return false
   after.is_reseated(before, session_id, made) and every id: Text {
     if before.is_open(id, now)
         and before.are_at_once(session_id, id)
@@ -35,20 +35,28 @@ pub spec fn is_made(
 pub fn change_table(edit db: State, session_id: Str, change: Change, now: Moment) -> List<Turn>? {
   claim if succeeds and result is not none { is_made(old db, db, session_id, change, now) }
 
+  busy = access.busy_in_line(db, session_id)
   shift = access.change_seating(
     edit db,
     session_id,
-    it => it.after(change) else fail OutOfReach {},
+    it => it.after(change, busy) else fail OutOfReach {},
   ) catch OutOfReach(_) {
     return none
   }
 
-  turns = shift.moved_up.map(guest_id => {
+  moved_up = shift.moved_up.map(guest_id => {
     Turn { guest_id, outcome: :moved_up(db.lines_during(guest_id, session_id, now)) }
   })
 
+  passed_over = busy
+    .filter(id => change != :departure(id) and not db.sessions_of(id).has(session_id))
+    .map(guest_id => Turn {
+      guest_id,
+      outcome: :passed_over,
+    })
+
   leave_lines(edit db, shift.seated, session_id, now)
-  turns
+  moved_up + passed_over
 }
 
 type OutOfReach {}
