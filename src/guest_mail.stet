@@ -15,15 +15,24 @@ import ./seating { Place }
 import ./state { database, State }
 import ./turns { Turn }
 
-pub type News = seated | removed | moved | canceled | left_lines | passed_over
+// `rescheduled` is `moved` for someone who has no place there now.
+pub type News =
+  | seated
+  | removed
+  | moved
+  | canceled
+  | left_lines
+  | passed_over
+  | clashes
+  | rescheduled
 
 table News.subject(self) -> Str {
-  :seated      => "Tienes un asiento / You have a seat"
-  :removed     => "Ya no estás en la lista / You're no longer on the list"
-  :moved       => "Cambió el horario o el lugar / The time or place has changed"
-  :canceled    => "Se canceló el diálogo / The session is canceled"
-  :left_lines  => "Saliste de una lista de espera / You've left a waiting list"
-  :passed_over => "Saliste de una lista de espera / You've left a waiting list"
+  :seated                            => "Tienes un asiento / You have a seat"
+  :removed                           => "Ya no estás en la lista / You're no longer on the list"
+  :moved or :rescheduled or :clashes => "Cambió el horario o el lugar / The time or place has changed"
+  :canceled                          => "Se canceló el diálogo / The session is canceled"
+  :left_lines                        => "Saliste de una lista de espera / You've left a waiting list"
+  :passed_over                       => "Saliste de una lista de espera / You've left a waiting list"
 }
 
 table News.in_spanish(self) -> Str {
@@ -33,6 +42,8 @@ table News.in_spanish(self) -> Str {
   :canceled    => "Lo sentimos: este diálogo se canceló."
   :left_lines  => "Al recibir un asiento aquí, saliste de las listas de espera que coincidían en horario."
   :passed_over => "Llegó tu turno en este diálogo cuando ya tenías un asiento a la misma hora. Por eso conservaste ese asiento y saliste de esta lista de espera."
+  :clashes     => "Ahora coincide en horario con otro de tus diálogos. Por favor, elige a cuál irás."
+  :rescheduled => "Además, cambió la fecha, la hora, la duración o el lugar de este diálogo."
 }
 
 table News.in_english(self) -> Str {
@@ -42,6 +53,8 @@ table News.in_english(self) -> Str {
   :canceled    => "We're sorry: this session has been canceled."
   :left_lines  => "When you got a seat here, you left the waiting lists that overlapped it."
   :passed_over => "Your turn came at this session while you had a seat at the same time. So you kept that seat, and left this waiting list."
+  :clashes     => "It now overlaps another of your sessions. Please choose which one you'll go to."
+  :rescheduled => "This session's day, time, length or place has also changed."
 }
 
 const lines_heading = "Listas de espera de las que saliste / Waiting lists that you left"
@@ -49,11 +62,11 @@ const clashes_heading = "Tus otros diálogos a la misma hora / Your other sessio
 
 // Letters can wait for days, and go out in any order. So each is only sent if it's true by then.
 table News.is_true(self, place: Place?, is_canceled: Bool) -> Bool {
-  :seated                  | some(:seat) | false => true
-  :moved                   | some(_)     | false => true
-  :canceled                | some(_)     | true  => true
-  :removed or :passed_over | none        | _     => true
-  _                        | _           | _     => false
+  :seated                                  | some(:seat) | false => true
+  :moved                                   | some(_)     | false => true
+  :canceled                                | some(_)     | true  => true
+  :removed or :passed_over or :rescheduled | none        | _     => true
+  _                                        | _           | _     => false
 }
 
 // One change sends a guest one letter about a session, which has `more_news` if it did two things
@@ -93,7 +106,12 @@ pub fn tell_turns(edit tx: Tx, turns: [Turn], session_id: Str, is_moved: Bool = 
         more_news: if is_moved { :moved } else { none },
         lines_left,
       }
-      :passed_over => Letter { guest_id, session_id, news: :passed_over }
+      :passed_over => Letter {
+        guest_id,
+        session_id,
+        news: :passed_over,
+        more_news: if is_moved { :rescheduled } else { none },
+      }
     })
   }
 }
@@ -110,20 +128,21 @@ fn send(mailer: Mailer, site_url: Href, letter: Letter) {
   db = database.state()
   session = db.sessions.get(letter.session_id) else return
   place = access.place_of(db, letter.guest_id, letter.session_id)
+  var news = [some(letter.news), letter.more_news]
+    .filter_map(it => it)
+    .filter(it => it.is_true(place, session.is_canceled))
 
   // Those lines stay left, even if the seat has gone since.
   lines_left = letter.lines_left.filter(id => access.place_of(db, letter.guest_id, id) is none)
-  news = [some(letter.news), letter.more_news]
-      .filter_map(it => it)
-      .filter(it => it.is_true(place, session.is_canceled))
-    + if lines_left.is_empty() { [] } else { [News.left_lines] }
-  headline = news.first() else return
-  clashes = if news.has(:passed_over) {
-    db.seats_during(letter.guest_id, letter.session_id)
+  if not lines_left.is_empty() { news.push(:left_lines) }
+  clashes = if news.any(it => it is :moved | :passed_over) {
+    clashes_of(db, letter, place)
   } else {
     []
   }
 
+  if news.has(:moved) and not clashes.is_empty() { news.push(:clashes) }
+  headline = news.first() else return
   (spanish, english) = (news.map(it => it.in_spanish()), news.map(it => it.in_english()))
   address = smtp.Address.parse_international(member.name)
     else fail jobs.give_up(error.other("a guest's address can't be mailed"))
@@ -137,6 +156,13 @@ fn send(mailer: Mailer, site_url: Href, letter: Letter) {
   }
 
   jobs.require_sent(mail.try_send_smtp(mailer.relay, "", message))
+}
+
+// Returns the guest's other sessions that overlap this one, where either place is a seat.
+fn clashes_of(db: State, letter: Letter, place: Place?) -> List<Text> {
+  seats = db.seats_during(letter.guest_id, letter.session_id)
+  if place != :seat { return seats }
+  seats + db.lines_during(letter.guest_id, letter.session_id, Clock.now())
 }
 
 // Names the guest's other sessions under a heading, if there are any.

@@ -260,6 +260,41 @@ fn BackToBack.lists(self) -> (Text, Text) { (lists(@fran, @water), lists(@gabi, 
 
 const passed_over = "Your turn came at this session while you had a seat at the same time. So you kept that seat, and left this waiting list."
 
+test "an edit's one mail names each guest's own sessions that now clash, and nobody else's" {
+  play(() => {
+    (scene, since) = (back_to_back(), checkpoint())
+    reschedule(scene.gabi, scene.health, "20:00")
+    expect ["ann", "bo", "cy", "dee", "gabi", "fran"].map(name => named_in_mail(since, name))
+      == [["Health Water"], ["Health Water"], ["Health"], ["Health"], [], []]
+    expect only_mail(since, "ann").contains("Please choose which one you'll go to.")
+    expect not only_mail(since, "dee").contains("Please choose")
+  })
+}
+
+test "the mail names a line that the moved seat overlaps, but two lines don't clash" {
+  play(() => {
+    scene = back_to_back()
+    eva = neighbor("eva")
+    expect not eva.send(asking_for(scene.water)) and not eva.send(asking_for(scene.health))
+    since = checkpoint()
+    reschedule(scene.fran, scene.water, "19:00")
+    expect ["bo", "eva"].map(name => named_in_mail(since, name)) == [["Water Health"], ["Water"]]
+  })
+}
+
+test "a late mail doesn't name a clash that has ended" {
+  play(() => {
+    scene = back_to_back()
+    set_peer("smtp", :down)
+    reschedule(scene.gabi, scene.health, "20:00")
+    scene.ann.send(leaving(scene.water, :seat))
+    since = checkpoint()
+    set_peer("smtp", :ok)
+    wait(20m)
+    expect ["ann", "bo"].map(name => named_in_mail(since, name)) == [["Health"], ["Health Water"]]
+  })
+}
+
 test "an overlap costs nobody a place until their turn comes, even after a restart" {
   play(() => {
     scene = back_to_back()
@@ -300,7 +335,13 @@ test "an edit that opens a seat goes by its new hours, and still sends each gues
     reschedule(scene.gabi, scene.health, to, seats: 3)
     if to == "20:00" {
       expect scene.lists() == ("ann bo |", "ann dee cy |")
-      expect only_mail(since, "bo").contains("{passed_over}\n\nHealth\n10-03-2030, 20:00 – 22:00")
+      expect named_in_mail(since, "bo") == ["Health Water"]
+      expect only_mail(since, "bo").lines()[1..5] == [
+        "{passed_over} This session's day, time, length or place has also changed.",
+        "",
+        "Health",
+        "10-03-2030, 20:00 – 22:00",
+      ]
     } else {
       expect scene.lists() == ("ann bo |", "ann dee bo | cy")
       expect named_in_mail(since, "bo") == ["Health"]
