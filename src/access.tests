@@ -26,7 +26,7 @@ test "each route keeps users apart" with scenarios {
     :shared("/_calls/sessions/alternatives"),
     :shared("/_calls/tables/overview"),
     :shared("/_calls/tables/one"),
-    :shared_input("/_calls/sessions/clash", "id"),
+    :shared_input("/_calls/sessions/overlaps", "id"),
     :shared_input("/_calls/seats/*", "session_id"),
     :shared_table("seatings"),
   ])

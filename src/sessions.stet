@@ -1,4 +1,5 @@
 // The sessions, as visitors and residents see them.
+import time
 import server/backend { Now, User }
 import ../share/details { Details }
 import ../share/districts { District }
@@ -8,6 +9,8 @@ import ./account
 import ./local_time { Hours, hours_of }
 import ./state { Phase, Session, State }
 
+// `standing` is the table's own answer. `clash` is the topic of the first session that overlaps
+// this one where the viewer has a seat, which keeps them from asking here.
 pub data Listing {
   key id: Text,
   details: Details,
@@ -16,6 +19,7 @@ pub data Listing {
   phase: Phase,
   availability: Availability,
   standing: Standing,
+  clash: Text?,
   may_manage: Bool,
 }
 
@@ -27,10 +31,25 @@ pub spec fn Listing.is_true_of(self, db: State, user: User?, now: Moment) -> Boo
     and db.seating(@id) is some(seating)
     and @availability.is_true_of(seating)
     and if user is some(viewer) {
-      @standing.is_true_of(db, viewer, @id)
+      @standing.is_true_of(db, viewer, @id) and names_clash(db, viewer, @id, @clash)
     } else {
-      @standing is :unknown
+      @standing is :unknown and @clash is none
     }
+}
+
+spec fn names_clash(db: State, user: User, id: Str, clash: Text?) -> Bool {
+  title = clash else return db.is_free_for(user.id, id)
+  any other_id: Text {
+    db.has_seat(user.id, other_id)
+      and db.are_at_once(id, other_id)
+      and db.sessions.row(other_id)?.details.title == title
+  }
+}
+
+fn first_clash(db: State, user: User, id: Str) -> Text? {
+  claim if succeeds { names_clash(db, user, id, result) }
+
+  access.session(db, try db.seats_during(user.id, id).first()).details.title
 }
 
 pub fn listing(db: State, user: User?, id: Str, now: Moment) -> Listing {
@@ -45,6 +64,7 @@ pub fn listing(db: State, user: User?, id: Str, now: Moment) -> Listing {
     phase: session.phase(now),
     availability: access.availability(db, id),
     standing: if user is some(resident) { access.standing(db, resident, id) } else { :unknown },
+    clash: if user is some(resident) { first_clash(db, resident, id) } else { none },
     may_manage: user is some(viewer) and access.may_manage(viewer, session),
   }
 }
@@ -109,11 +129,8 @@ export query alternatives(user: User?, db: State, now: Now) -> List<Listing> by 
 
   resident = user else return []
   home = access.own_background(db, resident)?.district else return []
-  booked = booked_ids(db, resident)
-  var found = upcoming(user, db, now).filter(it => {
-    it.standing is :would_be_seated and first_clash(db, booked, it.id) is none
-  })
-
+  var found =
+    upcoming(user, db, now).filter(it => it.standing is :would_be_seated and it.clash is none)
   prove every id: Text {
     found.any(it => it.id == id) or not suits(db, resident, id, now)
   }
@@ -123,36 +140,48 @@ export query alternatives(user: User?, db: State, now: Now) -> List<Listing> by 
   found
 }
 
-// Gives the topic of a session at the same time as this one, where the user already has a seat.
-export query clash(user: User?, db: State, id: Text) -> Text? by anyone {
+// Another session of the viewer's, as a page names it.
+pub data Overlap {
+  key id: Text,
+  title: Text,
+  day: time.Date,
+  hours: Hours,
+  place: Text,
+  has_begun: Bool,
+}
+
+// What someone would give up for a seat at a session.
+pub data Overlaps { seats: List<Overlap> = [], lines: List<Overlap> = [] }
+
+// Gives the sessions that overlap this one where the user has a seat, and the open ones where
+// they're waiting.
+export query overlaps(user: User?, db: State, now: Now, id: Text) -> Overlaps by anyone {
   claim if succeeds and user is some(viewer) {
-    match result {
-      none => is_free_for(db, viewer, id)
-      some(title) => any other_id: Text {
-        is_booked(db, viewer, other_id)
-          and are_at_once(db, id, other_id)
-          and db.sessions.row(other_id)?.details.title == title
-      }
+    every other_id: Text {
+      result.seats.any(it => it.id == other_id)
+          == (db.has_seat(viewer.id, other_id) and db.are_at_once(id, other_id))
+        and result.lines.any(it => it.id == other_id)
+          == (db.is_waiting(viewer.id, other_id, now) and db.are_at_once(id, other_id))
     }
   }
 
-  other_id = try first_clash(db, booked_ids(db, try user), id)
-  access.session(db, other_id).details.title
+  resident = user else return Overlaps {}
+  Overlaps {
+    seats: db.seats_during(resident.id, id).map(other_id => overlap(db, other_id, now)),
+    lines: db.lines_during(resident.id, id, now).map(other_id => overlap(db, other_id, now)),
+  }
 }
 
-spec fn is_booked(db: State, user: User, id: Str) -> Bool {
-  db.seating(id)?.is_seated(user.id) == true and db.sessions.row(id)?.is_canceled == false
-}
-
-// Whether these are two sessions that nobody could go to both of.
-spec fn are_at_once(db: State, id: Str, other_id: Str) -> Bool {
-  (some(first), some(second)) = (db.sessions.row(id), db.sessions.row(other_id)) else return false
-  id != other_id and max(first.starts, second.starts) < min(first.ends(), second.ends())
-}
-
-spec fn is_free_for(db: State, user: User, id: Str) -> Bool {
-  every other_id: Text {
-    not (is_booked(db, user, other_id) and are_at_once(db, id, other_id))
+fn overlap(db: State, id: Str, now: Moment) -> Overlap {
+  session = access.session(db, id)
+  details = session.details
+  Overlap {
+    id,
+    title: details.title,
+    day: details.day,
+    hours: hours_of(details),
+    place: "{details.venue}, {details.district.label}",
+    has_begun: session.phase(now) is :started,
   }
 }
 
@@ -162,31 +191,7 @@ spec fn suits(db: State, user: User, id: Str, now: Moment) -> Bool {
     and db.seating(id) is some(seating)
     and not seating.has(user.id)
     and seating.has_room_for(details)
-    and is_free_for(db, user, id)
-}
-
-// Returns the sessions where the user has a seat. That includes any that has begun, since it may
-// still be going on.
-fn booked_ids(db: State, user: User) -> List<Text> {
-  claim if succeeds {
-    every id: Text { result.has(id) == is_booked(db, user, id) }
-  }
-
-  db.sessions_of(user.id).filter(id => {
-    not access.session(db, id).is_canceled and access.standing(db, user, id) is :seated
-  })
-}
-
-fn first_clash(db: State, booked: [Text], id: Str) -> Text? {
-  claim if succeeds {
-    match result {
-      none => every other_id in booked { not are_at_once(db, id, other_id) }
-      some(other_id) => booked.has(other_id) and are_at_once(db, id, other_id)
-    }
-  }
-
-  session = access.session(db, id)
-  booked.first_where(other_id => other_id != id and access.session(db, other_id).overlaps(session))
+    and db.is_free_for(user.id, id)
 }
 
 // Chile is a line of regions, so the number of steps along it stands in for distance.

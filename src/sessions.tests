@@ -35,18 +35,20 @@ test "alternatives have room, don't clash, and begin near home" with scenarios {
   })
 }
 
+fn clash_at(person: TestClient, id: Str) -> Text? { person.send(Server.sessions.one(id)).clash }
+
 test "a seat clashes with a session that overlaps it, but not one that follows it" with scenarios {
   play(() => {
     (fran, ann) = (facilitator("fran"), resident("ann", :from_30, :renca))
     booked = fran.send(Server.hosting.post(plan_for("Water")))
     _ = ann.send(asking_for(booked))
-    expect ann.send(Server.sessions.clash(booked)) is none
+    expect clash_at(ann, booked) is none
 
     var later = plan_for("Pensions")
     later.details.starts_at = time.TimeOfDay.of(20, 29, 0) else never
-    expect ann.send(Server.sessions.clash(fran.send(Server.hosting.post(later)))) == "Water"
+    expect clash_at(ann, fran.send(Server.hosting.post(later))) == "Water"
     later.details.starts_at = time.TimeOfDay.of(20, 30, 0) else never
-    expect ann.send(Server.sessions.clash(fran.send(Server.hosting.post(later)))) is none
+    expect clash_at(ann, fran.send(Server.hosting.post(later))) is none
   })
 }
 
@@ -62,7 +64,7 @@ test "a seat still clashes once its session has begun, but not once it's cancele
     plan.details.starts_at = time.TimeOfDay.of(19, 30, 0) else never
     later = fran.send(Server.hosting.post(plan))
     wait(9 * 24h + 13h)  // It's now just after 19:00 on that day.
-    expect ann.send(Server.sessions.clash(later)) == if is_canceled { none } else { some("Water") }
+    expect clash_at(ann, later) == if is_canceled { none } else { some("Water") }
     expect ann.send(Server.sessions.alternatives()).size == Int(is_canceled)
   })
 }

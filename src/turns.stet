@@ -50,10 +50,7 @@ pub fn change_table(edit db: State, session_id: Str, change: Change, now: Moment
 
   passed_over = busy
     .filter(id => change != :departure(id) and not db.sessions_of(id).has(session_id))
-    .map(guest_id => Turn {
-      guest_id,
-      outcome: :passed_over,
-    })
+    .map(guest_id => Turn { guest_id, outcome: :passed_over })
 
   leave_lines(edit db, shift.seated, session_id, now)
   moved_up + passed_over

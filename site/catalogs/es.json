@@ -342,5 +342,13 @@
   "text: Your account has been created. Please sign in.": "Tu cuenta se creó. Inicia sesión.",
   "text: This session has just changed. Read it again.": "Este diálogo acaba de cambiar. Léelo de nuevo.",
   "text: Your place has just changed, so you still have it.": "Tu puesto acaba de cambiar, así que aún lo conservas.",
+  "text: Overlaps a seat of yours": "Coincide con un asiento tuyo",
+  "text: While you have that seat, you can't take another here or join the waiting list.": "Mientras tengas ese asiento, no puedes tomar otro aquí ni entrar a la lista de espera.",
+  "text: Whenever you get a seat, you leave every waiting list that overlaps it.": "Cuando recibes un asiento, sales de todas las listas de espera que coinciden en horario con él.",
+  "text: The places marked below overlap a seat of yours, and you can't be at both. Please choose one, and give up the other on its page.": "Los puestos marcados abajo coinciden en horario con un asiento tuyo, y no puedes estar en ambos. Elige uno y renuncia al otro en su página.",
+  "text: You have a seat at the same time at:": "Tienes un asiento a la misma hora en:",
+  "text: You can't be at both, so please choose one and give up the other.": "No puedes estar en ambos, así que elige uno y renuncia al otro.",
+  "text: If your turn comes here first, you'll keep that seat and leave this waiting list.": "Si antes llega tu turno aquí, conservarás ese asiento y saldrás de esta lista de espera.",
+  "text: If you get a seat here, you'll leave the waiting list at:": "Si recibes un asiento aquí, saldrás de la lista de espera de:",
   "text: You can't ask for this session while you have a seat at “{title}”, which overlaps it.": "No puedes inscribirte en este diálogo mientras tengas un asiento en “{title}”, que coincide en horario."
 }

@@ -21,6 +21,13 @@ view MySeatsScreen() at "/my-seats" in Layout {
       <a class="button" href="/">{translate("Find a session")}</a>
     </div>
   }
+  if @coming.any(it => it.clash is not none) {
+    <p class="alert warning">
+      {translate(
+        "The places marked below overlap a seat of yours, and you can't be at both. Please choose one, and give up the other on its page."
+      )}
+    </p>
+  }
   <SessionCards listings={@coming}/>
   if not @closed.is_empty() {
     <section>

@@ -5,15 +5,15 @@ import widgets/dialog
 import widgets/toasts
 import ../../src/seating { Place }
 import ../../src/seats
-import ../../src/sessions { Listing }
+import ../../src/sessions { Listing, Overlaps }
 import ./background_form { BackgroundForm }
+import ./overlap_notes { OverlapNotes }
 import ./session_card { WhyWaiting }
 import ./sign_in { SignInButton }
 import ./table_drawing { TableDrawing }
 import ./words { say }
 
-// `clash` is the topic of a session at the same time where the reader has a seat.
-pub view SeatPanel(listing: Listing, is_signed_in: Bool, clash: Text?, children: view()) {
+pub view SeatPanel(listing: Listing, is_signed_in: Bool, overlaps: Overlaps, children: view()) {
   live availability = listing.availability
 
   <aside class="card stack seat-panel">
@@ -24,7 +24,7 @@ pub view SeatPanel(listing: Listing, is_signed_in: Bool, clash: Text?, children:
     </p>
     <div class="verdict" role="status"><Verdict listing={listing}/></div>
     if listing.phase is :open {
-      if clash is some(title) { <p class="alert warning">{say(:clashes_with(title))}</p> }
+      <OverlapNotes standing={listing.standing} overlaps={overlaps}/>
       if is_signed_in {
         <Choice listing={listing}/>
       } else {
@@ -52,6 +52,15 @@ view Verdict(listing: Listing) {
       <p>
         {translate(
           "A seat that opens goes to the first person in line who keeps the promised mix within reach. We'll email you if that's you."
+        )}
+      </p>
+      <p>{translate("Whenever you get a seat, you leave every waiting list that overlaps it.")}</p>
+    }
+    (_, _) if listing.clash is not none => {
+      <h2>{translate("Overlaps a seat of yours")}</h2>
+      <p>
+        {translate(
+          "While you have that seat, you can't take another here or join the waiting list."
         )}
       </p>
     }
@@ -91,6 +100,7 @@ view Choice(listing: Listing) {
         await ask()
       }
     />
+    :would_be_seated | :would_wait if listing.clash is not none => {}
     :would_be_seated => <button class="primary" on.click={await ask()}>
       {translate("Ask for a seat")}
     </button>

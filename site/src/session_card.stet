@@ -22,6 +22,9 @@ view SessionCard(listing: Listing) {
       <p class="fact"><Icon name={icons.calendar_days}/>{short_when(listing)}</p>
       <p class="fact"><Icon name={icons.map_pin}/>{place_of(@details)}</p>
       <StandingBadge listing={listing}/>
+      if listing.phase is :open and listing.clash is some(title) {
+        <p class="clash"><Icon name={icons.triangle_alert}/>{say(:clashes_with(title))}</p>
+      }
       <WhyWaiting listing={listing}/>
     </div>
     <TableDrawing availability={listing.availability} has_own_seat={listing.standing is :seated}/>
@@ -37,6 +40,9 @@ pub view StandingBadge(listing: Listing) {
     (:started, _) => <span class="badge">{translate("Closed")}</span>
     (_, :seated) => <span class="badge success">{translate("You have a seat")}</span>
     (_, :waiting(position)) => <span class="badge warning">{say(:in_line(position))}</span>
+    (_, _) if listing.clash is not none => <span class="badge">
+      {translate("Overlaps a seat of yours")}
+    </span>
     (_, _) if @is_full => <span class="badge">{translate("Full, with a waiting list")}</span>
     (_, :would_be_seated) => <span class="badge primary">
       {translate("There's a seat for you")}

@@ -14,7 +14,7 @@ import ./words { say }
 view SessionScreen(id: Text) at "/sessions/{id}" in Layout {
   live me = await Server.account.me()
   live listing = await Server.sessions.one(id)
-  live clash = await Server.sessions.clash(id)
+  live overlaps = await Server.sessions.overlaps(id)
   live alternatives = await Server.sessions.alternatives()
   live is_shut_out = @listing.phase is :canceled or @listing.standing is :would_wait | :waiting(_)
   live needs_another = @is_shut_out and @listing.standing is not :unknown
@@ -28,7 +28,7 @@ view SessionScreen(id: Text) at "/sessions/{id}" in Layout {
         <p><a class="button" href="/tables/{id}">{translate("Manage this table")}</a></p>
       }
     </div>
-    <SeatPanel listing={@listing} is_signed_in={@me is not none} clash={@clash}>
+    <SeatPanel listing={@listing} is_signed_in={@me is not none} overlaps={@overlaps}>
       if @needs_another and not @alternatives.is_empty() {
         <a href="#alternatives">{translate("See sessions with a seat for you")}</a>
       }

@@ -62,5 +62,9 @@ fn matches(listing: Listing, search: Str, region: Region?, only_for_me: Bool) ->
   text = "{details.title} {place_of(details)}"
   search.words().list().all(word => text_search.contains(text, word))
     and (region is none or region == details.district.region)
-    and (not only_for_me or listing.standing is :would_be_seated | :seated)
+    and (not only_for_me or has_seat_for_me(listing))
+}
+
+fn has_seat_for_me(listing: Listing) -> Bool {
+  listing.standing is :seated or (listing.standing is :would_be_seated and listing.clash is none)
 }

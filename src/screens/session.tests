@@ -141,7 +141,8 @@ test "a clash is pointed out, and a canceled session offers nothing but others" 
     _ = ann.send(asking_for(post_in(fran, "Pensions", :renca, "2027-03-10")))
     _ = post_in(fran, "Housing", :renca, "2027-03-12")
     tab = ann.open_tab("/sessions/{id}")
-    expect tab.is_visible("You have a seat at “Pensions” at the same time.")
+    expect tab.has_text(css(".held-seats"), "You have a seat at the same time at:")
+    expect tab.texts(css(".held-seats a")) == ["Pensions"]
     fran.send(canceling(id))
     expect becomes_true(5s, () => verdict(tab) == "This session has been canceled.")
     expect tab.count(css("aside button")) == 0 and titles(tab) == ["Housing"]

@@ -1,0 +1,83 @@
+// What the pages say of sessions that overlap.
+import test_tabs { BrowserTab, css }
+import server/scenarios
+import ../hosting { facilitator }
+import ../main { play }
+import ../overlaps {
+  asked_by, back_to_back, neighbor, reschedule, three_lines, water_pensions_health,
+}
+import ../seats { asking_for, leaving }
+import ../sessions { titles }
+
+with scenarios, test_tabs
+
+fn verdict(tab: BrowserTab) -> Text { tab.texts(css(".verdict h2")).join("") }
+
+test "a session that overlaps my seat says so, and not that it has a seat for me" {
+  play(() => {
+    ann = neighbor("ann")
+    (water, pensions, _) = water_pensions_health(facilitator("fran"))
+    expect ann.send(asking_for(water))
+    tab = ann.open_tab("/")
+    expect tab.texts(css(".session-card .badge"))
+      == ["You have a seat", "Overlaps a seat of yours", "There's a seat for you"]
+    expect tab.texts(css(".clash")) == ["You have a seat at “Water” at the same time."]
+    tab.click("Only with a seat for me")
+    expect titles(tab) == ["Water", "Health"]
+
+    _ = asked_by("bo cy", pensions)
+    tab.visit("/sessions/{pensions}")
+    expect verdict(tab) == "Overlaps a seat of yours" and tab.count(css("aside button")) == 0
+    expect tab.texts(css(".held-seats li > *"))
+      == ["Water", "Mar 10, 2030 · 6:30 PM – 8:30 PM", "Public library, Maipú"]
+  })
+}
+
+test "a page names the lines that a seat would cost, and tells someone waiting of the rule" {
+  play(() => {
+    scene = three_lines()
+    tab = scene.cy.open_tab("/sessions/{scene.schools}")
+    expect tab.is_visible("Whenever you get a seat, you leave every waiting list that overlaps it.")
+    expect tab.count(css(".other-lines")) == 0
+    tab.visit("/sessions/{scene.health}")
+    expect tab.texts(css(".other-lines a")) == ["Pensions"]
+    tab.click("Ask for a seat")
+    expect verdict(tab) == "You have a seat" and tab.count(css(".other-lines")) == 0
+    tab.visit("/my-seats")
+    expect titles(tab) == ["Water", "Health", "Schools"]
+    expect tab.texts(css(".badge"))
+      == ["No. 1 on the waiting list", "You have a seat", "No. 1 on the waiting list"]
+  })
+}
+
+test "My seats marks each place that overlaps a seat, and asks until one is given up" {
+  play(() => {
+    scene = back_to_back()
+    expect scene.ann.open_tab("/my-seats").count(css(".clash, .alert")) == 0
+    reschedule(scene.gabi, scene.health, "20:00")
+    (ann, bo) = (scene.ann.open_tab("/my-seats"), scene.bo.open_tab("/my-seats"))
+    expect ann.texts(css(".clash")) == [
+      "You have a seat at “Health” at the same time.",
+      "You have a seat at “Water” at the same time.",
+    ]
+    expect bo.texts(css(".session-card:has(.clash) h3")) == ["Health"]
+    for tab in [copy ann, copy bo] { expect tab.has_text(css(".alert"), "Please choose one") }
+    bo.click("Health")
+    expect bo.has_text(css(".held-seats"), "you'll keep that seat and leave this waiting list")
+
+    scene.ann.send(leaving(scene.health, :seat))
+    ann.reload()
+    expect titles(ann) == ["Water"] and ann.count(css(".clash, .alert")) == 0
+  })
+}
+
+test "a facilitator's pages say nothing of a guest's other session" {
+  play(() => {
+    scene = back_to_back()
+    reschedule(scene.gabi, scene.health, "20:00")
+    for address in ["/tables/{scene.health}", "/sessions/{scene.health}"] {
+      shown = scene.gabi.open_tab(address).screen()
+      expect shown.contains("Health") and not shown.contains("Water")
+    }
+  })
+}
