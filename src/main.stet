@@ -45,7 +45,7 @@ claim never uses access.change_seating except [turns.change_table]
 claim never uses access.busy_in_line except [turns.change_table]
 
 claim never uses turns.change_table except [
-  seats.ask,
+  seats.request,
   seats.correct_place,
   seats.free_place,
   hosting.change_mix,

@@ -1,11 +1,12 @@
 // Sessions that overlap. Unless a test says otherwise, they're in Maipú on 10 March 2030, with two
 // seats and no minimums, and people are aged 30 to 44.
-import calls { Edit, Seen }
+import calls { Edit, ExportCall, Seen }
 import tasks
 import time
 import server/scenarios { Checkpoint, TestClient, checkpoint, kill, set_peer, start, wait }
 import ../share/details { Title }
 import ../share/mix { Minimum, Mix, person }
+import ./account { signed_in }
 import ./hosting { Plan, facilitator, plan_for }
 import ./main { play }
 import ./seats { asking_for, leaving, resident }
@@ -346,5 +347,130 @@ test "an edit that opens a seat goes by its new hours, and still sends each gues
       expect scene.lists() == ("ann bo |", "ann dee bo | cy")
       expect named_in_mail(since, "bo") == ["Health"]
     }
+  })
+}
+
+// ## Moving
+
+// Returns the confirmation of a move, as the session's page would offer it now.
+pub fn moving(guest: TestClient, id: Str) -> ExportCall<()> {
+  (listing, overlaps) =
+    (guest.send(Server.sessions.one(id)), guest.send(Server.sessions.overlaps(id)))
+  Server.seats.move_here(id, Seen.of(listing.details), Seen.of(overlaps.seats))
+}
+
+test "a move gives every overlapping seat to its line, and sending it again changes nothing" {
+  play(() => {
+    fran = facilitator("fran")
+    (water, pensions, health) = water_pensions_health(fran)
+    ann = copy asked_by("ann bo cy", water)[0]
+    expect ann.send(asking_for(health))
+    (confirming, since) = (moving(ann, pensions), checkpoint())
+    for _ in 0..2 {
+      ann.send(confirming)
+      expect [copy water, copy pensions, copy health].map(id => lists(fran, id))
+        == ["bo cy |", "ann |", "|"]
+      expect ["ann", "cy"].map(name => named_in_mail(since, name)) == [[], ["Water"]]
+    }
+  })
+}
+
+test "a move that the table can no longer seat changes nothing, and one that it can is made" {
+  play(() => {
+    (fran, ann, eva) = (facilitator("fran"), neighbor("ann"), resident("eva", :from_60, :maipu))
+    water = post(fran, plan_at("Water", "18:30"))
+    pensions = post(fran, keeping_one(plan_at("Pensions", "19:00")))
+    for guest in [copy ann, copy eva, neighbor("cy")] { _ = guest.send(asking_for(water)) }
+    confirming = moving(ann, pensions)
+    _ = asked_by("dee", pensions)
+    expect ann.send(confirming) fails e
+      and e.message.starts_with("This table has no seat for you now")
+    expect (lists(fran, water), lists(fran, pensions)) == ("ann eva | cy", "dee |")
+    eva.send(moving(eva, pensions))
+    expect (lists(fran, water), lists(fran, pensions)) == ("ann cy |", "dee eva |")
+  })
+}
+
+type Meanwhile = new_hours_here | new_hours_there | another_seat | seat_given_up | canceled_there
+
+test "a move is refused if the session, or the seats that it would cost, aren't as they were shown" {
+  meanwhile = Meanwhile.all[each(0..5)]
+  play(() => {
+    (fran, ann) = (facilitator("fran"), neighbor("ann"))
+    (water, pensions, health) = water_pensions_health(fran)
+    expect ann.send(asking_for(water))
+    confirming = moving(ann, pensions)
+    match meanwhile {
+      :new_hours_here => reschedule(fran, pensions, "19:15")
+      :new_hours_there => reschedule(fran, water, "18:15")
+      :another_seat => _ = ann.send(asking_for(health))
+      :seat_given_up => ann.send(leaving(water, :seat))
+      :canceled_there => cancel(fran, water)
+    }
+
+    before = ann.send(Server.sessions.mine())
+    why = if meanwhile is :new_hours_here {
+      "This session has"
+    } else {
+      "Your seats at that time have"
+    }
+
+    expect ann.send(confirming) fails e and e.message.starts_with("{why} just changed")
+    expect ann.send(Server.sessions.mine()) == before
+  })
+}
+
+test "the seats that a move frees are given out in order of their start" {
+  play(() => {
+    fran = facilitator("fran")
+    (health, water) =
+      (post(fran, plan_at("Health", "20:30")), post(fran, plan_at("Water", "18:30")))
+    pensions = post(fran, plan_at("Pensions", "19:00"))
+    people = asked_by("ann bo cy", water)
+    for guest in people { _ = guest.send(asking_for(health)) }
+    reschedule(fran, health, "20:00")
+    people[0].send(moving(people[0], pensions))
+    expect (lists(fran, water), lists(fran, health)) == ("bo cy |", "bo |")
+  })
+}
+
+test "of two people who move to the last seat at the same moment, the other keeps their own" {
+  play(() => {
+    fran = facilitator("fran")
+    (water, pensions, _) = water_pensions_health(fran)
+    (people, _) = (asked_by("bo cy", water), asked_by("dee", pensions))
+    requests = people.map(guest => moving(guest, pensions))
+    statuses =
+      simulate(only: [], () => tasks.map_index(2, i => people[i].post_call(requests[i]).status()))
+    outcome = (statuses, lists(fran, water), lists(fran, pensions))
+    expect outcome == ([200, 400], "cy |", "dee bo |")
+      or outcome == ([400, 200], "bo |", "dee cy |")
+  })
+}
+
+test "a move is made whole or not at all, even if the server crashes or its disk fails" {
+  play(() => {
+    fran = facilitator("fran")
+    (water, pensions, _) = water_pensions_health(fran)
+    ann = copy asked_by("ann bo cy", water)[0]
+    confirming = moving(ann, pensions)
+    _ = simulate(() => ann.post_call(confirming))
+    outcome = (lists(fran, water), lists(fran, pensions))
+    expect outcome == ("bo cy |", "ann |") or outcome == ("ann bo | cy", "|")
+  })
+}
+
+test "a session that has begun still keeps its guests from others, but not those who only waited" {
+  set_time_limit(2m)
+  play(() => {
+    (water, pensions, _) = water_pensions_health(facilitator("fran"))
+    _ = asked_by("ann bo cy", water)
+    wait((time.parse("2030-03-10T18:45:00-03:00") else never) - Clock.now())
+    (fran, ann, cy) = (signed_in("fran"), signed_in("ann"), signed_in("cy"))
+    expect ann.send(asking_for(pensions)) fails e and e.message.contains("a seat at “Water”")
+    expect ann.send(moving(ann, pensions)) fails e
+      and e.message == "“Water” has already begun, so you can't move out of it."
+    expect cy.send(asking_for(pensions))
+    expect (lists(fran, water), lists(fran, pensions)) == ("ann bo | cy", "cy |")
   })
 }

@@ -7,6 +7,8 @@ import ../share/details { Details }
 import ./access
 import ./guest_mail
 import ./seating { Guest, Place }
+import ./sessions
+import ./sessions { Overlap }
 import ./state { Profile, State }
 import ./turns
 
@@ -102,16 +104,73 @@ export mutation ask(
     fail has_other_seat(access.session(db, held).details)
   }
 
-  guest = Guest { id: user.id, background }
-  _ = turns.change_table(edit db, session_id, :request(guest), tx.now)
-    else panic("a request keeps the mix within reach")
+  request(edit db, session_id, Guest { id: user.id, background }, tx.now)
   access.standing(db, user, session_id) is :seated
+}
+
+// Nobody else's turn comes by this, so there's nobody to tell.
+fn request(edit db: State, session_id: Str, guest: Guest, now: Moment) {
+  claim if succeeds { turns.is_made(old db, db, session_id, :request(guest), now) }
+
+  _ = turns.change_table(edit db, session_id, :request(guest), now)
+    else panic("a request keeps the mix within reach")
 }
 
 fn has_other_seat(held: Details) -> calls.CallError {
   calls.invalid(
     `You can't ask for this session while you have a seat at “{title}”, which overlaps it.`
   ).with_value("title", held.title)
+}
+
+// Gives the user a seat here in exchange for those of theirs that overlap it. A refusal saves
+// nothing, so nobody loses a seat by trying. Moving twice changes nothing.
+export mutation move_here(
+  user: User,
+  edit db: State,
+  edit tx: Tx,
+  session_id: Text,
+  seen: Seen<Details>,
+  seen_seats: Seen<List<Overlap>>,
+) {
+  spec before = old db
+  claim if succeeds { db.has_seat(user.id, session_id) and db.is_free_for(user.id, session_id) }
+
+  // The new seat is given by the usual rule.
+  claim if succeeds and not before.has_seat(user.id, session_id) {
+    before.details_of(user.id) is some(details)
+      and before.seating(session_id)?.has_room_for(details) == true
+  }
+
+  // A seat is only lost if it overlaps this one, was shown to them, and hasn't begun.
+  claim if succeeds {
+    every id: Text {
+      if before.has_seat(user.id, id) and not db.has_seat(user.id, id) {
+        before.are_at_once(session_id, id)
+          and seen_seats.value.any(it => it.id == id)
+          and before.is_open(id, (old tx).now)
+      }
+    }
+  }
+
+  session = access.open_session(db, session_id, tx.now)
+  standing = access.standing(db, user, session_id)
+  held = sessions.overlaps_of(db, user, session_id, tx.now).seats
+  if standing is :seated and held.is_empty() { return }
+  if held.first_where(it => it.has_begun) is some(begun) { fail has_begun(begun.title) }
+  seen.check_unchanged(session.details, message: "This session has just changed. Read it again.")
+  seen_seats.check_unchanged(held, message: "Your seats at that time have just changed, so you haven't moved. Check them again.")
+  background = access.own_background(db, user)
+    else fail calls.invalid("Give your age group and district first.")
+  if standing is not :would_be_seated {
+    fail calls.invalid("This table has no seat for you now, so you haven't moved, and you keep your places.")
+  }
+
+  for seat in held { free_place(edit db, edit tx, seat.id, user.id) }
+  request(edit db, session_id, Guest { id: user.id, background }, tx.now)
+}
+
+fn has_begun(title: Str) -> calls.CallError {
+  calls.invalid(`“{title}” has already begun, so you can't move out of it.`).with_value("title", title)
 }
 
 // Gives up a seat or a place in line. Someone who is leaving the line may have just got a seat.

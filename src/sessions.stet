@@ -156,19 +156,26 @@ pub data Overlaps { seats: List<Overlap> = [], lines: List<Overlap> = [] }
 // Gives the sessions that overlap this one where the user has a seat, and the open ones where
 // they're waiting.
 export query overlaps(user: User?, db: State, now: Now, id: Text) -> Overlaps by anyone {
-  claim if succeeds and user is some(viewer) {
-    every other_id: Text {
-      result.seats.any(it => it.id == other_id)
-          == (db.has_seat(viewer.id, other_id) and db.are_at_once(id, other_id))
-        and result.lines.any(it => it.id == other_id)
-          == (db.is_waiting(viewer.id, other_id, now) and db.are_at_once(id, other_id))
-    }
-  }
+  claim if succeeds and user is some(viewer) { result.is_true_of(db, viewer, id, now) }
 
-  resident = user else return Overlaps {}
+  overlaps_of(db, user else return Overlaps {}, id, now)
+}
+
+spec fn Overlaps.is_true_of(self, db: State, user: User, id: Str, now: Moment) -> Bool {
+  every other_id: Text {
+    at_once = db.are_at_once(id, other_id)
+    @seats.any(it => it.id == other_id) == (at_once and db.has_seat(user.id, other_id))
+      and @lines.any(it => it.id == other_id) == (at_once and db.is_waiting(user.id, other_id, now))
+  }
+    and every seat in @seats { seat.has_begun == not db.is_open(seat.id, now) }
+}
+
+pub fn overlaps_of(db: State, user: User, id: Str, now: Moment) -> Overlaps {
+  claim if succeeds { result.is_true_of(db, user, id, now) }
+
   Overlaps {
-    seats: db.seats_during(resident.id, id).map(other_id => overlap(db, other_id, now)),
-    lines: db.lines_during(resident.id, id, now).map(other_id => overlap(db, other_id, now)),
+    seats: db.seats_during(user.id, id).map(other_id => overlap(db, other_id, now)),
+    lines: db.lines_during(user.id, id, now).map(other_id => overlap(db, other_id, now)),
   }
 }
 

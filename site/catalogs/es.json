@@ -342,6 +342,9 @@
   "text: Your account has been created. Please sign in.": "Tu cuenta se creó. Inicia sesión.",
   "text: This session has just changed. Read it again.": "Este diálogo acaba de cambiar. Léelo de nuevo.",
   "text: Your place has just changed, so you still have it.": "Tu puesto acaba de cambiar, así que aún lo conservas.",
+  "text: Your seats at that time have just changed, so you haven't moved. Check them again.": "Tus asientos a esa hora acaban de cambiar, así que no te cambiaste. Revísalos de nuevo.",
+  "text: This table has no seat for you now, so you haven't moved, and you keep your places.": "Esta mesa ahora no tiene un asiento para ti, así que no te cambiaste y conservas tus puestos.",
+  "text: “{title}” has already begun, so you can't move out of it.": "“{title}” ya comenzó, así que no puedes cambiarte desde ahí.",
   "text: Overlaps a seat of yours": "Coincide con un asiento tuyo",
   "text: While you have that seat, you can't take another here or join the waiting list.": "Mientras tengas ese asiento, no puedes tomar otro aquí ni entrar a la lista de espera.",
   "text: Whenever you get a seat, you leave every waiting list that overlaps it.": "Cuando recibes un asiento, sales de todas las listas de espera que coinciden en horario con él.",
