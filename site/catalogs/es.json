@@ -39,6 +39,7 @@
   "site/src/words.Say.from: from {district}": "de {district}",
   "site/src/words.Say.facilitated_by: Facilitated by {name}": "Facilita {name}",
   "site/src/words.Say.clashes_with: You have a seat at “{title}” at the same time.": "Tienes un asiento en “{title}” a la misma hora.",
+  "site/src/words.Say.confirm_move: Move to “{title}”?": "¿Cambiarte a “{title}”?",
   "site/src/words.Say.counted_as: You count as aged {ages}, from {district}.": "Cuentas como persona de {ages} años, de {district}.",
   "site/src/words.Say.seated_of: {seated} (min. {minimum})": "{seated} (mín. {minimum})",
   "site/src/words.Say.minimum: min. {minimum}": "mín. {minimum}",
@@ -346,6 +347,14 @@
   "text: This table has no seat for you now, so you haven't moved, and you keep your places.": "Esta mesa ahora no tiene un asiento para ti, así que no te cambiaste y conservas tus puestos.",
   "text: “{title}” has already begun, so you can't move out of it.": "“{title}” ya comenzó, así que no puedes cambiarte desde ahí.",
   "text: Overlaps a seat of yours": "Coincide con un asiento tuyo",
+  "text: This table can seat you, if you give up what you have at the same time.": "Esta mesa puede recibirte si renuncias a lo que tienes a la misma hora.",
+  "text: Nobody can leave or move out of a session that has begun.": "Nadie puede salir ni cambiarse de un diálogo que ya comenzó.",
+  "text: Move here": "Cambiarme aquí",
+  "text: You'll give up your seat at:": "Renunciarás a tu asiento en:",
+  "text: You'll leave the waiting list at:": "Saldrás de la lista de espera de:",
+  "text: What you give up may go to someone else at once. If this table can't seat you, nothing changes.": "Lo que dejes puede pasar de inmediato a otra persona. Si esta mesa no puede recibirte, nada cambia.",
+  "text: Stay where I am": "Quedarme donde estoy",
+  "text: Yes, move": "Sí, cambiarme",
   "text: While you have that seat, you can't take another here or join the waiting list.": "Mientras tengas ese asiento, no puedes tomar otro aquí ni entrar a la lista de espera.",
   "text: Whenever you get a seat, you leave every waiting list that overlaps it.": "Cuando recibes un asiento, sales de todas las listas de espera que coinciden en horario con él.",
   "text: The places marked below overlap a seat of yours, and you can't be at both. Please choose one, and give up the other on its page.": "Los puestos marcados abajo coinciden en horario con un asiento tuyo, y no puedes estar en ambos. Elige uno y renuncia al otro en su página.",

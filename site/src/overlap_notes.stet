@@ -9,7 +9,9 @@ pub view OverlapNotes(standing: Standing, overlaps: Overlaps) {
     <div class="alert warning note held-seats">
       <p>{translate("You have a seat at the same time at:")}</p>
       <OverlapList overlaps={overlaps.seats}/>
-      if standing is :seated | :waiting(_) {
+      if overlaps.seats.any(it => it.has_begun) {
+        <p>{translate("Nobody can leave or move out of a session that has begun.")}</p>
+      } else if standing is :seated | :waiting(_) {
         <p>{translate("You can't be at both, so please choose one and give up the other.")}</p>
       }
       if standing is :waiting(_) {

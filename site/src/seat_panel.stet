@@ -7,6 +7,7 @@ import ../../src/seating { Place }
 import ../../src/seats
 import ../../src/sessions { Listing, Overlaps }
 import ./background_form { BackgroundForm }
+import ./move_dialog { MoveDialog, Offer }
 import ./overlap_notes { OverlapNotes }
 import ./session_card { WhyWaiting }
 import ./sign_in { SignInButton }
@@ -14,7 +15,11 @@ import ./table_drawing { TableDrawing }
 import ./words { say }
 
 pub view SeatPanel(listing: Listing, is_signed_in: Bool, overlaps: Overlaps, children: view()) {
+  // This outlives the button, so that someone who is too late to move is told why.
+  var offer: Offer? = none
+
   live availability = listing.availability
+  live may_move = listing.standing is :would_be_seated and not overlaps.seats.is_empty() and not overlaps.seats.any(it => it.has_begun)
 
   <aside class="card stack seat-panel">
     <TableDrawing availability={@availability} has_own_seat={listing.standing is :seated}/>
@@ -22,10 +27,14 @@ pub view SeatPanel(listing: Listing, is_signed_in: Bool, overlaps: Overlaps, chi
       {say(:seats_taken(@availability.seated, @availability.mix.seats))}
       if @availability.waiting > 0 { " · {say(:waiting(@availability.waiting))}" }
     </p>
-    <div class="verdict" role="status"><Verdict listing={listing}/></div>
+    <div class="verdict" role="status"><Verdict listing={listing} may_move={@may_move}/></div>
     if listing.phase is :open {
       <OverlapNotes standing={listing.standing} overlaps={overlaps}/>
-      if is_signed_in {
+      if @may_move {
+        <button class="primary" on.click={@offer = Offer { id: listing.id, details: listing.details, seats: overlaps.seats }}>
+          {translate("Move here")}
+        </button>
+      } else if is_signed_in {
         <Choice listing={listing}/>
       } else {
         <SignInButton class="primary">{translate("Sign in to ask for a seat")}</SignInButton>
@@ -33,9 +42,10 @@ pub view SeatPanel(listing: Listing, is_signed_in: Bool, overlaps: Overlaps, chi
     }
     children()
   </aside>
+  if @offer is some(offer) { <MoveDialog offer={offer} lines={overlaps.lines} on.close={@offer = none}/> }
 }
 
-view Verdict(listing: Listing) {
+view Verdict(listing: Listing, may_move: Bool) {
   live is_full = listing.availability.seated == listing.availability.mix.seats
 
   match (listing.phase, listing.standing) {
@@ -55,6 +65,10 @@ view Verdict(listing: Listing) {
         )}
       </p>
       <p>{translate("Whenever you get a seat, you leave every waiting list that overlaps it.")}</p>
+    }
+    (_, _) if may_move => {
+      <h2>{translate("Overlaps a seat of yours")}</h2>
+      <p>{translate("This table can seat you, if you give up what you have at the same time.")}</p>
     }
     (_, _) if listing.clash is not none => {
       <h2>{translate("Overlaps a seat of yours")}</h2>

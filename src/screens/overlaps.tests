@@ -1,10 +1,11 @@
 // What the pages say of sessions that overlap.
 import test_tabs { BrowserTab, css }
-import server/scenarios
+import server/scenarios { becomes_true, wait }
 import ../hosting { facilitator }
 import ../main { play }
 import ../overlaps {
-  asked_by, back_to_back, neighbor, reschedule, three_lines, water_pensions_health,
+  asked_by, back_to_back, lists, neighbor, plan_at, post, reschedule, three_lines,
+  water_pensions_health,
 }
 import ../seats { asking_for, leaving }
 import ../sessions { titles }
@@ -79,5 +80,81 @@ test "a facilitator's pages say nothing of a guest's other session" {
       shown = scene.gabi.open_tab(address).screen()
       expect shown.contains("Health") and not shown.contains("Water")
     }
+  })
+}
+
+test "a move names every seat and line that it would cost, and waits for a yes" {
+  play(() => {
+    fran = facilitator("fran")
+    (water, pensions, health) = water_pensions_health(fran)
+    (early, late) =
+      (post(fran, plan_at("Schools", "09:00")), post(fran, plan_at("Housing", "14:00")))
+    ann = copy asked_by("ann bo cy", water)[0]
+    _ = (asked_by("di ed", early), asked_by("flo gus", late))
+    for id in [health, early, copy late] { _ = ann.send(asking_for(id)) }
+    reschedule(fran, late, "18:00")
+
+    tab = ann.open_tab("/sessions/{pensions}")
+    expect not tab.is_visible("There's a seat for you") and not tab.is_visible("Ask for a seat")
+    tab.click("Move here")
+    expect tab.texts(css("dialog .seats a")) == ["Water", "Health"]
+    expect tab.texts(css("dialog .lines a")) == ["Housing"]
+    tab.click("Stay where I am")
+    expect lists(fran, water) == "ann bo | cy"
+
+    wait(1s)
+    tab.click("Move here")
+    tab.set_network(each(:ok, :lost_reply(1), :repeat(5s)))
+    tab.click("Yes, move")
+    wait(45s)
+    expect verdict(tab) == "You have a seat" and tab.count(css("dialog")) == 0
+    expect lists(fran, water) == "bo cy |"
+    tab.visit("/my-seats")
+    expect titles(tab) == ["Schools", "Pensions"]
+  })
+}
+
+test "someone who loses the last seat while they're deciding is told why, in their language" {
+  (language, offer, yes, why) = each(
+    ("en", "Move here", "Yes, move", "This table has no seat for you now"),
+    ("es", "Cambiarme aquí", "Sí, cambiarme", "Esta mesa ahora no tiene un asiento para ti"),
+  )
+  play(() => {
+    fran = facilitator("fran")
+    (water, pensions, _) = water_pensions_health(fran)
+    tab = asked_by("ann bo cy", water)[0].open_tab("/sessions/{pensions}?lang={language}")
+    tab.click(offer)
+    _ = asked_by("dee eva", pensions)
+    expect becomes_true(5s, () => tab.count(css("aside button")) == 0)
+    tab.click(yes)
+    expect tab.has_text(css("dialog"), why)
+    expect (lists(fran, water), lists(fran, pensions)) == ("ann bo | cy", "dee eva |")
+  })
+}
+
+test "a seat that's taken while a move is being decided isn't given up unseen" {
+  play(() => {
+    (fran, ann) = (facilitator("fran"), neighbor("ann"))
+    (water, pensions, health) = water_pensions_health(fran)
+    expect ann.send(asking_for(water))
+    tab = ann.open_tab("/sessions/{pensions}")
+    tab.click("Move here")
+    expect ann.send(asking_for(health))
+    expect becomes_true(5s, () => tab.count(css(".held-seats a")) == 2)
+    tab.click("Yes, move")
+    expect tab.has_text(css("dialog"), "Your seats at that time have just changed")
+    expect lists(fran, health) == "ann |"
+  })
+}
+
+test "no move is offered out of a session that has begun" {
+  play(() => {
+    (fran, ann) = (facilitator("fran"), neighbor("ann"))
+    expect ann.send(asking_for(post(fran, plan_at("Water", "18:30", day: "2027-03-01"))))
+    pensions = post(fran, plan_at("Pensions", "19:00", day: "2027-03-01"))
+    wait(12h + 45m)  // It's now just after 18:45.
+    tab = ann.open_tab("/sessions/{pensions}")
+    expect verdict(tab) == "Overlaps a seat of yours" and tab.count(css("aside button")) == 0
+    expect tab.is_visible("Nobody can leave or move out of a session that has begun.")
   })
 }
