@@ -355,7 +355,7 @@
   "text: What you give up may go to someone else at once. If this table can't seat you, nothing changes.": "Lo que dejes puede pasar de inmediato a otra persona. Si esta mesa no puede recibirte, nada cambia.",
   "text: Stay where I am": "Quedarme donde estoy",
   "text: Yes, move": "Sí, cambiarme",
-  "text: While you have that seat, you can't take another here or join the waiting list.": "Mientras tengas ese asiento, no puedes tomar otro aquí ni entrar a la lista de espera.",
+  "text: This table has no seat for you now, and you can't wait for one while you have another at the same time.": "Esta mesa ahora no tiene un asiento para ti, y no puedes esperar uno mientras tengas otro a la misma hora.",
   "text: Whenever you get a seat, you leave every waiting list that overlaps it.": "Cuando recibes un asiento, sales de todas las listas de espera que coinciden en horario con él.",
   "text: The places marked below overlap a seat of yours, and you can't be at both. Please choose one, and give up the other on its page.": "Los puestos marcados abajo coinciden en horario con un asiento tuyo, y no puedes estar en ambos. Elige uno y renuncia al otro en su página.",
   "text: You have a seat at the same time at:": "Tienes un asiento a la misma hora en:",

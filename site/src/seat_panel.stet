@@ -66,17 +66,13 @@ view Verdict(listing: Listing, may_move: Bool) {
       </p>
       <p>{translate("Whenever you get a seat, you leave every waiting list that overlaps it.")}</p>
     }
-    (_, _) if may_move => {
+    (_, standing) if listing.clash is not none => {
       <h2>{translate("Overlaps a seat of yours")}</h2>
-      <p>{translate("This table can seat you, if you give up what you have at the same time.")}</p>
-    }
-    (_, _) if listing.clash is not none => {
-      <h2>{translate("Overlaps a seat of yours")}</h2>
-      <p>
-        {translate(
-          "While you have that seat, you can't take another here or join the waiting list."
-        )}
-      </p>
+      if may_move {
+        <p>{translate("This table can seat you, if you give up what you have at the same time.")}</p>
+      } else if standing is :would_wait {
+        <p>{translate("This table has no seat for you now, and you can't wait for one while you have another at the same time.")}</p>
+      }
     }
     (_, _) if @is_full => {
       <h2>{translate("This table is full")}</h2>

@@ -29,6 +29,7 @@ test "a session that overlaps my seat says so, and not that it has a seat for me
     _ = asked_by("bo cy", pensions)
     tab.visit("/sessions/{pensions}")
     expect verdict(tab) == "Overlaps a seat of yours" and tab.count(css("aside button")) == 0
+    expect tab.has_text(css(".verdict"), "This table has no seat for you now")
     expect tab.texts(css(".held-seats li > *"))
       == ["Water", "Mar 10, 2030 · 6:30 PM – 8:30 PM", "Public library, Maipú"]
   })
