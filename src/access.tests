@@ -9,6 +9,7 @@ import ../share/mix { Minimum, Mix, person, small_mix }
 import ./account { joined, signed_in }
 import ./hosting { Plan, facilitator, plan_for }
 import ./main { play }
+import ./overlaps { moving, neighbor, plan_at, post, reschedule }
 import ./people { invited }
 import ./seats { asking_for, leaving, resident, standing_of }
 import ./sessions
@@ -141,6 +142,29 @@ test "another facilitator or a resident can't tell who has a seat" with scenario
   })
 }
 
+// Ann has a seat at Gabi's Health. The secret is whether she or Bo has the one at Fran's Water,
+// which Gabi then makes it overlap.
+test "a guest's facilitator or neighbor can't tell where else they have a place" with scenarios {
+  set_time_limit(5m)
+  two_worlds.run(play, worlds => {
+    (fran, gabi) = (facilitator("fran"), facilitator("gabi"))
+    (ann, bo, cy) = (neighbor("ann"), neighbor("bo"), neighbor("cy"))
+    (water, health) =
+      (post(fran, plan_at("Water", "18:30")), post(gabi, plan_at("Health", "20:30")))
+    request = asking_for(water)
+    _ = worlds.secretly_either(
+      owner: fran,
+      outsiders: [copy gabi, copy cy, anonymous()],
+      () => ann.post_call(request),
+      () => bo.post_call(request),
+    )
+
+    expect ann.send(asking_for(health)) and cy.send(asking_for(health))
+    reschedule(gabi, health, "20:00")
+    cy.send(moving(cy, water))
+  })
+}
+
 // Ann meets the table's minimums. Bo and Cy are in her groups in one world, and not in the other.
 test "another facilitator can't tell how far past its minimum a group is, even afterward"
     with scenarios {
@@ -176,6 +200,7 @@ test "another facilitator can't tell how far past its minimum a group is, even a
 
     for guest in [ann, bo, cy] { expect guest.send(asking_for(id)) }
     if has_started { wait(13h) }
+    _ = gabi.post_call(moving(gabi, id))
 
     // Those who are seated meet this mix in only one of the worlds.
     probe = Mix { seats: 3, ages: [Minimum { group: :from_30, count: 3 }], districts: [] }
@@ -206,7 +231,8 @@ fn set_up_users(name: Str) -> Customer {
     mix: Mix { ..plan.mix, seats: 3 },
   })))
 
-  _ = user.send(asking_for(id))
+  _ = user.send(asking_for(post(host, plan_for(Title.of("Pensions in {name}") else never))))
+  user.send(moving(user, id))
   Customer {
     people: [copy host, copy user],
     staff: [copy admin],  // They may see every user's data.

@@ -8,7 +8,8 @@ import ./access { Standing }
 import ./account { joined }
 import ./hosting { facilitator, plan_for }
 import ./main { play }
-import ./seats { asking_for, resident, standing_of }
+import ./overlaps { back_to_back, lists, reschedule, three_lines }
+import ./seats { asking_for, leaving, resident, standing_of }
 import ./tables
 
 with scenarios
@@ -95,5 +96,23 @@ test "if every seat is promised to one group, the counts alone tell a visitor wh
     _ = resident("ann", age, :renca).send(asking_for(id))
     availability = anonymous().send(Server.sessions.one(id)).availability
     expect (availability.seated, availability.waiting) == counts
+  })
+}
+
+test "the counts tell a visitor that whoever moved up was also in an overlapping line" {
+  play(() => {
+    scene = three_lines()
+    expect anonymous().send(Server.sessions.one(scene.pensions)).availability.waiting == 2
+    scene.ann.send(leaving(scene.water, :seat))
+    expect anonymous().send(Server.sessions.one(scene.pensions)).availability.waiting == 1
+  })
+}
+
+test "a facilitator who opens a seat at some hour learns who in line has another then" {
+  (hour, seen) = each(("20:00", "ann dee cy |"), ("16:30", "ann dee bo | cy"))
+  play(() => {
+    scene = back_to_back()
+    reschedule(scene.gabi, scene.health, hour, seats: 3)
+    expect lists(scene.gabi, scene.health) == seen
   })
 }

@@ -133,7 +133,9 @@ export mutation move_here(
   seen_seats: Seen<List<Overlap>>,
 ) {
   spec before = old db
-  claim if succeeds { db.has_seat(user.id, session_id) and db.is_free_for(user.id, session_id) }
+  claim if succeeds {
+    db.has_seat(user.id, session_id) and db.is_free_for(user.id, session_id)
+  }
 
   // The new seat is given by the usual rule.
   claim if succeeds and not before.has_seat(user.id, session_id) {
@@ -158,11 +160,16 @@ export mutation move_here(
   if standing is :seated and held.is_empty() { return }
   if held.first_where(it => it.has_begun) is some(begun) { fail has_begun(begun.title) }
   seen.check_unchanged(session.details, message: "This session has just changed. Read it again.")
-  seen_seats.check_unchanged(held, message: "Your seats at that time have just changed, so you haven't moved. Check them again.")
+  seen_seats.check_unchanged(
+    held,
+    message: "Your seats at that time have just changed, so you haven't moved. Check them again.",
+  )
   background = access.own_background(db, user)
     else fail calls.invalid("Give your age group and district first.")
   if standing is not :would_be_seated {
-    fail calls.invalid("This table has no seat for you now, so you haven't moved, and you keep your places.")
+    fail calls.invalid(
+      "This table has no seat for you now, so you haven't moved, and you keep your places."
+    )
   }
 
   for seat in held { free_place(edit db, edit tx, seat.id, user.id) }
@@ -170,7 +177,8 @@ export mutation move_here(
 }
 
 fn has_begun(title: Str) -> calls.CallError {
-  calls.invalid(`“{title}” has already begun, so you can't move out of it.`).with_value("title", title)
+  calls.invalid(`“{title}” has already begun, so you can't move out of it.`)
+    .with_value("title", title)
 }
 
 // Gives up a seat or a place in line. Someone who is leaving the line may have just got a seat.

@@ -166,8 +166,7 @@ spec fn Overlaps.is_true_of(self, db: State, user: User, id: Str, now: Moment) -
     at_once = db.are_at_once(id, other_id)
     @seats.any(it => it.id == other_id) == (at_once and db.has_seat(user.id, other_id))
       and @lines.any(it => it.id == other_id) == (at_once and db.is_waiting(user.id, other_id, now))
-  }
-    and every seat in @seats { seat.has_begun == not db.is_open(seat.id, now) }
+  } and every seat in @seats { seat.has_begun == not db.is_open(seat.id, now) }
 }
 
 pub fn overlaps_of(db: State, user: User, id: Str, now: Moment) -> Overlaps {

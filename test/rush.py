@@ -30,6 +30,12 @@ DETAILS = {
 }
 
 
+class Refused(Exception):
+    def __init__(self, export, status, body):
+        super().__init__(f"{export}: {status} {body}")
+        self.status = status
+
+
 class Client:
     def __init__(self):
         self.opener = urllib.request.build_opener(urllib.request.HTTPCookieProcessor())
@@ -41,7 +47,7 @@ class Client:
             with self.opener.open(request, timeout=30) as reply:
                 return json.load(reply)
         except urllib.error.HTTPError as refusal:
-            raise SystemExit(f"{export}: {refusal.code} {refusal.read().decode()}")
+            raise Refused(export, refusal.code, refusal.read().decode())
 
 
 def wait_for(what, find):
@@ -99,6 +105,32 @@ def rush(log):
     availability = table["listing"]["availability"]
     assert (availability["seated"], availability["waiting"]) == (40, 12), availability
     assert table["needs"]["kept_seats"] == 0, table["needs"]
+    rush_overlapping(admin, session, crowd)
+
+
+def rush_overlapping(admin, full, crowd):
+    """Has each of the crowd try five more tables at that hour at once, by asking or by moving."""
+    mix = {"seats": 6, "ages": [], "districts": []}
+    others = [admin.call("hosting/post", plan={"details": DETAILS, "mix": mix}) for _ in range(5)]
+    held = {person: person.call("sessions/overlaps", id=others[0])["seats"] for person in crowd}
+
+    def attempt(person, session):
+        try:
+            if held[person]:
+                person.call("seats/move_here", session_id=session, seen=DETAILS, seen_seats=held[person])
+            else:
+                person.call("seats/ask", session_id=session, seen=DETAILS)
+        except Refused as refusal:
+            assert refusal.status in (400, 409), refusal
+
+    with ThreadPoolExecutor(40) as pool:
+        for done in [pool.submit(attempt, person, session) for person in crowd for session in others]:
+            done.result()
+
+    lists = [admin.call("tables/guest_list", id=session) for session in [full] + others]
+    seated = [guest["name"] for found in lists for guest in found["seated"]]
+    assert len(seated) == len(set(seated)) == 52, sorted(seated)
+    assert not any(found["waiting"] for found in lists), lists
 
 
 def main():

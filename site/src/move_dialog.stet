@@ -34,10 +34,14 @@ pub view MoveDialog(offer: Offer, lines: [Overlap], on.close) {
         </div>
       }
       <p class="muted">
-        {translate("What you give up may go to someone else at once. If this table can't seat you, nothing changes.")}
+        {translate(
+          "What you give up may go to someone else at once. If this table can't seat you, nothing changes."
+        )}
       </p>
       <footer>
-        <button type="button" autofocus on.click={on.close()}>{translate("Stay where I am")}</button>
+        <button type="button" autofocus on.click={on.close()}>
+          {translate("Stay where I am")}
+        </button>
         <button class="primary">{translate("Yes, move")}</button>
       </footer>
     </form>

@@ -19,7 +19,9 @@ pub view SeatPanel(listing: Listing, is_signed_in: Bool, overlaps: Overlaps, chi
   var offer: Offer? = none
 
   live availability = listing.availability
-  live may_move = listing.standing is :would_be_seated and not overlaps.seats.is_empty() and not overlaps.seats.any(it => it.has_begun)
+  live may_move = listing.standing is :would_be_seated
+    and not overlaps.seats.is_empty()
+    and not overlaps.seats.any(it => it.has_begun)
 
   <aside class="card stack seat-panel">
     <TableDrawing availability={@availability} has_own_seat={listing.standing is :seated}/>
@@ -31,7 +33,14 @@ pub view SeatPanel(listing: Listing, is_signed_in: Bool, overlaps: Overlaps, chi
     if listing.phase is :open {
       <OverlapNotes standing={listing.standing} overlaps={overlaps}/>
       if @may_move {
-        <button class="primary" on.click={@offer = Offer { id: listing.id, details: listing.details, seats: overlaps.seats }}>
+        <button
+          class="primary"
+          on.click={@offer = Offer {
+            id: listing.id,
+            details: listing.details,
+            seats: overlaps.seats,
+          }}
+        >
           {translate("Move here")}
         </button>
       } else if is_signed_in {
@@ -42,7 +51,9 @@ pub view SeatPanel(listing: Listing, is_signed_in: Bool, overlaps: Overlaps, chi
     }
     children()
   </aside>
-  if @offer is some(offer) { <MoveDialog offer={offer} lines={overlaps.lines} on.close={@offer = none}/> }
+  if @offer is some(offer) {
+    <MoveDialog offer={offer} lines={overlaps.lines} on.close={@offer = none}/>
+  }
 }
 
 view Verdict(listing: Listing, may_move: Bool) {
@@ -69,9 +80,15 @@ view Verdict(listing: Listing, may_move: Bool) {
     (_, standing) if listing.clash is not none => {
       <h2>{translate("Overlaps a seat of yours")}</h2>
       if may_move {
-        <p>{translate("This table can seat you, if you give up what you have at the same time.")}</p>
+        <p>
+          {translate("This table can seat you, if you give up what you have at the same time.")}
+        </p>
       } else if standing is :would_wait {
-        <p>{translate("This table has no seat for you now, and you can't wait for one while you have another at the same time.")}</p>
+        <p>
+          {translate(
+            "This table has no seat for you now, and you can't wait for one while you have another at the same time."
+          )}
+        </p>
       }
     }
     (_, _) if @is_full => {
