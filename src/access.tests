@@ -225,14 +225,14 @@ fn set_up_users(name: Str) -> Customer {
   host = facilitator("host-{name}")
   (leaver, leaver_id) = invited("left-{name}", :facilitator)
   plan = plan_for(Title.of("Water in {name}") else never)
-  id = host.send(Server.hosting.post(plan))
-  _ = host.send(Server.hosting.update(id, Edit.of(plan, Plan {
-    ..plan,
-    mix: Mix { ..plan.mix, seats: 3 },
-  })))
-
+  id = post(host, plan)
   _ = user.send(asking_for(post(host, plan_for(Title.of("Pensions in {name}") else never))))
   user.send(moving(user, id))
+
+  // The seat ends up on a day of its own, so that no overlap refuses the requests that are tried.
+  day = if name == access_test.names[0] { "2027-03-11" } else { "2027-03-12" }
+  changed = plan_for(plan.details.title, day: day, mix: Mix { ..plan.mix, seats: 3 })
+  _ = host.send(Server.hosting.update(id, Edit.of(plan, changed)))
   Customer {
     people: [copy host, copy user],
     staff: [copy admin],  // They may see every user's data.
