@@ -46,13 +46,24 @@ spec fn names_clash(db: State, user: User, id: Str, clash: Text?) -> Bool {
   }
 }
 
-fn first_clash(db: State, user: User, id: Str) -> Text? {
-  claim if succeeds { names_clash(db, user, id, result) }
+// A session where the viewer has a seat. A list of sessions reads these once, and not for each row.
+pub data Booking { id: Text, session: Session }
 
-  access.session(db, try db.seats_during(user.id, id).first()).details.title
+pub spec fn are_bookings_of(booked: [Booking], db: State, user: User?) -> Bool {
+  viewer = user else return booked.is_empty()
+  every it in booked { db.sessions.row(it.id) == it.session }
+    and every id: Text { booked.any(it => it.id == id) == db.has_seat(viewer.id, id) }
 }
 
-pub fn listing(db: State, user: User?, id: Str, now: Moment) -> Listing {
+pub fn bookings(db: State, user: User?) -> List<Booking> {
+  claim if succeeds { are_bookings_of(result, db, user) }
+
+  viewer = user else return []
+  db.in_order(db.seats_of(viewer.id)).map(id => Booking { id, session: access.session(db, id) })
+}
+
+pub fn listing(db: State, user: User?, booked: [Booking], id: Str, now: Moment) -> Listing {
+  proved require are_bookings_of(booked, db, user)
   claim if succeeds { result.id == id and result.is_true_of(db, user, now) }
 
   session = access.session(db, id)
@@ -64,7 +75,9 @@ pub fn listing(db: State, user: User?, id: Str, now: Moment) -> Listing {
     phase: session.phase(now),
     availability: access.availability(db, id),
     standing: if user is some(resident) { access.standing(db, resident, id) } else { :unknown },
-    clash: if user is some(resident) { first_clash(db, resident, id) } else { none },
+    clash: booked.first_where(
+      it => it.session.overlaps(session) and it.id != id
+    )?.session.details.title,
     may_manage: user is some(viewer) and access.may_manage(viewer, session),
   }
 }
@@ -85,13 +98,14 @@ export query upcoming(user: User?, db: State, now: Now) -> List<Listing> by anyo
 // This has no claims of its own, since the proof in privacy.stet then couldn't look inside it.
 fn open_listings(db: State, user: User?, now: Moment) -> List<Listing> {
   ids = db.sessions.all_by(it => it.starts).after(now).keys()
-  ids.map(id => listing(db, user, id, now)).filter(it => it.phase is :open)
+  booked = bookings(db, user)
+  ids.map(id => listing(db, user, booked, id, now)).filter(it => it.phase is :open)
 }
 
 export query one(user: User?, db: State, now: Now, id: Text) -> Listing by anyone {
   claim if succeeds { result.id == id and result.is_true_of(db, user, now) }
 
-  listing(db, user, id, now)
+  listing(db, user, bookings(db, user), id, now)
 }
 
 // Gives each session where the user has or had a place, in the order of their starts.
@@ -107,7 +121,8 @@ export query mine(user: User, db: State, now: Now) -> List<Listing> {
   }
 
   ids = db.sessions_of(user.id).sorted_by(id => access.session(db, id).starts)
-  ids.map(id => listing(db, user, id, now))
+  booked = bookings(db, user)
+  ids.map(id => listing(db, user, booked, id, now))
 }
 
 const max_alternatives = 3

@@ -5,7 +5,7 @@ import ./access
 import ./account
 import ./needs { Needs }
 import ./seating { Guest }
-import ./sessions { Listing, listing }
+import ./sessions { Booking, Listing, are_bookings_of, bookings, listing }
 import ./state { State }
 
 pub data Table { listing: Listing, needs: Needs }
@@ -16,10 +16,11 @@ spec fn Table.is_true_of(self, db: State, user: User) -> Bool {
     and @listing.availability.is_true_of(seating)
 }
 
-fn table_for(db: State, user: User, id: Str, now: Moment) -> Table {
+fn table_for(db: State, user: User, booked: [Booking], id: Str, now: Moment) -> Table {
+  proved require are_bookings_of(booked, db, user)
   claim if succeeds { result.listing.id == id and result.is_true_of(db, user) }
 
-  Table { needs: access.needs(db, user, id), listing: listing(db, user, id, now) }
+  Table { needs: access.needs(db, user, id), listing: listing(db, user, booked, id, now) }
 }
 
 pub type Period = upcoming | past
@@ -44,13 +45,14 @@ fn tables_in(db: State, user: User, period: Period, now: Moment) -> List<Table> 
     :past => by_start.through(now).reversed().limit(max_past).keys()
   }
 
-  ids.map(id => table_for(db, user, id, now))
+  booked = bookings(db, user)
+  ids.map(id => table_for(db, user, booked, id, now))
 }
 
 export query one(user: User, db: State, now: Now, id: Text) -> Table {
   claim if succeeds { result.listing.id == id and result.is_true_of(db, user) }
 
-  table_for(db, user, id, now)
+  table_for(db, user, bookings(db, user), id, now)
 }
 
 pub data NamedGuest { key id: Text, name: Text, background: Background }

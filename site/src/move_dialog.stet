@@ -15,6 +15,7 @@ pub data Offer { id: Text, details: Details, seats: List<Overlap> }
 
 pub view MoveDialog(offer: Offer, lines: [Overlap], on.close) {
   fn confirm() {
+    // allow(unchecked-edit): an offer is a copy, which no refresh changes.
     await Server.seats.move_here(offer.id, Seen.of(offer.details), Seen.of(offer.seats))
     toasts.show(translate("The seat is yours."), kind: :success)
     await on.close()
