@@ -118,16 +118,27 @@ pub fn place_of(db: State, guest_id: Str, session_id: Str) -> Place? {
   (stored.read(private_rows.read_as(stored.owner)) else never).place_of(guest_id)
 }
 
+pub spec fn are_busy_in_line(ids: [Text], db: State, session_id: Str) -> Bool {
+  every id: Text {
+    ids.has(id)
+      == (db.has_place(id, session_id)
+        and not db.has_seat(id, session_id)
+        and not db.is_free_for(id, session_id))
+  }
+}
+
 // Returns the ids of those in line who have a seat at an overlapping session. Only the functions
 // that main.stet lists can call it.
 pub fn busy_in_line(db: State, session_id: Str) -> List<Text> {
-  claim every id: Text {
-    result.has(id)
-      == (db.seating(session_id)?.place_of(id) == :line and not db.is_free_for(id, session_id))
-  }
+  claim are_busy_in_line(result, db, session_id)
 
   stored = db.seatings.get(session_id) else return []
   seating = stored.read(private_rows.read_as(stored.owner)) else never
+  prove every id: Text {
+    seating.waiting.any(guest => guest.id == id)
+      == (db.has_place(id, session_id) and not db.has_seat(id, session_id))
+  }
+
   seating.waiting
     .map(guest => guest.id)
     .filter(id => not db.seats_during(id, session_id).is_empty())

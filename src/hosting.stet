@@ -69,7 +69,7 @@ export mutation update(
   change: Edit<Plan>,
 ) -> Plan {
   claim if succeeds {
-    turns.is_made(
+    turns.is_made_safely(
       State { ..old db, sessions: db.sessions },
       db,
       id,
@@ -78,13 +78,23 @@ export mutation update(
     )
   }
 
+  claim if succeeds {
+    db.keeps_list_rules(old db, user.id, user.role, (old tx).now)
+  }
+
   access.check_manager(db, user, id)
   session = access.open_session(db, id, tx.now)
   plan = change.over(plan_of(db, id))
   starts = future_start(plan.details, tx.now)
   if not plan.mix.is_reachable([]) { fail too_few_seats() }
-  db.sessions.put(id, Session { ..session, details: plan.details, starts })
-  served = change_mix(edit db, id, plan.mix, tx.now)  // This goes by the new hours.
+  served = save_edit(
+    edit db,
+    user,
+    id,
+    Session { ..session, details: plan.details, starts },
+    plan.mix,
+    tx.now,
+  )
   if when_and_where(plan.details) == when_and_where(session.details) {
     guest_mail.tell_turns(edit tx, served, id)
   } else {
@@ -96,10 +106,34 @@ export mutation update(
   Plan { ..plan, details: as_shown(plan.details) }
 }
 
-fn change_mix(edit db: State, id: Str, mix: Mix, now: Moment) -> List<Turn> {
-  claim if succeeds { turns.is_made(old db, db, id, :new_mix(mix), now) }
+// The session is saved first, so that any seat that opens goes by its new hours.
+fn save_edit(
+  edit db: State,
+  user: User,
+  id: Str,
+  edited: Session,
+  mix: Mix,
+  now: Moment,
+) -> List<Turn> {
+  proved require db.is_open(id, now)
+    and edited.phase(now) is :open
+    and access.may_manage(user, edited)
+  claim if succeeds {
+    turns.is_made_safely(State { ..old db, sessions: db.sessions }, db, id, :new_mix(mix), now)
+  }
 
-  turns.change_table(edit db, id, :new_mix(mix), now) else fail out_of_reach()
+  claim if succeeds { db.keeps_list_rules(old db, user.id, user.role, now) }
+  claim if succeeds {
+    identical(db, State { ..old db, sessions: db.sessions, seatings: db.seatings })
+      and db.sessions.differs_only_at((old db).sessions, id)
+      and identical(db.sessions.row(id), some(edited))
+  }
+
+  db.sessions.put(id, edited)
+  spec rescheduled = db
+  served = turns.change_table(edit db, id, :new_mix(mix), now) else fail out_of_reach()
+  proof turns.harmless_change_keeps_the_rules(rescheduled, db, :new_mix(mix), user, now)
+  served
 }
 
 // The session and its lists stay, so that those who signed up can see what became of it.
@@ -115,16 +149,21 @@ export mutation cancel(user: User, edit db: State, edit tx: Tx, id: Text, seen: 
 export mutation remove_guest(user: User, edit db: State, edit tx: Tx, id: Text, guest_id: Text) {
   claim if succeeds and (old db).seating(id) is some(was) {
     if was.has(guest_id) {
-      turns.is_made(old db, db, id, :departure(guest_id), (old tx).now)
+      turns.is_made_safely(old db, db, id, :departure(guest_id), (old tx).now)
     } else {
       identical(db, old db)
     }
+  }
+
+  claim if succeeds {
+    db.keeps_list_rules(old db, user.id, user.role, (old tx).now)
   }
 
   access.check_manager(db, user, id)
   _ = access.open_session(db, id, tx.now)
   if not guest_ids(db, user, id).has(guest_id) { return }
   seats.free_place(edit db, edit tx, id, guest_id)
+  proof turns.harmless_change_keeps_the_rules(old db, db, :departure(guest_id), user, tx.now)
   guest_mail.tell(edit tx, [guest_id], id, :removed)
 }
 

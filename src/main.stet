@@ -44,12 +44,7 @@ claim never uses access.change_seating except [turns.change_table]
 // These tell who was waiting, and where else they have a place.
 claim never uses access.busy_in_line except [turns.change_table]
 
-claim never uses turns.change_table except [
-  seats.request,
-  seats.correct_place,
-  seats.free_place,
-  hosting.change_mix,
-]
+claim never uses turns.change_table except [seats.change_place, hosting.save_edit]
 
 // A resident mustn't learn who else is coming.
 claim never uses access.place_of except [seats.leave, guest_mail.send]

@@ -85,7 +85,10 @@ export mutation set_disabled(
   id: Text,
   is_disabled: Bool,
 ) {
-  claim if succeeds and is_disabled { seats.has_left_all(old db, db, id, (old tx).now) }
+  claim if succeeds and is_disabled {
+    seats.is_changed_everywhere(old db, db, id, :departure(id), (old tx).now)
+  }
+
   claim if not is_disabled { identical(db, old db) }
 
   if is_disabled {

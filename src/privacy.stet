@@ -6,6 +6,7 @@ import ./needs { Needs, lack_the_same, same_lacks_give_same_needs }
 import ./seating { Seating }
 import ./seats
 import ./sessions
+import ./sessions { Booking, bookings }
 import ./state { State }
 import ./tables
 import ./tables { Period }
@@ -59,6 +60,7 @@ pub fn answers_hide_other_people(
 ) -> ProofOnly<Bool> fails nothing {
   claim if are_alike(one, other, viewer) { result }
 
+  compare_bookings(one, other, viewer)
   match question {
     :one(id) => agree(one, other, db => sessions.one(viewer, db, now, id))
     :upcoming => agree(one, other, db => sessions.upcoming(viewer, db, now))
@@ -103,11 +105,62 @@ pub fn tables_show_only_what_they_lack(
     same_lacks_give_same_needs(here, there)
   }
 
+  compare_bookings(one, other, user)
   match question {
     :one(id) => agree(one, other, db => tables.one(user, db, now, id))
     :overview(period) => agree(one, other, db => tables.overview(user, db, now, period))
     :guest_list(id) => agree(one, other, db => tables.guest_list(user, db, id))
   }
+}
+
+// The viewer's seats are found by an index, so it takes a step to show that they're the same.
+fn compare_bookings(one: State, other: State, viewer: User?) {
+  claim if are_alike(one, other, viewer) {
+    identical(bookings(one, viewer), bookings(other, viewer))
+  }
+
+  (here, there) = (bookings(one, viewer), bookings(other, viewer))
+  proof if are_alike(one, other, viewer) and viewer is some(user) {
+    prove every id: Text { one.has_seat(user.id, id) == other.has_seat(user.id, id) }
+    prove every it in here {
+      one.has_seat(user.id, it.id) and other.has_seat(user.id, it.id)
+    }
+
+    prove every it in there {
+      one.has_seat(user.id, it.id) and other.has_seat(user.id, it.id)
+    }
+
+    bookings_agree(here, there)
+  }
+}
+
+proof fn bookings_agree(here: [Booking], there: [Booking]) {
+  require every i in 1..here.size { here[i - 1].is_before(here[i]) }
+  require every i in 1..there.size { there[i - 1].is_before(there[i]) }
+  require every it in here { there.any(found => found.id == it.id) }
+  require every it in there { here.any(found => found.id == it.id) }
+  require every a in here {
+    every b in there { a.id != b.id or identical(a, b) }
+  }
+
+  claim identical(here, there)
+
+  (these, those) =
+    (here.map(it => (it.session.starts, it.id)), there.map(it => (it.session.starts, it.id)))
+  prove every i in 0..here.size { those.has(these[i]) } by {
+    if there.find_where(it => it.id == here[i].id) is some(j) {
+      prove identical(here[i], there[j]) and those[j] == these[i]
+    }
+  }
+
+  prove every j in 0..there.size { these.has(those[j]) } by {
+    if here.find_where(it => it.id == there[j].id) is some(i) {
+      prove identical(here[i], there[j]) and those[j] == these[i]
+    }
+  }
+
+  same_members_sorted(these, those, (a, b) => a < b)
+  prove every i in 0..here.size { these[i] == those[i] and identical(here[i], there[i]) }
 }
 
 fn agree<T, E>(one: State, other: State, ask: fn(State) -> T fails E) -> ProofOnly<Bool> {

@@ -234,14 +234,75 @@ fn replacing(guests: [Guest], corrected: Guest) -> List<Guest> {
 pub fn Seating.without_waiting(self, ids: [Text]) -> Seating {
   claim result.mix == @mix and result.seated == @seated
   claim result.waiting == @waiting.filter(guest => not ids.has(guest.id))
+  claim every id: Text {
+    result.has(id) == (@is_seated(id) or (@has(id) and not ids.has(id)))
+  }
+
+  claim every guest: Guest {
+    result.lists(guest) == (@lists(guest) and result.has(guest.id))
+  }
+
+  claim if every id in ids { @is_seated(id) or not @has(id) } { identical(result, self) }
+
+  proof if every id in ids { @is_seated(id) or not @has(id) } {
+    filter_all(@waiting, guest => not ids.has(guest.id))
+  }
 
   Seating { ..self, waiting: @waiting.filter(guest => not ids.has(guest.id)) }
 }
 
 pub type Change = request(Guest) | departure(id: Text) | correction(Guest) | new_mix(Mix)
 
+// Whether this is the person who is asking or leaving.
+pub spec fn Change.is_by(self, id: Str) -> Bool {
+  match self {
+    :request(guest) => guest.id == id
+    :departure(leaver) => leaver == id
+    else => false
+  }
+}
+
+// What the change may do to a table, whether it's made there or at another. Nobody loses a seat but
+// by leaving, and nobody is listed anew but the guest whom it brings.
+pub spec fn Change.may_turn(self, before: Seating, after: Seating) -> Bool {
+  (self is :new_mix(_) or after.mix == before.mix)
+    and every id: Text {
+      after.is_seated(id)
+        or not before.is_seated(id)
+        or (self == :departure(id) and not after.has(id))
+    }
+    and every id: Text {
+      before.has(id) or not after.has(id) or (self is :request(guest) and guest.id == id)
+    }
+    and every guest: Guest {
+      if self is :request(brought) | :correction(brought) and brought.id == guest.id {
+        guest == brought or before.lists(guest) or not after.lists(guest)
+      } else {
+        after.lists(guest) == (before.lists(guest) and after.has(guest.id))
+      }
+    }
+}
+
+// Whether someone who is leaving has gone, or corrected details are the only ones that they have.
+pub spec fn Change.is_done_at(self, seating: Seating) -> Bool {
+  match self {
+    :departure(id) => not seating.has(id)
+    :correction(corrected) => every guest: Guest {
+      guest == corrected or guest.id != corrected.id or not seating.lists(guest)
+    }
+    else => true
+  }
+}
+
 // Returns none if the change would put the mix out of reach.
 pub fn Seating.after(self, change: Change, busy: [Text]) -> Seating? {
+  claim if result is some(made) { change.may_turn(self, made) }
+  claim if result is some(made) {
+    every id: Text { change.is_by(id) or keeps_place(self, made, id, busy) }
+  }
+
+  claim if result is some(made) { change.is_done_at(made) }
+
   match change {
     :request(guest) => @with_request(guest)
     :departure(id) => @without(id, busy)
@@ -288,6 +349,7 @@ spec fn next_in_line(mix: Mix, seated: [Guest], line: [Guest], busy: [Text]) -> 
 
 // Whether the person at this position would fit, if nobody from there on had been seated.
 spec fn has_turn(mix: Mix, seated: [Guest], line: [Guest], position: Int) -> Bool {
+  opaque
   ahead = seated.filter(guest => places(line[position..], guest.id) == 0)
   fits(mix, ahead, line[position].background)
 }
@@ -308,6 +370,7 @@ pub proof fn nobody_jumps_the_line(
   claim if after.seated.has(line[behind]) { after.is_seated(line[ahead].id) }
 
   if after.seated.find(line[behind]) is some(seat) {
+    prove places(line, line[behind].id) > 0 and places(staying, line[behind].id) == 0
     prove seat >= staying.size
     prove next_in_line(after.mix, after.seated[..seat], line, busy) == line[behind]
     prove every i in 0..line.size { line[i].id != line[behind].id or i == behind }
@@ -368,7 +431,18 @@ fn settled(mix: Mix, keeping_seats: [Guest], line: [Guest], busy: [Text]) -> Sea
     }
 
     prove places(seated, guest.id) == 0 and places(line[..done], guest.id) == 0
+    prove has_turn(mix, seated, line, done) == fits(mix, seated, guest.background) by {
+      prove every other in seated { places(line[done..], other.id) == 0 }
+      filter_all(seated, other => places(line[done..], other.id) == 0)
+    }
+
+    prove every i in 0..done { line[i].id != guest.id }
     if not fits(mix, seated, guest.background) {
+      proof filter_same(
+        line[..done],
+        other => places(waiting, other.id) > 0,
+        other => places(waiting + [guest], other.id) > 0,
+      )
       waiting.push(guest)
     } else if not busy.has(guest.id) {
       prove every other in line[..done] {
@@ -380,11 +454,34 @@ fn settled(mix: Mix, keeping_seats: [Guest], line: [Guest], busy: [Text]) -> Sea
         still_no_room(mix, seated, guest, other.background)
       }
 
+      prove every i in 0..=done {
+        has_turn(mix, seated + [guest], line, i) == has_turn(mix, seated, line, i)
+      } by {
+        later_seat_changes_no_turn(mix, seated, line, i, done)
+      }
+
       seated.push(guest)
     }
   }
 
   Seating { mix, seated, waiting }
+}
+
+proof fn later_seat_changes_no_turn(
+  mix: Mix,
+  seated: [Guest],
+  line: [Guest],
+  position: Int,
+  later: Int,
+) {
+  require 0 <= position <= later < line.size and seated.size < mix.seats
+  claim has_turn(mix, seated + [line[later]], line, position)
+    == has_turn(mix, seated, line, position)
+
+  prove line[position..][later - position] == line[later]
+  prove places(line[position..], line[later].id) > 0
+
+  filter_join(seated, [line[later]], guest => places(line[position..], guest.id) == 0)
 }
 
 proof fn still_no_room(mix: Mix, seated: [Guest], admitted: Guest, other: Background) {

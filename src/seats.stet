@@ -6,7 +6,7 @@ import ../share/background { Background }
 import ../share/details { Details }
 import ./access
 import ./guest_mail
-import ./seating { Guest, Place }
+import ./seating { Change, Guest, Place }
 import ./sessions
 import ./sessions { Overlap }
 import ./state { Profile, State }
@@ -21,43 +21,94 @@ export query my_background(user: User?, db: State) -> Background? by anyone {
 export mutation set_background(user: User, edit db: State, edit tx: Tx, background: Background) {
   claim if succeeds { db.details_of(user.id) == background }
   claim if succeeds {
-    is_corrected_everywhere(old db, db, Guest { id: user.id, background }, (old tx).now)
+    db.keeps_list_rules(old db, user.id, user.role, (old tx).now)
+  }
+
+  claim if succeeds {
+    is_changed_everywhere(
+      State { ..old db, profiles: db.profiles },
+      db,
+      user.id,
+      :correction(Guest { id: user.id, background }),
+      (old tx).now,
+    )
   }
 
   db.profiles.put(user.id, Private(user.id, Profile { background }))
-  correct_everywhere(edit db, edit tx, Guest { id: user.id, background })
+  spec saved = db
+  change = Change.correction(Guest { id: user.id, background })
+  change_everywhere(edit db, edit tx, user.id, change)
+  proof turns.harmless_change_keeps_the_rules(saved, db, change, user, tx.now)
 }
 
-// Each of their open tables has the new details.
-spec fn is_corrected_everywhere(
+// Whether the change has reached each of this person's open tables, and has seated nobody at any
+// other.
+pub spec fn is_changed_everywhere(
   before: State,
   after: State,
-  corrected: Guest,
+  user_id: Str,
+  change: Change,
   now: Moment,
 ) -> Bool {
-  every id: Text {
-    if before.is_open(id, now) and after.seating(id) is some(seating) {
-      every guest: Guest {
-        not seating.lists(guest) or guest.id != corrected.id or guest == corrected
-      }
+  turns.harms_nobody(before, after, change, now) and every id: Text {
+    if before.has_open_place(user_id, id, now) {
+      after.seating(id) is some(seating) and change.is_done_at(seating)
+    } else {
+      turns.seats_the_same(before, after, id)
     }
   }
 }
 
-fn correct_everywhere(edit db: State, edit tx: Tx, corrected: Guest) {
-  claim if succeeds { is_corrected_everywhere(old db, db, corrected, (old tx).now) }
+fn change_everywhere(edit db: State, edit tx: Tx, user_id: Str, change: Change) {
+  proved require change is :departure(_) | :correction(_)
+  claim if succeeds {
+    is_changed_everywhere(old db, db, user_id, change, (old tx).now)
+  }
 
-  for id in db.open_sessions_of(corrected.id, tx.now) {
-    correct_place(edit db, edit tx, id, corrected)
+  change_places(edit db, edit tx, db.open_sessions_of(user_id, tx.now), change)
+}
+
+// Serves the tables in the order that's given.
+fn change_places(edit db: State, edit tx: Tx, ids: [Text], change: Change) {
+  spec before = old db
+  spec now = (old tx).now
+  proved require change is :departure(_) | :correction(_)
+  proved require every id in ids { db.is_open(id, tx.now) }
+  claim if succeeds { turns.harms_nobody(before, db, change, now) }
+  claim if succeeds {
+    every id: Text {
+      if ids.has(id) {
+        db.seating(id) is some(seating) and change.is_done_at(seating)
+      } else {
+        turns.seats_the_same(before, db, id)
+      }
+    }
+  }
+
+  for done, session_id in ids {
+    invariant tx.now == now and turns.harms_nobody(before, db, change, now)
+    invariant every id: Text {
+      if ids[..done].has(id) {
+        db.seating(id) is some(seating) and change.is_done_at(seating)
+      } else {
+        turns.seats_the_same(before, db, id)
+      }
+    }
+
+    spec so_far = db
+    change_place(edit db, edit tx, session_id, change)
+    proof turns.harmless_changes_add_up(before, so_far, db, change, now)
   }
 }
 
-fn correct_place(edit db: State, edit tx: Tx, session_id: Str, corrected: Guest) {
+// Only a correction can be refused.
+fn change_place(edit db: State, edit tx: Tx, session_id: Str, change: Change) {
+  proved require turns.may_make(db, session_id, change, tx.now)
   claim if succeeds {
-    turns.is_made(old db, db, session_id, :correction(corrected), (old tx).now)
+    turns.is_made_safely(old db, db, session_id, change, (old tx).now)
   }
 
-  served = turns.change_table(edit db, session_id, :correction(corrected), tx.now)
+  served = turns.change_table(edit db, session_id, change, tx.now)
     else fail seat_is_kept(access.session(db, session_id).details)
   guest_mail.tell_turns(edit tx, served, session_id)
 }
@@ -79,7 +130,7 @@ export mutation ask(
 ) -> Bool {
   claim if succeeds {
     (old db).details_of(user.id) is some(details)
-      and turns.is_made(
+      and turns.is_made_safely(
         old db,
         db,
         session_id,
@@ -89,6 +140,9 @@ export mutation ask(
   }
 
   claim if succeeds { db.seating(session_id)?.is_seated(user.id) == result }
+  claim if succeeds {
+    db.keeps_list_rules(old db, user.id, user.role, (old tx).now)
+  }
 
   // Someone with a seat at the same time gets neither a seat nor a place in line.
   claim if succeeds and (old db).seating(session_id)?.has(user.id) == false {
@@ -104,16 +158,10 @@ export mutation ask(
     fail has_other_seat(access.session(db, held).details)
   }
 
-  request(edit db, session_id, Guest { id: user.id, background }, tx.now)
+  request = Change.request(Guest { id: user.id, background })
+  change_place(edit db, edit tx, session_id, request)
+  proof turns.harmless_change_keeps_the_rules(old db, db, request, user, tx.now)
   access.standing(db, user, session_id) is :seated
-}
-
-// Nobody else's turn comes by this, so there's nobody to tell.
-fn request(edit db: State, session_id: Str, guest: Guest, now: Moment) {
-  claim if succeeds { turns.is_made(old db, db, session_id, :request(guest), now) }
-
-  _ = turns.change_table(edit db, session_id, :request(guest), now)
-    else panic("a request keeps the mix within reach")
 }
 
 fn has_other_seat(held: Details) -> calls.CallError {
@@ -133,6 +181,10 @@ export mutation move_here(
   seen_seats: Seen<List<Overlap>>,
 ) {
   spec before = old db
+  claim if succeeds {
+    db.keeps_list_rules(old db, user.id, user.role, (old tx).now)
+  }
+
   claim if succeeds {
     db.has_seat(user.id, session_id) and db.is_free_for(user.id, session_id)
   }
@@ -172,8 +224,11 @@ export mutation move_here(
     )
   }
 
-  for seat in held { free_place(edit db, edit tx, seat.id, user.id) }
-  request(edit db, session_id, Guest { id: user.id, background }, tx.now)
+  change_places(edit db, edit tx, held.map(seat => seat.id), :departure(user.id))
+  spec between = db
+  spec mover = Guest { id: user.id, background }
+  change_place(edit db, edit tx, session_id, :request(Guest { id: user.id, background }))
+  proof turns.move_keeps_the_rules(before, between, db, mover, user, session_id, tx.now)
 }
 
 fn has_begun(title: Str) -> calls.CallError {
@@ -190,7 +245,11 @@ export mutation leave(
   seen: Seen<Place>,
 ) {
   claim if succeeds {
-    turns.is_made(old db, db, session_id, :departure(user.id), (old tx).now)
+    turns.is_made_safely(old db, db, session_id, :departure(user.id), (old tx).now)
+  }
+
+  claim if succeeds {
+    db.keeps_list_rules(old db, user.id, user.role, (old tx).now)
   }
 
   // Nobody loses a place but the one that they chose to give up.
@@ -204,27 +263,23 @@ export mutation leave(
   }
 
   free_place(edit db, edit tx, session_id, user.id)
-}
-
-pub spec fn has_left_all(before: State, after: State, user_id: Str, now: Moment) -> Bool {
-  every id: Text {
-    not (before.is_open(id, now) and after.seating(id)?.has(user_id) == true)
-  }
+  proof turns.harmless_change_keeps_the_rules(old db, db, :departure(user.id), user, tx.now)
 }
 
 // For an account that's being disabled, whose seats would otherwise go unused.
 pub fn leave_all(edit db: State, edit tx: Tx, user_id: Str) {
-  claim if succeeds { has_left_all(old db, db, user_id, (old tx).now) }
+  claim if succeeds {
+    is_changed_everywhere(old db, db, user_id, :departure(user_id), (old tx).now)
+  }
 
-  for id in db.open_sessions_of(user_id, tx.now) { free_place(edit db, edit tx, id, user_id) }
+  change_everywhere(edit db, edit tx, user_id, :departure(user_id))
 }
 
 pub fn free_place(edit db: State, edit tx: Tx, session_id: Str, guest_id: Str) {
+  proved require db.is_open(session_id, tx.now)
   claim if succeeds {
-    turns.is_made(old db, db, session_id, :departure(guest_id), (old tx).now)
+    turns.is_made_safely(old db, db, session_id, :departure(guest_id), (old tx).now)
   }
 
-  served = turns.change_table(edit db, session_id, :departure(guest_id), tx.now)
-    else panic("leaving keeps the mix within reach")
-  guest_mail.tell_turns(edit tx, served, session_id)
+  change_place(edit db, edit tx, session_id, :departure(guest_id))
 }

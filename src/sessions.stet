@@ -38,6 +38,7 @@ pub spec fn Listing.is_true_of(self, db: State, user: User?, now: Moment) -> Boo
 }
 
 spec fn names_clash(db: State, user: User, id: Str, clash: Text?) -> Bool {
+  opaque
   title = clash else return db.is_free_for(user.id, id)
   any other_id: Text {
     db.has_seat(user.id, other_id)
@@ -49,22 +50,35 @@ spec fn names_clash(db: State, user: User, id: Str, clash: Text?) -> Bool {
 // A session where the viewer has a seat. A list of sessions reads these once, and not for each row.
 pub data Booking { id: Text, session: Session }
 
+pub spec fn Booking.is_before(self, other: Booking) -> Bool {
+  (@session.starts, @id) < (other.session.starts, other.id)
+}
+
 pub spec fn are_bookings_of(booked: [Booking], db: State, user: User?) -> Bool {
+  opaque
   viewer = user else return booked.is_empty()
-  every it in booked { db.sessions.row(it.id) == it.session }
-    and every id: Text { booked.any(it => it.id == id) == db.has_seat(viewer.id, id) }
+  every it in booked {
+    db.has_seat(viewer.id, it.id) and identical(db.sessions.row(it.id), some(it.session))
+  }
+    and every id: Text {
+      booked.any(it => it.id == id) or not db.has_seat(viewer.id, id)
+    }
 }
 
 pub fn bookings(db: State, user: User?) -> List<Booking> {
-  claim if succeeds { are_bookings_of(result, db, user) }
+  claim are_bookings_of(result, db, user)
+  claim every i in 1..result.size { result[i - 1].is_before(result[i]) }
 
   viewer = user else return []
-  db.in_order(db.seats_of(viewer.id)).map(id => Booking { id, session: access.session(db, id) })
+  db.in_order(db.seats_of(viewer.id)).map(id => Booking {
+    id,
+    session: db.sessions.get(id) else panic("every seating has a session"),
+  })
 }
 
 pub fn listing(db: State, user: User?, booked: [Booking], id: Str, now: Moment) -> Listing {
-  proved require are_bookings_of(booked, db, user)
-  claim if succeeds { result.id == id and result.is_true_of(db, user, now) }
+  claim if succeeds { result.id == id }
+  claim if succeeds and are_bookings_of(booked, db, user) { result.is_true_of(db, user, now) }
 
   session = access.session(db, id)
   Listing {
@@ -75,11 +89,13 @@ pub fn listing(db: State, user: User?, booked: [Booking], id: Str, now: Moment) 
     phase: session.phase(now),
     availability: access.availability(db, id),
     standing: if user is some(resident) { access.standing(db, resident, id) } else { :unknown },
-    clash: booked.first_where(
-      it => it.session.overlaps(session) and it.id != id
-    )?.session.details.title,
+    clash: first_clash(booked, id, session),
     may_manage: user is some(viewer) and access.may_manage(viewer, session),
   }
+}
+
+fn first_clash(booked: [Booking], id: Str, session: Session) -> Text? {
+  booked.first_where(it => it.session.overlaps(session) and it.id != id)?.session.details.title
 }
 
 // Gives the sessions that are open, soonest first.
@@ -194,6 +210,10 @@ pub fn overlaps_of(db: State, user: User, id: Str, now: Moment) -> Overlaps {
 }
 
 fn overlap(db: State, id: Str, now: Moment) -> Overlap {
+  claim if succeeds {
+    result.id == id and result.has_begun == (db.sessions.row(id)?.phase(now) == :started)
+  }
+
   session = access.session(db, id)
   details = session.details
   Overlap {

@@ -112,6 +112,7 @@ pub fn State.open_sessions_of(self, user_id: Str, now: Moment) -> List<Text> {
 // Returns the ids of the sessions where this user has a seat.
 pub fn State.seats_of(self, user_id: Str) -> List<Text> {
   claim every id: Text { result.has(id) == @has_seat(user_id, id) }
+  claim every i, id in result { not result[..i].has(id) }
 
   @seatings.all_with_key(it => it.seated, user_id).keys()
 }
@@ -119,6 +120,7 @@ pub fn State.seats_of(self, user_id: Str) -> List<Text> {
 // Sorts sessions by their start, and then by when they were posted, which is the order of the ids.
 pub fn State.in_order(self, ids: [Text]) -> List<Text> {
   claim is_permutation(result, ids)
+  claim every i in 1..result.size { @turn_of(result[i - 1]) <= @turn_of(result[i]) }
 
   ids.sorted_by(id => (@sessions.get(id)?.starts else panic("every seating has a session"), id[..]))
 }
@@ -239,14 +241,14 @@ pub State is saved_state.Stored {
 
     // Seats that overlap may already be saved, and an edit can make more, so this is only about
     // those that are given.
-    seats_only_the_free = seatings.all_changes(before.seatings, (id, old_row, new_row) => {
+    no_new_overlap = seatings.all_changes(before.seatings, (id, old_row, new_row) => {
       (some(was), some(stored)) = (old_row, new_row) else return true
-      opened(stored)
-        .seated_since(opened(was))
-        .all(guest_id => { after.seats_during(guest_id, id).is_empty() })
+      after.seats_only_the_free(id, opened(was), opened(stored))
     })
 
-    tx.guard_rule("nobody is given a seat that overlaps another of theirs", seats_only_the_free)
+    kept_no_new_overlap =
+      tx.keeps_rule("nobody is given a seat that overlaps another of theirs", no_new_overlap)
+    proved require kept_no_new_overlap
 
     leaves_other_lines = seatings.all_changes(before.seatings, (id, old_row, new_row) => {
       (some(was), some(stored)) = (old_row, new_row) else return true
@@ -335,6 +337,14 @@ fn State.counts_as_saved(self, seating: Seating, user_id: Str) -> Bool {
   seating.guests().all(guest => guest.id != user_id or @has_saved(guest))
 }
 
+fn State.seats_only_the_free(self, session_id: Str, before: Seating, after: Seating) -> Bool {
+  claim result == every id: Text {
+    before.is_seated(id) or not after.is_seated(id) or @is_free_for(id, session_id)
+  }
+
+  after.seated_since(before).all(id => @seats_during(id, session_id).is_empty())
+}
+
 // Anyone may change their own place, and by doing so let others move up from the line, or drop out
 // of it for a seat at the same time. Whoever manages the session may also change its mix, and take
 // people off its lists.
@@ -346,17 +356,7 @@ fn State.is_fair_change(
   user_id: Str,
   is_manager: Bool,
 ) -> Bool {
-  claim result
-    == (sends_nobody_back(before, after)
-      and (is_manager or after.mix == before.mix)
-      and every guest: Guest {
-        guest.id == user_id
-          or after.lists(guest) == before.lists(guest)
-          or (is_manager and before.lists(guest))
-          or (before.lists(guest)
-            and not before.is_seated(guest.id)
-            and not @is_free_for(guest.id, session_id))
-      })
+  claim result == @is_fair(session_id, before, after, user_id, is_manager)
 
   nobody_added = only_in(after, before).all(it => it.id == user_id)
   nobody_removed = only_in(before, after).all(it => {
@@ -401,6 +401,14 @@ pub spec fn State.is_open(self, session_id: Str, now: Moment) -> Bool {
   @sessions.row(session_id)?.phase(now) == :open
 }
 
+pub spec fn State.turn_of(self, session_id: Str) -> (Moment, Text) {
+  (@sessions.row(session_id)?.starts else Moment.epoch(), session_id)
+}
+
+pub spec fn State.has_place(self, user_id: Str, session_id: Str) -> Bool {
+  @seating(session_id)?.has(user_id) == true
+}
+
 pub spec fn State.has_seat(self, user_id: Str, session_id: Str) -> Bool {
   @seating(session_id)?.is_seated(user_id) == true
 }
@@ -433,6 +441,52 @@ pub spec fn State.has_open_place(self, user_id: Str, session_id: Str, now: Momen
 
 pub spec fn State.is_waiting(self, user_id: Str, session_id: Str, now: Moment) -> Bool {
   @has_open_place(user_id, session_id, now) and not @has_seat(user_id, session_id)
+}
+
+// What `rules` asks of a change to the lists that this user makes, in the form that's easiest to
+// prove of a mutation.
+pub spec fn State.keeps_list_rules(
+  self,
+  before: State,
+  user_id: Str,
+  rank: Int,
+  now: Moment,
+) -> Bool {
+  every id: Text {
+    if not identical(@seatings.row(id), before.seatings.row(id)) {
+      (before.seating(id), @seating(id), @sessions.row(id))
+          is (some(was), some(made), some(session))
+        and before.is_open(id, now)
+        and @seatings.row(id)?.owner == before.seatings.row(id)?.owner
+        and @is_fair(id, was, made, user_id, session.is_managed_by(user_id, rank))
+        and every guest: Guest {
+          was.lists(guest) or not made.lists(guest) or @details_of(guest.id) == guest.background
+        }
+        and every guest_id: Text {
+          was.is_seated(guest_id) or not made.is_seated(guest_id) or @is_free_for(guest_id, id)
+        }
+    }
+  }
+}
+
+pub spec fn State.is_fair(
+  self,
+  session_id: Str,
+  before: Seating,
+  after: Seating,
+  user_id: Str,
+  is_manager: Bool,
+) -> Bool {
+  sends_nobody_back(before, after)
+    and (is_manager or after.mix == before.mix)
+    and every guest: Guest {
+      guest.id == user_id
+        or after.lists(guest) == before.lists(guest)
+        or (is_manager and before.lists(guest))
+        or (before.lists(guest)
+          and not before.is_seated(guest.id)
+          and not @is_free_for(guest.id, session_id))
+    }
 }
 
 // What the two rules about saved details are for.

@@ -17,8 +17,9 @@ spec fn Table.is_true_of(self, db: State, user: User) -> Bool {
 }
 
 fn table_for(db: State, user: User, booked: [Booking], id: Str, now: Moment) -> Table {
-  proved require are_bookings_of(booked, db, user)
-  claim if succeeds { result.listing.id == id and result.is_true_of(db, user) }
+  claim if succeeds and are_bookings_of(booked, db, user) {
+    result.listing.id == id and result.is_true_of(db, user)
+  }
 
   Table { needs: access.needs(db, user, id), listing: listing(db, user, booked, id, now) }
 }

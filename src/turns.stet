@@ -1,8 +1,11 @@
 // A change to one table, and what it does to the lines at others. Each change to a table's lists
 // goes through here.
+import server/backend { User }
 import ./access
-import ./seating { Change }
+import ./seating { Change, Guest, sends_nobody_back }
 import ./state { State }
+
+part proofs/turns
 
 // What happened to someone who was waiting. They're passed over if they have a seat at that time.
 pub type Outcome = moved_up(lines_left: List<Text>) | passed_over
@@ -10,30 +13,92 @@ pub data Turn { guest_id: Text, outcome: Outcome }
 
 // Whether the change has been made at this table, whoever it seated has left each open line that
 // overlaps it, and nothing else has happened to any table.
-pub spec fn is_made(
+spec fn is_made(
+  before: State,
+  after: State,
+  session_id: Str,
+  change: Change,
+  busy: [Text],
+  now: Moment,
+) -> Bool {
+  opaque
+  was = before.seating(session_id) else return false
+  made = was.after(change, busy) else return false
+  access.are_busy_in_line(busy, before, session_id)
+    and after.is_reseated(before, session_id, made)
+    and every id: Text {
+      if before.is_open(id, now)
+          and before.are_at_once(session_id, id)
+          and before.seating(id) is some(other) {
+        after.is_reseated(before, id, other.without_waiting(made.seated_since(was)))
+      } else {
+        id == session_id or identical(after.seatings.row(id), before.seatings.row(id))
+      }
+    }
+}
+
+// All that can come of making the change at any number of open tables, one after another. This
+// says what mustn't happen to anyone, without speaking of turns.
+pub spec fn harms_nobody(before: State, after: State, change: Change, now: Moment) -> Bool {
+  opaque
+  identical(after, State { ..before, seatings: after.seatings })
+    and every id: Text {
+      match (before.seating(id), after.seating(id)) {
+        (some(was), some(made)) => change.may_turn(was, made)
+          and after.seatings.row(id)?.owner == before.seatings.row(id)?.owner
+        (was, made) => was is none and made is none
+      }
+    }
+    and every id: Text {
+      before.is_open(id, now) or identical(after.seatings.row(id), before.seatings.row(id))
+    }
+    // Nobody is given a seat that overlaps another of theirs.
+    and every id: Text, guest_id: Text {
+      if after.has_seat(guest_id, id) and not before.has_seat(guest_id, id) {
+        after.is_free_for(guest_id, id)
+      }
+    }
+    // Nobody else loses a place, unless they have a seat at the same time.
+    and every id: Text, guest_id: Text {
+      if before.has_place(guest_id, id) and not after.has_place(guest_id, id) {
+        change == :departure(guest_id) or not after.is_free_for(guest_id, id)
+      }
+    }
+}
+
+// Whether the table is open, and anyone who is new to it has no seat at the same time.
+pub spec fn may_make(db: State, session_id: Str, change: Change, now: Moment) -> Bool {
+  db.is_open(session_id, now)
+    and if change is :request(guest) {
+      db.has_place(guest.id, session_id) or db.is_free_for(guest.id, session_id)
+    }
+}
+
+// Whether the same people are seated at this table as before.
+pub spec fn seats_the_same(before: State, after: State, id: Str) -> Bool {
+  identical(after.seating(id)?.seated, before.seating(id)?.seated)
+}
+
+pub spec fn is_made_safely(
   before: State,
   after: State,
   session_id: Str,
   change: Change,
   now: Moment,
 ) -> Bool {
-  was = before.seating(session_id) else return false
-  made = was.after(change, access.busy_in_line(before, session_id)) else return false
-  after.is_reseated(before, session_id, made) and every id: Text {
-    if before.is_open(id, now)
-        and before.are_at_once(session_id, id)
-        and before.seating(id) is some(other) {
-      after.is_reseated(before, id, other.without_waiting(made.seated_since(was)))
-    } else {
-      id == session_id or identical(after.seatings.row(id), before.seatings.row(id))
-    }
-  }
+  opaque
+  any busy: List<Text> { is_made(before, after, session_id, change, busy, now) }
+    and harms_nobody(before, after, change, now)
+    and after.seating(session_id) is some(made)
+    and change.is_done_at(made)
+    and every id: Text { id == session_id or seats_the_same(before, after, id) }
 }
 
 // Returns those whose turn came, so that they can be told, or none if the table can't keep its
 // promise after this change. Only the functions that main.stet lists can call this.
 pub fn change_table(edit db: State, session_id: Str, change: Change, now: Moment) -> List<Turn>? {
-  claim if succeeds and result is not none { is_made(old db, db, session_id, change, now) }
+  proved require may_make(db, session_id, change, now)
+  claim if succeeds and result is not none { is_made_safely(old db, db, session_id, change, now) }
 
   busy = access.busy_in_line(db, session_id)
   shift = access.change_seating(
@@ -52,7 +117,21 @@ pub fn change_table(edit db: State, session_id: Str, change: Change, now: Moment
     .filter(id => change != :departure(id) and not db.sessions_of(id).has(session_id))
     .map(guest_id => Turn { guest_id, outcome: :passed_over })
 
+  spec so_far = db
+  prove (old db).seating(session_id) is some(was)
+    and was.after(change, busy) is some(made)
+    and db.is_reseated(old db, session_id, made)
+    and identical(shift.seated, made.seated_since(was))
+  prove db.seatings.differs_only_at((old db).seatings, session_id)
+  prove every id: Text {
+    db.is_open(id, now) == (old db).is_open(id, now)
+      and db.are_at_once(session_id, id) == (old db).are_at_once(session_id, id)
+  }
+
   leave_lines(edit db, shift.seated, session_id, now)
+  prove identical(db.seatings.row(session_id), so_far.seatings.row(session_id))
+  prove is_made(old db, db, session_id, change, busy, now)
+  proof one_change_harms_nobody(old db, db, session_id, change, busy, now)
   moved_up + passed_over
 }
 
@@ -61,7 +140,41 @@ type OutOfReach {}
 // Nobody who waits could take a seat, so a shorter line seats nobody, and this goes no further.
 // Saving a table takes as long as its line, so each is saved once, however many leave it.
 fn leave_lines(edit db: State, guest_ids: [Text], session_id: Str, now: Moment) {
-  for id in Set.of(guest_ids.flat_map(guest_id => db.lines_during(guest_id, session_id, now))) {
+  spec before = old db
+  claim identical(db, State { ..before, seatings: db.seatings })
+  claim if succeeds {
+    every id: Text {
+      if before.is_open(id, now)
+          and before.are_at_once(session_id, id)
+          and before.seating(id) is some(other) {
+        db.is_reseated(before, id, other.without_waiting(guest_ids))
+      } else {
+        identical(db.seatings.row(id), before.seatings.row(id))
+      }
+    }
+  }
+
+  lines = Set.of(guest_ids.flat_map(guest_id => db.lines_during(guest_id, session_id, now)))
+  prove every id: Text {
+    lines.has(id)
+      == (before.are_at_once(session_id, id)
+        and guest_ids.any(guest_id => before.is_waiting(guest_id, id, now)))
+  }
+
+  for id in lines {
+    invariant identical(db, State { ..before, seatings: db.seatings })
+    invariant every other: Text {
+      if lines.has(other) and not _rest.has(other) {
+        db.is_reseated(before, other, before.seating(other)?.without_waiting(guest_ids))
+      } else {
+        identical(db.seatings.row(other), before.seatings.row(other))
+      }
+    }
+
+    spec so_far = db
+    prove identical(db.seatings.row(id), before.seatings.row(id))
     _ = access.change_seating(edit db, id, it => it.without_waiting(guest_ids))
+    prove db.is_reseated(before, id, before.seating(id)?.without_waiting(guest_ids))
+    prove db.seatings.differs_only_at(so_far.seatings, id)
   }
 }

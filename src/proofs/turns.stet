@@ -1,0 +1,156 @@
+part of turns
+
+proof fn one_change_harms_nobody(
+  before: State,
+  after: State,
+  session_id: Str,
+  change: Change,
+  busy: [Text],
+  now: Moment,
+) {
+  require may_make(before, session_id, change, now)
+    and is_made(before, after, session_id, change, busy, now)
+  require identical(after, State { ..before, seatings: after.seatings })
+  claim harms_nobody(before, after, change, now)
+  claim every id: Text { id == session_id or seats_the_same(before, after, id) }
+
+  prove every id: Text { id == session_id or seats_the_same(before, after, id) }
+  prove every id: Text {
+    if (before.seating(id), after.seating(id)) is (some(was), some(made)) {
+      change.may_turn(was, made)
+    }
+  } by {
+    cases id == session_id
+  }
+
+  prove every id: Text, guest_id: Text {
+    id == session_id or after.has_seat(guest_id, id) == before.has_seat(guest_id, id)
+  }
+
+  prove every id: Text, other: Text {
+    after.are_at_once(id, other) == before.are_at_once(other, id)
+  }
+
+  prove every guest_id: Text {
+    after.is_free_for(guest_id, session_id) == before.is_free_for(guest_id, session_id)
+  }
+
+  prove every guest_id: Text {
+    if after.has_seat(guest_id, session_id) and not before.has_seat(guest_id, session_id) {
+      before.is_free_for(guest_id, session_id)
+    }
+  }
+
+  prove every id: Text, guest_id: Text {
+    if id != session_id and before.has_place(guest_id, id) and not after.has_place(guest_id, id) {
+      after.has_seat(guest_id, session_id) and after.are_at_once(id, session_id)
+    }
+  }
+
+  prove every guest_id: Text {
+    if before.has_place(guest_id, session_id) and not after.has_place(guest_id, session_id) {
+      change == :departure(guest_id) or not before.is_free_for(guest_id, session_id)
+    }
+  }
+}
+
+pub proof fn harmless_changes_add_up(
+  first: State,
+  second: State,
+  third: State,
+  change: Change,
+  now: Moment,
+) {
+  require change is :departure(_) | :correction(_)
+  require harms_nobody(first, second, change, now) and harms_nobody(second, third, change, now)
+  claim harms_nobody(first, third, change, now)
+
+  prove every id: Text, other: Text {
+    third.are_at_once(id, other) == second.are_at_once(other, id)
+  }
+
+  prove every id: Text, guest_id: Text {
+    if second.has_seat(guest_id, id) and change != :departure(guest_id) {
+      third.has_seat(guest_id, id)
+    }
+  }
+}
+
+pub proof fn harmless_change_keeps_the_rules(
+  before: State,
+  after: State,
+  change: Change,
+  user: User,
+  now: Moment,
+) {
+  require harms_nobody(before, after, change, now)
+  require match change {
+    :request(guest) | :correction(guest) =>
+      guest.id == user.id and before.details_of(user.id) == guest.background
+    :departure(leaver) => leaver == user.id or every id: Text {
+      before.is_open(id, now) == false
+        or access.manages(before, user, id)
+        or after.has_place(leaver, id) == before.has_place(leaver, id)
+    }
+    :new_mix(_) => every id: Text {
+      access.manages(before, user, id) or after.seating(id)?.mix == before.seating(id)?.mix
+    }
+  }
+
+  claim after.keeps_list_rules(before, user.id, user.role, now)
+  claim identical(after, State { ..before, seatings: after.seatings })
+
+  prove every id: Text {
+    if (before.seating(id), after.seating(id)) is (some(was), some(made)) {
+      sends_nobody_back(was, made)
+    }
+  }
+}
+
+// A move is some departures and then a request.
+pub proof fn move_keeps_the_rules(
+  before: State,
+  between: State,
+  after: State,
+  mover: Guest,
+  user: User,
+  session_id: Str,
+  now: Moment,
+) {
+  require mover.id == user.id and before.details_of(user.id) == mover.background
+  require harms_nobody(before, between, :departure(user.id), now)
+  require harms_nobody(between, after, :request(mover), now)
+  require not before.has_place(user.id, session_id)
+  require every id: Text {
+    id == session_id or between.has_place(user.id, id) or not after.has_place(user.id, id)
+  }
+
+  claim after.keeps_list_rules(before, user.id, user.role, now)
+  claim identical(after, State { ..before, seatings: after.seatings })
+
+  prove every id: Text, other: Text {
+    after.are_at_once(id, other) == between.are_at_once(other, id)
+  }
+
+  prove every id: Text, guest_id: Text {
+    if between.has_seat(guest_id, id) { after.has_seat(guest_id, id) }
+  }
+
+  prove every id: Text, guest_id: Text {
+    if after.has_seat(guest_id, id) and not before.has_seat(guest_id, id) {
+      after.is_free_for(guest_id, id)
+    }
+  }
+
+  prove every id: Text {
+    if (before.seating(id), after.seating(id)) is (some(was), some(made)) {
+      sends_nobody_back(was, made)
+    }
+  }
+
+  prove every id: Text {
+    if (before.seating(id), after.seating(id)) is (some(was), some(made)) {
+      after.is_fair(id, was, made, user.id, false)
+    }
+  }
+}
