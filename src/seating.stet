@@ -226,6 +226,14 @@ fn replacing(guests: [Guest], corrected: Guest) -> List<Guest> {
   }
 
   claim every id: Text { places(result, id) == places(guests, id) }
+  claim every guest: Guest {
+    result.has(guest)
+      == if guest.id == corrected.id {
+        guest == corrected and places(guests, guest.id) > 0
+      } else {
+        guests.has(guest)
+      }
+  }
 
   guests.map(guest => if guest.id == corrected.id { corrected } else { guest })
 }

@@ -114,6 +114,7 @@ export query upcoming(user: User?, db: State, now: Now) -> List<Listing> by anyo
 // This has no claims of its own, since the proof in privacy.stet then couldn't look inside it.
 fn open_listings(db: State, user: User?, now: Moment) -> List<Listing> {
   ids = db.sessions.all_by(it => it.starts).after(now).keys()
+  prove every id: Text { ids.has(id) or not db.is_open(id, now) }
   booked = bookings(db, user)
   ids.map(id => listing(db, user, booked, id, now)).filter(it => it.phase is :open)
 }

@@ -106,7 +106,11 @@ pub fn State.open_sessions_of(self, user_id: Str, now: Moment) -> List<Text> {
   claim every id: Text { result.has(id) == @has_open_place(user_id, id, now) }
   claim every i, id in result { not result[..i].has(id) }
 
-  @in_order(@sessions_of(user_id).filter(id => @sessions.get(id)?.phase(now) == :open))
+  ids = @sessions_of(user_id).filter(id => @sessions.get(id)?.phase(now) == :open)
+  prove ids.all_distinct(id => id)
+  sorted = @in_order(ids)
+  proof permutation_distinct(ids, sorted, id => id)
+  sorted
 }
 
 // Returns the ids of the sessions where this user has a seat.
