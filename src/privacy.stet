@@ -120,18 +120,7 @@ fn compare_bookings(one: State, other: State, viewer: User?) {
   }
 
   (here, there) = (bookings(one, viewer), bookings(other, viewer))
-  proof if are_alike(one, other, viewer) and viewer is some(user) {
-    prove every id: Text { one.has_seat(user.id, id) == other.has_seat(user.id, id) }
-    prove every it in here {
-      one.has_seat(user.id, it.id) and other.has_seat(user.id, it.id)
-    }
-
-    prove every it in there {
-      one.has_seat(user.id, it.id) and other.has_seat(user.id, it.id)
-    }
-
-    bookings_agree(here, there)
-  }
+  proof if are_alike(one, other, viewer) and viewer is some(user) { bookings_agree(here, there) }
 }
 
 proof fn bookings_agree(here: [Booking], there: [Booking]) {
@@ -147,20 +136,11 @@ proof fn bookings_agree(here: [Booking], there: [Booking]) {
 
   (these, those) =
     (here.map(it => (it.session.starts, it.id)), there.map(it => (it.session.starts, it.id)))
-  prove every i in 0..here.size { those.has(these[i]) } by {
-    if there.find_where(it => it.id == here[i].id) is some(j) {
-      prove identical(here[i], there[j]) and those[j] == these[i]
-    }
-  }
+  prove every i in 0..here.size { those.has(these[i]) }
 
-  prove every j in 0..there.size { these.has(those[j]) } by {
-    if here.find_where(it => it.id == there[j].id) is some(i) {
-      prove identical(here[i], there[j]) and those[j] == these[i]
-    }
-  }
+  prove every j in 0..there.size { these.has(those[j]) }
 
   same_members_sorted(these, those, (a, b) => a < b)
-  prove every i in 0..here.size { these[i] == those[i] and identical(here[i], there[i]) }
 }
 
 fn agree<T, E>(one: State, other: State, ask: fn(State) -> T fails E) -> ProofOnly<Bool> {

@@ -252,10 +252,6 @@ pub fn Seating.without_waiting(self, ids: [Text]) -> Seating {
 
   claim if every id in ids { @is_seated(id) or not @has(id) } { identical(result, self) }
 
-  proof if every id in ids { @is_seated(id) or not @has(id) } {
-    filter_all(@waiting, guest => not ids.has(guest.id))
-  }
-
   Seating { ..self, waiting: @waiting.filter(guest => not ids.has(guest.id)) }
 }
 
@@ -485,11 +481,6 @@ proof fn later_seat_changes_no_turn(
   require 0 <= position <= later < line.size and seated.size < mix.seats
   claim has_turn(mix, seated + [line[later]], line, position)
     == has_turn(mix, seated, line, position)
-
-  prove line[position..][later - position] == line[later]
-  prove places(line[position..], line[later].id) > 0
-
-  filter_join(seated, [line[later]], guest => places(line[position..], guest.id) == 0)
 }
 
 proof fn still_no_room(mix: Mix, seated: [Guest], admitted: Guest, other: Background) {

@@ -86,6 +86,7 @@ fn change_places(edit db: State, edit tx: Tx, ids: [Text], change: Change) {
   }
 
   for done, session_id in ids {
+    // No table's change does harm, and so nor do all of them so far.
     invariant tx.now == now and turns.harms_nobody(before, db, change, now)
     invariant every id: Text {
       if ids[..done].has(id) {

@@ -1,3 +1,4 @@
+// Lemmas that lead from one table's change to the rules in state.stet.
 part of turns
 
 proof fn one_change_harms_nobody(
@@ -19,12 +20,6 @@ proof fn one_change_harms_nobody(
     if (before.seating(id), after.seating(id)) is (some(was), some(made)) {
       change.may_turn(was, made)
     }
-  } by {
-    cases id == session_id
-  }
-
-  prove every id: Text, guest_id: Text {
-    id == session_id or after.has_seat(guest_id, id) == before.has_seat(guest_id, id)
   }
 
   prove every id: Text, other: Text {
