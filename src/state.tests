@@ -6,6 +6,7 @@ import ../share/mix { Mix, person, small_mix }
 import ./access
 import ./hosting { details_on }
 import ./seating { Guest, Step, after_step, with_long_line }
+import ./turns { Turn, change_table }
 
 const frans_session = Session {
   facilitator_id: "fran",
@@ -343,4 +344,17 @@ test "each kind of change to a long line gets through the rules in time" {
       it => it.with_mix(Mix { ..small_mix, seats: 40 }) else never,
     )
   }) == ""
+}
+
+test "a seat is given out in time when two long lines overlap" {
+  set_time_limit(2m)
+  var before = sample_state()
+  post(edit before, "2", frans_session)
+  for id in ["1", "2"] { before.seatings.put(id, Private("fran", with_long_line())) }
+  broken = rule_broken(before, "0", current => {
+    served = change_table(edit current, "1", :departure("0"), Moment.epoch()) else never
+    expect served == [Turn { guest_id: "1", outcome: :moved_up(["2"]) }]
+  })
+
+  expect broken == ""
 }
