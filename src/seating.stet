@@ -300,6 +300,13 @@ pub spec fn Change.is_done_at(self, seating: Seating) -> Bool {
 
 // Returns none if the change would put the mix out of reach.
 pub fn Seating.after(self, change: Change, busy: [Text]) -> Seating? {
+  claim match change {
+    :request(guest) => identical(result, some(@with_request(guest)))
+    :departure(id) => identical(result, some(@without(id, busy)))
+    :correction(guest) => identical(result, @with_correction(guest, busy))
+    :new_mix(mix) => identical(result, @with_mix(mix, busy))
+  }
+
   claim if result is some(made) { change.may_turn(self, made) }
   claim if result is some(made) {
     every id: Text { change.is_by(id) or keeps_place(self, made, id, busy) }

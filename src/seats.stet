@@ -41,8 +41,8 @@ export mutation set_background(user: User, edit db: State, edit tx: Tx, backgrou
   proof turns.harmless_change_keeps_the_rules(saved, db, change, user, tx.now)
 }
 
-// Whether the change has reached each of this person's open tables, and has seated nobody at any
-// other.
+// Whether the change has been made at each of this person's open tables in order, so that it has
+// reached them all, and has seated nobody at any other.
 pub spec fn is_changed_everywhere(
   before: State,
   after: State,
@@ -50,7 +50,13 @@ pub spec fn is_changed_everywhere(
   change: Change,
   now: Moment,
 ) -> Bool {
-  turns.harms_nobody(before, after, change, now) and every id: Text {
+  is_made_in_order = any ids: List<Text> {
+    every id: Text { ids.has(id) == before.has_open_place(user_id, id, now) }
+      and before.are_in_order(ids)
+      and turns.is_made_in_turn(before, after, ids, change, now)
+  }
+
+  is_made_in_order and turns.harms_nobody(before, after, change, now) and every id: Text {
     if before.has_open_place(user_id, id, now) {
       after.seating(id) is some(seating) and change.is_done_at(seating)
     } else {
@@ -74,6 +80,7 @@ fn change_places(edit db: State, edit tx: Tx, ids: [Text], change: Change) {
   spec now = (old tx).now
   proved require change is :departure(_) | :correction(_)
   proved require every id in ids { db.is_open(id, tx.now) }
+  claim if succeeds { turns.is_made_in_turn(before, db, ids, change, now) }
   claim if succeeds { turns.harms_nobody(before, db, change, now) }
   claim if succeeds {
     every id: Text {
@@ -86,6 +93,8 @@ fn change_places(edit db: State, edit tx: Tx, ids: [Text], change: Change) {
   }
 
   for done, session_id in ids {
+    invariant turns.is_made_in_turn(before, db, ids[..done], change, now)
+
     // No table's change does harm, and so nor do all of them so far.
     invariant tx.now == now and turns.harms_nobody(before, db, change, now)
     invariant every id: Text {
@@ -98,6 +107,7 @@ fn change_places(edit db: State, edit tx: Tx, ids: [Text], change: Change) {
 
     spec so_far = db
     change_place(edit db, edit tx, session_id, change)
+    proof turns.one_more_turn(before, so_far, db, ids[..done + 1], change, now)
     proof turns.harmless_changes_add_up(before, so_far, db, change, now)
   }
 }

@@ -104,6 +104,7 @@ pub fn State.sessions_of(self, user_id: Str) -> List<Text> {
 // These are in the order in which their lines are served.
 pub fn State.open_sessions_of(self, user_id: Str, now: Moment) -> List<Text> {
   claim every id: Text { result.has(id) == @has_open_place(user_id, id, now) }
+  claim @are_in_order(result)
   claim every i, id in result { not result[..i].has(id) }
 
   ids = @sessions_of(user_id).filter(id => @sessions.get(id)?.phase(now) == :open)
@@ -124,7 +125,7 @@ pub fn State.seats_of(self, user_id: Str) -> List<Text> {
 // Sorts sessions by their start, and then by when they were posted, which is the order of the ids.
 pub fn State.in_order(self, ids: [Text]) -> List<Text> {
   claim is_permutation(result, ids)
-  claim every i in 1..result.size { @turn_of(result[i - 1]) <= @turn_of(result[i]) }
+  claim @are_in_order(result)
 
   ids.sorted_by(id => (@sessions.get(id)?.starts else panic("every seating has a session"), id[..]))
 }
@@ -405,7 +406,12 @@ pub spec fn State.is_open(self, session_id: Str, now: Moment) -> Bool {
   @sessions.row(session_id)?.phase(now) == :open
 }
 
-pub spec fn State.turn_of(self, session_id: Str) -> (Moment, Text) {
+// Whether these sessions are in order of their start, and then of their ids.
+pub spec fn State.are_in_order(self, ids: [Text]) -> Bool {
+  every i in 1..ids.size { @turn_of(ids[i - 1]) <= @turn_of(ids[i]) }
+}
+
+spec fn State.turn_of(self, session_id: Str) -> (Moment, Text) {
   (@sessions.row(session_id)?.starts else Moment.epoch(), session_id)
 }
 

@@ -94,6 +94,21 @@ pub spec fn is_made_safely(
     and every id: Text { id == session_id or seats_the_same(before, after, id) }
 }
 
+// Whether the change has been made at each of these tables, one after another, and nothing else.
+pub spec fn is_made_in_turn(
+  before: State,
+  after: State,
+  ids: [Text],
+  change: Change,
+  now: Moment,
+) -> Bool {
+  last = ids.last() else return identical(after, before)
+  any between: State {
+    is_made_in_turn(before, between, ids[..ids.size - 1], change, now)
+      and is_made_safely(between, after, last, change, now)
+  }
+}
+
 // Returns those whose turn came, so that they can be told, or none if the table can't keep its
 // promise after this change. Only the functions that main.stet lists can call this.
 pub fn change_table(edit db: State, session_id: Str, change: Change, now: Moment) -> List<Turn>? {

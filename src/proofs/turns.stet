@@ -149,3 +149,16 @@ pub proof fn move_keeps_the_rules(
     }
   }
 }
+
+pub proof fn one_more_turn(
+  before: State,
+  between: State,
+  after: State,
+  ids: [Text],
+  change: Change,
+  now: Moment,
+) {
+  require ids.size > 0 and is_made_in_turn(before, between, ids[..ids.size - 1], change, now)
+  require is_made_safely(between, after, ids[ids.size - 1], change, now)
+  claim is_made_in_turn(before, after, ids, change, now)
+}
