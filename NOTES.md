@@ -57,7 +57,7 @@ Sessions overlap if they share any real time, so one that starts as another ends
 - "Move here" is offered where only the reader's own seats stand in the way, and first names every seat and line that they'd give up. The move is refused if the table can't seat them by then, or its details have changed, or their overlapping seats aren't the same ones, with the same topics, hours and places. A change in their lines doesn't refuse it.
 - Asking again where one already has a place changes nothing and isn't refused, even if it has come to overlap a seat. Nor is a move that has already been made.
 - My seats marks each place at an open session that overlaps a seat, and asks the resident to choose. Places at sessions that have begun or been canceled aren't marked, since they can't be given up.
-- Guests are mailed, in both languages, when they move up to a seat, are taken off a list, or their session is canceled or changes its day, starting time, length or place. One edit sends each guest one mail, however much it changes, so someone who also moves up by it hears of both together. A mail that has had to wait leaves out what's no longer true, and is dropped if that's all of it.
+- Guests are mailed, in both languages, when they move up to a seat, are passed over or taken off a list, or their session is canceled or changes its day, starting time, length or place. One edit sends each guest one mail, however much it changes, so someone who also moves up by it hears of both together. A mail that has had to wait leaves out what's no longer true, and is dropped if that's all of it.
 - The mail about moving up names the lines that the guest has left. The mail about a new time or place names the guest's other sessions that overlap it when it's sent, where either place is a seat. Someone who leaves a line because their turn came while they held an overlapping seat is mailed why, in the edit's one mail if an edit did it. Nobody is mailed about a seat that they got by asking or moving.
 - Someone who was taken off a list may ask again. To stop them, an admin disables their account, which also frees their places in open sessions.
 - A facilitator who loses that role can no longer manage their sessions or see their guest lists. The sessions stay open, and admins manage them.
@@ -66,7 +66,7 @@ Sessions overlap if they share any real time, so one that starts as another ends
 
 ### Limits that the owner has accepted
 - There's no cap on one account's places or calls. Two accounts can pass a seat back and forth, and each pass sends them a mail. An admin disables an account that abuses this.
-- A waiting list may be any length. Each change to a table saves its whole list, which takes about 20 ms with 5,000 waiting, and other saves wait for it.
+- A waiting list may be any length. Each change to a table saves its whole list, which takes about 20 ms with 5,000 waiting, and other saves wait for it. So does each overlapping line that someone leaves by it.
 - If the server's own clock is set back past a session's start, the session opens again, with the details that its guests had when it closed.
 
 ### What can be worked out

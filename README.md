@@ -1,6 +1,6 @@
 # Seats for Every Voice
 
-A sign-up for Chilean public dialogue sessions about the constitution, in Spanish and English. A facilitator posts a session with minimums by age group and by home district. Residents give those two details and ask for a seat. The app keeps just enough seats open to reach the promised mix, and whoever has to wait is shown sessions that can take them. [NOTES.md](NOTES.md) has the rules and their limits.
+A sign-up for Chilean public dialogue sessions about the constitution, in Spanish and English. A facilitator posts a session with minimums by age group and by home district. Residents give those two details and ask for a seat. The app keeps just enough seats open to reach the promised mix, and whoever has to wait is shown sessions that can take them. Nobody is given two seats at the same time, but they can move from one to another. [NOTES.md](NOTES.md) has the rules and their limits.
 
 ## Starting it
 It's written in Stet, and its tests and `stet run` need Node 22.15 or later.
@@ -13,54 +13,64 @@ Sign in as that admin, and post a session under Tables, or make someone a facili
     stet test --scripts    # runs the tests, and those in test/, which start the built server
 
 ## What a resident can work out
-The app never shows a resident another person's details, but **it can't keep them secret once all of a table's empty seats are kept.** That can be so from the first guest on. Whether you'd get a seat then depends on who is seated, and anyone with an account can try any details as their own. At a table of four, five tries can reveal the one guest's exact age group and comuna, though not their name. The details form warns of this, and [NOTES.md](NOTES.md) has the whole limit under "What can be worked out".
+The app never shows a resident another person's details, but **it can't keep them secret once all of a table's empty seats are kept.** That can be so from the first guest on. Whether you'd get a seat then depends on who is seated, and anyone with an account can try any details as their own. At a table of four, five tries can reveal the one guest's exact age group and comuna, though not their name. The details form warns of this, and [NOTES.md](NOTES.md) has the whole limit under "What can be worked out". That also says how the counts at overlapping tables can give away where else a guest has a place.
 
 ## What's proved
 **At each table** (src/seating.stet)
 - Whatever is done to a table, its empty seats cover the total age shortfall and the total district shortfall. So it's never over its size, and once it's full it has met every minimum.
 - A table seats a newcomer exactly when that stays true, and otherwise puts them at the end of its line.
 - Nobody waits for a seat that they could take, and nobody has two places at one table.
-- When someone leaves or corrects their details, or the mix is edited, nobody else loses a seat or drops off the lists. Each seat that opens goes to whoever has waited longest among those who can take it, and the rest of the line keeps its order.
+- When someone leaves or corrects their details, or the mix is edited, nobody else loses a seat. Each seat that opens goes to whoever has waited longest among those who can take it and have no seat at the same time. Someone who has one leaves the line exactly when their turn comes, and the rest of the line keeps its order.
 - After a correction, the table has the corrected details, and everyone else's as they were.
 
-Asking, leaving, taking a guest off a list and editing a session are each proved to do just that to the saved table, for the right person, and to leave the other tables alone. Leaving gives up only the kind of place that the request names. A new table has the mix that was posted. A correction, or disabling an account, reaches just that person's open tables.
+**Across tables** (src/turns.stet, src/seats.stet)
+- Asking, leaving, taking a guest off a list and editing a session each do just that to the saved table, for the right person. Whoever that seats leaves each open line that overlaps it, and nothing else happens to any table. An edit goes by its new hours.
+- A correction, or disabling an account, does the same at just that person's open tables, in order of their start and then of their ids. That ids are in order of posting is only tested.
+- Someone with a seat at an overlapping session gets no new place by asking.
+- A move that's accepted leaves the mover seated by the usual rule, with no seat that overlaps it. It only costs them a seat that overlaps the new one, was among those that they confirmed, and hasn't begun. That a refused move saves nothing is the store's doing. The order in which a move's freed seats are given out, and its refusal after an edit to either session, are only tested.
+- Leaving gives up only the kind of place that the request names. A new table has the mix that was posted.
 
 **For every mutation,** including any that's added later (src/state.stet)
 - Every guest at an open table is counted by the details that they have saved. That holds from a new server on, unless its clock is set back past a session's start.
-- Nobody sets another's details, or signs someone else up. Only a session's facilitator or an admin takes someone else off its lists or changes its mix, and nobody can send another from a seat back to the line.
+- Nobody is given a seat that overlaps another of theirs. Working out when a session starts and ends is only tested.
+- Nobody sets another's details, or signs someone else up. Only a session's facilitator or an admin changes its mix or takes someone else off its lists, except that another's change may take someone out of a line that overlaps a seat of theirs. Nobody can send another from a seat back to the line.
 - Only a facilitator or an admin posts a session, and only its own facilitator or an admin changes it. Once it has started or been canceled, neither it nor its lists change.
 
 **What people are told**
 - Each figure that a facilitator is sent about a table is right for those who are seated there: how many each promised group lacks, the two shortfalls, and the seats that are kept. Each group's head count is sent just to the session's own facilitator and admins, and is right too. Any other empty seat really is open to anyone.
-- A resident is told truly whether they have a seat, where they are in line, or whether they'd get a seat. The list of sessions has just those that are open, and My seats has just those where they have a place.
-- A suggested session is open, would seat the resident, and overlaps no seat of theirs at a session that isn't canceled. If fewer than three are suggested, no other would do. A session's reply names a clash exactly when there is one. Working out when a session starts and ends is only tested.
-- The list of open sessions, and each session's listing, tell a visitor or a resident nothing about other guests but the two counts, their own place, and whether they'd get a seat with the details that they have saved (src/privacy.stet). The proof doesn't limit what those answers add up to over many tries, and says nothing of timing.
+- A resident is told truly whether they have a seat, where they are in line, or whether the table has room for them. The list of sessions has just those that are open, and My seats has just those where they have a place.
+- A suggested session is open, would seat the resident, and overlaps no seat of theirs at a session that isn't canceled. If fewer than three are suggested, no other would do. A session's listing names an overlapping seat of theirs exactly when there is one, and its page is sent just the seats and open lines of theirs that overlap it.
+- The list of open sessions, and each session's listing, tell a visitor or a resident nothing about other guests but the two counts, their own places, and whether they'd get a seat with the details that they have saved (src/privacy.stet). The proof doesn't limit what those answers add up to over many tries, and says nothing of timing.
 - The facilitators' overview, a table's own reply and the guest list tell someone who can't manage a table nothing about its guests but what a resident is told, and how many each minimum lacks (src/privacy.stet).
-- Saved details and guest lists can only be opened by the functions listed in src/main.stet. The one that returns a guest list refuses everyone but the session's facilitator and admins, and the one that says what a table lacks refuses residents. But any of the server's code can search the index of who has a place where, or compare a private row with a guess. That no other reply gives those away is only tested.
+- Saved details and guest lists can only be opened by the functions listed in src/main.stet. The one that returns a guest list refuses everyone but the session's facilitator and admins, and the one that says what a table lacks refuses residents. But any of the server's code can search the indexes of who has a place or a seat where, or compare a private row with a guess. That no other reply gives those away is only tested.
 
 The proofs take Stet's store on trust. They say what a call does if it's accepted, so that valid calls are accepted is only tested. They stop at the server's reply, and nothing about the page is proved.
 
 ## What's checked on every save
 The rules for every mutation are checked as well as proved. These are only checked, so a later mutation that broke one would be refused when it ran:
 - The line keeps its order, a newcomer goes last, and nobody is passed over for a seat that they could take.
+- Whoever gets a seat is in no open line that overlaps it.
 - Only an admin sets someone else's name, and every session has a table.
 
 ## What's only tested
-- Sign-ups at the same moment, in simulation and on the built server, and in simulation a sign-up that races a departure or a correction. The store makes changes one at a time.
+- Sign-ups and moves at the same moment, at one table and at several that overlap, in simulation and on the built server, and in simulation a sign-up that races a departure or a correction. The store makes changes one at a time.
+- That the whole server's lists, refusals and mail match a plain model's, on drawn runs of every kind of change at four tables whose hours keep changing. That includes who is mailed, and which sessions each mail names.
+- That a move is saved whole or not at all when the server crashes or its disk fails.
 - That the two shortfalls say exactly whether the minimums can still be met, against a search of each way to fill a small table.
 - That the other replies, such as My seats, suggestions and refusals, tell a resident no more than a listing does. Each test plays two worlds that differ only in other people, at a roomy table, or at a tight one with a line. Whether a correction is accepted is one more answer that depends on who is seated, so at the tight table only one accepted and one refused correction are compared.
+- That no route tells a guest's facilitator, or another resident, where else they have a place.
 - That no other route tells a facilitator how far past its minimum a group is at someone else's table.
 - That each details form has its warning in both languages, and that no other sentence promises more. That last test only searches the sentences for words such as "sees" and "private".
 - That pages and mail give the hours that the venue's clocks show. The tests compare them with Chile's clocks for 2030, written out by hand, on both nights when those change.
 - That an edit sends one mail to each guest whom it affects, and none for a new topic or description. The test draws edits.
 - That after a mail outage, guests are told what they missed, and nothing that's no longer true. The test draws runs of events.
-- That a table with 100,000 waiting can be changed, saved and read back within a test's time limit.
+- That a table with 100,000 waiting can be changed, saved and read back within a test's time limit, and that a seat is given out in time when two such lines overlap.
 - The order in which sessions are listed or suggested, other mail, accounts, crashes and lost replies, and what the screens show. Only a few of the page's Spanish sentences are tested.
 
 ## Where things are
-- share/mix.stet has the arithmetic, and src/seating.stet has the admissions and the line. Start there.
+- share/mix.stet has the arithmetic, and src/seating.stet has the admissions and the line. Start there. src/turns.stet makes one table's change, and takes whoever it seats out of other lines.
 - src/state.stet has what's saved and its rules, and src/access.stet says who may see and do what. src/privacy.stet proves what residents and other facilitators aren't told, and its tests show what they can work out.
-- src/sessions, seats, tables and hosting.stet are what the page calls. Each file's tests are beside it.
+- src/sessions, seats, tables and hosting.stet are what the page calls. Each file's tests are beside it, and src/overlaps.tests has the cases about overlaps and moves.
 - src/local_time.stet works out the hours that pages and mail give, and src/guest_mail.stet writes the mail.
 - site/ is the page, and src/screens/ tests it. Its Spanish is in site/catalogs/es.json, and `stet build` lists any sentence that's missing there.
 
