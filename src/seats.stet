@@ -21,6 +21,16 @@ export query my_background(user: User?, db: State) -> Background? by anyone {
 export mutation set_background(user: User, edit db: State, edit tx: Tx, background: Background) {
   claim if succeeds { db.details_of(user.id) == background }
   claim if succeeds {
+    every id: Text {
+      if db.is_open(id, (old tx).now) and db.seating(id) is some(seating) {
+        every guest: Guest {
+          not seating.lists(guest) or guest.id != user.id or guest.background == background
+        }
+      }
+    }
+  }
+
+  claim if succeeds {
     db.keeps_list_rules(old db, user.id, user.role, (old tx).now)
   }
 
@@ -50,6 +60,7 @@ pub spec fn is_changed_everywhere(
   change: Change,
   now: Moment,
 ) -> Bool {
+  opaque
   is_made_in_order = any ids: List<Text> {
     every id: Text { ids.has(id) == before.has_open_place(user_id, id, now) }
       and before.are_in_order(ids)
