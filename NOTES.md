@@ -1,7 +1,7 @@
 # Notes
 
 ## Open questions
-There are none.
+- **Should a reopening take a seat from someone who can't be given it back?** While a session is canceled, a guest can take another seat at that hour, or correct their details so that their old seat would be a kept one. Giving it back would break a rule below, and refusing to reopen would let one guest block it for good. So the facilitator is warned, and the reopening takes that guest off the list and mails them why. That includes someone whose two seats already overlapped before it was canceled. The facilitator can see who has gone, which goes a little past the accepted limit about someone in their line. For an overlap, the other choice is to leave both seats and ask the guest to choose, as an edit does.
 
 ## Rules that always hold
 **Seats**
@@ -13,8 +13,13 @@ There are none.
 - Every guest at an open table, seated or waiting, is counted by the details that they have saved.
 - What facilitators are told that a table lacks counts just those who are seated there.
 - Nobody is signed up by someone else.
-- Nobody loses a seat or a place in line, unless they give it up, or the session's facilitator or an admin takes them off the list. The only other ways are the two under "One seat at a time", and those only cost a place in line.
-- Nothing about a session changes once it has started or been canceled.
+- Nobody loses a seat or a place in line, unless they give it up, or the session's facilitator or an admin takes them off the list, as a reopening may. The only other ways are the two under "One seat at a time", and those only cost a place in line.
+- Nothing about a session changes once it has started. Reopening is the only change that a canceled one allows.
+
+**Reopening**
+- Only a session's own facilitator or an admin reopens it, and never once its starting time has come.
+- A reopened session works like any other open one, with the same link, details, seats and minimums. Every rule here holds of it, and a seat that's given back counts as given.
+- One reopening sends each guest one mail, however often the request arrives.
 
 **One seat at a time**
 
@@ -35,7 +40,7 @@ Sessions overlap if they share any real time, so one that starts as another ends
 |-|-|-|
 | A visitor | Sessions, their promised minimums, their facilitators' names, and how many people are seated and waiting | Create an account |
 | A resident | Also their own details and places, and whether each session can take them. Never another person's details, nor who else is coming. "What can be worked out", below, has the limits of that | Give and correct their own details, ask for a seat, move to another, and give it up |
-| A facilitator | Also which groups every table lacks, and how many. For their own sessions, each group's head count, and who is seated and waiting, with their details | Post sessions. Edit or cancel their own, and take someone off its list |
+| A facilitator | Also which groups every table lacks, and how many. For their own sessions, each group's head count, and who is seated and waiting, with their details | Post sessions. Edit, cancel or reopen their own, and take someone off its list |
 | An admin | Also every head count and guest list, and everyone's email address | Manage any session, invite people, give roles and disable accounts |
 
 - A facilitator who can't manage a table learns nothing about its guests beyond what a resident is told and what the table lacks, whether it's upcoming or past. A group that has enough reads as met, with no head count.
@@ -51,14 +56,18 @@ Sessions overlap if they share any real time, so one that starts as another ends
 - An edit to the seats or the minimums is refused if the people who are seated would put them out of reach.
 - If a session's details change while a resident is asking for a seat, they're asked to read it again.
 - Someone who gets a seat just as they're leaving the waiting list keeps the seat, and is told so. A facilitator's Remove is about the person, and takes them off whichever list they're on by then.
-- Corrected details count at once in each open session that the resident has signed up for. The correction is refused if it would leave them in a kept seat. Closed sessions keep the old details.
+- Corrected details count at once in each open session that the resident has signed up for. The correction is refused if it would leave them in a kept seat. Closed sessions keep the old details, unless they're reopened.
+- A reopened session picks up from its lists, in their order, and counts each guest by the details that they have saved by then. Whoever has their seat back leaves the lines that overlap it, and any seat that's free goes to the line as usual. Someone in line who has an overlapping seat stays until their turn comes.
+- A reopening takes off the lists just these: a disabled account, someone seated who has another seat at the same time, and someone seated whose new details would leave them in a kept seat. That last only befalls those who have stopped counting toward a minimum, and among them whoever was seated first comes first.
+- Reopening a session that's already open succeeds, changes nothing and mails nobody. It's refused if the session has been reopened, edited and canceled again since it was shown.
 - Someone who would have to wait, or whose session is canceled, is shown up to three sessions that would seat them now. Those in their own comuna come first, then those in the nearest regions, and then the soonest. Any that overlaps a seat of theirs is left out, even if that seat's session has begun.
-- A session's card and page name each seat of the reader's that overlaps it, and "Only with a seat for me" leaves out a session where that keeps them from asking. Its page also names the lines that a seat there would cost them. Someone who is waiting is told of that rule, and that any empty seats are kept for the promised mix.
+- A session's page names each seat of the reader's that overlaps it, and its card names the first. "Only with a seat for me" leaves out a session where that keeps them from asking. Its page also names the lines that a seat there would cost them. Someone who is waiting is told of that rule, and that any empty seats are kept for the promised mix.
 - "Move here" is offered where only the reader's own seats stand in the way, and first names every seat and line that they'd give up. The move is refused if the table can't seat them by then, or its details have changed, or their overlapping seats aren't the same ones, with the same topics, hours and places. A change in their lines doesn't refuse it.
 - Asking again where one already has a place changes nothing and isn't refused, even if it has come to overlap a seat. Nor is a move that has already been made.
 - My seats marks each place at an open session that overlaps a seat, and asks the resident to choose. Places at sessions that have begun or been canceled aren't marked, since they can't be given up.
 - Guests are mailed, in both languages, when they move up to a seat, are passed over or taken off a list, or their session is canceled or changes its day, starting time, length or place. One edit sends each guest one mail, however much it changes, so someone who also moves up by it hears of both together. A mail that has had to wait leaves out what's no longer true, and is dropped if that's all of it.
 - The mail about moving up names the lines that the guest has left. The mail about a new time or place names the guest's other sessions that overlap it when it's sent, where either place is a seat. Someone who leaves a line because their turn came while they held an overlapping seat is mailed why, in the edit's one mail if an edit did it. Nobody is mailed about a seat that they got by asking or moving.
+- The mail about a reopening says where the guest stands when it's sent, and why if the reopening cost them their place. It names the lines that they left, and their sessions that overlap it. A disabled account isn't mailed.
 - Someone who was taken off a list may ask again. To stop them, an admin disables their account, which also frees their places in open sessions.
 - A facilitator who loses that role can no longer manage their sessions or see their guest lists. The sessions stay open, and admins manage them.
 - The facilitators' list of past tables has the latest 200.
@@ -67,6 +76,7 @@ Sessions overlap if they share any real time, so one that starts as another ends
 ### Limits that the owner has accepted
 - There's no cap on one account's places or calls. Two accounts can pass a seat back and forth, and each pass sends them a mail. An admin disables an account that abuses this.
 - A waiting list may be any length. Each change to a table saves its whole list, which takes about 20 ms with 5,000 waiting, and other saves wait for it. So does each overlapping line that someone leaves by it.
+- A table's own facilitator can work out that someone in their line has a seat at some hour, as "What can be worked out" says.
 - If the server's own clock is set back past a session's start, the session opens again, with the details that its guests had when it closed.
 
 ### What can be worked out
@@ -78,6 +88,6 @@ A resident's details are never shown to another resident, and nor is which group
 
 Where else a guest has a place is never shown either, but one change can now alter the counts of several tables at once:
 - **By anyone who watches the counts.** If a line gets shorter just as someone is seated at an overlapping session, that person was in it. If one table gains a guest just as an overlapping one loses a guest or its line moves up, someone has moved between them. If a line gets shorter by more than the seats that were filled, someone in it had a seat at the same time. Whatever could be worked out about that person's details at one table then goes for the other.
-- **By a table's own facilitator, with a name.** Their guest list says who was seated, who left and who was passed over at that moment, and the public list of sessions may show just one that overlaps. They can also bring it about, by moving their session to some hour and opening a seat. Whoever then leaves the line in place of being seated has a seat at that hour, and is mailed.
+- **By a table's own facilitator, with a name.** Their guest list says who was seated, who left and who was passed over at that moment, and the public list of sessions may show just one that overlaps. They can also bring it about, by moving their session to some hour and opening a seat. Whoever then leaves the line in place of being seated has a seat at that hour, and is mailed. So, most likely, does someone who is missing from the list after a reopening.
 
 Apart from that last, none of this gives a name, but someone who knows when a neighbor signed up can supply one. The app doesn't limit or slow such tries. A limit on how often details may change would have to be under five, and wouldn't stop someone with several accounts.
