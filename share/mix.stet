@@ -51,6 +51,17 @@ pub fn Mix.is_reachable(self, people: [Background]) -> Bool {
   people.size + @kept_seats(people) <= @seats
 }
 
+// Whether someone whose details go from `before` to `after` still counts toward each minimum that
+// they did.
+pub fn Mix.still_counts(self, before: Background, after: Background) -> Bool {
+  (after.age == before.age or not is_promised(@ages, before.age))
+    and (after.district == before.district or not is_promised(@districts, before.district))
+}
+
+fn is_promised<G: Equal>(minimums: [Minimum<G>], group: G) -> Bool {
+  minimums.any(minimum => minimum.group == group and minimum.count > 0)
+}
+
 // This says what the rule is for, without speaking of shortfalls: no table is ever over its size,
 // and a full one has everyone whom it promised.
 pub proof fn full_table_keeps_its_promise(mix: Mix, people: [Background]) {

@@ -255,6 +255,36 @@ pub fn Seating.without_waiting(self, ids: [Text]) -> Seating {
   Seating { ..self, waiting: @waiting.filter(guest => not ids.has(guest.id)) }
 }
 
+// Picks up from these lists after a cancellation. `saved` has the present details of each guest who
+// may come back, and `busy` has those on either list who have a seat elsewhere at the same time.
+pub fn Seating.resumed(self, saved: Map<Text, Background>, busy: [Text]) -> Seating {
+  settled(@mix, @seats_given_back(saved, busy), as_saved(@waiting, saved), busy)
+}
+
+// Those who have stopped counting toward a minimum only have their seats back if they still fit,
+// so nobody else loses a seat by their new details.
+fn Seating.seats_given_back(self, saved: Map<Text, Background>, busy: [Text]) -> List<Guest> {
+  returning = as_saved(@seated, saved).filter(guest => not busy.has(guest.id))
+  in_doubt = @seated.filter(guest => not @still_counts(guest, saved)).map(guest => guest.id)
+  var left_out = copy in_doubt
+  for id in in_doubt {
+    others = left_out.filter(it => it != id)
+    if @mix.is_reachable(backgrounds(returning.filter(guest => not others.has(guest.id)))) {
+      left_out = others
+    }
+  }
+
+  returning.filter(guest => not left_out.has(guest.id))
+}
+
+fn Seating.still_counts(self, guest: Guest, saved: Map<Text, Background>) -> Bool {
+  saved.get(guest.id) is some(details) and @mix.still_counts(guest.background, details)
+}
+
+fn as_saved(guests: [Guest], saved: Map<Text, Background>) -> List<Guest> {
+  guests.filter_map(guest => Guest { id: guest.id, background: try saved.get(guest.id) })
+}
+
 pub type Change = request(Guest) | departure(id: Text) | correction(Guest) | new_mix(Mix)
 
 // Whether this is the person who is asking or leaving.

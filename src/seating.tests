@@ -90,12 +90,19 @@ fn Model.after(self, step: Step, busy: [Text]) -> Model {
   }
 
   if not next.could_seat([]) { return self }
-  while next.waiting.find_where(it => next.could_seat([it])) is some(position) {
-    guest = next.waiting.remove(position)
-    if not busy.has(guest.id) { next.seated.push(guest) }
-  }
-
+  next.serve(busy)
   next
+}
+
+fn Model.serve(edit self, busy: [Text]) {
+  while @waiting.find_where(it => @could_seat([it])) is some(position) {
+    guest = @waiting.remove(position)
+    if not busy.has(guest.id) { @seated.push(guest) }
+  }
+}
+
+fn model_of(seating: Seating) -> Model {
+  Model { mix: seating.mix, seated: seating.seated, waiting: seating.waiting }
 }
 
 fn Model.could_seat(self, more: [Guest]) -> Bool {
@@ -123,8 +130,94 @@ test "any run of requests, departures and edits matches the plain table" (
     busy = elsewhere.map(id => Text("{id}")).filter(id => seating.place_of(id) == :line)
     model = model.after(step, busy)
     seating = after_step(seating, step, busy)
-    expect Model { mix: seating.mix, seated: seating.seated, waiting: seating.waiting } == model
+    expect model_of(seating) == model
   }
+}
+
+// ## Picking up after a cancellation
+
+fn details_at(seating: Seating) -> Map<Text, Background> {
+  Map.of(seating.guests(), guest => (guest.id, guest.background))
+}
+
+test "a table picks up as it was, apart from those who are gone or have a seat elsewhere" {
+  table = after_requests([outsider, older_neighbor, outsider, outsider, outsider])
+  var latest = details_at(table)
+  expect ids(table) == ("0 1", "2 3 4") and table.resumed(latest, []) == table
+  expect table.resumed(latest, ["2"]) == table
+  expect ids(table.resumed(latest, ["0", "2"])) == ("1 3", "4")
+  latest.retain((id, _) => id is not "0" | "3")
+  expect ids(table.resumed(latest, [])) == ("1 2", "4")
+}
+
+test "new details cost a seat only if it would be a kept one, and never someone else's" {
+  table = after_requests([older_neighbor, outsider, outsider])
+  var latest = details_at(table)
+  latest["0"] = outsider
+  expect ids(table.resumed(latest, [])) == ("1", "2")
+  latest["1"] = person(:from_45, :nunoa)
+  expect ids(table.resumed(latest, [])) == ("1", "2")
+  latest["1"] = older_neighbor
+  expect ids(table.resumed(latest, [])) == ("0 1", "2")
+  latest["2"] = younger_neighbor
+  expect ids(table.resumed(latest, [])) == ("0 1 2", "")
+}
+
+test "of two who have stopped counting toward a minimum, the first to be seated has the spare seat" {
+  table = after_requests([younger_neighbor, older_neighbor])
+  expect ids(table.resumed(Map.of(["1", "0"], id => (Text(id), outsider)), [])) == ("0", "")
+}
+
+type Meanwhile = gone | busy | corrected(Neighbor)
+
+// The minimums that someone with these details would count toward.
+fn Model.helped_by(self, details: Background) -> List<Text> {
+  @mix.ages.filter(it => it.count > 0 and it.group == details.age).map(it => Text(it.group.name))
+    + @mix.districts
+      .filter(it => it.count > 0 and it.group == details.district)
+      .map(it => Text(it.group.name))
+}
+
+// Seats people afresh, beginning with those who are as much help as they were.
+fn Model.resumed(self, latest: Map<Text, Background>, busy: [Text]) -> Model {
+  var next = Model { mix: @mix }
+  for is_first_round in [true, false] {
+    for old_guest in @seated {
+      guest = Guest { id: old_guest.id, background: latest.get(old_guest.id) else continue }
+      is_as_much_help =
+        @helped_by(old_guest.background).all(it => @helped_by(guest.background).has(it))
+      if is_as_much_help != is_first_round or busy.has(guest.id) { continue }
+      if is_first_round or next.could_seat([guest]) { next.seated.push(guest) }
+    }
+  }
+
+  next.seated.sort_by(guest => @seated.find_where(it => it.id == guest.id) else never)
+  for guest in @waiting {
+    next.waiting.push(Guest { id: guest.id, background: latest.get(guest.id) else continue })
+  }
+
+  next.serve(busy)
+  next
+}
+
+test "whatever happens while it's canceled, a table picks up as the plain one does" (
+  small: SmallMix,
+  neighbors: List<Neighbor>,
+  events: List<(Id, Meanwhile)>,
+) {
+  var seating = Seating.empty(small.mix()) else Seating.empty(small_mix) else never
+  for i, neighbor in neighbors { seating = seating.with_request(guest_of(i % 8, neighbor)) }
+  var latest = details_at(seating), busy = List<Text>()
+  for (who, event) in events {
+    id: Text = "{who}"
+    match event {
+      :gone => _ = latest.swap_remove(id)
+      :busy => busy.push(id)
+      :corrected(neighbor) => latest[id] = guest_of(who, neighbor).background
+    }
+  }
+
+  expect model_of(seating.resumed(latest, busy)) == model_of(seating).resumed(latest, busy)
 }
 
 // ## A long line
