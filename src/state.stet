@@ -32,6 +32,8 @@ pub fn Session.phase(self, now: Moment) -> Phase {
   if now < @starts { :open } else { :started }
 }
 
+pub fn Session.can_reopen(self, now: Moment) -> Bool { @is_canceled and now < @starts }
+
 pub fn Session.ends(self) -> Moment { @starts + 1m * @details.minutes }
 
 pub fn Session.overlaps(self, other: Session) -> Bool {
@@ -210,12 +212,22 @@ pub State is saved_state.Stored {
       tx.keeps_rule("only its facilitator or an admin can post or change a session", only_managers)
     proved require kept_only_managers
 
-    only_while_open = sessions.all_old_rows(before.sessions, it => it.phase(tx.now) is :open)
-    kept_only_while_open = tx.keeps_rule("only an open session can change", only_while_open)
+    only_while_open = sessions.all_changes(before.sessions, (_, old_session, new_session) => {
+      was = old_session else return true
+      was.phase(tx.now) is :open
+        or (was.can_reopen(tx.now) and new_session == Session { ..was, is_canceled: false })
+    })
+
+    kept_only_while_open = tx.keeps_rule(
+      "only an open session can change, but a canceled one can be reopened in time",
+      only_while_open,
+    )
     proved require kept_only_while_open
 
     seated_while_open = seatings.all_changes(before.seatings, (id, old_row, _) => {
-      old_row is none or before.sessions.get(id)?.phase(tx.now) == :open
+      old_row is none
+        or before.sessions.get(id)?.phase(tx.now) == :open
+        or after.reopens(before, id)
     })
 
     kept_seated_while_open =
@@ -228,7 +240,11 @@ pub State is saved_state.Stored {
         else return stored.owner == session.facilitator_id and opened(stored).guests().is_empty()
       is_manager = session.is_managed_by(tx.user_id, tx.role)
       stored.owner == was.owner
-        and after.is_fair_change(id, opened(was), opened(stored), tx.user_id, is_manager)
+        and if after.reopens(before, id) {
+          picks_up_from(opened(was), opened(stored))
+        } else {
+          after.is_fair_change(id, opened(was), opened(stored), tx.user_id, is_manager)
+        }
     })
 
     kept_respects_others = tx.keeps_rule(
@@ -285,6 +301,30 @@ pub State is saved_state.Stored {
     kept_corrected_everywhere =
       tx.keeps_rule("new details count at every open table", corrected_everywhere)
     proved require kept_corrected_everywhere
+
+    // The rules above only look at what's new on a list. A canceled table's lists can fall behind
+    // its guests' details and other seats, so a reopening has to treat all of them as new.
+    reopened_afresh = sessions.all_changes(before.sessions, (id, _, _) => {
+      not after.reopens(before, id)
+        or (seatings.get(id) is some(stored) and after.could_list_afresh(id, opened(stored)))
+    })
+
+    kept_reopened_afresh = tx.keeps_rule(
+      "a reopened table has its guests' saved details, and gives back no seat that overlaps another",
+      reopened_afresh,
+    )
+    proved require kept_reopened_afresh
+
+    returns_leave_lines = sessions.all_changes(before.sessions, (id, _, _) => {
+      if not after.reopens(before, id) { return true }
+      stored = seatings.get(id) else return false
+      opened(stored).seated.all(guest => after.lines_during(guest.id, id, tx.now).is_empty())
+    })
+
+    tx.guard_rule(
+      "whoever gets a seat back leaves each open line that overlaps it",
+      returns_leave_lines,
+    )
 
     if not tx.skips_proof {
       proved require if before.counts_everyone_as_saved(tx.now) {
@@ -348,6 +388,24 @@ fn State.seats_only_the_free(self, session_id: Str, before: Seating, after: Seat
   }
 
   after.seated_since(before).all(id => @seats_during(id, session_id).is_empty())
+}
+
+fn State.reopens(self, before: State, session_id: Str) -> Bool {
+  before.sessions.get(session_id)?.is_canceled == true
+    and @sessions.get(session_id)?.is_canceled == false
+}
+
+fn State.could_list_afresh(self, session_id: Str, seating: Seating) -> Bool {
+  seating.guests().all(guest => @has_saved(guest))
+    and seating.seated.all(guest => @seats_during(guest.id, session_id).is_empty())
+}
+
+// A reopening may give guests their saved details, and take some off the lists, but adds nobody.
+fn picks_up_from(before: Seating, after: Seating) -> Bool {
+  ids = Set.of(before.guests().map(guest => guest.id))
+  after.mix == before.mix
+    and after.guests().all(guest => ids.has(guest.id))
+    and after.waiting.all(guest => not before.is_seated(guest.id))
 }
 
 // Anyone may change their own place, and by doing so let others move up from the line, or drop out

@@ -148,15 +148,6 @@ test "only whoever manages a session changes its mix" {
   expect is_changed == (user_id == "fran")
 }
 
-test "a canceled session stays as it is" {
-  var before = sample_state(), tx = saved_state.fake_tx("fran", Moment.epoch(), Role.admin.rank())
-  before.sessions.put("1", Session { ..frans_session, is_canceled: true })
-  var after = copy before
-  if each(true, false) { after.sessions.put("1", frans_session) } else { seat(edit after, "fran") }
-  saved_state.run_rules(before, after, edit tx)
-  expect tx.broken_rule is not none
-}
-
 test "nobody is sent from their seat back to the line" {
   (ann, bo) = (
     Guest { id: "ann", background: person(:from_30, :renca) },
@@ -357,4 +348,82 @@ test "a seat is given out in time when two long lines overlap" {
   })
 
   expect broken == ""
+}
+
+// ## Reopening
+
+fn canceled(take current: State) -> State {
+  current.sessions.put("1", Session { ..frans_session, is_canceled: true })
+  current
+}
+
+fn reopen(edit current: State) { current.sessions.put("1", frans_session) }
+
+test "a canceled session stays as it is, unless whoever manages it reopens it in time" {
+  before = canceled(sample_state())
+  expect rule_broken(before, "fran", :facilitator, 24h - 1ms, reopen) == ""
+  expect rule_broken(before, "gabi", :admin, reopen) == ""
+  for (user_id, role) in [("gabi", Role.facilitator), ("fran", Role.resident)] {
+    expect rule_broken(before, user_id, role, reopen)
+      == "only its facilitator or an admin can post or change a session"
+  }
+
+  refusal = "only an open session can change, but a canceled one can be reopened in time"
+  expect rule_broken(before, "fran", :admin, 24h, reopen) == refusal
+  later = Session {
+    ..frans_session,
+    starts: frans_session.starts + 1h,
+    is_canceled: each(true, false),
+  }
+
+  expect rule_broken(before, "fran", :admin, current => current.sessions.put("1", later)) == refusal
+  expect rule_broken(before, "fran", :admin, current => seat(edit current, "fran"))
+    == "only an open session's lists can change"
+}
+
+test "a reopening adds nobody, sends nobody back to the line, and leaves the mix alone" {
+  var before = canceled(sample_state())
+  for id in ["ann", "bo", "cy", "fran"] { save_details(edit before, id, outsider) }
+  before.seatings.put("1", Private("fran", outsiders("ann bo cy")))
+  unfair = "nobody changes another's place, but a facilitator can remove it"
+  (seating, refusal) = each(
+    (outsiders("bo cy"), ""),
+    (outsiders("ann bo cy fran"), unfair),
+    (outsiders("bo ann cy"), unfair),
+    (outsiders("ann bo cy").with_mix(Mix { ..small_mix, seats: 5 }) else never, unfair),
+    (outsiders("ann cy bo"), "the line keeps its order, and nobody is passed over"),
+  )
+  expect rule_broken(before, "fran", :facilitator, current => {
+    reopen(edit current)
+    current.seatings.put("1", Private("fran", seating))
+  }) == refusal
+}
+
+const not_afresh =
+  "a reopened table has its guests' saved details, and gives back no seat that overlaps another"
+
+test "a reopened table counts its guests by the details that they have saved since" {
+  var before = canceled(sample_state())
+  save_details(edit before, "ann", outsider)
+  expect rule_broken(before, "fran", :facilitator, reopen) == not_afresh
+  expect rule_broken(before, "fran", :facilitator, current => {
+    reopen(edit current)
+    correct(edit current, "ann", outsider)
+  }) == ""
+}
+
+test "nobody gets back a seat that overlaps another, or stays in a line that overlaps it" {
+  (later_by, background) = (each(119m, 120m), each(older_neighbor, outsider))
+  var before = canceled(with_second_table(later_by))
+  save_details(edit before, "ann", background)
+  correct(edit before, "ann", background)
+  seat(edit before, "ann", background, session_id: "2")
+  expect rule_broken(before, "fran", :facilitator, reopen)
+    == if later_by == 120m {
+      ""
+    } else if background == older_neighbor {
+      not_afresh
+    } else {
+      "whoever gets a seat back leaves each open line that overlaps it"
+    }
 }
