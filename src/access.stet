@@ -57,6 +57,17 @@ pub fn own_background(db: State, user: User) -> Background? {
   stored.read(private_rows.read_as(user.id))?.background
 }
 
+// This tells anyone's details, so only the functions that main.stet lists can call it.
+pub fn saved_details(db: State, user_ids: [Text]) -> Map<Text, Background> {
+  var found = Map<Text, Background>()
+  for id in user_ids {
+    stored = db.profiles.get(id) else continue
+    found[id] = (stored.read(private_rows.read_as(stored.owner)) else never).background
+  }
+
+  found
+}
+
 // ## Seatings
 
 fn stored_seating(db: State, session_id: Str) -> Private<Seating> {
@@ -162,7 +173,7 @@ pub fn needs(db: State, user: User, session_id: Str) -> Needs {
   Needs(stored.read(private_rows.read_as(stored.owner)) else never, is_manager)
 }
 
-// This is the only way to get another person's details.
+// This is the only way for a reply to have another person's details.
 pub fn managed_seating(db: State, user: User, session_id: Str) -> Seating {
   claim if succeeds {
     db.sessions.row(session_id) is some(found) and may_manage(user, found)

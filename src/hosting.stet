@@ -145,6 +145,28 @@ export mutation cancel(user: User, edit db: State, edit tx: Tx, id: Text, seen: 
   guest_mail.tell(edit tx, guest_ids(db, user, id), id, :canceled)
 }
 
+// Undoes a cancellation. Reopening twice changes nothing.
+export mutation reopen(user: User, edit db: State, edit tx: Tx, id: Text, seen: Seen<Details>) {
+  access.check_manager(db, user, id)
+  session = access.session(db, id)
+  if session.phase(tx.now) is :open { return }
+  if not session.can_reopen(tx.now) {
+    fail calls.invalid("This session's starting time has come, so it can't be reopened.")
+  }
+
+  seen.check_unchanged(session.details)
+
+  // Disabling an account only freed its places at the sessions that were open then.
+  returning = guest_ids(db, user, id).filter(it => tx.members.get(it)?.disabled == false)
+  save_reopening(edit db, id, session, returning, tx.now)
+}
+
+// The session is saved first, since a canceled one overlaps nothing.
+fn save_reopening(edit db: State, id: Str, session: Session, returning: [Text], now: Moment) {
+  db.sessions.put(id, Session { ..session, is_canceled: false })
+  turns.resume_table(edit db, id, returning, now)
+}
+
 // Takes someone off either list, as when they've phoned to say that they can't come.
 export mutation remove_guest(user: User, edit db: State, edit tx: Tx, id: Text, guest_id: Text) {
   claim if succeeds and (old db).seating(id) is some(was) {

@@ -152,6 +152,16 @@ pub fn change_table(edit db: State, session_id: Str, change: Change, now: Moment
 
 type OutOfReach {}
 
+// Brings the lists of a session that has just been reopened up to date. Anyone who isn't among
+// `guest_ids` is taken off them. Only the functions that main.stet lists can call this.
+pub fn resume_table(edit db: State, session_id: Str, guest_ids: [Text], now: Moment) {
+  saved = access.saved_details(db, guest_ids)
+  busy = guest_ids.filter(id => not db.seats_during(id, session_id).is_empty())
+  _ = access.change_seating(edit db, session_id, it => it.resumed(saved, busy))
+  seated = guest_ids.filter(id => db.seats_of(id).has(session_id))
+  leave_lines(edit db, seated, session_id, now)
+}
+
 // Nobody who waits could take a seat, so a shorter line seats nobody, and this goes no further.
 // Saving a table takes as long as its line, so each is saved once, however many leave it.
 fn leave_lines(edit db: State, guest_ids: [Text], session_id: Str, now: Moment) {
