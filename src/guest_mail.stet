@@ -13,7 +13,7 @@ import ./local_time
 import ./mail_settings { Mailer }
 import ./seating { Place }
 import ./state { database, State }
-import ./turns { Turn }
+import ./turns { Comeback, Turn }
 
 // `rescheduled` is `moved` for someone who has no place there now.
 pub type News =
@@ -25,48 +25,77 @@ pub type News =
   | passed_over
   | clashes
   | rescheduled
+  | reopened
+  | has_seat
+  | in_line
+  | has_no_place
+  | was_busy
+  | was_unfit
 
 table News.subject(self) -> Str {
   :seated                            => "Tienes un asiento / You have a seat"
-  :removed                           => "Ya no estás en la lista / You're no longer on the list"
+  :removed or :has_no_place          => "Ya no estás en la lista / You're no longer on the list"
   :moved or :rescheduled or :clashes => "Cambió el horario o el lugar / The time or place has changed"
   :canceled                          => "Se canceló el diálogo / The session is canceled"
   :left_lines                        => "Saliste de una lista de espera / You've left a waiting list"
   :passed_over                       => "Saliste de una lista de espera / You've left a waiting list"
+  :reopened or :has_seat or :in_line => "El diálogo se reabrió / The session is on again"
+  :was_busy or :was_unfit            => "Ya no estás en la lista / You're no longer on the list"
 }
 
 table News.in_spanish(self) -> Str {
-  :seated      => "Se abrió un asiento y es tuyo. Si ya no puedes ir, libéralo para otra persona."
-  :removed     => "Quien facilita este diálogo te quitó de su lista."
-  :moved       => "Cambió la fecha, la hora, la duración o el lugar de este diálogo. Conservas tu puesto."
-  :canceled    => "Lo sentimos: este diálogo se canceló."
-  :left_lines  => "Al recibir un asiento aquí, saliste de las listas de espera que coincidían en horario."
-  :passed_over => "Llegó tu turno en este diálogo cuando ya tenías un asiento a la misma hora. Por eso conservaste ese asiento y saliste de esta lista de espera."
-  :clashes     => "Ahora coincide en horario con otro de tus diálogos. Por favor, elige a cuál irás."
-  :rescheduled => "Además, cambió la fecha, la hora, la duración o el lugar de este diálogo."
+  :seated       => "Se abrió un asiento y es tuyo. Si ya no puedes ir, libéralo para otra persona."
+  :removed      => "Quien facilita este diálogo te quitó de su lista."
+  :moved        => "Cambió la fecha, la hora, la duración o el lugar de este diálogo. Conservas tu puesto."
+  :canceled     => "Lo sentimos: este diálogo se canceló."
+  :left_lines   => "Al recibir un asiento aquí, saliste de las listas de espera que coincidían en horario."
+  :passed_over  => "Llegó tu turno en este diálogo cuando ya tenías un asiento a la misma hora. Por eso conservaste ese asiento y saliste de esta lista de espera."
+  :clashes      => "Ahora coincide en horario con otro de tus diálogos. Por favor, elige a cuál irás."
+  :rescheduled  => "Además, cambió la fecha, la hora, la duración o el lugar de este diálogo."
+  :reopened     => "Este diálogo se reabrió, y se hará en el horario y el lugar que se indican abajo."
+  :has_seat     => "Tienes un asiento. Si ya no puedes ir, libéralo para otra persona."
+  :in_line      => "Estás en la lista de espera."
+  :has_no_place => "No tienes un asiento ni estás en la lista de espera."
+  :was_busy     => "Tenías otro asiento a la misma hora, así que lo conservaste y saliste de la lista de este diálogo."
+  :was_unfit    => "Con tus nuevos datos, tu asiento habría sido uno reservado para otros grupos, así que saliste de la lista de este diálogo."
 }
 
 table News.in_english(self) -> Str {
-  :seated      => "A seat has opened, and it's yours. If you can't come, give it up for someone else."
-  :removed     => "This session's facilitator has taken you off its list."
-  :moved       => "This session's day, time, length or place has changed. You keep your place."
-  :canceled    => "We're sorry: this session has been canceled."
-  :left_lines  => "When you got a seat here, you left the waiting lists that overlapped it."
-  :passed_over => "Your turn came at this session while you had a seat at the same time. So you kept that seat, and left this waiting list."
-  :clashes     => "It now overlaps another of your sessions. Please choose which one you'll go to."
-  :rescheduled => "This session's day, time, length or place has also changed."
+  :seated       => "A seat has opened, and it's yours. If you can't come, give it up for someone else."
+  :removed      => "This session's facilitator has taken you off its list."
+  :moved        => "This session's day, time, length or place has changed. You keep your place."
+  :canceled     => "We're sorry: this session has been canceled."
+  :left_lines   => "When you got a seat here, you left the waiting lists that overlapped it."
+  :passed_over  => "Your turn came at this session while you had a seat at the same time. So you kept that seat, and left this waiting list."
+  :clashes      => "It now overlaps another of your sessions. Please choose which one you'll go to."
+  :rescheduled  => "This session's day, time, length or place has also changed."
+  :reopened     => "This session is on again, at the time and place below."
+  :has_seat     => "You have a seat. If you can't come, give it up for someone else."
+  :in_line      => "You're on the waiting list."
+  :has_no_place => "You have no seat, and aren't on the waiting list."
+  :was_busy     => "You had another seat at the same time, so you kept that one, and left this session's list."
+  :was_unfit    => "With your new details, your seat would have been one that's kept for other groups, so you left this session's list."
 }
 
 const lines_heading = "Listas de espera de las que saliste / Waiting lists that you left"
 const clashes_heading = "Tus otros diálogos a la misma hora / Your other sessions at the same time"
 
 // Letters can wait for days, and go out in any order. So each is only sent if it's true by then.
-table News.is_true(self, place: Place?, is_canceled: Bool) -> Bool {
-  :seated                                  | some(:seat) | false => true
-  :moved                                   | some(_)     | false => true
-  :canceled                                | some(_)     | true  => true
-  :removed or :passed_over or :rescheduled | none        | _     => true
-  _                                        | _           | _     => false
+table News.is_true(self, place: Place?, is_canceled: Bool, has_ended: Bool) -> Bool {
+  :seated                                  | some(:seat) | false | _     => true
+  :moved                                   | some(_)     | false | _     => true
+  :canceled                                | some(_)     | true  | _     => true
+  :removed or :passed_over or :rescheduled | none        | _     | _     => true
+  :reopened                                | _           | false | false => true
+  :was_busy or :was_unfit                  | none        | _     | _     => true
+  _                                        | _           | _     | _     => false
+}
+
+// A letter about a reopening says where the guest stands by the time that it's sent.
+table standing_news(place: Place?) -> News {
+  some(:seat) => :has_seat
+  some(:line) => :in_line
+  none        => :has_no_place
 }
 
 // One change sends a guest one letter about a session, which has `more_news` if it did two things
@@ -116,6 +145,18 @@ pub fn tell_turns(edit tx: Tx, turns: [Turn], session_id: Str, is_moved: Bool = 
   }
 }
 
+pub fn tell_comebacks(edit tx: Tx, comebacks: [Comeback], session_id: Str) {
+  for comeback in comebacks {
+    letter = Letter { guest_id: comeback.guest_id, session_id, news: :reopened }
+    Letters {}.add(edit tx, session_id, match comeback.fate {
+      :seated(lines_left) => Letter { ..letter, lines_left }
+      :waiting => letter
+      :busy => Letter { ..letter, more_news: :was_busy }
+      :unfit => Letter { ..letter, more_news: :was_unfit }
+    })
+  }
+}
+
 // Sends what's queued until the server stops. account_mail logs what's wrong with the settings.
 pub fn send_queued() {
   (mailer, site_url) = (mail_settings.mailer(), mail_settings.site_url()) catch _ { return }
@@ -130,18 +171,22 @@ fn send(mailer: Mailer, site_url: Href, letter: Letter) {
   place = access.place_of(db, letter.guest_id, letter.session_id)
   var news = [some(letter.news), letter.more_news]
     .filter_map(it => it)
-    .filter(it => it.is_true(place, session.is_canceled))
+    .filter(it => it.is_true(place, session.is_canceled, session.ends() <= Clock.now()))
+  if news.has(:reopened) { news.insert(1, standing_news(place)) }
 
   // Those lines stay left, even if the seat has gone since.
   lines_left = letter.lines_left.filter(id => access.place_of(db, letter.guest_id, id) is none)
   if not lines_left.is_empty() { news.push(:left_lines) }
-  clashes = if news.any(it => it is :moved | :passed_over) {
+  clashes = if news.any(it => it is :moved | :passed_over | :reopened) {
     clashes_of(db, letter, place)
   } else {
     []
   }
 
-  if news.has(:moved) and not clashes.is_empty() { news.push(:clashes) }
+  if news.any(it => it is :moved | :has_seat | :in_line) and not clashes.is_empty() {
+    news.push(:clashes)
+  }
+
   headline = news.first() else return
   (spanish, english) = (news.map(it => it.in_spanish()), news.map(it => it.in_english()))
   address = smtp.Address.parse_international(member.name)

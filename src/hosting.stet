@@ -14,7 +14,7 @@ import ./seating { Seating }
 import ./seats
 import ./state { Session, State }
 import ./turns
-import ./turns { Turn }
+import ./turns { Comeback, Turn }
 
 // All that a facilitator fills in.
 pub data Plan { details: Details, mix: Mix }
@@ -158,11 +158,12 @@ export mutation reopen(user: User, edit db: State, edit tx: Tx, id: Text, seen: 
 
   // Disabling an account only freed its places at the sessions that were open then.
   returning = guest_ids(db, user, id).filter(it => tx.members.get(it)?.disabled == false)
-  save_reopening(edit db, id, session, returning, tx.now)
+  comebacks = save_reopening(edit db, id, session, returning, tx.now)
+  guest_mail.tell_comebacks(edit tx, comebacks, id)
 }
 
 // The session is saved first, since a canceled one overlaps nothing.
-fn save_reopening(edit db: State, id: Str, session: Session, returning: [Text], now: Moment) {
+fn save_reopening(edit db: State, id: Str, session: Session, returning: [Text], now: Moment) -> List<Comeback> {
   db.sessions.put(id, Session { ..session, is_canceled: false })
   turns.resume_table(edit db, id, returning, now)
 }

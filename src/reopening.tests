@@ -2,15 +2,20 @@
 // 2030 from 18:30 to 20:30, with two seats and no minimums. Ann and Bo are seated, Cy and then Dee
 // wait, they're all aged 30 to 44, and Fran has just canceled it.
 import calls { Edit, ExportCall, Seen }
+import tasks
 import time
-import server/scenarios { TestClient, anonymous, kill, start, wait }
+import server/scenarios {
+  Checkpoint, TestClient, anonymous, checkpoint, kill, set_peer, start, wait,
+}
 import ../share/mix { Minimum, Mix, person }
 import ./account { signed_in }
 import ./hosting { Plan, facilitator }
 import ./main { play }
-import ./overlaps { asked_by, cancel, keeping_one, lists, neighbor, plan_at, post, reschedule }
+import ./overlaps {
+  asked_by, cancel, keeping_one, lists, named_in_mail, neighbor, plan_at, post, reschedule,
+}
 import ./people { id_of }
-import ./seats { asking_for, leaving, resident, standing_of }
+import ./seats { asking_for, leaving, resident }
 import ./sessions
 import ./tables
 
@@ -37,6 +42,24 @@ fn Canceled.lists(self) -> Text { lists(@fran, @water) }
 
 fn is_canceled(id: Str) -> Bool { anonymous().send(Server.sessions.one(id)).phase is :canceled }
 
+// Returns the English line of each mail that Ann, Bo, Cy and Dee have been sent.
+pub fn news_since(since: Checkpoint) -> List<Text> {
+  wait(1m)
+  ["ann", "bo", "cy", "dee"].map(name => {
+    since.outgoing_calls("MAIL {name}@example.com").map(it => Text(it.body.lines()[1])).join(" + ")
+  })
+}
+
+const on_again = "This session is on again, at the time and place below."
+const seated = "{on_again} You have a seat. If you can't come, give it up for someone else."
+const waiting = "{on_again} You're on the waiting list."
+const no_place = "{on_again} You have no seat, and aren't on the waiting list."
+
+const was_busy =
+  "You had another seat at the same time, so you kept that one, and left this session's list."
+
+const canceled = "We're sorry: this session has been canceled."
+
 pub fn wait_until(clock: Str) {
   wait((time.parse("2030-03-10T{clock}:00-03:00") else never) - Clock.now())
 }
@@ -44,8 +67,18 @@ pub fn wait_until(clock: Str) {
 test "a reopened session is listed as it was, and its line goes on from where it stopped" {
   play(() => {
     scene = canceled_water()
-    before = anonymous().send(Server.sessions.one(scene.water))
+    (before, since) = (anonymous().send(Server.sessions.one(scene.water)), checkpoint())
     scene.reopen()
+    expect news_since(since) == [seated, seated, waiting, waiting]
+    expect since.outgoing_calls("MAIL cy@example.com")[0].body.lines() == [
+      "Este diálogo se reabrió, y se hará en el horario y el lugar que se indican abajo. Estás en la lista de espera.",
+      waiting,
+      "",
+      "Water",
+      "10-03-2030, 18:30 – 20:30",
+      "Public library, Maipú",
+      "https://app.example/sessions/{scene.water}",
+    ]
     expect anonymous().send(Server.sessions.upcoming())
       == [sessions.Listing { ..before, phase: :open }]
     _ = asked_by("eva", scene.water)
@@ -109,8 +142,9 @@ test "a session can be reopened until its starting time, and not from then on" {
       wait(1m)
     }
 
+    since = checkpoint()
     expect fran.send(reopening(water)) fails e and e.message == too_late
-    expect is_canceled(water) == (clock == "18:30")
+    expect is_canceled(water) == (clock == "18:30") and news_since(since) == ["", "", "", ""]
   })
 }
 
@@ -141,6 +175,28 @@ test "a session isn't reopened at hours that the facilitator hasn't seen" {
   })
 }
 
+test "a reopening mails each guest once, however many requests arrive, and so does the next" {
+  play(() => {
+    scene = canceled_water()
+    (hosts, request, since) =
+      ([copy scene.fran, signed_in("admin")], reopening(scene.water), checkpoint())
+    statuses =
+      simulate(only: [], () => tasks.map_index(2, i => hosts[i].post_call(request).status()))
+    expect statuses == [200, 200] and not is_canceled(scene.water)
+    expect news_since(since) == [seated, seated, waiting, waiting]
+    scene.fran.send(request)
+    expect news_since(since) == [seated, seated, waiting, waiting]
+
+    second_round = checkpoint()
+    cancel(scene.fran, scene.water)
+    expect news_since(second_round) == [canceled, canceled, canceled, canceled]
+    scene.reopen()
+    expect news_since(second_round)
+      == [seated, seated, waiting, waiting].map(it => Text("{canceled} + {it}"))
+    expect scene.lists() == "ann bo | cy dee"
+  })
+}
+
 // ## What happened while it was canceled
 
 test "someone who has taken a seat at the same time keeps that one, and their old one goes to the line" {
@@ -149,8 +205,13 @@ test "someone who has taken a seat at the same time keeps that one, and their ol
     scene = canceled_water()
     pensions = post(scene.fran, plan_at("Pensions", clock))
     expect scene.guests[0].send(asking_for(pensions))
+    since = checkpoint()
     scene.reopen()
     expect (scene.lists(), lists(scene.fran, pensions)) == (expected, "ann |")
+    if clock == "20:29" {
+      expect news_since(since) == ["{no_place} {was_busy}", seated, seated, waiting]
+      expect named_in_mail(since, "ann") == ["Water Pensions"]
+    }
   })
 }
 
@@ -158,8 +219,12 @@ test "someone in line who has taken a seat at the same time stays until their tu
   play(() => {
     scene = canceled_water()
     expect scene.guests[2].send(asking_for(post(scene.fran, plan_at("Pensions", "19:00"))))
+    since = checkpoint()
     scene.reopen()
     expect scene.lists() == "ann bo | cy dee"
+    expect news_since(since)[2]
+      == "{waiting} It now overlaps another of your sessions. Please choose which one you'll go to."
+    expect named_in_mail(since, "cy") == ["Water Pensions"]
     scene.guests[0].send(leaving(scene.water, :seat))
     expect scene.lists() == "bo dee |"
   })
@@ -171,8 +236,13 @@ test "whoever gets their seat back leaves the lines that overlap it" {
     pensions = post(scene.fran, plan_at("Pensions", "19:00"))
     _ = asked_by("ed flo", pensions)
     for guest in scene.guests { expect not guest.send(asking_for(pensions)) }
+    since = checkpoint()
     scene.reopen()
     expect (scene.lists(), lists(scene.fran, pensions)) == ("ann bo | cy dee", "ed flo | cy dee")
+    expect news_since(since)[0]
+      == "{seated} When you got a seat here, you left the waiting lists that overlapped it."
+    expect ["ann", "cy", "ed"].map(name => named_in_mail(since, name))
+      == [["Water Pensions"], ["Water"], []]
   })
 }
 
@@ -189,8 +259,12 @@ test "guests are counted by the details that they have by then, and nobody keeps
 
     cancel(scene.fran, scene.water)
     cy.send(Server.seats.set_background(person(:from_45, :renca)))
+    wait(1m)
+    since = checkpoint()
     scene.reopen()
     expect scene.lists() == "ann | bo dee"
+    why = "With your new details, your seat would have been one that's kept for other groups, so you left this session's list."
+    expect news_since(since) == [seated, waiting, "{no_place} {why}", waiting]
     expect scene.fran.send(Server.tables.one(scene.water)).needs.kept_seats == 1
   })
 }
@@ -203,7 +277,85 @@ test "an account that has been disabled gets no place back, unless it has been e
     }
 
     admin.send(Server.people.set_disabled(id_of(admin, "bo"), false))
+    since = checkpoint()
     scene.reopen()
-    expect scene.lists() == "bo dee |"
+    expect scene.lists() == "bo dee |" and news_since(since) == ["", seated, "", seated]
+  })
+}
+
+// ## Mail that's late
+
+// Returns what they're sent once the relay is back.
+fn news_after_outage(meanwhile: fn()) -> List<Text> {
+  set_peer("smtp", :down)
+  meanwhile()
+  since = checkpoint()
+  set_peer("smtp", :ok)
+  wait(20m)
+  news_since(since)
+}
+
+test "after an outage, guests hear only whether the session is on or canceled by then" {
+  (is_canceled_again, pause) = (each(false, true), each(0m, 15m))
+  play(() => {
+    fran = facilitator("fran")
+    water = post(fran, plan_at("Water", "18:30"))
+    _ = asked_by("ann bo cy dee", water)
+    news = news_after_outage(() => {
+      cancel(fran, water)
+      fran.send(reopening(water))
+      wait(pause)
+      if is_canceled_again { cancel(fran, water) }
+    })
+
+    if is_canceled_again {
+      // The first cancellation's mail is true again, unless it was tried in between.
+      for mails in news { expect mails.split_text(" + ").all(it => it == canceled) }
+    } else {
+      expect news == [seated, seated, waiting, waiting]
+    }
+  })
+}
+
+test "a late mail says where a guest stands when it's sent" {
+  play(() => {
+    scene = canceled_water()
+    news = news_after_outage(() => {
+      scene.reopen()
+      scene.guests[0].send(leaving(scene.water, :seat))
+      scene.guests[1].send(leaving(scene.water, :seat))
+      expect not scene.guests[1].send(asking_for(scene.water))
+    })
+
+    expect news[..2] == [no_place, waiting] and news[2].contains(seated)
+  })
+}
+
+test "someone who lost their place by a reopening hears why, even if it's canceled again" {
+  play(() => {
+    scene = canceled_water()
+    expect scene.guests[0].send(asking_for(post(scene.fran, plan_at("Pensions", "19:00"))))
+    news = news_after_outage(() => {
+      scene.reopen()
+      cancel(scene.fran, scene.water)
+    })
+
+    expect news == [was_busy, canceled, canceled, canceled]
+  })
+}
+
+test "nobody is told that a session is on again once it has ended" {
+  set_time_limit(2m)
+  (clock, expected) =
+    each(("20:00", [seated, seated, waiting, waiting]), ("20:30", ["", "", "", ""]))
+  play(() => {
+    water = copy canceled_water().water
+    wait_until("18:29")
+    news = news_after_outage(() => {
+      signed_in("fran").send(reopening(water))
+      wait_until(clock)
+    })
+
+    expect news == expected
   })
 }

@@ -152,14 +152,29 @@ pub fn change_table(edit db: State, session_id: Str, change: Change, now: Moment
 
 type OutOfReach {}
 
+// What a reopening did for a guest. Those who are `busy` or `unfit` have lost their place.
+pub type Fate = seated(lines_left: List<Text>) | waiting | busy | unfit
+pub data Comeback { guest_id: Text, fate: Fate }
+
 // Brings the lists of a session that has just been reopened up to date. Anyone who isn't among
 // `guest_ids` is taken off them. Only the functions that main.stet lists can call this.
-pub fn resume_table(edit db: State, session_id: Str, guest_ids: [Text], now: Moment) {
+pub fn resume_table(edit db: State, session_id: Str, guest_ids: [Text], now: Moment) -> List<Comeback> {
   saved = access.saved_details(db, guest_ids)
   busy = guest_ids.filter(id => not db.seats_during(id, session_id).is_empty())
   _ = access.change_seating(edit db, session_id, it => it.resumed(saved, busy))
   seated = guest_ids.filter(id => db.seats_of(id).has(session_id))
+  comebacks = guest_ids.map(guest_id => Comeback { guest_id, fate: fate_of(db, guest_id, session_id, now) })
   leave_lines(edit db, seated, session_id, now)
+  comebacks
+}
+
+fn fate_of(db: State, guest_id: Str, session_id: Str, now: Moment) -> Fate {
+  if db.seats_of(guest_id).has(session_id) {
+    return :seated(db.lines_during(guest_id, session_id, now))
+  }
+
+  if db.sessions_of(guest_id).has(session_id) { return :waiting }
+  if db.seats_during(guest_id, session_id).is_empty() { :unfit } else { :busy }
 }
 
 // Nobody who waits could take a seat, so a shorter line seats nobody, and this goes no further.
