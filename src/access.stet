@@ -30,6 +30,10 @@ pub fn may_manage(user: User, found: Session) -> Bool {
   found.is_managed_by(user.id, user.role)
 }
 
+pub fn may_reopen(user: User, found: Session, now: Moment) -> Bool {
+  may_manage(user, found) and found.can_reopen(now)
+}
+
 pub fn check_manager(db: State, user: User, id: Str) {
   check_facilitator(user)
   if not may_manage(user, session(db, id)) {

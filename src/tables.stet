@@ -8,7 +8,7 @@ import ./seating { Guest }
 import ./sessions { Booking, Listing, are_bookings_of, bookings, listing }
 import ./state { State }
 
-pub data Table { listing: Listing, needs: Needs }
+pub data Table { listing: Listing, needs: Needs, may_reopen: Bool }
 
 spec fn Table.is_true_of(self, db: State, user: User) -> Bool {
   db.seating(@listing.id) is some(seating)
@@ -21,7 +21,11 @@ fn table_for(db: State, user: User, booked: [Booking], id: Str, now: Moment) -> 
     result.listing.id == id and result.is_true_of(db, user)
   }
 
-  Table { needs: access.needs(db, user, id), listing: listing(db, user, booked, id, now) }
+  Table {
+    needs: access.needs(db, user, id),
+    listing: listing(db, user, booked, id, now),
+    may_reopen: access.may_reopen(user, access.session(db, id), now),
+  }
 }
 
 pub type Period = upcoming | past

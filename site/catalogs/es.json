@@ -282,9 +282,15 @@
   "text: This session has already started.": "Este diálogo ya comenzó.",
   "text: Who the table still lacks": "Quiénes faltan en la mesa",
   "text: Cancel this session?": "¿Cancelar este diálogo?",
-  "text: We'll email everyone who has signed up. This can't be undone.": "Avisaremos por correo a todas las personas inscritas. No se puede deshacer.",
+  "text: We'll email everyone who has signed up.": "Avisaremos por correo a todas las personas inscritas.",
   "text: Yes, cancel it": "Sí, cancelarlo",
   "text: Keep the session": "Mantener el diálogo",
+  "text: Reopen session": "Reabrir diálogo",
+  "text: Reopen this session?": "¿Reabrir este diálogo?",
+  "text: We'll email everyone who had signed up, and they needn't ask again. Anyone who can no longer be given their seat, such as someone who has another at the same time, is taken off the list.": "Avisaremos por correo a todas las personas que se habían inscrito, y no tendrán que inscribirse de nuevo. Quien ya no pueda recuperar su asiento, por ejemplo por tener otro a la misma hora, saldrá de la lista.",
+  "text: Yes, reopen it": "Sí, reabrirlo",
+  "text: Leave it canceled": "Dejarlo cancelado",
+  "text: This session's starting time has come, so it can't be reopened.": "Ya llegó la hora de inicio de este diálogo, así que no se puede reabrir.",
   "text: Open sessions": "Diálogos abiertos",
   "text: Seats taken": "Asientos ocupados",
   "text: Seats kept": "Asientos reservados",

@@ -22,7 +22,7 @@ view TableScreen(id: Text) at "/tables/{id}" in Layout {
     <div class="stack">
       <h1>{@listing.details.title}</h1>
       <Facts listing={@listing}/>
-      <Actions listing={@listing}/>
+      <Actions listing={@listing} may_reopen={@table.may_reopen}/>
     </div>
     <SeatCounts table={@table}/>
   </div>
@@ -56,13 +56,13 @@ view SeatCounts(table: Table) {
   </div>
 }
 
-view Actions(listing: Listing) {
+view Actions(listing: Listing, may_reopen: Bool) {
   live decision = calls.deciding_on(listing.details)
 
   fn cancel() {
     is_sure = await dialog.confirm(
       translate("Cancel this session?"),
-      detail: translate("We'll email everyone who has signed up. This can't be undone."),
+      detail: translate("We'll email everyone who has signed up."),
       accept: translate("Yes, cancel it"),
       decline: translate("Keep the session"),
       is_destructive: true,
@@ -70,7 +70,24 @@ view Actions(listing: Listing) {
     if is_sure { await Server.hosting.cancel(listing.id, @decision.seen) }
   }
 
+  fn reopen() {
+    is_sure = await dialog.confirm(
+      translate("Reopen this session?"),
+      detail: translate(
+        "We'll email everyone who had signed up, and they needn't ask again. Anyone who can no longer be given their seat, such as someone who has another at the same time, is taken off the list."
+      ),
+      accept: translate("Yes, reopen it"),
+      decline: translate("Leave it canceled"),
+    )
+    if is_sure { await Server.hosting.reopen(listing.id, @decision.seen) }
+  }
+
   <div class="row actions">
+    if may_reopen {
+      <button on.click={await reopen()}>
+        <Icon name={icons.rotate_ccw}/>{translate("Reopen session")}
+      </button>
+    }
     if listing.may_manage and listing.phase is :open {
       <a class="button" href="/tables/{listing.id}/edit">
         <Icon name={icons.pencil}/>{translate("Edit")}
