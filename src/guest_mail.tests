@@ -6,6 +6,7 @@ import ./account { signed_in }
 import ./hosting { Plan, canceling, changing, facilitator, plan_for, session_with_a_line }
 import ./main { play }
 import ./people { id_of }
+import ./reopening { reopening }
 import ./seating { Place }
 import ./seats { asking_for, leaving, standing_of }
 import ./sessions { Listing }
@@ -244,7 +245,17 @@ test "of a letter's two pieces of news, only what's still true is sent" {
 }
 
 type Who = Int where 0 <= it <= 2
-type Event = ask(Who) | leave(Who) | remove(Who) | add_seat | postpone | change(Changes) | cancel
+
+type Event =
+  | ask(Who)
+  | leave(Who)
+  | remove(Who)
+  | add_seat
+  | postpone
+  | change(Changes)
+  | cancel
+  | reopen
+
 type Events = List<Event> where it.size <= 8
 
 fn place_in(listing: Listing) -> Place? {
@@ -256,7 +267,7 @@ fn place_in(listing: Listing) -> Place? {
 }
 
 // Checks one person's mail against the session's page, as they last saw it and as it is now.
-fn check_news(news: Str, last_seen: Listing, current: Listing) {
+fn check_news(news: Str, last_seen: Listing, current: Listing, missed_reopening: Bool) {
   has_place = place_in(current) is not none
   is_held = current.phase is :open
   is_true = News.all.filter(it => match it {
@@ -264,12 +275,18 @@ fn check_news(news: Str, last_seen: Listing, current: Listing) {
     :moved => is_held and has_place
     :removed => not has_place
     :canceled => not is_held and has_place
-    else => false  // The rest need a second session.
+    :reopened => is_held and missed_reopening
+    :has_seat => is_held and missed_reopening and place_in(current) == :seat
+    :in_line => is_held and missed_reopening and place_in(current) == :line
+    :has_no_place => is_held and missed_reopening and not has_place
+    else => false  // The rest need a second session, or a correction.
   })
 
+  // A letter that's tried while the session is canceled is dropped. The reopening's then gives the
+  // guest's place and the latest hours.
   is_owed = is_true.filter(it => match it {
-    :seated => place_in(last_seen) != :seat
-    :moved => arrangements(last_seen) != arrangements(current)
+    :seated => place_in(last_seen) != :seat and not missed_reopening
+    :moved => arrangements(last_seen) != arrangements(current) and not missed_reopening
     :removed => place_in(last_seen) is not none
     else => true
   })
@@ -288,8 +305,10 @@ test "whatever happens in an outage, guests are then told what they missed, and 
     (id, people) = session_with_a_line(fran)
     (ids, looking) = (["ann", "bo", "cy"].map(name => id_of(admin, name)), Server.sessions.one(id))
     var last_seen = people.map(it => it.send(looking))
+    var is_canceled = false, missed_reopening = [false; 3]
     news = news_after_outage(() => {
       for event in events {
+        if is_canceled and event is not :reopen { continue }
         plan = fran.send(Server.hosting.saved_plan(id))
         var changed = copy plan
         match event {
@@ -304,7 +323,17 @@ test "whatever happens in an outage, guests are then told what they missed, and 
           :change(changes) => for change in changes { apply(edit changed, change) }
           :cancel => {
             fran.send(Server.hosting.cancel(id, Seen.of(plan.details)))
-            break
+            is_canceled = true
+          }
+          :reopen => {
+            fran.send(reopening(id))
+            for who, guest in people {
+              if is_canceled and place_in(guest.send(looking)) is not none {
+                missed_reopening[who] = true
+              }
+            }
+
+            is_canceled = false
           }
         }
 
@@ -316,6 +345,8 @@ test "whatever happens in an outage, guests are then told what they missed, and 
       }
     })
 
-    for who, guest in people { check_news(news[who], last_seen[who], guest.send(looking)) }
+    for who, guest in people {
+      check_news(news[who], last_seen[who], guest.send(looking), missed_reopening[who])
+    }
   })
 }

@@ -163,7 +163,13 @@ export mutation reopen(user: User, edit db: State, edit tx: Tx, id: Text, seen: 
 }
 
 // The session is saved first, since a canceled one overlaps nothing.
-fn save_reopening(edit db: State, id: Str, session: Session, returning: [Text], now: Moment) -> List<Comeback> {
+fn save_reopening(
+  edit db: State,
+  id: Str,
+  session: Session,
+  returning: [Text],
+  now: Moment,
+) -> List<Comeback> {
   db.sessions.put(id, Session { ..session, is_canceled: false })
   turns.resume_table(edit db, id, returning, now)
 }

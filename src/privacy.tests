@@ -8,7 +8,8 @@ import ./access { Standing }
 import ./account { joined }
 import ./hosting { facilitator, plan_for }
 import ./main { play }
-import ./overlaps { back_to_back, lists, reschedule, three_lines }
+import ./overlaps { back_to_back, lists, plan_at, post, reschedule, three_lines }
+import ./reopening { canceled_water, reopening }
 import ./seats { asking_for, leaving, resident, standing_of }
 import ./tables
 
@@ -114,5 +115,15 @@ test "a facilitator who opens a seat at some hour learns who in line has another
     scene = back_to_back()
     reschedule(scene.gabi, scene.health, hour, seats: 3)
     expect lists(scene.gabi, scene.health) == seen
+  })
+}
+
+test "a facilitator who reopens a session learns who has taken another seat at that hour" {
+  (hour, seen) = each(("19:00", "bo cy | dee"), ("16:30", "ann bo | cy dee"))
+  play(() => {
+    scene = canceled_water()
+    expect scene.guests[0].send(asking_for(post(facilitator("gabi"), plan_at("Pensions", hour))))
+    scene.fran.send(reopening(scene.water))
+    expect lists(scene.fran, scene.water) == seen
   })
 }

@@ -197,6 +197,17 @@ test "a reopening mails each guest once, however many requests arrive, and so do
   })
 }
 
+test "a reopening and its mail are saved together, even if the server crashes or its disk fails" {
+  play(() => {
+    scene = canceled_water()
+    (request, since) = (reopening(scene.water), checkpoint())
+    _ = simulate(() => scene.fran.post_call(request))
+    wait(20m)
+    is_told = news_since(since).map(it => it.starts_with(on_again))
+    expect is_told == List.filled(4, not is_canceled(scene.water))
+  })
+}
+
 // ## What happened while it was canceled
 
 test "someone who has taken a seat at the same time keeps that one, and their old one goes to the line" {

@@ -6,7 +6,7 @@ import ../share/mix { Mix, person, small_mix }
 import ./access
 import ./hosting { details_on }
 import ./seating { Guest, Step, after_step, with_long_line }
-import ./turns { Turn, change_table }
+import ./turns { Turn, change_table, resume_table }
 
 const frans_session = Session {
   facilitator_id: "fran",
@@ -426,4 +426,19 @@ test "nobody gets back a seat that overlaps another, or stays in a line that ove
     } else {
       "whoever gets a seat back leaves each open line that overlaps it"
     }
+}
+
+test "a table with a long line is reopened in time" {
+  set_time_limit(2m)
+  var before = canceled(sample_state())
+  before.seatings.put("1", Private("fran", with_long_line()))
+  ids = with_long_line().guests().map(guest => guest.id)
+  for id in ids { save_details(edit before, id, older_neighbor) }
+  broken = rule_broken(before, "fran", :facilitator, current => {
+    reopen(edit current)
+    comebacks = resume_table(edit current, "1", ids, Moment.epoch())
+    expect comebacks.size == ids.size and comebacks.count(it => it.fate is :seated(_)) == 3
+  })
+
+  expect broken == ""
 }

@@ -158,12 +158,18 @@ pub data Comeback { guest_id: Text, fate: Fate }
 
 // Brings the lists of a session that has just been reopened up to date. Anyone who isn't among
 // `guest_ids` is taken off them. Only the functions that main.stet lists can call this.
-pub fn resume_table(edit db: State, session_id: Str, guest_ids: [Text], now: Moment) -> List<Comeback> {
+pub fn resume_table(
+  edit db: State,
+  session_id: Str,
+  guest_ids: [Text],
+  now: Moment,
+) -> List<Comeback> {
   saved = access.saved_details(db, guest_ids)
   busy = guest_ids.filter(id => not db.seats_during(id, session_id).is_empty())
   _ = access.change_seating(edit db, session_id, it => it.resumed(saved, busy))
   seated = guest_ids.filter(id => db.seats_of(id).has(session_id))
-  comebacks = guest_ids.map(guest_id => Comeback { guest_id, fate: fate_of(db, guest_id, session_id, now) })
+  comebacks =
+    guest_ids.map(guest_id => Comeback { guest_id, fate: fate_of(db, guest_id, session_id, now) })
   leave_lines(edit db, seated, session_id, now)
   comebacks
 }

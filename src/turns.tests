@@ -10,18 +10,21 @@ import ./hosting { Plan, facilitator }
 import ./main { play }
 import ./overlaps { cancel, lists, moving, neighbor, plan_at, post }
 import ./people { id_of }
+import ./reopening { reopening }
 import ./seats { asking_for, leaving }
 
 const guest_count = 7
 const table_count = 4
 
 // Guests and tables are numbered. Each session lasts two hours, and starts on an `hour` of the
-// scene's first day. `kept` is its minimum of people of 60 or over.
+// scene's first day. `kept` is its minimum of people of 60 or over, and `were_older` has
+// those who were of that age when it was canceled.
 data PlainTable {
   hour: Int,
   seats: Int = 2,
   kept: Int,
   is_canceled: Bool = false,
+  were_older: List<Int> = [],
   seated: List<Int> = [],
   waiting: List<Int> = [],
 }
@@ -88,6 +91,27 @@ fn Plain.serve(edit self) {
   }
 }
 
+// Gives back each seat that it can, beginning with those who count toward the minimum as they did.
+fn Plain.reopen(edit self, at: Int) {
+  table = copy @tables[at]
+  @tables[at] = PlainTable { ..table, is_canceled: false, seated: [] }
+  in_turn = table.seated.sorted_by(
+    who => table.kept > 0 and table.were_older.has(who) and not @is_older[who]
+  )
+  for who in in_turn {
+    if @held(who, at).is_empty() and @could_seat(at, [who]) {
+      @mails.push((who, [at] + @lines(who, at)))
+      @seat(who, at)
+    }
+  }
+
+  @tables[at].seated = table.seated.filter(who => @tables[at].seated.has(who))
+  @serve()
+  for who in table.seated + table.waiting {
+    if not @mails.any(mail => mail.0 == who) { @mails.push((who, [at] + @held(who, at))) }
+  }
+}
+
 type Step =
   | ask
   | move
@@ -97,13 +121,14 @@ type Step =
   | disable
   | edit_plan(hour: Int, seats: Int, kept: Int)
   | cancel
+  | reopen
   | next_hour
 
 // Returns none if the step is refused.
 fn Plain.after(self, step: Step, who: Int, at: Int) -> Plain? {
   var next = Plain { ..self, mails: [] }
   (table, held) = (@tables[at], @held(who, at))
-  if step is not :correct | :disable | :next_hour and not @is_open(at) { return none }
+  if step is not :correct | :disable | :reopen | :next_hour and not @is_open(at) { return none }
   match step {
     :ask => if not table.has(who) {
       if not held.is_empty() { return none }
@@ -128,7 +153,12 @@ fn Plain.after(self, step: Step, who: Int, at: Int) -> Plain? {
     }
     :cancel => {
       next.tables[at].is_canceled = true
+      next.tables[at].were_older = table.seated.filter(guest => @is_older[guest])
       for guest in table.seated + table.waiting { next.mails.push((guest, [at])) }
+    }
+    :reopen => {
+      if table.hour <= @hour { return none }
+      if table.is_canceled { next.reopen(at) }
     }
     :next_hour => next.hour += 1
   }
@@ -148,7 +178,7 @@ fn Plain.after(self, step: Step, who: Int, at: Int) -> Plain? {
 
 // Asking is likeliest, so that the tables fill up.
 fn draw_step(edit dice: random.Rng) -> Step {
-  match dice.below(60) {
+  match dice.below(72) {
     0..=25 => :ask
     26..=33 => :move
     34..=38 => :leave
@@ -156,7 +186,8 @@ fn draw_step(edit dice: random.Rng) -> Step {
     42..=46 => :correct
     47..=48 => :disable
     49..=57 => :edit_plan(8 + dice.below(5), 2 + dice.below(2), dice.below(3))
-    58 => :cancel
+    58..=61 => :cancel
+    62..=70 => :reopen
     else => :next_hour
   }
 }
@@ -193,6 +224,7 @@ fn Evening.take_step(edit self, step: Step, who: Int, at: Int, plain: Plain) {
       _ = @admin.send(Server.hosting.update(id, Edit.of(plan, changed)))
     }
     :cancel => cancel(@admin, id)
+    :reopen => @admin.send(reopening(id))
     :next_hour => wait(1h)
   }
 }
@@ -213,7 +245,7 @@ test "any run of steps at overlapping tables gives the plain server's lists, ref
 
     guests = List.filled_by(guest_count, who => neighbor("g{who}"))
     var evening = Evening { admin: signed_in("admin"), guests, ids }
-    for _ in 0..90 {
+    for _ in 0..110 {
       (step, who, at) = (draw_step(edit dice), dice.below(guest_count), dice.below(table_count))
       (expected, since) = (plain.after(step, who, at), checkpoint())
       if expected is none {

@@ -105,7 +105,23 @@ def rush(log):
     availability = table["listing"]["availability"]
     assert (availability["seated"], availability["waiting"]) == (40, 12), availability
     assert table["needs"]["kept_seats"] == 0, table["needs"]
+    rush_reopening(admin, log, session)
     rush_overlapping(admin, session, crowd)
+
+
+def rush_reopening(admin, log, session):
+    """Cancels the full table, and reopens it by many requests at once."""
+    lists = admin.call("tables/guest_list", id=session)
+    admin.call("hosting/cancel", id=session, seen=DETAILS)
+    with ThreadPoolExecutor(8) as pool:
+        list(pool.map(lambda _: admin.call("hosting/reopen", id=session, seen=DETAILS), range(8)))
+
+    assert admin.call("tables/guest_list", id=session) == lists
+    wait_for("the mail", lambda: reopening_mails(log) >= 52)
+
+
+def reopening_mails(log):
+    return log.read_bytes().count(b"This session is on again")
 
 
 def rush_overlapping(admin, full, crowd):
@@ -147,6 +163,7 @@ def main():
         try:
             wait_for("the server", is_serving)
             rush(log)
+            assert reopening_mails(log) == 52, reopening_mails(log)
         finally:
             server.kill()
             server.wait()
