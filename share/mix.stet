@@ -115,3 +115,38 @@ proof fn one_fewer<G: Equal>(minimums: [Minimum<G>], more: [G], fewer: [G], gone
 
   if minimums.size > 0 { one_fewer(minimums[1..], more, fewer, gone) }
 }
+
+// Nor can new details, if they count toward all that the old ones did.
+pub proof fn reachable_with_new_details(
+  mix: Mix,
+  others: [Background],
+  before: Background,
+  after: Background,
+) {
+  require others.size < max_seats and mix.still_counts(before, after)
+  claim if mix.is_reachable(others + [before]) { mix.is_reachable(others + [after]) }
+
+  no_worse(mix.ages, (others + [before]).map(it => it.age), (others + [after]).map(it => it.age))
+  no_worse(
+    mix.districts,
+    (others + [before]).map(it => it.district),
+    (others + [after]).map(it => it.district),
+  )
+}
+
+proof fn no_worse<G: Equal>(minimums: [Minimum<G>], before: [G], after: [G]) {
+  require every minimum in minimums { minimum.missing(after) <= minimum.missing(before) }
+  claim shortfall(minimums, after) <= shortfall(minimums, before)
+
+  if minimums.size > 0 { no_worse(minimums[1..], before, after) }
+}
+
+pub proof fn reachable_in_any_order(mix: Mix, people: [Background], shuffled: [Background]) {
+  require is_permutation(people, shuffled)
+  claim mix.is_reachable(people) == mix.is_reachable(shuffled)
+
+  no_worse(mix.ages, people.map(it => it.age), shuffled.map(it => it.age))
+  no_worse(mix.ages, shuffled.map(it => it.age), people.map(it => it.age))
+  no_worse(mix.districts, people.map(it => it.district), shuffled.map(it => it.district))
+  no_worse(mix.districts, shuffled.map(it => it.district), people.map(it => it.district))
+}

@@ -63,8 +63,16 @@ pub fn own_background(db: State, user: User) -> Background? {
 
 // This tells anyone's details, so only the functions that main.stet lists can call it.
 pub fn saved_details(db: State, user_ids: [Text]) -> Map<Text, Background> {
+  claim every id: Text {
+    result.get(id) == if user_ids.has(id) { db.details_of(id) } else { none }
+  }
+
   var found = Map<Text, Background>()
-  for id in user_ids {
+  for done, id in user_ids {
+    invariant every other: Text {
+      found.get(other) == if user_ids[..done].has(other) { db.details_of(other) } else { none }
+    }
+
     stored = db.profiles.get(id) else continue
     found[id] = (stored.read(private_rows.read_as(stored.owner)) else never).background
   }

@@ -147,6 +147,31 @@ export mutation cancel(user: User, edit db: State, edit tx: Tx, id: Text, seen: 
 
 // Undoes a cancellation. Reopening twice changes nothing.
 export mutation reopen(user: User, edit db: State, edit tx: Tx, id: Text, seen: Seen<Details>) {
+  spec before = old db
+  spec now = (old tx).now
+  claim if succeeds {
+    before.sessions.row(id) is some(was)
+      and access.may_manage(user, was)
+      and now < was.starts
+      and identical(db.sessions.row(id), some(Session { ..was, is_canceled: false }))
+      and db.sessions.differs_only_at(before.sessions, id)
+  }
+
+  claim if before.is_open(id, now) {
+    identical(db, before) and guest_mail.tell_comebacks never called
+  }
+
+  claim if succeeds and not before.is_open(id, now) {
+    before.seating(id) is some(was)
+      and turns.is_resumed(
+        State { ..before, sessions: db.sessions },
+        db,
+        id,
+        returning_guests(was, old tx),
+        now,
+      )
+  }
+
   access.check_manager(db, user, id)
   session = access.session(db, id)
   if session.phase(tx.now) is :open { return }
@@ -155,11 +180,18 @@ export mutation reopen(user: User, edit db: State, edit tx: Tx, id: Text, seen: 
   }
 
   seen.check_unchanged(session.details)
-
-  // Disabling an account only freed its places at the sessions that were open then.
-  returning = guest_ids(db, user, id).filter(it => tx.members.get(it)?.disabled == false)
+  returning = returning_guests(access.managed_seating(db, user, id), tx)
   comebacks = save_reopening(edit db, id, session, returning, tx.now)
   guest_mail.tell_comebacks(edit tx, comebacks, id)
+}
+
+// Disabling an account only freed its places at the sessions that were open then.
+fn returning_guests(seating: Seating, tx: Tx) -> List<Text> {
+  claim every id: Text {
+    result.has(id) == (seating.has(id) and tx.members.get(id)?.disabled == false)
+  }
+
+  seating.guests().map(guest => guest.id).filter(id => tx.members.get(id)?.disabled == false)
 }
 
 // The session is saved first, since a canceled one overlaps nothing.

@@ -2,7 +2,9 @@
 // that type hold whatever the rest of the server does.
 import server/store
 import ../share/background { Background }
-import ../share/mix { Mix, reachable_with_one_fewer }
+import ../share/mix {
+  Mix, reachable_in_any_order, reachable_with_new_details, reachable_with_one_fewer,
+}
 
 pub data Guest { id: Text, background: Background }
 
@@ -258,16 +260,54 @@ pub fn Seating.without_waiting(self, ids: [Text]) -> Seating {
 // Picks up from these lists after a cancellation. `saved` has the present details of each guest who
 // may come back, and `busy` has those on either list who have a seat elsewhere at the same time.
 pub fn Seating.resumed(self, saved: Map<Text, Background>, busy: [Text]) -> Seating {
+  claim result.is_resumed_from(self, saved, busy)
+  claim result.is_served_from(@seats_given_back(saved, busy), as_saved(@waiting, saved), busy)
+
   settled(@mix, @seats_given_back(saved, busy), as_saved(@waiting, saved), busy)
+}
+
+pub spec fn Seating.is_resumed_from(
+  self,
+  was: Seating,
+  saved: Map<Text, Background>,
+  busy: [Text],
+) -> Bool {
+  @mix == was.mix
+    and every guest: Guest {
+      not @lists(guest) or (was.has(guest.id) and saved.get(guest.id) == guest.background)
+    }
+    and every guest in @waiting { not was.is_seated(guest.id) }
+    and every id in busy { not @is_seated(id) }
+    and every guest in was.seated {
+      @is_seated(guest.id) or busy.has(guest.id) or not was.still_counts(guest, saved)
+    }
+    and every guest in was.waiting {
+      @has(guest.id) or busy.has(guest.id) or not saved.has(guest.id)
+    }
 }
 
 // Those who have stopped counting toward a minimum only have their seats back if they still fit,
 // so nobody else loses a seat by their new details.
 fn Seating.seats_given_back(self, saved: Map<Text, Background>, busy: [Text]) -> List<Guest> {
+  claim @mix.is_reachable(backgrounds(result))
+  claim every id: Text { places(result, id) <= places(@seated, id) }
+  claim every guest in result {
+    saved.get(guest.id) == guest.background and not busy.has(guest.id)
+  }
+
+  claim every guest in @seated {
+    places(result, guest.id) > 0 or busy.has(guest.id) or not @still_counts(guest, saved)
+  }
+
   returning = as_saved(@seated, saved).filter(guest => not busy.has(guest.id))
   in_doubt = @seated.filter(guest => not @still_counts(guest, saved)).map(guest => guest.id)
+  prove every guest in @seated { in_doubt.has(guest.id) == not @still_counts(guest, saved) }
+  proof sure_guests_fit(self, [], @seated, saved, busy, in_doubt)
   var left_out = copy in_doubt
   for id in in_doubt {
+    invariant @mix.is_reachable(backgrounds(returning.filter(guest => not left_out.has(guest.id))))
+    invariant every other in left_out { in_doubt.has(other) }
+
     others = left_out.filter(it => it != id)
     if @mix.is_reachable(backgrounds(returning.filter(guest => not others.has(guest.id)))) {
       left_out = others
@@ -282,6 +322,15 @@ fn Seating.still_counts(self, guest: Guest, saved: Map<Text, Background>) -> Boo
 }
 
 fn as_saved(guests: [Guest], saved: Map<Text, Background>) -> List<Guest> {
+  claim every id: Text {
+    places(result, id) == if saved.has(id) { places(guests, id) } else { 0 }
+  }
+
+  claim every guest in result { saved.get(guest.id) == guest.background }
+  claim result == guests
+    .filter(it => saved.has(it.id))
+    .map(it => Guest { id: it.id, background: saved.get(it.id) else it.background })
+
   guests.filter_map(guest => Guest { id: guest.id, background: try saved.get(guest.id) })
 }
 
@@ -530,4 +579,41 @@ proof fn still_no_room(mix: Mix, seated: [Guest], admitted: Guest, other: Backgr
     backgrounds(seated) + [other],
     admitted.background,
   )
+}
+
+// Goes through the guests one at a time. Each either leaves, or counts for as much as they did.
+proof fn sure_guests_fit(
+  table: Seating,
+  done: [Background],
+  guests: [Guest],
+  saved: Map<Text, Background>,
+  busy: [Text],
+  in_doubt: [Text],
+) {
+  spec sure =
+    as_saved(guests, saved).filter(it => not busy.has(it.id)).filter(it => not in_doubt.has(it.id))
+
+  require done.size + guests.size <= table.mix.seats
+    and table.mix.is_reachable(done + backgrounds(guests))
+  require every guest in guests { in_doubt.has(guest.id) or table.still_counts(guest, saved) }
+
+  claim table.mix.is_reachable(done + backgrounds(sure))
+
+  first = guests.first() else return
+  others = done + backgrounds(guests[1..])
+  if saved.get(first.id) is some(details)
+      and not busy.has(first.id)
+      and not in_doubt.has(first.id) {
+    reachable_in_any_order(table.mix, done + backgrounds(guests), others + [first.background])
+    reachable_with_new_details(table.mix, others, first.background, details)
+    reachable_in_any_order(
+      table.mix,
+      others + [details],
+      done + [details] + backgrounds(guests[1..]),
+    )
+    sure_guests_fit(table, done + [details], guests[1..], saved, busy, in_doubt)
+  } else {
+    reachable_with_one_fewer(table.mix, done + backgrounds(guests), others, first.background)
+    sure_guests_fit(table, done, guests[1..], saved, busy, in_doubt)
+  }
 }

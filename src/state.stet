@@ -396,12 +396,21 @@ fn State.reopens(self, before: State, session_id: Str) -> Bool {
 }
 
 fn State.could_list_afresh(self, session_id: Str, seating: Seating) -> Bool {
+  claim result
+    == (every guest: Guest { not seating.lists(guest) or @has_saved(guest) }
+      and every id: Text { not seating.is_seated(id) or @is_free_for(id, session_id) })
+
   seating.guests().all(guest => @has_saved(guest))
     and seating.seated.all(guest => @seats_during(guest.id, session_id).is_empty())
 }
 
 // A reopening may give guests their saved details, and take some off the lists, but adds nobody.
 fn picks_up_from(before: Seating, after: Seating) -> Bool {
+  claim result
+    == (after.mix == before.mix
+      and every guest: Guest { not after.lists(guest) or before.has(guest.id) }
+      and every guest in after.waiting { not before.is_seated(guest.id) })
+
   ids = Set.of(before.guests().map(guest => guest.id))
   after.mix == before.mix
     and after.guests().all(guest => ids.has(guest.id))

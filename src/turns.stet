@@ -1,8 +1,9 @@
 // A change to one table, and what it does to the lines at others. Each change to a table's lists
 // goes through here.
 import server/backend { User }
+import ../share/background { Background }
 import ./access
-import ./seating { Change, Guest, sends_nobody_back }
+import ./seating { Change, Guest, Seating, sends_nobody_back }
 import ./state { State }
 
 part proofs/turns
@@ -26,15 +27,27 @@ spec fn is_made(
   made = was.after(change, busy) else return false
   access.are_busy_in_line(busy, before, session_id)
     and after.is_reseated(before, session_id, made)
-    and every id: Text {
-      if before.is_open(id, now)
-          and before.are_at_once(session_id, id)
-          and before.seating(id) is some(other) {
-        after.is_reseated(before, id, other.without_waiting(made.seated_since(was)))
-      } else {
-        id == session_id or identical(after.seatings.row(id), before.seatings.row(id))
-      }
+    and have_left_lines(before, after, session_id, made.seated_since(was), now)
+}
+
+// Whether these guests have left each open line that overlaps this table, and that's all that has
+// happened at the others.
+spec fn have_left_lines(
+  before: State,
+  after: State,
+  session_id: Str,
+  guest_ids: [Text],
+  now: Moment,
+) -> Bool {
+  every id: Text {
+    if before.is_open(id, now)
+        and before.are_at_once(session_id, id)
+        and before.seating(id) is some(other) {
+      after.is_reseated(before, id, other.without_waiting(guest_ids))
+    } else {
+      id == session_id or identical(after.seatings.row(id), before.seatings.row(id))
     }
+  }
 }
 
 // All that can come of making the change at any number of open tables, one after another. This
@@ -156,6 +169,74 @@ type OutOfReach {}
 pub type Fate = seated(lines_left: List<Text>) | waiting | busy | unfit
 pub data Comeback { guest_id: Text, fate: Fate }
 
+// Whether this table has picked up from its lists, whoever is now seated there has left each open
+// line that overlaps it, and nothing else has happened to any table.
+pub spec fn is_resumed(
+  before: State,
+  after: State,
+  session_id: Str,
+  guest_ids: [Text],
+  now: Moment,
+) -> Bool {
+  identical(after, State { ..before, seatings: after.seatings })
+    and after.seating(session_id) is some(made)
+    and after.is_reseated(before, session_id, made)
+    and is_fair_comeback(before, session_id, made, guest_ids)
+    and every id: Text { not made.is_seated(id) or after.is_free_for(id, session_id) }
+    and every id: Text {
+      id == session_id or only_busy_have_left(before, after, id, now)
+    }
+    and any seated: List<Text> {
+      every id: Text { seated.has(id) == made.is_seated(id) }
+        and have_left_lines(before, after, session_id, seated, now)
+    }
+}
+
+// Whether all that this table has lost is people in its line who have a seat at the same time.
+spec fn only_busy_have_left(before: State, after: State, id: Str, now: Moment) -> Bool {
+  if identical(after.seatings.row(id), before.seatings.row(id)) { return true }
+  (some(was), some(made)) = (before.seating(id), after.seating(id)) else return false
+  before.is_open(id, now)
+    and after.is_reseated(before, id, made)
+    and made.mix == was.mix
+    and made.seated == was.seated
+    and sends_nobody_back(was, made)
+    and every guest: Guest {
+      made.lists(guest) == was.lists(guest)
+        or (was.lists(guest)
+          and not was.is_seated(guest.id)
+          and not after.is_free_for(guest.id, id))
+    }
+}
+
+spec fn is_fair_comeback(before: State, session_id: Str, made: Seating, guest_ids: [Text]) -> Bool {
+  opaque
+  was = before.seating(session_id) else return false
+  made.mix == was.mix
+    // Nobody is added, or counted by old details, or sent from a seat to the line.
+    and every guest: Guest {
+      not made.lists(guest)
+        or (was.has(guest.id)
+          and guest_ids.has(guest.id)
+          and before.details_of(guest.id) == guest.background)
+    }
+    and every guest in made.waiting { not was.is_seated(guest.id) }
+    // Whoever is free to come keeps their place, unless they've stopped counting toward a minimum.
+    and every guest in was.seated {
+      if is_free_to_come(before, session_id, guest_ids, guest.id)
+          and before.details_of(guest.id) is some(details) {
+        made.is_seated(guest.id) or not was.mix.still_counts(guest.background, details)
+      }
+    }
+    and every guest in was.waiting {
+      made.has(guest.id) or not is_free_to_come(before, session_id, guest_ids, guest.id)
+    }
+}
+
+spec fn is_free_to_come(db: State, session_id: Str, guest_ids: [Text], id: Str) -> Bool {
+  guest_ids.has(id) and db.details_of(id) is not none and db.is_free_for(id, session_id)
+}
+
 // Brings the lists of a session that has just been reopened up to date. Anyone who isn't among
 // `guest_ids` is taken off them. Only the functions that main.stet lists can call this.
 pub fn resume_table(
@@ -164,13 +245,51 @@ pub fn resume_table(
   guest_ids: [Text],
   now: Moment,
 ) -> List<Comeback> {
+  claim if succeeds { is_resumed(old db, db, session_id, guest_ids, now) }
+  claim if succeeds { result.map(it => it.guest_id) == guest_ids }
+
   saved = access.saved_details(db, guest_ids)
   busy = guest_ids.filter(id => not db.seats_during(id, session_id).is_empty())
+  prove every id: Text {
+    busy.has(id) == (guest_ids.has(id) and not db.is_free_for(id, session_id))
+  }
+
   _ = access.change_seating(edit db, session_id, it => it.resumed(saved, busy))
+  spec so_far = db
+  prove (old db).seating(session_id) is some(was)
+    and db.is_reseated(old db, session_id, was.resumed(saved, busy))
+  prove db.seatings.differs_only_at((old db).seatings, session_id)
+  prove every id: Text {
+    db.is_open(id, now) == (old db).is_open(id, now)
+      and db.are_at_once(session_id, id) == (old db).are_at_once(session_id, id)
+  }
+
   seated = guest_ids.filter(id => db.seats_of(id).has(session_id))
+  prove every id: Text { seated.has(id) == db.has_seat(id, session_id) }
   comebacks =
     guest_ids.map(guest_id => Comeback { guest_id, fate: fate_of(db, guest_id, session_id, now) })
   leave_lines(edit db, seated, session_id, now)
+  prove identical(db.seatings.row(session_id), so_far.seatings.row(session_id))
+  prove have_left_lines(old db, db, session_id, seated, now)
+  proof comeback_is_fair(
+    old db,
+    session_id,
+    db.seating(session_id) else never,
+    guest_ids,
+    saved,
+    busy,
+  )
+  prove every id: Text { id == session_id or only_busy_have_left(old db, db, id, now) } by {
+    if id != session_id {
+      leaving_lines_harms_nobody(old db, db, session_id, seated, id, now)
+    }
+  }
+
+  prove every id: Text { id == session_id or seats_the_same(old db, db, id) }
+  prove every id: Text {
+    db.is_free_for(id, session_id) == (old db).is_free_for(id, session_id)
+  }
+
   comebacks
 }
 

@@ -162,3 +162,39 @@ pub proof fn one_more_turn(
   require is_made_safely(between, after, ids[ids.size - 1], change, now)
   claim is_made_in_turn(before, after, ids, change, now)
 }
+
+proof fn comeback_is_fair(
+  before: State,
+  session_id: Str,
+  made: Seating,
+  guest_ids: [Text],
+  saved: Map<Text, Background>,
+  busy: [Text],
+) {
+  require before.seating(session_id) is some(was) and made.is_resumed_from(was, saved, busy)
+  require every id: Text {
+    saved.get(id) == if guest_ids.has(id) { before.details_of(id) } else { none }
+  }
+
+  require every id: Text {
+    busy.has(id) == (guest_ids.has(id) and not before.is_free_for(id, session_id))
+  }
+
+  claim is_fair_comeback(before, session_id, made, guest_ids)
+}
+
+proof fn leaving_lines_harms_nobody(
+  before: State,
+  after: State,
+  session_id: Str,
+  seated: [Text],
+  id: Str,
+  now: Moment,
+) {
+  require id != session_id and identical(after.sessions, before.sessions)
+  require have_left_lines(before, after, session_id, seated, now)
+  require every guest_id in seated { after.has_seat(guest_id, session_id) }
+  claim only_busy_have_left(before, after, id, now)
+
+  prove after.are_at_once(id, session_id) == before.are_at_once(session_id, id)
+}
