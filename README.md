@@ -1,6 +1,6 @@
 # Seats for Every Voice
 
-A sign-up for Chilean public dialogue sessions about the constitution, in Spanish and English. A facilitator posts a session with minimums by age group and by home district. Residents give those two details and ask for a seat. The app keeps just enough seats open to reach the promised mix, and whoever has to wait is shown sessions that can take them. Nobody is given two seats at the same time, but they can move from one to another. [NOTES.md](NOTES.md) has the rules and their limits.
+A sign-up for Chilean public dialogue sessions about the constitution, in Spanish and English. A facilitator posts a session with minimums by age group and by home district. Residents give those two details and ask for a seat. The app keeps just enough seats open to reach the promised mix, and whoever has to wait is shown sessions that can take them. Nobody is given two seats at the same time, but they can move from one to another. A canceled session can be reopened until its starting time. [NOTES.md](NOTES.md) has the rules and their limits.
 
 ## Starting it
 It's written in Stet, and its tests and `stet run` need Node 22.15 or later.
@@ -28,13 +28,16 @@ The app never shows a resident another person's details, but **it can't keep the
 - A correction, or disabling an account, does the same at just that person's open tables, in order of their start and then of their ids. That ids are in order of posting is only tested.
 - Someone with a seat at an overlapping session gets no new place by asking.
 - A move that's accepted leaves the mover seated by the usual rule, with no seat that overlaps it. It only costs them a seat that overlaps the new one, was among those that they confirmed, and hasn't begun. That a refused move saves nothing is the store's doing. The order in which a move's freed seats are given out, and its refusal after an edit to either session, are only tested.
+- Only a session's facilitator or an admin reopens it, and only before its starting time. Nothing else about the session changes, nor its mix, and reopening an open one changes nothing.
+- After a reopening, the table lists only those whom it had, under the details that they have saved, and no disabled account. Nobody has a seat there that overlaps another of theirs, and those who are seated have left each open line that overlaps it. Nothing else happens to any table.
+- Any other guest with saved details and no seat at the same time still has a place after a reopening, and their seat if they had one, unless they were seated and have stopped counting toward a minimum. Which of those still fit is only tested.
 - Leaving gives up only the kind of place that the request names. A new table has the mix that was posted.
 
 **For every mutation,** including any that's added later (src/state.stet)
 - Every guest at an open table is counted by the details that they have saved. That holds from a new server on, unless its clock is set back past a session's start.
-- Nobody is given a seat that overlaps another of theirs. Working out when a session starts and ends is only tested.
+- Nobody is given a seat that overlaps another of theirs, even by a reopening. Working out when a session starts and ends is only tested.
 - Nobody sets another's details, or signs someone else up. Only a session's facilitator or an admin changes its mix or takes someone else off its lists, except that another's change may take someone out of a line that overlaps a seat of theirs. Nobody can send another from a seat back to the line.
-- Only a facilitator or an admin posts a session, and only its own facilitator or an admin changes it. Once it has started or been canceled, neither it nor its lists change.
+- Only a facilitator or an admin posts a session, and only its own facilitator or an admin changes it. Once its starting time has come, neither it nor its lists change. Nor do they while it's canceled, but by reopening it.
 
 **What people are told**
 - Each figure that a facilitator is sent about a table is right for those who are seated there: how many each promised group lacks, the two shortfalls, and the seats that are kept. Each group's head count is sent just to the session's own facilitator and admins, and is right too. Any other empty seat really is open to anyone.
@@ -49,13 +52,14 @@ The proofs take Stet's store on trust. They say what a call does if it's accepte
 ## What's checked on every save
 The rules for every mutation are checked as well as proved. These are only checked, so a later mutation that broke one would be refused when it ran:
 - The line keeps its order, a newcomer goes last, and nobody is passed over for a seat that they could take.
-- Whoever gets a seat is in no open line that overlaps it.
+- Whoever gets a seat, or gets one back, is in no open line that overlaps it.
 - Only an admin sets someone else's name, and every session has a table.
 
 ## What's only tested
 - Sign-ups and moves at the same moment, at one table and at several that overlap, in simulation and on the built server, and in simulation a sign-up that races a departure or a correction. The store makes changes one at a time.
 - That the whole server's lists, refusals and mail match a plain model's, on drawn runs of every kind of change at four tables whose hours keep changing. That includes who is mailed, and which sessions each mail names.
-- That a move is saved whole or not at all when the server crashes or its disk fails.
+- That a reopening mails each guest once, with where they stand, even when requests for it arrive at the same moment, in simulation and on the built server. Who is offered it on the page is only tested too.
+- That a move, or a reopening and its mail, is saved whole or not at all when the server crashes or its disk fails.
 - That the two shortfalls say exactly whether the minimums can still be met, against a search of each way to fill a small table.
 - That the other replies, such as My seats, suggestions and refusals, tell a resident no more than a listing does. Each test plays two worlds that differ only in other people, at a roomy table, or at a tight one with a line. Whether a correction is accepted is one more answer that depends on who is seated, so at the tight table only one accepted and one refused correction are compared.
 - That no route tells a guest's facilitator, or another resident, where else they have a place.
@@ -64,13 +68,13 @@ The rules for every mutation are checked as well as proved. These are only check
 - That pages and mail give the hours that the venue's clocks show. The tests compare them with Chile's clocks for 2030, written out by hand, on both nights when those change.
 - That an edit sends one mail to each guest whom it affects, and none for a new topic or description. The test draws edits.
 - That after a mail outage, guests are told what they missed, and nothing that's no longer true. The test draws runs of events.
-- That a table with 100,000 waiting can be changed, saved and read back within a test's time limit, and that a seat is given out in time when two such lines overlap.
+- That a table with 100,000 waiting can be changed, reopened, saved and read back within a test's time limit, and that a seat is given out in time when two such lines overlap.
 - The order in which sessions are listed or suggested, other mail, accounts, crashes and lost replies, and what the screens show. Only a few of the page's Spanish sentences are tested.
 
 ## Where things are
 - share/mix.stet has the arithmetic, and src/seating.stet has the admissions and the line. Start there. src/turns.stet makes one table's change, and takes whoever it seats out of other lines.
 - src/state.stet has what's saved and its rules, and src/access.stet says who may see and do what. src/privacy.stet proves what residents and other facilitators aren't told, and its tests show what they can work out.
-- src/sessions, seats, tables and hosting.stet are what the page calls. Each file's tests are beside it, and src/overlaps.tests has the cases about overlaps and moves.
+- src/sessions, seats, tables and hosting.stet are what the page calls. Each file's tests are beside it, src/overlaps.tests has the cases about overlaps and moves, and src/reopening.tests has those about reopening.
 - src/local_time.stet works out the hours that pages and mail give, and src/guest_mail.stet writes the mail.
 - site/ is the page, and src/screens/ tests it. Its Spanish is in site/catalogs/es.json, and `stet build` lists any sentence that's missing there.
 
