@@ -58,7 +58,7 @@ Sessions overlap if they share any real time, so one that starts as another ends
 - Someone who gets a seat just as they're leaving the waiting list keeps the seat, and is told so. A facilitator's Remove is about the person, and takes them off whichever list they're on by then.
 - Corrected details count at once in each open session that the resident has signed up for. The correction is refused if it would leave them in a kept seat. Closed sessions keep the old details, unless they're reopened.
 - A reopened session picks up from its lists, in their order, and counts each guest by the details that they have saved by then. Whoever has their seat back leaves the lines that overlap it, and any seat that's free goes to the line as usual. Someone in line who has an overlapping seat stays until their turn comes.
-- A reopening takes off the lists just these: a disabled account, someone seated who has another seat at the same time, and someone seated whose new details would leave them in a kept seat. That last only befalls those who have stopped counting toward a minimum, and among them whoever was seated first comes first.
+- Apart from that, a reopening takes off the lists just these: a disabled account, someone seated who has another seat at the same time, and someone seated whose new details would leave them in a kept seat. That last only happens to someone who has stopped counting toward a minimum. If there's room for some of those, it goes to whoever was seated first.
 - Reopening a session that's already open succeeds, changes nothing and mails nobody. It's refused if the session has been reopened, edited and canceled again since it was shown.
 - Someone who would have to wait, or whose session is canceled, is shown up to three sessions that would seat them now. Those in their own comuna come first, then those in the nearest regions, and then the soonest. Any that overlaps a seat of theirs is left out, even if that seat's session has begun.
 - A session's page names each seat of the reader's that overlaps it, and its card names the first. "Only with a seat for me" leaves out a session where that keeps them from asking. Its page also names the lines that a seat there would cost them. Someone who is waiting is told of that rule, and that any empty seats are kept for the promised mix.
@@ -67,7 +67,7 @@ Sessions overlap if they share any real time, so one that starts as another ends
 - My seats marks each place at an open session that overlaps a seat, and asks the resident to choose. Places at sessions that have begun or been canceled aren't marked, since they can't be given up.
 - Guests are mailed, in both languages, when they move up to a seat, are passed over or taken off a list, or their session is canceled or changes its day, starting time, length or place. One edit sends each guest one mail, however much it changes, so someone who also moves up by it hears of both together. A mail that has had to wait leaves out what's no longer true, and is dropped if that's all of it.
 - The mail about moving up names the lines that the guest has left. The mail about a new time or place names the guest's other sessions that overlap it when it's sent, where either place is a seat. Someone who leaves a line because their turn came while they held an overlapping seat is mailed why, in the edit's one mail if an edit did it. Nobody is mailed about a seat that they got by asking or moving.
-- The mail about a reopening says where the guest stands when it's sent, and why if the reopening cost them their place. It names the lines that they left, and their sessions that overlap it. A disabled account isn't mailed.
+- The mail about a reopening says where the guest stands when it's sent, and why if the reopening cost them their place. It names the lines that they left, and their sessions that overlap it. It no longer says that the session is on once that has ended or been canceled again. An account that was dropped for being disabled isn't mailed.
 - Someone who was taken off a list may ask again. To stop them, an admin disables their account, which also frees their places in open sessions.
 - A facilitator who loses that role can no longer manage their sessions or see their guest lists. The sessions stay open, and admins manage them.
 - The facilitators' list of past tables has the latest 200.
