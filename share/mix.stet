@@ -54,6 +54,12 @@ pub fn Mix.is_reachable(self, people: [Background]) -> Bool {
 // Whether someone whose details go from `before` to `after` still counts toward each minimum that
 // they did.
 pub fn Mix.still_counts(self, before: Background, after: Background) -> Bool {
+  claim result
+    == (every it in @ages { it.missing([after.age]) <= it.missing([before.age]) }
+      and every it in @districts {
+        it.missing([after.district]) <= it.missing([before.district])
+      })
+
   (after.age == before.age or not is_promised(@ages, before.age))
     and (after.district == before.district or not is_promised(@districts, before.district))
 }
