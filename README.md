@@ -16,6 +16,12 @@ Sign in as that admin, and post a session under Tables, or make someone a facili
 The app never shows a resident another person's details, but **it can't keep them secret once all of a table's empty seats are kept.** That can be so from the first guest on. Whether you'd get a seat then depends on who is seated, and anyone with an account can try any details as their own. At a table of four, five tries can reveal the one guest's exact age group and comuna, though not their name. The details form warns of this, and [NOTES.md](NOTES.md) has the whole limit under "What can be worked out". That also says how the counts at overlapping tables can give away where else a guest has a place.
 
 ## What's proved
+These limits go for every rule below:
+- The proofs say what a call does if it's accepted. That valid calls are accepted is only tested.
+- They stop at the server's reply. Nothing is proved about the page, or about what a mail says.
+- They go by the start and end that are saved for a session. Working those out from its day, time and length is only tested.
+- They take Stet's store on trust, including that a refused call saves nothing.
+
 **At each table** (src/seating.stet)
 - Whatever is done to a table, its empty seats cover the total age shortfall and the total district shortfall. So it's never over its size, and once it's full it has met every minimum.
 - A table seats a newcomer exactly when that stays true, and otherwise puts them at the end of its line.
@@ -24,30 +30,36 @@ The app never shows a resident another person's details, but **it can't keep the
 - After a correction, the table has the corrected details, and everyone else's as they were.
 
 **Across tables** (src/turns.stet, src/seats.stet)
-- Asking, leaving, taking a guest off a list and editing a session each do just that to the saved table, for the right person. Whoever that seats leaves each open line that overlaps it, and nothing else happens to any table. An edit goes by its new hours.
-- A correction, or disabling an account, does the same at just that person's open tables, in order of their start and then of their ids. That ids are in order of posting is only tested.
+- Asking, leaving and taking a guest off a list each follow the rules above, for the right person at the right table. Whoever gets a seat by it leaves each open line that overlaps it, and nothing else happens to any table.
+- So does an edit, by the hours and the mix that it saves. That it saves what the facilitator typed is only tested.
+- So does a correction, or disabling an account, at each of that person's open tables, soonest first. That ties go in order of posting is only tested.
 - Someone with a seat at an overlapping session gets no new place by asking.
-- A move that's accepted leaves the mover seated by the usual rule, with no seat that overlaps it. It only costs them a seat that overlaps the new one, was among those that they confirmed, and hasn't begun. That a refused move saves nothing is the store's doing. The order in which a move's freed seats are given out, and its refusal after an edit to either session, are only tested.
-- Only a session's facilitator or an admin reopens it, and only before its starting time. Nothing else about the session changes, nor its mix, and reopening an open one changes nothing.
-- After a reopening, the table lists only those whom it had, under the details that they have saved, and no disabled account. Nobody has a seat there that overlaps another of theirs, and those who are seated have left each open line that overlaps it. Nothing else happens to any table.
-- Any other guest with saved details and no seat at the same time still has a place after a reopening, and their seat if they had one, unless they were seated and have stopped counting toward a minimum. Which of those still fit is only tested.
-- Leaving gives up only the kind of place that the request names. A new table has the mix that was posted.
+- Someone who moves gets their new seat by the usual rule, and has none left that overlaps it. They only lose a seat if it overlaps the new one, they confirmed giving it up, and its session hasn't begun. The rest is only tested: that they keep the lines that don't overlap it, the order in which their old seats are given out, and that the move is refused after an edit to either session.
+- Leaving gives up only the kind of place that was named, so someone who asks to leave a line never loses a seat by it.
+- A new table has the mix that was posted.
+
+**Reopening** (src/hosting.stet, src/turns.stet)
+- Only a session's facilitator or an admin reopens it, and only before its starting time. Its details and its mix stay the same, and reopening an open one changes nothing.
+- The table gains nobody and keeps no disabled account. Its guests are counted by the details that they have saved by then.
+- Nobody has a seat there that overlaps another of theirs. Those who are seated leave each open line that overlaps it, and nothing else happens to any other table.
+- Guests keep their seat or stay on the list, unless their account is disabled, they have another seat at the same time, or they were seated and their new details no longer count toward a minimum that the old ones did. That those last keep their seat if there's still room is only tested.
 
 **For every mutation,** including any that's added later (src/state.stet)
 - Every guest at an open table is counted by the details that they have saved. That holds from a new server on, unless its clock is set back past a session's start.
-- Nobody is given a seat that overlaps another of theirs, even by a reopening. Working out when a session starts and ends is only tested.
-- Nobody sets another's details, or signs someone else up. Only a session's facilitator or an admin changes its mix or takes someone else off its lists, except that another's change may take someone out of a line that overlaps a seat of theirs. Nobody can send another from a seat back to the line.
-- Only a facilitator or an admin posts a session, and only its own facilitator or an admin changes it. Once its starting time has come, neither it nor its lists change. Nor do they while it's canceled, but by reopening it.
+- Nobody is given a seat that overlaps another of theirs, even by a reopening. But an edit to a session's hours can make two seats overlap that someone already has.
+- Nobody sets another's details, or signs someone else up. Nobody can send another from a seat back to the line.
+- Only a session's facilitator or an admin changes its mix, or takes someone else off its lists. The exception is a guest in line who has a seat at the same time, whom anyone's change may take out of that line.
+- Only a facilitator or an admin posts a session, and only its own facilitator or an admin changes it. Once its starting time has come, neither it nor its lists change. While it's canceled, the only change is reopening it.
 
 **What people are told**
-- Each figure that a facilitator is sent about a table is right for those who are seated there: how many each promised group lacks, the two shortfalls, and the seats that are kept. Each group's head count is sent just to the session's own facilitator and admins, and is right too. Any other empty seat really is open to anyone.
+- Each figure that a facilitator is sent about a table is right for those who are seated there: how many each promised group lacks, the two shortfalls, and the seats that are kept. An empty seat that isn't kept suits any age group and district. Each group's head count is right too, and is sent just to the session's own facilitator and admins.
 - A resident is told truly whether they have a seat, where they are in line, or whether the table has room for them. The list of sessions has just those that are open, and My seats has just those where they have a place.
 - A suggested session is open, would seat the resident, and overlaps no seat of theirs at a session that isn't canceled. If fewer than three are suggested, no other would do. A session's listing names an overlapping seat of theirs exactly when there is one, and its page is sent just the seats and open lines of theirs that overlap it.
-- The list of open sessions, and each session's listing, tell a visitor or a resident nothing about other guests but the two counts, their own places, and whether they'd get a seat with the details that they have saved (src/privacy.stet). The proof doesn't limit what those answers add up to over many tries, and says nothing of timing.
-- The facilitators' overview, a table's own reply and the guest list tell someone who can't manage a table nothing about its guests but what a resident is told, and how many each minimum lacks (src/privacy.stet).
-- Saved details and guest lists can only be opened by the functions listed in src/main.stet. The one that returns a guest list refuses everyone but the session's facilitator and admins, and the one that says what a table lacks refuses residents. But any of the server's code can search the indexes of who has a place or a seat where, or compare a private row with a guess. That no other reply gives those away is only tested.
-
-The proofs take Stet's store on trust. They say what a call does if it's accepted, so that valid calls are accepted is only tested. They stop at the server's reply, and nothing about the page is proved.
+- The list of open sessions, and each session's listing, tell a visitor or a resident nothing about other guests but the two counts, their own places, and whether they'd get a seat with the details that they have saved (src/privacy.stet).
+- The facilitators' overview, a table's own reply and the guest list tell someone who can't manage a table nothing about its guests but what a resident is told, and how many each minimum lacks.
+- Those two rules are about one reply at a time, and say nothing of its timing. They don't limit what can be worked out from many replies, or by a facilitator who changes their own table and watches its lists.
+- The function that gives a guest list refuses everyone but the session's facilitator and admins, and the one that says what a table lacks refuses residents.
+- Saved details and guest lists can only be opened by the functions listed in src/main.stet. But some of those open anyone's, as for a reopening, and any of the server's code can look up who has a place where, or compare a private row with a guess. That no other reply or mail gives these away is only tested.
 
 ## What's checked on every save
 The rules for every mutation are checked as well as proved. These are only checked, so a later mutation that broke one would be refused when it ran:
@@ -67,7 +79,7 @@ The rules for every mutation are checked as well as proved. These are only check
 - That each details form has its warning in both languages, and that no other sentence promises more. That last test only searches the sentences for words such as "sees" and "private".
 - That pages and mail give the hours that the venue's clocks show. The tests compare them with Chile's clocks for 2030, written out by hand, on both nights when those change.
 - That an edit sends one mail to each guest whom it affects, and none for a new topic or description. The test draws edits.
-- That after a mail outage, guests are told what they missed, and nothing that's no longer true. The test draws runs of events.
+- That after a mail outage, guests are told what they missed, and nothing that's no longer true. The test draws runs of events. It doesn't hold for a relay that hangs, or for an outage of over three days ([REVIEWS.md](REVIEWS.md)).
 - That a table with 100,000 waiting can be changed, reopened, saved and read back within a test's time limit, and that a seat is given out in time when two such lines overlap.
 - The order in which sessions are listed or suggested, other mail, accounts, crashes and lost replies, and what the screens show. Only a few of the page's Spanish sentences are tested.
 
