@@ -3,6 +3,7 @@ import ../share/details { Title }
 import ../share/mix { small_mix }
 import ./account { joined, signed_in }
 import ./main { play }
+import ./overlaps { plan_at }
 import ./people { id_of, invited }
 import ./seats { asking_for, resident, standing_of }
 import ./sessions
@@ -65,6 +66,18 @@ pub fn session_with_a_line(host: TestClient) -> (Text, List<TestClient>) {
   people = ["ann", "bo", "cy"].map(name => resident(name, :from_30, :renca))
   for person in people { _ = person.send(asking_for(id)) }
   (id, people)
+}
+
+pub data FullTable { fran: TestClient, guests: List<TestClient>, water: Text }
+
+// Fran's Water is in Maipú on 10 March 2030 from 18:30 to 20:30, with two seats and no minimums.
+// Ann and Bo are seated, and Cy and then Dee wait.
+pub fn full_table() -> FullTable {
+  fran = facilitator("fran")
+  water = fran.send(Server.hosting.post(plan_at("Water", "18:30")))
+  guests = ["ann", "bo", "cy", "dee"].map(name => resident(name, :from_30, :renca))
+  for guest in guests { _ = guest.send(asking_for(water)) }
+  FullTable { fran, guests, water }
 }
 
 pub fn changing(id: Str, plan: Plan) -> calls.ExportCall<Plan> {
