@@ -59,3 +59,74 @@ test "a mail that was put off isn't overtaken by a newer one, and holds up nobod
     expect subjects(since, "ann") == [moved, on_again]
   })
 }
+
+type Relay = fine | down | slow | puts_off_ann
+type Pause = second | seconds | minutes
+data Step { relay: Relay, is_move: Bool, pause: Pause }
+type Steps = List<Step> where it.size <= 6
+
+fn set_relay(relay: Relay) {
+  match relay {
+    :fine => set_peer("smtp", :ok, optional: true)
+    :down => set_peer("smtp", :down, optional: true)
+    :slow => set_peer("smtp", :slow(4s), optional: true)
+    :puts_off_ann => answer_for_ann(451)
+  }
+}
+
+// These keep a step from falling just as a mail is tried again.
+table Pause.length(self) -> Duration {
+  :second  => 1.13s
+  :seconds => 10.13s
+  :minutes => 6m + 130ms
+}
+
+// Whether `mailed` is what's left of `events` once some are left out.
+fn follows(mailed: [Text], events: [Text]) -> Bool {
+  var matched = 0
+  for event in events {
+    if mailed.get(matched) == event { matched += 1 }
+  }
+
+  matched == mailed.size
+}
+
+test "whatever the relay does, it gets a guest's mails one at a time, in the order of events" (
+  steps: Steps,
+) {
+  set_time_limit(2m)
+  play(() => {
+    (scene, since) = (full_table(), checkpoint())
+    var events = List<Text>(), hours = "18:30 – 20:30", relays = List<(Int, Relay)>()
+    for hour, step in steps {
+      set_relay(step.relay)
+      relays.push((scenarios.now(), step.relay))
+      if events.last() == canceled {
+        scene.fran.send(reopening(scene.water))
+        events.push(on_again)
+      } else if step.is_move {
+        reschedule(scene.fran, scene.water, "1{hour}:00")
+        hours = "1{hour}:00 – 1{hour + 2}:00"
+        events.push(moved)
+      } else {
+        cancel(scene.fran, scene.water)
+        events.push(canceled)
+      }
+
+      wait(step.pause.length())
+    }
+
+    set_relay(:fine)
+    wait(20m)
+    for name in everyone {
+      (mails, told) = (since.outgoing_calls("MAIL {name}@example.com"), subjects(since, name))
+      expect follows(told, events) and told.last() == events.last()
+      if mails.last() is some(latest) { expect latest.body.contains(hours) }
+      for next in 1..mails.size {
+        given_at = mails[next - 1].at
+        was_slow = relays.last_where(it => it.0 <= given_at) is some((_, :slow))
+        expect mails[next].at >= given_at + (if was_slow { 4s.ms() } else { 0 })
+      }
+    }
+  })
+}
