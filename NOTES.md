@@ -34,6 +34,10 @@ Sessions overlap if they share any real time, so one that starts as another ends
 **Hours**
 - The hours on a page or in a mail are those that the venue's clocks show when the session starts and ends. Every mail about a session gives both.
 
+**Mail**
+- One guest's mails about one session reach the relay in the order of events. One that's already on its way may still arrive, but never after a newer one.
+- One troublesome address holds up nobody else's mail.
+
 **Who may see and do what**
 
 | | May see | May do |
@@ -66,6 +70,7 @@ Sessions overlap if they share any real time, so one that starts as another ends
 - Asking again where one already has a place changes nothing and isn't refused, even if it has come to overlap a seat. Nor is a move that has already been made.
 - My seats marks each place at an open session that overlaps a seat, and asks the resident to choose. Places at sessions that have begun or been canceled aren't marked, since they can't be given up.
 - Guests are mailed, in both languages, when they move up to a seat, are passed over or taken off a list, or their session is canceled or changes its day, starting time, length or place. One edit sends each guest one mail, however much it changes, so someone who also moves up by it hears of both together. A mail that has had to wait leaves out what's no longer true, and is dropped if that's all of it.
+- While the relay puts off a mail, that guest's newer mails about the session wait for its next try, which can be ten minutes away. A mail that's refused or given up holds up nothing.
 - The mail about moving up names the lines that the guest has left. The mail about a new time or place names the guest's other sessions that overlap it when it's sent, where either place is a seat. Someone who leaves a line because their turn came while they held an overlapping seat is mailed why, in the edit's one mail if an edit did it. Nobody is mailed about a seat that they got by asking or moving.
 - The mail about a reopening says where the guest stands when it's sent, and why if the reopening cost them their place. It names the lines that they left, and their sessions that overlap it. It no longer says that the session is on once that has ended or been canceled again. An account that was dropped for being disabled isn't mailed.
 - Someone who was taken off a list may ask again. To stop them, an admin disables their account, which also frees their places in open sessions.

@@ -15,6 +15,13 @@ Sign in as that admin, and post a session under Tables, or make someone a facili
 ## What a resident can work out
 The app never shows a resident another person's details, but **it can't keep them secret once all of a table's empty seats are kept.** That can be so from the first guest on. Whether you'd get a seat then depends on who is seated, and anyone with an account can try any details as their own. At a table of four, five tries can reveal the one guest's exact age group and comuna, though not their name. The details form warns of this, and [NOTES.md](NOTES.md) has the whole limit under "What can be worked out". That also says how the counts at overlapping tables can give away where else a guest has a place.
 
+## What mail can't promise
+The app gives the relay a guest's mails about a session one at a time, in the order of events. But:
+- **It has no say in the order beyond the relay.** The relay or the guest's mailbox may deliver or show them in another, or lose one. Each links to the session's page, which is always up to date.
+- A mail that's already on its way may be out of date when it arrives. The newer one follows it.
+- If the relay has taken a whole mail, and the connection breaks, the server stops or ten minutes pass before it says so, the app tries again. The guest may then get it twice, and the app can't tell when the relay passes on the first copy.
+- A mail is given up if the relay refuses it for good, or after three days. That's logged.
+
 ## What's proved
 These limits go for every rule below:
 - The proofs say what a call does if it's accepted. That valid calls are accepted is only tested.
@@ -79,7 +86,8 @@ The rules for every mutation are checked as well as proved. These are only check
 - That each details form has its warning in both languages, and that no other sentence promises more. That last test only searches the sentences for words such as "sees" and "private".
 - That pages and mail give the hours that the venue's clocks show. The tests compare them with Chile's clocks for 2030, written out by hand, on both nights when those change.
 - That an edit sends one mail to each guest whom it affects, and none for a new topic or description. The test draws edits.
-- That after a mail outage, guests are told what they missed, and nothing that's no longer true. The test draws runs of events. It doesn't hold for a relay that hangs, or for an outage of over three days ([REVIEWS.md](REVIEWS.md)).
+- That after a mail outage, guests are told what they missed, and nothing that's no longer true. The test draws runs of events. It doesn't hold for an outage of over three days.
+- That a guest's mails about a session reach the relay in order, and that one address holds up no other. That's on drawn runs with a relay that's slow, is down or puts off an address, and on the built server with one that hangs.
 - That a table with 100,000 waiting can be changed, reopened, saved and read back within a test's time limit, and that a seat is given out in time when two such lines overlap.
 - The order in which sessions are listed or suggested, other mail, accounts, crashes and lost replies, and what the screens show. Only a few of the page's Spanish sentences are tested.
 
@@ -87,7 +95,7 @@ The rules for every mutation are checked as well as proved. These are only check
 - share/mix.stet has the arithmetic, and src/seating.stet has the admissions and the line. Start there. src/turns.stet makes one table's change, and takes whoever it seats out of other lines.
 - src/state.stet has what's saved and its rules, and src/access.stet says who may see and do what. src/privacy.stet proves what residents and other facilitators aren't told, and its tests show what they can work out.
 - src/sessions, seats, tables and hosting.stet are what the page calls. Each file's tests are beside it, src/overlaps.tests has the cases about overlaps and moves, and src/reopening.tests has those about reopening.
-- src/local_time.stet works out the hours that pages and mail give, and src/guest_mail.stet writes the mail.
+- src/local_time.stet works out the hours that pages and mail give, src/guest_mail.stet writes the mail, and src/outbox.stet sends it in order.
 - site/ is the page, and src/screens/ tests it. Its Spanish is in site/catalogs/es.json, and `stet build` lists any sentence that's missing there.
 
 The page uses Stet's look, data tables, comboboxes, dialogs, menus, tabs, toasts and icons. It leaves out `combobox.MultiSelect` for a session's districts, since each needs a number field beside it. Residents get sessions as cards and not as a data table, since each has a drawing of its seats.

@@ -5,12 +5,13 @@ import json { Json }
 import smtp
 import time
 import server/backend { Tx }
-import server/jobs
 import server/mail
 import ../share/details { Details }
 import ./access
 import ./local_time
 import ./mail_settings { Mailer }
+import ./outbox
+import ./outbox { Outbox }
 import ./seating { Place }
 import ./state { database, State }
 import ./turns { Comeback, Turn }
@@ -80,7 +81,7 @@ table News.in_english(self) -> Str {
 const lines_heading = "Listas de espera de las que saliste / Waiting lists that you left"
 const clashes_heading = "Tus otros diálogos a la misma hora / Your other sessions at the same time"
 
-// Letters can wait for days, and go out in any order. So each is only sent if it's true by then.
+// Letters can wait for days, so each is only sent if it's true by then.
 table News.is_true(self, place: Place?, is_canceled: Bool, has_ended: Bool) -> Bool {
   :seated                                  | some(:seat) | false | _     => true
   :moved                                   | some(_)     | false | _     => true
@@ -100,7 +101,7 @@ table standing_news(place: Place?) -> News {
 
 // One change sends a guest one letter about a session, which has `more_news` if it did two things
 // to them there.
-data Letter {
+pub data Letter {
   guest_id: Text,
   session_id: Text,
   news: News,
@@ -108,26 +109,25 @@ data Letter {
   lines_left: List<Text> = [],
 }
 
-Letter is Json { is_saved = true }
+pub Letter is Json { is_saved = true }
 
-data Letters {}
-
-Letters is jobs.Queue {
-  name = "guest_mail"
-  Value = Letter
-}
-
-pub fn tell(edit tx: Tx, guest_ids: [Text], session_id: Str, news: News) {
+pub fn tell(edit unsent: Outbox, edit tx: Tx, guest_ids: [Text], session_id: Str, news: News) {
   for guest_id in guest_ids {
-    Letters {}.add(edit tx, session_id, Letter { guest_id, session_id, news })
+    outbox.add(edit unsent, edit tx, Letter { guest_id, session_id, news })
   }
 }
 
 // `is_moved` says that the same change gave the session a new time or place.
-pub fn tell_turns(edit tx: Tx, turns: [Turn], session_id: Str, is_moved: Bool = false) {
+pub fn tell_turns(
+  edit unsent: Outbox,
+  edit tx: Tx,
+  turns: [Turn],
+  session_id: Str,
+  is_moved: Bool = false,
+) {
   for turn in turns {
     guest_id = turn.guest_id
-    Letters {}.add(edit tx, session_id, match turn.outcome {
+    outbox.add(edit unsent, edit tx, match turn.outcome {
       :moved_up(lines_left) => Letter {
         guest_id,
         session_id,
@@ -145,10 +145,10 @@ pub fn tell_turns(edit tx: Tx, turns: [Turn], session_id: Str, is_moved: Bool = 
   }
 }
 
-pub fn tell_comebacks(edit tx: Tx, comebacks: [Comeback], session_id: Str) {
+pub fn tell_comebacks(edit unsent: Outbox, edit tx: Tx, comebacks: [Comeback], session_id: Str) {
   for comeback in comebacks {
     letter = Letter { guest_id: comeback.guest_id, session_id, news: :reopened }
-    Letters {}.add(edit tx, session_id, match comeback.fate {
+    outbox.add(edit unsent, edit tx, match comeback.fate {
       :seated(lines_left) => Letter { ..letter, lines_left }
       :waiting => letter
       :busy => Letter { ..letter, more_news: :was_busy }
@@ -157,17 +157,12 @@ pub fn tell_comebacks(edit tx: Tx, comebacks: [Comeback], session_id: Str) {
   }
 }
 
-// Sends what's queued until the server stops. account_mail logs what's wrong with the settings.
-pub fn send_queued() {
-  (mailer, site_url) = (mail_settings.mailer(), mail_settings.site_url()) catch _ { return }
-  Letters {}.run_calls(database, :one_peer, job => send(mailer, site_url, job.value))
-}
-
-// The session is read at each try, so a late mail has its latest time and place.
-fn send(mailer: Mailer, site_url: Href, letter: Letter) {
-  member = database.members().get(letter.guest_id) else return
+// Returns none if there's nothing left to tell. The session is read at each try, so a late mail has
+// its latest time and place.
+pub fn send(mailer: Mailer, site_url: Href, letter: Letter) -> error.Verdict<Text>? {
+  member = try database.members().get(letter.guest_id)
   db = database.state()
-  session = db.sessions.get(letter.session_id) else return
+  session = try db.sessions.get(letter.session_id)
   place = access.place_of(db, letter.guest_id, letter.session_id)
   var news = [some(letter.news), letter.more_news]
     .filter_map(it => it)
@@ -187,10 +182,10 @@ fn send(mailer: Mailer, site_url: Href, letter: Letter) {
     news.push(:clashes)
   }
 
-  headline = news.first() else return
+  headline = try news.first()
   (spanish, english) = (news.map(it => it.in_spanish()), news.map(it => it.in_english()))
   address = smtp.Address.parse_international(member.name)
-    else fail jobs.give_up(error.other("a guest's address can't be mailed"))
+    else return :give_up(error.other("a guest's address can't be mailed"), none)
   message = smtp.Mail {
     sender: smtp.Mailbox { name: "", address: mailer.sender },
     to: [smtp.Mailbox { name: "", address }],
@@ -200,7 +195,7 @@ fn send(mailer: Mailer, site_url: Href, letter: Letter) {
       + listed(db, site_url, clashes_heading, clashes),
   }
 
-  jobs.require_sent(mail.try_send_smtp(mailer.relay, "", message))
+  mail.try_send_smtp(mailer.relay, "", message)
 }
 
 // Returns the guest's other sessions that overlap this one, where either place is a seat.

@@ -95,14 +95,17 @@ export mutation update(
     plan.mix,
     tx.now,
   )
+  spec made = db
   if when_and_where(plan.details) == when_and_where(session.details) {
-    guest_mail.tell_turns(edit tx, served, id)
+    guest_mail.tell_turns(edit db.outbox, edit tx, served, id)
   } else {
     others = guest_ids(db, user, id).filter(it => not served.any(turn => turn.guest_id == it))
-    guest_mail.tell_turns(edit tx, served, id, is_moved: true)
-    guest_mail.tell(edit tx, others, id, :moved)
+    guest_mail.tell_turns(edit db.outbox, edit tx, served, id, is_moved: true)
+    guest_mail.tell(edit db.outbox, edit tx, others, id, :moved)
   }
 
+  spec rescheduled = State { ..old db, sessions: db.sessions }
+  proof turns.mail_changes_no_table(rescheduled, made, db, id, :new_mix(plan.mix), tx.now)
   Plan { ..plan, details: as_shown(plan.details) }
 }
 
@@ -124,7 +127,12 @@ fn save_edit(
 
   claim if succeeds { db.keeps_list_rules(old db, user.id, user.role, now) }
   claim if succeeds {
-    identical(db, State { ..old db, sessions: db.sessions, seatings: db.seatings })
+    identical(db, State {
+      ..old db,
+      sessions: db.sessions,
+      seatings: db.seatings,
+      outbox: db.outbox,
+    })
       and db.sessions.differs_only_at((old db).sessions, id)
       and identical(db.sessions.row(id), some(edited))
   }
@@ -142,7 +150,7 @@ export mutation cancel(user: User, edit db: State, edit tx: Tx, id: Text, seen: 
   session = access.open_session(db, id, tx.now)
   seen.check_unchanged(session.details)
   db.sessions.put(id, Session { ..session, is_canceled: true })
-  guest_mail.tell(edit tx, guest_ids(db, user, id), id, :canceled)
+  guest_mail.tell(edit db.outbox, edit tx, guest_ids(db, user, id), id, :canceled)
 }
 
 // Undoes a cancellation. Reopening twice changes nothing.
@@ -182,7 +190,7 @@ export mutation reopen(user: User, edit db: State, edit tx: Tx, id: Text, seen: 
   seen.check_unchanged(session.details)
   returning = returning_guests(access.managed_seating(db, user, id), tx)
   comebacks = save_reopening(edit db, id, session, returning, tx.now)
-  guest_mail.tell_comebacks(edit tx, comebacks, id)
+  guest_mail.tell_comebacks(edit db.outbox, edit tx, comebacks, id)
 }
 
 // Disabling an account only freed its places at the sessions that were open then.
@@ -225,7 +233,7 @@ export mutation remove_guest(user: User, edit db: State, edit tx: Tx, id: Text, 
   if not guest_ids(db, user, id).has(guest_id) { return }
   seats.free_place(edit db, edit tx, id, guest_id)
   proof turns.harmless_change_keeps_the_rules(old db, db, :departure(guest_id), user, tx.now)
-  guest_mail.tell(edit tx, [guest_id], id, :removed)
+  guest_mail.tell(edit db.outbox, edit tx, [guest_id], id, :removed)
 }
 
 fn guest_ids(db: State, user: User, id: Str) -> List<Text> {

@@ -1,11 +1,13 @@
 // The order in which a guest's mails reach the relay.
 import server/scenarios {
-  Behavior, Checkpoint, PeerResponse, checkpoint, set_peer, set_peer_behavior, wait,
+  Behavior, Checkpoint, PeerResponse, checkpoint, kill, set_peer, set_peer_behavior, start,
+  stored_rows, wait,
 }
 import ./hosting { full_table }
 import ./main { play }
-import ./overlaps { cancel, reschedule }
+import ./overlaps { cancel, plan_at, post, reschedule }
 import ./reopening { reopening }
+import ./seats { asking_for }
 
 with scenarios
 
@@ -57,6 +59,74 @@ test "a mail that was put off isn't overtaken by a newer one, and holds up nobod
     scene.fran.send(reopening(scene.water))
     wait(20m)
     expect subjects(since, "ann") == [moved, on_again]
+  })
+}
+
+test "an address that the relay keeps hanging at holds up nobody else's mail" {
+  play(() => {
+    scene = full_table()
+    health = post(scene.fran, plan_at("Health", "20:30"))
+    expect scene.guests[0].send(asking_for(health))
+    set_peer("smtp", :stall)
+    cancel(scene.fran, health)
+    since = checkpoint()
+    while since.outgoing_calls("MAIL ann@example.com").size < 8 { wait(1m) }
+    set_peer("smtp", :ok)  // Ann's latest try still hangs.
+    cancel(scene.fran, scene.water)
+    wait(1s)
+    for name in everyone[1..] { expect subjects(since, name) == [canceled] }
+  })
+}
+
+test "the order outlasts a crash" {
+  play(() => {
+    (scene, since) = (full_table(), checkpoint())
+    answer_for_ann(451)
+    reschedule(scene.fran, scene.water, "19:00")
+    wait(1s)
+    cancel(scene.fran, scene.water)
+    wait(1s)
+    kill()
+    set_peer("smtp", :ok)
+    start([])
+    scene.fran.send(reopening(scene.water))
+    wait(20m)
+    expect subjects(since, "ann") == [moved, on_again]
+  })
+}
+
+test "if the relay refuses connections until just after a reopening, that's the only mail" {
+  play(() => {
+    (scene, since) = (full_table(), checkpoint())
+    set_peer("smtp", :down)
+    cancel(scene.fran, scene.water)
+    wait(10s)
+    scene.fran.send(reopening(scene.water))
+    wait(5s)
+    set_peer("smtp", :ok)
+    wait(1m)
+    for name in everyone { expect subjects(since, name) == [on_again] }
+  })
+}
+
+test "a mail is given up if it's refused, or after three days, and the next one still goes" {
+  set_time_limit(2m)
+  (status, trouble, is_given_up) = each((550, 1m, true), (451, 71h, false), (451, 73h, true))
+  play(() => {
+    (scene, since) = (full_table(), checkpoint())
+    answer_for_ann(status)
+    reschedule(scene.fran, scene.water, "19:00")
+    wait(1s)
+    answer_for_ann(451)
+    wait(trouble / 2)
+    reschedule(scene.fran, scene.water, "20:00")
+    wait(trouble / 2)
+    expect stored_rows("outbox").size == if is_given_up { 1 } else { 2 }
+    set_peer("smtp", :ok)
+    wait(20m)
+    expect subjects(since, "ann").size == if is_given_up { 1 } else { 2 }
+    expect since.was_logged("gave up a guest's mail") == is_given_up
+    expect stored_rows("outbox").is_empty()
   })
 }
 

@@ -15,6 +15,7 @@ import server/saved_state
 import ./access
 import ./guest_mail
 import ./hosting
+import ./outbox
 import ./people
 import ./privacy
 import ./routes
@@ -55,6 +56,9 @@ claim never uses turns.resume_table except [hosting.save_reopening]
 // A resident mustn't learn who else is coming.
 claim never uses access.place_of except [seats.leave, guest_mail.send]
 
+// A letter that was sent any other way could overtake an older one.
+claim never uses guest_mail.send except [outbox.send_oldest]
+
 fn main() {
   system.private_file_modes()  // so that this machine's other users can't read what it saves
   host = settings.host("HOST") else "127.0.0.1"
@@ -65,6 +69,7 @@ fn main() {
     // After a deploy, a returning visitor then downloads only what has changed in the scripts.
     earlier_pages.remember(edit page, database.upload_folder().path)
     people.add_first_admin()
+    outbox.adopt_loose_letters()
 
     // Up to four cores serve requests. They share what's provided above, and each has its own
     // copy of anything that's created inside this call (stet doc SERVICE.cores).

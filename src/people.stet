@@ -91,6 +91,15 @@ export mutation set_disabled(
 
   claim if not is_disabled { identical(db, old db) }
 
+  // The seats that it frees go to nobody who has another at the same time.
+  claim if succeeds {
+    every session_id: Text, guest_id: Text {
+      if db.has_seat(guest_id, session_id) and not (old db).has_seat(guest_id, session_id) {
+        db.is_free_for(guest_id, session_id)
+      }
+    }
+  }
+
   if is_disabled {
     members.disable(edit tx, id, members.as_staff(staff), database)
     seats.leave_all(edit db, edit tx, id)

@@ -3,8 +3,8 @@ import server/backend
 import server/http
 import ./account
 import ./account_mail
-import ./guest_mail
 import ./hosting
+import ./outbox
 import ./people
 import ./reset
 import ./seats
@@ -31,7 +31,7 @@ pub fn add(edit router: backend.Router) {
   backend.add_sign_out(edit router, database)
   router.background(() => account_mail.send_codes(database))
   router.background(() => account_mail.send_links(database))
-  router.background(() => guest_mail.send_queued())
+  router.background(() => outbox.send_queued())
 }
 
 // Says who sent each request.

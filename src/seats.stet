@@ -132,7 +132,9 @@ fn change_place(edit db: State, edit tx: Tx, session_id: Str, change: Change) {
 
   served = turns.change_table(edit db, session_id, change, tx.now)
     else fail seat_is_kept(access.session(db, session_id).details)
-  guest_mail.tell_turns(edit tx, served, session_id)
+  spec made = db
+  guest_mail.tell_turns(edit db.outbox, edit tx, served, session_id)
+  proof turns.mail_changes_no_table(old db, made, db, session_id, change, tx.now)
 }
 
 fn seat_is_kept(details: Details) -> calls.CallError {

@@ -6,6 +6,7 @@ import server/saved_state
 import server/store
 import ../share/background { Background }
 import ../share/details { Details }
+import ./outbox { Outbox }
 import ./roles { Role }
 import ./seating { Guest, Seating, backgrounds, sends_nobody_back }
 
@@ -91,6 +92,7 @@ pub type State {
 
   // By session id. Each belongs to its session's facilitator.
   pub seatings: store.Table<Text, Private<Seating>, store.InMemory, SeatingIndexes> = store.Table(),
+  pub outbox: Outbox = store.Table(),
 }
 
 pub State is store.Tables
@@ -186,7 +188,7 @@ pub State is saved_state.Stored {
   // This runs after every change, whichever mutation, job or sign-up made it. If a rule is broken,
   // nothing is saved.
   fn rules(before: State, after: State, edit tx: saved_state.Tx) {
-    State { names, profiles, sessions, seatings } = after
+    State { names, profiles, sessions, seatings, outbox: _ } = after
 
     only_own_name = names.all_changes(before.names, (member_id, _, _) => member_id == tx.user_id)
     tx.guard_rule(

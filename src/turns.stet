@@ -54,7 +54,7 @@ spec fn have_left_lines(
 // says what mustn't happen to anyone, without speaking of turns.
 pub spec fn harms_nobody(before: State, after: State, change: Change, now: Moment) -> Bool {
   opaque
-  identical(after, State { ..before, seatings: after.seatings })
+  identical(after, State { ..before, seatings: after.seatings, outbox: after.outbox })
     and every id: Text {
       match (before.seating(id), after.seating(id)) {
         (some(was), some(made)) => change.may_turn(was, made)
@@ -178,7 +178,7 @@ pub spec fn is_resumed(
   guest_ids: [Text],
   now: Moment,
 ) -> Bool {
-  identical(after, State { ..before, seatings: after.seatings })
+  identical(after, State { ..before, seatings: after.seatings, outbox: after.outbox })
     and after.seating(session_id) is some(made)
     and after.is_reseated(before, session_id, made)
     and is_fair_comeback(before, session_id, made, guest_ids)

@@ -49,6 +49,19 @@ proof fn one_change_harms_nobody(
   }
 }
 
+pub proof fn mail_changes_no_table(
+  before: State,
+  made: State,
+  mailed: State,
+  session_id: Str,
+  change: Change,
+  now: Moment,
+) {
+  require is_made_safely(before, made, session_id, change, now)
+  require identical(mailed, State { ..made, outbox: mailed.outbox })
+  claim is_made_safely(before, mailed, session_id, change, now)
+}
+
 pub proof fn harmless_changes_add_up(
   first: State,
   second: State,
@@ -93,7 +106,7 @@ pub proof fn harmless_change_keeps_the_rules(
   }
 
   claim after.keeps_list_rules(before, user.id, user.role, now)
-  claim identical(after, State { ..before, seatings: after.seatings })
+  claim identical(after, State { ..before, seatings: after.seatings, outbox: after.outbox })
 
   prove every id: Text {
     if (before.seating(id), after.seating(id)) is (some(was), some(made)) {
@@ -121,7 +134,7 @@ pub proof fn move_keeps_the_rules(
   }
 
   claim after.keeps_list_rules(before, user.id, user.role, now)
-  claim identical(after, State { ..before, seatings: after.seatings })
+  claim identical(after, State { ..before, seatings: after.seatings, outbox: after.outbox })
 
   prove every id: Text, other: Text {
     after.are_at_once(id, other) == between.are_at_once(other, id)
