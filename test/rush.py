@@ -1,19 +1,14 @@
 #!/usr/bin/env python3
 """Has a crowd rush the largest table on the built server, whose cores really do run side by side."""
-import json
 import os
 import pathlib
 import re
 import subprocess
 import tempfile
-import time
-import urllib.error
-import urllib.request
-import uuid
 from concurrent.futures import ThreadPoolExecutor
 
-URL = os.environ["URL"]
-PASSWORD = "a-long-password"
+from support.client import PASSWORD, Client, Refused, is_serving, signed_in, wait_for
+
 MIX = {
     "seats": 40,
     "ages": [{"group": "from_18", "count": 4}, {"group": "from_60", "count": 8}],
@@ -28,47 +23,6 @@ DETAILS = {
     "starts_at": "18:30:00",
     "minutes": 480,
 }
-
-
-class Refused(Exception):
-    def __init__(self, export, status, body):
-        super().__init__(f"{export}: {status} {body}")
-        self.status = status
-
-
-class Client:
-    def __init__(self):
-        self.opener = urllib.request.build_opener(urllib.request.HTTPCookieProcessor())
-
-    def call(self, export, **arguments):
-        headers = {"content-type": "application/json", "origin": URL, "idempotency-key": str(uuid.uuid4())}
-        request = urllib.request.Request(f"{URL}/_calls/{export}", json.dumps(arguments).encode(), headers)
-        try:
-            with self.opener.open(request, timeout=30) as reply:
-                return json.load(reply)
-        except urllib.error.HTTPError as refusal:
-            raise Refused(export, refusal.code, refusal.read().decode())
-
-
-def wait_for(what, find):
-    for _ in range(1500):
-        if found := find():
-            return found
-        time.sleep(0.02)
-    raise SystemExit(f"gave up waiting for {what}")
-
-
-def is_serving():
-    try:
-        return urllib.request.urlopen(f"{URL}/healthz", timeout=5).status == 200
-    except OSError:
-        return False
-
-
-def signed_in(email):
-    client = Client()
-    client.call("account/sign_in", email=email, password=PASSWORD)
-    return client
 
 
 def resident(admin, log, name, age, district):
