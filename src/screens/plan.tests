@@ -7,12 +7,12 @@ import ../sessions
 
 with scenarios, test_tabs
 
-fn pick(tab: BrowserTab, field: Str, typed: Str) {
+pub fn pick(tab: BrowserTab, field: Str, typed: Str) {
   tab.type(field, typed)
   tab.press_in(field, "enter")
 }
 
-fn fill_in(tab: BrowserTab, day: Str) {
+pub fn fill_in(tab: BrowserTab, day: Str) {
   tab.type("Topic", "Water")
   tab.type("Place and address", "Town hall")
   tab.type("Day", day)

@@ -1,0 +1,111 @@
+// The fields in which a comuna is typed.
+import test_tabs { BrowserTab, css }
+import server/scenarios { checkpoint, wait }
+import ../../share/mix { Minimum }
+import ../hosting { FullTable, Plan, facilitator, full_table }
+import ../main { play }
+import ../overlaps { lists }
+import ../sessions
+import ./plan { fill_in, pick }
+
+with scenarios, test_tabs
+
+const comuna = "District (comuna)"
+const adding = "Add a district"
+const not_a_comuna = "Choose one of the options."
+
+fn editing(scene: FullTable) -> BrowserTab { scene.fran.open_tab("/tables/{scene.water}/edit") }
+fn saved(scene: FullTable) -> Plan { scene.fran.send(Server.hosting.saved_plan(scene.water)) }
+fn place_shown(tab: BrowserTab) -> Text { tab.texts(css(".facts li"))[2] }
+
+fn is_stopped_at(tab: BrowserTab, field: Str, typed: Str) -> Bool {
+  tab.count(css(".field-error")) == 1
+    and tab.attribute(field, "aria-invalid") == "true"
+    and tab.value(field) == typed
+}
+
+test "a comuna that's typed in full is saved by an edit, and mailed to the guests" {
+  play(() => {
+    (scene, since) = (full_table(), checkpoint())
+    tab = editing(scene)
+    tab.type("Place and address", "Gimnasio Municipal")
+    tab.type(comuna, "Renca")
+    tab.click("Save")
+    expect place_shown(tab) == "Gimnasio Municipal, Renca"
+    wait(5s)
+    for name in ["ann", "bo", "cy", "dee"] {
+      expect since.outgoing_calls("MAIL {name}@example.com").map(it => Text(it.body.lines()[5]))
+        == ["Gimnasio Municipal, Renca"]
+    }
+  })
+}
+
+test "comunas that are typed in full are posted" {
+  play(() => {
+    tab = facilitator("fran").open_tab("/tables/new")
+    fill_in(tab, "2030-03-10")
+    tab.type(comuna, "Renca")
+    tab.type(adding, "Macull")
+    tab.click("Post it")
+    expect is_stopped_at(tab, adding, "Macull")
+    tab.type(adding, "Macul")
+    tab.click("Post it")
+    expect place_shown(tab) == "Town hall, Renca"
+    expect tab.texts(css(".groups li b")).last() == "Macul"
+  })
+}
+
+test "any other text for the session's comuna stops the form, until one is picked" {
+  (typed, presses_enter) = each(
+    ("Puerto Natales", false),
+    ("Puerto Natales", true),
+    ("Renc", false),
+    ("", false),
+    ("", true),
+  )
+  play(() => {
+    (scene, since) = (full_table(), checkpoint())
+    (before, tab) = (saved(scene), editing(scene))
+    tab.type("Place and address", "Gimnasio Municipal")
+    tab.type(comuna, typed)
+    if presses_enter { tab.press_in(comuna, "enter") } else { tab.click("Save") }
+    wait(5s)
+    expect saved(scene) == before and since.outgoing_calls("MAIL").is_empty()
+    expect is_stopped_at(tab, comuna, typed)
+    expect tab.value("Place and address") == "Gimnasio Municipal"
+    expect tab.texts(css(".field-error")) == [not_a_comuna]
+
+    pick(tab, comuna, "Natal")
+    tab.click("Save")
+    expect place_shown(tab) == "Gimnasio Municipal, Natales"
+  })
+}
+
+test "a district that's typed in full gets its minimum, so the new seat is kept" {
+  play(() => {
+    scene = full_table()
+    tab = editing(scene)
+    tab.type("Seats", "3")
+    tab.type(adding, "Macul")
+    tab.click("Save")
+    expect saved(scene).mix.districts == [Minimum { group: :macul, count: 1 }]
+    expect saved(scene).mix.seats == 3 and lists(scene.fran, scene.water) == "ann bo | cy dee"
+  })
+}
+
+test "any other text for a district to add stops the form, until it's emptied" {
+  play(() => {
+    scene = full_table()
+    tab = editing(scene)
+    tab.type("Seats", "3")
+    tab.type(adding, "Macull")
+    tab.click("Save")
+    expect saved(scene).mix.seats == 2 and is_stopped_at(tab, adding, "Macull")
+    expect tab.texts(css(".field-error")) == [not_a_comuna]
+
+    tab.type(adding, "")
+    tab.click("Save")
+    expect saved(scene).mix.districts.is_empty()
+    expect lists(scene.fran, scene.water) == "ann bo cy | dee"
+  })
+}
