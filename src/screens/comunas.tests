@@ -1,6 +1,7 @@
 // The fields in which a comuna is typed.
 import test_tabs { BrowserTab, css }
 import server/scenarios { checkpoint, wait }
+import ../../share/districts { District }
 import ../../share/mix { Minimum }
 import ../hosting { FullTable, Plan, facilitator, full_table }
 import ../main { play }
@@ -18,10 +19,12 @@ fn editing(scene: FullTable) -> BrowserTab { scene.fran.open_tab("/tables/{scene
 fn saved(scene: FullTable) -> Plan { scene.fran.send(Server.hosting.saved_plan(scene.water)) }
 fn place_shown(tab: BrowserTab) -> Text { tab.texts(css(".facts li"))[2] }
 
+fn is_marked(tab: BrowserTab, field: Str, typed: Str) -> Bool {
+  tab.attribute(field, "aria-invalid") == "true" and tab.value(field) == typed
+}
+
 fn is_stopped_at(tab: BrowserTab, field: Str, typed: Str) -> Bool {
-  tab.count(css(".field-error")) == 1
-    and tab.attribute(field, "aria-invalid") == "true"
-    and tab.value(field) == typed
+  tab.count(css(".field-error")) == 1 and is_marked(tab, field, typed)
 }
 
 test "a comuna that's typed in full is saved by an edit, and mailed to the guests" {
@@ -107,5 +110,54 @@ test "any other text for a district to add stops the form, until it's emptied" {
     tab.click("Save")
     expect saved(scene).mix.districts.is_empty()
     expect lists(scene.fran, scene.water) == "ann bo cy | dee"
+  })
+}
+
+table Words            | text: Str             | means: District? {
+  name                 | "Renca"               | some(:renca)
+  loose_name           | " ÑUNOA "             | some(:nunoa)
+  start_of_longer_name | "San Pedro"           | some(:san_pedro)
+  longer_name          | "San Pedro de la Paz" | some(:san_pedro_de_la_paz)
+  part_of_name         | "Renc"                | none
+  unknown              | "Puerto Natales"      | none
+  nothing              | ""                    | none
+}
+
+type Afterward = stays | leaves | escapes | changes_language
+data Entry { is_minimum: Bool, words: Words, afterward: Afterward }
+type Entries = List<Entry> where 1 <= it.size <= 4
+
+test "whatever is typed last in each field is saved, or else nothing is" (entries: Entries) {
+  set_time_limit(2m)
+  play(() => {
+    scene = full_table()
+    (before, tab) = (saved(scene), editing(scene))
+    var venue: Words? = none, minimum = Words.nothing
+    tab.type("Seats", "3")
+    for entry in entries {
+      field = if entry.is_minimum { adding } else { comuna }
+      if entry.is_minimum { minimum = entry.words } else { venue = entry.words }
+      tab.type(field, entry.words.text)
+      match entry.afterward {
+        :stays => {}
+        :leaves => tab.focus("Topic")
+        :escapes => tab.press_in(field, "escape")
+        :changes_language => for language in ["Español", "English"] { tab.click(language) }
+      }
+    }
+
+    tab.click("Save")
+    district = if venue is some(typed) { typed.means } else { some(District.maipu) }
+    is_minimum_wrong = minimum.means is none and minimum is not :nothing
+    var meant = copy before
+    if district is some(chosen) and not is_minimum_wrong {
+      meant.mix.seats = 3
+      meant.details.district = chosen
+      if minimum.means is some(group) { meant.mix.districts.push(Minimum { group, count: 1 }) }
+    }
+
+    expect saved(scene) == meant
+    if district is none { expect is_marked(tab, comuna, venue?.text else never) }
+    if is_minimum_wrong { expect is_marked(tab, adding, minimum.text) }
   })
 }
