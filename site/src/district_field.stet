@@ -17,6 +17,12 @@ fn districts_matching(typed: Str) -> List<District> {
   found
 }
 
+// Returns the district whose whole name this is, whatever its case and accents.
+pub fn district_named(typed: Str) -> District? {
+  wanted = text_search.fold(typed.trim())
+  District.all.first_where(district => text_search.fold(district.label) == wanted)
+}
+
 fn option_for(district: District) -> Option {
   Option { value: district.name, label: district.label }
 }
@@ -42,36 +48,60 @@ pub view DistrictField(label: Str, initial: District? = none) {
   </div>
 }
 
-// The same for a part of a form's draft.
+// The same for a part of a form's draft, which follows each key. Text that names no district stays
+// in the draft, and stops the form.
 pub view DistrictPart(label: Str, edit district: Draft<District>) {
+  // A name keeps its spelling while it's being typed, unless someone else's save has replaced it.
+  var typed = ""
+  live shown = match @district.value() {
+    some(chosen) => if district_named(@typed) == chosen { @typed } else { Text(chosen.label) }
+    none => Text(@district.text())
+  }
+
+  fn enter(text: Str) {
+    @typed = text
+    if district_named(text) is some(named) {
+      @district.set(named)
+    } else {
+      editing.enter_invalid(edit @district, text)
+    }
+  }
+
   <div>
     <label>
       {label}
       <DistrictPicker
-        chosen={@district.value()}
+        text={@shown}
+        is_wrong={@district.value() is none}
         form-part={edit @district}
         placeholder={translate("Type its name")}
-        on.pick={@district.set(value)}
+        on.input={enter(value)}
+        on.blur={@typed = ""}
+        on.pick={
+          @typed = ""
+          @district.set(value)
+        }
       />
     </label>
   </div>
 }
 
-// Shows `chosen`, except while the person is typing another.
-pub view DistrictPicker(chosen: District? = none, on.pick: District, ...combobox.Combobox) {
-  var typed: Text? = none
-
+// While `is_wrong` is true, this stops its form with a message.
+pub view DistrictPicker(
+  text: Str,
+  is_wrong: Bool,
+  on.input: Text,
+  on.pick: District,
+  ...combobox.Combobox,
+) {
   <combobox.Combobox
-    text={@typed else chosen?.label else ""}
-    options={districts_matching(@typed else "")}
+    text={text}
+    options={districts_matching(text)}
     mode={:auto_highlight}
     style.width="100%"
-    on.input={@typed = value}
-    on.blur={@typed = none}
-    on.pick={
-      @typed = none
-      on.pick(value)
-    }
+    form-problem={if is_wrong { translate("Choose one of the options.") }}
+    on.input={on.input(value)}
+    on.pick={on.pick(value)}
     ...
   >
     view row(district) {

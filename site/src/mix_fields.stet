@@ -4,20 +4,21 @@ import icons { Icon }
 import messages { translate }
 import ../../share/districts { District }
 import ../../share/mix { Minimum, Mix }
-import ./district_field { DistrictPicker }
+import ./district_field { DistrictPicker, district_named }
 import ./layout { Field }
 import ./words { say }
 
-pub view MixFields(edit mix: Draft<Mix>) {
+pub fn add_district(edit mix: Draft<Mix>, district: District) {
+  if mix.districts.any(row => row.group.value() == district) { return }
+  mix.districts.push(Draft.of(Minimum { group: district, count: 1 }))
+}
+
+// `to_add` is the text in "Add a district", which the form has to read as it's sent.
+pub view MixFields(edit mix: Draft<Mix>, edit to_add: Text) {
   live seats = @mix.seats.value() else 0
   live by_age = @mix.ages.sum(row => row.count.value() else 0)
   live by_district = @mix.districts.sum(row => row.count.value() else 0)
   live kept = max(@by_age, @by_district)
-
-  fn add_district(district: District) {
-    if @mix.districts.any(row => row.group.value() == district) { return }
-    @mix.districts.push(Draft.of(Minimum { group: district, count: 1 }))
-  }
 
   <div class="card stack">
     <h2>{translate("The promised mix")}</h2>
@@ -49,11 +50,20 @@ pub view MixFields(edit mix: Draft<Mix>) {
         </button>
       </div>
     }
-    <DistrictPicker
-      aria-label={translate("Add a district")}
-      placeholder={translate("Add a district")}
-      on.pick={add_district(value)}
-    />
+    <div>
+      <DistrictPicker
+        text={@to_add}
+        is_wrong={not @to_add.is_blank() and district_named(@to_add) is none}
+        name="to_add"
+        aria-label={translate("Add a district")}
+        placeholder={translate("Add a district")}
+        on.input={@to_add = value}
+        on.pick={
+          add_district(edit @mix, value)
+          @to_add = ""
+        }
+      />
+    </div>
     if @seats > 0 {
       <p class="alert" class.danger={@kept > @seats} role="status">
         <span>

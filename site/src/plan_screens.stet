@@ -5,13 +5,14 @@ import router
 import ../../share/details { Details }
 import ../../src/hosting
 import ../../src/hosting { Plan }
-import ./district_field { DistrictPart }
+import ./district_field { DistrictPart, district_named }
 import ./layout { Field, Layout }
-import ./mix_fields { MixFields }
+import ./mix_fields { MixFields, add_district }
 
 view NewPlanScreen() at "/tables/new" in Layout {
   live mix = await Server.hosting.suggested_mix()
   var draft = Draft<Plan>.blank().preset((edit plan) => plan.mix.set(@mix))
+  var to_add = ""
 
   <title>{translate("Post a session")}</title>
   <h1>{translate("Post a session")}</h1>
@@ -19,11 +20,13 @@ view NewPlanScreen() at "/tables/new" in Layout {
     edits={edit @draft}
     key={1}
     on.submit={
+      add_typed_district(edit @draft, form)
+      @to_add = ""
       id = await Server.hosting.post(form)
       router.push("/tables/{id}")
     }
   >
-    <PlanFields plan={edit @draft}/>
+    <PlanFields plan={edit @draft} to_add={edit @to_add}/>
     <footer>
       <button class="primary">{translate("Post it")}</button>
       <button type="button" on.click={router.push("/tables")}>{translate("Cancel")}</button>
@@ -34,6 +37,7 @@ view NewPlanScreen() at "/tables/new" in Layout {
 view EditPlanScreen(id: Text) at "/tables/{id}/edit" in Layout {
   live plan = await Server.hosting.saved_plan(id)
   var draft = Draft.of(@plan)
+  var to_add = ""
 
   <title>{translate("Edit the session")}</title>
   <hgroup>
@@ -48,11 +52,13 @@ view EditPlanScreen(id: Text) at "/tables/{id}/edit" in Layout {
     edits={edit @draft}
     key={id}
     on.submit={
+      add_typed_district(edit @draft, form)
+      @to_add = ""
       await Server.hosting.update(id, form)
       router.push("/tables/{id}")
     }
   >
-    <PlanFields plan={edit @draft}/>
+    <PlanFields plan={edit @draft} to_add={edit @to_add}/>
     <footer>
       <button class="primary">{translate("Save")}</button>
       <button type="button" on.click={router.push("/tables/{id}")}>{translate("Cancel")}</button>
@@ -60,10 +66,17 @@ view EditPlanScreen(id: Text) at "/tables/{id}/edit" in Layout {
   </form>
 }
 
-view PlanFields(edit plan: Draft<Plan>) {
+// A typed district is only added as the form is sent. Any sooner, "San Pedro" might be the start of
+// a longer name, or the new row might move the button from under a click. Passing `form` to this
+// checks the plan and `to_add` together, and stops the form if either is wrong.
+fn add_typed_district(edit draft: Draft<Plan>, _plan: Plan, to_add: Text) {
+  if district_named(to_add) is some(district) { add_district(edit draft.mix, district) }
+}
+
+view PlanFields(edit plan: Draft<Plan>, edit to_add: Text) {
   <div class="columns plan">
     <DetailsFields details={edit @plan.details}/>
-    <MixFields mix={edit @plan.mix}/>
+    <MixFields mix={edit @plan.mix} to_add={edit @to_add}/>
   </div>
 }
 

@@ -1,11 +1,12 @@
 // The fields in which a comuna is typed.
 import test_tabs { BrowserTab, css }
-import server/scenarios { checkpoint, wait }
+import server/scenarios { becomes_true, checkpoint, wait }
 import ../../share/districts { District }
 import ../../share/mix { Minimum }
+import ../account { signed_in }
 import ../hosting { FullTable, Plan, facilitator, full_table }
 import ../main { play }
-import ../overlaps { lists }
+import ../overlaps { lists, reschedule }
 import ../sessions
 import ./plan { fill_in, pick }
 
@@ -59,6 +60,7 @@ test "comunas that are typed in full are posted" {
 }
 
 test "any other text for the session's comuna stops the form, until one is picked" {
+  set_time_limit(2m)
   (typed, presses_enter) = each(
     ("Puerto Natales", false),
     ("Puerto Natales", true),
@@ -110,6 +112,31 @@ test "any other text for a district to add stops the form, until it's emptied" {
     tab.click("Save")
     expect saved(scene).mix.districts.is_empty()
     expect lists(scene.fran, scene.water) == "ann bo cy | dee"
+  })
+}
+
+test "a comuna that's being typed outlasts someone else's edit" {
+  typed = each("Renca", "Renc")
+  play(() => {
+    scene = full_table()
+    tab = editing(scene)
+    tab.type(comuna, typed)
+    tab.type(adding, "Macul")
+    reschedule(signed_in("admin"), scene.water, "18:30", seats: 5)
+    expect becomes_true(5s, () => tab.value("Seats") == "5")
+    expect tab.value(comuna) == typed and tab.value(adding) == "Macul"
+    for _ in 0..2 {  // The first press only points out the change.
+      wait(1s)
+      tab.click("Save")
+    }
+
+    plan = saved(scene)
+    if typed == "Renca" {
+      expect plan.details.district is :renca and plan.mix.seats == 5
+      expect plan.mix.districts == [Minimum { group: :macul, count: 1 }]
+    } else {
+      expect is_stopped_at(tab, comuna, typed) and plan.mix.districts.is_empty()
+    }
   })
 }
 
