@@ -1,7 +1,8 @@
-import test_tabs { open_tab }
+import test_tabs { css, open_tab }
 import server/scenarios { anonymous, checkpoint }
-import ./account { joined, mailed_code, sign_in_by_form }
+import ./account { joined, mailed_code, sign_in_by_form, signed_in }
 import ./main { play }
+import ./people
 
 test "a mailed link replaces a forgotten password, and works once" with scenarios, test_tabs {
   play(() => {
@@ -20,5 +21,32 @@ test "a mailed link replaces a forgotten password, and works once" with scenario
     expect tab.is_visible("Sign out")
     expect old_session.send(Server.account.my_name()) fails e and e.kind is :signed_out
     expect anonymous().send(Server.reset.set_password(code, "a-third-password")) fails _
+  })
+}
+
+test "a mailed link works after changes of language, and still only once"
+    with scenarios, test_tabs {
+  is_invitation = each(true, false)
+  play(() => {
+    if not is_invitation { _ = joined("gabi") }
+    since = checkpoint()
+    if is_invitation {
+      signed_in("admin").send(Server.people.invite("gabi", "gabi@example.com", :resident))
+    } else {
+      anonymous().send(Server.reset.send_link("gabi@example.com"))
+    }
+
+    link = "/reset#{mailed_code("gabi", since)}"
+    tab = open_tab(link)
+    for language in ["Español", "English", "Español"] { tab.click(language) }
+    tab.type("Contraseña", "another-password")
+    tab.click("Guardar contraseña")
+    expect not tab.has_text(css("main"), "Este enlace ya se usó o venció.")
+    anonymous().send(Server.account.sign_in("gabi@example.com", "another-password"))
+
+    tab.visit(link)
+    tab.type("Contraseña", "a-third-password")
+    tab.click("Guardar contraseña")
+    expect tab.has_text(css("main"), "Este enlace ya se usó o venció.")
   })
 }
