@@ -34,8 +34,9 @@ Sessions overlap if they share any real time, so one that starts as another ends
 **Hours**
 - The hours on a page or in a mail are those that the venue's clocks show when the session starts and ends. Every mail about a session gives both.
 
-**Forms**
+**Forms and links**
 - A form never saves a comuna that has been typed over, and never silently drops one that has been typed.
+- Changing the language never spoils a mailed link, which still works only once.
 
 **Mail**
 - One guest's mails about one session reach the relay in the order of events. One that's already on its way may still arrive, but never after a newer one.
@@ -57,6 +58,7 @@ Sessions overlap if they share any real time, so one that starts as another ends
 ## Other rules
 - A district is one of Chile's 346 comunas. The age groups are 18–29, 30–44, 45–59, and 60 or over, and there's none for minors.
 - In a session's comuna and in "Add a district", a name that's typed in full counts as picked, whatever its case, its accents and the spaces around it. A district that's typed there gets a minimum of 1 as the form is sent, unless it's already listed. Any other text, or an empty comuna, stops the form at that field, and nothing is saved. While suggestions are showing, Enter picks the one that's marked.
+- Changing the language keeps the rest of the address, such as a search.
 - A resident's details are taken on trust, and may be corrected any number of times. A session's facilitator sees them on its guest list, and can take someone off it.
 - A table has from 2 to 40 seats. Neither its minimums by age nor those by district may add up to more than that. A district with no minimum is still welcome.
 - A kept seat that nobody claims stays empty, since the app never lowers a minimum by itself. The facilitator can lower one, which gives the seat to the waiting list.

@@ -61,15 +61,21 @@ view Header(me: Me?) {
     }
     <div class="row end">
       if locale.language().starts_with("es") {
-        <a href="?lang=en" lang="en">"English"</a>
+        <a href={here_in("en")} lang="en">"English"</a>
       } else {
-        <a href="?lang=es" lang="es">"Español"</a>
+        <a href={here_in("es")} lang="es">"Español"</a>
       }
       if me is none {
         <SignInButton>{translate("Sign in or join")}</SignInButton>
       }
     </div>
   </header>
+}
+
+// Returns the present address in another language. A mailed link's code is in its fragment.
+fn here_in(language: Str) -> Href {
+  fragment = router.fragment()
+  router.with_current_query(if fragment.is_empty() { "?lang={language}" } else { "?lang={language}#{fragment}" })
 }
 
 // An input and its label. If what's typed is refused, Stet puts the reason after the label, inside
