@@ -3,7 +3,7 @@ import test_tabs { BrowserTab, css }
 import server/scenarios { becomes_true, checkpoint, wait }
 import ../../share/districts { District }
 import ../../share/mix { Minimum }
-import ../account { signed_in }
+import ../account { joined, signed_in }
 import ../hosting { FullTable, Plan, facilitator, full_table }
 import ../main { play }
 import ../overlaps { lists, reschedule }
@@ -14,6 +14,7 @@ with scenarios, test_tabs
 
 const comuna = "District (comuna)"
 const adding = "Add a district"
+const home = "Your home district (comuna)"
 const not_a_comuna = "Choose one of the options."
 
 fn editing(scene: FullTable) -> BrowserTab { scene.fran.open_tab("/tables/{scene.water}/edit") }
@@ -186,5 +187,34 @@ test "whatever is typed last in each field is saved, or else nothing is" (entrie
     expect saved(scene) == meant
     if district is none { expect is_marked(tab, comuna, venue?.text else never) }
     if is_minimum_wrong { expect is_marked(tab, adding, minimum.text) }
+  })
+}
+
+// ## Regions
+
+fn offered(tab: BrowserTab) -> List<Text> { tab.texts(css("[role=option]")) }
+fn counted_as(tab: BrowserTab) -> Text { tab.texts(css(".my-details span")).join("") }
+
+test "a resident sees each suggestion's region, and the region that they're counted in" {
+  play(() => {
+    tab = joined("eva").open_tab("/")
+    tab.click("Give my details")
+    tab.click("60+")
+    tab.type(home, "San Pedro")
+    expect offered(tab) == [
+      "San Pedro · Metropolitana",
+      "San Pedro de la Paz · Biobío",
+      "San Pedro de Atacama · Antofagasta",
+    ]
+    tab.click("Save")
+    expect counted_as(tab) == "You count as aged 60+, from San Pedro (Metropolitana)."
+
+    tab.click("Change")
+    tab.type(home, "San Pedro de")
+    tab.click("San Pedro de la Paz · Biobío")
+    tab.click("Save")
+    expect counted_as(tab) == "You count as aged 60+, from San Pedro de la Paz (Biobío)."
+    tab.click("Español")
+    expect counted_as(tab) == "Cuentas como persona de 60+ años, de San Pedro de la Paz (Biobío)."
   })
 }
