@@ -4,7 +4,7 @@ import server/scenarios { becomes_true, checkpoint, wait }
 import ../../share/districts { District }
 import ../../share/mix { Minimum }
 import ../account { joined, signed_in }
-import ../hosting { FullTable, Plan, facilitator, full_table }
+import ../hosting { FullTable, Plan, facilitator, full_table, plan_for }
 import ../main { play }
 import ../overlaps { lists, reschedule }
 import ../sessions
@@ -216,5 +216,32 @@ test "a resident sees each suggestion's region, and the region that they're coun
     expect counted_as(tab) == "You count as aged 60+, from San Pedro de la Paz (Biobío)."
     tab.click("Español")
     expect counted_as(tab) == "Cuentas como persona de 60+ años, de San Pedro de la Paz (Biobío)."
+  })
+}
+
+test "every field offers any comuna with its region, and a resident is counted in just that one" (
+  district: District,
+) {
+  set_time_limit(2m)
+  (name, region) = (district.label, district.region.label)
+  play(() => {
+    fran = facilitator("fran")
+    id = fran.send(Server.hosting.post(plan_for("Water")))
+    tab = fran.open_tab("/my-seats")
+    tab.click("Give my details")
+    tab.type(home, name)
+    expect offered(tab).first() == "{name} · {region}"
+    tab.click("60+")
+    tab.click("Save")
+    expect counted_as(tab) == "You count as aged 60+, from {name} ({region})."
+
+    other = signed_in("admin").open_tab("/sessions/{id}")
+    other.type(home, name)
+    expect offered(other).first() == "{name} · {region}"
+    other.visit("/tables/new")
+    for field in [comuna, adding] {
+      other.type(field, name)
+      expect offered(other).first() == "{name} · {region}"
+    }
   })
 }
