@@ -57,7 +57,7 @@ Sessions overlap if they share any real time, so one that starts as another ends
 
 ## Other rules
 - A district is one of Chile's 346 comunas. The age groups are 18–29, 30–44, 45–59, and 60 or over, and there's none for minors.
-- In a session's comuna and in "Add a district", a name that's typed in full counts as picked, whatever its case, its accents and the spaces around it. A district that's typed there gets a minimum of 1 as the form is sent, unless it's already listed. Any other text, or an empty comuna, stops the form at that field, and nothing is saved. While suggestions are showing, Enter picks the one that's marked.
+- In every comuna field, a name that's typed in full counts as picked, whatever its case, its accents and the spaces around it. A district that's typed in "Add a district" gets a minimum of 1 as the form is sent, unless it's already listed. Any other text, or an empty comuna, stops the form at that field, and nothing is saved. While suggestions are showing, Enter picks the one that's marked.
 - Changing the language keeps the rest of the address, such as a search.
 - A resident's details are taken on trust, and may be corrected any number of times. A session's facilitator sees them on its guest list, and can take someone off it.
 - A table has from 2 to 40 seats. Neither its minimums by age nor those by district may add up to more than that. A district with no minimum is still welcome.

@@ -12,6 +12,9 @@ Sign in as that admin, and post a session under Tables, or make someone a facili
     stet prove             # proves the claims
     stet test --scripts    # runs the tests, and those in test/, which start the built server
 
+## Comunas
+A comuna field knows only the 346 names that are listed in share/districts.stet, such as Natales, and not others that people use, such as Puerto Natales. A name that's typed in full means the comuna of that name, so "San Pedro" is the one in Metropolitana. Each suggestion shows its region, and so does the line that tells a resident how they're counted.
+
 ## What a resident can work out
 The app never shows a resident another person's details, but **it can't keep them secret once all of a table's empty seats are kept.** That can be so from the first guest on. Whether you'd get a seat then depends on who is seated, and anyone with an account can try any details as their own. At a table of four, five tries can reveal the one guest's exact age group and comuna, though not their name. The details form warns of this, and [NOTES.md](NOTES.md) has the whole limit under "What can be worked out". That also says how the counts at overlapping tables can give away where else a guest has a place.
 
@@ -98,7 +101,7 @@ The rules for every mutation are checked as well as proved. These are only check
 - src/local_time.stet works out the hours that pages and mail give, src/guest_mail.stet writes the mail, and src/outbox.stet sends it in order.
 - site/ is the page, and src/screens/ tests it. Its Spanish is in site/catalogs/es.json, and `stet build` lists any sentence that's missing there.
 
-The page uses Stet's look, data tables, comboboxes, dialogs, menus, tabs, toasts and icons. It leaves out `combobox.MultiSelect` for a session's districts, since each needs a number field beside it. Residents get sessions as cards and not as a data table, since each has a drawing of its seats.
+The page uses Stet's look, data tables, comboboxes, dialogs, menus, tabs, toasts and icons. It leaves out `combobox.MultiSelect` for a session's districts, since each needs a number field beside it. It leaves out `SearchableSelect` and `SelectField` for comunas, since they can't show a region beside a name unless that has to be typed too. Residents get sessions as cards and not as a data table, since each has a drawing of its seats.
 
 ## Putting it online
 Stet's pages are experimental, and `stet doc KNOWN.pages` lists their known bugs.

@@ -2,7 +2,7 @@
 import editing { Draft }
 import messages { translate }
 import text_search
-import widgets/combobox { Option }
+import widgets/combobox
 import ../../share/districts { District }
 
 const max_matches = 40
@@ -23,26 +23,24 @@ pub fn district_named(typed: Str) -> District? {
   District.all.first_where(district => text_search.fold(district.label) == wanted)
 }
 
-fn option_for(district: District) -> Option {
-  Option { value: district.name, label: district.label }
-}
-
 // A form reads this as a field called `district`.
 pub view DistrictField(label: Str, initial: District? = none) {
-  var typed = ""
+  var typed: Text? = none
+  live shown = Text(@typed else initial?.label else "")
+  live named = district_named(@shown)
 
   <div>
     <label>
       {label}
-      <combobox.SearchableSelect
+      <DistrictPicker
+        text={@shown}
+        is_wrong={@named is none}
         name="district"
         required
-        style.width="100%"
-        mode={:auto_highlight}
+        form-value={@named?.name else ""}
         placeholder={translate("Type its name")}
-        initial={initial.map(it => option_for(it))}
-        options={districts_matching(@typed).map(it => option_for(it))}
-        on.search={@typed = value}
+        on.input={@typed = value}
+        on.pick={@typed = value.label}
       />
     </label>
   </div>

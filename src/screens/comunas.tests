@@ -211,6 +211,9 @@ test "a resident sees each suggestion's region, and the region that they're coun
 
     tab.click("Change")
     tab.type(home, "San Pedro de")
+    tab.click("Save")
+    expect is_stopped_at(tab, home, "San Pedro de")
+    tab.type(home, "San Pedro d")
     tab.click("San Pedro de la Paz · Biobío")
     tab.click("Save")
     expect counted_as(tab) == "You count as aged 60+, from San Pedro de la Paz (Biobío)."

@@ -49,7 +49,7 @@ test "a resident gives their details, and is told why a change would cost a seat
     tab.click("60+")
     tab.type("Your home district (comuna)", "Maipú")
     tab.click("Save")
-    expect tab.is_visible("You count as aged 60+, from Maipú.")
+    expect tab.is_visible("You count as aged 60+, from Maipú (Metropolitana).")
     expect tab.is_visible("There's a seat for you") and bo.send(asking_for(id))
 
     wait(2s)
@@ -59,6 +59,6 @@ test "a resident gives their details, and is told why a change would cost a seat
     tab.click("Save")
     expect tab.has_text(css("dialog"), "your seat at “Water” would be one that's kept")
     tab.click("Cancel")
-    expect tab.is_visible("You count as aged 60+, from Maipú.")
+    expect tab.is_visible("You count as aged 60+, from Maipú (Metropolitana).")
   })
 }

@@ -36,7 +36,7 @@ test "a visitor reads the promise, joins, gives two details and has a seat" {
     tab.click("Ask for a seat")
     expect tab.is_visible("Choose one of the options.")
     tab.type("Your home district (comuna)", "nun")
-    tab.click("Ñuñoa")
+    tab.click("Ñuñoa · Metropolitana")
     tab.click("Ask for a seat")
     expect verdict(tab) == "You have a seat" and counts(tab) == "1 of 4 seats taken"
   })
