@@ -1,12 +1,17 @@
-import test_tabs { css }
+import test_tabs { BrowserTab, css }
 import server/scenarios { wait }
-import ../account { joined }
-import ../hosting { canceling, facilitator, plan_for }
+import ../account { joined, signed_in }
+import ../hosting { canceling, facilitator, full_table, plan_for }
 import ../main { play }
-import ../seats { asking_for, resident }
+import ../overlaps { cancel, plan_at, post }
+import ../reopening { wait_until }
+import ../seats { asking_for, leaving, resident }
 import ../sessions { post_in, titles }
+import ./session { verdict }
 
 with scenarios, test_tabs
+
+fn badges(tab: BrowserTab) -> List<Text> { tab.texts(css(".badge")) }
 
 test "my upcoming places come first, and then those that are past or canceled" {
   play(() => {
@@ -60,5 +65,47 @@ test "a resident gives their details, and is told why a change would cost a seat
     expect tab.has_text(css("dialog"), "your seat at “Water” would be one that's kept")
     tab.click("Cancel")
     expect tab.is_visible("You count as aged 60+, from Maipú (Metropolitana).")
+  })
+}
+
+test "a session comes first while it's under way, and is past once it has ended" {
+  set_time_limit(2m)
+  (clock, is_canceled) = each(("18:30", false), ("20:29", false), ("20:30", false), ("18:35", true))
+  play(() => {
+    scene = full_table()
+    health = post(scene.fran, plan_at("Health", "18:30", day: "2030-03-11"))
+    expect scene.guests[0].send(asking_for(health))
+    if is_canceled { cancel(scene.fran, scene.water) }
+    wait_until(clock)
+    (ann, cy) = (signed_in("ann").open_tab("/my-seats"), signed_in("cy").open_tab("/my-seats"))
+    is_under_way = not is_canceled and clock != "20:30"
+    expect titles(ann) == if is_under_way { ["Water", "Health"] } else { ["Health", "Water"] }
+    for tab in [ann, cy] {
+      expect tab.is_visible("Past or canceled") == not is_under_way
+    }
+
+    if is_under_way {
+      expect badges(ann) == ["Under way", "You have a seat", "You have a seat"]
+      expect badges(cy) == ["Under way", "Sign-ups have closed"]
+    } else if is_canceled {
+      expect badges(ann) == ["You have a seat", "Canceled"] and badges(cy) == ["Canceled"]
+    } else {
+      expect badges(ann) == ["You have a seat", "You had a seat"] and badges(cy) == ["Closed"]
+    }
+
+    for tab in [ann, cy] {
+      tab.click("Water")
+      expect tab.is_visible("Under way") == is_under_way and tab.count(css("aside button")) == 0
+    }
+
+    if not is_canceled {
+      expect verdict(ann) == if is_under_way { "You have a seat" } else { "You had a seat" }
+      expect verdict(cy) == "Sign-ups have closed"
+      expect signed_in("ann").send(leaving(scene.water, :seat)) fails e
+        and e.message == "This session has already started."
+    }
+
+    ann.visit("/")
+    expect titles(ann) == ["Health"]
   })
 }

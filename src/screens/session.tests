@@ -9,7 +9,7 @@ import ../sessions { post_in, titles }
 
 with scenarios, test_tabs
 
-fn verdict(tab: BrowserTab) -> Text { tab.texts(css(".verdict h2")).join("") }
+pub fn verdict(tab: BrowserTab) -> Text { tab.texts(css(".verdict h2")).join("") }
 fn counts(tab: BrowserTab) -> Text { tab.texts(css(".counts")).join("") }
 
 fn posted_session() -> Text {
