@@ -74,6 +74,7 @@ Sessions overlap if they share any real time, so one that starts as another ends
 - A session's page names each seat of the reader's that overlaps it, and its card names the first. "Only with a seat for me" leaves out a session where that keeps them from asking. Its page also names the lines that a seat there would cost them. Someone who is waiting is told of that rule, and that any empty seats are kept for the promised mix.
 - "Move here" is offered where only the reader's own seats stand in the way, and first names every seat and line that they'd give up. The move is refused if the table can't seat them by then, or its details have changed, or their overlapping seats aren't the same ones, with the same topics, hours and places. A change in their lines doesn't refuse it.
 - Asking again where one already has a place changes nothing and isn't refused, even if it has come to overlap a seat. Nor is a move that has already been made.
+- From its start until its end, a session that isn't canceled is marked as under way, and comes first in My seats. Its card and its page tell a seated guest that they have a seat, and someone in line that sign-ups have closed. It isn't among the upcoming sessions, and facilitators find it under their past tables.
 - My seats marks each place at an open session that overlaps a seat, and asks the resident to choose. Places at sessions that have begun or been canceled aren't marked, since they can't be given up.
 - Guests are mailed, in both languages, when they move up to a seat, are passed over or taken off a list, or their session is canceled or changes its day, starting time, length or place. One edit sends each guest one mail, however much it changes, so someone who also moves up by it hears of both together. A mail that has had to wait leaves out what's no longer true, and is dropped if that's all of it.
 - While the relay puts off a mail, that guest's newer mails about the session wait for its next try, which can be ten minutes away. A mail that's refused or given up holds up nothing.

@@ -64,6 +64,7 @@ These limits go for every rule below:
 **What people are told**
 - Each figure that a facilitator is sent about a table is right for those who are seated there: how many each promised group lacks, the two shortfalls, and the seats that are kept. An empty seat that isn't kept suits any age group and district. Each group's head count is right too, and is sent just to the session's own facilitator and admins.
 - A resident is told truly whether they have a seat, where they are in line, or whether the table has room for them. The list of sessions has just those that are open, and My seats has just those where they have a place.
+- A session is sent as under way exactly from its start until its end, and as ended from then on, unless it's canceled.
 - A suggested session is open, would seat the resident, and overlaps no seat of theirs at a session that isn't canceled. If fewer than three are suggested, no other would do. A session's listing names an overlapping seat of theirs exactly when there is one, and its page is sent just the seats and open lines of theirs that overlap it.
 - The list of open sessions, and each session's listing, tell a visitor or a resident nothing about other guests but the two counts, their own places, and whether they'd get a seat with the details that they have saved (src/privacy.stet).
 - The facilitators' overview, a table's own reply and the guest list tell someone who can't manage a table nothing about its guests but what a resident is told, and how many each minimum lacks.

@@ -46,7 +46,7 @@ pub fn open_session(db: State, id: Str, now: Moment) -> Session {
   found = session(db, id)
   match found.phase(now) {
     :open => found
-    :started => fail calls.invalid("This session has already started.")
+    :under_way | :ended => fail calls.invalid("This session has already started.")
     :canceled => fail calls.invalid("This session has been canceled.")
   }
 }

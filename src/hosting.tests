@@ -119,7 +119,7 @@ test "a session that's moved closes at its new time" with scenarios {
     id = fran.send(Server.hosting.post(plan_for("Water")))
     _ = fran.send(changing(id, plan_for("Water", day: "2027-03-01")))
     wait(13h)
-    expect fran.send(Server.sessions.one(id)).phase is :started
+    expect fran.send(Server.sessions.one(id)).phase is :under_way
     expect fran.send(canceling(id)) fails e and e.message == "This session has already started."
   })
 }

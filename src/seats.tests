@@ -150,7 +150,7 @@ test "a correction can seat the person who made it, or someone else who was wait
   })
 }
 
-test "a session that's over doesn't stop a correction" {
+test "a session that has begun doesn't stop a correction" {
   play(() => {
     id = facilitator("fran").send(Server.hosting.post(plan_for("Water", day: "2027-03-01")))
     (ann, bo) = (resident("ann", :from_30, :renca), resident("bo", :from_60, :renca))
@@ -158,7 +158,7 @@ test "a session that's over doesn't stop a correction" {
     wait(13h)
     bo.send(correcting(:from_45, :renca))
     expect bo.send(Server.sessions.mine()).map(it => (it.phase, it.standing))
-      == [(:started, :seated)]
+      == [(:under_way, :seated)]
   })
 }
 

@@ -212,7 +212,7 @@ pub fn overlaps_of(db: State, user: User, id: Str, now: Moment) -> Overlaps {
 
 fn overlap(db: State, id: Str, now: Moment) -> Overlap {
   claim if succeeds {
-    result.id == id and result.has_begun == (db.sessions.row(id)?.phase(now) == :started)
+    result.id == id and result.has_begun == (db.sessions.row(id)?.phase(now) is some(:under_way | :ended))
   }
 
   session = access.session(db, id)
@@ -223,7 +223,7 @@ fn overlap(db: State, id: Str, now: Moment) -> Overlap {
     day: details.day,
     hours: hours_of(details),
     place: "{details.venue}, {details.district.label}",
-    has_begun: session.phase(now) is :started,
+    has_begun: session.phase(now) is :under_way | :ended,
   }
 }
 

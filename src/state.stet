@@ -24,13 +24,15 @@ pub data Session {
   is_canceled: Bool = false,
 }
 
-pub type Phase = open | started | canceled
+pub type Phase = open | under_way | ended | canceled
 
 pub fn Session.phase(self, now: Moment) -> Phase {
   claim (result is :open) == (now < @starts and not @is_canceled)
+  claim (result is :under_way) == (@starts <= now < @ends() and not @is_canceled)
+  claim (result is :ended) == (@ends() <= now and not @is_canceled)
 
   if @is_canceled { return :canceled }
-  if now < @starts { :open } else { :started }
+  if now < @starts { :open } else if now < @ends() { :under_way } else { :ended }
 }
 
 pub fn Session.can_reopen(self, now: Moment) -> Bool { @is_canceled and now < @starts }

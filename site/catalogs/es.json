@@ -222,6 +222,7 @@
   "text: Set password": "Guardar contraseña",
   "text: Get a new link": "Pedir un enlace nuevo",
   "text: This session has been canceled.": "Este diálogo se canceló.",
+  "text: Under way": "En curso",
   "text: You had a seat": "Tuviste un asiento",
   "text: Sign-ups have closed": "Las inscripciones se cerraron",
   "text: You have a seat": "Tienes un asiento",

@@ -9,8 +9,10 @@ import ./session_card { SessionCards }
 view MySeatsScreen() at "/my-seats" in Layout {
   live background = await Server.seats.my_background()
   live mine = await Server.sessions.mine()
-  live coming = @mine.filter(it => it.phase is :open)
-  live closed = @mine.filter(it => it.phase is not :open).reversed()
+
+  // These are in order of their start, so any that's under way comes first.
+  live coming = @mine.filter(it => it.phase is :under_way | :open)
+  live closed = @mine.filter(it => it.phase is :ended | :canceled).reversed()
 
   <title>{translate("My seats")}</title>
   <h1>{translate("My seats")}</h1>
@@ -21,7 +23,7 @@ view MySeatsScreen() at "/my-seats" in Layout {
       <a class="button" href="/">{translate("Find a session")}</a>
     </div>
   }
-  if @coming.any(it => it.clash is not none) {
+  if @coming.any(it => it.phase is :open and it.clash is not none) {
     <p class="alert warning">
       {translate(
         "The places marked below overlap a seat of yours, and you can't be at both. Please choose one, and give up the other on its page."

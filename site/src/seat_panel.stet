@@ -9,7 +9,7 @@ import ../../src/sessions { Listing, Overlaps }
 import ./background_form { BackgroundForm }
 import ./move_dialog { MoveDialog, Offer }
 import ./overlap_notes { OverlapNotes }
-import ./session_card { WhyWaiting }
+import ./session_card { UnderWayBadge, WhyWaiting }
 import ./sign_in { SignInButton }
 import ./table_drawing { TableDrawing }
 import ./words { say }
@@ -59,10 +59,12 @@ pub view SeatPanel(listing: Listing, is_signed_in: Bool, overlaps: Overlaps, chi
 view Verdict(listing: Listing, may_move: Bool) {
   live is_full = listing.availability.seated == listing.availability.mix.seats
 
+  <UnderWayBadge listing={listing}/>
   match (listing.phase, listing.standing) {
     (:canceled, _) => <h2 class="danger">{translate("This session has been canceled.")}</h2>
-    (:started, :seated) => <h2>{translate("You had a seat")}</h2>
-    (:started, _) => <h2>{translate("Sign-ups have closed")}</h2>
+    (:under_way, :seated) => <h2 class="success">{translate("You have a seat")}</h2>
+    (:ended, :seated) => <h2>{translate("You had a seat")}</h2>
+    (:under_way | :ended, _) => <h2>{translate("Sign-ups have closed")}</h2>
     (_, :seated) => {
       <h2 class="success">{translate("You have a seat")}</h2>
       <p>{translate("If you can't come, please give it up so that someone else can.")}</p>

@@ -21,6 +21,7 @@ view SessionCard(listing: Listing) {
       <h3><a href="/sessions/{listing.id}">{@details.title}</a></h3>
       <p class="fact"><Icon name={icons.calendar_days}/>{short_when(listing)}</p>
       <p class="fact"><Icon name={icons.map_pin}/>{place_of(@details)}</p>
+      <UnderWayBadge listing={listing}/>
       <StandingBadge listing={listing}/>
       if listing.phase is :open and listing.clash is some(title) {
         <p class="clash"><Icon name={icons.triangle_alert}/>{say(:clashes_with(title))}</p>
@@ -31,14 +32,19 @@ view SessionCard(listing: Listing) {
   </li>
 }
 
+pub view UnderWayBadge(listing: Listing) {
+  if listing.phase is :under_way { <span class="badge primary">{translate("Under way")}</span> }
+}
+
 pub view StandingBadge(listing: Listing) {
   live is_full = listing.availability.seated == listing.availability.mix.seats
 
   match (listing.phase, listing.standing) {
     (:canceled, _) => <span class="badge danger">{translate("Canceled")}</span>
-    (:started, :seated) => <span class="badge">{translate("You had a seat")}</span>
-    (:started, _) => <span class="badge">{translate("Closed")}</span>
+    (:ended, :seated) => <span class="badge">{translate("You had a seat")}</span>
+    (:ended, _) => <span class="badge">{translate("Closed")}</span>
     (_, :seated) => <span class="badge success">{translate("You have a seat")}</span>
+    (:under_way, _) => <span class="badge">{translate("Sign-ups have closed")}</span>
     (_, :waiting(position)) => <span class="badge warning">{say(:in_line(position))}</span>
     (_, _) if listing.clash is not none => <span class="badge">
       {translate("Overlaps a seat of yours")}

@@ -28,7 +28,7 @@ view TableScreen(id: Text) at "/tables/{id}" in Layout {
   </div>
   match @listing.phase {
     :canceled => <p class="alert danger">{translate("This session has been canceled.")}</p>
-    :started => <p class="alert">{translate("This session has already started.")}</p>
+    :under_way | :ended => <p class="alert">{translate("This session has already started.")}</p>
     :open => {}
   }
   <section>

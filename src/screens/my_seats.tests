@@ -37,7 +37,7 @@ test "my upcoming places come first, and then those that are past or canceled" {
 
     fran.send(canceling(water))
     tab.close()
-    wait(13h)
+    wait(15h)
     later = ann.open_tab("/my-seats")
     expect titles(later) == ["Soon", "Late", "Water", "Today"]
     expect later.texts(css(".badge"))
