@@ -1,7 +1,7 @@
 # Notes
 
 ## Open questions
-- **Should a reopening take a seat from someone who can't be given it back?** While a session is canceled, a guest can take another seat at that hour, or correct their details so that their old seat would be a kept one. Giving it back would break a rule below, and refusing to reopen would let one guest block it for good. So the facilitator is warned, and the reopening takes that guest off the list and mails them why. That includes someone whose two seats already overlapped before it was canceled. The facilitator can see who has gone, which goes a little past the accepted limit about someone in their line. For an overlap, the other choice is to leave both seats and ask the guest to choose, as an edit does.
+None.
 
 ## Rules that always hold
 **Seats**
@@ -88,7 +88,12 @@ Sessions overlap if they share any real time, so one that starts as another ends
 ### Limits that the owner has accepted
 - There's no cap on one account's places or calls. Two accounts can pass a seat back and forth, and each pass sends them a mail. An admin disables an account that abuses this.
 - A waiting list may be any length. Each change to a table saves its whole list, which takes about 20 ms with 5,000 waiting, and other saves wait for it. So does each overlapping line that someone leaves by it.
-- A table's own facilitator can work out that someone in their line has a seat at some hour, as "What can be worked out" says.
+- Residents can work out others' details, and a table's own facilitator can work out that someone in their line has a seat at some hour, as "What can be worked out" says.
+- A reopening takes a seat from someone who can't be given it back, and takes seated guests out of overlapping lines, even where an edit made the overlap. Its facilitator can bring that about, and see who has gone.
+- While a session is canceled, guests can't leave it, and a correction doesn't warn about it.
+- Mail is given up after three days. Late mail may repeat itself, tell of a seat at a session that has ended, or give a reopened session's new hours without saying that they changed.
+- A disabled facilitator's sessions stay open.
+- A reload may empty a half-written session.
 - If the server's own clock is set back past a session's start, the session opens again, with the details that its guests had when it closed.
 
 ### What can be worked out

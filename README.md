@@ -87,6 +87,8 @@ The rules for every mutation are checked as well as proved. These are only check
 - That the other replies, such as My seats, suggestions and refusals, tell a resident no more than a listing does. Each test plays two worlds that differ only in other people, at a roomy table, or at a tight one with a line. Whether a correction is accepted is one more answer that depends on who is seated, so at the tight table only one accepted and one refused correction are compared.
 - That no route tells a guest's facilitator, or another resident, where else they have a place.
 - That no other route tells a facilitator how far past its minimum a group is at someone else's table.
+- That a form saves the comuna that was typed, or else stops and saves nothing, and that every comuna field shows regions. The tests draw what's typed.
+- That changing the language keeps the rest of the address on each screen, so that a mailed link still works, once.
 - That each details form has its warning in both languages, and that no other sentence promises more. That last test only searches the sentences for words such as "sees" and "private".
 - That pages and mail give the hours that the venue's clocks show. The tests compare them with Chile's clocks for 2030, written out by hand, on both nights when those change.
 - That an edit sends one mail to each guest whom it affects, and none for a new topic or description. The test draws edits.
@@ -106,6 +108,8 @@ The page uses Stet's look, data tables, comboboxes, dialogs, menus, tabs, toasts
 
 ## Putting it online
 Stet's pages are experimental, and `stet doc KNOWN.pages` lists their known bugs.
+
+An upgrade keeps the data and any unsent mail, but an earlier build may refuse the data afterward, so back it up first.
 
 Chile's clock changes are built into the program, so build it again with a newer Stet if the government moves them.
 

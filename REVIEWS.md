@@ -1,4 +1,5 @@
 # Reviews
+The three bugs below have been fixed, and the owner has decided each question. NOTES.md says what holds today.
 
 ## 2027-01-09, after "Reopen a canceled session"
 One bug was found, in mail. Below, Water is the ticket's session: Ann and Bo are seated, Cy and Dee wait, and Fran facilitates.
