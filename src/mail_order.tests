@@ -1,7 +1,7 @@
 // The order in which a guest's mails reach the relay.
 import server/scenarios {
-  Behavior, Checkpoint, PeerResponse, checkpoint, kill, set_peer, set_peer_behavior, start,
-  stored_rows, wait,
+  Behavior, Checkpoint, OutgoingCall, PeerResponse, checkpoint, kill, set_peer, set_peer_behavior,
+  start, stored_rows, wait,
 }
 import ./hosting { full_table }
 import ./main { play }
@@ -16,11 +16,12 @@ const moved = "The time or place has changed"
 const canceled = "The session is canceled"
 const on_again = "The session is on again"
 
-// Returns the English subject of each mail that the relay has accepted for this guest.
+fn english_subject(mail: OutgoingCall) -> Text {
+  mail.header("subject").cut_text(" / ").1 else panic("a subject is in both languages")
+}
+
 fn subjects(since: Checkpoint, name: Str) -> List<Text> {
-  since.outgoing_calls("MAIL {name}@example.com").map(mail => {
-    Text(mail.header("subject").cut_text(" / ").1 else panic("a subject is in both languages"))
-  })
+  since.outgoing_calls("MAIL {name}@example.com").map(it => english_subject(it))
 }
 
 fn answer_for_ann(status: Int) {
@@ -75,6 +76,25 @@ test "an address that the relay keeps hanging at holds up nobody else's mail" {
     cancel(scene.fran, scene.water)
     wait(1s)
     for name in everyone[1..] { expect subjects(since, name) == [canceled] }
+  })
+}
+
+test "a mail that's cut off before the relay has accepted it is sent again, before the next" {
+  play(() => {
+    (scene, since) = (full_table(), checkpoint())
+    cancel(scene.fran, scene.water)
+    wait(1s)
+    set_peer("smtp", :slow(4s))
+    scene.fran.send(reopening(scene.water))
+    wait(1s)
+    set_peer("smtp", :down)
+    reschedule(scene.fran, scene.water, "19:00")
+    wait(5s)
+    set_peer("smtp", :ok)
+    wait(1m)
+    for name in everyone {
+      expect subjects(since, name) == [canceled, on_again, on_again, moved]
+    }
   })
 }
 
@@ -140,7 +160,10 @@ fn set_relay(relay: Relay) {
     :fine => set_peer("smtp", :ok, optional: true)
     :down => set_peer("smtp", :down, optional: true)
     :slow => set_peer("smtp", :slow(4s), optional: true)
-    :puts_off_ann => answer_for_ann(451)
+    :puts_off_ann => {
+      set_relay(:fine)
+      answer_for_ann(451)
+    }
   }
 }
 
@@ -159,6 +182,17 @@ fn follows(mailed: [Text], events: [Text]) -> Bool {
   }
 
   matched == mailed.size
+}
+
+// `relays` says when the relay began to behave in each way.
+fn accepted_at(mail: OutgoingCall, relays: [(Int, Relay)]) -> Int {
+  was_slow = relays.last_where(it => it.0 <= mail.at) is some((_, :slow))
+  if was_slow { mail.at + 4s.ms() } else { mail.at }
+}
+
+// Whether the relay went down before it had accepted this mail, which then has to be sent again.
+fn is_cut_off(mail: OutgoingCall, relays: [(Int, Relay)]) -> Bool {
+  relays.any(it => it.1 is :down and mail.at < it.0 < accepted_at(mail, relays))
 }
 
 test "whatever the relay does, it gets a guest's mails one at a time, in the order of events" (
@@ -187,15 +221,16 @@ test "whatever the relay does, it gets a guest's mails one at a time, in the ord
     }
 
     set_relay(:fine)
+    relays.push((scenarios.now(), :fine))
     wait(20m)
     for name in everyone {
-      (mails, told) = (since.outgoing_calls("MAIL {name}@example.com"), subjects(since, name))
+      mails = since.outgoing_calls("MAIL {name}@example.com")
+      told = mails.filter(it => not is_cut_off(it, relays)).map(it => english_subject(it))
       expect follows(told, events) and told.last() == events.last()
       if mails.last() is some(latest) { expect latest.body.contains(hours) }
       for next in 1..mails.size {
-        given_at = mails[next - 1].at
-        was_slow = relays.last_where(it => it.0 <= given_at) is some((_, :slow))
-        expect mails[next].at >= given_at + (if was_slow { 4s.ms() } else { 0 })
+        earlier = mails[next - 1]
+        expect mails[next].at >= accepted_at(earlier, relays) or is_cut_off(earlier, relays)
       }
     }
   })
