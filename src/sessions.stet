@@ -212,7 +212,8 @@ pub fn overlaps_of(db: State, user: User, id: Str, now: Moment) -> Overlaps {
 
 fn overlap(db: State, id: Str, now: Moment) -> Overlap {
   claim if succeeds {
-    result.id == id and result.has_begun == (db.sessions.row(id)?.phase(now) is some(:under_way | :ended))
+    result.id == id
+      and result.has_begun == (db.sessions.row(id)?.phase(now) is some(:under_way | :ended))
   }
 
   session = access.session(db, id)

@@ -75,7 +75,9 @@ view Header(me: Me?) {
 // Returns the present address in another language. A mailed link's code is in its fragment.
 fn here_in(language: Str) -> Href {
   fragment = router.fragment()
-  router.with_current_query(if fragment.is_empty() { "?lang={language}" } else { "?lang={language}#{fragment}" })
+  router.with_current_query(
+    if fragment.is_empty() { "?lang={language}" } else { "?lang={language}#{fragment}" }
+  )
 }
 
 // An input and its label. If what's typed is refused, Stet puts the reason after the label, inside

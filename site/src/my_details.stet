@@ -18,7 +18,9 @@ pub view MyDetails(background: Background?) {
 
   if background is some(saved) {
     <p class="row my-details">
-      <span>{say(:counted_as(saved.age.label, saved.district.label, saved.district.region.label))}</span>
+      <span>
+        {say(:counted_as(saved.age.label, saved.district.label, saved.district.region.label))}
+      </span>
       <button class="link" on.click={@is_editing = true}>{translate("Change")}</button>
     </p>
   } else {

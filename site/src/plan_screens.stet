@@ -52,6 +52,7 @@ view EditPlanScreen(id: Text) at "/tables/{id}/edit" in Layout {
     edits={edit @draft}
     key={id}
     on.submit={
+      // allow(unchecked-edit): this saves nothing, and `update` takes the Edit.
       add_typed_district(edit @draft, form)
       @to_add = ""
       await Server.hosting.update(id, form)

@@ -33,7 +33,9 @@ view SessionCard(listing: Listing) {
 }
 
 pub view UnderWayBadge(listing: Listing) {
-  if listing.phase is :under_way { <span class="badge primary">{translate("Under way")}</span> }
+  if listing.phase is :under_way {
+    <span class="badge primary">{translate("Under way")}</span>
+  }
 }
 
 pub view StandingBadge(listing: Listing) {
