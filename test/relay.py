@@ -3,14 +3,12 @@
 import email
 import email.policy
 import os
-import re
 import socketserver
-import subprocess
-import tempfile
 import threading
 import time
 
-from support.client import PASSWORD, Client, is_serving, signed_in, wait_for
+from support.client import wait_for
+from support.server import resident, running_server
 
 NAMES = ["ann", "bo", "cy", "dee"]
 MIX = {"seats": 2, "ages": [], "districts": []}
@@ -36,6 +34,9 @@ class Relay(socketserver.ThreadingTCPServer):
         self.greets.set()
         self.answers_for_ann.set()
         self.accepted = []
+
+    def all_text(self):
+        return "".join(mail.get_content() for mail in self.accepted)
 
     def mails(self, name):
         return [mail for mail in self.accepted if mail["to"] == f"{name}@example.com"]
@@ -64,16 +65,6 @@ class Conversation(socketserver.StreamRequestHandler):
             if line == b".\r\n":
                 return self.server.accepted.append(email.message_from_bytes(text, policy=email.policy.default))
             text += line
-
-
-def resident(admin, relay, name):
-    admin.call("people/invite", name=name, email=f"{name}@example.com", role="resident")
-    [invitation] = wait_for("an invitation", lambda: relay.mails(name))
-    code = re.search(r"/reset#([\w.-]+)", invitation.get_content())[1]
-    Client().call("reset/set_password", code=code, password=PASSWORD)
-    client = signed_in(f"{name}@example.com")
-    client.call("seats/set_background", background={"age": "from_30", "district": "renca"})
-    return client
 
 
 def session_with(admin, guests, details):
@@ -113,26 +104,17 @@ def hang_at_anns_address(admin, relay, water, ann):
 def main():
     relay = Relay()
     threading.Thread(target=relay.serve_forever, daemon=True).start()
-    with tempfile.TemporaryDirectory() as folder:
-        settings = {
-            "DATA": f"{folder}/data",
-            "ADMIN_EMAIL": "admin@example.com",
-            "ADMIN_PASSWORD": PASSWORD,
-            "SMTP": f"127.0.0.1:{relay.server_address[1]}",
-            "MAIL_FROM": "app@example.com",
-            "SITE_URL": os.environ["URL"],
-        }
-        server = subprocess.Popen([os.environ["PROGRAM"]], env=os.environ | settings)
-        try:
-            wait_for("the server", is_serving)
-            admin = signed_in("admin@example.com")
-            guests = [resident(admin, relay, name) for name in NAMES]
-            water = session_with(admin, guests, WATER)
-            reopen_before_greeting(admin, relay, water)
-            hang_at_anns_address(admin, relay, water, guests[0])
-        finally:
-            server.kill()
-            server.wait()
+    mail_settings = {
+        "SMTP": f"127.0.0.1:{relay.server_address[1]}",
+        "MAIL_FROM": "app@example.com",
+        "SITE_URL": os.environ["URL"],
+    }
+    with running_server(mail_settings) as admin:
+        guests = [resident(admin, relay.all_text, name) for name in NAMES]
+        assert all(len(relay.mails(name)) == 1 for name in NAMES)
+        water = session_with(admin, guests, WATER)
+        reopen_before_greeting(admin, relay, water)
+        hang_at_anns_address(admin, relay, water, guests[0])
 
 
 main()

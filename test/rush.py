@@ -1,13 +1,11 @@
 #!/usr/bin/env python3
 """Has a crowd rush the largest table on the built server, whose cores really do run side by side."""
-import os
 import pathlib
-import re
-import subprocess
 import tempfile
 from concurrent.futures import ThreadPoolExecutor
 
-from support.client import PASSWORD, Client, Refused, is_serving, signed_in, wait_for
+from support.client import Refused, wait_for
+from support.server import resident, running_server
 
 MIX = {
     "seats": 40,
@@ -25,19 +23,7 @@ DETAILS = {
 }
 
 
-def resident(admin, log, name, age, district):
-    email = f"{name}@example.com"
-    start = log.stat().st_size
-    admin.call("people/invite", name=name, email=email, role="resident")
-    link = wait_for("an invitation", lambda: re.search(rb"/reset#([\w.-]+)", log.read_bytes()[start:]))
-    Client().call("reset/set_password", code=link[1].decode(), password=PASSWORD)
-    client = signed_in(email)
-    client.call("seats/set_background", background={"age": age, "district": district})
-    return client
-
-
-def rush(log):
-    admin = signed_in("admin@example.com")
+def rush(admin, read_log):
     session = admin.call("hosting/post", plan={"details": DETAILS, "mix": MIX})
 
     def ask_at_once(people):
@@ -48,22 +34,22 @@ def rush(log):
             return sum(pool.map(ask, people))
 
     # These count toward no minimum, so 12 of the 40 seats have to be kept from them.
-    crowd = [resident(admin, log, f"crowd{i}", "from_30", "nunoa") for i in range(40)]
+    crowd = [resident(admin, read_log, f"crowd{i}", "from_30", "nunoa") for i in range(40)]
     assert ask_at_once(crowd) == 28
 
     promised = [("from_18", "renca")] * 4 + [("from_60", "maipu")] * 8
-    latecomers = [resident(admin, log, f"late{i}", *details) for i, details in enumerate(promised)]
+    latecomers = [resident(admin, read_log, f"late{i}", *details) for i, details in enumerate(promised)]
     assert ask_at_once(latecomers) == 12
 
     table = admin.call("tables/one", id=session)
     availability = table["listing"]["availability"]
     assert (availability["seated"], availability["waiting"]) == (40, 12), availability
     assert table["needs"]["kept_seats"] == 0, table["needs"]
-    rush_reopening(admin, log, session)
+    rush_reopening(admin, read_log, session)
     rush_overlapping(admin, session, crowd)
 
 
-def rush_reopening(admin, log, session):
+def rush_reopening(admin, read_log, session):
     """Cancels the full table, and reopens it by many requests at once."""
     lists = admin.call("tables/guest_list", id=session)
     admin.call("hosting/cancel", id=session, seen=DETAILS)
@@ -71,11 +57,11 @@ def rush_reopening(admin, log, session):
         list(pool.map(lambda _: admin.call("hosting/reopen", id=session, seen=DETAILS), range(8)))
 
     assert admin.call("tables/guest_list", id=session) == lists
-    wait_for("the mail", lambda: reopening_mails(log) >= 52)
+    wait_for("the mail", lambda: reopening_mails(read_log) >= 52)
 
 
-def reopening_mails(log):
-    return log.read_bytes().count(b"This session is on again")
+def reopening_mails(read_log):
+    return read_log().count("This session is on again")
 
 
 def rush_overlapping(admin, full, crowd):
@@ -106,21 +92,13 @@ def rush_overlapping(admin, full, crowd):
 def main():
     with tempfile.TemporaryDirectory() as folder:
         log = pathlib.Path(folder, "log")
-        settings = {
-            "DATA": f"{folder}/data",
-            "ADMIN_EMAIL": "admin@example.com",
-            "ADMIN_PASSWORD": PASSWORD,
-            "SMTP": "log",
-        }
-        with log.open("wb") as output:
-            server = subprocess.Popen([os.environ["PROGRAM"]], env=os.environ | settings, stdout=output, stderr=output)
-        try:
-            wait_for("the server", is_serving)
-            rush(log)
-            assert reopening_mails(log) == 52, reopening_mails(log)
-        finally:
-            server.kill()
-            server.wait()
+
+        def read_log():
+            return log.read_text("utf-8", errors="replace")
+
+        with log.open("wb") as output, running_server({"SMTP": "log"}, output) as admin:
+            rush(admin, read_log)
+            assert reopening_mails(read_log) == 52, reopening_mails(read_log)
 
 
 main()

@@ -38,13 +38,6 @@ def wait_for(what, find):
     raise SystemExit(f"gave up waiting for {what}")
 
 
-def is_serving():
-    try:
-        return urllib.request.urlopen(f"{URL}/healthz", timeout=5).status == 200
-    except OSError:
-        return False
-
-
 def signed_in(email):
     client = Client()
     client.call("account/sign_in", email=email, password=PASSWORD)
