@@ -7,13 +7,15 @@ import ../share/details { Title }
 import ../share/districts { District }
 import ../share/mix { Minimum, Mix, person, small_mix }
 import ./account { joined, signed_in }
-import ./hosting { Plan, facilitator, plan_for }
+import ./helpers/actions { asking_for, leaving, moving, post, reschedule, standing_of }
+import ./helpers/plans { plan_at, plan_for }
+import ./helpers/users { facilitator, neighbor, resident }
+import ./hosting { Plan }
 import ./main { play }
-import ./overlaps { moving, neighbor, plan_at, post, reschedule }
 import ./people { invited }
-import ./seats { asking_for, leaving, resident, standing_of }
 import ./sessions
 import ./tables
+import ./seats
 
 // This fails if a user can see or change what's another's, or use what's only for admins. It finds
 // each export by itself. What the app is meant to share is listed here.
@@ -53,7 +55,7 @@ test "a resident can't tell the details of someone else at their table" with sce
   set_time_limit(5m)
   two_worlds.run(play, worlds => {
     roomy = plan_for("Water", mix: Mix { ..small_mix, seats: 8 })
-    id = facilitator("fran").send(Server.hosting.post(roomy))
+    id = post(facilitator("fran"), roomy)
     (ann, bo, cy) =
       (joined("ann"), resident("bo", :from_30, :renca), resident("cy", :from_60, :maipu))
     _ = worlds.secretly_either(
@@ -83,10 +85,7 @@ test "at a tight table, a resident learns only the counts, their answer and thei
     play,
     worlds => {
       fran = facilitator("fran")
-      (id, elsewhere) = (
-        fran.send(Server.hosting.post(tight)),
-        fran.send(Server.hosting.post(plan_for("Pensions"))),
-      )
+      (id, elsewhere) = (post(fran, tight), post(fran, plan_for("Pensions")))
       (ann, abe) = (resident("ann", :from_30, :maipu), resident("abe", :from_18, :maipu))
       (amy, al) = (resident("amy", :from_60, :renca), resident("al", :from_60, :nunoa))
       (bo, cy, di) = (
@@ -130,7 +129,7 @@ test "another facilitator or a resident can't tell who has a seat" with scenario
   two_worlds.run(play, worlds => {
     (fran, gabi, cy) = (facilitator("fran"), facilitator("gabi"), resident("cy", :from_30, :renca))
     (ann, bo) = (resident("ann", :from_60, :maipu), resident("bo", :from_60, :maipu))
-    request = asking_for(fran.send(Server.hosting.post(plan_for("Water"))))
+    request = asking_for(post(fran, plan_for("Water")))
     _ = worlds.secretly_either(
       owner: fran,
       outsiders: [gabi, copy cy, anonymous()],
@@ -179,7 +178,7 @@ test "another facilitator can't tell how far past its minimum a group is, even a
   two_worlds.run(play, worlds => {
     (fran, gabi) = (facilitator("fran"), facilitator("gabi"))
     plan = plan_for("Water", day: "2027-03-01", mix: mix)
-    id = fran.send(Server.hosting.post(plan))
+    id = post(fran, plan)
     (ann, bo, cy) = (resident("ann", :from_30, :renca), joined("bo"), joined("cy"))
     (alike, unlike) = (
       Server.seats.set_background(person(:from_30, :renca)),

@@ -3,13 +3,16 @@ import server/scenarios { Checkpoint, TestClient, checkpoint, kill, set_peer, st
 import ../share/details { Minutes }
 import ../share/mix { Mix, person, small_mix }
 import ./account { signed_in }
-import ./hosting { Plan, canceling, changing, facilitator, plan_for, session_with_a_line }
+import ./helpers/actions { asking_for, canceling, changing, leaving, reopening, standing_of }
+import ./helpers/plans { plan_for }
+import ./helpers/scenes { session_with_a_line }
+import ./helpers/users { facilitator }
+import ./hosting { Plan }
 import ./main { play }
 import ./people { id_of }
-import ./reopening { reopening }
 import ./seating { Place }
-import ./seats { asking_for, leaving, standing_of }
 import ./sessions { Listing }
+import ./seats
 
 with scenarios
 

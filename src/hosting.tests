@@ -1,36 +1,20 @@
 import server/scenarios { TestClient, anonymous, kill, start, wait }
-import ../share/details { Title }
 import ../share/mix { small_mix }
 import ./account { joined, signed_in }
+import ./helpers/actions { asking_for, canceling, changing, post, standing_of }
+import ./helpers/plans { plan_for }
+import ./helpers/scenes { session_with_a_line }
+import ./helpers/users { facilitator, resident }
 import ./main { play }
-import ./overlaps { plan_at }
 import ./people { id_of, invited }
-import ./seats { asking_for, resident, standing_of }
 import ./sessions
 import ./tables
-
-// A scene starts on 2027-03-01, just after 6:00 in Santiago.
-pub fn details_on(day: Str) -> Details {
-  Details {
-    title: "Water rights",
-    venue: "Public library",
-    district: :maipu,
-    day: time.Date.parse(day) else panic("that isn't a date"),
-    starts_at: time.TimeOfDay.of(18, 30, 0) else never,
-  }
-}
-
-pub fn plan_for(title: Title, day: Str = "2027-03-10", mix: Mix = small_mix) -> Plan {
-  Plan { details: Details { ..details_on(day), title }, mix }
-}
-
-pub fn facilitator(name: Str) -> TestClient { invited(name, :facilitator).0 }
 
 test "posted sessions are listed for anyone, soonest first, even after a restart" with scenarios {
   play(() => {
     fran = facilitator("fran")
-    _ = fran.send(Server.hosting.post(plan_for("Pensions", day: "2027-04-02")))
-    _ = fran.send(Server.hosting.post(plan_for("Water")))
+    _ = post(fran, plan_for("Pensions", day: "2027-04-02"))
+    _ = post(fran, plan_for("Water"))
     kill()
     start([])
     listed = anonymous().send(Server.sessions.upcoming())
@@ -51,41 +35,12 @@ test "only a facilitator can post a session" with scenarios {
 test "a session can't be in the past, or promise more people than it seats" with scenarios {
   play(() => {
     fran = facilitator("fran")
-    expect fran.send(Server.hosting.post(plan_for("Water", day: "2027-02-28"))) fails e
+    expect post(fran, plan_for("Water", day: "2027-02-28")) fails e
       and e.message == "That day and time have already passed."
     crowded = plan_for("Water", mix: Mix { ..small_mix, seats: 2 })
-    expect fran.send(Server.hosting.post(crowded)) fails e
-      and e.message.contains("add up to more than the seats")
+    expect post(fran, crowded) fails e and e.message.contains("add up to more than the seats")
     expect fran.send(Server.sessions.upcoming()).is_empty()
   })
-}
-
-// Ann has the one spare seat, and Bo and Cy are waiting for it.
-pub fn session_with_a_line(host: TestClient) -> (Text, List<TestClient>) {
-  id = host.send(Server.hosting.post(plan_for("Water")))
-  people = ["ann", "bo", "cy"].map(name => resident(name, :from_30, :renca))
-  for person in people { _ = person.send(asking_for(id)) }
-  (id, people)
-}
-
-pub data FullTable { fran: TestClient, guests: List<TestClient>, water: Text }
-
-// Fran's Water is in Maipú on 10 March 2030 from 18:30 to 20:30, with two seats and no minimums.
-// Ann and Bo are seated, and Cy and then Dee wait.
-pub fn full_table() -> FullTable {
-  fran = facilitator("fran")
-  water = fran.send(Server.hosting.post(plan_at("Water", "18:30")))
-  guests = ["ann", "bo", "cy", "dee"].map(name => resident(name, :from_30, :renca))
-  for guest in guests { _ = guest.send(asking_for(water)) }
-  FullTable { fran, guests, water }
-}
-
-pub fn changing(id: Str, plan: Plan) -> calls.ExportCall<Plan> {
-  Server.hosting.update(id, Edit.of(plan_for("Water"), plan))
-}
-
-pub fn canceling(id: Str) -> calls.ExportCall<()> {
-  Server.hosting.cancel(id, Seen.of(plan_for("Water").details))
 }
 
 test "another seat, or a lower minimum, moves the line up" with scenarios {
@@ -116,7 +71,7 @@ test "an edit can't squeeze out a guest, go back in time, or undo another edit" 
 test "a session that's moved closes at its new time" with scenarios {
   play(() => {
     fran = facilitator("fran")
-    id = fran.send(Server.hosting.post(plan_for("Water")))
+    id = post(fran, plan_for("Water"))
     _ = fran.send(changing(id, plan_for("Water", day: "2027-03-01")))
     wait(13h)
     expect fran.send(Server.sessions.one(id)).phase is :under_way

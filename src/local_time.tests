@@ -1,4 +1,4 @@
-import ./hosting { details_on }
+import ./helpers/plans { details_on }
 
 fn start_in(district: District, day: Str) -> Text {
   "{start_of(Details { ..details_on(day), district })}"

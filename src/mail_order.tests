@@ -3,11 +3,10 @@ import server/scenarios {
   Behavior, Checkpoint, OutgoingCall, PeerResponse, checkpoint, kill, set_peer, set_peer_behavior,
   start, stored_rows, wait,
 }
-import ./hosting { full_table }
+import ./helpers/actions { asking_for, cancel, post, reopening, reschedule }
+import ./helpers/plans { plan_at }
+import ./helpers/scenes { full_table }
 import ./main { play }
-import ./overlaps { cancel, plan_at, post, reschedule }
-import ./reopening { reopening }
-import ./seats { asking_for }
 
 with scenarios
 

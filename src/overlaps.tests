@@ -4,62 +4,19 @@ import calls { Edit, ExportCall, Seen }
 import tasks
 import time
 import server/scenarios { Checkpoint, TestClient, checkpoint, kill, set_peer, start, wait }
-import ../share/details { Title }
 import ../share/mix { Minimum, Mix, person }
 import ./account { signed_in }
-import ./hosting { Plan, facilitator, plan_for }
+import ./helpers/actions { asked_by, asking_for, cancel, leaving, lists, moving, post, reschedule }
+import ./helpers/inbox { named_in_mail }
+import ./helpers/plans { keeping_one, plan_at }
+import ./helpers/scenes { back_to_back, three_lines, water_pensions_health }
+import ./helpers/users { facilitator, neighbor, resident }
 import ./main { play }
-import ./seats { asking_for, leaving, resident }
 import ./sessions
 import ./tables
+import ./seats
 
 with scenarios
-
-pub fn plan_at(title: Title, clock: Str, day: Str = "2030-03-10") -> Plan {
-  var plan = plan_for(title, day: day, mix: Mix { seats: 2, ages: [], districts: [] })
-  plan.details.starts_at = time.TimeOfDay.parse(clock) else panic("that isn't a time")
-  plan
-}
-
-pub fn post(host: TestClient, plan: Plan) -> Text { host.send(Server.hosting.post(plan)) }
-
-// Each lasts two hours, so Pensions overlaps the other two, and Health starts as Water ends.
-pub fn water_pensions_health(host: TestClient) -> (Text, Text, Text) {
-  (
-    post(host, plan_at("Water", "18:30")),
-    post(host, plan_at("Pensions", "19:00")),
-    post(host, plan_at("Health", "20:30")),
-  )
-}
-
-pub fn neighbor(name: Str) -> TestClient { resident(name, :from_30, :maipu) }
-
-// Returns the names of those who are seated, and then of those in line, as in "ann bo | cy".
-pub fn lists(host: TestClient, id: Str) -> Text {
-  found = host.send(Server.tables.guest_list(id))
-  (seated, waiting) = (found.seated.map(it => it.name), found.waiting.map(it => it.name))
-  (seated + ["|"] + waiting).join(" ")
-}
-
-pub fn cancel(host: TestClient, id: Str) {
-  details = copy host.send(Server.sessions.one(id)).details
-  host.send(Server.hosting.cancel(id, Seen.of(details)))
-}
-
-// Has a newcomer by each of these names ask for a seat, and returns them.
-pub fn asked_by(names: Str, id: Str) -> List<TestClient> {
-  people = names.words().list().map(name => neighbor(name))
-  for guest in people { _ = guest.send(asking_for(id)) }
-  people
-}
-
-// Returns the sessions that each of this person's mails names, as in ["Water Pensions"].
-pub fn named_in_mail(since: Checkpoint, name: Str) -> List<Text> {
-  wait(1m)
-  since.outgoing_calls("MAIL {name}@example.com").map(mail => {
-    mail.body.lines().filter(it => it is "Water" | "Pensions" | "Health" | "Schools").join(" ")
-  })
-}
 
 fn only_mail(since: Checkpoint, name: Str) -> Text {
   wait(1m)
@@ -122,32 +79,6 @@ test "someone who asks at five tables at the same moment gets one seat and four 
 
 const left_lines = "When you got a seat here, you left the waiting lists that overlapped it."
 
-// Water, Pensions and Schools are full. Cy is first in each line, and Dee is second at Pensions.
-pub data ThreeLines {
-  fran: TestClient,
-  ann: TestClient,
-  cy: TestClient,
-  water: Text,
-  pensions: Text,
-  health: Text,
-  schools: Text,
-}
-
-pub fn three_lines() -> ThreeLines {
-  (fran, cy) = (facilitator("fran"), neighbor("cy"))
-  (water, pensions, health) = water_pensions_health(fran)
-  schools = post(fran, plan_at("Schools", "18:30", day: "2030-03-11"))
-  ann = copy asked_by("ann bo", water)[0]
-  _ = (asked_by("ed flo", pensions), asked_by("gus hal", schools))
-  for id in [copy water, copy pensions, copy schools] { expect not cy.send(asking_for(id)) }
-  _ = asked_by("dee", pensions)
-  ThreeLines { fran, ann, cy, water, pensions, health, schools }
-}
-
-fn ThreeLines.lists(self) -> List<Text> {
-  [copy @water, copy @pensions, copy @schools].map(id => lists(@fran, id))
-}
-
 test "someone who moves up leaves the lines that overlap, and their one mail names those" {
   play(() => {
     (scene, since) = (three_lines(), checkpoint())
@@ -200,11 +131,6 @@ test "a late mail names a line that was left, unless they're in it again" {
   })
 }
 
-// It has two seats, and one is for someone of 60 or over.
-pub fn keeping_one(plan: Plan) -> Plan {
-  Plan { ..plan, mix: Mix { ..plan.mix, ages: [Minimum { group: :from_60, count: 1 }] } }
-}
-
 test "a correction that fits two tables seats someone at the first to start, or else to be posted" {
   pensions_at = each("19:00", "18:30")
   play(() => {
@@ -226,38 +152,6 @@ test "a correction that fits two tables seats someone at the first to start, or 
 }
 
 // ## Overlaps that an edit makes
-
-pub fn reschedule(host: TestClient, id: Str, clock: Str, seats: Int = 2) {
-  plan = host.send(Server.hosting.saved_plan(id))
-  var changed = copy plan
-  changed.details.starts_at = time.TimeOfDay.parse(clock) else panic("that isn't a time")
-  changed.mix.seats = seats
-  _ = host.send(Server.hosting.update(id, Edit.of(plan, changed)))
-}
-
-// Ann and Bo have seats at Fran's Water. Ann and Dee have seats at Gabi's Health, which starts as
-// that ends, and Bo and Cy wait there.
-pub data BackToBack {
-  fran: TestClient,
-  gabi: TestClient,
-  ann: TestClient,
-  bo: TestClient,
-  water: Text,
-  health: Text,
-}
-
-pub fn back_to_back() -> BackToBack {
-  (fran, gabi) = (facilitator("fran"), facilitator("gabi"))
-  (water, health) = (post(fran, plan_at("Water", "18:30")), post(gabi, plan_at("Health", "20:30")))
-  [ann, bo] = asked_by("ann bo", water) else never
-  for guest in [copy ann, neighbor("dee"), copy bo, neighbor("cy")] {
-    _ = guest.send(asking_for(health))
-  }
-
-  BackToBack { fran, gabi, ann, bo, water, health }
-}
-
-fn BackToBack.lists(self) -> (Text, Text) { (lists(@fran, @water), lists(@gabi, @health)) }
 
 const passed_over = "Your turn came at this session while you had a seat at the same time. So you kept that seat, and left this waiting list."
 
@@ -351,13 +245,6 @@ test "an edit that opens a seat goes by its new hours, and still sends each gues
 }
 
 // ## Moving
-
-// Returns the confirmation of a move, as the session's page would offer it now.
-pub fn moving(guest: TestClient, id: Str) -> ExportCall<()> {
-  (listing, overlaps) =
-    (guest.send(Server.sessions.one(id)), guest.send(Server.sessions.overlaps(id)))
-  Server.seats.move_here(id, Seen.of(listing.details), Seen.of(overlaps.seats))
-}
 
 test "a move gives every overlapping seat to its line, and sending it again changes nothing" {
   play(() => {

@@ -6,11 +6,11 @@ import ../share/districts { District }
 import ../share/mix { Minimum, Mix, person }
 import ./access { Standing }
 import ./account { joined }
-import ./hosting { facilitator, plan_for }
+import ./helpers/actions { asking_for, leaving, lists, post, reopening, reschedule, standing_of }
+import ./helpers/plans { plan_at, plan_for }
+import ./helpers/scenes { back_to_back, canceled_water, three_lines }
+import ./helpers/users { facilitator, resident }
 import ./main { play }
-import ./overlaps { back_to_back, lists, plan_at, post, reschedule, three_lines }
-import ./reopening { canceled_water, reopening }
-import ./seats { asking_for, leaving, resident, standing_of }
 import ./tables
 
 with scenarios
@@ -25,7 +25,7 @@ fn table_with_ann(seats: Int, anns: Background) -> Text {
     districts: promised.map(group => Minimum { group, count: 1 }),
   }
 
-  id = facilitator("fran").send(Server.hosting.post(plan_for("Water", mix: mix)))
+  id = post(facilitator("fran"), plan_for("Water", mix: mix))
   expect resident("ann", anns.age, anns.district).send(asking_for(id))
   id
 }
@@ -93,7 +93,7 @@ test "if every seat is promised to one group, the counts alone tell a visitor wh
   (age, counts) = each((AgeGroup.from_60, (1, 0)), (AgeGroup.from_30, (0, 1)))
   play(() => {
     mix = Mix { seats: 2, ages: [Minimum { group: :from_60, count: 2 }], districts: [] }
-    id = facilitator("fran").send(Server.hosting.post(plan_for("Water", mix: mix)))
+    id = post(facilitator("fran"), plan_for("Water", mix: mix))
     _ = resident("ann", age, :renca).send(asking_for(id))
     availability = anonymous().send(Server.sessions.one(id)).availability
     expect (availability.seated, availability.waiting) == counts

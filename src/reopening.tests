@@ -3,52 +3,28 @@
 // wait, they're all aged 30 to 44, and Fran has just canceled it.
 import calls { Edit, ExportCall, Seen }
 import tasks
-import time
 import server/scenarios {
   Checkpoint, TestClient, anonymous, checkpoint, kill, set_peer, start, wait,
 }
 import ../share/mix { Minimum, Mix, person }
 import ./account { signed_in }
-import ./hosting { Plan, facilitator }
-import ./main { play }
-import ./overlaps {
-  asked_by, cancel, keeping_one, lists, named_in_mail, neighbor, plan_at, post, reschedule,
+import ./helpers/actions {
+  asked_by, asking_for, cancel, leaving, lists, post, reopening, reschedule, wait_until,
 }
+import ./helpers/inbox { named_in_mail, news_since }
+import ./helpers/plans { keeping_one, plan_at }
+import ./helpers/scenes { canceled_water }
+import ./helpers/users { facilitator, neighbor, resident }
+import ./hosting { Plan }
+import ./main { play }
 import ./people { id_of }
-import ./seats { asking_for, leaving, resident }
 import ./sessions
 import ./tables
+import ./seats
 
 with scenarios
 
-pub data Canceled { fran: TestClient, guests: List<TestClient>, water: Text }
-
-pub fn canceled_water(plan: Plan = plan_at("Water", "18:30")) -> Canceled {
-  fran = facilitator("fran")
-  water = post(fran, plan)
-  guests = asked_by("ann bo cy dee", water)
-  cancel(fran, water)
-  wait(1m)
-  Canceled { fran, guests, water }
-}
-
-pub fn reopening(id: Str) -> ExportCall<()> {
-  Server.hosting.reopen(id, Seen.of(anonymous().send(Server.sessions.one(id)).details))
-}
-
-fn Canceled.reopen(self) { @fran.send(reopening(@water)) }
-
-fn Canceled.lists(self) -> Text { lists(@fran, @water) }
-
 fn is_canceled(id: Str) -> Bool { anonymous().send(Server.sessions.one(id)).phase is :canceled }
-
-// Returns the English line of each mail that Ann, Bo, Cy and Dee have been sent.
-pub fn news_since(since: Checkpoint) -> List<Text> {
-  wait(1m)
-  ["ann", "bo", "cy", "dee"].map(name => {
-    since.outgoing_calls("MAIL {name}@example.com").map(it => Text(it.body.lines()[1])).join(" + ")
-  })
-}
 
 const on_again = "This session is on again, at the time and place below."
 const seated = "{on_again} You have a seat. If you can't come, give it up for someone else."
@@ -59,10 +35,6 @@ const was_busy =
   "You had another seat at the same time, so you kept that one, and left this session's list."
 
 const canceled = "We're sorry: this session has been canceled."
-
-pub fn wait_until(clock: Str) {
-  wait((time.parse("2030-03-10T{clock}:00-03:00") else never) - Clock.now())
-}
 
 test "a reopened session is listed as it was, and its line goes on from where it stopped" {
   play(() => {

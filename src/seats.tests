@@ -3,34 +3,15 @@ import tasks
 import server/scenarios { TestClient, anonymous, kill, start, wait }
 import ../share/background { AgeGroup }
 import ../share/districts { District }
-import ./access { Standing }
 import ./account { joined }
-import ./hosting { details_on, facilitator, plan_for }
+import ./helpers/actions { asking_for, leaving, post, standing_of }
+import ./helpers/plans { details_on, plan_for }
+import ./helpers/scenes { posted_session }
+import ./helpers/users { facilitator, resident }
 import ./main { play }
 import ./sessions
 
 with scenarios
-
-pub fn resident(name: Str, age: AgeGroup, district: District) -> TestClient {
-  newcomer = joined(name)
-  newcomer.send(Server.seats.set_background(Background { age, district }))
-  newcomer
-}
-
-pub fn asking_for(id: Str) -> ExportCall<Bool> {
-  Server.seats.ask(id, Seen.of(anonymous().send(Server.sessions.one(id)).details))
-}
-
-pub fn leaving(id: Str, place: Place) -> ExportCall<()> { Server.seats.leave(id, Seen.of(place)) }
-
-pub fn standing_of(person: TestClient, id: Str) -> Standing {
-  person.send(Server.sessions.one(id)).standing
-}
-
-// It has four seats, for at least two people of 60 or over, one of 18 to 29, and two from Maipú.
-fn posted_session() -> Text {
-  facilitator("fran").send(Server.hosting.post(plan_for("Water")))
-}
 
 test "a resident gets a seat unless it's being kept, and waits if it is" {
   play(() => {
@@ -109,7 +90,7 @@ test "a request needs an account, the two details, and a session as it now is" {
 
 test "once a session has started, it isn't listed, and nobody can ask or leave" {
   play(() => {
-    id = facilitator("fran").send(Server.hosting.post(plan_for("Water", day: "2027-03-01")))
+    id = post(facilitator("fran"), plan_for("Water", day: "2027-03-01"))
     (ann, bo) = (resident("ann", :from_60, :maipu), resident("bo", :from_60, :maipu))
     wait(12h)
     expect ann.send(asking_for(id))
@@ -152,7 +133,7 @@ test "a correction can seat the person who made it, or someone else who was wait
 
 test "a session that has begun doesn't stop a correction" {
   play(() => {
-    id = facilitator("fran").send(Server.hosting.post(plan_for("Water", day: "2027-03-01")))
+    id = post(facilitator("fran"), plan_for("Water", day: "2027-03-01"))
     (ann, bo) = (resident("ann", :from_30, :renca), resident("bo", :from_60, :renca))
     expect ann.send(asking_for(id)) and bo.send(asking_for(id))
     wait(13h)

@@ -1,22 +1,17 @@
 import test_tabs { BrowserTab, css, open_tab }
 import time
 import server/scenarios { TestClient, wait }
-import ../share/details { Title }
 import ../share/mix { Mix }
-import ./hosting { canceling, facilitator, plan_for }
+import ./helpers/actions { asking_for, canceling, post, post_in }
+import ./helpers/plans { plan_for }
+import ./helpers/tabs { titles }
+import ./helpers/users { facilitator, resident }
 import ./main { play }
-import ./seats { asking_for, resident }
 
 test "a visitor to a new server is told that there are no sessions yet" with scenarios, test_tabs {
   play(() => {
     expect open_tab("/").is_visible("No sessions are planned right now.")
   })
-}
-
-pub fn post_in(host: TestClient, title: Title, district: District, day: Str) -> Text {
-  var plan = plan_for(title, day: day)
-  plan.details.district = district
-  host.send(Server.hosting.post(plan))
 }
 
 test "alternatives have room, don't clash, and begin near home" with scenarios {
@@ -40,15 +35,15 @@ fn clash_at(person: TestClient, id: Str) -> Text? { person.send(Server.sessions.
 test "a seat clashes with a session that overlaps it, but not one that follows it" with scenarios {
   play(() => {
     (fran, ann) = (facilitator("fran"), resident("ann", :from_30, :renca))
-    booked = fran.send(Server.hosting.post(plan_for("Water")))
+    booked = post(fran, plan_for("Water"))
     _ = ann.send(asking_for(booked))
     expect clash_at(ann, booked) is none
 
     var later = plan_for("Pensions")
     later.details.starts_at = time.TimeOfDay.of(20, 29, 0) else never
-    expect clash_at(ann, fran.send(Server.hosting.post(later))) == "Water"
+    expect clash_at(ann, post(fran, later)) == "Water"
     later.details.starts_at = time.TimeOfDay.of(20, 30, 0) else never
-    expect clash_at(ann, fran.send(Server.hosting.post(later))) is none
+    expect clash_at(ann, post(fran, later)) is none
   })
 }
 
@@ -56,13 +51,13 @@ test "a seat still clashes once its session has begun, but not once it's cancele
   is_canceled = each(false, true)
   play(() => {
     (fran, ann) = (facilitator("fran"), resident("ann", :from_30, :renca))
-    booked = fran.send(Server.hosting.post(plan_for("Water", day: "2027-03-10")))
+    booked = post(fran, plan_for("Water", day: "2027-03-10"))
     expect ann.send(asking_for(booked))
     if is_canceled { fran.send(canceling(booked)) }
 
     var plan = plan_for("Pensions", day: "2027-03-10")
     plan.details.starts_at = time.TimeOfDay.of(19, 30, 0) else never
-    later = fran.send(Server.hosting.post(plan))
+    later = post(fran, plan)
     wait(9 * 24h + 13h)  // It's now just after 19:00 on that day.
     expect clash_at(ann, later) == if is_canceled { none } else { some("Water") }
     expect ann.send(Server.sessions.alternatives()).size == Int(is_canceled)
@@ -70,8 +65,6 @@ test "a seat still clashes once its session has begun, but not once it's cancele
 }
 
 // ## Through the page
-
-pub fn titles(tab: BrowserTab) -> List<Text> { tab.texts(css(".session-card h3")) }
 
 test "each card says when and where, how full it is, and where I stand" with scenarios, test_tabs {
   play(() => {
@@ -87,7 +80,7 @@ test "each card says when and where, how full it is, and where I stand" with sce
     lined_up = post_in(fran, "Waiting", :maipu, "2027-03-05")
     for person in [copy bo, copy cy, copy ann] { _ = person.send(asking_for(lined_up)) }
     pair = plan_for("Full", mix: Mix { seats: 2, ages: [], districts: [] })
-    full = fran.send(Server.hosting.post(pair))
+    full = post(fran, pair)
     for person in [bo, cy] { _ = person.send(asking_for(full)) }
 
     tab = ann.open_tab("/")

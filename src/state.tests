@@ -4,7 +4,7 @@
 import random
 import ../share/mix { Mix, person, small_mix }
 import ./access
-import ./hosting { details_on }
+import ./helpers/plans { details_on }
 import ./seating { Guest, Step, after_step, with_long_line }
 import ./turns { Turn, change_table, resume_table }
 

@@ -1,16 +1,17 @@
 import server/scenarios { anonymous, wait }
 import ./account { signed_in }
-import ./hosting { facilitator, plan_for }
+import ./helpers/actions { asking_for, post }
+import ./helpers/plans { plan_for }
+import ./helpers/users { facilitator, resident }
 import ./main { play }
 import ./people { invited }
-import ./seats { asking_for, resident }
 
 with scenarios
 
 test "any facilitator sees what a table lacks, which counts only those who are seated" {
   play(() => {
     fran = facilitator("fran")
-    id = fran.send(Server.hosting.post(plan_for("Water")))
+    id = post(fran, plan_for("Water"))
     _ = resident("ann", :from_18, :maipu).send(asking_for(id))
     _ = resident("bo", :from_18, :renca).send(asking_for(id))
     _ = resident("cy", :from_30, :maipu).send(asking_for(id))
@@ -30,8 +31,7 @@ test "any facilitator sees what a table lacks, which counts only those who are s
 test "a guest list is only for its own facilitator, while they are one, and for admins" {
   play(() => {
     ((fran, fran_id), admin) = (invited("fran", :facilitator), signed_in("admin"))
-    (id, ann) =
-      (fran.send(Server.hosting.post(plan_for("Water"))), resident("ann", :from_18, :renca))
+    (id, ann) = (post(fran, plan_for("Water")), resident("ann", :from_18, :renca))
     _ = ann.send(asking_for(id))
     reading = Server.tables.guest_list(id)
     expect fran.send(reading).seated.map(it => it.name) == ["ann"]
@@ -46,7 +46,7 @@ test "a guest list is only for its own facilitator, while they are one, and for 
 
 test "a resident can't see what a table lacks" {
   play(() => {
-    id = facilitator("fran").send(Server.hosting.post(plan_for("Water")))
+    id = post(facilitator("fran"), plan_for("Water"))
     ann = resident("ann", :from_18, :renca)
     expect ann.send(Server.tables.overview(:upcoming)) fails e and e.kind is :forbidden
     expect ann.send(Server.tables.one(id)) fails e and e.kind is :forbidden
@@ -56,9 +56,7 @@ test "a resident can't see what a table lacks" {
 test "a table that has started moves to the past ones, where the latest is first" {
   play(() => {
     fran = facilitator("fran")
-    for day in ["01", "02", "09"] {
-      _ = fran.send(Server.hosting.post(plan_for("Water", day: "2027-03-{day}")))
-    }
+    for day in ["01", "02", "09"] { _ = post(fran, plan_for("Water", day: "2027-03-{day}")) }
 
     wait(48h)
     days = [Period.upcoming, :past].map(period => {

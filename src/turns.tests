@@ -6,12 +6,13 @@ import server/scenarios { TestClient, checkpoint, wait }
 import ../share/background { AgeGroup }
 import ../share/mix { Minimum, Mix, person }
 import ./account { signed_in }
-import ./hosting { Plan, facilitator }
+import ./helpers/actions { asking_for, cancel, leaving, lists, moving, post, reopening }
+import ./helpers/plans { plan_at }
+import ./helpers/users { facilitator, neighbor }
+import ./hosting { Plan }
 import ./main { play }
-import ./overlaps { cancel, lists, moving, neighbor, plan_at, post }
 import ./people { id_of }
-import ./reopening { reopening }
-import ./seats { asking_for, leaving }
+import ./seats
 
 const guest_count = 7
 const table_count = 4

@@ -4,11 +4,14 @@ import server/scenarios { becomes_true, checkpoint, wait }
 import ../../share/districts { District }
 import ../../share/mix { Minimum }
 import ../account { joined, signed_in }
-import ../hosting { FullTable, Plan, facilitator, full_table, plan_for }
+import ../helpers/actions { lists, post, reschedule }
+import ../helpers/plans { plan_for }
+import ../helpers/scenes { FullTable, full_table }
+import ../helpers/tabs { fill_in, pick }
+import ../helpers/users { facilitator }
+import ../hosting { Plan }
 import ../main { play }
-import ../overlaps { lists, reschedule }
 import ../sessions
-import ./plan { fill_in, pick }
 
 with scenarios, test_tabs
 
@@ -229,7 +232,7 @@ test "every field offers any comuna with its region, and a resident is counted i
   (name, region) = (district.label, district.region.label)
   play(() => {
     fran = facilitator("fran")
-    id = fran.send(Server.hosting.post(plan_for("Water")))
+    id = post(fran, plan_for("Water"))
     tab = fran.open_tab("/my-seats")
     tab.click("Give my details")
     tab.type(home, name)

@@ -3,9 +3,10 @@ import json
 import test_tabs { BrowserTab, css, open_tab }
 import server/scenarios
 import ../account { joined }
-import ../hosting { facilitator, plan_for }
+import ../helpers/actions { post }
+import ../helpers/plans { plan_for }
+import ../helpers/users { facilitator, resident }
 import ../main { play }
-import ../seats { resident }
 
 with scenarios, test_tabs
 
@@ -46,7 +47,7 @@ test "the welcome doesn't promise that details stay secret" {
 test "every form that asks for the details has the whole notice, in either language" {
   (language, notice) = each(("en", in_english), ("es", in_spanish))
   play(() => {
-    id = facilitator("fran").send(Server.hosting.post(plan_for("Water")))
+    id = post(facilitator("fran"), plan_for("Water"))
     (ann, bo) = (joined("ann"), resident("bo", :from_30, :renca))
     var forms = 0
     for person in [ann, bo] {

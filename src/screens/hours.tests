@@ -7,10 +7,12 @@ import server/scenarios { checkpoint, wait }
 import /share/details { Details, Minutes }
 import /share/districts { District }
 import /share/mix { small_mix }
-import ../hosting { Plan, details_on, facilitator }
+import ../helpers/actions { asking_for, post }
+import ../helpers/plans { details_on }
+import ../helpers/users { facilitator, resident }
+import ../hosting { Plan }
 import ../local_time
 import ../main { play }
-import ../seats { asking_for, resident }
 
 with scenarios, test_tabs
 
@@ -23,7 +25,7 @@ fn held(district: District, day: Str, clock: Str, minutes: Minutes = 120) -> Det
 // are in Spanish, which has the mail's 24-hour clock.
 fn check_hours(details: Details, starts: Str, ends: Str) {
   (fran, ann) = (facilitator("fran"), resident("ann", :from_60, :maipu))
-  id = fran.send(Server.hosting.post(Plan { details, mix: small_mix }))
+  id = post(fran, Plan { details, mix: small_mix })
   expect ann.send(asking_for(id))
   facts = ann.open_tab("/sessions/{id}?lang=es").texts(css(".facts li"))
   expect facts[1] == "{on_a_page(starts)} – {on_a_page(ends)}"
@@ -67,7 +69,7 @@ test "a start that the clocks skip is shown an hour later" {
 test "saving the form of a session whose start was skipped isn't a change of time" {
   play(() => {
     (fran, details) = (facilitator("fran"), held(:maipu, "2030-09-08", "00:30"))
-    id = fran.send(Server.hosting.post(Plan { details, mix: small_mix }))
+    id = post(fran, Plan { details, mix: small_mix })
     expect resident("ann", :from_60, :maipu).send(asking_for(id))
     (tab, since) = (fran.open_tab("/tables/{id}/edit"), checkpoint())
     expect tab.value("Local time") == "01:30"
@@ -81,7 +83,7 @@ test "saving the form of a session whose start was skipped isn't a change of tim
 test "the facilitators' page of a table has the same hours" {
   play(() => {
     plan = Plan { details: held(:maipu, "2030-09-07", "23:00"), mix: small_mix }
-    id = facilitator("fran").send(Server.hosting.post(plan))
+    id = post(facilitator("fran"), plan)
     tab = facilitator("gabi").open_tab("/tables/{id}")
     expect tab.texts(css(".facts li"))[1] == "11:00 PM – 2:00 AM"
   })

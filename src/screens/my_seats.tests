@@ -1,13 +1,12 @@
 import test_tabs { BrowserTab, css }
 import server/scenarios { wait }
 import ../account { joined, signed_in }
-import ../hosting { canceling, facilitator, full_table, plan_for }
+import ../helpers/actions { asking_for, cancel, canceling, leaving, post, post_in, wait_until }
+import ../helpers/plans { plan_at, plan_for }
+import ../helpers/scenes { full_table }
+import ../helpers/tabs { titles, verdict }
+import ../helpers/users { facilitator, resident }
 import ../main { play }
-import ../overlaps { cancel, plan_at, post }
-import ../reopening { wait_until }
-import ../seats { asking_for, leaving, resident }
-import ../sessions { post_in, titles }
-import ./session { verdict }
 
 with scenarios, test_tabs
 
@@ -20,10 +19,7 @@ test "my upcoming places come first, and then those that are past or canceled" {
     tab = ann.open_tab("/my-seats")
     expect tab.is_visible("You haven't signed up for any upcoming session.")
 
-    (late, water) = (
-      post_in(fran, "Late", :maipu, "2027-03-20"),
-      fran.send(Server.hosting.post(plan_for("Water"))),
-    )
+    (late, water) = (post_in(fran, "Late", :maipu, "2027-03-20"), post(fran, plan_for("Water")))
     _ = bo.send(asking_for(late))
     _ = bo.send(asking_for(post_in(fran, "Not mine", :maipu, "2027-03-04")))
     for id in [
@@ -47,7 +43,7 @@ test "my upcoming places come first, and then those that are past or canceled" {
 
 test "a resident gives their details, and is told why a change would cost a seat" {
   play(() => {
-    (id, bo) = (facilitator("fran").send(Server.hosting.post(plan_for("Water"))), joined("bo"))
+    (id, bo) = (post(facilitator("fran"), plan_for("Water")), joined("bo"))
     _ = resident("ann", :from_30, :renca).send(asking_for(id))
     tab = bo.open_tab("/")
     tab.click("Give my details")

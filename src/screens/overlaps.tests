@@ -1,18 +1,14 @@
 // What the pages say of sessions that overlap.
 import test_tabs { BrowserTab, css }
 import server/scenarios { becomes_true, wait }
-import ../hosting { facilitator }
+import ../helpers/actions { asked_by, asking_for, leaving, lists, post, reschedule }
+import ../helpers/plans { plan_at }
+import ../helpers/scenes { back_to_back, three_lines, water_pensions_health }
+import ../helpers/tabs { titles, verdict }
+import ../helpers/users { facilitator, neighbor }
 import ../main { play }
-import ../overlaps {
-  asked_by, back_to_back, lists, neighbor, plan_at, post, reschedule, three_lines,
-  water_pensions_health,
-}
-import ../seats { asking_for, leaving }
-import ../sessions { titles }
 
 with scenarios, test_tabs
-
-fn verdict(tab: BrowserTab) -> Text { tab.texts(css(".verdict h2")).join("") }
 
 test "a session that overlaps my seat says so, and not that it has a seat for me" {
   play(() => {

@@ -1,23 +1,15 @@
 import test_tabs { BrowserTab, css }
 import server/scenarios { becomes_true, wait }
 import ../account { joined, signed_in }
-import ../hosting { changing, facilitator, plan_for, session_with_a_line }
+import ../helpers/actions { changing, post }
+import ../helpers/plans { plan_for }
+import ../helpers/scenes { session_with_a_line }
+import ../helpers/tabs { fill_in, pick }
+import ../helpers/users { facilitator }
 import ../main { play }
 import ../sessions
 
 with scenarios, test_tabs
-
-pub fn pick(tab: BrowserTab, field: Str, typed: Str) {
-  tab.type(field, typed)
-  tab.press_in(field, "enter")
-}
-
-pub fn fill_in(tab: BrowserTab, day: Str) {
-  tab.type("Topic", "Water")
-  tab.type("Place and address", "Town hall")
-  tab.type("Day", day)
-  tab.type("Local time", "19:00")
-}
 
 fn totals(tab: BrowserTab) -> Text { tab.texts(css(".plan .alert")).join("") }
 
@@ -86,7 +78,7 @@ test "lowering a minimum seats the next in line, and keeps what an admin changed
 
 test "the forms aren't shown to those who can't use them" {
   play(() => {
-    id = facilitator("fran").send(Server.hosting.post(plan_for("Water")))
+    id = post(facilitator("fran"), plan_for("Water"))
     expect joined("ann").open_tab("/tables/new").is_visible("That's only for facilitators.")
     expect facilitator("gabi")
       .open_tab("/tables/{id}/edit")

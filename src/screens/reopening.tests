@@ -1,10 +1,12 @@
 import test_tabs { css }
 import server/scenarios { anonymous, checkpoint, wait }
 import ../account { signed_in }
-import ../hosting { facilitator }
+import ../helpers/actions { wait_until }
+import ../helpers/inbox { news_since }
+import ../helpers/scenes { canceled_water }
+import ../helpers/tabs { titles }
+import ../helpers/users { facilitator }
 import ../main { play }
-import ../reopening { canceled_water, news_since, wait_until }
-import ../sessions { titles }
 
 with scenarios, test_tabs
 

@@ -2,19 +2,16 @@ import test_tabs { BrowserTab, css, open_tab }
 import server/scenarios { becomes_true, wait }
 import ../../share/mix { Minimum, Mix }
 import ../account { join_by_form, joined }
-import ../hosting { canceling, changing, facilitator, plan_for, session_with_a_line }
+import ../helpers/actions { asking_for, canceling, changing, leaving, post, post_in, standing_of }
+import ../helpers/plans { plan_for }
+import ../helpers/scenes { posted_session, session_with_a_line }
+import ../helpers/tabs { titles, verdict }
+import ../helpers/users { facilitator, resident }
 import ../main { play }
-import ../seats { asking_for, leaving, resident, standing_of }
-import ../sessions { post_in, titles }
 
 with scenarios, test_tabs
 
-pub fn verdict(tab: BrowserTab) -> Text { tab.texts(css(".verdict h2")).join("") }
 fn counts(tab: BrowserTab) -> Text { tab.texts(css(".counts")).join("") }
-
-fn posted_session() -> Text {
-  facilitator("fran").send(Server.hosting.post(plan_for("Water")))
-}
 
 test "a visitor reads the promise, joins, gives two details and has a seat" {
   play(() => {
@@ -71,7 +68,7 @@ test "someone who is waiting is told why any seats are empty, and no group is na
   )
   play(() => {
     mix = Mix { seats, ages: [Minimum { group: :from_60, count: kept }], districts: [] }
-    id = facilitator("fran").send(Server.hosting.post(plan_for("Water", mix: mix)))
+    id = post(facilitator("fran"), plan_for("Water", mix: mix))
     people = ["ann", "bo", "cy"].map(name => resident(name, :from_30, :renca))
     for person in people { _ = person.send(asking_for(id)) }
     for address in ["/sessions/{id}", "/my-seats"] {
@@ -109,7 +106,7 @@ test "a request counts once, whatever the network does" {
 test "a screen that's out of date doesn't sign anyone up for another day" {
   play(() => {
     fran = facilitator("fran")
-    id = fran.send(Server.hosting.post(plan_for("Water")))
+    id = post(fran, plan_for("Water"))
     tab = resident("ann", :from_60, :maipu).open_tab("/sessions/{id}")
     tab.set_network(:late_request(2s))
     tab.click("Ask for a seat")
@@ -137,7 +134,7 @@ test "leaving the waiting list doesn't give up a seat that has just come" {
 test "a clash is pointed out, and a canceled session offers nothing but others" {
   play(() => {
     (fran, ann) = (facilitator("fran"), resident("ann", :from_60, :maipu))
-    id = fran.send(Server.hosting.post(plan_for("Water")))
+    id = post(fran, plan_for("Water"))
     _ = ann.send(asking_for(post_in(fran, "Pensions", :renca, "2027-03-10")))
     _ = post_in(fran, "Housing", :renca, "2027-03-12")
     tab = ann.open_tab("/sessions/{id}")

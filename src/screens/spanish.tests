@@ -1,7 +1,8 @@
 import test_tabs { css }
 import server/scenarios
 import ../account { joined, signed_in }
-import ../hosting { facilitator, session_with_a_line }
+import ../helpers/scenes { session_with_a_line }
+import ../helpers/users { facilitator }
 import ../main { play }
 
 with scenarios, test_tabs

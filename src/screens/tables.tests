@@ -2,9 +2,11 @@ import test_tabs { BrowserTab, css }
 import server/scenarios
 import /share/mix { Minimum, Mix, small_mix }
 import ../account { signed_in }
-import ../hosting { canceling, facilitator, plan_for, session_with_a_line }
+import ../helpers/actions { asking_for, canceling, post }
+import ../helpers/plans { plan_for }
+import ../helpers/scenes { session_with_a_line }
+import ../helpers/users { facilitator, resident }
 import ../main { play }
-import ../seats { asking_for, resident }
 import ../tables
 
 with scenarios, test_tabs
@@ -14,10 +16,10 @@ fn rows(tab: BrowserTab) -> List<Text> { tab.texts(css("tbody .row-link")) }
 test "the overview adds up the open tables, and names what each lacks" {
   play(() => {
     (fran, gabi) = (facilitator("fran"), facilitator("gabi"))
-    rivers = fran.send(Server.hosting.post(plan_for("Rivers", day: "2027-03-02")))
+    rivers = post(fran, plan_for("Rivers", day: "2027-03-02"))
     no_minimums = Mix { seats: 6, ages: [], districts: [] }
-    lakes = gabi.send(Server.hosting.post(plan_for("Lakes", day: "2027-03-03", mix: no_minimums)))
-    fran.send(canceling(fran.send(Server.hosting.post(plan_for("Water")))))
+    lakes = post(gabi, plan_for("Lakes", day: "2027-03-03", mix: no_minimums))
+    fran.send(canceling(post(fran, plan_for("Water"))))
     for name in ["ann", "bo", "cy"] {
       person = resident(name, :from_18, if name == "ann" { :maipu } else { :renca })
       _ = (person.send(asking_for(rivers)), person.send(asking_for(lakes)))
@@ -48,7 +50,7 @@ test "a resident has no link to the tables, and is refused at their address" {
 test "a table's screen has its seats, each minimum, and who is on each list" {
   play(() => {
     fran = facilitator("fran")
-    id = fran.send(Server.hosting.post(plan_for("Water", mix: Mix { ..small_mix, seats: 9 })))
+    id = post(fran, plan_for("Water", mix: Mix { ..small_mix, seats: 9 }))
     _ = resident("ann", :from_18, :maipu).send(asking_for(id))
     _ = resident("bo", :from_18, :renca).send(asking_for(id))
     _ = resident("cy", :from_45, :renca).send(asking_for(id))
@@ -104,7 +106,7 @@ test "only those who manage a table see how far past its minimum a group is" {
   play(() => {
     fran = facilitator("fran")
     mix = Mix { seats: 12, ages: [Minimum { group: :from_30, count: 1 }], districts: [] }
-    id = fran.send(Server.hosting.post(plan_for("Water", mix: mix)))
+    id = post(fran, plan_for("Water", mix: mix))
     for name in ["ann", "bo", "cy"] { _ = resident(name, :from_30, :renca).send(asking_for(id)) }
     for manager in [fran, signed_in("admin")] {
       expect figures(manager.open_tab("/tables/{id}")) == ["30–44", "3 (min. 1)", "Met"]
@@ -124,7 +126,7 @@ test "another facilitator sees how many each minimum lacks, and is refused the g
       districts: [Minimum { group: :renca, count: 2 }],
     }
 
-    id = facilitator("fran").send(Server.hosting.post(plan_for("Water", mix: mix)))
+    id = post(facilitator("fran"), plan_for("Water", mix: mix))
     _ = resident("ann", :from_60, :maipu).send(asking_for(id))
     gabi = facilitator("gabi")
     tab = gabi.open_tab("/tables/{id}")

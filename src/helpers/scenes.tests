@@ -1,0 +1,103 @@
+// Sessions and guests that many tests start from.
+import server/scenarios { TestClient, wait }
+import ../hosting { Plan }
+import ./actions { asked_by, asking_for, cancel, lists, post, reopening }
+import ./plans { plan_at, plan_for }
+import ./users { facilitator, neighbor, resident }
+
+// It has four seats, for at least two people of 60 or over, one of 18 to 29, and two from Maipú.
+pub fn posted_session() -> Text { post(facilitator("fran"), plan_for("Water")) }
+
+// Ann has the one spare seat, and Bo and Cy are waiting for it.
+pub fn session_with_a_line(host: TestClient) -> (Text, List<TestClient>) {
+  id = post(host, plan_for("Water"))
+  people = ["ann", "bo", "cy"].map(name => resident(name, :from_30, :renca))
+  for person in people { _ = person.send(asking_for(id)) }
+  (id, people)
+}
+
+pub data FullTable { fran: TestClient, guests: List<TestClient>, water: Text }
+
+// Fran's Water is in Maipú on 10 March 2030 from 18:30 to 20:30, with two seats and no minimums.
+// Ann and Bo are seated, and Cy and then Dee wait.
+pub fn full_table() -> FullTable {
+  fran = facilitator("fran")
+  water = post(fran, plan_at("Water", "18:30"))
+  guests = ["ann", "bo", "cy", "dee"].map(name => resident(name, :from_30, :renca))
+  for guest in guests { _ = guest.send(asking_for(water)) }
+  FullTable { fran, guests, water }
+}
+
+pub data Canceled { fran: TestClient, guests: List<TestClient>, water: Text }
+
+pub fn canceled_water(plan: Plan = plan_at("Water", "18:30")) -> Canceled {
+  fran = facilitator("fran")
+  water = post(fran, plan)
+  guests = asked_by("ann bo cy dee", water)
+  cancel(fran, water)
+  wait(1m)
+  Canceled { fran, guests, water }
+}
+
+pub fn Canceled.reopen(self) { @fran.send(reopening(@water)) }
+
+pub fn Canceled.lists(self) -> Text { lists(@fran, @water) }
+
+// Each lasts two hours, so Pensions overlaps the other two, and Health starts as Water ends.
+pub fn water_pensions_health(host: TestClient) -> (Text, Text, Text) {
+  (
+    post(host, plan_at("Water", "18:30")),
+    post(host, plan_at("Pensions", "19:00")),
+    post(host, plan_at("Health", "20:30")),
+  )
+}
+
+// Water, Pensions and Schools are full. Cy is first in each line, and Dee is second at Pensions.
+pub data ThreeLines {
+  fran: TestClient,
+  ann: TestClient,
+  cy: TestClient,
+  water: Text,
+  pensions: Text,
+  health: Text,
+  schools: Text,
+}
+
+pub fn three_lines() -> ThreeLines {
+  (fran, cy) = (facilitator("fran"), neighbor("cy"))
+  (water, pensions, health) = water_pensions_health(fran)
+  schools = post(fran, plan_at("Schools", "18:30", day: "2030-03-11"))
+  ann = copy asked_by("ann bo", water)[0]
+  _ = (asked_by("ed flo", pensions), asked_by("gus hal", schools))
+  for id in [copy water, copy pensions, copy schools] { expect not cy.send(asking_for(id)) }
+  _ = asked_by("dee", pensions)
+  ThreeLines { fran, ann, cy, water, pensions, health, schools }
+}
+
+pub fn ThreeLines.lists(self) -> List<Text> {
+  [copy @water, copy @pensions, copy @schools].map(id => lists(@fran, id))
+}
+
+// Ann and Bo have seats at Fran's Water. Ann and Dee have seats at Gabi's Health, which starts as
+// that ends, and Bo and Cy wait there.
+pub data BackToBack {
+  fran: TestClient,
+  gabi: TestClient,
+  ann: TestClient,
+  bo: TestClient,
+  water: Text,
+  health: Text,
+}
+
+pub fn back_to_back() -> BackToBack {
+  (fran, gabi) = (facilitator("fran"), facilitator("gabi"))
+  (water, health) = (post(fran, plan_at("Water", "18:30")), post(gabi, plan_at("Health", "20:30")))
+  [ann, bo] = asked_by("ann bo", water) else never
+  for guest in [copy ann, neighbor("dee"), copy bo, neighbor("cy")] {
+    _ = guest.send(asking_for(health))
+  }
+
+  BackToBack { fran, gabi, ann, bo, water, health }
+}
+
+pub fn BackToBack.lists(self) -> (Text, Text) { (lists(@fran, @water), lists(@gabi, @health)) }
