@@ -8,8 +8,8 @@ import ../share/districts { District }
 import ../share/mix { Minimum, Mix, person, small_mix }
 import ./account { joined, signed_in }
 import ./helpers/actions { asking_for, leaving, moving, post, reschedule, standing_of }
-import ./helpers/plans { plan_at, plan_for }
-import ./helpers/users { facilitator, neighbor, resident }
+import ./helpers/plans { plan_for }
+import ./helpers/users { facilitator, resident }
 import ./hosting { Plan }
 import ./main { play }
 import ./people { invited }
@@ -56,8 +56,7 @@ test "a resident can't tell the details of someone else at their table" with sce
   two_worlds.run(play, worlds => {
     roomy = plan_for("Water", mix: Mix { ..small_mix, seats: 8 })
     id = post(facilitator("fran"), roomy)
-    (ann, bo, cy) =
-      (joined("ann"), resident("bo", :from_30, :renca), resident("cy", :from_60, :maipu))
+    (ann, bo, cy) = (joined("ann"), resident("bo"), resident("cy", :from_60, :maipu))
     _ = worlds.secretly_either(
       owner: ann,
       outsiders: [copy bo, cy, anonymous()],
@@ -85,7 +84,7 @@ test "at a tight table, a resident learns only the counts, their answer and thei
     play,
     worlds => {
       fran = facilitator("fran")
-      (id, elsewhere) = (post(fran, tight), post(fran, plan_for("Pensions")))
+      (id, elsewhere) = (post(fran, tight), post(fran, plan_for("Pensions", mix: small_mix)))
       (ann, abe) = (resident("ann", :from_30, :maipu), resident("abe", :from_18, :maipu))
       (amy, al) = (resident("amy", :from_60, :renca), resident("al", :from_60, :nunoa))
       (bo, cy, di) = (
@@ -115,7 +114,9 @@ test "at a tight table, a resident learns only the counts, their answer and thei
         and e.kind is :invalid
       expect [bo, cy, di].map(it => standing_of(it, id)) == [:seated, :waiting(2), :would_wait]
       for outsider in [copy bo, copy cy, copy di, anonymous()] {
-        _ = outsider.post_call(Server.hosting.update(id, Edit.of(tight, plan_for("Water"))))
+        _ = outsider.post_call(
+          Server.hosting.update(id, Edit.of(tight, plan_for("Water", mix: small_mix)))
+        )
       }
 
       expect cy.send(Server.sessions.alternatives()).map(it => it.id) == [elsewhere]
@@ -127,9 +128,9 @@ test "at a tight table, a resident learns only the counts, their answer and thei
 test "another facilitator or a resident can't tell who has a seat" with scenarios {
   set_time_limit(5m)
   two_worlds.run(play, worlds => {
-    (fran, gabi, cy) = (facilitator("fran"), facilitator("gabi"), resident("cy", :from_30, :renca))
+    (fran, gabi, cy) = (facilitator("fran"), facilitator("gabi"), resident("cy"))
     (ann, bo) = (resident("ann", :from_60, :maipu), resident("bo", :from_60, :maipu))
-    request = asking_for(post(fran, plan_for("Water")))
+    request = asking_for(post(fran, plan_for("Water", mix: small_mix)))
     _ = worlds.secretly_either(
       owner: fran,
       outsiders: [gabi, copy cy, anonymous()],
@@ -147,9 +148,8 @@ test "a guest's facilitator or neighbor can't tell where else they have a place"
   set_time_limit(5m)
   two_worlds.run(play, worlds => {
     (fran, gabi) = (facilitator("fran"), facilitator("gabi"))
-    (ann, bo, cy) = (neighbor("ann"), neighbor("bo"), neighbor("cy"))
-    (water, health) =
-      (post(fran, plan_at("Water", "18:30")), post(gabi, plan_at("Health", "20:30")))
+    (ann, bo, cy) = (resident("ann"), resident("bo"), resident("cy"))
+    (water, health) = (post(fran, plan_for("Water")), post(gabi, plan_for("Health", at: "20:30")))
     request = asking_for(water)
     _ = worlds.secretly_either(
       owner: fran,
@@ -179,7 +179,7 @@ test "another facilitator can't tell how far past its minimum a group is, even a
     (fran, gabi) = (facilitator("fran"), facilitator("gabi"))
     plan = plan_for("Water", day: "2027-03-01", mix: mix)
     id = post(fran, plan)
-    (ann, bo, cy) = (resident("ann", :from_30, :renca), joined("bo"), joined("cy"))
+    (ann, bo, cy) = (resident("ann"), joined("bo"), joined("cy"))
     (alike, unlike) = (
       Server.seats.set_background(person(:from_30, :renca)),
       Server.seats.set_background(person(:from_18, :maipu)),
@@ -223,9 +223,10 @@ fn set_up_users(name: Str) -> Customer {
   expect signed_out.post("/_calls/sign_out", "").status() == 204
   host = facilitator("host-{name}")
   (leaver, leaver_id) = invited("left-{name}", :facilitator)
-  plan = plan_for(Title.of("Water in {name}") else never)
+  plan = plan_for(Title.of("Water in {name}") else never, day: "2027-03-10", mix: small_mix)
   id = post(host, plan)
-  _ = user.send(asking_for(post(host, plan_for(Title.of("Pensions in {name}") else never))))
+  other = plan_for(Title.of("Pensions in {name}") else never, day: "2027-03-10", mix: small_mix)
+  _ = user.send(asking_for(post(host, other)))
   user.send(moving(user, id))
 
   // The seat ends up on a day of its own, so that no overlap refuses the requests that are tried.

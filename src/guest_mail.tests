@@ -33,7 +33,7 @@ test "only the person who moves up is mailed, with the time, the place and a lin
     expect news_since(since) == ["", News.seated.in_english(), ""]
     expect since.outgoing_calls("MAIL bo@example.com")[0].body.lines()[3..] == [
       "Water",
-      "10-03-2027, 18:30 – 20:30",
+      "10-03-2030, 18:30 – 20:30",
       "Public library, Maipú",
       "https://app.example/sessions/{id}",
     ]
@@ -58,7 +58,7 @@ test "everyone hears of a new day, but not of a new title or more seats" {
     (id, _) = session_with_a_line(fran)
     (is_moved, since) = (each(true, false), checkpoint())
     if is_moved {
-      _ = fran.send(changing(id, plan_for("Water", day: "2027-03-11")))
+      _ = fran.send(changing(id, plan_for("Water", day: "2030-03-11", mix: small_mix)))
       expect news_since(since) == List.filled(3, Text(News.moved.in_english()))
     } else {
       _ = fran.send(changing(id, plan_for("Rivers", mix: Mix { ..small_mix, seats: 5 })))
@@ -110,8 +110,6 @@ test "a new length is mailed once to those seated and waiting, with both hours" 
   play(() => {
     fran = facilitator("fran")
     (id, people) = session_with_a_line(fran)
-    _ = fran.send(changing(id, plan_for("Water", day: "2030-03-10")))
-    wait(1m)
     news = "{News.moved.in_spanish()}\n{News.moved.in_english()}\n\nWater\n10-03-2030"
     for mails in mails_about(fran, id, (edit plan) => { plan.details.minutes = 300 }) {
       expect mails.size == 1 and mails[0].lines().join("\n").starts_with("{news}, 18:30 – 23:30\n")
@@ -139,7 +137,7 @@ test "someone who moves up by the edit that changes the day hears of both in one
     (id, _) = session_with_a_line(fran)
     since = checkpoint()
     larger = Mix { ..small_mix, seats: 5 }
-    _ = fran.send(changing(id, plan_for("Water", day: "2027-03-11", mix: larger)))
+    _ = fran.send(changing(id, plan_for("Water", day: "2030-03-11", mix: larger)))
     moved = Text(News.moved.in_english())
     expect news_since(since) == [copy moved, "{News.seated.in_english()} {moved}", moved]
   })
@@ -238,7 +236,7 @@ test "of a letter's two pieces of news, only what's still true is sent" {
     (id, people) = session_with_a_line(fran)
     larger = Mix { ..small_mix, seats: 5 }
     news = news_after_outage(() => {
-      _ = fran.send(changing(id, plan_for("Water", day: "2027-03-11", mix: larger)))
+      _ = fran.send(changing(id, plan_for("Water", day: "2030-03-11", mix: larger)))
       people[1].send(leaving(id, :seat))
       expect not people[1].send(asking_for(id))
     })

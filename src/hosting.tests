@@ -13,8 +13,8 @@ import ./tables
 test "posted sessions are listed for anyone, soonest first, even after a restart" with scenarios {
   play(() => {
     fran = facilitator("fran")
-    _ = post(fran, plan_for("Pensions", day: "2027-04-02"))
-    _ = post(fran, plan_for("Water"))
+    _ = post(fran, plan_for("Pensions", day: "2030-04-02", mix: small_mix))
+    _ = post(fran, plan_for("Water", mix: small_mix))
     kill()
     start([])
     listed = anonymous().send(Server.sessions.upcoming())
@@ -26,7 +26,7 @@ test "posted sessions are listed for anyone, soonest first, even after a restart
 
 test "only a facilitator can post a session" with scenarios {
   play(() => {
-    posting = Server.hosting.post(plan_for("Water"))
+    posting = Server.hosting.post(plan_for("Water", mix: small_mix))
     expect anonymous().send(posting) fails e and e.kind is :signed_out
     expect joined("ann").send(posting) fails e and e.message == "That's only for facilitators."
   })
@@ -35,7 +35,7 @@ test "only a facilitator can post a session" with scenarios {
 test "a session can't be in the past, or promise more people than it seats" with scenarios {
   play(() => {
     fran = facilitator("fran")
-    expect post(fran, plan_for("Water", day: "2027-02-28")) fails e
+    expect post(fran, plan_for("Water", day: "2027-02-28", mix: small_mix)) fails e
       and e.message == "That day and time have already passed."
     crowded = plan_for("Water", mix: Mix { ..small_mix, seats: 2 })
     expect post(fran, crowded) fails e and e.message.contains("add up to more than the seats")
@@ -59,10 +59,11 @@ test "an edit can't squeeze out a guest, go back in time, or undo another edit" 
     (id, people) = session_with_a_line(fran)
     expect fran.send(changing(id, plan_for("Water", mix: Mix { ..small_mix, seats: 3 }))) fails e
       and e.message.starts_with("With the people already seated")
-    expect fran.send(changing(id, plan_for("Water", day: "2027-02-01"))) fails e
+    expect fran.send(changing(id, plan_for("Water", day: "2027-02-01", mix: small_mix))) fails e
       and e.message == "That day and time have already passed."
-    _ = signed_in("admin").send(changing(id, plan_for("Rivers")))
-    expect fran.send(changing(id, plan_for("Lakes"))) fails e and e.code == "changed_elsewhere"
+    _ = signed_in("admin").send(changing(id, plan_for("Rivers", mix: small_mix)))
+    expect fran.send(changing(id, plan_for("Lakes", mix: small_mix))) fails e
+      and e.code == "changed_elsewhere"
     expect fran.send(canceling(id)) fails e and e.code == "changed_elsewhere"
     expect standing_of(people[0], id) is :seated
   })
@@ -71,8 +72,8 @@ test "an edit can't squeeze out a guest, go back in time, or undo another edit" 
 test "a session that's moved closes at its new time" with scenarios {
   play(() => {
     fran = facilitator("fran")
-    id = post(fran, plan_for("Water"))
-    _ = fran.send(changing(id, plan_for("Water", day: "2027-03-01")))
+    id = post(fran, plan_for("Water", mix: small_mix))
+    _ = fran.send(changing(id, plan_for("Water", day: "2027-03-01", mix: small_mix)))
     wait(13h)
     expect fran.send(Server.sessions.one(id)).phase is :under_way
     expect fran.send(canceling(id)) fails e and e.message == "This session has already started."
@@ -88,7 +89,7 @@ test "a canceled session takes no more changes, and only its guests still list i
     expect people[0].send(Server.sessions.mine())[0].phase is :canceled
     expect resident("di", :from_60, :maipu).send(asking_for(id)) fails e
       and e.message == "This session has been canceled."
-    expect fran.send(changing(id, plan_for("Rivers"))) fails e
+    expect fran.send(changing(id, plan_for("Rivers", mix: small_mix))) fails e
       and e.message == "This session has been canceled."
   })
 }
@@ -109,7 +110,8 @@ test "nobody else can edit or cancel a session, or take a guest off its list" wi
     (id, people) = session_with_a_line(facilitator("fran"))
     removing = Server.hosting.remove_guest(id, id_of(signed_in("admin"), "ann"))
     for outsider in [facilitator("gabi"), copy people[1]] {
-      expect outsider.send(changing(id, plan_for("Rivers"))) fails e and e.kind is :forbidden
+      expect outsider.send(changing(id, plan_for("Rivers", mix: small_mix))) fails e
+        and e.kind is :forbidden
       expect outsider.send(canceling(id)) fails e and e.kind is :forbidden
       expect outsider.send(removing) fails e and e.kind is :forbidden
     }

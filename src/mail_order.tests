@@ -4,7 +4,7 @@ import server/scenarios {
   start, stored_rows, wait,
 }
 import ./helpers/actions { asking_for, cancel, post, reopening, reschedule }
-import ./helpers/plans { plan_at }
+import ./helpers/plans { plan_for }
 import ./helpers/scenes { full_table }
 import ./main { play }
 
@@ -65,7 +65,7 @@ test "a mail that was put off isn't overtaken by a newer one, and holds up nobod
 test "an address that the relay keeps hanging at holds up nobody else's mail" {
   play(() => {
     scene = full_table()
-    health = post(scene.fran, plan_at("Health", "20:30"))
+    health = post(scene.fran, plan_for("Health", at: "20:30"))
     expect scene.guests[0].send(asking_for(health))
     set_peer("smtp", :stall)
     cancel(scene.fran, health)

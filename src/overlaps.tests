@@ -8,9 +8,9 @@ import ../share/mix { Minimum, Mix, person }
 import ./account { signed_in }
 import ./helpers/actions { asked_by, asking_for, cancel, leaving, lists, moving, post, reschedule }
 import ./helpers/inbox { named_in_mail }
-import ./helpers/plans { keeping_one, plan_at }
+import ./helpers/plans { keeping_one, plan_for }
 import ./helpers/scenes { back_to_back, three_lines, water_pensions_health }
-import ./helpers/users { facilitator, neighbor, resident }
+import ./helpers/users { facilitator, resident }
 import ./main { play }
 import ./sessions
 import ./tables
@@ -29,12 +29,9 @@ fn only_mail(since: Checkpoint, name: Str) -> Text {
 
 test "a seat keeps someone from asking for any session that overlaps it in real time" {
   play(() => {
-    (fran, ann) = (facilitator("fran"), neighbor("ann"))
+    (fran, ann) = (facilitator("fran"), resident("ann"))
     (water, pensions, health) = water_pensions_health(fran)
-    var on_the_island = plan_at("Island", "17:00")
-    on_the_island.details.district = :isla_de_pascua
-    on_the_island.details.minutes = 60
-    island = post(fran, on_the_island)
+    island = post(fran, plan_for("Island", at: "17:00", minutes: 60, district: :isla_de_pascua))
 
     expect ann.send(asking_for(water))
     for id in [copy pensions, copy island] {
@@ -53,9 +50,9 @@ test "a seat keeps someone out of an overlapping line too, but another line does
   play(() => {
     fran = facilitator("fran")
     (water, pensions, _) = water_pensions_health(fran)
-    (ann, cy) = (neighbor("ann"), neighbor("cy"))
-    for guest in [copy ann, neighbor("bo")] { expect guest.send(asking_for(water)) }
-    for name in ["di", "ed"] { expect neighbor(name).send(asking_for(pensions)) }
+    (ann, cy) = (resident("ann"), resident("cy"))
+    for guest in [copy ann, resident("bo")] { expect guest.send(asking_for(water)) }
+    for name in ["di", "ed"] { expect resident(name).send(asking_for(pensions)) }
     expect ann.send(asking_for(pensions)) fails e and e.message.contains("a seat at “Water”")
     expect not cy.send(asking_for(water)) and not cy.send(asking_for(pensions))
     expect (lists(fran, water), lists(fran, pensions)) == ("ann bo | cy", "di ed | cy")
@@ -64,8 +61,8 @@ test "a seat keeps someone out of an overlapping line too, but another line does
 
 test "someone who asks at five tables at the same moment gets one seat and four refusals" {
   play(() => {
-    (fran, ann) = (facilitator("fran"), neighbor("ann"))
-    ids = List.filled_by(5, _ => post(fran, plan_at("Water", "18:30")))
+    (fran, ann) = (facilitator("fran"), resident("ann"))
+    ids = List.filled_by(5, _ => post(fran, plan_for("Water")))
     requests = ids.map(id => asking_for(id))
     statuses =
       simulate(only: [], () => tasks.map_index(5, i => ann.post_call(requests[i]).status()))
@@ -135,8 +132,8 @@ test "a correction that fits two tables seats someone at the first to start, or 
   pensions_at = each("19:00", "18:30")
   play(() => {
     (fran, cy) = (facilitator("fran"), resident("cy", :from_45, :maipu))
-    pensions = post(fran, keeping_one(plan_at("Pensions", pensions_at)))
-    water = post(fran, keeping_one(plan_at("Water", "18:30")))
+    pensions = post(fran, keeping_one(plan_for("Pensions", at: pensions_at)))
+    water = post(fran, keeping_one(plan_for("Water")))
     _ = (asked_by("ann", water), asked_by("bo", pensions))
     expect not cy.send(asking_for(water)) and not cy.send(asking_for(pensions))
     since = checkpoint()
@@ -169,7 +166,7 @@ test "an edit's one mail names each guest's own sessions that now clash, and nob
 test "the mail names a line that the moved seat overlaps, but two lines don't clash" {
   play(() => {
     scene = back_to_back()
-    eva = neighbor("eva")
+    eva = resident("eva")
     expect not eva.send(asking_for(scene.water)) and not eva.send(asking_for(scene.health))
     since = checkpoint()
     reschedule(scene.fran, scene.water, "19:00")
@@ -264,10 +261,10 @@ test "a move gives every overlapping seat to its line, and sending it again chan
 
 test "a move that the table can no longer seat changes nothing, and one that it can is made" {
   play(() => {
-    (fran, ann, eva) = (facilitator("fran"), neighbor("ann"), resident("eva", :from_60, :maipu))
-    water = post(fran, plan_at("Water", "18:30"))
-    pensions = post(fran, keeping_one(plan_at("Pensions", "19:00")))
-    for guest in [copy ann, copy eva, neighbor("cy")] { _ = guest.send(asking_for(water)) }
+    (fran, ann, eva) = (facilitator("fran"), resident("ann"), resident("eva", :from_60, :maipu))
+    water = post(fran, plan_for("Water"))
+    pensions = post(fran, keeping_one(plan_for("Pensions", at: "19:00")))
+    for guest in [copy ann, copy eva, resident("cy")] { _ = guest.send(asking_for(water)) }
     confirming = moving(ann, pensions)
     _ = asked_by("dee", pensions)
     expect ann.send(confirming) fails e
@@ -283,7 +280,7 @@ type Meanwhile = new_hours_here | new_hours_there | another_seat | seat_given_up
 test "a move is refused if the session, or the seats that it would cost, aren't as they were shown" {
   meanwhile = Meanwhile.all[each(0..5)]
   play(() => {
-    (fran, ann) = (facilitator("fran"), neighbor("ann"))
+    (fran, ann) = (facilitator("fran"), resident("ann"))
     (water, pensions, health) = water_pensions_health(fran)
     expect ann.send(asking_for(water))
     confirming = moving(ann, pensions)
@@ -310,9 +307,8 @@ test "a move is refused if the session, or the seats that it would cost, aren't 
 test "the seats that a move frees are given out in order of their start" {
   play(() => {
     fran = facilitator("fran")
-    (health, water) =
-      (post(fran, plan_at("Health", "20:30")), post(fran, plan_at("Water", "18:30")))
-    pensions = post(fran, plan_at("Pensions", "19:00"))
+    (health, water) = (post(fran, plan_for("Health", at: "20:30")), post(fran, plan_for("Water")))
+    pensions = post(fran, plan_for("Pensions", at: "19:00"))
     people = asked_by("ann bo cy", water)
     for guest in people { _ = guest.send(asking_for(health)) }
     reschedule(fran, health, "20:00")

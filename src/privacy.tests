@@ -7,7 +7,7 @@ import ../share/mix { Minimum, Mix, person }
 import ./access { Standing }
 import ./account { joined }
 import ./helpers/actions { asking_for, leaving, lists, post, reopening, reschedule, standing_of }
-import ./helpers/plans { plan_at, plan_for }
+import ./helpers/plans { plan_for }
 import ./helpers/scenes { back_to_back, canceled_water, three_lines }
 import ./helpers/users { facilitator, resident }
 import ./main { play }
@@ -122,7 +122,9 @@ test "a facilitator who reopens a session learns who has taken another seat at t
   (hour, seen) = each(("19:00", "bo cy | dee"), ("16:30", "ann bo | cy dee"))
   play(() => {
     scene = canceled_water()
-    expect scene.guests[0].send(asking_for(post(facilitator("gabi"), plan_at("Pensions", hour))))
+    expect scene.guests[0].send(
+      asking_for(post(facilitator("gabi"), plan_for("Pensions", at: hour)))
+    )
     scene.fran.send(reopening(scene.water))
     expect lists(scene.fran, scene.water) == seen
   })

@@ -12,10 +12,9 @@ import ./helpers/actions {
   asked_by, asking_for, cancel, leaving, lists, post, reopening, reschedule, wait_until,
 }
 import ./helpers/inbox { named_in_mail, news_since }
-import ./helpers/plans { keeping_one, plan_at }
+import ./helpers/plans { keeping_one, plan_for }
 import ./helpers/scenes { canceled_water }
-import ./helpers/users { facilitator, neighbor, resident }
-import ./hosting { Plan }
+import ./helpers/users { facilitator, resident }
 import ./main { play }
 import ./people { id_of }
 import ./sessions
@@ -63,8 +62,8 @@ test "a reopened session is listed as it was, and its line goes on from where it
 test "a reopened session keeps its seats for the promised mix, and is suggested to those who fit" {
   play(() => {
     mix = Mix { seats: 4, ages: [Minimum { group: :from_60, count: 2 }], districts: [] }
-    scene = canceled_water(Plan { ..plan_at("Water", "18:30"), mix })
-    schools = post(scene.fran, plan_at("Schools", "18:30", day: "2030-03-11"))
+    scene = canceled_water(plan_for("Water", mix: mix))
+    schools = post(scene.fran, plan_for("Schools", day: "2030-03-11"))
     (_, eva) = (asked_by("gus hal", schools), resident("eva", :from_60, :maipu))
     expect not eva.send(asking_for(schools)) and eva.send(Server.sessions.alternatives()).is_empty()
 
@@ -126,7 +125,7 @@ test "after a restart, a canceled session takes no sign-up or edit until it's re
     kill()
     start([])
     refusal = "This session has been canceled."
-    expect neighbor("eva").send(asking_for(scene.water)) fails e and e.message == refusal
+    expect resident("eva").send(asking_for(scene.water)) fails e and e.message == refusal
     expect reschedule(scene.fran, scene.water, "18:30", seats: 3) fails e and e.message == refusal
     scene.reopen()
     reschedule(scene.fran, scene.water, "18:30", seats: 3)
@@ -186,7 +185,7 @@ test "someone who has taken a seat at the same time keeps that one, and their ol
   (clock, expected) = each(("20:29", "bo cy | dee"), ("20:30", "ann bo | cy dee"))
   play(() => {
     scene = canceled_water()
-    pensions = post(scene.fran, plan_at("Pensions", clock))
+    pensions = post(scene.fran, plan_for("Pensions", at: clock))
     expect scene.guests[0].send(asking_for(pensions))
     since = checkpoint()
     scene.reopen()
@@ -201,7 +200,7 @@ test "someone who has taken a seat at the same time keeps that one, and their ol
 test "someone in line who has taken a seat at the same time stays until their turn comes" {
   play(() => {
     scene = canceled_water()
-    expect scene.guests[2].send(asking_for(post(scene.fran, plan_at("Pensions", "19:00"))))
+    expect scene.guests[2].send(asking_for(post(scene.fran, plan_for("Pensions", at: "19:00"))))
     since = checkpoint()
     scene.reopen()
     expect scene.lists() == "ann bo | cy dee"
@@ -216,7 +215,7 @@ test "someone in line who has taken a seat at the same time stays until their tu
 test "whoever gets their seat back leaves the lines that overlap it" {
   play(() => {
     scene = canceled_water()
-    pensions = post(scene.fran, plan_at("Pensions", "19:00"))
+    pensions = post(scene.fran, plan_for("Pensions", at: "19:00"))
     _ = asked_by("ed flo", pensions)
     for guest in scene.guests { expect not guest.send(asking_for(pensions)) }
     since = checkpoint()
@@ -231,17 +230,17 @@ test "whoever gets their seat back leaves the lines that overlap it" {
 
 test "guests are counted by the details that they have by then, and nobody keeps a kept seat" {
   play(() => {
-    scene = canceled_water(keeping_one(plan_at("Water", "18:30")))
+    scene = canceled_water(keeping_one(plan_for("Water")))
     cy = copy scene.guests[2]
-    cy.send(Server.seats.set_background(person(:from_60, :renca)))
+    cy.send(Server.seats.set_background(person(:from_60, :maipu)))
     expect scene.lists() == "ann | bo cy dee"
     scene.reopen()
     expect scene.lists() == "ann cy | bo dee"
     expect scene.fran.send(Server.tables.guest_list(scene.water)).seated[1].background
-      == person(:from_60, :renca)
+      == person(:from_60, :maipu)
 
     cancel(scene.fran, scene.water)
-    cy.send(Server.seats.set_background(person(:from_45, :renca)))
+    cy.send(Server.seats.set_background(person(:from_45, :maipu)))
     wait(1m)
     since = checkpoint()
     scene.reopen()
@@ -282,7 +281,7 @@ test "after an outage, guests hear only whether the session is on or canceled by
   (is_canceled_again, pause) = (each(false, true), each(0m, 15m))
   play(() => {
     fran = facilitator("fran")
-    water = post(fran, plan_at("Water", "18:30"))
+    water = post(fran, plan_for("Water"))
     _ = asked_by("ann bo cy dee", water)
     news = news_after_outage(() => {
       cancel(fran, water)
@@ -317,7 +316,7 @@ test "a late mail says where a guest stands when it's sent" {
 test "someone who lost their place by a reopening hears why, even if it's canceled again" {
   play(() => {
     scene = canceled_water()
-    expect scene.guests[0].send(asking_for(post(scene.fran, plan_at("Pensions", "19:00"))))
+    expect scene.guests[0].send(asking_for(post(scene.fran, plan_for("Pensions", at: "19:00"))))
     news = news_after_outage(() => {
       scene.reopen()
       cancel(scene.fran, scene.water)

@@ -3,9 +3,10 @@ import tasks
 import server/scenarios { TestClient, anonymous, kill, start, wait }
 import ../share/background { AgeGroup }
 import ../share/districts { District }
+import ../share/mix { small_mix }
 import ./account { joined }
-import ./helpers/actions { asking_for, leaving, post, standing_of }
-import ./helpers/plans { details_on, plan_for }
+import ./helpers/actions { asked_by, asking_for, leaving, post, standing_of }
+import ./helpers/plans { plan_for }
 import ./helpers/scenes { posted_session }
 import ./helpers/users { facilitator, resident }
 import ./main { play }
@@ -16,7 +17,7 @@ with scenarios
 test "a resident gets a seat unless it's being kept, and waits if it is" {
   play(() => {
     id = posted_session()
-    (ann, bo) = (resident("ann", :from_30, :renca), resident("bo", :from_45, :maipu))
+    (ann, bo) = (resident("ann"), resident("bo", :from_45, :maipu))
     cy = resident("cy", :from_60, :renca)
     expect standing_of(bo, id) is :would_be_seated
     expect ann.send(asking_for(id))
@@ -30,8 +31,7 @@ test "a resident gets a seat unless it's being kept, and waits if it is" {
 test "a seat that's given up goes to the line, which a restart doesn't forget" {
   play(() => {
     id = posted_session()
-    people = ["ann", "bo", "cy"].map(name => resident(name, :from_30, :renca))
-    for person in people { _ = person.send(asking_for(id)) }
+    people = asked_by("ann bo cy", id)
     kill()
     start([])
     expect people.map(it => standing_of(it, id)) == [:seated, :waiting(1), :waiting(2)]
@@ -43,8 +43,7 @@ test "a seat that's given up goes to the line, which a restart doesn't forget" {
 test "leaving the line moves up those behind, and leaving again changes nothing" {
   play(() => {
     id = posted_session()
-    people = ["ann", "bo", "cy"].map(name => resident(name, :from_30, :renca))
-    for person in people { _ = person.send(asking_for(id)) }
+    people = asked_by("ann bo cy", id)
     for _ in 0..2 { people[1].send(leaving(id, :line)) }
     expect people.map(it => standing_of(it, id)) == [:seated, :would_wait, :waiting(1)]
   })
@@ -53,7 +52,7 @@ test "leaving the line moves up those behind, and leaving again changes nothing"
 test "of five people who ask for the one spare seat at once, one gets it" {
   play(() => {
     id = posted_session()
-    people = ["ann", "bo", "cy", "di", "ed"].map(name => resident(name, :from_30, :renca))
+    people = ["ann", "bo", "cy", "di", "ed"].map(name => resident(name))
     simulate(only: [], () => {
       replies = tasks.map_index(people.size, i => people[i].send(asking_for(id)))
       expect replies.count(is_seated => is_seated) == 1
@@ -81,7 +80,8 @@ test "a request needs an account, the two details, and a session as it now is" {
     expect joined("bo").send(asking_for(id)) fails e
       and e.message == "Give your age group and district first."
 
-    (ann, other_day) = (resident("ann", :from_60, :maipu), Seen.of(details_on("2027-03-11")))
+    (ann, other_day) =
+      (resident("ann", :from_60, :maipu), Seen.of(plan_for("Water", day: "2030-03-11").details))
     expect ann.send(Server.seats.ask("nothing", other_day)) fails e and e.kind is :not_found
     expect ann.send(Server.seats.ask(id, other_day)) fails e
       and e.message == "This session has just changed. Read it again."
@@ -90,7 +90,7 @@ test "a request needs an account, the two details, and a session as it now is" {
 
 test "once a session has started, it isn't listed, and nobody can ask or leave" {
   play(() => {
-    id = post(facilitator("fran"), plan_for("Water", day: "2027-03-01"))
+    id = post(facilitator("fran"), plan_for("Water", day: "2027-03-01", mix: small_mix))
     (ann, bo) = (resident("ann", :from_60, :maipu), resident("bo", :from_60, :maipu))
     wait(12h)
     expect ann.send(asking_for(id))
@@ -108,7 +108,7 @@ fn correcting(age: AgeGroup, district: District) -> ExportCall<()> {
 test "nobody keeps a kept seat by changing their details afterward" {
   play(() => {
     id = posted_session()
-    (ann, bo) = (resident("ann", :from_30, :renca), resident("bo", :from_60, :renca))
+    (ann, bo) = (resident("ann"), resident("bo", :from_60, :renca))
     expect ann.send(asking_for(id)) and bo.send(asking_for(id))
     expect bo.send(correcting(:from_45, :renca)) fails e
       and e.message.contains("your seat at “Water” would be one that's kept for other groups")
@@ -122,8 +122,7 @@ test "nobody keeps a kept seat by changing their details afterward" {
 test "a correction can seat the person who made it, or someone else who was waiting" {
   play(() => {
     id = posted_session()
-    people = ["ann", "bo", "cy"].map(name => resident(name, :from_30, :renca))
-    for person in people { _ = person.send(asking_for(id)) }
+    people = asked_by("ann bo cy", id)
     people[2].send(correcting(:from_60, :maipu))
     expect people.map(it => standing_of(it, id)) == [:seated, :waiting(1), :seated]
     people[0].send(correcting(:from_18, :renca))
@@ -133,8 +132,8 @@ test "a correction can seat the person who made it, or someone else who was wait
 
 test "a session that has begun doesn't stop a correction" {
   play(() => {
-    id = post(facilitator("fran"), plan_for("Water", day: "2027-03-01"))
-    (ann, bo) = (resident("ann", :from_30, :renca), resident("bo", :from_60, :renca))
+    id = post(facilitator("fran"), plan_for("Water", day: "2027-03-01", mix: small_mix))
+    (ann, bo) = (resident("ann"), resident("bo", :from_60, :renca))
     expect ann.send(asking_for(id)) and bo.send(asking_for(id))
     wait(13h)
     bo.send(correcting(:from_45, :renca))
@@ -146,7 +145,7 @@ test "a session that has begun doesn't stop a correction" {
 test "a newcomer can't take a seat from the line by asking just as it's given up" {
   play(() => {
     id = posted_session()
-    people = ["ann", "bo", "cy"].map(name => resident(name, :from_30, :renca))
+    people = ["ann", "bo", "cy"].map(name => resident(name))
     request = asking_for(id)
     expect people[0].send(request) and not people[1].send(request)
     simulate(only: [], () => {
@@ -162,7 +161,7 @@ test "a newcomer can't take a seat from the line by asking just as it's given up
 test "nobody gets a kept seat by asking for it while they change their details" {
   play(() => {
     id = posted_session()
-    (ann, bo) = (resident("ann", :from_30, :renca), resident("bo", :from_60, :maipu))
+    (ann, bo) = (resident("ann"), resident("bo", :from_60, :maipu))
     request = asking_for(id)
     expect ann.send(request)
     statuses = simulate(only: [], () => {

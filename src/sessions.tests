@@ -1,8 +1,7 @@
 import test_tabs { BrowserTab, css, open_tab }
-import time
 import server/scenarios { TestClient, wait }
-import ../share/mix { Mix }
-import ./helpers/actions { asking_for, canceling, post, post_in }
+import ../share/mix { Mix, small_mix }
+import ./helpers/actions { asking_for, cancel, post }
 import ./helpers/plans { plan_for }
 import ./helpers/tabs { titles }
 import ./helpers/users { facilitator, resident }
@@ -17,14 +16,15 @@ test "a visitor to a new server is told that there are no sessions yet" with sce
 test "alternatives have room, don't clash, and begin near home" with scenarios {
   play(() => {
     fran = facilitator("fran")
-    (ann, bo) = (resident("ann", :from_30, :renca), resident("bo", :from_30, :renca))
-    _ = post_in(fran, "Far", :arica, "2027-03-02")
-    _ = post_in(fran, "Next region", :rancagua, "2027-03-03")
-    _ = post_in(fran, "Same region", :maipu, "2027-03-04")
-    _ = post_in(fran, "At home", :renca, "2027-03-05")
-    _ = bo.send(asking_for(post_in(fran, "No room", :renca, "2027-03-06")))
-    _ = ann.send(asking_for(post_in(fran, "Booked", :renca, "2027-03-07")))
-    _ = post_in(fran, "Clashing", :renca, "2027-03-07")
+    (ann, bo) = (resident("ann"), resident("bo"))
+    _ = post(fran, plan_for("Far", day: "2027-03-02", district: :arica, mix: small_mix))
+    _ = post(fran, plan_for("Next region", day: "2027-03-03", district: :rancagua, mix: small_mix))
+    _ = post(fran, plan_for("Same region", day: "2027-03-04", mix: small_mix))
+    _ = post(fran, plan_for("At home", day: "2027-03-05", district: :renca, mix: small_mix))
+    no_room = post(fran, plan_for("No room", day: "2027-03-06", district: :renca, mix: small_mix))
+    booked = post(fran, plan_for("Booked", day: "2027-03-07", district: :renca, mix: small_mix))
+    _ = (bo.send(asking_for(no_room)), ann.send(asking_for(booked)))
+    _ = post(fran, plan_for("Clashing", day: "2027-03-07", district: :renca, mix: small_mix))
     expect ann.send(Server.sessions.alternatives()).map(it => it.details.title)
       == ["At home", "Same region", "Next region"]
   })
@@ -34,30 +34,25 @@ fn clash_at(person: TestClient, id: Str) -> Text? { person.send(Server.sessions.
 
 test "a seat clashes with a session that overlaps it, but not one that follows it" with scenarios {
   play(() => {
-    (fran, ann) = (facilitator("fran"), resident("ann", :from_30, :renca))
-    booked = post(fran, plan_for("Water"))
+    (fran, ann) = (facilitator("fran"), resident("ann"))
+    booked = post(fran, plan_for("Water", mix: small_mix))
     _ = ann.send(asking_for(booked))
     expect clash_at(ann, booked) is none
 
-    var later = plan_for("Pensions")
-    later.details.starts_at = time.TimeOfDay.of(20, 29, 0) else never
-    expect clash_at(ann, post(fran, later)) == "Water"
-    later.details.starts_at = time.TimeOfDay.of(20, 30, 0) else never
-    expect clash_at(ann, post(fran, later)) is none
+    expect clash_at(ann, post(fran, plan_for("Pensions", at: "20:29", mix: small_mix))) == "Water"
+    expect clash_at(ann, post(fran, plan_for("Pensions", at: "20:30", mix: small_mix))) is none
   })
 }
 
 test "a seat still clashes once its session has begun, but not once it's canceled" with scenarios {
   is_canceled = each(false, true)
   play(() => {
-    (fran, ann) = (facilitator("fran"), resident("ann", :from_30, :renca))
-    booked = post(fran, plan_for("Water", day: "2027-03-10"))
+    (fran, ann) = (facilitator("fran"), resident("ann"))
+    booked = post(fran, plan_for("Water", day: "2027-03-10", mix: small_mix))
     expect ann.send(asking_for(booked))
-    if is_canceled { fran.send(canceling(booked)) }
+    if is_canceled { cancel(fran, booked) }
 
-    var plan = plan_for("Pensions", day: "2027-03-10")
-    plan.details.starts_at = time.TimeOfDay.of(19, 30, 0) else never
-    later = post(fran, plan)
+    later = post(fran, plan_for("Pensions", at: "19:30", day: "2027-03-10", mix: small_mix))
     wait(9 * 24h + 13h)  // It's now just after 19:00 on that day.
     expect clash_at(ann, later) == if is_canceled { none } else { some("Water") }
     expect ann.send(Server.sessions.alternatives()).size == Int(is_canceled)
@@ -69,18 +64,13 @@ test "a seat still clashes once its session has begun, but not once it's cancele
 test "each card says when and where, how full it is, and where I stand" with scenarios, test_tabs {
   play(() => {
     fran = facilitator("fran")
-    (ann, bo, cy) = (
-      resident("ann", :from_30, :renca),
-      resident("bo", :from_30, :renca),
-      resident("cy", :from_30, :renca),
-    )
-    _ = post_in(fran, "Open", :nunoa, "2027-03-02")
-    _ = bo.send(asking_for(post_in(fran, "Kept", :maipu, "2027-03-03")))
-    _ = ann.send(asking_for(post_in(fran, "Mine", :maipu, "2027-03-04")))
-    lined_up = post_in(fran, "Waiting", :maipu, "2027-03-05")
+    (ann, bo, cy) = (resident("ann"), resident("bo"), resident("cy"))
+    _ = post(fran, plan_for("Open", day: "2027-03-02", district: :nunoa, mix: small_mix))
+    _ = bo.send(asking_for(post(fran, plan_for("Kept", day: "2027-03-03", mix: small_mix))))
+    _ = ann.send(asking_for(post(fran, plan_for("Mine", day: "2027-03-04", mix: small_mix))))
+    lined_up = post(fran, plan_for("Waiting", day: "2027-03-05", mix: small_mix))
     for person in [copy bo, copy cy, copy ann] { _ = person.send(asking_for(lined_up)) }
-    pair = plan_for("Full", mix: Mix { seats: 2, ages: [], districts: [] })
-    full = post(fran, pair)
+    full = post(fran, plan_for("Full"))
     for person in [bo, cy] { _ = person.send(asking_for(full)) }
 
     tab = ann.open_tab("/")
@@ -102,9 +92,9 @@ test "a visitor narrows the list by words, without accents, and by region"
     with scenarios, test_tabs {
   play(() => {
     fran = facilitator("fran")
-    _ = post_in(fran, "Water", :nunoa, "2027-03-02")
-    _ = post_in(fran, "Water and salt", :calama, "2027-03-03")
-    _ = post_in(fran, "Pensions", :maipu, "2027-03-04")
+    _ = post(fran, plan_for("Water", day: "2027-03-02", district: :nunoa))
+    _ = post(fran, plan_for("Water and salt", day: "2027-03-03", district: :calama))
+    _ = post(fran, plan_for("Pensions", day: "2027-03-04"))
     tab = open_tab("/")
     tab.type("Search", "nunoa water")
     expect titles(tab) == ["Water"]

@@ -4,13 +4,13 @@
 import random
 import ../share/mix { Mix, person, small_mix }
 import ./access
-import ./helpers/plans { details_on }
+import ./helpers/plans { plan_for }
 import ./seating { Guest, Step, after_step, with_long_line }
 import ./turns { Turn, change_table, resume_table }
 
 const frans_session = Session {
   facilitator_id: "fran",
-  details: details_on("2027-03-10"),
+  details: plan_for("Water").details,
   starts: Moment.epoch() + 24h,
 }
 

@@ -1,7 +1,9 @@
 import server/scenarios { anonymous, wait }
+import ../share/mix { small_mix }
 import ./account { signed_in }
 import ./helpers/actions { asking_for, post }
 import ./helpers/plans { plan_for }
+import ./helpers/scenes { posted_session }
 import ./helpers/users { facilitator, resident }
 import ./main { play }
 import ./people { invited }
@@ -11,7 +13,7 @@ with scenarios
 test "any facilitator sees what a table lacks, which counts only those who are seated" {
   play(() => {
     fran = facilitator("fran")
-    id = post(fran, plan_for("Water"))
+    id = post(fran, plan_for("Water", mix: small_mix))
     _ = resident("ann", :from_18, :maipu).send(asking_for(id))
     _ = resident("bo", :from_18, :renca).send(asking_for(id))
     _ = resident("cy", :from_30, :maipu).send(asking_for(id))
@@ -31,7 +33,7 @@ test "any facilitator sees what a table lacks, which counts only those who are s
 test "a guest list is only for its own facilitator, while they are one, and for admins" {
   play(() => {
     ((fran, fran_id), admin) = (invited("fran", :facilitator), signed_in("admin"))
-    (id, ann) = (post(fran, plan_for("Water")), resident("ann", :from_18, :renca))
+    (id, ann) = (post(fran, plan_for("Water", mix: small_mix)), resident("ann", :from_18, :renca))
     _ = ann.send(asking_for(id))
     reading = Server.tables.guest_list(id)
     expect fran.send(reading).seated.map(it => it.name) == ["ann"]
@@ -46,7 +48,7 @@ test "a guest list is only for its own facilitator, while they are one, and for 
 
 test "a resident can't see what a table lacks" {
   play(() => {
-    id = post(facilitator("fran"), plan_for("Water"))
+    id = posted_session()
     ann = resident("ann", :from_18, :renca)
     expect ann.send(Server.tables.overview(:upcoming)) fails e and e.kind is :forbidden
     expect ann.send(Server.tables.one(id)) fails e and e.kind is :forbidden
@@ -56,7 +58,9 @@ test "a resident can't see what a table lacks" {
 test "a table that has started moves to the past ones, where the latest is first" {
   play(() => {
     fran = facilitator("fran")
-    for day in ["01", "02", "09"] { _ = post(fran, plan_for("Water", day: "2027-03-{day}")) }
+    for day in ["01", "02", "09"] {
+      _ = post(fran, plan_for("Water", day: "2027-03-{day}", mix: small_mix))
+    }
 
     wait(48h)
     days = [Period.upcoming, :past].map(period => {

@@ -7,8 +7,8 @@ import ../share/background { AgeGroup }
 import ../share/mix { Minimum, Mix, person }
 import ./account { signed_in }
 import ./helpers/actions { asking_for, cancel, leaving, lists, moving, post, reopening }
-import ./helpers/plans { plan_at }
-import ./helpers/users { facilitator, neighbor }
+import ./helpers/plans { plan_for }
+import ./helpers/users { facilitator, resident }
 import ./hosting { Plan }
 import ./main { play }
 import ./people { id_of }
@@ -209,7 +209,7 @@ fn Evening.take_step(edit self, step: Step, who: Int, at: Int, plain: Plain) {
     :remove => @admin.send(Server.hosting.remove_guest(id, id_of(@admin, "g{who}")))
     :correct => {
       age = if plain.is_older[who] { AgeGroup.from_30 } else { :from_60 }
-      guest.send(Server.seats.set_background(person(age, :maipu)))
+      guest.send(Server.seats.set_background(person(age, :renca)))
     }
     :disable => {
       for is_disabled in [true, false] {
@@ -240,11 +240,11 @@ test "any run of steps at overlapping tables gives the plain server's lists, ref
     var plain = Plain { tables, is_older: List.filled(guest_count, false) }
     fran = facilitator("fran")
     ids = List.filled_by(table_count, at => {
-      plan = plan_at("Table {at}", "{tables[at].hour.zero_pad(2)}:00", day: "2027-03-01")
-      post(fran, Plan { ..plan, mix: mix_of(2, tables[at].kept) })
+      (clock, mix) = ("{tables[at].hour.zero_pad(2)}:00", mix_of(2, tables[at].kept))
+      post(fran, plan_for("Table {at}", at: clock, day: "2027-03-01", mix: mix))
     })
 
-    guests = List.filled_by(guest_count, who => neighbor("g{who}"))
+    guests = List.filled_by(guest_count, who => resident("g{who}"))
     var evening = Evening { admin: signed_in("admin"), guests, ids }
     for _ in 0..110 {
       (step, who, at) = (draw_step(edit dice), dice.below(guest_count), dice.below(table_count))

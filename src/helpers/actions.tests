@@ -3,8 +3,7 @@
 import calls { Edit, ExportCall, Seen }
 import time
 import server/scenarios { TestClient, anonymous, wait }
-import ../../share/details { Title }
-import ../../share/districts { District }
+import ../../share/mix { small_mix }
 import ../access { Standing }
 import ../hosting { Plan }
 import ../seating { Place }
@@ -12,18 +11,12 @@ import ../seats
 import ../sessions
 import ../tables
 import ./plans { plan_for }
-import ./users { neighbor }
+import ./users { resident }
 
 pub fn post(host: TestClient, plan: Plan) -> Text { host.send(Server.hosting.post(plan)) }
 
-pub fn post_in(host: TestClient, title: Title, district: District, day: Str) -> Text {
-  var plan = plan_for(title, day: day)
-  plan.details.district = district
-  post(host, plan)
-}
-
 pub fn changing(id: Str, plan: Plan) -> calls.ExportCall<Plan> {
-  Server.hosting.update(id, Edit.of(plan_for("Water"), plan))
+  Server.hosting.update(id, Edit.of(plan_for("Water", mix: small_mix), plan))
 }
 
 pub fn reschedule(host: TestClient, id: Str, clock: Str, seats: Int = 2) {
@@ -35,7 +28,7 @@ pub fn reschedule(host: TestClient, id: Str, clock: Str, seats: Int = 2) {
 }
 
 pub fn canceling(id: Str) -> calls.ExportCall<()> {
-  Server.hosting.cancel(id, Seen.of(plan_for("Water").details))
+  Server.hosting.cancel(id, Seen.of(plan_for("Water", mix: small_mix).details))
 }
 
 pub fn cancel(host: TestClient, id: Str) {
@@ -53,7 +46,7 @@ pub fn asking_for(id: Str) -> ExportCall<Bool> {
 
 // Has a newcomer by each of these names ask for a seat, and returns them.
 pub fn asked_by(names: Str, id: Str) -> List<TestClient> {
-  people = names.words().list().map(name => neighbor(name))
+  people = names.words().list().map(name => resident(name))
   for guest in people { _ = guest.send(asking_for(id)) }
   people
 }

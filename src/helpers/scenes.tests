@@ -1,54 +1,49 @@
 // Sessions and guests that many tests start from.
 import server/scenarios { TestClient, wait }
+import ../../share/mix { small_mix }
 import ../hosting { Plan }
 import ./actions { asked_by, asking_for, cancel, lists, post, reopening }
-import ./plans { plan_at, plan_for }
-import ./users { facilitator, neighbor, resident }
+import ./plans { plan_for }
+import ./users { facilitator, resident }
 
 // It has four seats, for at least two people of 60 or over, one of 18 to 29, and two from Maipú.
-pub fn posted_session() -> Text { post(facilitator("fran"), plan_for("Water")) }
+pub fn posted_session() -> Text { post(facilitator("fran"), plan_for("Water", mix: small_mix)) }
 
 // Ann has the one spare seat, and Bo and Cy are waiting for it.
 pub fn session_with_a_line(host: TestClient) -> (Text, List<TestClient>) {
-  id = post(host, plan_for("Water"))
-  people = ["ann", "bo", "cy"].map(name => resident(name, :from_30, :renca))
-  for person in people { _ = person.send(asking_for(id)) }
-  (id, people)
+  id = post(host, plan_for("Water", mix: small_mix))
+  (id, asked_by("ann bo cy", id))
 }
 
 pub data FullTable { fran: TestClient, guests: List<TestClient>, water: Text }
 
-// Fran's Water is in Maipú on 10 March 2030 from 18:30 to 20:30, with two seats and no minimums.
-// Ann and Bo are seated, and Cy and then Dee wait.
-pub fn full_table() -> FullTable {
-  fran = facilitator("fran")
-  water = post(fran, plan_at("Water", "18:30"))
-  guests = ["ann", "bo", "cy", "dee"].map(name => resident(name, :from_30, :renca))
-  for guest in guests { _ = guest.send(asking_for(water)) }
-  FullTable { fran, guests, water }
-}
-
-pub data Canceled { fran: TestClient, guests: List<TestClient>, water: Text }
-
-pub fn canceled_water(plan: Plan = plan_at("Water", "18:30")) -> Canceled {
+// By default, Fran's Water is in Maipú on 10 March 2030 from 18:30 to 20:30, with two seats and no
+// minimums. Ann and Bo are then seated, and Cy and then Dee wait.
+pub fn full_table(plan: Plan = plan_for("Water")) -> FullTable {
   fran = facilitator("fran")
   water = post(fran, plan)
   guests = asked_by("ann bo cy dee", water)
-  cancel(fran, water)
-  wait(1m)
-  Canceled { fran, guests, water }
+  FullTable { fran, guests, water }
 }
 
-pub fn Canceled.reopen(self) { @fran.send(reopening(@water)) }
+// The same, once Fran has canceled it and that has been mailed.
+pub fn canceled_water(plan: Plan = plan_for("Water")) -> FullTable {
+  scene = full_table(plan)
+  cancel(scene.fran, scene.water)
+  wait(1m)
+  scene
+}
 
-pub fn Canceled.lists(self) -> Text { lists(@fran, @water) }
+pub fn FullTable.reopen(self) { @fran.send(reopening(@water)) }
+
+pub fn FullTable.lists(self) -> Text { lists(@fran, @water) }
 
 // Each lasts two hours, so Pensions overlaps the other two, and Health starts as Water ends.
 pub fn water_pensions_health(host: TestClient) -> (Text, Text, Text) {
   (
-    post(host, plan_at("Water", "18:30")),
-    post(host, plan_at("Pensions", "19:00")),
-    post(host, plan_at("Health", "20:30")),
+    post(host, plan_for("Water")),
+    post(host, plan_for("Pensions", at: "19:00")),
+    post(host, plan_for("Health", at: "20:30")),
   )
 }
 
@@ -64,9 +59,9 @@ pub data ThreeLines {
 }
 
 pub fn three_lines() -> ThreeLines {
-  (fran, cy) = (facilitator("fran"), neighbor("cy"))
+  (fran, cy) = (facilitator("fran"), resident("cy"))
   (water, pensions, health) = water_pensions_health(fran)
-  schools = post(fran, plan_at("Schools", "18:30", day: "2030-03-11"))
+  schools = post(fran, plan_for("Schools", day: "2030-03-11"))
   ann = copy asked_by("ann bo", water)[0]
   _ = (asked_by("ed flo", pensions), asked_by("gus hal", schools))
   for id in [copy water, copy pensions, copy schools] { expect not cy.send(asking_for(id)) }
@@ -91,9 +86,9 @@ pub data BackToBack {
 
 pub fn back_to_back() -> BackToBack {
   (fran, gabi) = (facilitator("fran"), facilitator("gabi"))
-  (water, health) = (post(fran, plan_at("Water", "18:30")), post(gabi, plan_at("Health", "20:30")))
+  (water, health) = (post(fran, plan_for("Water")), post(gabi, plan_for("Health", at: "20:30")))
   [ann, bo] = asked_by("ann bo", water) else never
-  for guest in [copy ann, neighbor("dee"), copy bo, neighbor("cy")] {
+  for guest in [copy ann, resident("dee"), copy bo, resident("cy")] {
     _ = guest.send(asking_for(health))
   }
 

@@ -9,10 +9,8 @@ import ../seats
 
 pub fn facilitator(name: Str) -> TestClient { invited(name, :facilitator).0 }
 
-pub fn resident(name: Str, age: AgeGroup, district: District) -> TestClient {
+pub fn resident(name: Str, age: AgeGroup = :from_30, district: District = :renca) -> TestClient {
   newcomer = joined(name)
   newcomer.send(Server.seats.set_background(Background { age, district }))
   newcomer
 }
-
-pub fn neighbor(name: Str) -> TestClient { resident(name, :from_30, :maipu) }

@@ -2,7 +2,7 @@
 import test_tabs { BrowserTab, css }
 import server/scenarios { becomes_true, checkpoint, wait }
 import ../../share/districts { District }
-import ../../share/mix { Minimum }
+import ../../share/mix { Minimum, small_mix }
 import ../account { joined, signed_in }
 import ../helpers/actions { lists, post, reschedule }
 import ../helpers/plans { plan_for }
@@ -232,7 +232,7 @@ test "every field offers any comuna with its region, and a resident is counted i
   (name, region) = (district.label, district.region.label)
   play(() => {
     fran = facilitator("fran")
-    id = post(fran, plan_for("Water"))
+    id = post(fran, plan_for("Water", mix: small_mix))
     tab = fran.open_tab("/my-seats")
     tab.click("Give my details")
     tab.type(home, name)

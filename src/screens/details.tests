@@ -2,10 +2,10 @@
 import json
 import test_tabs { BrowserTab, css, open_tab }
 import server/scenarios
+import ../../share/mix { small_mix }
 import ../account { joined }
-import ../helpers/actions { post }
-import ../helpers/plans { plan_for }
-import ../helpers/users { facilitator, resident }
+import ../helpers/scenes { posted_session }
+import ../helpers/users { resident }
 import ../main { play }
 
 with scenarios, test_tabs
@@ -47,8 +47,8 @@ test "the welcome doesn't promise that details stay secret" {
 test "every form that asks for the details has the whole notice, in either language" {
   (language, notice) = each(("en", in_english), ("es", in_spanish))
   play(() => {
-    id = post(facilitator("fran"), plan_for("Water"))
-    (ann, bo) = (joined("ann"), resident("bo", :from_30, :renca))
+    id = posted_session()
+    (ann, bo) = (joined("ann"), resident("bo"))
     var forms = 0
     for person in [ann, bo] {
       for address in ["/", "/my-seats", "/sessions/{id}", "/account"] {

@@ -8,7 +8,7 @@ import /share/details { Details, Minutes }
 import /share/districts { District }
 import /share/mix { small_mix }
 import ../helpers/actions { asking_for, post }
-import ../helpers/plans { details_on }
+import ../helpers/plans { plan_for }
 import ../helpers/users { facilitator, resident }
 import ../hosting { Plan }
 import ../local_time
@@ -17,8 +17,7 @@ import ../main { play }
 with scenarios, test_tabs
 
 fn held(district: District, day: Str, clock: Str, minutes: Minutes = 120) -> Details {
-  starts_at = time.TimeOfDay.parse(clock) else panic("that isn't a time")
-  Details { ..details_on(day), district, starts_at, minutes }
+  plan_for("Water", at: clock, day: day, minutes: minutes, district: district).details
 }
 
 // Posts a session, reads its hours on a guest's pages, and cancels it to get a mail. The pages

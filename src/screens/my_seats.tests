@@ -1,9 +1,10 @@
 import test_tabs { BrowserTab, css }
 import server/scenarios { wait }
+import ../../share/mix { small_mix }
 import ../account { joined, signed_in }
-import ../helpers/actions { asking_for, cancel, canceling, leaving, post, post_in, wait_until }
-import ../helpers/plans { plan_at, plan_for }
-import ../helpers/scenes { full_table }
+import ../helpers/actions { asking_for, cancel, leaving, post, wait_until }
+import ../helpers/plans { plan_for }
+import ../helpers/scenes { full_table, posted_session }
 import ../helpers/tabs { titles, verdict }
 import ../helpers/users { facilitator, resident }
 import ../main { play }
@@ -15,23 +16,19 @@ fn badges(tab: BrowserTab) -> List<Text> { tab.texts(css(".badge")) }
 test "my upcoming places come first, and then those that are past or canceled" {
   play(() => {
     fran = facilitator("fran")
-    (ann, bo) = (resident("ann", :from_30, :renca), resident("bo", :from_30, :renca))
+    (ann, bo) = (resident("ann"), resident("bo"))
     tab = ann.open_tab("/my-seats")
     expect tab.is_visible("You haven't signed up for any upcoming session.")
 
-    (late, water) = (post_in(fran, "Late", :maipu, "2027-03-20"), post(fran, plan_for("Water")))
-    _ = bo.send(asking_for(late))
-    _ = bo.send(asking_for(post_in(fran, "Not mine", :maipu, "2027-03-04")))
-    for id in [
-      late,
-      copy water,
-      post_in(fran, "Soon", :maipu, "2027-03-05"),
-      post_in(fran, "Today", :maipu, "2027-03-01"),
-    ] {
-      _ = ann.send(asking_for(id))
-    }
+    late = post(fran, plan_for("Late", day: "2027-03-20", mix: small_mix))
+    water = post(fran, plan_for("Water", day: "2027-03-10", mix: small_mix))
+    not_mine = post(fran, plan_for("Not mine", day: "2027-03-04", mix: small_mix))
+    soon = post(fran, plan_for("Soon", day: "2027-03-05", mix: small_mix))
+    today = post(fran, plan_for("Today", day: "2027-03-01", mix: small_mix))
+    for id in [copy late, not_mine] { _ = bo.send(asking_for(id)) }
+    for id in [late, copy water, soon, today] { _ = ann.send(asking_for(id)) }
 
-    fran.send(canceling(water))
+    cancel(fran, water)
     tab.close()
     wait(15h)
     later = ann.open_tab("/my-seats")
@@ -43,8 +40,8 @@ test "my upcoming places come first, and then those that are past or canceled" {
 
 test "a resident gives their details, and is told why a change would cost a seat" {
   play(() => {
-    (id, bo) = (post(facilitator("fran"), plan_for("Water")), joined("bo"))
-    _ = resident("ann", :from_30, :renca).send(asking_for(id))
+    (id, bo) = (posted_session(), joined("bo"))
+    _ = resident("ann").send(asking_for(id))
     tab = bo.open_tab("/")
     tab.click("Give my details")
     tab.click("60+")
@@ -69,7 +66,7 @@ test "a session comes first while it's under way, and is past once it has ended"
   (clock, is_canceled) = each(("18:30", false), ("20:29", false), ("20:30", false), ("18:35", true))
   play(() => {
     scene = full_table()
-    health = post(scene.fran, plan_at("Health", "18:30", day: "2030-03-11"))
+    health = post(scene.fran, plan_for("Health", day: "2030-03-11"))
     expect scene.guests[0].send(asking_for(health))
     if is_canceled { cancel(scene.fran, scene.water) }
     wait_until(clock)

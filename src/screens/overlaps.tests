@@ -2,17 +2,17 @@
 import test_tabs { BrowserTab, css }
 import server/scenarios { becomes_true, wait }
 import ../helpers/actions { asked_by, asking_for, leaving, lists, post, reschedule }
-import ../helpers/plans { plan_at }
+import ../helpers/plans { plan_for }
 import ../helpers/scenes { back_to_back, three_lines, water_pensions_health }
 import ../helpers/tabs { titles, verdict }
-import ../helpers/users { facilitator, neighbor }
+import ../helpers/users { facilitator, resident }
 import ../main { play }
 
 with scenarios, test_tabs
 
 test "a session that overlaps my seat says so, and not that it has a seat for me" {
   play(() => {
-    ann = neighbor("ann")
+    ann = resident("ann")
     (water, pensions, _) = water_pensions_health(facilitator("fran"))
     expect ann.send(asking_for(water))
     tab = ann.open_tab("/")
@@ -85,7 +85,7 @@ test "a move names every seat and line that it would cost, and waits for a yes" 
     fran = facilitator("fran")
     (water, pensions, health) = water_pensions_health(fran)
     (early, late) =
-      (post(fran, plan_at("Schools", "09:00")), post(fran, plan_at("Housing", "14:00")))
+      (post(fran, plan_for("Schools", at: "09:00")), post(fran, plan_for("Housing", at: "14:00")))
     ann = copy asked_by("ann bo cy", water)[0]
     _ = (asked_by("di ed", early), asked_by("flo gus", late))
     for id in [health, early, copy late] { _ = ann.send(asking_for(id)) }
@@ -131,7 +131,7 @@ test "someone who loses the last seat while they're deciding is told why, in the
 
 test "a seat that's taken while a move is being decided isn't given up unseen" {
   play(() => {
-    (fran, ann) = (facilitator("fran"), neighbor("ann"))
+    (fran, ann) = (facilitator("fran"), resident("ann"))
     (water, pensions, health) = water_pensions_health(fran)
     expect ann.send(asking_for(water))
     tab = ann.open_tab("/sessions/{pensions}")
@@ -146,9 +146,9 @@ test "a seat that's taken while a move is being decided isn't given up unseen" {
 
 test "no move is offered out of a session that has begun" {
   play(() => {
-    (fran, ann) = (facilitator("fran"), neighbor("ann"))
-    expect ann.send(asking_for(post(fran, plan_at("Water", "18:30", day: "2027-03-01"))))
-    pensions = post(fran, plan_at("Pensions", "19:00", day: "2027-03-01"))
+    (fran, ann) = (facilitator("fran"), resident("ann"))
+    expect ann.send(asking_for(post(fran, plan_for("Water", day: "2027-03-01"))))
+    pensions = post(fran, plan_for("Pensions", at: "19:00", day: "2027-03-01"))
     wait(12h + 45m)  // It's now just after 18:45.
     tab = ann.open_tab("/sessions/{pensions}")
     expect verdict(tab) == "Overlaps a seat of yours" and tab.count(css("aside button")) == 0

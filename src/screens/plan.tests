@@ -1,9 +1,10 @@
 import test_tabs { BrowserTab, css }
 import server/scenarios { becomes_true, wait }
+import ../../share/mix { small_mix }
 import ../account { joined, signed_in }
-import ../helpers/actions { changing, post }
+import ../helpers/actions { changing }
 import ../helpers/plans { plan_for }
-import ../helpers/scenes { session_with_a_line }
+import ../helpers/scenes { posted_session, session_with_a_line }
 import ../helpers/tabs { fill_in, pick }
 import ../helpers/users { facilitator }
 import ../main { play }
@@ -66,7 +67,7 @@ test "lowering a minimum seats the next in line, and keeps what an admin changed
     tab = fran.open_tab("/tables/{id}")
     tab.click("Edit")
     tab.type("60+", "1")
-    _ = signed_in("admin").send(changing(id, plan_for("Rivers")))
+    _ = signed_in("admin").send(changing(id, plan_for("Rivers", mix: small_mix)))
     expect becomes_true(5s, () => tab.value("Topic") == "Rivers")
     tab.click("Save")
     expect tab.address() == "/tables/{id}/edit"  // The first press only points out the change.
@@ -78,7 +79,7 @@ test "lowering a minimum seats the next in line, and keeps what an admin changed
 
 test "the forms aren't shown to those who can't use them" {
   play(() => {
-    id = post(facilitator("fran"), plan_for("Water"))
+    id = posted_session()
     expect joined("ann").open_tab("/tables/new").is_visible("That's only for facilitators.")
     expect facilitator("gabi")
       .open_tab("/tables/{id}/edit")

@@ -1,8 +1,8 @@
 import test_tabs { BrowserTab, css, open_tab }
 import server/scenarios { becomes_true, wait }
-import ../../share/mix { Minimum, Mix }
+import ../../share/mix { Minimum, Mix, small_mix }
 import ../account { join_by_form, joined }
-import ../helpers/actions { asking_for, canceling, changing, leaving, post, post_in, standing_of }
+import ../helpers/actions { asked_by, asking_for, canceling, changing, leaving, post, standing_of }
 import ../helpers/plans { plan_for }
 import ../helpers/scenes { posted_session, session_with_a_line }
 import ../helpers/tabs { titles, verdict }
@@ -19,7 +19,7 @@ test "a visitor reads the promise, joins, gives two details and has a seat" {
     tab = open_tab("/")
     tab.click("Water")
     expect tab.texts(css(".facts li")) == [
-      "Wednesday, March 10, 2027",
+      "Sunday, March 10, 2030",
       "6:30 PM – 8:30 PM",
       "Public library, Maipú",
       "Facilitated by fran",
@@ -43,7 +43,7 @@ test "someone who has to wait is shown other sessions, and sees their seat come"
   play(() => {
     fran = facilitator("fran")
     (id, people) = session_with_a_line(fran)
-    _ = post_in(fran, "Pensions", :renca, "2027-03-12")
+    _ = post(fran, plan_for("Pensions", day: "2030-03-12", district: :renca, mix: small_mix))
     tab = people[1].open_tab("/sessions/{id}")
     expect verdict(tab) == "No. 1 on the waiting list" and titles(tab) == ["Pensions"]
     expect counts(tab) == "1 of 4 seats taken · 2 waiting"
@@ -69,8 +69,7 @@ test "someone who is waiting is told why any seats are empty, and no group is na
   play(() => {
     mix = Mix { seats, ages: [Minimum { group: :from_60, count: kept }], districts: [] }
     id = post(facilitator("fran"), plan_for("Water", mix: mix))
-    people = ["ann", "bo", "cy"].map(name => resident(name, :from_30, :renca))
-    for person in people { _ = person.send(asking_for(id)) }
+    people = asked_by("ann bo cy", id)
     for address in ["/sessions/{id}", "/my-seats"] {
       expect people[2].open_tab(address).texts(css(".why-waiting")).join("") == why
       expect people[0].open_tab(address).count(css(".why-waiting")) == 0
@@ -81,8 +80,8 @@ test "someone who is waiting is told why any seats are empty, and no group is na
 test "of two people who both see the spare seat, the slower is told that they're waiting" {
   play(() => {
     id = posted_session()
-    ann = resident("ann", :from_30, :renca).open_tab("/sessions/{id}")
-    bo = resident("bo", :from_30, :renca).open_tab("/sessions/{id}")
+    ann = resident("ann").open_tab("/sessions/{id}")
+    bo = resident("bo").open_tab("/sessions/{id}")
     bo.set_network(:late_request(2s))
     bo.click("Ask for a seat")
     ann.click("Ask for a seat")
@@ -106,11 +105,11 @@ test "a request counts once, whatever the network does" {
 test "a screen that's out of date doesn't sign anyone up for another day" {
   play(() => {
     fran = facilitator("fran")
-    id = post(fran, plan_for("Water"))
+    id = post(fran, plan_for("Water", mix: small_mix))
     tab = resident("ann", :from_60, :maipu).open_tab("/sessions/{id}")
     tab.set_network(:late_request(2s))
     tab.click("Ask for a seat")
-    _ = fran.send(changing(id, plan_for("Water", day: "2027-03-11")))
+    _ = fran.send(changing(id, plan_for("Water", day: "2030-03-11", mix: small_mix)))
     expect becomes_true(9s, () => tab.is_visible("This session has just changed. Read it again."))
     expect verdict(tab) == "There's a seat for you"
   })
@@ -134,9 +133,9 @@ test "leaving the waiting list doesn't give up a seat that has just come" {
 test "a clash is pointed out, and a canceled session offers nothing but others" {
   play(() => {
     (fran, ann) = (facilitator("fran"), resident("ann", :from_60, :maipu))
-    id = post(fran, plan_for("Water"))
-    _ = ann.send(asking_for(post_in(fran, "Pensions", :renca, "2027-03-10")))
-    _ = post_in(fran, "Housing", :renca, "2027-03-12")
+    id = post(fran, plan_for("Water", mix: small_mix))
+    _ = ann.send(asking_for(post(fran, plan_for("Pensions", district: :renca, mix: small_mix))))
+    _ = post(fran, plan_for("Housing", day: "2030-03-12", district: :renca, mix: small_mix))
     tab = ann.open_tab("/sessions/{id}")
     expect tab.has_text(css(".held-seats"), "You have a seat at the same time at:")
     expect tab.texts(css(".held-seats a")) == ["Pensions"]

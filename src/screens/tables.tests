@@ -16,10 +16,10 @@ fn rows(tab: BrowserTab) -> List<Text> { tab.texts(css("tbody .row-link")) }
 test "the overview adds up the open tables, and names what each lacks" {
   play(() => {
     (fran, gabi) = (facilitator("fran"), facilitator("gabi"))
-    rivers = post(fran, plan_for("Rivers", day: "2027-03-02"))
+    rivers = post(fran, plan_for("Rivers", day: "2027-03-02", mix: small_mix))
     no_minimums = Mix { seats: 6, ages: [], districts: [] }
     lakes = post(gabi, plan_for("Lakes", day: "2027-03-03", mix: no_minimums))
-    fran.send(canceling(post(fran, plan_for("Water"))))
+    fran.send(canceling(post(fran, plan_for("Water", mix: small_mix))))
     for name in ["ann", "bo", "cy"] {
       person = resident(name, :from_18, if name == "ann" { :maipu } else { :renca })
       _ = (person.send(asking_for(rivers)), person.send(asking_for(lakes)))
@@ -107,7 +107,7 @@ test "only those who manage a table see how far past its minimum a group is" {
     fran = facilitator("fran")
     mix = Mix { seats: 12, ages: [Minimum { group: :from_30, count: 1 }], districts: [] }
     id = post(fran, plan_for("Water", mix: mix))
-    for name in ["ann", "bo", "cy"] { _ = resident(name, :from_30, :renca).send(asking_for(id)) }
+    for name in ["ann", "bo", "cy"] { _ = resident(name).send(asking_for(id)) }
     for manager in [fran, signed_in("admin")] {
       expect figures(manager.open_tab("/tables/{id}")) == ["30–44", "3 (min. 1)", "Met"]
     }
