@@ -7,7 +7,7 @@ import ../share/details { Title }
 import ../share/districts { District }
 import ../share/mix { Minimum, Mix, person, small_mix }
 import ./account { joined, signed_in }
-import ./helpers/actions { asking_for, leaving, moving, post, reschedule, standing_of }
+import ./helpers/actions { asking_for, edit_plan, leaving, moving, post, standing_of }
 import ./helpers/plans { plan_for }
 import ./helpers/users { facilitator, resident }
 import ./hosting { Plan }
@@ -159,7 +159,7 @@ test "a guest's facilitator or neighbor can't tell where else they have a place"
     )
 
     expect ann.send(asking_for(health)) and cy.send(asking_for(health))
-    reschedule(gabi, health, "20:00")
+    edit_plan(gabi, health, at: "20:00")
     cy.send(moving(cy, water))
   })
 }

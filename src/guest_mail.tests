@@ -3,8 +3,8 @@ import server/scenarios { Checkpoint, TestClient, checkpoint, kill, set_peer, st
 import ../share/details { Minutes }
 import ../share/mix { Mix, person, small_mix }
 import ./account { signed_in }
-import ./helpers/actions { asking_for, canceling, changing, leaving, reopening, standing_of }
-import ./helpers/plans { plan_for }
+import ./helpers/actions { asking_for, canceling, edit_plan, leaving, reopening, standing_of }
+import ./helpers/inbox { after_outage, mails_to, news_since, only_mail }
 import ./helpers/scenes { session_with_a_line }
 import ./helpers/users { facilitator }
 import ./hosting { Plan }
@@ -16,22 +16,16 @@ import ./seats
 
 with scenarios
 
-// Returns the English line of each mail that Ann, Bo and Cy have been sent.
-fn news_since(since: Checkpoint) -> List<Text> {
-  wait(1m)
-  ["ann", "bo", "cy"].map(name => {
-    mails = since.outgoing_calls("MAIL {name}@example.com")
-    mails.map(it => Text(it.body.lines()[1])).join(" + ")
-  })
-}
+// The guests at `session_with_a_line`.
+const guests: List<Text> = ["ann", "bo", "cy"]
 
 test "only the person who moves up is mailed, with the time, the place and a link" {
   play(() => {
     (id, people) = session_with_a_line(facilitator("fran"))
     since = checkpoint()
     people[0].send(leaving(id, :seat))
-    expect news_since(since) == ["", News.seated.in_english(), ""]
-    expect since.outgoing_calls("MAIL bo@example.com")[0].body.lines()[3..] == [
+    expect news_since(since, guests) == ["", News.seated.in_english(), ""]
+    expect mails_to(since, "bo")[0].body.lines()[3..] == [
       "Water",
       "10-03-2030, 18:30 – 20:30",
       "Public library, Maipú",
@@ -48,7 +42,7 @@ test "someone who is taken off the list is told once, and so is whoever gets the
       (Server.hosting.remove_guest(id, id_of(signed_in("admin"), "ann")), checkpoint())
     fran.send(removing)
     fran.send(removing)
-    expect news_since(since) == [News.removed.in_english(), News.seated.in_english(), ""]
+    expect news_since(since, guests) == [News.removed.in_english(), News.seated.in_english(), ""]
   })
 }
 
@@ -58,11 +52,11 @@ test "everyone hears of a new day, but not of a new title or more seats" {
     (id, _) = session_with_a_line(fran)
     (is_moved, since) = (each(true, false), checkpoint())
     if is_moved {
-      _ = fran.send(changing(id, plan_for("Water", day: "2030-03-11", mix: small_mix)))
-      expect news_since(since) == List.filled(3, Text(News.moved.in_english()))
+      edit_plan(fran, id, day: "2030-03-11")
+      expect news_since(since, guests) == List.filled(3, Text(News.moved.in_english()))
     } else {
-      _ = fran.send(changing(id, plan_for("Rivers", mix: Mix { ..small_mix, seats: 5 })))
-      expect news_since(since) == ["", News.seated.in_english(), ""]
+      edit_plan(fran, id, title: "Rivers", seats: 5)
+      expect news_since(since, guests) == ["", News.seated.in_english(), ""]
     }
   })
 }
@@ -79,7 +73,7 @@ test "everyone hears of a cancellation, even if the relay is down and the server
     since = checkpoint()
     start([])
     wait(10m)
-    expect news_since(since) == List.filled(3, Text(News.canceled.in_english()))
+    expect news_since(since, guests) == List.filled(3, Text(News.canceled.in_english()))
   })
 }
 
@@ -88,46 +82,34 @@ test "someone who moves up because another corrected their details is mailed" {
     (_, people) = session_with_a_line(facilitator("fran"))
     since = checkpoint()
     people[0].send(Server.seats.set_background(person(:from_60, :maipu)))
-    expect news_since(since) == ["", News.seated.in_english(), ""]
+    expect news_since(since, guests) == ["", News.seated.in_english(), ""]
   })
 }
 
 // ## Edits
-
-// Edits the saved plan, and returns the mails that each of Ann, Bo and Cy is then sent.
-fn mails_about(host: TestClient, id: Str, change: fn(edit Plan)) -> List<List<Text>> {
-  (plan, since) = (host.send(Server.hosting.saved_plan(id)), checkpoint())
-  var changed = copy plan
-  change(edit changed)
-  _ = host.send(Server.hosting.update(id, Edit.of(plan, changed)))
-  wait(1m)
-  ["ann", "bo", "cy"].map(name => {
-    since.outgoing_calls("MAIL {name}@example.com").map(it => Text(it.body))
-  })
-}
 
 test "a new length is mailed once to those seated and waiting, with both hours" {
   play(() => {
     fran = facilitator("fran")
     (id, people) = session_with_a_line(fran)
     news = "{News.moved.in_spanish()}\n{News.moved.in_english()}\n\nWater\n10-03-2030"
-    for mails in mails_about(fran, id, (edit plan) => { plan.details.minutes = 300 }) {
-      expect mails.size == 1 and mails[0].lines().join("\n").starts_with("{news}, 18:30 – 23:30\n")
+    before_longer = checkpoint()
+    edit_plan(fran, id, minutes: 300)
+    for name in guests {
+      expect only_mail(before_longer, name).starts_with("{news}, 18:30 – 23:30\n")
     }
 
     expect people.map(it => standing_of(it, id)) == [:seated, :waiting(1), :waiting(2)]
-    shorter_and_elsewhere = mails_about(fran, id, (edit plan) => {
-      plan.details.venue = "Town hall"
-      plan.details.minutes = 90
-    })
-
-    for mails in shorter_and_elsewhere {
-      expect mails.size == 1
-      expect mails[0].lines()[4..6] == ["10-03-2030, 18:30 – 20:00", "Town hall, Maipú"]
+    before_elsewhere = checkpoint()
+    edit_plan(fran, id, venue: "Town hall", minutes: 90)
+    for name in guests {
+      expect only_mail(before_elsewhere, name).lines()[4..6]
+        == ["10-03-2030, 18:30 – 20:00", "Town hall, Maipú"]
     }
 
-    described = mails_about(fran, id, (edit plan) => { plan.details.description = "Bring a pen." })
-    expect described.all(mails => mails.is_empty())
+    before_described = checkpoint()
+    edit_plan(fran, id, description: "Bring a pen.")
+    expect news_since(before_described, guests) == ["", "", ""]
   })
 }
 
@@ -136,10 +118,9 @@ test "someone who moves up by the edit that changes the day hears of both in one
     fran = facilitator("fran")
     (id, _) = session_with_a_line(fran)
     since = checkpoint()
-    larger = Mix { ..small_mix, seats: 5 }
-    _ = fran.send(changing(id, plan_for("Water", day: "2030-03-11", mix: larger)))
+    edit_plan(fran, id, day: "2030-03-11", seats: 5)
     moved = Text(News.moved.in_english())
-    expect news_since(since) == [copy moved, "{News.seated.in_english()} {moved}", moved]
+    expect news_since(since, guests) == [copy moved, "{News.seated.in_english()} {moved}", moved]
   })
 }
 
@@ -172,18 +153,20 @@ test "any edit sends one mail to each guest who has to plan differently, and no 
     fran = facilitator("fran")
     (id, people) = session_with_a_line(fran)
     before = people.map(it => it.send(Server.sessions.one(id)))
-    mails = mails_about(fran, id, (edit plan) => {
-      for change in changes { apply(edit plan, change) }
-    })
-
+    (plan, since) = (fran.send(Server.hosting.saved_plan(id)), checkpoint())
+    var changed = copy plan
+    for change in changes { apply(edit changed, change) }
+    _ = fran.send(Server.hosting.update(id, Edit.of(plan, changed)))
+    wait(1m)
     for who, guest in people {
       after = guest.send(Server.sessions.one(id))
       is_moved = arrangements(after) != arrangements(before[who])
       is_newly_seated = place_in(after) != place_in(before[who])
-      expect mails[who].size == Int(is_moved or is_newly_seated)
-      for body in mails[who] {
-        expect body.contains(News.moved.in_english()) == is_moved
-        expect body.contains(News.seated.in_english()) == is_newly_seated
+      mails = mails_to(since, guests[who])
+      expect mails.size == Int(is_moved or is_newly_seated)
+      for mail in mails {
+        expect mail.body.contains(News.moved.in_english()) == is_moved
+        expect mail.body.contains(News.seated.in_english()) == is_newly_seated
       }
     }
   })
@@ -191,28 +174,18 @@ test "any edit sends one mail to each guest who has to plan differently, and no 
 
 // ## Mail that's late
 
-// Returns what they're sent once the relay is back.
-fn news_after_outage(meanwhile: fn()) -> List<Text> {
-  set_peer("smtp", :down)
-  meanwhile()
-  since = checkpoint()
-  set_peer("smtp", :ok)
-  wait(20m)
-  news_since(since)
-}
-
 test "someone who moves up and is then taken off the list isn't told that the seat is theirs" {
   play(() => {
     fran = facilitator("fran")
     (id, people) = session_with_a_line(fran)
     removing = Server.hosting.remove_guest(id, id_of(signed_in("admin"), "bo"))
-    news = news_after_outage(() => {
+    since = after_outage(() => {
       people[0].send(leaving(id, :seat))
       wait(5m)
       fran.send(removing)
     })
 
-    expect news == ["", News.removed.in_english(), News.seated.in_english()]
+    expect news_since(since, guests) == ["", News.removed.in_english(), News.seated.in_english()]
   })
 }
 
@@ -221,12 +194,13 @@ test "someone who is taken off the list hears of it, even if the session is then
     fran = facilitator("fran")
     (id, _) = session_with_a_line(fran)
     removing = Server.hosting.remove_guest(id, id_of(signed_in("admin"), "ann"))
-    news = news_after_outage(() => {
+    since = after_outage(() => {
       fran.send(removing)
       fran.send(canceling(id))
     })
 
-    expect news == [News.removed, :canceled, :canceled].map(it => Text(it.in_english()))
+    expect news_since(since, guests)
+      == [News.removed, :canceled, :canceled].map(it => Text(it.in_english()))
   })
 }
 
@@ -234,14 +208,13 @@ test "of a letter's two pieces of news, only what's still true is sent" {
   play(() => {
     fran = facilitator("fran")
     (id, people) = session_with_a_line(fran)
-    larger = Mix { ..small_mix, seats: 5 }
-    news = news_after_outage(() => {
-      _ = fran.send(changing(id, plan_for("Water", day: "2030-03-11", mix: larger)))
+    since = after_outage(() => {
+      edit_plan(fran, id, day: "2030-03-11", seats: 5)
       people[1].send(leaving(id, :seat))
       expect not people[1].send(asking_for(id))
     })
 
-    expect news[1] == News.moved.in_english()
+    expect news_since(since, guests)[1] == News.moved.in_english()
   })
 }
 
@@ -307,7 +280,7 @@ test "whatever happens in an outage, guests are then told what they missed, and 
     (ids, looking) = (["ann", "bo", "cy"].map(name => id_of(admin, name)), Server.sessions.one(id))
     var last_seen = people.map(it => it.send(looking))
     var is_canceled = false, missed_reopening = [false; 3]
-    news = news_after_outage(() => {
+    since = after_outage(() => {
       for event in events {
         if is_canceled and event is not :reopen { continue }
         plan = fran.send(Server.hosting.saved_plan(id))
@@ -323,7 +296,7 @@ test "whatever happens in an outage, guests are then told what they missed, and 
           :postpone => apply(edit changed, :day)
           :change(changes) => for change in changes { apply(edit changed, change) }
           :cancel => {
-            fran.send(Server.hosting.cancel(id, Seen.of(plan.details)))
+            fran.send(canceling(id))
             is_canceled = true
           }
           :reopen => {
@@ -346,6 +319,7 @@ test "whatever happens in an outage, guests are then told what they missed, and 
       }
     })
 
+    news = news_since(since, guests)
     for who, guest in people {
       check_news(news[who], last_seen[who], guest.send(looking), missed_reopening[who])
     }

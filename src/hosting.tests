@@ -1,7 +1,7 @@
 import server/scenarios { TestClient, anonymous, kill, start, wait }
 import ../share/mix { small_mix }
 import ./account { joined, signed_in }
-import ./helpers/actions { asking_for, canceling, changing, post, standing_of }
+import ./helpers/actions { asking_for, canceling, edit_plan, post, standing_of }
 import ./helpers/plans { plan_for }
 import ./helpers/scenes { session_with_a_line }
 import ./helpers/users { facilitator, resident }
@@ -48,23 +48,29 @@ test "another seat, or a lower minimum, moves the line up" with scenarios {
     fran = facilitator("fran")
     (id, people) = session_with_a_line(fran)
     mix = each(Mix { ..small_mix, seats: 5 }, Mix { ..small_mix, ages: [] })
-    _ = fran.send(changing(id, plan_for("Water", mix: mix)))
+    edit_plan(fran, id, mix: mix)
     expect people.map(it => standing_of(it, id)) == [:seated, :seated, :waiting(1)]
   })
+}
+
+// An edit from a form that was opened when the session was posted.
+fn renaming(id: Str) -> calls.ExportCall<Plan> {
+  (posted, renamed) = (plan_for("Water", mix: small_mix), plan_for("Lakes", mix: small_mix))
+  Server.hosting.update(id, Edit.of(posted, renamed))
 }
 
 test "an edit can't squeeze out a guest, go back in time, or undo another edit" with scenarios {
   play(() => {
     fran = facilitator("fran")
     (id, people) = session_with_a_line(fran)
-    expect fran.send(changing(id, plan_for("Water", mix: Mix { ..small_mix, seats: 3 }))) fails e
+    expect edit_plan(fran, id, seats: 3) fails e
       and e.message.starts_with("With the people already seated")
-    expect fran.send(changing(id, plan_for("Water", day: "2027-02-01", mix: small_mix))) fails e
+    expect edit_plan(fran, id, day: "2027-02-01") fails e
       and e.message == "That day and time have already passed."
-    _ = signed_in("admin").send(changing(id, plan_for("Rivers", mix: small_mix)))
-    expect fran.send(changing(id, plan_for("Lakes", mix: small_mix))) fails e
-      and e.code == "changed_elsewhere"
-    expect fran.send(canceling(id)) fails e and e.code == "changed_elsewhere"
+    (late_edit, late_cancellation) = (renaming(id), canceling(id))
+    edit_plan(signed_in("admin"), id, title: "Rivers")
+    expect fran.send(late_edit) fails e and e.code == "changed_elsewhere"
+    expect fran.send(late_cancellation) fails e and e.code == "changed_elsewhere"
     expect standing_of(people[0], id) is :seated
   })
 }
@@ -73,7 +79,7 @@ test "a session that's moved closes at its new time" with scenarios {
   play(() => {
     fran = facilitator("fran")
     id = post(fran, plan_for("Water", mix: small_mix))
-    _ = fran.send(changing(id, plan_for("Water", day: "2027-03-01", mix: small_mix)))
+    edit_plan(fran, id, day: "2027-03-01")
     wait(13h)
     expect fran.send(Server.sessions.one(id)).phase is :under_way
     expect fran.send(canceling(id)) fails e and e.message == "This session has already started."
@@ -89,7 +95,7 @@ test "a canceled session takes no more changes, and only its guests still list i
     expect people[0].send(Server.sessions.mine())[0].phase is :canceled
     expect resident("di", :from_60, :maipu).send(asking_for(id)) fails e
       and e.message == "This session has been canceled."
-    expect fran.send(changing(id, plan_for("Rivers", mix: small_mix))) fails e
+    expect edit_plan(fran, id, title: "Rivers") fails e
       and e.message == "This session has been canceled."
   })
 }
@@ -110,8 +116,7 @@ test "nobody else can edit or cancel a session, or take a guest off its list" wi
     (id, people) = session_with_a_line(facilitator("fran"))
     removing = Server.hosting.remove_guest(id, id_of(signed_in("admin"), "ann"))
     for outsider in [facilitator("gabi"), copy people[1]] {
-      expect outsider.send(changing(id, plan_for("Rivers", mix: small_mix))) fails e
-        and e.kind is :forbidden
+      expect outsider.send(renaming(id)) fails e and e.kind is :forbidden
       expect outsider.send(canceling(id)) fails e and e.kind is :forbidden
       expect outsider.send(removing) fails e and e.kind is :forbidden
     }

@@ -3,25 +3,17 @@ import server/scenarios {
   Behavior, Checkpoint, OutgoingCall, PeerResponse, checkpoint, kill, set_peer, set_peer_behavior,
   start, stored_rows, wait,
 }
-import ./helpers/actions { asking_for, cancel, post, reopening, reschedule }
+import ./helpers/actions { asking_for, canceling, edit_plan, post, reopening }
+import ./helpers/inbox { english_subject, mails_to, subjects }
 import ./helpers/plans { plan_for }
-import ./helpers/scenes { full_table }
+import ./helpers/scenes { full_table, full_table_names }
 import ./main { play }
 
 with scenarios
 
-const everyone: List<Text> = ["ann", "bo", "cy", "dee"]
 const moved = "The time or place has changed"
 const canceled = "The session is canceled"
 const on_again = "The session is on again"
-
-fn english_subject(mail: OutgoingCall) -> Text {
-  mail.header("subject").cut_text(" / ").1 else panic("a subject is in both languages")
-}
-
-fn subjects(since: Checkpoint, name: Str) -> List<Text> {
-  since.outgoing_calls("MAIL {name}@example.com").map(it => english_subject(it))
-}
 
 fn answer_for_ann(status: Int) {
   behavior = Behavior { response: :status(status), path: "ann@example.com" }
@@ -32,13 +24,13 @@ test "a second move isn't mailed until a slow relay has accepted the first" {
   play(() => {
     (scene, since) = (full_table(), checkpoint())
     set_peer("smtp", :slow(4s))
-    reschedule(scene.fran, scene.water, "19:00")
+    edit_plan(scene.fran, scene.water, at: "19:00")
     wait(1s)
     set_peer("smtp", :ok)
-    reschedule(scene.fran, scene.water, "20:00")
+    edit_plan(scene.fran, scene.water, at: "20:00")
     wait(5s)
-    for name in everyone {
-      mails = since.outgoing_calls("MAIL {name}@example.com")
+    for name in full_table_names {
+      mails = mails_to(since, name)
       expect mails.map(it => Text(it.body.lines()[4]))
         == ["10-03-2030, 19:00 – 21:00", "10-03-2030, 20:00 – 22:00"]
       expect mails[1].at >= mails[0].at + 4s.ms()
@@ -50,11 +42,11 @@ test "a mail that was put off isn't overtaken by a newer one, and holds up nobod
   play(() => {
     (scene, since) = (full_table(), checkpoint())
     answer_for_ann(451)
-    reschedule(scene.fran, scene.water, "19:00")
+    edit_plan(scene.fran, scene.water, at: "19:00")
     wait(1s)
-    cancel(scene.fran, scene.water)
+    scene.fran.send(canceling(scene.water))
     wait(1s)
-    for name in everyone[1..] { expect subjects(since, name) == [moved, canceled] }
+    for name in full_table_names[1..] { expect subjects(since, name) == [moved, canceled] }
     set_peer("smtp", :ok)
     scene.fran.send(reopening(scene.water))
     wait(20m)
@@ -68,30 +60,30 @@ test "an address that the relay keeps hanging at holds up nobody else's mail" {
     health = post(scene.fran, plan_for("Health", at: "20:30"))
     expect scene.guests[0].send(asking_for(health))
     set_peer("smtp", :stall)
-    cancel(scene.fran, health)
+    scene.fran.send(canceling(health))
     since = checkpoint()
-    while since.outgoing_calls("MAIL ann@example.com").size < 8 { wait(1m) }
+    while mails_to(since, "ann").size < 8 { wait(1m) }
     set_peer("smtp", :ok)  // Ann's latest try still hangs.
-    cancel(scene.fran, scene.water)
+    scene.fran.send(canceling(scene.water))
     wait(1s)
-    for name in everyone[1..] { expect subjects(since, name) == [canceled] }
+    for name in full_table_names[1..] { expect subjects(since, name) == [canceled] }
   })
 }
 
 test "a mail that's cut off before the relay has accepted it is sent again, before the next" {
   play(() => {
     (scene, since) = (full_table(), checkpoint())
-    cancel(scene.fran, scene.water)
+    scene.fran.send(canceling(scene.water))
     wait(1s)
     set_peer("smtp", :slow(4s))
     scene.fran.send(reopening(scene.water))
     wait(1s)
     set_peer("smtp", :down)
-    reschedule(scene.fran, scene.water, "19:00")
+    edit_plan(scene.fran, scene.water, at: "19:00")
     wait(5s)
     set_peer("smtp", :ok)
     wait(1m)
-    for name in everyone {
+    for name in full_table_names {
       expect subjects(since, name) == [canceled, on_again, on_again, moved]
     }
   })
@@ -101,9 +93,9 @@ test "the order outlasts a crash" {
   play(() => {
     (scene, since) = (full_table(), checkpoint())
     answer_for_ann(451)
-    reschedule(scene.fran, scene.water, "19:00")
+    edit_plan(scene.fran, scene.water, at: "19:00")
     wait(1s)
-    cancel(scene.fran, scene.water)
+    scene.fran.send(canceling(scene.water))
     wait(1s)
     kill()
     set_peer("smtp", :ok)
@@ -118,13 +110,13 @@ test "if the relay refuses connections until just after a reopening, that's the 
   play(() => {
     (scene, since) = (full_table(), checkpoint())
     set_peer("smtp", :down)
-    cancel(scene.fran, scene.water)
+    scene.fran.send(canceling(scene.water))
     wait(10s)
     scene.fran.send(reopening(scene.water))
     wait(5s)
     set_peer("smtp", :ok)
     wait(1m)
-    for name in everyone { expect subjects(since, name) == [on_again] }
+    for name in full_table_names { expect subjects(since, name) == [on_again] }
   })
 }
 
@@ -134,11 +126,11 @@ test "a mail is given up if it's refused, or after three days, and the next one 
   play(() => {
     (scene, since) = (full_table(), checkpoint())
     answer_for_ann(status)
-    reschedule(scene.fran, scene.water, "19:00")
+    edit_plan(scene.fran, scene.water, at: "19:00")
     wait(1s)
     answer_for_ann(451)
     wait(trouble / 2)
-    reschedule(scene.fran, scene.water, "20:00")
+    edit_plan(scene.fran, scene.water, at: "20:00")
     wait(trouble / 2)
     expect stored_rows("outbox").size == if is_given_up { 1 } else { 2 }
     set_peer("smtp", :ok)
@@ -208,11 +200,11 @@ test "whatever the relay does, it gets a guest's mails one at a time, in the ord
         scene.fran.send(reopening(scene.water))
         events.push(on_again)
       } else if step.is_move {
-        reschedule(scene.fran, scene.water, "1{hour}:00")
+        edit_plan(scene.fran, scene.water, at: "1{hour}:00")
         hours = "1{hour}:00 – 1{hour + 2}:00"
         events.push(moved)
       } else {
-        cancel(scene.fran, scene.water)
+        scene.fran.send(canceling(scene.water))
         events.push(canceled)
       }
 
@@ -222,8 +214,8 @@ test "whatever the relay does, it gets a guest's mails one at a time, in the ord
     set_relay(:fine)
     relays.push((scenarios.now(), :fine))
     wait(20m)
-    for name in everyone {
-      mails = since.outgoing_calls("MAIL {name}@example.com")
+    for name in full_table_names {
+      mails = mails_to(since, name)
       told = mails.filter(it => not is_cut_off(it, relays)).map(it => english_subject(it))
       expect follows(told, events) and told.last() == events.last()
       if mails.last() is some(latest) { expect latest.body.contains(hours) }

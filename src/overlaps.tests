@@ -6,8 +6,10 @@ import time
 import server/scenarios { Checkpoint, TestClient, checkpoint, kill, set_peer, start, wait }
 import ../share/mix { Minimum, Mix, person }
 import ./account { signed_in }
-import ./helpers/actions { asked_by, asking_for, cancel, leaving, lists, moving, post, reschedule }
-import ./helpers/inbox { named_in_mail }
+import ./helpers/actions {
+  asked_by, asking_for, canceling, edit_plan, leaving, lists, moving, post,
+}
+import ./helpers/inbox { after_outage, named_in_mail, only_mail }
 import ./helpers/plans { keeping_one, plan_for }
 import ./helpers/scenes { back_to_back, three_lines, water_pensions_health }
 import ./helpers/users { facilitator, resident }
@@ -17,13 +19,6 @@ import ./tables
 import ./seats
 
 with scenarios
-
-fn only_mail(since: Checkpoint, name: Str) -> Text {
-  wait(1m)
-  mails = since.outgoing_calls("MAIL {name}@example.com")
-  expect mails.size == 1
-  mails[0].body.lines().join("\n")
-}
 
 // ## Asking
 
@@ -40,7 +35,7 @@ test "a seat keeps someone from asking for any session that overlaps it in real 
     }
 
     expect ann.send(asking_for(health))
-    cancel(fran, water)
+    fran.send(canceling(water))
     expect ann.send(asking_for(pensions)) fails e and e.message.contains("a seat at “Health”")
     expect ann.send(asking_for(island))
   })
@@ -112,13 +107,12 @@ test "a late mail names a line that was left, unless they're in it again" {
   has_rejoined = each(false, true)
   play(() => {
     scene = three_lines()
-    set_peer("smtp", :down)
-    scene.ann.send(leaving(scene.water, :seat))
-    scene.cy.send(leaving(scene.water, :seat))
-    if has_rejoined { _ = scene.cy.send(asking_for(scene.pensions)) }
-    since = checkpoint()
-    set_peer("smtp", :ok)
-    wait(20m)
+    since = after_outage(() => {
+      scene.ann.send(leaving(scene.water, :seat))
+      scene.cy.send(leaving(scene.water, :seat))
+      if has_rejoined { _ = scene.cy.send(asking_for(scene.pensions)) }
+    })
+
     if has_rejoined {
       expect named_in_mail(since, "cy").is_empty()
     } else {
@@ -155,7 +149,7 @@ const passed_over = "Your turn came at this session while you had a seat at the 
 test "an edit's one mail names each guest's own sessions that now clash, and nobody else's" {
   play(() => {
     (scene, since) = (back_to_back(), checkpoint())
-    reschedule(scene.gabi, scene.health, "20:00")
+    edit_plan(scene.gabi, scene.health, at: "20:00")
     expect ["ann", "bo", "cy", "dee", "gabi", "fran"].map(name => named_in_mail(since, name))
       == [["Health Water"], ["Health Water"], ["Health"], ["Health"], [], []]
     expect only_mail(since, "ann").contains("Please choose which one you'll go to.")
@@ -169,7 +163,7 @@ test "the mail names a line that the moved seat overlaps, but two lines don't cl
     eva = resident("eva")
     expect not eva.send(asking_for(scene.water)) and not eva.send(asking_for(scene.health))
     since = checkpoint()
-    reschedule(scene.fran, scene.water, "19:00")
+    edit_plan(scene.fran, scene.water, at: "19:00")
     expect ["bo", "eva"].map(name => named_in_mail(since, name)) == [["Water Health"], ["Water"]]
   })
 }
@@ -177,12 +171,11 @@ test "the mail names a line that the moved seat overlaps, but two lines don't cl
 test "a late mail doesn't name a clash that has ended" {
   play(() => {
     scene = back_to_back()
-    set_peer("smtp", :down)
-    reschedule(scene.gabi, scene.health, "20:00")
-    scene.ann.send(leaving(scene.water, :seat))
-    since = checkpoint()
-    set_peer("smtp", :ok)
-    wait(20m)
+    since = after_outage(() => {
+      edit_plan(scene.gabi, scene.health, at: "20:00")
+      scene.ann.send(leaving(scene.water, :seat))
+    })
+
     expect ["ann", "bo"].map(name => named_in_mail(since, name)) == [["Health"], ["Health Water"]]
   })
 }
@@ -190,7 +183,7 @@ test "a late mail doesn't name a clash that has ended" {
 test "an overlap costs nobody a place until their turn comes, even after a restart" {
   play(() => {
     scene = back_to_back()
-    reschedule(scene.gabi, scene.health, "20:00")
+    edit_plan(scene.gabi, scene.health, at: "20:00")
     wait(1m)
     kill()
     start([])
@@ -209,7 +202,7 @@ test "an overlap costs nobody a place until their turn comes, even after a resta
 test "someone who leaves a line that overlaps their seat isn't told that their turn came" {
   play(() => {
     scene = back_to_back()
-    reschedule(scene.gabi, scene.health, "20:00")
+    edit_plan(scene.gabi, scene.health, at: "20:00")
     wait(1m)
     since = checkpoint()
     scene.bo.send(leaving(scene.health, :line))
@@ -221,10 +214,10 @@ test "an edit that opens a seat goes by its new hours, and still sends each gues
   (from, to) = each(("20:30", "20:00"), ("20:00", "20:30"))
   play(() => {
     scene = back_to_back()
-    reschedule(scene.gabi, scene.health, from)
+    edit_plan(scene.gabi, scene.health, at: from)
     wait(1m)
     since = checkpoint()
-    reschedule(scene.gabi, scene.health, to, seats: 3)
+    edit_plan(scene.gabi, scene.health, at: to, seats: 3)
     if to == "20:00" {
       expect scene.lists() == ("ann bo |", "ann dee cy |")
       expect named_in_mail(since, "bo") == ["Health Water"]
@@ -285,11 +278,11 @@ test "a move is refused if the session, or the seats that it would cost, aren't 
     expect ann.send(asking_for(water))
     confirming = moving(ann, pensions)
     match meanwhile {
-      :new_hours_here => reschedule(fran, pensions, "19:15")
-      :new_hours_there => reschedule(fran, water, "18:15")
+      :new_hours_here => edit_plan(fran, pensions, at: "19:15")
+      :new_hours_there => edit_plan(fran, water, at: "18:15")
       :another_seat => _ = ann.send(asking_for(health))
       :seat_given_up => ann.send(leaving(water, :seat))
-      :canceled_there => cancel(fran, water)
+      :canceled_there => fran.send(canceling(water))
     }
 
     before = ann.send(Server.sessions.mine())
@@ -311,7 +304,7 @@ test "the seats that a move frees are given out in order of their start" {
     pensions = post(fran, plan_for("Pensions", at: "19:00"))
     people = asked_by("ann bo cy", water)
     for guest in people { _ = guest.send(asking_for(health)) }
-    reschedule(fran, health, "20:00")
+    edit_plan(fran, health, at: "20:00")
     people[0].send(moving(people[0], pensions))
     expect (lists(fran, water), lists(fran, health)) == ("bo cy |", "bo |")
   })

@@ -6,7 +6,7 @@ import ../share/districts { District }
 import ../share/mix { Minimum, Mix, person }
 import ./access { Standing }
 import ./account { joined }
-import ./helpers/actions { asking_for, leaving, lists, post, reopening, reschedule, standing_of }
+import ./helpers/actions { asking_for, edit_plan, leaving, lists, post, reopening, standing_of }
 import ./helpers/plans { plan_for }
 import ./helpers/scenes { back_to_back, canceled_water, three_lines }
 import ./helpers/users { facilitator, resident }
@@ -113,7 +113,7 @@ test "a facilitator who opens a seat at some hour learns who in line has another
   (hour, seen) = each(("20:00", "ann dee cy |"), ("16:30", "ann dee bo | cy"))
   play(() => {
     scene = back_to_back()
-    reschedule(scene.gabi, scene.health, hour, seats: 3)
+    edit_plan(scene.gabi, scene.health, at: hour, seats: 3)
     expect lists(scene.gabi, scene.health) == seen
   })
 }

@@ -9,9 +9,9 @@ import server/scenarios {
 import ../share/mix { Minimum, Mix, person }
 import ./account { signed_in }
 import ./helpers/actions {
-  asked_by, asking_for, cancel, leaving, lists, post, reopening, reschedule, wait_until,
+  asked_by, asking_for, canceling, edit_plan, leaving, lists, post, reopening, wait_until,
 }
-import ./helpers/inbox { named_in_mail, news_since }
+import ./helpers/inbox { after_outage, mails_to, named_in_mail, news_since }
 import ./helpers/plans { keeping_one, plan_for }
 import ./helpers/scenes { canceled_water }
 import ./helpers/users { facilitator, resident }
@@ -41,7 +41,7 @@ test "a reopened session is listed as it was, and its line goes on from where it
     (before, since) = (anonymous().send(Server.sessions.one(scene.water)), checkpoint())
     scene.reopen()
     expect news_since(since) == [seated, seated, waiting, waiting]
-    expect since.outgoing_calls("MAIL cy@example.com")[0].body.lines() == [
+    expect mails_to(since, "cy")[0].body.lines() == [
       "Este diálogo se reabrió, y se hará en el horario y el lugar que se indican abajo. Estás en la lista de espera.",
       waiting,
       "",
@@ -126,9 +126,9 @@ test "after a restart, a canceled session takes no sign-up or edit until it's re
     start([])
     refusal = "This session has been canceled."
     expect resident("eva").send(asking_for(scene.water)) fails e and e.message == refusal
-    expect reschedule(scene.fran, scene.water, "18:30", seats: 3) fails e and e.message == refusal
+    expect edit_plan(scene.fran, scene.water, seats: 3) fails e and e.message == refusal
     scene.reopen()
-    reschedule(scene.fran, scene.water, "18:30", seats: 3)
+    edit_plan(scene.fran, scene.water, seats: 3)
     expect scene.lists() == "ann bo cy | dee"
   })
 }
@@ -138,9 +138,9 @@ test "a session isn't reopened at hours that the facilitator hasn't seen" {
     scene = canceled_water()
     request = reopening(scene.water)
     scene.reopen()
-    reschedule(scene.fran, scene.water, "19:00")
+    edit_plan(scene.fran, scene.water, at: "19:00")
     scene.fran.send(request)
-    cancel(scene.fran, scene.water)
+    scene.fran.send(canceling(scene.water))
     expect scene.fran.send(request) fails e and e.code == "changed_elsewhere"
     expect is_canceled(scene.water)
   })
@@ -159,7 +159,7 @@ test "a reopening mails each guest once, however many requests arrive, and so do
     expect news_since(since) == [seated, seated, waiting, waiting]
 
     second_round = checkpoint()
-    cancel(scene.fran, scene.water)
+    scene.fran.send(canceling(scene.water))
     expect news_since(second_round) == [canceled, canceled, canceled, canceled]
     scene.reopen()
     expect news_since(second_round)
@@ -239,7 +239,7 @@ test "guests are counted by the details that they have by then, and nobody keeps
     expect scene.fran.send(Server.tables.guest_list(scene.water)).seated[1].background
       == person(:from_60, :maipu)
 
-    cancel(scene.fran, scene.water)
+    scene.fran.send(canceling(scene.water))
     cy.send(Server.seats.set_background(person(:from_45, :maipu)))
     wait(1m)
     since = checkpoint()
@@ -267,29 +267,20 @@ test "an account that has been disabled gets no place back, unless it has been e
 
 // ## Mail that's late
 
-// Returns what they're sent once the relay is back.
-fn news_after_outage(meanwhile: fn()) -> List<Text> {
-  set_peer("smtp", :down)
-  meanwhile()
-  since = checkpoint()
-  set_peer("smtp", :ok)
-  wait(20m)
-  news_since(since)
-}
-
 test "after an outage, guests hear only whether the session is on or canceled by then" {
   (is_canceled_again, pause) = (each(false, true), each(0m, 15m))
   play(() => {
     fran = facilitator("fran")
     water = post(fran, plan_for("Water"))
     _ = asked_by("ann bo cy dee", water)
-    news = news_after_outage(() => {
-      cancel(fran, water)
+    since = after_outage(() => {
+      fran.send(canceling(water))
       fran.send(reopening(water))
       wait(pause)
-      if is_canceled_again { cancel(fran, water) }
+      if is_canceled_again { fran.send(canceling(water)) }
     })
 
+    news = news_since(since)
     if is_canceled_again {
       // The first cancellation's mail is true again, unless it was tried in between.
       for mails in news { expect mails.split_text(" + ").all(it => it == canceled) }
@@ -302,13 +293,14 @@ test "after an outage, guests hear only whether the session is on or canceled by
 test "a late mail says where a guest stands when it's sent" {
   play(() => {
     scene = canceled_water()
-    news = news_after_outage(() => {
+    since = after_outage(() => {
       scene.reopen()
       scene.guests[0].send(leaving(scene.water, :seat))
       scene.guests[1].send(leaving(scene.water, :seat))
       expect not scene.guests[1].send(asking_for(scene.water))
     })
 
+    news = news_since(since)
     expect news[..2] == [no_place, waiting] and news[2].contains(seated)
   })
 }
@@ -317,12 +309,12 @@ test "someone who lost their place by a reopening hears why, even if it's cancel
   play(() => {
     scene = canceled_water()
     expect scene.guests[0].send(asking_for(post(scene.fran, plan_for("Pensions", at: "19:00"))))
-    news = news_after_outage(() => {
+    since = after_outage(() => {
       scene.reopen()
-      cancel(scene.fran, scene.water)
+      scene.fran.send(canceling(scene.water))
     })
 
-    expect news == [was_busy, canceled, canceled, canceled]
+    expect news_since(since) == [was_busy, canceled, canceled, canceled]
   })
 }
 
@@ -333,11 +325,11 @@ test "nobody is told that a session is on again once it has ended" {
   play(() => {
     water = copy canceled_water().water
     wait_until("18:29")
-    news = news_after_outage(() => {
+    since = after_outage(() => {
       signed_in("fran").send(reopening(water))
       wait_until(clock)
     })
 
-    expect news == expected
+    expect news_since(since) == expected
   })
 }

@@ -1,7 +1,7 @@
 import test_tabs { BrowserTab, css, open_tab }
 import server/scenarios { TestClient, wait }
 import ../share/mix { Mix, small_mix }
-import ./helpers/actions { asking_for, cancel, post }
+import ./helpers/actions { asking_for, canceling, post }
 import ./helpers/plans { plan_for }
 import ./helpers/tabs { titles }
 import ./helpers/users { facilitator, resident }
@@ -50,7 +50,7 @@ test "a seat still clashes once its session has begun, but not once it's cancele
     (fran, ann) = (facilitator("fran"), resident("ann"))
     booked = post(fran, plan_for("Water", day: "2027-03-10", mix: small_mix))
     expect ann.send(asking_for(booked))
-    if is_canceled { cancel(fran, booked) }
+    if is_canceled { fran.send(canceling(booked)) }
 
     later = post(fran, plan_for("Pensions", at: "19:30", day: "2027-03-10", mix: small_mix))
     wait(9 * 24h + 13h)  // It's now just after 19:00 on that day.

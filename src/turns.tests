@@ -1,12 +1,14 @@
 // Compares the whole server with a slow and plain one, on a crowded evening.
 import calls { Edit }
 import random
-import time
 import server/scenarios { TestClient, checkpoint, wait }
 import ../share/background { AgeGroup }
 import ../share/mix { Minimum, Mix, person }
 import ./account { signed_in }
-import ./helpers/actions { asking_for, cancel, leaving, lists, moving, post, reopening }
+import ./helpers/actions {
+  asking_for, canceling, edit_plan, leaving, lists, moving, post, reopening,
+}
+import ./helpers/inbox { mails_to }
 import ./helpers/plans { plan_for }
 import ./helpers/users { facilitator, resident }
 import ./hosting { Plan }
@@ -219,12 +221,9 @@ fn Evening.take_step(edit self, step: Step, who: Int, at: Int, plain: Plain) {
       @guests[who] = signed_in("g{who}")
     }
     :edit_plan(hour, seats, kept) => {
-      plan = @admin.send(Server.hosting.saved_plan(id))
-      var changed = Plan { ..plan, mix: mix_of(seats, kept) }
-      changed.details.starts_at = time.TimeOfDay.of(hour, 0, 0) else never
-      _ = @admin.send(Server.hosting.update(id, Edit.of(plan, changed)))
+      edit_plan(@admin, id, at: "{hour.zero_pad(2)}:00", mix: mix_of(seats, kept))
     }
-    :cancel => cancel(@admin, id)
+    :cancel => @admin.send(canceling(id))
     :reopen => @admin.send(reopening(id))
     :next_hour => wait(1h)
   }
@@ -263,7 +262,7 @@ test "any run of steps at overlapping tables gives the plain server's lists, ref
       }
 
       for reader in 0..guest_count {
-        named = since.outgoing_calls("MAIL g{reader}@example.com").map(mail => {
+        named = mails_to(since, "g{reader}").map(mail => {
           mail.body.lines().filter_map(line => line.strip_prefix("Table ")?.to_int())
         })
 

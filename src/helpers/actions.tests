@@ -4,45 +4,53 @@ import calls { Edit, ExportCall, Seen }
 import time
 import server/scenarios { TestClient, anonymous, wait }
 import ../../share/mix { small_mix }
+import ../../share/details { Description, Details, Minutes, Title, Venue }
+import ../../share/mix { Mix, Seats }
 import ../access { Standing }
 import ../hosting { Plan }
 import ../seating { Place }
 import ../seats
 import ../sessions
 import ../tables
-import ./plans { plan_for }
+import ./plans { date_of, time_of }
 import ./users { resident }
 
 pub fn post(host: TestClient, plan: Plan) -> Text { host.send(Server.hosting.post(plan)) }
 
-pub fn changing(id: Str, plan: Plan) -> calls.ExportCall<Plan> {
-  Server.hosting.update(id, Edit.of(plan_for("Water", mix: small_mix), plan))
+// Changes just what's given in the session's saved plan.
+pub fn edit_plan(
+  host: TestClient,
+  id: Str,
+  title: Title? = none,
+  description: Description? = none,
+  venue: Venue? = none,
+  day: Str? = none,
+  at: Str? = none,
+  minutes: Minutes? = none,
+  mix: Mix? = none,
+  seats: Seats? = none,
+) {
+  saved = host.send(Server.hosting.saved_plan(id))
+  var plan = copy saved
+  if title is some(given) { plan.details.title = given }
+  if description is some(given) { plan.details.description = given }
+  if venue is some(given) { plan.details.venue = given }
+  if day is some(given) { plan.details.day = date_of(given) }
+  if at is some(given) { plan.details.starts_at = time_of(given) }
+  if minutes is some(given) { plan.details.minutes = given }
+  if mix is some(given) { plan.mix = given }
+  if seats is some(given) { plan.mix.seats = given }
+  _ = host.send(Server.hosting.update(id, Edit.of(saved, plan)))
 }
 
-pub fn reschedule(host: TestClient, id: Str, clock: Str, seats: Int = 2) {
-  plan = host.send(Server.hosting.saved_plan(id))
-  var changed = copy plan
-  changed.details.starts_at = time.TimeOfDay.parse(clock) else panic("that isn't a time")
-  changed.mix.seats = seats
-  _ = host.send(Server.hosting.update(id, Edit.of(plan, changed)))
-}
+// What someone who looks at the session now would be deciding on.
+fn seen_now(id: Str) -> Seen<Details> { Seen.of(anonymous().send(Server.sessions.one(id)).details) }
 
-pub fn canceling(id: Str) -> calls.ExportCall<()> {
-  Server.hosting.cancel(id, Seen.of(plan_for("Water", mix: small_mix).details))
-}
+pub fn canceling(id: Str) -> ExportCall<()> { Server.hosting.cancel(id, seen_now(id)) }
 
-pub fn cancel(host: TestClient, id: Str) {
-  details = copy host.send(Server.sessions.one(id)).details
-  host.send(Server.hosting.cancel(id, Seen.of(details)))
-}
+pub fn reopening(id: Str) -> ExportCall<()> { Server.hosting.reopen(id, seen_now(id)) }
 
-pub fn reopening(id: Str) -> ExportCall<()> {
-  Server.hosting.reopen(id, Seen.of(anonymous().send(Server.sessions.one(id)).details))
-}
-
-pub fn asking_for(id: Str) -> ExportCall<Bool> {
-  Server.seats.ask(id, Seen.of(anonymous().send(Server.sessions.one(id)).details))
-}
+pub fn asking_for(id: Str) -> ExportCall<Bool> { Server.seats.ask(id, seen_now(id)) }
 
 // Has a newcomer by each of these names ask for a seat, and returns them.
 pub fn asked_by(names: Str, id: Str) -> List<TestClient> {

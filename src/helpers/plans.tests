@@ -19,12 +19,18 @@ pub fn plan_for(
     title,
     venue: "Public library",
     district,
-    day: time.Date.parse(day) else panic("that isn't a date"),
-    starts_at: time.TimeOfDay.parse(at) else panic("that isn't a time"),
+    day: date_of(day),
+    starts_at: time_of(at),
     minutes,
   }
 
   Plan { details, mix }
+}
+
+pub fn date_of(day: Str) -> time.Date { time.Date.parse(day) else panic("that isn't a date") }
+
+pub fn time_of(clock: Str) -> time.TimeOfDay {
+  time.TimeOfDay.parse(clock) else panic("that isn't a time")
 }
 
 // It has two seats, and one is for someone of 60 or over.

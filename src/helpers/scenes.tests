@@ -2,7 +2,7 @@
 import server/scenarios { TestClient, wait }
 import ../../share/mix { small_mix }
 import ../hosting { Plan }
-import ./actions { asked_by, asking_for, cancel, lists, post, reopening }
+import ./actions { asked_by, asking_for, canceling, lists, post, reopening }
 import ./plans { plan_for }
 import ./users { facilitator, resident }
 
@@ -15,6 +15,8 @@ pub fn session_with_a_line(host: TestClient) -> (Text, List<TestClient>) {
   (id, asked_by("ann bo cy", id))
 }
 
+pub const full_table_names: List<Text> = ["ann", "bo", "cy", "dee"]
+
 pub data FullTable { fran: TestClient, guests: List<TestClient>, water: Text }
 
 // By default, Fran's Water is in Maipú on 10 March 2030 from 18:30 to 20:30, with two seats and no
@@ -22,14 +24,14 @@ pub data FullTable { fran: TestClient, guests: List<TestClient>, water: Text }
 pub fn full_table(plan: Plan = plan_for("Water")) -> FullTable {
   fran = facilitator("fran")
   water = post(fran, plan)
-  guests = asked_by("ann bo cy dee", water)
+  guests = asked_by(full_table_names.join(" "), water)
   FullTable { fran, guests, water }
 }
 
 // The same, once Fran has canceled it and that has been mailed.
 pub fn canceled_water(plan: Plan = plan_for("Water")) -> FullTable {
   scene = full_table(plan)
-  cancel(scene.fran, scene.water)
+  scene.fran.send(canceling(scene.water))
   wait(1m)
   scene
 }

@@ -4,9 +4,10 @@ import server/scenarios { becomes_true, checkpoint, wait }
 import ../../share/districts { District }
 import ../../share/mix { Minimum, small_mix }
 import ../account { joined, signed_in }
-import ../helpers/actions { lists, post, reschedule }
+import ../helpers/actions { edit_plan, lists, post }
+import ../helpers/inbox { mails_to }
 import ../helpers/plans { plan_for }
-import ../helpers/scenes { FullTable, full_table }
+import ../helpers/scenes { FullTable, full_table, full_table_names }
 import ../helpers/tabs { fill_in, pick }
 import ../helpers/users { facilitator }
 import ../hosting { Plan }
@@ -41,8 +42,8 @@ test "a comuna that's typed in full is saved by an edit, and mailed to the guest
     tab.click("Save")
     expect place_shown(tab) == "Gimnasio Municipal, Renca"
     wait(5s)
-    for name in ["ann", "bo", "cy", "dee"] {
-      expect since.outgoing_calls("MAIL {name}@example.com").map(it => Text(it.body.lines()[5]))
+    for name in full_table_names {
+      expect mails_to(since, name).map(it => Text(it.body.lines()[5]))
         == ["Gimnasio Municipal, Renca"]
     }
   })
@@ -126,7 +127,7 @@ test "a comuna that's being typed outlasts someone else's edit" {
     tab = editing(scene)
     tab.type(comuna, typed)
     tab.type(adding, "Macul")
-    reschedule(signed_in("admin"), scene.water, "18:30", seats: 5)
+    edit_plan(signed_in("admin"), scene.water, seats: 5)
     expect becomes_true(5s, () => tab.value("Seats") == "5")
     expect tab.value(comuna) == typed and tab.value(adding) == "Macul"
     for _ in 0..2 {  // The first press only points out the change.

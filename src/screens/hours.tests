@@ -7,7 +7,8 @@ import server/scenarios { checkpoint, wait }
 import /share/details { Details, Minutes }
 import /share/districts { District }
 import /share/mix { small_mix }
-import ../helpers/actions { asking_for, post }
+import ../helpers/actions { asking_for, canceling, post }
+import ../helpers/inbox { mails_to }
 import ../helpers/plans { plan_for }
 import ../helpers/users { facilitator, resident }
 import ../hosting { Plan }
@@ -36,9 +37,9 @@ fn check_hours(details: Details, starts: Str, ends: Str) {
   expect "{fran.send(Server.hosting.saved_plan(id)).details.starts_at}".starts_with(starts)
 
   since = checkpoint()
-  fran.send(Server.hosting.cancel(id, Seen.of(details)))
+  fran.send(canceling(id))
   wait(1m)
-  mails = since.outgoing_calls("MAIL ann@example.com")
+  mails = mails_to(since, "ann")
   expect mails[0].body.lines()[4].ends_with(", {starts} – {ends}")
 }
 
@@ -75,7 +76,7 @@ test "saving the form of a session whose start was skipped isn't a change of tim
     tab.type("Topic", "Rivers")
     tab.click("Save")
     wait(1m)
-    expect tab.title() == "Rivers" and since.outgoing_calls("MAIL ann@example.com").is_empty()
+    expect tab.title() == "Rivers" and mails_to(since, "ann").is_empty()
   })
 }
 

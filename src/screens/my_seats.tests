@@ -2,7 +2,7 @@ import test_tabs { BrowserTab, css }
 import server/scenarios { wait }
 import ../../share/mix { small_mix }
 import ../account { joined, signed_in }
-import ../helpers/actions { asking_for, cancel, leaving, post, wait_until }
+import ../helpers/actions { asking_for, canceling, leaving, post, wait_until }
 import ../helpers/plans { plan_for }
 import ../helpers/scenes { full_table, posted_session }
 import ../helpers/tabs { titles, verdict }
@@ -28,7 +28,7 @@ test "my upcoming places come first, and then those that are past or canceled" {
     for id in [copy late, not_mine] { _ = bo.send(asking_for(id)) }
     for id in [late, copy water, soon, today] { _ = ann.send(asking_for(id)) }
 
-    cancel(fran, water)
+    fran.send(canceling(water))
     tab.close()
     wait(15h)
     later = ann.open_tab("/my-seats")
@@ -68,7 +68,7 @@ test "a session comes first while it's under way, and is past once it has ended"
     scene = full_table()
     health = post(scene.fran, plan_for("Health", day: "2030-03-11"))
     expect scene.guests[0].send(asking_for(health))
-    if is_canceled { cancel(scene.fran, scene.water) }
+    if is_canceled { scene.fran.send(canceling(scene.water)) }
     wait_until(clock)
     (ann, cy) = (signed_in("ann").open_tab("/my-seats"), signed_in("cy").open_tab("/my-seats"))
     is_under_way = not is_canceled and clock != "20:30"

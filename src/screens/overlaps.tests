@@ -1,7 +1,7 @@
 // What the pages say of sessions that overlap.
 import test_tabs { BrowserTab, css }
 import server/scenarios { becomes_true, wait }
-import ../helpers/actions { asked_by, asking_for, leaving, lists, post, reschedule }
+import ../helpers/actions { asked_by, asking_for, edit_plan, leaving, lists, post }
 import ../helpers/plans { plan_for }
 import ../helpers/scenes { back_to_back, three_lines, water_pensions_health }
 import ../helpers/tabs { titles, verdict }
@@ -52,7 +52,7 @@ test "My seats marks each place that overlaps a seat, and asks until one is give
   play(() => {
     scene = back_to_back()
     expect scene.ann.open_tab("/my-seats").count(css(".clash, .alert")) == 0
-    reschedule(scene.gabi, scene.health, "20:00")
+    edit_plan(scene.gabi, scene.health, at: "20:00")
     (ann, bo) = (scene.ann.open_tab("/my-seats"), scene.bo.open_tab("/my-seats"))
     expect ann.texts(css(".clash")) == [
       "You have a seat at “Health” at the same time.",
@@ -72,7 +72,7 @@ test "My seats marks each place that overlaps a seat, and asks until one is give
 test "a facilitator's pages say nothing of a guest's other session" {
   play(() => {
     scene = back_to_back()
-    reschedule(scene.gabi, scene.health, "20:00")
+    edit_plan(scene.gabi, scene.health, at: "20:00")
     for address in ["/tables/{scene.health}", "/sessions/{scene.health}"] {
       shown = scene.gabi.open_tab(address).screen()
       expect shown.contains("Health") and not shown.contains("Water")
@@ -89,7 +89,7 @@ test "a move names every seat and line that it would cost, and waits for a yes" 
     ann = copy asked_by("ann bo cy", water)[0]
     _ = (asked_by("di ed", early), asked_by("flo gus", late))
     for id in [health, early, copy late] { _ = ann.send(asking_for(id)) }
-    reschedule(fran, late, "18:00")
+    edit_plan(fran, late, at: "18:00")
 
     tab = ann.open_tab("/sessions/{pensions}")
     expect not tab.is_visible("There's a seat for you") and not tab.is_visible("Ask for a seat")

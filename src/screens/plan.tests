@@ -2,8 +2,7 @@ import test_tabs { BrowserTab, css }
 import server/scenarios { becomes_true, wait }
 import ../../share/mix { small_mix }
 import ../account { joined, signed_in }
-import ../helpers/actions { changing }
-import ../helpers/plans { plan_for }
+import ../helpers/actions { edit_plan }
 import ../helpers/scenes { posted_session, session_with_a_line }
 import ../helpers/tabs { fill_in, pick }
 import ../helpers/users { facilitator }
@@ -67,7 +66,7 @@ test "lowering a minimum seats the next in line, and keeps what an admin changed
     tab = fran.open_tab("/tables/{id}")
     tab.click("Edit")
     tab.type("60+", "1")
-    _ = signed_in("admin").send(changing(id, plan_for("Rivers", mix: small_mix)))
+    edit_plan(signed_in("admin"), id, title: "Rivers")
     expect becomes_true(5s, () => tab.value("Topic") == "Rivers")
     tab.click("Save")
     expect tab.address() == "/tables/{id}/edit"  // The first press only points out the change.

@@ -2,7 +2,7 @@ import test_tabs { BrowserTab, css, open_tab }
 import server/scenarios { becomes_true, wait }
 import ../../share/mix { Minimum, Mix, small_mix }
 import ../account { join_by_form, joined }
-import ../helpers/actions { asked_by, asking_for, canceling, changing, leaving, post, standing_of }
+import ../helpers/actions { asked_by, asking_for, canceling, edit_plan, leaving, post, standing_of }
 import ../helpers/plans { plan_for }
 import ../helpers/scenes { posted_session, session_with_a_line }
 import ../helpers/tabs { titles, verdict }
@@ -109,7 +109,7 @@ test "a screen that's out of date doesn't sign anyone up for another day" {
     tab = resident("ann", :from_60, :maipu).open_tab("/sessions/{id}")
     tab.set_network(:late_request(2s))
     tab.click("Ask for a seat")
-    _ = fran.send(changing(id, plan_for("Water", day: "2030-03-11", mix: small_mix)))
+    edit_plan(fran, id, day: "2030-03-11")
     expect becomes_true(9s, () => tab.is_visible("This session has just changed. Read it again."))
     expect verdict(tab) == "There's a seat for you"
   })
