@@ -3,9 +3,12 @@ import server/scenarios { Checkpoint, TestClient, checkpoint, kill, set_peer, st
 import ../share/details { Minutes }
 import ../share/mix { Mix, person, small_mix }
 import ./account { signed_in }
-import ./helpers/actions { asking_for, canceling, edit_plan, leaving, reopening, standing_of }
-import ./helpers/inbox { after_outage, mails_to, news_since, only_mail }
-import ./helpers/scenes { session_with_a_line }
+import ./helpers/actions { asking_for, canceling, edit_plan, leaving, post, reopening, standing_of }
+import ./helpers/inbox { after_outage, mails_to, named_in_mail, news_since, only_mail }
+import ./helpers/plans { plan_for }
+import ./helpers/scenes {
+  FullTable, canceled_water, full_table, full_table_names, session_with_a_line,
+}
 import ./helpers/users { facilitator }
 import ./hosting { Plan }
 import ./main { play }
@@ -18,6 +21,13 @@ with scenarios
 
 // The guests at `session_with_a_line`.
 const guests: List<Text> = ["ann", "bo", "cy"]
+
+const off_the_list = "Ya no estás en la lista / You're no longer on the list"
+const left_a_line = "Saliste de una lista de espera / You've left a waiting list"
+
+fn whole_subjects(since: Checkpoint, name: Str) -> List<Text> {
+  mails_to(since, name).map(it => it.header("subject"))
+}
 
 test "only the person who moves up is mailed, with the time, the place and a link" {
   play(() => {
@@ -86,6 +96,30 @@ test "someone who moves up because another corrected their details is mailed" {
   })
 }
 
+test "each kind of news has its own subject, and reaches just those whom it's about" {
+  play(() => {
+    (scene, since) = (full_table(), checkpoint())
+    removing = Server.hosting.remove_guest(scene.water, id_of(signed_in("admin"), "dee"))
+    scene.guests[0].send(leaving(scene.water, :seat))
+    wait(1m)
+    scene.fran.send(removing)
+    wait(1m)
+    edit_plan(scene.fran, scene.water, at: "19:00")
+    wait(1m)
+    scene.fran.send(canceling(scene.water))
+    wait(1m)
+    scene.reopen()
+    wait(1m)
+    for_both: List<Text> = [
+      "Cambió el horario o el lugar / The time or place has changed",
+      "Se canceló el diálogo / The session is canceled",
+      "El diálogo se reabrió / The session is on again",
+    ]
+    expect full_table_names.map(name => whole_subjects(since, name))
+      == [[], copy for_both, ["Tienes un asiento / You have a seat"] + for_both, [off_the_list]]
+  })
+}
+
 // ## Edits
 
 test "a new length is mailed once to those seated and waiting, with both hours" {
@@ -121,6 +155,32 @@ test "someone who moves up by the edit that changes the day hears of both in one
     edit_plan(fran, id, day: "2030-03-11", seats: 5)
     moved = Text(News.moved.in_english())
     expect news_since(since, guests) == [copy moved, "{News.seated.in_english()} {moved}", moved]
+  })
+}
+
+// Cy is first in line at Water, and has a seat at Health, which starts as Water ends.
+fn with_cy_at_health() -> (FullTable, Text) {
+  scene = full_table()
+  health = post(scene.fran, plan_for("Health", at: "20:30"))
+  expect scene.guests[2].send(asking_for(health))
+  (scene, health)
+}
+
+test "someone who is passed over by the edit that changes the hour hears of both in one mail" {
+  play(() => {
+    ((scene, _), since) = (with_cy_at_health(), checkpoint())
+    edit_plan(scene.fran, scene.water, at: "19:00", seats: 3)
+    expect scene.lists() == "ann bo dee |"
+    lines = only_mail(since, "cy").lines().map(it => Text(it))
+    expect lines[0]
+      == "Llegó tu turno en este diálogo cuando ya tenías un asiento a la misma hora. Por eso conservaste ese asiento y saliste de esta lista de espera. Además, cambió la fecha, la hora, la duración o el lugar de este diálogo."
+    expect lines[8..11] == [
+      "Tus otros diálogos a la misma hora / Your other sessions at the same time:",
+      "",
+      "Health",
+    ]
+    expect whole_subjects(since, "cy") == [left_a_line]
+    expect whole_subjects(since, "dee") == ["Tienes un asiento / You have a seat"]
   })
 }
 
@@ -215,6 +275,47 @@ test "of a letter's two pieces of news, only what's still true is sent" {
     })
 
     expect news_since(since, guests)[1] == News.moved.in_english()
+  })
+}
+
+test "a new hour that came with being passed over is sent just when that is" {
+  has_rejoined = each(false, true)
+  play(() => {
+    (scene, health) = with_cy_at_health()
+    since = after_outage(() => {
+      edit_plan(scene.fran, scene.water, at: "19:00", seats: 3)
+      if has_rejoined {
+        scene.guests[2].send(leaving(health, :seat))
+        expect not scene.guests[2].send(asking_for(scene.water))
+      } else {
+        scene.fran.send(canceling(scene.water))
+      }
+    })
+
+    if has_rejoined {
+      expect news_since(since, ["cy"]) == [""]
+    } else {
+      expect only_mail(since, "cy").lines()[1].ends_with("length or place has also changed.")
+    }
+  })
+}
+
+test "the subject and the sessions that a mail names go by the news that's still true" {
+  is_canceled_again = each(false, true)
+  play(() => {
+    scene = canceled_water()
+    expect scene.guests[0].send(asking_for(post(scene.fran, plan_for("Pensions", at: "19:00"))))
+    since = after_outage(() => {
+      scene.reopen()
+      if is_canceled_again { scene.fran.send(canceling(scene.water)) }
+    })
+
+    expect (whole_subjects(since, "ann"), named_in_mail(since, "ann"))
+      == if is_canceled_again {
+        ([off_the_list], ["Water"])
+      } else {
+        (["El diálogo se reabrió / The session is on again"], ["Water Pensions"])
+      }
   })
 }
 

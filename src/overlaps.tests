@@ -9,7 +9,7 @@ import ./account { signed_in }
 import ./helpers/actions {
   asked_by, asking_for, canceling, edit_plan, leaving, lists, moving, post,
 }
-import ./helpers/inbox { after_outage, named_in_mail, only_mail }
+import ./helpers/inbox { after_outage, named_in_mail, only_mail, subjects }
 import ./helpers/plans { keeping_one, plan_for }
 import ./helpers/scenes { back_to_back, three_lines, water_pensions_health }
 import ./helpers/users { facilitator, resident }
@@ -118,6 +118,7 @@ test "a late mail names a line that was left, unless they're in it again" {
     } else {
       expect named_in_mail(since, "cy") == ["Water Pensions"]
       expect only_mail(since, "cy").lines()[1] == left_lines
+      expect subjects(since, "cy") == ["You've left a waiting list"]
     }
   })
 }

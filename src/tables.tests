@@ -70,3 +70,14 @@ test "a table that has started moves to the past ones, where the latest is first
     expect days == [[9], [2, 1]]
   })
 }
+
+test "the past tables are the latest 200" {
+  set_time_limit(2m)
+  play(() => {
+    fran = facilitator("fran")
+    clocks = List.filled_by(201, i => "{10 + i / 60}:{(i % 60).zero_pad(2)}")
+    ids = clocks.map(clock => post(fran, plan_for("Water", at: clock, day: "2027-03-01")))
+    wait(24h)
+    expect fran.send(Server.tables.overview(:past)).map(it => it.listing.id) == ids[1..].reversed()
+  })
+}

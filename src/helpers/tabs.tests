@@ -3,6 +3,8 @@ import test_tabs { BrowserTab, css }
 
 pub fn titles(tab: BrowserTab) -> List<Text> { tab.texts(css(".session-card h3")) }
 
+pub fn badges(tab: BrowserTab) -> List<Text> { tab.texts(css(".badge")) }
+
 pub fn verdict(tab: BrowserTab) -> Text { tab.texts(css(".verdict h2")).join("") }
 
 pub fn pick(tab: BrowserTab, field: Str, typed: Str) {

@@ -2,7 +2,7 @@
 import test_tabs { BrowserTab, css }
 import server/scenarios { becomes_true, checkpoint, wait }
 import ../../share/districts { District }
-import ../../share/mix { Minimum, small_mix }
+import ../../share/mix { Minimum, Mix, small_mix }
 import ../account { joined, signed_in }
 import ../helpers/actions { edit_plan, lists, post }
 import ../helpers/inbox { mails_to }
@@ -100,6 +100,36 @@ test "a district that's typed in full gets its minimum, so the new seat is kept"
     tab.click("Save")
     expect saved(scene).mix.districts == [Minimum { group: :macul, count: 1 }]
     expect saved(scene).mix.seats == 3 and lists(scene.fran, scene.water) == "ann bo | cy dee"
+  })
+}
+
+test "a typed district keeps its row if the save is refused, and isn't added twice" {
+  play(() => {
+    scene = full_table()
+    (before, tab) = (saved(scene), editing(scene))
+    tab.type(adding, "Macul")
+    tab.click("Save")
+    expect tab.has_text(css("form"), "With the people already seated, that leaves too few seats")
+    expect saved(scene) == before and tab.value("Macul") == "1"
+
+    tab.type("Macul", "2")
+    tab.type("Seats", "4")
+    tab.type(adding, " macul ")
+    tab.click("Save")
+    expect saved(scene).mix
+      == Mix { seats: 4, ages: [], districts: [Minimum { group: :macul, count: 2 }] }
+    expect scene.lists() == "ann bo | cy dee"
+  })
+}
+
+test "a typed district isn't added while another field stops the form" {
+  play(() => {
+    tab = editing(full_table())
+    tab.type("Seats", "41")
+    tab.type(adding, "Macul")
+    tab.click("Save")
+    expect is_stopped_at(tab, "Seats", "41")
+    expect tab.value(adding) == "Macul" and not tab.is_visible("Remove Macul")
   })
 }
 

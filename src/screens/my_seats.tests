@@ -5,13 +5,11 @@ import ../account { joined, signed_in }
 import ../helpers/actions { asking_for, canceling, leaving, post, wait_until }
 import ../helpers/plans { plan_for }
 import ../helpers/scenes { full_table, posted_session }
-import ../helpers/tabs { titles, verdict }
+import ../helpers/tabs { badges, titles, verdict }
 import ../helpers/users { facilitator, resident }
 import ../main { play }
 
 with scenarios, test_tabs
-
-fn badges(tab: BrowserTab) -> List<Text> { tab.texts(css(".badge")) }
 
 test "my upcoming places come first, and then those that are past or canceled" {
   play(() => {

@@ -1,10 +1,10 @@
 // What the pages say of sessions that overlap.
 import test_tabs { BrowserTab, css }
-import server/scenarios { becomes_true, wait }
+import server/scenarios { anonymous, becomes_true, wait }
 import ../helpers/actions { asked_by, asking_for, edit_plan, leaving, lists, post }
 import ../helpers/plans { plan_for }
-import ../helpers/scenes { back_to_back, three_lines, water_pensions_health }
-import ../helpers/tabs { titles, verdict }
+import ../helpers/scenes { back_to_back, full_table, three_lines, water_pensions_health }
+import ../helpers/tabs { badges, titles, verdict }
 import ../helpers/users { facilitator, resident }
 import ../main { play }
 
@@ -28,6 +28,29 @@ test "a session that overlaps my seat says so, and not that it has a seat for me
     expect tab.has_text(css(".verdict"), "This table has no seat for you now")
     expect tab.texts(css(".held-seats li > *"))
       == ["Water", "Mar 10, 2030 · 6:30 PM – 8:30 PM", "Public library, Maipú"]
+  })
+}
+
+test "an overlapping seat is told before a full table, and a full table before anything else" {
+  play(() => {
+    (scene, eva) = (full_table(), resident("eva"))
+    pensions = post(scene.fran, plan_for("Pensions", at: "19:00"))
+    visitor = anonymous().open_tab("/")
+    expect badges(visitor) == ["Full, with a waiting list", "Taking sign-ups"]
+    visitor.visit("/sessions/{scene.water}")
+    expect verdict(visitor) == "This table is full"
+    visitor.visit("/sessions/{pensions}")
+    expect verdict(visitor) == "Would you like a seat?"
+
+    expect eva.send(asking_for(pensions))
+    tab = eva.open_tab("/")
+    expect badges(tab) == ["Overlaps a seat of yours", "You have a seat"]
+    tab.click("Water")
+    expect tab.texts(css(".verdict > *")) == [
+      "Overlaps a seat of yours",
+      "This table has no seat for you now, and you can't wait for one while you have another at the same time.",
+    ]
+    expect tab.count(css("aside button")) == 0
   })
 }
 

@@ -2,9 +2,10 @@ import test_tabs { BrowserTab, css }
 import server/scenarios
 import /share/mix { Minimum, Mix, small_mix }
 import ../account { signed_in }
-import ../helpers/actions { asking_for, canceling, post }
+import ../helpers/actions { asking_for, canceling, post, wait_until }
 import ../helpers/plans { plan_for }
-import ../helpers/scenes { session_with_a_line }
+import ../helpers/scenes { full_table, full_table_names, session_with_a_line }
+import ../helpers/tabs { titles }
 import ../helpers/users { facilitator, resident }
 import ../main { play }
 import ../tables
@@ -88,6 +89,28 @@ test "its facilitator takes a guest off the list, and then cancels the session" 
     tab.click("Yes, cancel it")
     expect tab.is_visible("This session has been canceled.")
     expect not tab.is_visible("Cancel session") and not tab.is_visible("Remove bo")
+  })
+}
+
+test "a table that's under way is among the past ones, and its lists can only be read" {
+  set_time_limit(2m)
+  play(() => {
+    scene = full_table()
+    _ = post(scene.fran, plan_for("Pensions", at: "19:00"))
+    wait_until("18:35")
+    tab = signed_in("fran").open_tab("/tables")
+    expect rows(tab) == ["Pensions"]
+    tab.click("Past")
+    expect rows(tab) == ["Water"]
+    tab.click("Water")
+    expect tab.is_visible("This session has already started.")
+    expect names_in(tab, "At the table") + names_in(tab, "Waiting list") == full_table_names
+    expect tab.texts(css(".actions > *")) == ["Public page", "Print"]
+    expect not tab.screen().contains("Remove")
+
+    address = "/sessions/{scene.water}"
+    expect titles(signed_in("cy").open_tab(address)) == ["Pensions"]
+    expect titles(signed_in("ann").open_tab(address)).is_empty()
   })
 }
 
