@@ -198,20 +198,17 @@ pub fn managed_seating(db: State, user: User, session_id: Str) -> Seating {
   stored.read(private_rows.read_as(stored.owner)) else never
 }
 
-// The ids of those whom a change has `seated`, and of those among them who came from the line.
-pub data Shift { seated: List<Text>, moved_up: List<Text> }
-
-// Only the functions that main.stet lists can call this.
+// Returns the ids of those whom the change has seated. Only the functions that main.stet lists can
+// call this.
 pub fn change_seating<E>(
   edit db: State,
   session_id: Str,
   change: fn(Seating) -> Seating fails E,
-) -> Shift {
+) -> List<Text> {
   stored = stored_seating(db, session_id)
   before = stored.read(private_rows.read_as(stored.owner)) else never
   after = change(before)
   seated = after.seated_since(before)
-  shift = Shift { seated, moved_up: seated.filter(id => before.has(id)) }
   db.seatings.put(session_id, Private(stored.owner, after))
-  shift
+  seated
 }

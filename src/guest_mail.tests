@@ -34,7 +34,7 @@ test "only the person who moves up is mailed, with the time, the place and a lin
     (id, people) = session_with_a_line(facilitator("fran"))
     since = checkpoint()
     people[0].send(leaving(id, :seat))
-    expect news_since(since, guests) == ["", News.seated.in_english(), ""]
+    expect news_since(since, guests) == ["", Sentence.seated.in_english(), ""]
     expect mails_to(since, "bo")[0].body.lines()[3..] == [
       "Water",
       "10-03-2030, 18:30 – 20:30",
@@ -52,7 +52,8 @@ test "someone who is taken off the list is told once, and so is whoever gets the
       (Server.hosting.remove_guest(id, id_of(signed_in("admin"), "ann")), checkpoint())
     fran.send(removing)
     fran.send(removing)
-    expect news_since(since, guests) == [News.removed.in_english(), News.seated.in_english(), ""]
+    expect news_since(since, guests)
+      == [Sentence.removed.in_english(), Sentence.seated.in_english(), ""]
   })
 }
 
@@ -60,13 +61,13 @@ test "everyone hears of a new day, but not of a new title or more seats" {
   play(() => {
     fran = facilitator("fran")
     (id, _) = session_with_a_line(fran)
-    (is_moved, since) = (each(true, false), checkpoint())
-    if is_moved {
+    (is_rescheduled, since) = (each(true, false), checkpoint())
+    if is_rescheduled {
       edit_plan(fran, id, day: "2030-03-11")
-      expect news_since(since, guests) == List.filled(3, Text(News.moved.in_english()))
+      expect news_since(since, guests) == List.filled(3, Text(Sentence.rescheduled.in_english()))
     } else {
       edit_plan(fran, id, title: "Rivers", seats: 5)
-      expect news_since(since, guests) == ["", News.seated.in_english(), ""]
+      expect news_since(since, guests) == ["", Sentence.seated.in_english(), ""]
     }
   })
 }
@@ -83,7 +84,7 @@ test "everyone hears of a cancellation, even if the relay is down and the server
     since = checkpoint()
     start([])
     wait(10m)
-    expect news_since(since, guests) == List.filled(3, Text(News.canceled.in_english()))
+    expect news_since(since, guests) == List.filled(3, Text(Sentence.canceled.in_english()))
   })
 }
 
@@ -92,7 +93,7 @@ test "someone who moves up because another corrected their details is mailed" {
     (_, people) = session_with_a_line(facilitator("fran"))
     since = checkpoint()
     people[0].send(Server.seats.set_background(person(:from_60, :maipu)))
-    expect news_since(since, guests) == ["", News.seated.in_english(), ""]
+    expect news_since(since, guests) == ["", Sentence.seated.in_english(), ""]
   })
 }
 
@@ -126,7 +127,7 @@ test "a new length is mailed once to those seated and waiting, with both hours" 
   play(() => {
     fran = facilitator("fran")
     (id, people) = session_with_a_line(fran)
-    news = "{News.moved.in_spanish()}\n{News.moved.in_english()}\n\nWater\n10-03-2030"
+    news = "{Sentence.rescheduled.in_spanish()}\n{Sentence.rescheduled.in_english()}\n\nWater\n10-03-2030"
     before_longer = checkpoint()
     edit_plan(fran, id, minutes: 300)
     for name in guests {
@@ -153,8 +154,9 @@ test "someone who moves up by the edit that changes the day hears of both in one
     (id, _) = session_with_a_line(fran)
     since = checkpoint()
     edit_plan(fran, id, day: "2030-03-11", seats: 5)
-    moved = Text(News.moved.in_english())
-    expect news_since(since, guests) == [copy moved, "{News.seated.in_english()} {moved}", moved]
+    rescheduled = Text(Sentence.rescheduled.in_english())
+    expect news_since(since, guests)
+      == [copy rescheduled, "{Sentence.seated.in_english()} {rescheduled}", rescheduled]
   })
 }
 
@@ -220,13 +222,13 @@ test "any edit sends one mail to each guest who has to plan differently, and no 
     wait(1m)
     for who, guest in people {
       after = guest.send(Server.sessions.one(id))
-      is_moved = arrangements(after) != arrangements(before[who])
+      is_rescheduled = arrangements(after) != arrangements(before[who])
       is_newly_seated = place_in(after) != place_in(before[who])
       mails = mails_to(since, guests[who])
-      expect mails.size == Int(is_moved or is_newly_seated)
+      expect mails.size == Int(is_rescheduled or is_newly_seated)
       for mail in mails {
-        expect mail.body.contains(News.moved.in_english()) == is_moved
-        expect mail.body.contains(News.seated.in_english()) == is_newly_seated
+        expect mail.body.contains(Sentence.rescheduled.in_english()) == is_rescheduled
+        expect mail.body.contains(Sentence.seated.in_english()) == is_newly_seated
       }
     }
   })
@@ -245,7 +247,8 @@ test "someone who moves up and is then taken off the list isn't told that the se
       fran.send(removing)
     })
 
-    expect news_since(since, guests) == ["", News.removed.in_english(), News.seated.in_english()]
+    expect news_since(since, guests)
+      == ["", Sentence.removed.in_english(), Sentence.seated.in_english()]
   })
 }
 
@@ -260,7 +263,7 @@ test "someone who is taken off the list hears of it, even if the session is then
     })
 
     expect news_since(since, guests)
-      == [News.removed, :canceled, :canceled].map(it => Text(it.in_english()))
+      == [Sentence.removed, :canceled, :canceled].map(it => Text(it.in_english()))
   })
 }
 
@@ -274,7 +277,7 @@ test "of a letter's two pieces of news, only what's still true is sent" {
       expect not people[1].send(asking_for(id))
     })
 
-    expect news_since(since, guests)[1] == News.moved.in_english()
+    expect news_since(since, guests)[1] == Sentence.rescheduled.in_english()
   })
 }
 
@@ -345,9 +348,9 @@ fn place_in(listing: Listing) -> Place? {
 fn check_news(news: Str, last_seen: Listing, current: Listing, missed_reopening: Bool) {
   has_place = place_in(current) is not none
   is_held = current.phase is :open
-  is_true = News.all.filter(it => match it {
+  is_true = Sentence.all.filter(it => match it {
     :seated => is_held and place_in(current) == :seat
-    :moved => is_held and has_place
+    :rescheduled => is_held and has_place
     :removed => not has_place
     :canceled => not is_held and has_place
     :reopened => is_held and missed_reopening
@@ -361,12 +364,12 @@ fn check_news(news: Str, last_seen: Listing, current: Listing, missed_reopening:
   // guest's place and the latest hours.
   is_owed = is_true.filter(it => match it {
     :seated => place_in(last_seen) != :seat and not missed_reopening
-    :moved => arrangements(last_seen) != arrangements(current) and not missed_reopening
+    :rescheduled => arrangements(last_seen) != arrangements(current) and not missed_reopening
     :removed => place_in(last_seen) is not none
     else => true
   })
 
-  told = News.all.filter(it => news.contains(it.in_english()))
+  told = Sentence.all.filter(it => news.contains(it.in_english()))
   expect told.all(it => is_true.has(it))
   expect is_owed.all(it => told.has(it))
 }

@@ -8,13 +8,13 @@ import ../share/details { Details }
 import ../share/districts { District }
 import ../share/mix { Minimum, Mix }
 import ./access
-import ./guest_mail
+import ./letters { Letter, News }
 import ./local_time
+import ./outbox
 import ./seating { Seating }
 import ./seats
 import ./state { Session, State }
 import ./turns
-import ./turns { Comeback, Turn }
 
 // All that a facilitator fills in.
 pub data Plan { details: Details, mix: Mix }
@@ -87,7 +87,7 @@ export mutation update(
   plan = change.over(plan_of(db, id))
   starts = future_start(plan.details, tx.now)
   if not plan.mix.is_reachable([]) { fail too_few_seats() }
-  served = save_edit(
+  var letters = save_edit(
     edit db,
     user,
     id,
@@ -96,14 +96,14 @@ export mutation update(
     tx.now,
   )
   spec made = db
-  if when_and_where(plan.details) == when_and_where(session.details) {
-    guest_mail.tell_turns(edit db.outbox, edit tx, served, id)
-  } else {
-    others = guest_ids(db, user, id).filter(it => not served.any(turn => turn.guest_id == it))
-    guest_mail.tell_turns(edit db.outbox, edit tx, served, id, is_moved: true)
-    guest_mail.tell(edit db.outbox, edit tx, others, id, :moved)
+  if when_and_where(plan.details) != when_and_where(session.details) {
+    // One edit sends a guest one letter, so anyone whose turn came hears of both together.
+    others = guest_ids(db, user, id).filter(it => not letters.any(letter => letter.guest_id == it))
+    for edit letter in letters { letter.news.push(:rescheduled) }
+    letters.append(letters_to(others, id, :rescheduled))
   }
 
+  outbox.add(edit db.outbox, edit tx, letters)
   spec rescheduled = State { ..old db, sessions: db.sessions }
   proof turns.mail_changes_no_table(rescheduled, made, db, id, :new_mix(plan.mix), tx.now)
   Plan { ..plan, details: as_shown(plan.details) }
@@ -117,7 +117,7 @@ fn save_edit(
   edited: Session,
   mix: Mix,
   now: Moment,
-) -> List<Turn> {
+) -> List<Letter> {
   proved require db.is_open(id, now)
     and edited.phase(now) is :open
     and access.may_manage(user, edited)
@@ -139,9 +139,9 @@ fn save_edit(
 
   db.sessions.put(id, edited)
   spec rescheduled = db
-  served = turns.change_table(edit db, id, :new_mix(mix), now) else fail out_of_reach()
+  letters = turns.change_table(edit db, id, :new_mix(mix), now) else fail out_of_reach()
   proof turns.harmless_change_keeps_the_rules(rescheduled, db, :new_mix(mix), user, now)
-  served
+  letters
 }
 
 // The session and its lists stay, so that those who signed up can see what became of it.
@@ -150,7 +150,7 @@ export mutation cancel(user: User, edit db: State, edit tx: Tx, id: Text, seen: 
   session = access.open_session(db, id, tx.now)
   seen.check_unchanged(session.details)
   db.sessions.put(id, Session { ..session, is_canceled: true })
-  guest_mail.tell(edit db.outbox, edit tx, guest_ids(db, user, id), id, :canceled)
+  outbox.add(edit db.outbox, edit tx, letters_to(guest_ids(db, user, id), id, :canceled))
 }
 
 // Undoes a cancellation. Reopening twice changes nothing.
@@ -165,9 +165,7 @@ export mutation reopen(user: User, edit db: State, edit tx: Tx, id: Text, seen: 
       and db.sessions.differs_only_at(before.sessions, id)
   }
 
-  claim if before.is_open(id, now) {
-    identical(db, before) and guest_mail.tell_comebacks never called
-  }
+  claim if before.is_open(id, now) { identical(db, before) and outbox.add never called }
 
   claim if succeeds and not before.is_open(id, now) {
     before.seating(id) is some(was)
@@ -189,8 +187,8 @@ export mutation reopen(user: User, edit db: State, edit tx: Tx, id: Text, seen: 
 
   seen.check_unchanged(session.details)
   returning = returning_guests(access.managed_seating(db, user, id), tx)
-  comebacks = save_reopening(edit db, id, session, returning, tx.now)
-  guest_mail.tell_comebacks(edit db.outbox, edit tx, comebacks, id)
+  letters = save_reopening(edit db, id, session, returning, tx.now)
+  outbox.add(edit db.outbox, edit tx, letters)
 }
 
 // Disabling an account only freed its places at the sessions that were open then.
@@ -209,7 +207,7 @@ fn save_reopening(
   session: Session,
   returning: [Text],
   now: Moment,
-) -> List<Comeback> {
+) -> List<Letter> {
   db.sessions.put(id, Session { ..session, is_canceled: false })
   turns.resume_table(edit db, id, returning, now)
 }
@@ -233,11 +231,15 @@ export mutation remove_guest(user: User, edit db: State, edit tx: Tx, id: Text, 
   if not guest_ids(db, user, id).has(guest_id) { return }
   seats.free_place(edit db, edit tx, id, guest_id)
   proof turns.harmless_change_keeps_the_rules(old db, db, :departure(guest_id), user, tx.now)
-  guest_mail.tell(edit db.outbox, edit tx, [guest_id], id, :removed)
+  outbox.add(edit db.outbox, edit tx, letters_to([guest_id], id, :removed))
 }
 
 fn guest_ids(db: State, user: User, id: Str) -> List<Text> {
   access.managed_seating(db, user, id).guests().map(guest => guest.id)
+}
+
+fn letters_to(guests: [Text], session_id: Str, news: News) -> List<Letter> {
+  guests.map(guest_id => Letter { guest_id, session_id, news: [news] })
 }
 
 fn when_and_where(details: Details) -> (time.Date, time.TimeOfDay, Int, Text, District) {

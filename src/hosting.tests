@@ -75,7 +75,7 @@ test "an edit can't squeeze out a guest, go back in time, or undo another edit" 
   })
 }
 
-test "a session that's moved closes at its new time" with scenarios {
+test "a session that's rescheduled closes at its new time" with scenarios {
   play(() => {
     fran = facilitator("fran")
     id = post(fran, plan_for("Water", mix: small_mix))

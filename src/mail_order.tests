@@ -11,7 +11,7 @@ import ./main { play }
 
 with scenarios
 
-const moved = "The time or place has changed"
+const rescheduled = "The time or place has changed"
 const canceled = "The session is canceled"
 const on_again = "The session is on again"
 
@@ -20,7 +20,7 @@ fn answer_for_ann(status: Int) {
   set_peer_behavior("smtp", behavior, optional: true)
 }
 
-test "a second move isn't mailed until a slow relay has accepted the first" {
+test "a second new hour isn't mailed until a slow relay has accepted the first" {
   play(() => {
     (scene, since) = (full_table(), checkpoint())
     set_peer("smtp", :slow(4s))
@@ -46,11 +46,11 @@ test "a mail that was put off isn't overtaken by a newer one, and holds up nobod
     wait(1s)
     scene.fran.send(canceling(scene.water))
     wait(1s)
-    for name in full_table_names[1..] { expect subjects(since, name) == [moved, canceled] }
+    for name in full_table_names[1..] { expect subjects(since, name) == [rescheduled, canceled] }
     set_peer("smtp", :ok)
     scene.fran.send(reopening(scene.water))
     wait(20m)
-    expect subjects(since, "ann") == [moved, on_again]
+    expect subjects(since, "ann") == [rescheduled, on_again]
   })
 }
 
@@ -84,7 +84,7 @@ test "a mail that's cut off before the relay has accepted it is sent again, befo
     set_peer("smtp", :ok)
     wait(1m)
     for name in full_table_names {
-      expect subjects(since, name) == [canceled, on_again, on_again, moved]
+      expect subjects(since, name) == [canceled, on_again, on_again, rescheduled]
     }
   })
 }
@@ -102,7 +102,7 @@ test "the order outlasts a crash" {
     start([])
     scene.fran.send(reopening(scene.water))
     wait(20m)
-    expect subjects(since, "ann") == [moved, on_again]
+    expect subjects(since, "ann") == [rescheduled, on_again]
   })
 }
 
@@ -143,7 +143,7 @@ test "a mail is given up if it's refused, or after three days, and the next one 
 
 type Relay = fine | down | slow | puts_off_ann
 type Pause = second | seconds | minutes
-data Step { relay: Relay, is_move: Bool, pause: Pause }
+data Step { relay: Relay, is_edit: Bool, pause: Pause }
 type Steps = List<Step> where it.size <= 6
 
 fn set_relay(relay: Relay) {
@@ -199,10 +199,10 @@ test "whatever the relay does, it gets a guest's mails one at a time, in the ord
       if events.last() == canceled {
         scene.fran.send(reopening(scene.water))
         events.push(on_again)
-      } else if step.is_move {
+      } else if step.is_edit {
         edit_plan(scene.fran, scene.water, at: "1{hour}:00")
         hours = "1{hour}:00 – 1{hour + 2}:00"
-        events.push(moved)
+        events.push(rescheduled)
       } else {
         scene.fran.send(canceling(scene.water))
         events.push(canceled)

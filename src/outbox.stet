@@ -8,16 +8,10 @@ import server/backend { Tx }
 import server/jobs
 import server/rules
 import server/slots
-import server/store
 import ./guest_mail
-import ./guest_mail { Letter }
+import ./letters { Letter, Outbox, Unsent }
 import ./mail_settings { Mailer }
 import ./state { database, State }
-
-pub data Unsent { letter: Letter, added_at: Moment }
-
-// The key is the guest's id, the session's id, and the letter's turn in that thread.
-pub type Outbox = store.Table<(Text, Text, Int), Unsent>
 
 data Thread { guest_id: Text, session_id: Text }
 
@@ -36,15 +30,18 @@ const give_up_after = 72h
 // Only eight mails are sent at once, so an address that the relay hangs at mustn't take them all.
 const one_per_guest = slots.Limit { name: "guest mail", max_per_key: 1 }
 
-pub fn add(edit unsent: Outbox, edit tx: Tx, letter: Letter, added_at: Moment? = none) {
-  thread = Thread { guest_id: letter.guest_id, session_id: letter.session_id }
-  latest = unsent.all().under((thread.guest_id, thread.session_id)).reversed().limit(1).keys()
-  turn = if latest is [key] { key.2 + 1 } else { 0 }
-  unsent.insert((thread.guest_id, thread.session_id, turn), Unsent {
-    letter,
-    added_at: added_at else tx.now,
-  })
+// Call this in the change that the letters are about, so that a crash can't lose them.
+pub fn add(edit unsent: Outbox, edit tx: Tx, letters: [Letter]) {
+  for letter in letters {
+    add_to_thread(edit unsent, edit tx, Unsent { letter, added_at: tx.now })
+  }
+}
 
+fn add_to_thread(edit unsent: Outbox, edit tx: Tx, take added: Unsent) {
+  thread = Thread { guest_id: added.letter.guest_id, session_id: added.letter.session_id }
+  latest = unsent.all().under((thread.guest_id, thread.session_id)).reversed().limit(1).keys()
+  number = if latest is [key] { key.2 + 1 } else { 0 }
+  unsent.insert((thread.guest_id, thread.session_id, number), added)
   if latest.is_empty() { thread.add_job(edit tx) }
 }
 
@@ -117,8 +114,6 @@ pub fn adopt_loose_letters() {
       }
     }
 
-    for it in loose.sorted_by(it => it.added_at) {
-      add(edit db.outbox, edit tx, it.letter, it.added_at)
-    }
+    for it in loose.sorted_by(it => it.added_at) { add_to_thread(edit db.outbox, edit tx, it) }
   })
 }

@@ -158,7 +158,7 @@ test "an edit's one mail names each guest's own sessions that now clash, and nob
   })
 }
 
-test "the mail names a line that the moved seat overlaps, but two lines don't clash" {
+test "the mail names a line that the rescheduled seat overlaps, but two lines don't clash" {
   play(() => {
     scene = back_to_back()
     eva = resident("eva")

@@ -5,7 +5,7 @@ import server/private_rows { Private }
 import ../share/background { Background }
 import ../share/details { Details }
 import ./access
-import ./guest_mail
+import ./outbox
 import ./seating { Change, Guest, Place }
 import ./sessions
 import ./sessions { Overlap }
@@ -130,10 +130,10 @@ fn change_place(edit db: State, edit tx: Tx, session_id: Str, change: Change) {
     turns.is_made_safely(old db, db, session_id, change, (old tx).now)
   }
 
-  served = turns.change_table(edit db, session_id, change, tx.now)
+  letters = turns.change_table(edit db, session_id, change, tx.now)
     else fail seat_is_kept(access.session(db, session_id).details)
   spec made = db
-  guest_mail.tell_turns(edit db.outbox, edit tx, served, session_id)
+  outbox.add(edit db.outbox, edit tx, letters)
   proof turns.mail_changes_no_table(old db, made, db, session_id, change, tx.now)
 }
 

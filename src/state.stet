@@ -6,7 +6,7 @@ import server/saved_state
 import server/store
 import ../share/background { Background }
 import ../share/details { Details }
-import ./outbox { Outbox }
+import ./letters { Outbox }
 import ./roles { Role }
 import ./seating { Guest, Seating, backgrounds, sends_nobody_back }
 

@@ -5,8 +5,9 @@ import random
 import ../share/mix { Mix, person, small_mix }
 import ./access
 import ./helpers/plans { plan_for }
+import ./letters { Letter }
 import ./seating { Guest, Step, after_step, with_long_line }
-import ./turns { Turn, change_table, resume_table }
+import ./turns { change_table, resume_table }
 
 const frans_session = Session {
   facilitator_id: "fran",
@@ -343,8 +344,9 @@ test "a seat is given out in time when two long lines overlap" {
   post(edit before, "2", frans_session)
   for id in ["1", "2"] { before.seatings.put(id, Private("fran", with_long_line())) }
   broken = rule_broken(before, "0", current => {
-    served = change_table(edit current, "1", :departure("0"), Moment.epoch()) else never
-    expect served == [Turn { guest_id: "1", outcome: :moved_up(["2"]) }]
+    letters = change_table(edit current, "1", :departure("0"), Moment.epoch()) else never
+    expect letters
+      == [Letter { guest_id: "1", session_id: "1", news: [:seated], lines_left: ["2"] }]
   })
 
   expect broken == ""
@@ -436,8 +438,9 @@ test "a table with a long line is reopened in time" {
   for id in ids { save_details(edit before, id, older_neighbor) }
   broken = rule_broken(before, "fran", :facilitator, current => {
     reopen(edit current)
-    comebacks = resume_table(edit current, "1", ids, Moment.epoch())
-    expect comebacks.size == ids.size and comebacks.count(it => it.fate is :seated(_)) == 3
+    letters = resume_table(edit current, "1", ids, Moment.epoch())
+    expect letters.size == ids.size and access.availability(current, "1").seated == 3
+    expect letters.all(it => it.news == [:reopened])
   })
 
   expect broken == ""

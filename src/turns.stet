@@ -3,14 +3,11 @@
 import server/backend { User }
 import ../share/background { Background }
 import ./access
+import ./letters { Letter, News }
 import ./seating { Change, Guest, Seating, sends_nobody_back }
 import ./state { State }
 
 part proofs/turns
-
-// What happened to someone who was waiting. They're passed over if they have a seat at that time.
-pub type Outcome = moved_up(lines_left: List<Text>) | passed_over
-pub data Turn { guest_id: Text, outcome: Outcome }
 
 // Whether the change has been made at this table, whoever it seated has left each open line that
 // overlaps it, and nothing else has happened to any table.
@@ -122,14 +119,14 @@ pub spec fn is_made_in_turn(
   }
 }
 
-// Returns those whose turn came, so that they can be told, or none if the table can't keep its
+// Returns a letter for each guest whose turn came, or none if the table can't keep its
 // promise after this change. Only the functions that main.stet lists can call this.
-pub fn change_table(edit db: State, session_id: Str, change: Change, now: Moment) -> List<Turn>? {
+pub fn change_table(edit db: State, session_id: Str, change: Change, now: Moment) -> List<Letter>? {
   proved require may_make(db, session_id, change, now)
   claim if succeeds and result is not none { is_made_safely(old db, db, session_id, change, now) }
 
   busy = access.busy_in_line(db, session_id)
-  shift = access.change_seating(
+  seated = access.change_seating(
     edit db,
     session_id,
     it => it.after(change, busy) else fail OutOfReach {},
@@ -137,26 +134,29 @@ pub fn change_table(edit db: State, session_id: Str, change: Change, now: Moment
     return none
   }
 
-  moved_up = shift.moved_up.map(guest_id => {
-    Turn { guest_id, outcome: :moved_up(db.lines_during(guest_id, session_id, now)) }
+  // Someone who asks is answered at once. Any other change only seats people from the line.
+  from_line = if change is :request(_) { [] } else { seated[..] }
+  moved_up = from_line.map(guest_id => {
+    lines_left = db.lines_during(guest_id, session_id, now)
+    Letter { guest_id, session_id, news: [:seated], lines_left }
   })
 
   passed_over = busy
     .filter(id => change != :departure(id) and not db.sessions_of(id).has(session_id))
-    .map(guest_id => Turn { guest_id, outcome: :passed_over })
+    .map(guest_id => Letter { guest_id, session_id, news: [:passed_over] })
 
   spec so_far = db
   prove (old db).seating(session_id) is some(was)
     and was.after(change, busy) is some(made)
     and db.is_reseated(old db, session_id, made)
-    and identical(shift.seated, made.seated_since(was))
+    and identical(seated, made.seated_since(was))
   prove db.seatings.differs_only_at((old db).seatings, session_id)
   prove every id: Text {
     db.is_open(id, now) == (old db).is_open(id, now)
       and db.are_at_once(session_id, id) == (old db).are_at_once(session_id, id)
   }
 
-  leave_lines(edit db, shift.seated, session_id, now)
+  leave_lines(edit db, seated, session_id, now)
   prove identical(db.seatings.row(session_id), so_far.seatings.row(session_id))
   prove is_made(old db, db, session_id, change, busy, now)
   proof one_change_harms_nobody(old db, db, session_id, change, busy, now)
@@ -164,10 +164,6 @@ pub fn change_table(edit db: State, session_id: Str, change: Change, now: Moment
 }
 
 type OutOfReach {}
-
-// What a reopening did for a guest. Those who are `busy` or `unfit` have lost their place.
-pub type Fate = seated(lines_left: List<Text>) | waiting | busy | unfit
-pub data Comeback { guest_id: Text, fate: Fate }
 
 // Whether this table has picked up from its lists, whoever is now seated there has left each open
 // line that overlaps it, and nothing else has happened to any table.
@@ -237,14 +233,15 @@ spec fn is_free_to_come(db: State, session_id: Str, guest_ids: [Text], id: Str) 
   guest_ids.has(id) and db.details_of(id) is not none and db.is_free_for(id, session_id)
 }
 
-// Brings the lists of a session that has just been reopened up to date. Anyone who isn't among
-// `guest_ids` is taken off them. Only the functions that main.stet lists can call this.
+// Brings the lists of a session that has just been reopened up to date, and returns a letter for
+// each of `guest_ids`. Anyone else is taken off the lists. Only the functions that main.stet lists
+// can call this.
 pub fn resume_table(
   edit db: State,
   session_id: Str,
   guest_ids: [Text],
   now: Moment,
-) -> List<Comeback> {
+) -> List<Letter> {
   claim if succeeds { is_resumed(old db, db, session_id, guest_ids, now) }
   claim if succeeds { result.map(it => it.guest_id) == guest_ids }
 
@@ -266,8 +263,7 @@ pub fn resume_table(
 
   seated = guest_ids.filter(id => db.seats_of(id).has(session_id))
   prove every id: Text { seated.has(id) == db.has_seat(id, session_id) }
-  comebacks =
-    guest_ids.map(guest_id => Comeback { guest_id, fate: fate_of(db, guest_id, session_id, now) })
+  letters = guest_ids.map(guest_id => reopening_letter(db, guest_id, session_id, now))
   leave_lines(edit db, seated, session_id, now)
   prove identical(db.seatings.row(session_id), so_far.seatings.row(session_id))
   prove have_left_lines(old db, db, session_id, seated, now)
@@ -290,16 +286,20 @@ pub fn resume_table(
     db.is_free_for(id, session_id) == (old db).is_free_for(id, session_id)
   }
 
-  comebacks
+  letters
 }
 
-fn fate_of(db: State, guest_id: Str, session_id: Str, now: Moment) -> Fate {
+// Call this once the table has picked up, but before its guests have left their other lines.
+fn reopening_letter(db: State, guest_id: Str, session_id: Str, now: Moment) -> Letter {
+  var letter = Letter { guest_id, session_id, news: [:reopened] }
   if db.seats_of(guest_id).has(session_id) {
-    return :seated(db.lines_during(guest_id, session_id, now))
+    letter.lines_left = db.lines_during(guest_id, session_id, now)
+  } else if not db.sessions_of(guest_id).has(session_id) {
+    is_free = db.seats_during(guest_id, session_id).is_empty()
+    letter.news.push(if is_free { :was_unfit } else { :was_busy })
   }
 
-  if db.sessions_of(guest_id).has(session_id) { return :waiting }
-  if db.seats_during(guest_id, session_id).is_empty() { :unfit } else { :busy }
+  letter
 }
 
 // Nobody who waits could take a seat, so a shorter line seats nobody, and this goes no further.
