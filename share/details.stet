@@ -24,3 +24,5 @@ pub data Details {
   starts_at: time.TimeOfDay,
   minutes: Minutes = 120,
 }
+
+pub fn Details.address(self) -> Text { "{@venue}, {@district.label}" }

@@ -164,7 +164,7 @@ pub fn busy_in_line(db: State, session_id: Str) -> List<Text> {
 
   seating.waiting
     .map(guest => guest.id)
-    .filter(id => not db.seats_during(id, session_id).is_empty())
+    .filter(id => not db.overlapping_seats(id, session_id).is_empty())
 }
 
 pub spec fn manages(db: State, user: User, session_id: Str) -> Bool {

@@ -76,9 +76,9 @@ table is_true(news: News, was_passed_over: Bool, place: Place?, phase: Phase) ->
 
 // Returns the guest's other sessions that overlap this one, where either place is a seat.
 fn overlaps_with_a_seat(db: State, letter: Letter, place: Place?, now: Moment) -> List<Text> {
-  seats = db.seats_during(letter.guest_id, letter.session_id)
+  seats = db.overlapping_seats(letter.guest_id, letter.session_id)
   if place != :seat { return seats }
-  seats + db.lines_during(letter.guest_id, letter.session_id, now)
+  seats + db.overlapping_lines(letter.guest_id, letter.session_id, now)
 }
 
 // ## Writing it
@@ -131,7 +131,7 @@ fn summary(details: Details) -> Text {
   (day, hours) = (details.day, local_time.hours_of(details))
   date = "{day.day.zero_pad(2)}-{day.month.zero_pad(2)}-{day.year}"
   span = "{clock_text(hours.starts_at)} – {clock_text(hours.ends_at)}"
-  "{details.title}\n{date}, {span}\n{details.venue}, {details.district.label}"
+  "{details.title}\n{date}, {span}\n{details.address()}"
 }
 
 fn clock_text(clock: time.TimeOfDay) -> Text {

@@ -147,7 +147,7 @@ test "a correction that fits two tables seats someone at the first to start, or 
 
 const passed_over = "Your turn came at this session while you had a seat at the same time. So you kept that seat, and left this waiting list."
 
-test "an edit's one mail names each guest's own sessions that now clash, and nobody else's" {
+test "an edit's one mail names each guest's own sessions that now overlap, and nobody else's" {
   play(() => {
     (scene, since) = (back_to_back(), checkpoint())
     edit_plan(scene.gabi, scene.health, at: "20:00")
@@ -158,7 +158,7 @@ test "an edit's one mail names each guest's own sessions that now clash, and nob
   })
 }
 
-test "the mail names a line that the rescheduled seat overlaps, but two lines don't clash" {
+test "the mail names a line that the rescheduled seat overlaps, but not two lines that overlap" {
   play(() => {
     scene = back_to_back()
     eva = resident("eva")
@@ -169,7 +169,7 @@ test "the mail names a line that the rescheduled seat overlaps, but two lines do
   })
 }
 
-test "a late mail doesn't name a clash that has ended" {
+test "a late mail doesn't name an overlap that has ended" {
   play(() => {
     scene = back_to_back()
     since = after_outage(() => {

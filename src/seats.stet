@@ -178,7 +178,7 @@ export mutation ask(
   background = access.own_background(db, user)
     else fail calls.invalid("Give your age group and district first.")
   has_place = access.standing(db, user, session_id) is :seated | :waiting(_)
-  if not has_place and db.seats_during(user.id, session_id).first() is some(held) {
+  if not has_place and db.overlapping_seats(user.id, session_id).first() is some(held) {
     fail has_other_seat(access.session(db, held).details)
   }
 
@@ -223,7 +223,7 @@ export mutation move_here(
   claim if succeeds {
     every id: Text {
       if before.has_seat(user.id, id) and not db.has_seat(user.id, id) {
-        before.are_at_once(session_id, id)
+        before.are_overlapping(session_id, id)
           and seen_seats.value.any(it => it.id == id)
           and before.is_open(id, (old tx).now)
       }

@@ -1,4 +1,5 @@
 // The sessions, as visitors and residents see them.
+import json { Json }
 import time
 import server/backend { Now, User }
 import ../share/details { Details }
@@ -9,8 +10,8 @@ import ./account
 import ./local_time { Hours, hours_of }
 import ./state { Phase, Session, State }
 
-// `standing` is the table's own answer. `clash` is the topic of the first session that overlaps
-// this one where the viewer has a seat, which keeps them from asking here.
+// `standing` is the table's own answer. `overlapping_seat` is the topic of the first session that
+// overlaps this one where the viewer has a seat, which keeps them from asking here.
 pub data Listing {
   key id: Text,
   details: Details,
@@ -19,9 +20,12 @@ pub data Listing {
   phase: Phase,
   availability: Availability,
   standing: Standing,
-  clash: Text?,
+  overlapping_seat: Text?,
   may_manage: Bool,
 }
+
+// Replies have always had this name for it.
+pub Listing is Json { overlapping_seat as "clash" }
 
 pub spec fn Listing.is_true_of(self, db: State, user: User?, now: Moment) -> Bool {
   db.sessions.row(@id) is some(session)
@@ -31,18 +35,19 @@ pub spec fn Listing.is_true_of(self, db: State, user: User?, now: Moment) -> Boo
     and db.seating(@id) is some(seating)
     and @availability.is_true_of(seating)
     and if user is some(viewer) {
-      @standing.is_true_of(db, viewer, @id) and names_clash(db, viewer, @id, @clash)
+      @standing.is_true_of(db, viewer, @id)
+        and names_overlapping_seat(db, viewer, @id, @overlapping_seat)
     } else {
-      @standing is :unknown and @clash is none
+      @standing is :unknown and @overlapping_seat is none
     }
 }
 
-spec fn names_clash(db: State, user: User, id: Str, clash: Text?) -> Bool {
+spec fn names_overlapping_seat(db: State, user: User, id: Str, overlapping_seat: Text?) -> Bool {
   opaque
-  title = clash else return db.is_free_for(user.id, id)
+  title = overlapping_seat else return db.is_free_for(user.id, id)
   any other_id: Text {
     db.has_seat(user.id, other_id)
-      and db.are_at_once(id, other_id)
+      and db.are_overlapping(id, other_id)
       and db.sessions.row(other_id)?.details.title == title
   }
 }
@@ -89,12 +94,12 @@ pub fn listing(db: State, user: User?, booked: [Booking], id: Str, now: Moment) 
     phase: session.phase(now),
     availability: access.availability(db, id),
     standing: if user is some(resident) { access.standing(db, resident, id) } else { :unknown },
-    clash: first_clash(booked, id, session),
+    overlapping_seat: first_overlapping_seat(booked, id, session),
     may_manage: user is some(viewer) and access.may_manage(viewer, session),
   }
 }
 
-fn first_clash(booked: [Booking], id: Str, session: Session) -> Text? {
+fn first_overlapping_seat(booked: [Booking], id: Str, session: Session) -> Text? {
   booked.first_where(it => it.session.overlaps(session) and it.id != id)?.session.details.title
 }
 
@@ -161,8 +166,8 @@ export query alternatives(user: User?, db: State, now: Now) -> List<Listing> by 
 
   resident = user else return []
   home = access.own_background(db, resident)?.district else return []
-  var found =
-    upcoming(user, db, now).filter(it => it.standing is :would_be_seated and it.clash is none)
+  var found = upcoming(user, db, now)
+    .filter(it => it.standing is :would_be_seated and it.overlapping_seat is none)
   prove every id: Text {
     found.any(it => it.id == id) or not suits(db, resident, id, now)
   }
@@ -178,9 +183,12 @@ pub data Overlap {
   title: Text,
   day: time.Date,
   hours: Hours,
-  place: Text,
+  address: Text,
   has_begun: Bool,
 }
+
+// Replies have always had this name for it.
+pub Overlap is Json { address as "place" }
 
 // What someone would give up for a seat at a session.
 pub data Overlaps { seats: List<Overlap> = [], lines: List<Overlap> = [] }
@@ -195,9 +203,10 @@ export query overlaps(user: User?, db: State, now: Now, id: Text) -> Overlaps by
 
 spec fn Overlaps.is_true_of(self, db: State, user: User, id: Str, now: Moment) -> Bool {
   every other_id: Text {
-    at_once = db.are_at_once(id, other_id)
-    @seats.any(it => it.id == other_id) == (at_once and db.has_seat(user.id, other_id))
-      and @lines.any(it => it.id == other_id) == (at_once and db.is_waiting(user.id, other_id, now))
+    is_overlapping = db.are_overlapping(id, other_id)
+    @seats.any(it => it.id == other_id) == (is_overlapping and db.has_seat(user.id, other_id))
+      and @lines.any(it => it.id == other_id)
+        == (is_overlapping and db.is_waiting(user.id, other_id, now))
   } and every seat in @seats { seat.has_begun == not db.is_open(seat.id, now) }
 }
 
@@ -205,8 +214,8 @@ pub fn overlaps_of(db: State, user: User, id: Str, now: Moment) -> Overlaps {
   claim if succeeds { result.is_true_of(db, user, id, now) }
 
   Overlaps {
-    seats: db.seats_during(user.id, id).map(other_id => overlap(db, other_id, now)),
-    lines: db.lines_during(user.id, id, now).map(other_id => overlap(db, other_id, now)),
+    seats: db.overlapping_seats(user.id, id).map(other_id => overlap(db, other_id, now)),
+    lines: db.overlapping_lines(user.id, id, now).map(other_id => overlap(db, other_id, now)),
   }
 }
 
@@ -223,7 +232,7 @@ fn overlap(db: State, id: Str, now: Moment) -> Overlap {
     title: details.title,
     day: details.day,
     hours: hours_of(details),
-    place: "{details.venue}, {details.district.label}",
+    address: details.address(),
     has_begun: session.phase(now) is :under_way | :ended,
   }
 }

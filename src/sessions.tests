@@ -3,6 +3,7 @@ import server/scenarios { TestClient, wait }
 import ../share/mix { Mix, small_mix }
 import ./helpers/actions { asking_for, canceling, post }
 import ./helpers/plans { plan_for }
+import ./helpers/scenes { full_table }
 import ./helpers/tabs { titles }
 import ./helpers/users { facilitator, resident }
 import ./main { play }
@@ -13,7 +14,7 @@ test "a visitor to a new server is told that there are no sessions yet" with sce
   })
 }
 
-test "alternatives have room, don't clash, and begin near home" with scenarios {
+test "alternatives have room, overlap no seat, and begin near home" with scenarios {
   play(() => {
     fran = facilitator("fran")
     (ann, bo) = (resident("ann"), resident("bo"))
@@ -24,27 +25,32 @@ test "alternatives have room, don't clash, and begin near home" with scenarios {
     no_room = post(fran, plan_for("No room", day: "2027-03-06", district: :renca, mix: small_mix))
     booked = post(fran, plan_for("Booked", day: "2027-03-07", district: :renca, mix: small_mix))
     _ = (bo.send(asking_for(no_room)), ann.send(asking_for(booked)))
-    _ = post(fran, plan_for("Clashing", day: "2027-03-07", district: :renca, mix: small_mix))
+    _ = post(fran, plan_for("Overlapping", day: "2027-03-07", district: :renca, mix: small_mix))
     expect ann.send(Server.sessions.alternatives()).map(it => it.details.title)
       == ["At home", "Same region", "Next region"]
   })
 }
 
-fn clash_at(person: TestClient, id: Str) -> Text? { person.send(Server.sessions.one(id)).clash }
+fn overlapping_seat_at(person: TestClient, id: Str) -> Text? {
+  person.send(Server.sessions.one(id)).overlapping_seat
+}
 
-test "a seat clashes with a session that overlaps it, but not one that follows it" with scenarios {
+test "a seat overlaps a session that starts before it ends, but not one that follows it"
+    with scenarios {
   play(() => {
     (fran, ann) = (facilitator("fran"), resident("ann"))
     booked = post(fran, plan_for("Water", mix: small_mix))
     _ = ann.send(asking_for(booked))
-    expect clash_at(ann, booked) is none
+    expect overlapping_seat_at(ann, booked) is none
 
-    expect clash_at(ann, post(fran, plan_for("Pensions", at: "20:29", mix: small_mix))) == "Water"
-    expect clash_at(ann, post(fran, plan_for("Pensions", at: "20:30", mix: small_mix))) is none
+    expect overlapping_seat_at(ann, post(fran, plan_for("Pensions", at: "20:29", mix: small_mix)))
+      == "Water"
+    expect overlapping_seat_at(ann, post(fran, plan_for("Pensions", at: "20:30", mix: small_mix)))
+      is none
   })
 }
 
-test "a seat still clashes once its session has begun, but not once it's canceled" with scenarios {
+test "a seat still overlaps once its session has begun, but not once it's canceled" with scenarios {
   is_canceled = each(false, true)
   play(() => {
     (fran, ann) = (facilitator("fran"), resident("ann"))
@@ -54,8 +60,18 @@ test "a seat still clashes once its session has begun, but not once it's cancele
 
     later = post(fran, plan_for("Pensions", at: "19:30", day: "2027-03-10", mix: small_mix))
     wait(9 * 24h + 13h)  // It's now just after 19:00 on that day.
-    expect clash_at(ann, later) == if is_canceled { none } else { some("Water") }
+    expect overlapping_seat_at(ann, later) == if is_canceled { none } else { some("Water") }
     expect ann.send(Server.sessions.alternatives()).size == Int(is_canceled)
+  })
+}
+
+test "replies keep the names that they have always had" with scenarios {
+  play(() => {
+    scene = full_table()
+    (ann, pensions) = (copy scene.guests[0], post(scene.fran, plan_for("Pensions", at: "19:00")))
+    expect ann.post_call(Server.sessions.one(pensions)).text_at("clash") == "Water"
+    expect ann.post_call(Server.sessions.overlaps(pensions)).text_at("seats.0.place")
+      == "Public library, Maipú"
   })
 }
 

@@ -38,7 +38,7 @@ spec fn have_left_lines(
 ) -> Bool {
   every id: Text {
     if before.is_open(id, now)
-        and before.are_at_once(session_id, id)
+        and before.are_overlapping(session_id, id)
         and before.seating(id) is some(other) {
       after.is_reseated(before, id, other.without_waiting(guest_ids))
     } else {
@@ -137,7 +137,7 @@ pub fn change_table(edit db: State, session_id: Str, change: Change, now: Moment
   // Someone who asks is answered at once. Any other change only seats people from the line.
   from_line = if change is :request(_) { [] } else { seated[..] }
   moved_up = from_line.map(guest_id => {
-    lines_left = db.lines_during(guest_id, session_id, now)
+    lines_left = db.overlapping_lines(guest_id, session_id, now)
     Letter { guest_id, session_id, news: [:seated], lines_left }
   })
 
@@ -153,7 +153,7 @@ pub fn change_table(edit db: State, session_id: Str, change: Change, now: Moment
   prove db.seatings.differs_only_at((old db).seatings, session_id)
   prove every id: Text {
     db.is_open(id, now) == (old db).is_open(id, now)
-      and db.are_at_once(session_id, id) == (old db).are_at_once(session_id, id)
+      and db.are_overlapping(session_id, id) == (old db).are_overlapping(session_id, id)
   }
 
   leave_lines(edit db, seated, session_id, now)
@@ -246,7 +246,7 @@ pub fn resume_table(
   claim if succeeds { result.map(it => it.guest_id) == guest_ids }
 
   saved = access.saved_details(db, guest_ids)
-  busy = guest_ids.filter(id => not db.seats_during(id, session_id).is_empty())
+  busy = guest_ids.filter(id => not db.overlapping_seats(id, session_id).is_empty())
   prove every id: Text {
     busy.has(id) == (guest_ids.has(id) and not db.is_free_for(id, session_id))
   }
@@ -258,7 +258,7 @@ pub fn resume_table(
   prove db.seatings.differs_only_at((old db).seatings, session_id)
   prove every id: Text {
     db.is_open(id, now) == (old db).is_open(id, now)
-      and db.are_at_once(session_id, id) == (old db).are_at_once(session_id, id)
+      and db.are_overlapping(session_id, id) == (old db).are_overlapping(session_id, id)
   }
 
   seated = guest_ids.filter(id => db.seats_of(id).has(session_id))
@@ -293,9 +293,9 @@ pub fn resume_table(
 fn reopening_letter(db: State, guest_id: Str, session_id: Str, now: Moment) -> Letter {
   var letter = Letter { guest_id, session_id, news: [:reopened] }
   if db.seats_of(guest_id).has(session_id) {
-    letter.lines_left = db.lines_during(guest_id, session_id, now)
+    letter.lines_left = db.overlapping_lines(guest_id, session_id, now)
   } else if not db.sessions_of(guest_id).has(session_id) {
-    is_free = db.seats_during(guest_id, session_id).is_empty()
+    is_free = db.overlapping_seats(guest_id, session_id).is_empty()
     letter.news.push(if is_free { :was_unfit } else { :was_busy })
   }
 
@@ -310,7 +310,7 @@ fn leave_lines(edit db: State, guest_ids: [Text], session_id: Str, now: Moment) 
   claim if succeeds {
     every id: Text {
       if before.is_open(id, now)
-          and before.are_at_once(session_id, id)
+          and before.are_overlapping(session_id, id)
           and before.seating(id) is some(other) {
         db.is_reseated(before, id, other.without_waiting(guest_ids))
       } else {
@@ -319,10 +319,10 @@ fn leave_lines(edit db: State, guest_ids: [Text], session_id: Str, now: Moment) 
     }
   }
 
-  lines = Set.of(guest_ids.flat_map(guest_id => db.lines_during(guest_id, session_id, now)))
+  lines = Set.of(guest_ids.flat_map(guest_id => db.overlapping_lines(guest_id, session_id, now)))
   prove every id: Text {
     lines.has(id)
-      == (before.are_at_once(session_id, id)
+      == (before.are_overlapping(session_id, id)
         and guest_ids.any(guest_id => before.is_waiting(guest_id, id, now)))
   }
 

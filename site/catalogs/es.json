@@ -38,7 +38,7 @@
   "site/src/words.Say.aged: aged {ages}": "de {ages} años",
   "site/src/words.Say.from: from {district}": "de {district}",
   "site/src/words.Say.facilitated_by: Facilitated by {name}": "Facilita {name}",
-  "site/src/words.Say.clashes_with: You have a seat at “{title}” at the same time.": "Tienes un asiento en “{title}” a la misma hora.",
+  "site/src/words.Say.overlaps_seat: You have a seat at “{title}” at the same time.": "Tienes un asiento en “{title}” a la misma hora.",
   "site/src/words.Say.confirm_move: Move to “{title}”?": "¿Cambiarte a “{title}”?",
   "site/src/words.Say.counted_as: You count as aged {ages}, from {district} ({region}).": "Cuentas como persona de {ages} años, de {district} ({region}).",
   "site/src/words.Say.seated_of: {seated} (min. {minimum})": "{seated} (mín. {minimum})",

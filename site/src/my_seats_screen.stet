@@ -23,7 +23,7 @@ view MySeatsScreen() at "/my-seats" in Layout {
       <a class="button" href="/">{translate("Find a session")}</a>
     </div>
   }
-  if @coming.any(it => it.phase is :open and it.clash is not none) {
+  if @coming.any(it => it.phase is :open and it.overlapping_seat is not none) {
     <p class="alert warning">
       {translate(
         "The places marked below overlap a seat of yours, and you can't be at both. Please choose one, and give up the other on its page."

@@ -30,7 +30,7 @@ pub view OverlapNotes(standing: Standing, overlaps: Overlaps) {
   }
 }
 
-// Topics can repeat, so each has its hours and place too.
+// Topics can repeat, so each has its hours and address too.
 pub view OverlapList(overlaps: [Overlap]) {
   <ul class="plain-list overlaps">
     for overlap in overlaps {
@@ -40,7 +40,7 @@ pub view OverlapList(overlaps: [Overlap]) {
         <small>
           "{locale.date(overlap.day)} · {locale.time(hours.starts_at)} – {locale.time(hours.ends_at)}"
         </small>
-        <small>{overlap.place}</small>
+        <small>{overlap.address}</small>
       </li>
     }
   </ul>

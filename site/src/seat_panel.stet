@@ -79,7 +79,7 @@ view Verdict(listing: Listing, may_move: Bool) {
       </p>
       <p>{translate("Whenever you get a seat, you leave every waiting list that overlaps it.")}</p>
     }
-    (_, standing) if listing.clash is not none => {
+    (_, standing) if listing.overlapping_seat is not none => {
       <h2>{translate("Overlaps a seat of yours")}</h2>
       if may_move {
         <p>
@@ -129,7 +129,7 @@ view Choice(listing: Listing) {
         await ask()
       }
     />
-    :would_be_seated | :would_wait if listing.clash is not none => {}
+    :would_be_seated | :would_wait if listing.overlapping_seat is not none => {}
     :would_be_seated => <button class="primary" on.click={await ask()}>
       {translate("Ask for a seat")}
     </button>

@@ -11,9 +11,9 @@ h3 a { color: inherit; text-decoration: none }
 /* The title's link covers the whole card. */
 h3 a::after { content: ""; position: absolute; inset: 0 }
 
-.fact, .clash { margin: 0; display: flex; gap: 0.4rem; color: var(--muted-foreground); font-size: 0.875rem }
-.clash { color: var(--copper) }
-:is(.fact, .clash) :global(svg) { flex: none; margin-top: 0.2em }
+.fact, .overlap { margin: 0; display: flex; gap: 0.4rem; color: var(--muted-foreground); font-size: 0.875rem }
+.overlap { color: var(--copper) }
+:is(.fact, .overlap) :global(svg) { flex: none; margin-top: 0.2em }
 .fact + .fact { margin-bottom: 0.6rem }
 
 .words > .why-waiting { margin: 0; color: var(--muted-foreground); font-size: 0.875rem }

@@ -2,7 +2,6 @@
 import icons { Icon }
 import locale
 import messages { translate }
-import ../../share/details { Details }
 import ../../src/sessions { Listing }
 import ./table_drawing { TableDrawing }
 import ./words { say }
@@ -20,11 +19,11 @@ view SessionCard(listing: Listing) {
     <div class="words">
       <h3><a href="/sessions/{listing.id}">{@details.title}</a></h3>
       <p class="fact"><Icon name={icons.calendar_days}/>{short_when(listing)}</p>
-      <p class="fact"><Icon name={icons.map_pin}/>{place_of(@details)}</p>
+      <p class="fact"><Icon name={icons.map_pin}/>{@details.address()}</p>
       <UnderWayBadge listing={listing}/>
       <StandingBadge listing={listing}/>
-      if listing.phase is :open and listing.clash is some(title) {
-        <p class="clash"><Icon name={icons.triangle_alert}/>{say(:clashes_with(title))}</p>
+      if listing.phase is :open and listing.overlapping_seat is some(title) {
+        <p class="overlap"><Icon name={icons.triangle_alert}/>{say(:overlaps_seat(title))}</p>
       }
       <WhyWaiting listing={listing}/>
     </div>
@@ -48,7 +47,7 @@ pub view StandingBadge(listing: Listing) {
     (_, :seated) => <span class="badge success">{translate("You have a seat")}</span>
     (:under_way, _) => <span class="badge">{translate("Sign-ups have closed")}</span>
     (_, :waiting(position)) => <span class="badge warning">{say(:in_line(position))}</span>
-    (_, _) if listing.clash is not none => <span class="badge">
+    (_, _) if listing.overlapping_seat is not none => <span class="badge">
       {translate("Overlaps a seat of yours")}
     </span>
     (_, _) if @is_full => <span class="badge">{translate("Full, with a waiting list")}</span>
@@ -73,5 +72,3 @@ pub fn short_when(listing: Listing) -> Text {
   day = listing.details.day
   "{locale.date(day, :short_weekday)}, {locale.date(day)} · {locale.time(listing.hours.starts_at)}"
 }
-
-pub fn place_of(details: Details) -> Text { "{details.venue}, {details.district.label}" }

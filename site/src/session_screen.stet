@@ -8,7 +8,7 @@ import ../../src/sessions
 import ../../src/sessions { Listing }
 import ./layout { Layout }
 import ./seat_panel { SeatPanel }
-import ./session_card { SessionCards, place_of }
+import ./session_card { SessionCards }
 import ./words { say }
 
 view SessionScreen(id: Text) at "/sessions/{id}" in Layout {
@@ -61,7 +61,7 @@ pub view Facts(listing: Listing) {
     <li>
       <Icon name={icons.clock}/>"{locale.time(@hours.starts_at)} – {locale.time(@hours.ends_at)}"
     </li>
-    <li><Icon name={icons.map_pin}/>{place_of(listing.details)}</li>
+    <li><Icon name={icons.map_pin}/>{listing.details.address()}</li>
     <li><Icon name={icons.user}/>{say(:facilitated_by(listing.facilitator))}</li>
   </ul>
 }

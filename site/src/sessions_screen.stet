@@ -8,7 +8,7 @@ import ../../src/sessions
 import ../../src/sessions { Listing }
 import ./layout { Layout }
 import ./my_details { MyDetails }
-import ./session_card { SessionCards, place_of }
+import ./session_card { SessionCards }
 import ./welcome { Welcome }
 
 view SessionsScreen(
@@ -59,12 +59,13 @@ view SessionsScreen(
 
 fn matches(listing: Listing, search: Str, region: Region?, only_for_me: Bool) -> Bool {
   details = listing.details
-  text = "{details.title} {place_of(details)}"
+  text = "{details.title} {details.address()}"
   search.words().list().all(word => text_search.contains(text, word))
     and (region is none or region == details.district.region)
     and (not only_for_me or has_seat_for_me(listing))
 }
 
 fn has_seat_for_me(listing: Listing) -> Bool {
-  listing.standing is :seated or (listing.standing is :would_be_seated and listing.clash is none)
+  listing.standing is :seated
+    or (listing.standing is :would_be_seated and listing.overlapping_seat is none)
 }

@@ -10,7 +10,7 @@ pub table Say                                   | text: Literal? {
   aged(ages: Text)                              | `aged {ages}`
   from(district: Text)                          | `from {district}`
   facilitated_by(name: Text)                    | `Facilitated by {name}`
-  clashes_with(title: Text)                     | `You have a seat at “{title}” at the same time.`
+  overlaps_seat(title: Text)                    | `You have a seat at “{title}” at the same time.`
   confirm_move(title: Text)                     | `Move to “{title}”?`
   counted_as(ages: Text, district: Text, region: Text) | `You count as aged {ages}, from {district} ({region}).`
   seated_of(seated: Int, minimum: Int)          | `{seated} (min. {minimum})`

@@ -23,7 +23,7 @@ proof fn one_change_harms_nobody(
   }
 
   prove every id: Text, other: Text {
-    after.are_at_once(id, other) == before.are_at_once(other, id)
+    after.are_overlapping(id, other) == before.are_overlapping(other, id)
   }
 
   prove every guest_id: Text {
@@ -38,7 +38,7 @@ proof fn one_change_harms_nobody(
 
   prove every id: Text, guest_id: Text {
     if id != session_id and before.has_place(guest_id, id) and not after.has_place(guest_id, id) {
-      after.has_seat(guest_id, session_id) and after.are_at_once(id, session_id)
+      after.has_seat(guest_id, session_id) and after.are_overlapping(id, session_id)
     }
   }
 
@@ -74,7 +74,7 @@ pub proof fn harmless_changes_add_up(
   claim harms_nobody(first, third, change, now)
 
   prove every id: Text, other: Text {
-    third.are_at_once(id, other) == second.are_at_once(other, id)
+    third.are_overlapping(id, other) == second.are_overlapping(other, id)
   }
 
   prove every id: Text, guest_id: Text {
@@ -137,7 +137,7 @@ pub proof fn move_keeps_the_rules(
   claim identical(after, State { ..before, seatings: after.seatings, outbox: after.outbox })
 
   prove every id: Text, other: Text {
-    after.are_at_once(id, other) == between.are_at_once(other, id)
+    after.are_overlapping(id, other) == between.are_overlapping(other, id)
   }
 
   prove every id: Text, guest_id: Text {
@@ -209,5 +209,5 @@ proof fn leaving_lines_harms_nobody(
   require every guest_id in seated { after.has_seat(guest_id, session_id) }
   claim only_busy_have_left(before, after, id, now)
 
-  prove after.are_at_once(id, session_id) == before.are_at_once(session_id, id)
+  prove after.are_overlapping(id, session_id) == before.are_overlapping(session_id, id)
 }

@@ -18,7 +18,7 @@ test "a session that overlaps my seat says so, and not that it has a seat for me
     tab = ann.open_tab("/")
     expect tab.texts(css(".session-card .badge"))
       == ["You have a seat", "Overlaps a seat of yours", "There's a seat for you"]
-    expect tab.texts(css(".clash")) == ["You have a seat at “Water” at the same time."]
+    expect tab.texts(css(".overlap")) == ["You have a seat at “Water” at the same time."]
     tab.click("Only with a seat for me")
     expect titles(tab) == ["Water", "Health"]
 
@@ -74,21 +74,21 @@ test "a page names the lines that a seat would cost, and tells someone waiting o
 test "My seats marks each place that overlaps a seat, and asks until one is given up" {
   play(() => {
     scene = back_to_back()
-    expect scene.ann.open_tab("/my-seats").count(css(".clash, .alert")) == 0
+    expect scene.ann.open_tab("/my-seats").count(css(".overlap, .alert")) == 0
     edit_plan(scene.gabi, scene.health, at: "20:00")
     (ann, bo) = (scene.ann.open_tab("/my-seats"), scene.bo.open_tab("/my-seats"))
-    expect ann.texts(css(".clash")) == [
+    expect ann.texts(css(".overlap")) == [
       "You have a seat at “Health” at the same time.",
       "You have a seat at “Water” at the same time.",
     ]
-    expect bo.texts(css(".session-card:has(.clash) h3")) == ["Health"]
+    expect bo.texts(css(".session-card:has(.overlap) h3")) == ["Health"]
     for tab in [copy ann, copy bo] { expect tab.has_text(css(".alert"), "Please choose one") }
     bo.click("Health")
     expect bo.has_text(css(".held-seats"), "you'll keep that seat and leave this waiting list")
 
     scene.ann.send(leaving(scene.health, :seat))
     ann.reload()
-    expect titles(ann) == ["Water"] and ann.count(css(".clash, .alert")) == 0
+    expect titles(ann) == ["Water"] and ann.count(css(".overlap, .alert")) == 0
   })
 }
 

@@ -130,7 +130,7 @@ test "leaving the waiting list doesn't give up a seat that has just come" {
   })
 }
 
-test "a clash is pointed out, and a canceled session offers nothing but others" {
+test "an overlap is pointed out, and a canceled session offers nothing but others" {
   play(() => {
     (fran, ann) = (facilitator("fran"), resident("ann", :from_60, :maipu))
     id = post(fran, plan_for("Water", mix: small_mix))

@@ -80,7 +80,7 @@ pub fn State.in_order(self, ids: [Text]) -> List<Text> {
 // Returns those of `others` that overlap this session, in order.
 pub fn State.overlapping(self, session_id: Str, others: [Text]) -> List<Text> {
   claim every id: Text {
-    result.has(id) == (others.has(id) and @are_at_once(session_id, id))
+    result.has(id) == (others.has(id) and @are_overlapping(session_id, id))
   }
 
   session = @sessions.get(session_id) else return []
@@ -90,9 +90,9 @@ pub fn State.overlapping(self, session_id: Str, others: [Text]) -> List<Text> {
 }
 
 // Returns the sessions that overlap this one, where the user has a seat.
-pub fn State.seats_during(self, user_id: Str, session_id: Str) -> List<Text> {
+pub fn State.overlapping_seats(self, user_id: Str, session_id: Str) -> List<Text> {
   claim every id: Text {
-    result.has(id) == (@has_seat(user_id, id) and @are_at_once(session_id, id))
+    result.has(id) == (@has_seat(user_id, id) and @are_overlapping(session_id, id))
   }
 
   claim result.is_empty() == @is_free_for(user_id, session_id)
@@ -101,12 +101,12 @@ pub fn State.seats_during(self, user_id: Str, session_id: Str) -> List<Text> {
 }
 
 // Returns the open sessions that overlap this one, where the user is waiting.
-pub fn State.lines_during(self, user_id: Str, session_id: Str, now: Moment) -> List<Text> {
+pub fn State.overlapping_lines(self, user_id: Str, session_id: Str, now: Moment) -> List<Text> {
   claim every id: Text {
-    result.has(id) == (@is_waiting(user_id, id, now) and @are_at_once(session_id, id))
+    result.has(id) == (@is_waiting(user_id, id, now) and @are_overlapping(session_id, id))
   }
 
-  seats = @seats_during(user_id, session_id)
+  seats = @overlapping_seats(user_id, session_id)
   @overlapping(session_id, @sessions_of(user_id))
     .filter(id => { not seats.has(id) and @sessions.get(id)?.phase(now) == :open })
 }

@@ -31,7 +31,7 @@ pub spec fn State.has_seat(self, user_id: Str, session_id: Str) -> Bool {
 }
 
 // Whether these are two sessions that are being held, and that nobody could go to both of.
-pub spec fn State.are_at_once(self, id: Str, other_id: Str) -> Bool {
+pub spec fn State.are_overlapping(self, id: Str, other_id: Str) -> Bool {
   (some(first), some(second)) = (@sessions.row(id), @sessions.row(other_id)) else return false
   id != other_id
     and not (first.is_canceled or second.is_canceled)
@@ -41,7 +41,7 @@ pub spec fn State.are_at_once(self, id: Str, other_id: Str) -> Bool {
 // Whether the user has no seat that overlaps this session.
 pub spec fn State.is_free_for(self, user_id: Str, session_id: Str) -> Bool {
   every id: Text {
-    not (@has_seat(user_id, id) and @are_at_once(session_id, id))
+    not (@has_seat(user_id, id) and @are_overlapping(session_id, id))
   }
 }
 

@@ -54,7 +54,8 @@ fn State.is_fair_change(
 
   nobody_added = only_in(after, before).all(it => it.id == user_id)
   nobody_removed = only_in(before, after).all(it => {
-    it.id == user_id or not (before.is_seated(it.id) or @seats_during(it.id, session_id).is_empty())
+    it.id == user_id
+      or not (before.is_seated(it.id) or @overlapping_seats(it.id, session_id).is_empty())
   })
 
   nobody_added

@@ -19,7 +19,7 @@ fn check_overlaps(before: State, after: State, edit tx: saved_state.Tx) {
     (some(was), some(stored)) = (old_row, new_row) else return true
     opened(stored)
       .seated_since(opened(was))
-      .all(guest_id => { after.lines_during(guest_id, id, tx.now).is_empty() })
+      .all(guest_id => { after.overlapping_lines(guest_id, id, tx.now).is_empty() })
   })
 
   tx.guard_rule("whoever gets a seat leaves each open line that overlaps it", leaves_other_lines)
@@ -30,5 +30,5 @@ fn State.seats_only_the_free(self, session_id: Str, before: Seating, after: Seat
     before.is_seated(id) or not after.is_seated(id) or @is_free_for(id, session_id)
   }
 
-  after.seated_since(before).all(id => @seats_during(id, session_id).is_empty())
+  after.seated_since(before).all(id => @overlapping_seats(id, session_id).is_empty())
 }

@@ -20,7 +20,7 @@ fn check_reopening(before: State, after: State, edit tx: saved_state.Tx) {
   returns_leave_lines = sessions.all_changes(before.sessions, (id, _, _) => {
     if not after.reopens(before, id) { return true }
     stored = seatings.get(id) else return false
-    opened(stored).seated.all(guest => after.lines_during(guest.id, id, tx.now).is_empty())
+    opened(stored).seated.all(guest => after.overlapping_lines(guest.id, id, tx.now).is_empty())
   })
 
   tx.guard_rule(
@@ -40,7 +40,7 @@ fn State.could_list_afresh(self, session_id: Str, seating: Seating) -> Bool {
       and every id: Text { not seating.is_seated(id) or @is_free_for(id, session_id) })
 
   seating.guests().all(guest => @has_saved(guest))
-    and seating.seated.all(guest => @seats_during(guest.id, session_id).is_empty())
+    and seating.seated.all(guest => @overlapping_seats(guest.id, session_id).is_empty())
 }
 
 // A reopening may give guests their saved details, and take some off the lists, but adds nobody.
