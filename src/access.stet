@@ -198,9 +198,9 @@ pub fn managed_seating(db: State, user: User, session_id: Str) -> Seating {
   stored.read(private_rows.read_as(stored.owner)) else never
 }
 
-// Returns the ids of those whom the change has seated. Only the functions that main.stet lists can
-// call this.
-pub fn change_seating<E>(
+// Saves what `change` makes of the seating, and returns the ids of those whom that has seated. Only
+// the functions that main.stet lists can call this.
+pub fn rewrite_seating<E>(
   edit db: State,
   session_id: Str,
   change: fn(Seating) -> Seating fails E,

@@ -14,7 +14,7 @@ import ./outbox
 import ./seating { Seating }
 import ./seats
 import ./state { Session, State }
-import ./turns
+import ./serving
 
 // All that a facilitator fills in.
 pub data Plan { details: Details, mix: Mix }
@@ -69,7 +69,7 @@ export mutation update(
   change: Edit<Plan>,
 ) -> Plan {
   claim if succeeds {
-    turns.is_made_safely(
+    serving.is_made_safely(
       State { ..old db, sessions: db.sessions },
       db,
       id,
@@ -105,7 +105,7 @@ export mutation update(
 
   outbox.add(edit db.outbox, edit tx, letters)
   spec rescheduled = State { ..old db, sessions: db.sessions }
-  proof turns.mail_changes_no_table(rescheduled, made, db, id, :new_mix(plan.mix), tx.now)
+  proof serving.mail_changes_no_table(rescheduled, made, db, id, :new_mix(plan.mix), tx.now)
   Plan { ..plan, details: as_shown(plan.details) }
 }
 
@@ -122,7 +122,7 @@ fn save_edit(
     and edited.phase(now) is :open
     and access.may_manage(user, edited)
   claim if succeeds {
-    turns.is_made_safely(State { ..old db, sessions: db.sessions }, db, id, :new_mix(mix), now)
+    serving.is_made_safely(State { ..old db, sessions: db.sessions }, db, id, :new_mix(mix), now)
   }
 
   claim if succeeds { db.keeps_list_rules(old db, user.id, user.role, now) }
@@ -139,8 +139,8 @@ fn save_edit(
 
   db.sessions.put(id, edited)
   spec rescheduled = db
-  letters = turns.change_table(edit db, id, :new_mix(mix), now) else fail out_of_reach()
-  proof turns.harmless_change_keeps_the_rules(rescheduled, db, :new_mix(mix), user, now)
+  letters = serving.serve_table(edit db, id, :new_mix(mix), now) else fail out_of_reach()
+  proof serving.harmless_change_keeps_the_rules(rescheduled, db, :new_mix(mix), user, now)
   letters
 }
 
@@ -169,7 +169,7 @@ export mutation reopen(user: User, edit db: State, edit tx: Tx, id: Text, seen: 
 
   claim if succeeds and not before.is_open(id, now) {
     before.seating(id) is some(was)
-      and turns.is_resumed(
+      and serving.is_resumed(
         State { ..before, sessions: db.sessions },
         db,
         id,
@@ -209,14 +209,14 @@ fn save_reopening(
   now: Moment,
 ) -> List<Letter> {
   db.sessions.put(id, Session { ..session, is_canceled: false })
-  turns.resume_table(edit db, id, returning, now)
+  serving.resume_table(edit db, id, returning, now)
 }
 
 // Takes someone off either list, as when they've phoned to say that they can't come.
 export mutation remove_guest(user: User, edit db: State, edit tx: Tx, id: Text, guest_id: Text) {
   claim if succeeds and (old db).seating(id) is some(was) {
     if was.has(guest_id) {
-      turns.is_made_safely(old db, db, id, :departure(guest_id), (old tx).now)
+      serving.is_made_safely(old db, db, id, :departure(guest_id), (old tx).now)
     } else {
       identical(db, old db)
     }
@@ -230,7 +230,7 @@ export mutation remove_guest(user: User, edit db: State, edit tx: Tx, id: Text, 
   _ = access.open_session(db, id, tx.now)
   if not guest_ids(db, user, id).has(guest_id) { return }
   seats.free_place(edit db, edit tx, id, guest_id)
-  proof turns.harmless_change_keeps_the_rules(old db, db, :departure(guest_id), user, tx.now)
+  proof serving.harmless_change_keeps_the_rules(old db, db, :departure(guest_id), user, tx.now)
   outbox.add(edit db.outbox, edit tx, letters_to([guest_id], id, :removed))
 }
 

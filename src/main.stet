@@ -21,7 +21,7 @@ import ./privacy
 import ./routes
 import ./seats
 import ./state { database }
-import ./turns
+import ./serving
 
 // Only these can look inside a private row. This doesn't cover what they return.
 claim never uses private_rows.read_as except [
@@ -33,7 +33,7 @@ claim never uses private_rows.read_as except [
   access.busy_in_line,
   access.needs,
   access.managed_seating,
-  access.change_seating,
+  access.rewrite_seating,
   state.State.rules,
 ]
 
@@ -41,17 +41,17 @@ claim never uses private_rows.read_as except [
 claim never uses private_rows.Private.read_for_index except [state.SeatingIndexes.add_keys]
 
 // This lends a whole seating to its caller, and even a query could call it on a copy of the State.
-claim never uses access.change_seating except [turns.change_table, turns.resume_table]
+claim never uses access.rewrite_seating except [serving.serve_table, serving.resume_table]
 
 // These tell who was waiting, and where else they have a place.
-claim never uses access.busy_in_line except [turns.change_table]
+claim never uses access.busy_in_line except [serving.serve_table]
 
-claim never uses turns.change_table except [seats.change_place, hosting.save_edit]
+claim never uses serving.serve_table except [seats.change_place, hosting.save_edit]
 
 // These read other people's details, and tell where else they have a place.
-claim never uses access.saved_details except [turns.resume_table]
+claim never uses access.saved_details except [serving.resume_table]
 
-claim never uses turns.resume_table except [hosting.save_reopening]
+claim never uses serving.resume_table except [hosting.save_reopening]
 
 // A resident mustn't learn who else is coming.
 claim never uses access.place_of except [seats.leave, guest_mail.send]

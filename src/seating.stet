@@ -347,7 +347,7 @@ pub spec fn Change.is_by(self, id: Str) -> Bool {
 
 // What the change may do to a table, whether it's made there or at another. Nobody loses a seat but
 // by leaving, and nobody is listed anew but the guest whom it brings.
-pub spec fn Change.may_turn(self, before: Seating, after: Seating) -> Bool {
+pub spec fn Change.allows(self, before: Seating, after: Seating) -> Bool {
   (self is :new_mix(_) or after.mix == before.mix)
     and every id: Text {
       after.is_seated(id)
@@ -386,7 +386,7 @@ pub fn Seating.after(self, change: Change, busy: [Text]) -> Seating? {
     :new_mix(mix) => identical(result, @with_mix(mix, busy))
   }
 
-  claim if result is some(made) { change.may_turn(self, made) }
+  claim if result is some(made) { change.allows(self, made) }
   claim if result is some(made) {
     every id: Text { change.is_by(id) or keeps_place(self, made, id, busy) }
   }

@@ -10,7 +10,7 @@ import ./seating { Change, Guest, Place }
 import ./sessions
 import ./sessions { Overlap }
 import ./state { Profile, State }
-import ./turns
+import ./serving
 
 export query my_background(user: User?, db: State) -> Background? by anyone {
   access.own_background(db, try user)
@@ -48,7 +48,7 @@ export mutation set_background(user: User, edit db: State, edit tx: Tx, backgrou
   spec saved = db
   change = Change.correction(Guest { id: user.id, background })
   change_everywhere(edit db, edit tx, user.id, change)
-  proof turns.harmless_change_keeps_the_rules(saved, db, change, user, tx.now)
+  proof serving.harmless_change_keeps_the_rules(saved, db, change, user, tx.now)
 }
 
 // Whether the change has been made at each of this person's open tables in order, so that it has
@@ -61,17 +61,17 @@ pub spec fn is_changed_everywhere(
   now: Moment,
 ) -> Bool {
   opaque
-  is_made_in_order = any ids: List<Text> {
+  is_made_at_each = any ids: List<Text> {
     every id: Text { ids.has(id) == before.has_open_place(user_id, id, now) }
       and before.are_in_order(ids)
-      and turns.is_made_in_turn(before, after, ids, change, now)
+      and serving.is_made_in_order(before, after, ids, change, now)
   }
 
-  is_made_in_order and turns.harms_nobody(before, after, change, now) and every id: Text {
+  is_made_at_each and serving.harms_nobody(before, after, change, now) and every id: Text {
     if before.has_open_place(user_id, id, now) {
       after.seating(id) is some(seating) and change.is_done_at(seating)
     } else {
-      turns.seats_the_same(before, after, id)
+      serving.seats_the_same(before, after, id)
     }
   }
 }
@@ -91,50 +91,50 @@ fn change_places(edit db: State, edit tx: Tx, ids: [Text], change: Change) {
   spec now = (old tx).now
   proved require change is :departure(_) | :correction(_)
   proved require every id in ids { db.is_open(id, tx.now) }
-  claim if succeeds { turns.is_made_in_turn(before, db, ids, change, now) }
-  claim if succeeds { turns.harms_nobody(before, db, change, now) }
+  claim if succeeds { serving.is_made_in_order(before, db, ids, change, now) }
+  claim if succeeds { serving.harms_nobody(before, db, change, now) }
   claim if succeeds {
     every id: Text {
       if ids.has(id) {
         db.seating(id) is some(seating) and change.is_done_at(seating)
       } else {
-        turns.seats_the_same(before, db, id)
+        serving.seats_the_same(before, db, id)
       }
     }
   }
 
   for done, session_id in ids {
-    invariant turns.is_made_in_turn(before, db, ids[..done], change, now)
+    invariant serving.is_made_in_order(before, db, ids[..done], change, now)
 
     // No table's change does harm, and so nor do all of them so far.
-    invariant tx.now == now and turns.harms_nobody(before, db, change, now)
+    invariant tx.now == now and serving.harms_nobody(before, db, change, now)
     invariant every id: Text {
       if ids[..done].has(id) {
         db.seating(id) is some(seating) and change.is_done_at(seating)
       } else {
-        turns.seats_the_same(before, db, id)
+        serving.seats_the_same(before, db, id)
       }
     }
 
     spec so_far = db
     change_place(edit db, edit tx, session_id, change)
-    proof turns.one_more_turn(before, so_far, db, ids[..done + 1], change, now)
-    proof turns.harmless_changes_add_up(before, so_far, db, change, now)
+    proof serving.one_more_table(before, so_far, db, ids[..done + 1], change, now)
+    proof serving.harmless_changes_add_up(before, so_far, db, change, now)
   }
 }
 
 // Only a correction can be refused.
 fn change_place(edit db: State, edit tx: Tx, session_id: Str, change: Change) {
-  proved require turns.may_make(db, session_id, change, tx.now)
+  proved require serving.may_make(db, session_id, change, tx.now)
   claim if succeeds {
-    turns.is_made_safely(old db, db, session_id, change, (old tx).now)
+    serving.is_made_safely(old db, db, session_id, change, (old tx).now)
   }
 
-  letters = turns.change_table(edit db, session_id, change, tx.now)
+  letters = serving.serve_table(edit db, session_id, change, tx.now)
     else fail seat_is_kept(access.session(db, session_id).details)
   spec made = db
   outbox.add(edit db.outbox, edit tx, letters)
-  proof turns.mail_changes_no_table(old db, made, db, session_id, change, tx.now)
+  proof serving.mail_changes_no_table(old db, made, db, session_id, change, tx.now)
 }
 
 fn seat_is_kept(details: Details) -> calls.CallError {
@@ -154,7 +154,7 @@ export mutation ask(
 ) -> Bool {
   claim if succeeds {
     (old db).details_of(user.id) is some(details)
-      and turns.is_made_safely(
+      and serving.is_made_safely(
         old db,
         db,
         session_id,
@@ -184,7 +184,7 @@ export mutation ask(
 
   request = Change.request(Guest { id: user.id, background })
   change_place(edit db, edit tx, session_id, request)
-  proof turns.harmless_change_keeps_the_rules(old db, db, request, user, tx.now)
+  proof serving.harmless_change_keeps_the_rules(old db, db, request, user, tx.now)
   access.standing(db, user, session_id) is :seated
 }
 
@@ -252,7 +252,7 @@ export mutation move_here(
   spec between = db
   spec mover = Guest { id: user.id, background }
   change_place(edit db, edit tx, session_id, :request(Guest { id: user.id, background }))
-  proof turns.move_keeps_the_rules(before, between, db, mover, user, session_id, tx.now)
+  proof serving.move_keeps_the_rules(before, between, db, mover, user, session_id, tx.now)
 }
 
 fn has_begun(title: Str) -> calls.CallError {
@@ -269,7 +269,7 @@ export mutation leave(
   seen: Seen<Place>,
 ) {
   claim if succeeds {
-    turns.is_made_safely(old db, db, session_id, :departure(user.id), (old tx).now)
+    serving.is_made_safely(old db, db, session_id, :departure(user.id), (old tx).now)
   }
 
   claim if succeeds {
@@ -287,7 +287,7 @@ export mutation leave(
   }
 
   free_place(edit db, edit tx, session_id, user.id)
-  proof turns.harmless_change_keeps_the_rules(old db, db, :departure(user.id), user, tx.now)
+  proof serving.harmless_change_keeps_the_rules(old db, db, :departure(user.id), user, tx.now)
 }
 
 // For an account that's being disabled, whose seats would otherwise go unused.
@@ -302,7 +302,7 @@ pub fn leave_all(edit db: State, edit tx: Tx, user_id: Str) {
 pub fn free_place(edit db: State, edit tx: Tx, session_id: Str, guest_id: Str) {
   proved require db.is_open(session_id, tx.now)
   claim if succeeds {
-    turns.is_made_safely(old db, db, session_id, :departure(guest_id), (old tx).now)
+    serving.is_made_safely(old db, db, session_id, :departure(guest_id), (old tx).now)
   }
 
   change_place(edit db, edit tx, session_id, :departure(guest_id))

@@ -7,7 +7,7 @@ import ./access
 import ./helpers/plans { plan_for }
 import ./letters { Letter }
 import ./seating { Guest, Step, after_step, with_long_line }
-import ./turns { change_table, resume_table }
+import ./serving { serve_table, resume_table }
 
 const frans_session = Session {
   facilitator_id: "fran",
@@ -101,12 +101,12 @@ fn seat(
   session_id: Str = "1",
 ) {
   guest = Guest { id, background }
-  _ = access.change_seating(edit current, session_id, seating => seating.with_request(guest))
+  _ = access.rewrite_seating(edit current, session_id, seating => seating.with_request(guest))
 }
 
 fn correct(edit current: State, id: Str, background: Background, session_id: Str = "1") {
   guest = Guest { id, background }
-  _ = access.change_seating(edit current, session_id, it => it.with_correction(guest) else never)
+  _ = access.rewrite_seating(edit current, session_id, it => it.with_correction(guest) else never)
 }
 
 test "only an open session can change" {
@@ -118,7 +118,7 @@ test "only an open session can change" {
 }
 
 fn unseat(edit current: State, id: Str) {
-  _ = access.change_seating(edit current, "1", seating => seating.without(id))
+  _ = access.rewrite_seating(edit current, "1", seating => seating.without(id))
 }
 
 test "nobody changes another's place, but a facilitator can remove it" {
@@ -139,7 +139,7 @@ test "nobody changes another's place, but a facilitator can remove it" {
 test "only whoever manages a session changes its mix" {
   user_id = each("fran", "ann")
   is_changed = is_allowed(user_id, :facilitator, current => {
-    _ = access.change_seating(
+    _ = access.rewrite_seating(
       edit current,
       "1",
       it => it.with_mix(Mix { ..small_mix, seats: 9 }) else never,
@@ -276,7 +276,7 @@ fn with_second_table(later_by: Duration) -> State {
 }
 
 fn drop_from_line(edit current: State, id: Str) {
-  _ = access.change_seating(edit current, "2", it => it.without_waiting([id]))
+  _ = access.rewrite_seating(edit current, "2", it => it.without_waiting([id]))
 }
 
 test "whoever gets a seat leaves each open line that overlaps it" {
@@ -330,7 +330,7 @@ test "each kind of change to a long line gets through the rules in time" {
   }) == ""
 
   expect rule_broken(before, "fran", :facilitator, current => {
-    _ = access.change_seating(
+    _ = access.rewrite_seating(
       edit current,
       "1",
       it => it.with_mix(Mix { ..small_mix, seats: 40 }) else never,
@@ -344,7 +344,7 @@ test "a seat is given out in time when two long lines overlap" {
   post(edit before, "2", frans_session)
   for id in ["1", "2"] { before.seatings.put(id, Private("fran", with_long_line())) }
   broken = rule_broken(before, "0", current => {
-    letters = change_table(edit current, "1", :departure("0"), Moment.epoch()) else never
+    letters = serve_table(edit current, "1", :departure("0"), Moment.epoch()) else never
     expect letters
       == [Letter { guest_id: "1", session_id: "1", news: [:seated], lines_left: ["2"] }]
   })

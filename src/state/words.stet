@@ -15,10 +15,10 @@ pub spec fn State.is_open(self, session_id: Str, now: Moment) -> Bool {
 
 // Whether these sessions are in order of their start, and then of their ids.
 pub spec fn State.are_in_order(self, ids: [Text]) -> Bool {
-  every i in 1..ids.size { @turn_of(ids[i - 1]) <= @turn_of(ids[i]) }
+  every i in 1..ids.size { @serving_order(ids[i - 1]) <= @serving_order(ids[i]) }
 }
 
-spec fn State.turn_of(self, session_id: Str) -> (Moment, Text) {
+spec fn State.serving_order(self, session_id: Str) -> (Moment, Text) {
   (@sessions.row(session_id)?.starts else Moment.epoch(), session_id)
 }
 

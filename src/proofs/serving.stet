@@ -1,5 +1,5 @@
-// Lemmas that lead from one table's change to the rules in state.stet.
-part of turns
+// Lemmas that lead from one table's change to the rules in state/rules.
+part of serving
 
 proof fn one_change_harms_nobody(
   before: State,
@@ -18,7 +18,7 @@ proof fn one_change_harms_nobody(
   prove every id: Text { id == session_id or seats_the_same(before, after, id) }
   prove every id: Text {
     if (before.seating(id), after.seating(id)) is (some(was), some(made)) {
-      change.may_turn(was, made)
+      change.allows(was, made)
     }
   }
 
@@ -163,7 +163,7 @@ pub proof fn move_keeps_the_rules(
   }
 }
 
-pub proof fn one_more_turn(
+pub proof fn one_more_table(
   before: State,
   between: State,
   after: State,
@@ -171,9 +171,9 @@ pub proof fn one_more_turn(
   change: Change,
   now: Moment,
 ) {
-  require ids.size > 0 and is_made_in_turn(before, between, ids[..ids.size - 1], change, now)
+  require ids.size > 0 and is_made_in_order(before, between, ids[..ids.size - 1], change, now)
   require is_made_safely(between, after, ids[ids.size - 1], change, now)
-  claim is_made_in_turn(before, after, ids, change, now)
+  claim is_made_in_order(before, after, ids, change, now)
 }
 
 proof fn comeback_is_fair(

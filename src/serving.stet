@@ -1,5 +1,6 @@
-// A change to one table, and what it does to the lines at others. Each change to a table's lists
-// goes through here.
+// Serving a table after a change or a reopening: its free seats go to its line, and whoever is
+// seated leaves the lines that overlap it. This returns the letters to send, and its callers queue
+// them.
 import server/backend { User }
 import ../share/background { Background }
 import ./access
@@ -7,7 +8,7 @@ import ./letters { Letter, News }
 import ./seating { Change, Guest, Seating, sends_nobody_back }
 import ./state { State }
 
-part proofs/turns
+part proofs/serving
 
 // Whether the change has been made at this table, whoever it seated has left each open line that
 // overlaps it, and nothing else has happened to any table.
@@ -54,7 +55,7 @@ pub spec fn harms_nobody(before: State, after: State, change: Change, now: Momen
   identical(after, State { ..before, seatings: after.seatings, outbox: after.outbox })
     and every id: Text {
       match (before.seating(id), after.seating(id)) {
-        (some(was), some(made)) => change.may_turn(was, made)
+        (some(was), some(made)) => change.allows(was, made)
           and after.seatings.row(id)?.owner == before.seatings.row(id)?.owner
         (was, made) => was is none and made is none
       }
@@ -105,7 +106,7 @@ pub spec fn is_made_safely(
 }
 
 // Whether the change has been made at each of these tables, one after another, and nothing else.
-pub spec fn is_made_in_turn(
+pub spec fn is_made_in_order(
   before: State,
   after: State,
   ids: [Text],
@@ -114,19 +115,19 @@ pub spec fn is_made_in_turn(
 ) -> Bool {
   last = ids.last() else return identical(after, before)
   any between: State {
-    is_made_in_turn(before, between, ids[..ids.size - 1], change, now)
+    is_made_in_order(before, between, ids[..ids.size - 1], change, now)
       and is_made_safely(between, after, last, change, now)
   }
 }
 
-// Returns a letter for each guest whose turn came, or none if the table can't keep its
-// promise after this change. Only the functions that main.stet lists can call this.
-pub fn change_table(edit db: State, session_id: Str, change: Change, now: Moment) -> List<Letter>? {
+// Makes the change, and returns a letter for each guest whose turn came. Returns none if the table
+// couldn't keep its promise. Only the functions that main.stet lists can call this.
+pub fn serve_table(edit db: State, session_id: Str, change: Change, now: Moment) -> List<Letter>? {
   proved require may_make(db, session_id, change, now)
   claim if succeeds and result is not none { is_made_safely(old db, db, session_id, change, now) }
 
   busy = access.busy_in_line(db, session_id)
-  seated = access.change_seating(
+  seated = access.rewrite_seating(
     edit db,
     session_id,
     it => it.after(change, busy) else fail OutOfReach {},
@@ -251,7 +252,7 @@ pub fn resume_table(
     busy.has(id) == (guest_ids.has(id) and not db.is_free_for(id, session_id))
   }
 
-  _ = access.change_seating(edit db, session_id, it => it.resumed(saved, busy))
+  _ = access.rewrite_seating(edit db, session_id, it => it.resumed(saved, busy))
   spec so_far = db
   prove (old db).seating(session_id) is some(was)
     and db.is_reseated(old db, session_id, was.resumed(saved, busy))
@@ -338,7 +339,7 @@ fn leave_lines(edit db: State, guest_ids: [Text], session_id: Str, now: Moment) 
 
     spec so_far = db
     prove identical(db.seatings.row(id), before.seatings.row(id))
-    _ = access.change_seating(edit db, id, it => it.without_waiting(guest_ids))
+    _ = access.rewrite_seating(edit db, id, it => it.without_waiting(guest_ids))
     prove db.is_reseated(before, id, before.seating(id)?.without_waiting(guest_ids))
     prove db.seatings.differs_only_at(so_far.seatings, id)
   }
