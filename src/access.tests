@@ -13,9 +13,9 @@ import ./helpers/users { facilitator, resident }
 import ./hosting { Plan }
 import ./main { play }
 import ./people { invited }
+import ./seats
 import ./sessions
 import ./tables
-import ./seats
 
 // This fails if a user can see or change what's another's, or use what's only for admins. It finds
 // each export by itself. What the app is meant to share is listed here.

@@ -14,8 +14,8 @@ import ./hosting { Plan }
 import ./main { play }
 import ./people { id_of }
 import ./seating { Place }
-import ./sessions { Listing }
 import ./seats
+import ./sessions { Listing }
 
 with scenarios
 

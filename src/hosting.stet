@@ -8,13 +8,13 @@ import ../share/details { Details }
 import ../share/districts { District }
 import ../share/mix { Minimum, Mix }
 import ./access
+import ./changes
 import ./letters { Letter, News }
 import ./local_time
 import ./outbox
 import ./seating { Seating }
-import ./seats
-import ./state { Session, State }
 import ./serving
+import ./state { Session, State }
 
 // All that a facilitator fills in.
 pub data Plan { details: Details, mix: Mix }
@@ -127,12 +127,7 @@ fn save_edit(
 
   claim if succeeds { db.keeps_list_rules(old db, user.id, user.role, now) }
   claim if succeeds {
-    identical(db, State {
-      ..old db,
-      sessions: db.sessions,
-      seatings: db.seatings,
-      outbox: db.outbox,
-    })
+    identical(db, State { ..old db, sessions: db.sessions, seatings: db.seatings })
       and db.sessions.differs_only_at((old db).sessions, id)
       and identical(db.sessions.row(id), some(edited))
   }
@@ -229,7 +224,7 @@ export mutation remove_guest(user: User, edit db: State, edit tx: Tx, id: Text, 
   access.check_manager(db, user, id)
   _ = access.open_session(db, id, tx.now)
   if not guest_ids(db, user, id).has(guest_id) { return }
-  seats.free_place(edit db, edit tx, id, guest_id)
+  changes.make_and_mail(edit db, edit tx, id, :departure(guest_id))
   proof serving.harmless_change_keeps_the_rules(old db, db, :departure(guest_id), user, tx.now)
   outbox.add(edit db.outbox, edit tx, letters_to([guest_id], id, :removed))
 }

@@ -13,6 +13,7 @@ import server/http
 import server/private_rows
 import server/saved_state
 import ./access
+import ./changes
 import ./guest_mail
 import ./hosting
 import ./outbox
@@ -20,8 +21,8 @@ import ./people
 import ./privacy
 import ./routes
 import ./seats
-import ./state { database }
 import ./serving
+import ./state { database }
 
 // Only these can look inside a private row. This doesn't cover what they return.
 claim never uses private_rows.read_as except [
@@ -46,7 +47,7 @@ claim never uses access.rewrite_seating except [serving.serve_table, serving.res
 // These tell who was waiting, and where else they have a place.
 claim never uses access.busy_in_line except [serving.serve_table]
 
-claim never uses serving.serve_table except [seats.change_place, hosting.save_edit]
+claim never uses serving.serve_table except [changes.make_and_mail, hosting.save_edit]
 
 // These read other people's details, and tell where else they have a place.
 claim never uses access.saved_details except [serving.resume_table]

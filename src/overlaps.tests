@@ -14,9 +14,9 @@ import ./helpers/plans { keeping_one, plan_for }
 import ./helpers/scenes { back_to_back, three_lines, water_pensions_health }
 import ./helpers/users { facilitator, resident }
 import ./main { play }
+import ./seats
 import ./sessions
 import ./tables
-import ./seats
 
 with scenarios
 

@@ -9,9 +9,9 @@ import server/password_reset
 import ./account
 import ./account { UserName }
 import ./account_mail
+import ./changes
 import ./roles
 import ./roles { Role }
-import ./seats
 import ./state { database, State }
 
 // If the role went to whoever joined first, a stranger could take over a new server. If no admin
@@ -86,7 +86,7 @@ export mutation set_disabled(
   is_disabled: Bool,
 ) {
   claim if succeeds and is_disabled {
-    seats.is_changed_everywhere(old db, db, id, :departure(id), (old tx).now)
+    changes.is_made_wherever_listed(old db, db, id, :departure(id), (old tx).now)
   }
 
   claim if not is_disabled { identical(db, old db) }
@@ -102,7 +102,7 @@ export mutation set_disabled(
 
   if is_disabled {
     members.disable(edit tx, id, members.as_staff(staff), database)
-    seats.leave_all(edit db, edit tx, id)
+    changes.make_wherever_listed(edit db, edit tx, id, :departure(id))
   } else {
     members.enable(edit tx, id, members.as_staff(staff), database)
   }

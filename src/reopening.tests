@@ -17,9 +17,9 @@ import ./helpers/scenes { canceled_water }
 import ./helpers/users { facilitator, resident }
 import ./main { play }
 import ./people { id_of }
+import ./seats
 import ./sessions
 import ./tables
-import ./seats
 
 with scenarios
 

@@ -1,16 +1,16 @@
-// A resident's details, and their requests for seats.
+// What a resident does: giving their details, asking for a seat, moving and leaving.
 import calls { Seen }
 import server/backend { Tx, User }
 import server/private_rows { Private }
 import ../share/background { Background }
 import ../share/details { Details }
 import ./access
-import ./outbox
+import ./changes
 import ./seating { Change, Guest, Place }
+import ./serving
 import ./sessions
 import ./sessions { Overlap }
-import ./state { Profile, State }
-import ./serving
+import ./state { Profile, Session, State }
 
 export query my_background(user: User?, db: State) -> Background? by anyone {
   access.own_background(db, try user)
@@ -35,7 +35,7 @@ export mutation set_background(user: User, edit db: State, edit tx: Tx, backgrou
   }
 
   claim if succeeds {
-    is_changed_everywhere(
+    changes.is_made_wherever_listed(
       State { ..old db, profiles: db.profiles },
       db,
       user.id,
@@ -47,104 +47,11 @@ export mutation set_background(user: User, edit db: State, edit tx: Tx, backgrou
   db.profiles.put(user.id, Private(user.id, Profile { background }))
   spec saved = db
   change = Change.correction(Guest { id: user.id, background })
-  change_everywhere(edit db, edit tx, user.id, change)
+  changes.make_wherever_listed(edit db, edit tx, user.id, change)
   proof serving.harmless_change_keeps_the_rules(saved, db, change, user, tx.now)
 }
 
-// Whether the change has been made at each of this person's open tables in order, so that it has
-// reached them all, and has seated nobody at any other.
-pub spec fn is_changed_everywhere(
-  before: State,
-  after: State,
-  user_id: Str,
-  change: Change,
-  now: Moment,
-) -> Bool {
-  opaque
-  is_made_at_each = any ids: List<Text> {
-    every id: Text { ids.has(id) == before.has_open_place(user_id, id, now) }
-      and before.are_in_order(ids)
-      and serving.is_made_in_order(before, after, ids, change, now)
-  }
-
-  is_made_at_each and serving.harms_nobody(before, after, change, now) and every id: Text {
-    if before.has_open_place(user_id, id, now) {
-      after.seating(id) is some(seating) and change.is_done_at(seating)
-    } else {
-      serving.seats_the_same(before, after, id)
-    }
-  }
-}
-
-fn change_everywhere(edit db: State, edit tx: Tx, user_id: Str, change: Change) {
-  proved require change is :departure(_) | :correction(_)
-  claim if succeeds {
-    is_changed_everywhere(old db, db, user_id, change, (old tx).now)
-  }
-
-  change_places(edit db, edit tx, db.open_sessions_of(user_id, tx.now), change)
-}
-
-// Serves the tables in the order that's given.
-fn change_places(edit db: State, edit tx: Tx, ids: [Text], change: Change) {
-  spec before = old db
-  spec now = (old tx).now
-  proved require change is :departure(_) | :correction(_)
-  proved require every id in ids { db.is_open(id, tx.now) }
-  claim if succeeds { serving.is_made_in_order(before, db, ids, change, now) }
-  claim if succeeds { serving.harms_nobody(before, db, change, now) }
-  claim if succeeds {
-    every id: Text {
-      if ids.has(id) {
-        db.seating(id) is some(seating) and change.is_done_at(seating)
-      } else {
-        serving.seats_the_same(before, db, id)
-      }
-    }
-  }
-
-  for done, session_id in ids {
-    invariant serving.is_made_in_order(before, db, ids[..done], change, now)
-
-    // No table's change does harm, and so nor do all of them so far.
-    invariant tx.now == now and serving.harms_nobody(before, db, change, now)
-    invariant every id: Text {
-      if ids[..done].has(id) {
-        db.seating(id) is some(seating) and change.is_done_at(seating)
-      } else {
-        serving.seats_the_same(before, db, id)
-      }
-    }
-
-    spec so_far = db
-    change_place(edit db, edit tx, session_id, change)
-    proof serving.one_more_table(before, so_far, db, ids[..done + 1], change, now)
-    proof serving.harmless_changes_add_up(before, so_far, db, change, now)
-  }
-}
-
-// Only a correction can be refused.
-fn change_place(edit db: State, edit tx: Tx, session_id: Str, change: Change) {
-  proved require serving.may_make(db, session_id, change, tx.now)
-  claim if succeeds {
-    serving.is_made_safely(old db, db, session_id, change, (old tx).now)
-  }
-
-  letters = serving.serve_table(edit db, session_id, change, tx.now)
-    else fail seat_is_kept(access.session(db, session_id).details)
-  spec made = db
-  outbox.add(edit db.outbox, edit tx, letters)
-  proof serving.mail_changes_no_table(old db, made, db, session_id, change, tx.now)
-}
-
-fn seat_is_kept(details: Details) -> calls.CallError {
-  calls.invalid(
-    `With those details, your seat at “{title}” would be one that's kept for other groups. Give it up first.`
-  ).with_value("title", details.title)
-}
-
 // The page may have shown a free seat that has since gone, so this returns whether they got one.
-// Nobody is signed up for a day or a place that they haven't seen.
 export mutation ask(
   user: User,
   edit db: State,
@@ -174,18 +81,28 @@ export mutation ask(
   }
 
   session = access.open_session(db, session_id, tx.now)
-  seen.check_unchanged(session.details, message: "This session has just changed. Read it again.")
-  background = access.own_background(db, user)
-    else fail calls.invalid("Give your age group and district first.")
+  check_as_seen(session, seen)
+  guest = as_guest(db, user)
   has_place = access.standing(db, user, session_id) is :seated | :waiting(_)
   if not has_place and db.overlapping_seats(user.id, session_id).first() is some(held) {
     fail has_other_seat(access.session(db, held).details)
   }
 
-  request = Change.request(Guest { id: user.id, background })
-  change_place(edit db, edit tx, session_id, request)
+  request = Change.request(guest)
+  changes.make_and_mail(edit db, edit tx, session_id, request)
   proof serving.harmless_change_keeps_the_rules(old db, db, request, user, tx.now)
   access.standing(db, user, session_id) is :seated
+}
+
+// Nobody is signed up for a day or a place that they haven't seen.
+fn check_as_seen(session: Session, seen: Seen<Details>) {
+  seen.check_unchanged(session.details, message: "This session has just changed. Read it again.")
+}
+
+fn as_guest(db: State, user: User) -> Guest {
+  background = access.own_background(db, user)
+    else fail calls.invalid("Give your age group and district first.")
+  Guest { id: user.id, background }
 }
 
 fn has_other_seat(held: Details) -> calls.CallError {
@@ -235,23 +152,22 @@ export mutation move_here(
   held = sessions.overlaps_of(db, user, session_id, tx.now).seats
   if standing is :seated and held.is_empty() { return }
   if held.first_where(it => it.has_begun) is some(begun) { fail has_begun(begun.title) }
-  seen.check_unchanged(session.details, message: "This session has just changed. Read it again.")
+  check_as_seen(session, seen)
   seen_seats.check_unchanged(
     held,
     message: "Your seats at that time have just changed, so you haven't moved. Check them again.",
   )
-  background = access.own_background(db, user)
-    else fail calls.invalid("Give your age group and district first.")
+  guest = as_guest(db, user)
   if standing is not :would_be_seated {
     fail calls.invalid(
       "This table has no seat for you now, so you haven't moved, and you keep your places."
     )
   }
 
-  change_places(edit db, edit tx, held.map(seat => seat.id), :departure(user.id))
+  changes.make_in_order(edit db, edit tx, held.map(seat => seat.id), :departure(user.id))
   spec between = db
-  spec mover = Guest { id: user.id, background }
-  change_place(edit db, edit tx, session_id, :request(Guest { id: user.id, background }))
+  spec mover = guest
+  changes.make_and_mail(edit db, edit tx, session_id, :request(guest))
   proof serving.move_keeps_the_rules(before, between, db, mover, user, session_id, tx.now)
 }
 
@@ -286,24 +202,6 @@ export mutation leave(
     seen.check_unchanged(place, message: "Your place has just changed, so you still have it.")
   }
 
-  free_place(edit db, edit tx, session_id, user.id)
+  changes.make_and_mail(edit db, edit tx, session_id, :departure(user.id))
   proof serving.harmless_change_keeps_the_rules(old db, db, :departure(user.id), user, tx.now)
-}
-
-// For an account that's being disabled, whose seats would otherwise go unused.
-pub fn leave_all(edit db: State, edit tx: Tx, user_id: Str) {
-  claim if succeeds {
-    is_changed_everywhere(old db, db, user_id, :departure(user_id), (old tx).now)
-  }
-
-  change_everywhere(edit db, edit tx, user_id, :departure(user_id))
-}
-
-pub fn free_place(edit db: State, edit tx: Tx, session_id: Str, guest_id: Str) {
-  proved require db.is_open(session_id, tx.now)
-  claim if succeeds {
-    serving.is_made_safely(old db, db, session_id, :departure(guest_id), (old tx).now)
-  }
-
-  change_place(edit db, edit tx, session_id, :departure(guest_id))
 }

@@ -125,6 +125,7 @@ pub spec fn is_made_in_order(
 pub fn serve_table(edit db: State, session_id: Str, change: Change, now: Moment) -> List<Letter>? {
   proved require may_make(db, session_id, change, now)
   claim if succeeds and result is not none { is_made_safely(old db, db, session_id, change, now) }
+  claim identical(db, State { ..old db, seatings: db.seatings })
 
   busy = access.busy_in_line(db, session_id)
   seated = access.rewrite_seating(
