@@ -11,6 +11,7 @@ import ./move_dialog { MoveDialog, Offer }
 import ./overlap_notes { OverlapNotes }
 import ./session_card { UnderWayBadge, WhyWaiting }
 import ./sign_in { SignInButton }
+import ./status { status_of }
 import ./table_drawing { TableDrawing }
 import ./words { say }
 
@@ -57,19 +58,17 @@ pub view SeatPanel(listing: Listing, is_signed_in: Bool, overlaps: Overlaps, chi
 }
 
 view Verdict(listing: Listing, may_move: Bool) {
-  live is_full = listing.availability.seated == listing.availability.mix.seats
-
   <UnderWayBadge listing={listing}/>
-  match (listing.phase, listing.standing) {
-    (:canceled, _) => <h2 class="danger">{translate("This session has been canceled.")}</h2>
-    (:under_way, :seated) => <h2 class="success">{translate("You have a seat")}</h2>
-    (:ended, :seated) => <h2>{translate("You had a seat")}</h2>
-    (:under_way | :ended, _) => <h2>{translate("Sign-ups have closed")}</h2>
-    (_, :seated) => {
+  match status_of(listing) {
+    :canceled => <h2 class="danger">{translate("This session has been canceled.")}</h2>
+    :under_way(true) => <h2 class="success">{translate("You have a seat")}</h2>
+    :ended(true) => <h2>{translate("You had a seat")}</h2>
+    :under_way(false) | :ended(false) => <h2>{translate("Sign-ups have closed")}</h2>
+    :seated => {
       <h2 class="success">{translate("You have a seat")}</h2>
       <p>{translate("If you can't come, please give it up so that someone else can.")}</p>
     }
-    (_, :waiting(position)) => {
+    :waiting(position) => {
       <h2>{say(:in_line(position))}</h2>
       <WhyWaiting listing={listing}/>
       <p>
@@ -79,13 +78,13 @@ view Verdict(listing: Listing, may_move: Bool) {
       </p>
       <p>{translate("Whenever you get a seat, you leave every waiting list that overlaps it.")}</p>
     }
-    (_, standing) if listing.overlapping_seat is not none => {
+    :overlapping => {
       <h2>{translate("Overlaps a seat of yours")}</h2>
       if may_move {
         <p>
           {translate("This table can seat you, if you give up what you have at the same time.")}
         </p>
-      } else if standing is :would_wait {
+      } else if listing.standing is :would_wait {
         <p>
           {translate(
             "This table has no seat for you now, and you can't wait for one while you have another at the same time."
@@ -93,12 +92,12 @@ view Verdict(listing: Listing, may_move: Bool) {
         </p>
       }
     }
-    (_, _) if @is_full => {
+    :full => {
       <h2>{translate("This table is full")}</h2>
       <p>{translate("You can wait for a seat to open.")}</p>
     }
-    (_, :would_be_seated) => <h2>{translate("There's a seat for you")}</h2>
-    (_, :would_wait) => {
+    :has_room => <h2>{translate("There's a seat for you")}</h2>
+    :seats_kept => {
       <h2>{translate("Seats kept for other groups")}</h2>
       <p>
         {translate(
@@ -106,7 +105,7 @@ view Verdict(listing: Listing, may_move: Bool) {
         )}
       </p>
     }
-    (_, :unknown) => <h2>{translate("Would you like a seat?")}</h2>
+    :taking_sign_ups => <h2>{translate("Would you like a seat?")}</h2>
   }
 }
 
@@ -129,7 +128,7 @@ view Choice(listing: Listing) {
         await ask()
       }
     />
-    :would_be_seated | :would_wait if listing.overlapping_seat is not none => {}
+    :would_be_seated | :would_wait if status_of(listing) is :overlapping => {}
     :would_be_seated => <button class="primary" on.click={await ask()}>
       {translate("Ask for a seat")}
     </button>

@@ -3,6 +3,7 @@ import icons { Icon }
 import locale
 import messages { translate }
 import ../../src/sessions { Listing }
+import ./status { status_of }
 import ./table_drawing { TableDrawing }
 import ./words { say }
 
@@ -37,25 +38,19 @@ pub view UnderWayBadge(listing: Listing) {
   }
 }
 
-pub view StandingBadge(listing: Listing) {
-  live is_full = listing.availability.seated == listing.availability.mix.seats
-
-  match (listing.phase, listing.standing) {
-    (:canceled, _) => <span class="badge danger">{translate("Canceled")}</span>
-    (:ended, :seated) => <span class="badge">{translate("You had a seat")}</span>
-    (:ended, _) => <span class="badge">{translate("Closed")}</span>
-    (_, :seated) => <span class="badge success">{translate("You have a seat")}</span>
-    (:under_way, _) => <span class="badge">{translate("Sign-ups have closed")}</span>
-    (_, :waiting(position)) => <span class="badge warning">{say(:in_line(position))}</span>
-    (_, _) if listing.overlapping_seat is not none => <span class="badge">
-      {translate("Overlaps a seat of yours")}
-    </span>
-    (_, _) if @is_full => <span class="badge">{translate("Full, with a waiting list")}</span>
-    (_, :would_be_seated) => <span class="badge primary">
-      {translate("There's a seat for you")}
-    </span>
-    (_, :would_wait) => <span class="badge">{translate("Seats kept for other groups")}</span>
-    (_, :unknown) => <span class="badge">{translate("Taking sign-ups")}</span>
+view StandingBadge(listing: Listing) {
+  match status_of(listing) {
+    :canceled => <span class="badge danger">{translate("Canceled")}</span>
+    :ended(true) => <span class="badge">{translate("You had a seat")}</span>
+    :ended(false) => <span class="badge">{translate("Closed")}</span>
+    :under_way(false) => <span class="badge">{translate("Sign-ups have closed")}</span>
+    :under_way(true) | :seated => <span class="badge success">{translate("You have a seat")}</span>
+    :waiting(position) => <span class="badge warning">{say(:in_line(position))}</span>
+    :overlapping => <span class="badge">{translate("Overlaps a seat of yours")}</span>
+    :full => <span class="badge">{translate("Full, with a waiting list")}</span>
+    :has_room => <span class="badge primary">{translate("There's a seat for you")}</span>
+    :seats_kept => <span class="badge">{translate("Seats kept for other groups")}</span>
+    :taking_sign_ups => <span class="badge">{translate("Taking sign-ups")}</span>
   }
 }
 
@@ -63,7 +58,7 @@ pub view StandingBadge(listing: Listing) {
 pub view WhyWaiting(listing: Listing) {
   live empty_seats = listing.availability.mix.seats - listing.availability.seated
 
-  if listing.phase is :open and listing.standing is :waiting(_) and @empty_seats > 0 {
+  if status_of(listing) is :waiting(_) and @empty_seats > 0 {
     <p class="why-waiting">{say(:kept_for_mix(@empty_seats))}</p>
   }
 }

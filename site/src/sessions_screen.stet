@@ -9,6 +9,7 @@ import ../../src/sessions { Listing }
 import ./layout { Layout }
 import ./my_details { MyDetails }
 import ./session_card { SessionCards }
+import ./status { status_of }
 import ./welcome { Welcome }
 
 view SessionsScreen(
@@ -62,10 +63,5 @@ fn matches(listing: Listing, search: Str, region: Region?, only_for_me: Bool) ->
   text = "{details.title} {details.address()}"
   search.words().list().all(word => text_search.contains(text, word))
     and (region is none or region == details.district.region)
-    and (not only_for_me or has_seat_for_me(listing))
-}
-
-fn has_seat_for_me(listing: Listing) -> Bool {
-  listing.standing is :seated
-    or (listing.standing is :would_be_seated and listing.overlapping_seat is none)
+    and (not only_for_me or status_of(listing) is :seated | :has_room)
 }
