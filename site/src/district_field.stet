@@ -27,17 +27,15 @@ pub fn district_named(typed: Str) -> District? {
 pub view DistrictField(label: Str, initial: District? = none) {
   var typed: Text? = none
   live shown = Text(@typed else initial?.label else "")
-  live named = district_named(@shown)
 
   <div>
     <label>
       {label}
       <DistrictPicker
         text={@shown}
-        is_wrong={@named is none}
         name="district"
         required
-        form-value={@named?.name else ""}
+        form-value={district_named(@shown)?.name else ""}
         placeholder={translate("Type its name")}
         on.input={@typed = value}
         on.pick={@typed = value.label}
@@ -70,7 +68,6 @@ pub view DistrictPart(label: Str, edit district: Draft<District>) {
       {label}
       <DistrictPicker
         text={@shown}
-        is_wrong={@district.value() is none}
         form-part={edit @district}
         placeholder={translate("Type its name")}
         on.input={enter(value)}
@@ -84,20 +81,22 @@ pub view DistrictPart(label: Str, edit district: Draft<District>) {
   </div>
 }
 
-// While `is_wrong` is true, this stops its form with a message.
+// Every comuna field is one of these. It stops its form unless the text is a district's whole name.
 pub view DistrictPicker(
   text: Str,
-  is_wrong: Bool,
+  may_be_blank: Bool = false,
   on.input: Text,
   on.pick: District,
   ...combobox.Combobox,
 ) {
+  live is_valid = (may_be_blank and text.is_blank()) or district_named(text) is not none
+
   <combobox.Combobox
     text={text}
     options={districts_matching(text)}
     mode={:auto_highlight}
     style.width="100%"
-    form-problem={if is_wrong { translate("Choose one of the options.") }}
+    form-problem={if not @is_valid { translate("Choose one of the options.") }}
     on.input={on.input(value)}
     on.pick={on.pick(value)}
     ...

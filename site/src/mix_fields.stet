@@ -4,7 +4,7 @@ import icons { Icon }
 import messages { translate }
 import ../../share/districts { District }
 import ../../share/mix { Minimum, Mix }
-import ./district_field { DistrictPicker, district_named }
+import ./district_field { DistrictPicker }
 import ./layout { Field }
 import ./words { say }
 
@@ -53,7 +53,7 @@ pub view MixFields(edit mix: Draft<Mix>, edit to_add: Text) {
     <div>
       <DistrictPicker
         text={@to_add}
-        is_wrong={not @to_add.is_blank() and district_named(@to_add) is none}
+        may_be_blank={true}
         name="to_add"
         aria-label={translate("Add a district")}
         placeholder={translate("Add a district")}
