@@ -2,19 +2,12 @@
 import editing { Draft }
 import icons { Icon }
 import messages { translate }
-import ../../share/districts { District }
 import ../../share/mix { Minimum, Mix }
-import ./district_field { DistrictPicker }
 import ./layout { Field }
 import ./words { say }
 
-pub fn add_district(edit mix: Draft<Mix>, district: District) {
-  if mix.districts.any(row => row.group.value() == district) { return }
-  mix.districts.push(Draft.of(Minimum { group: district, count: 1 }))
-}
-
-// `to_add` is the text in "Add a district", which the form has to read as it's sent.
-pub view MixFields(edit mix: Draft<Mix>, edit to_add: Text) {
+// `children` is the field that adds a district, which goes below those that are listed.
+pub view MixFields(edit mix: Draft<Mix>, children: view()) {
   live seats = @mix.seats.value() else 0
   live by_age = @mix.ages.sum(row => row.count.value() else 0)
   live by_district = @mix.districts.sum(row => row.count.value() else 0)
@@ -50,20 +43,7 @@ pub view MixFields(edit mix: Draft<Mix>, edit to_add: Text) {
         </button>
       </div>
     }
-    <div>
-      <DistrictPicker
-        text={@to_add}
-        may_be_blank={true}
-        name="to_add"
-        aria-label={translate("Add a district")}
-        placeholder={translate("Add a district")}
-        on.input={@to_add = value}
-        on.pick={
-          add_district(edit @mix, value)
-          @to_add = ""
-        }
-      />
-    </div>
+    <div>children()</div>
     if @seats > 0 {
       <p class="alert" class.danger={@kept > @seats} role="status">
         <span>
