@@ -1,7 +1,7 @@
-import calls { Edit, Seen }
-import server/scenarios { Checkpoint, TestClient, checkpoint, kill, set_peer, start, wait }
+import calls { Edit }
+import server/scenarios { Checkpoint, checkpoint, kill, set_peer, start, wait }
 import ../share/details { Minutes }
-import ../share/mix { Mix, person, small_mix }
+import ../share/mix { person }
 import ./account { signed_in }
 import ./helpers/actions { asking_for, canceling, edit_plan, leaving, post, reopening, standing_of }
 import ./helpers/inbox { after_outage, mails_to, named_in_mail, news_since, only_mail }

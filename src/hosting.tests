@@ -1,4 +1,4 @@
-import server/scenarios { TestClient, anonymous, kill, start, wait }
+import server/scenarios { anonymous, kill, start, wait }
 import ../share/mix { small_mix }
 import ./account { joined, signed_in }
 import ./helpers/actions { asking_for, canceling, edit_plan, post, standing_of }
@@ -6,7 +6,7 @@ import ./helpers/plans { plan_for }
 import ./helpers/scenes { session_with_a_line }
 import ./helpers/users { facilitator, resident }
 import ./main { play }
-import ./people { id_of, invited }
+import ./people { id_of }
 import ./sessions
 import ./tables
 

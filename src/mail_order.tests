@@ -1,7 +1,6 @@
 // The order in which a guest's mails reach the relay.
 import server/scenarios {
-  Behavior, Checkpoint, OutgoingCall, PeerResponse, checkpoint, kill, set_peer, set_peer_behavior,
-  start, stored_rows, wait,
+  Behavior, OutgoingCall, checkpoint, kill, set_peer, set_peer_behavior, start, stored_rows, wait,
 }
 import ./helpers/actions { asking_for, canceling, edit_plan, post, reopening }
 import ./helpers/inbox { english_subject, mails_to, subjects }

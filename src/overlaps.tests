@@ -1,10 +1,9 @@
 // Sessions that overlap. Unless a test says otherwise, they're in Maipú on 10 March 2030, with two
 // seats and no minimums, and people are aged 30 to 44.
-import calls { Edit, ExportCall, Seen }
 import tasks
 import time
-import server/scenarios { Checkpoint, TestClient, checkpoint, kill, set_peer, start, wait }
-import ../share/mix { Minimum, Mix, person }
+import server/scenarios { checkpoint, kill, start, wait }
+import ../share/mix { person }
 import ./account { signed_in }
 import ./helpers/actions {
   asked_by, asking_for, canceling, edit_plan, leaving, lists, moving, post,

@@ -1,11 +1,8 @@
 // Reopening a canceled session. Unless a test says otherwise, Fran's Water is in Maipú on 10 March
 // 2030 from 18:30 to 20:30, with two seats and no minimums. Ann and Bo are seated, Cy and then Dee
 // wait, they're all aged 30 to 44, and Fran has just canceled it.
-import calls { Edit, ExportCall, Seen }
 import tasks
-import server/scenarios {
-  Checkpoint, TestClient, anonymous, checkpoint, kill, set_peer, start, wait,
-}
+import server/scenarios { anonymous, checkpoint, kill, start, wait }
 import ../share/mix { Minimum, Mix, person }
 import ./account { signed_in }
 import ./helpers/actions {

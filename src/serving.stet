@@ -4,7 +4,7 @@
 import server/backend { User }
 import ../share/background { Background }
 import ./access
-import ./letters { Letter, News }
+import ./letters { Letter }
 import ./seating { Change, Guest, Seating, sends_nobody_back }
 import ./state { State }
 
@@ -179,7 +179,7 @@ pub spec fn is_resumed(
   identical(after, State { ..before, seatings: after.seatings, outbox: after.outbox })
     and after.seating(session_id) is some(made)
     and after.is_reseated(before, session_id, made)
-    and is_fair_comeback(before, session_id, made, guest_ids)
+    and is_fair_reopening(before, session_id, made, guest_ids)
     and every id: Text { not made.is_seated(id) or after.is_free_for(id, session_id) }
     and every id: Text {
       id == session_id or only_busy_have_left(before, after, id, now)
@@ -207,7 +207,12 @@ spec fn only_busy_have_left(before: State, after: State, id: Str, now: Moment) -
     }
 }
 
-spec fn is_fair_comeback(before: State, session_id: Str, made: Seating, guest_ids: [Text]) -> Bool {
+spec fn is_fair_reopening(
+  before: State,
+  session_id: Str,
+  made: Seating,
+  guest_ids: [Text],
+) -> Bool {
   opaque
   was = before.seating(session_id) else return false
   made.mix == was.mix
@@ -269,7 +274,7 @@ pub fn resume_table(
   leave_lines(edit db, seated, session_id, now)
   prove identical(db.seatings.row(session_id), so_far.seatings.row(session_id))
   prove have_left_lines(old db, db, session_id, seated, now)
-  proof comeback_is_fair(
+  proof reopening_is_fair(
     old db,
     session_id,
     db.seating(session_id) else never,

@@ -1,5 +1,4 @@
 // Compares the whole server with a slow and plain one, on a crowded evening.
-import calls { Edit }
 import random
 import server/scenarios { TestClient, checkpoint, wait }
 import ../share/background { AgeGroup }
@@ -11,7 +10,7 @@ import ./helpers/actions {
 import ./helpers/inbox { mails_to }
 import ./helpers/plans { plan_for }
 import ./helpers/users { facilitator, resident }
-import ./hosting { Plan }
+import ./hosting
 import ./main { play }
 import ./people { id_of }
 import ./seats
@@ -98,10 +97,10 @@ fn Plain.serve(edit self) {
 fn Plain.reopen(edit self, at: Int) {
   table = copy @tables[at]
   @tables[at] = PlainTable { ..table, is_canceled: false, seated: [] }
-  in_turn = table.seated.sorted_by(
+  by_priority = table.seated.sorted_by(
     who => table.kept > 0 and table.were_older.has(who) and not @is_older[who]
   )
-  for who in in_turn {
+  for who in by_priority {
     if @held(who, at).is_empty() and @could_seat(at, [who]) {
       @mails.push((who, [at] + @lines(who, at)))
       @seat(who, at)

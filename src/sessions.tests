@@ -1,6 +1,6 @@
-import test_tabs { BrowserTab, css, open_tab }
+import test_tabs { css, open_tab }
 import server/scenarios { TestClient, wait }
-import ../share/mix { Mix, small_mix }
+import ../share/mix { small_mix }
 import ./helpers/actions { asking_for, canceling, post }
 import ./helpers/plans { plan_for }
 import ./helpers/scenes { full_table }

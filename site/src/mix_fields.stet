@@ -2,7 +2,7 @@
 import editing { Draft }
 import icons { Icon }
 import messages { translate }
-import ../../share/mix { Minimum, Mix }
+import ../../share/mix { Mix }
 import ./layout { Field }
 import ./words { say }
 

@@ -3,7 +3,6 @@
 import calls { Edit, ExportCall, Seen }
 import time
 import server/scenarios { TestClient, anonymous, wait }
-import ../../share/mix { small_mix }
 import ../../share/details { Description, Details, Minutes, Title, Venue }
 import ../../share/mix { Mix, Seats }
 import ../access { Standing }

@@ -176,7 +176,7 @@ pub proof fn one_more_table(
   claim is_made_in_order(before, after, ids, change, now)
 }
 
-proof fn comeback_is_fair(
+proof fn reopening_is_fair(
   before: State,
   session_id: Str,
   made: Seating,
@@ -193,7 +193,7 @@ proof fn comeback_is_fair(
     busy.has(id) == (guest_ids.has(id) and not before.is_free_for(id, session_id))
   }
 
-  claim is_fair_comeback(before, session_id, made, guest_ids)
+  claim is_fair_reopening(before, session_id, made, guest_ids)
 }
 
 proof fn leaving_lines_harms_nobody(

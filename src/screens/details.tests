@@ -2,7 +2,6 @@
 import json
 import test_tabs { BrowserTab, css, open_tab }
 import server/scenarios
-import ../../share/mix { small_mix }
 import ../account { joined }
 import ../helpers/scenes { posted_session }
 import ../helpers/users { resident }

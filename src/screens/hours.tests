@@ -1,5 +1,4 @@
 // The hours that pages and mail give for a session, on the nights when the clocks change.
-import calls { Seen }
 import test_tabs { css }
 import time
 import zone

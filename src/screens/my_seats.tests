@@ -1,4 +1,4 @@
-import test_tabs { BrowserTab, css }
+import test_tabs { css }
 import server/scenarios { wait }
 import ../../share/mix { small_mix }
 import ../account { joined, signed_in }

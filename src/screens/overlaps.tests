@@ -1,5 +1,5 @@
 // What the pages say of sessions that overlap.
-import test_tabs { BrowserTab, css }
+import test_tabs { css }
 import server/scenarios { anonymous, becomes_true, wait }
 import ../helpers/actions { asked_by, asking_for, edit_plan, leaving, lists, post }
 import ../helpers/plans { plan_for }

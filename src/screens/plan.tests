@@ -1,6 +1,5 @@
 import test_tabs { BrowserTab, css }
 import server/scenarios { becomes_true, wait }
-import ../../share/mix { small_mix }
 import ../account { joined, signed_in }
 import ../helpers/actions { edit_plan }
 import ../helpers/scenes { posted_session, session_with_a_line }
